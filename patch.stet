@@ -1,0 +1,44 @@
+// The graph as its editor sees it.
+
+import ./layout
+import ./plan { Format, Plan }
+import ./strip { Processor }
+import ./wiring { Node, Wiring, WiringError }
+
+// A graph that's being edited. No edit is heard until the patch is committed.
+pub unique type Patch<P: Owned> {
+  pub readonly format: Format,
+  wiring: Wiring,
+  // The processors that haven't been committed yet. The others belong to the audio threads.
+  added: Map<Node, P> = Map(),
+}
+
+// Returns a patch that has the format's inputs and outputs, and no wires.
+pub fn Patch.new<P: Processor>(format: Format) -> Patch<P> uses nothing {
+  Patch { format, wiring: Wiring.new(format.inputs, format.outputs) }
+}
+
+pub fn Patch.add<P: Processor>(edit self, take processor: P) -> Node uses nothing {
+  node = @wiring.add(processor.latency())
+  @added[node] = processor
+  node
+}
+
+// Removes a processor and its wires.
+pub fn Patch.remove(edit self, node: Node) fails WiringError uses nothing {
+  @wiring.remove(node)
+  _ = @added.swap_remove(node)
+}
+
+// Adds a wire. A node may feed any number of others, and hears the sum of all that feed it.
+pub fn Patch.connect(edit self, from: Node, to: Node) fails WiringError uses nothing {
+  @wiring.connect(from, to)
+}
+
+pub fn Patch.disconnect(edit self, from: Node, to: Node) fails WiringError uses nothing {
+  @wiring.disconnect(from, to)
+}
+
+internal fn Patch.compile(edit self) -> Plan<P> {
+  Plan.new(@format, layout.lay_out(@wiring), replace(edit @added, Map()))
+}

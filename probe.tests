@@ -1,0 +1,27 @@
+// A processor for tests, whose output and state show any slip in what it was fed.
+
+import ./signal { Sample }
+import ./strip { Processor }
+
+// Its output is its input, `pipe.size` frames late, plus a hash of all that it has heard if it's
+// noisy.
+pub data Probe { pipe: List<Sample>, is_noisy: Bool, hash: Sample = 1, blocks: Int = 0 }
+
+pub fn Probe.clean(latency: Size) -> Probe {
+  Probe { pipe: List.filled(latency, 0), is_noisy: false }
+}
+
+pub fn Probe.noisy(latency: Size) -> Probe { Probe { ..Probe.clean(latency), is_noisy: true } }
+
+pub Probe is Processor {
+  fn latency(self) -> Size { @pipe.size }
+
+  fn process(edit self, edit samples: [Sample]) {
+    @blocks += 1
+    for edit sample in samples {
+      @hash = (@hash *% 1_000_003) +% sample +% 7
+      for edit held in @pipe { swap(edit held, edit sample) }
+      if @is_noisy { sample = sample +% (@hash >> 2) }
+    }
+  }
+}
