@@ -16,6 +16,8 @@ pub type Destination = inlet(Size, Size) | device(Size)
 pub data Route { wire: Wire, destination: Destination, delay: Size }
 pub data StripLayout { nodes: List<Node> = [], inlet_count: Size = 0, routes: List<Route> = [] }
 
+pub fn StripLayout.processors(self) -> List<Node> { @nodes.filter(node => node is :processor(_)) }
+
 pub data Layout {
   strips: List<StripLayout> = [],
   // How many frames late the signal reaches the device, on every channel.

@@ -1,6 +1,7 @@
 // The graph as its editor sees it.
 
-import ./layout
+import ./handover
+import ./layout { Layout }
 import ./plan { Format, Plan }
 import ./strip { Processor }
 import ./wiring { Node, Wiring, WiringError }
@@ -8,6 +9,9 @@ import ./wiring { Node, Wiring, WiringError }
 // A graph that's being edited. No edit is heard until the patch is committed.
 pub unique type Patch<P: Owned> {
   pub readonly format: Format,
+  // The number of the last version that was committed. The first is 1.
+  pub readonly version: Size = 0,
+  committed: Layout = Layout {},
   wiring: Wiring,
   // The processors that haven't been committed yet. The others belong to the audio threads.
   added: Map<Node, P> = Map(),
@@ -24,7 +28,8 @@ pub fn Patch.add<P: Processor>(edit self, take processor: P) -> Node uses nothin
   node
 }
 
-// Removes a processor and its wires.
+// Removes a processor and its wires. It's retired once the next version has been adopted. If it was
+// never committed, it's just dropped.
 pub fn Patch.remove(edit self, node: Node) fails WiringError uses nothing {
   @wiring.remove(node)
   _ = @added.swap_remove(node)
@@ -39,6 +44,11 @@ pub fn Patch.disconnect(edit self, from: Node, to: Node) fails WiringError uses 
   @wiring.disconnect(from, to)
 }
 
+// Returns the next version, which can only be adopted straight after the last.
 internal fn Patch.compile(edit self) -> Plan<P> {
-  Plan.new(@format, layout.lay_out(@wiring), replace(edit @added, Map()))
+  next = layout.lay_out(@wiring)
+  moves = handover.between(@committed, next)
+  @committed = next
+  @version += 1
+  Plan.new(@version, @format, @committed, moves, replace(edit @added, Map()))
 }

@@ -1,5 +1,6 @@
 // One version of the graph, ready to run. Whatever it will need is allocated when it's made.
 
+import ./handover { Handover, Move }
 import ./layout { Layout }
 import ./signal { Sample }
 import ./strip { Strip }
@@ -14,9 +15,14 @@ pub fn Format.fits(self, frames: Size, input: [Sample], output: [Sample]) -> Boo
   frames <= @max_frames and input.size == @inputs * frames and output.size == @outputs * frames
 }
 
+// A processor that has run its last block, and the node that it was.
+pub data Retired<P: Owned> { node: Node, processor: P }
+
 pub type Plan<P: Owned> {
+  pub readonly version: Size,
   pub readonly format: Format,
   pub readonly latency: Size,
+  handover: Handover,
   strips: List<Strip<P>>,
   // The strip that each input channel begins.
   input_strips: List<Size>,
@@ -33,8 +39,14 @@ pub type Plan<P: Owned> {
   pub readonly unfinished: Size = 0,
 }
 
-// Seats the processors in `added`.
-pub fn Plan.new<P: Owned>(format: Format, layout: Layout, take added: Map<Node, P>) -> Plan<P> {
+// Seats the processors in `added`. The other seats stay empty until the plan is adopted.
+pub fn Plan.new<P: Owned>(
+  version: Size,
+  format: Format,
+  layout: Layout,
+  take handover: Handover,
+  take added: Map<Node, P>,
+) -> Plan<P> {
   var strips = List<Strip<P>>(), input_strips = List<Size>.filled(format.inputs, 0)
   for index, outline in layout.strips {
     if outline.nodes[0] is :input(channel) { input_strips[channel] = index }
@@ -44,8 +56,10 @@ pub fn Plan.new<P: Owned>(format: Format, layout: Layout, take added: Map<Node, 
   }
 
   Plan {
+    version,
     format,
     latency: layout.latency,
+    handover,
     strips,
     input_strips,
     outputs: List.filled(format.outputs, List<Sample>.filled(format.max_frames, 0)),
@@ -53,6 +67,42 @@ pub fn Plan.new<P: Owned>(format: Format, layout: Layout, take added: Map<Node, 
     feeds_missing: List.filled(layout.strips.size, 0),
     ready: List.filled(layout.strips.size, 0),
   }
+}
+
+// Becomes the next version, keeping the processors and delays that survive. `next` is left holding
+// this version, whose remaining processors are the ones to retire.
+pub fn Plan.adopt(edit self, edit next: Plan<P>) {
+  require @unfinished == 0, next.version == @version + 1
+
+  for Move { from, to } in next.handover.processors {
+    swap(
+      edit @strips[from.strip].seats[from.index].processor,
+      edit next.strips[to.strip].seats[to.index].processor,
+    )
+  }
+
+  for Move { from, to } in next.handover.delays {
+    edit earlier = @strips[from.strip].sends[from.index].delay
+    next.strips[to.strip].sends[to.index].delay.continue_from(edit earlier)
+  }
+
+  swap(edit self, edit next)
+}
+
+// Frees the plan, and returns the processors that were still in it.
+pub fn Plan.retire(take self) -> List<Retired<P>> {
+  require @unfinished == 0
+
+  var retired = List<Retired<P>>()
+  for strip in take @strips {
+    for seat in take strip.seats {
+      if take seat.processor is some(processor) {
+        retired.push(Retired { node: seat.node, processor })
+      }
+    }
+  }
+
+  retired
 }
 
 pub fn Plan.begin_block(edit self, frames: Size, input: [Sample]) {

@@ -31,3 +31,40 @@ test "channels can be crossed, and an output with no wire is silent" {
   expect play(edit player, [1, 2, 3, 4]) == [3, 4, 0, 0, 1, 2]
   expect play(edit player, []) == []
 }
+
+test "a processor that survives an edit keeps what's inside it" {
+  var patch = Patch<Probe>.new(Format { inputs: 1, outputs: 1, max_frames: 4 })
+  (slow, extra) = (patch.add(Probe.clean(2)), patch.add(Probe.clean(0)))
+  patch.connect(:input(0), slow)
+  patch.connect(slow, extra)
+  patch.connect(extra, :output(0))
+  var player = Player.new(edit patch)
+  expect play(edit player, [1, 2, 3]) == [0, 0, 1]
+
+  patch.remove(extra)
+  patch.connect(slow, :output(0))
+  expect player.commit(edit patch).map(gone => (gone.node, gone.processor.blocks)) == [(extra, 1)]
+  expect play(edit player, [4, 5, 6]) == [2, 3, 4]
+  expect player.finish().map(gone => (gone.node, gone.processor.blocks)) == [(slow, 2)]
+}
+
+test "a wire's delay follows its neighbor's latency, and keeps what it can" {
+  var patch = Patch<Probe>.new(Format { inputs: 1, outputs: 1, max_frames: 4 })
+  (first, second) = (patch.add(Probe.clean(2)), patch.add(Probe.clean(1)))
+  patch.connect(first, :output(0))
+  patch.connect(:input(0), :output(0))
+  var player = Player.new(edit patch)
+  expect play(edit player, [1, 2, 3]) == [0, 0, 1]
+
+  _ = player.commit(edit patch)
+  expect play(edit player, [4]) == [2]
+
+  patch.connect(second, first)
+  _ = player.commit(edit patch)
+  expect player.latency() == 3 and play(edit player, [5, 6, 7, 8]) == [0, 3, 4, 5]
+
+  patch.remove(first)
+  patch.connect(second, :output(0))
+  _ = player.commit(edit patch)
+  expect player.latency() == 1 and play(edit player, [9, 10]) == [8, 9]
+}

@@ -15,4 +15,5 @@ pub type Node = wiring.Node
 pub type WiringError = wiring.WiringError
 pub type Patch<P: Owned> = patch.Patch<P>
 pub type Player<P: Owned> = player.Player<P>
+pub type Retired<P: Owned> = plan.Retired<P>
 pub trait Processor = strip.Processor

@@ -65,6 +65,29 @@ pub fn Delay.process(edit self, edit samples: [Sample]) {
   }
 }
 
+// Takes over what the same wire held in the last version, and leaves `earlier` fit only to be
+// dropped. A delay that has grown plays silence first, and one that has shrunk skips the oldest.
+pub fn Delay.continue_from(edit self, edit earlier: Delay) {
+  require @oldest == 0
+
+  spec carried = (old earlier).held().last_items(old @ring.size)
+
+  claim @held() == (old self).held()[..old @ring.size - carried.size] + carried
+  claim never allocates
+  claim never frees
+
+  if earlier.ring.size == @ring.size {
+    swap(edit self, edit earlier)
+    return
+  }
+
+  newer = earlier.ring[..earlier.oldest].last_items(@ring.size)
+  newer_at = @ring.size - newer.size
+  older = earlier.ring[earlier.oldest..].last_items(newer_at)
+  @ring[newer_at - older.size..newer_at].copy_from(older)
+  @ring[newer_at..].copy_from(newer)
+}
+
 // Processes samples that reach no further than the end of the ring.
 fn Delay.process_run(edit self, edit samples: [Sample]) {
   require @oldest + samples.size <= @ring.size

@@ -32,3 +32,17 @@ test "a delay plays silence and then its input, however that's cut up" (blocks: 
   input = blocks.flatten()
   expect heard == (List<Sample>.filled(frames, 0) + input)[..input.size]
 }
+
+test "a delay that changes size keeps its newest samples" {
+  (before, after, played) = (each(0..5), each(0..5), each(0..7))
+  var earlier = Delay.new(before), samples = List.filled_by(played, i => Sample(i + 1))
+  earlier.process(edit samples)
+
+  var delay = Delay.new(after), heard = List<Sample>.filled(after, 99)
+  delay.continue_from(edit earlier)
+  delay.process(edit heard)
+
+  kept = min(played, min(before, after))
+  expect heard[..after - kept].all(sample => sample == 0)
+  expect heard[after - kept..] == List.filled_by(kept, i => Sample(played - kept + i + 1))
+}

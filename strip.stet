@@ -40,7 +40,7 @@ pub fn Strip.new<P: Owned>(layout: StripLayout, max_frames: Size) -> Strip<P> {
   Strip {
     inlets: List.filled(inlet_count, buffer),
     work: buffer,
-    seats: layout.nodes.filter(node => node is :processor(_)).map(node => Seat<P> { node }),
+    seats: layout.processors().map(node => Seat<P> { node }),
     sends: layout.routes.map(route => Send {
       destination: route.destination,
       delay: Delay.new(route.delay),
