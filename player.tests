@@ -1,5 +1,8 @@
+import ./model { Model }
 import ./plan { Format }
 import ./probe { Probe }
+import ./sessions { studio }
+import ./wiring { Node }
 
 fn play(edit player: Player<Probe>, input: [Sample]) -> List<Sample> {
   format = player.plan.format
@@ -67,4 +70,52 @@ test "a wire's delay follows its neighbor's latency, and keeps what it can" {
   patch.connect(second, :output(0))
   _ = player.commit(edit patch)
   expect player.latency() == 1 and play(edit player, [9, 10]) == [8, 9]
+}
+
+fn by_node(retired: [Retired<Probe>]) -> Map<Node, Probe> {
+  probes = Map.of(retired, gone => (gone.node, gone.processor))
+  expect probes.size == retired.size
+  probes
+}
+
+test "through any edits, a player agrees with the plain model" (seed: u64) {
+  var patch = Patch<Probe>.new(studio), model = Model { format: studio }, block = 0
+  var player = Player.new(edit patch)
+  for version, changes in sessions.made_up_edits(seed, 8) {
+    for change in changes {
+      expect sessions.apply(edit patch, change) == model.apply(change)
+    }
+
+    expect by_node(player.commit(edit patch)) == model.commit()
+    expect player.latency() == model.latency()
+
+    // Some versions are replaced before they've played at all.
+    for _ in 0..(version * 3 + 6) % 7 {
+      input = sessions.tracks(block)
+      expect play(edit player, input) == model.render(sessions.frames_in(block), input)
+      block += 1
+    }
+  }
+
+  expect by_node(player.finish()) == model.probes
+}
+
+fn paths_to(node: Node, wires: [(Node, Node)]) -> Int {
+  if node is :input(_) { return 1 }
+  wires.filter(wire => wire.1 == node).sum(wire => paths_to(wire.0, wires))
+}
+
+// This listens for flams, and knows nothing of how delays are worked out.
+test "a click arrives by every path at once, at the reported latency" (seed: u64) {
+  var patch = Patch<Probe>.new(studio), model = Model { format: studio }
+  for change in sessions.made_up_edits(seed, 3, is_noisy: false).flatten() {
+    expect sessions.apply(edit patch, change) == model.apply(change)
+  }
+
+  clicks = List.filled_by(2, channel => Sample(paths_to(:output(channel), model.wires)))
+  var player = Player.new(edit patch)
+  for frame in 0..100 {
+    heard = play(edit player, if frame == 0 { [1, 1] } else { [0, 0] })
+    if frame == player.latency() { expect heard == clicks } else { expect heard == [0, 0] }
+  }
 }

@@ -1,0 +1,121 @@
+// A slow, plain audio graph to compare with. It has no strips, plans or rings, and calls none of
+// the package's code.
+
+import ./plan { Format }
+import ./probe { Probe }
+import ./signal { Sample }
+import ./wiring { Node }
+
+pub type Edit = add(Probe) | remove(Node) | connect(Node, Node) | disconnect(Node, Node)
+
+pub data Model {
+  format: Format,
+  probes: Map<Node, Probe> = Map(),
+  added: Size = 0,
+  wires: List<(Node, Node)> = [],
+  // The samples on their way along each wire, or from an output to the device.
+  in_flight: Map<(Node, Node?), List<Sample>> = Map(),
+  committed: Set<Node> = Set(),
+  removed: Map<Node, Probe> = Map(),
+}
+
+// Returns false if the edit should be refused.
+pub fn Model.apply(edit self, change: Edit) -> Bool {
+  match change {
+    :add(probe) => {
+      @probes[:processor(@added)] = probe
+      @added += 1
+    }
+    :remove(node) => {
+      probe = @probes.swap_remove(node) else return false
+      if @committed.has(node) { @removed[node] = probe }
+      @wires.retain(((from, to)) => from != node and to != node)
+    }
+    :connect(from, to) => {
+      if not (@inputs().has(from) or @probes.has(from)) { return false }
+      if not (@outputs().has(to) or @probes.has(to)) { return false }
+      if @wires.has((from, to)) or @reaches(to, from) { return false }
+      @wires.push((from, to))
+    }
+    :disconnect(from, to) => {
+      if not @wires.has((from, to)) { return false }
+      @wires.retain(wire => wire != (from, to))
+    }
+  }
+
+  true
+}
+
+// Puts the edits into effect, and returns the processors to retire.
+pub fn Model.commit(edit self) -> Map<Node, Probe> {
+  before = replace(edit @in_flight, Map())
+  var delays = Map<(Node, Node?), Int>()
+  for (from, to) in @wires { delays[(from, to)] = @enters(to) - @leaves(from) }
+  for output in @outputs() { delays[(output, none)] = @latency() - @leaves(output) }
+  for wire, delay in delays {
+    var samples = List<Sample>.filled(delay, 0)
+    if before.get(wire) is some(held) { samples.extend(held) }
+    @in_flight[wire] = copy samples.last_items(delay)
+  }
+
+  @committed = Set.of(@probes.keys())
+  replace(edit @removed, Map())
+}
+
+pub fn Model.latency(self) -> Int { @outputs().map(output => @leaves(output)).max() else 0 }
+
+pub fn Model.render(edit self, frames: Size, input: [Sample]) -> List<Sample> {
+  var signals = Map<Node, List<Sample>>()
+  for channel, node in @inputs() { signals[node] = copy input.chunk(channel, frames) }
+  for node in @probes.keys() { _ = @signal(node, frames, edit signals) }
+
+  var output = List<Sample>()
+  for node in @outputs() {
+    samples = @signal(node, frames, edit signals)
+    output.append(@pass_along((node, none), samples))
+  }
+
+  output
+}
+
+fn Model.signal(
+  edit self,
+  node: Node,
+  frames: Size,
+  edit signals: Map<Node, List<Sample>>,
+) -> List<Sample> {
+  if signals.get(node) is some(known) { return known }
+
+  var totals = List.filled(frames, 0)
+  for source in @sources(node) {
+    sent = @signal(source, frames, edit signals)
+    for i, sample in @pass_along((source, node), sent) { totals[i] += Int(sample) }
+  }
+
+  var samples = totals.map(total => Sample(max(-(1 << 31), min(total, (1 << 31) - 1))))
+  if edit @probes.get(node) is some(probe) { probe.process(edit samples) }
+  signals[node] = samples
+  samples
+}
+
+fn Model.pass_along(edit self, wire: (Node, Node?), samples: [Sample]) -> List<Sample> {
+  edit queue = @in_flight.get(wire) else panic("render follows a commit")
+  queue.extend(samples)
+  rest = queue.split_off(samples.size)
+  replace(edit queue, rest)
+}
+
+fn Model.inputs(self) -> List<Node> { List.filled_by(@format.inputs, n => Node.input(n)) }
+fn Model.outputs(self) -> List<Node> { List.filled_by(@format.outputs, n => Node.output(n)) }
+
+fn Model.sources(self, node: Node) -> List<Node> {
+  @wires.filter(wire => wire.1 == node).map(wire => wire.0)
+}
+
+fn Model.reaches(self, start: Node, goal: Node) -> Bool {
+  start == goal or @sources(goal).any(source => @reaches(start, source))
+}
+
+// How late the signal is where it enters a node, and where it leaves.
+fn Model.enters(self, node: Node) -> Int { @sources(node).map(from => @leaves(from)).max() else 0 }
+fn Model.leaves(self, node: Node) -> Int { @enters(node) + (@probes.get(node)?.pipe.size else 0) }

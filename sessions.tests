@@ -1,0 +1,68 @@
+// Made-up tracks and editing sessions.
+
+import random
+import ./model { Edit, Model }
+import ./patch { Patch }
+import ./plan { Format }
+import ./probe { Probe }
+import ./signal { Sample }
+import ./wiring { Node }
+
+pub const studio = Format { inputs: 2, outputs: 2, max_frames: 6 }
+
+// Blocks come in every size, and some are empty.
+pub fn frames_in(block: Int) -> Size { (block * 5 + 6) % (studio.max_frames + 1) }
+
+// Loud enough that some mixes clip.
+pub fn tracks(block: Int) -> List<Sample> {
+  var rng = random.new(u64(block))
+  List.filled_by(studio.inputs * frames_in(block), _ => Sample(rng.below(1 << 31) - (1 << 30)))
+}
+
+// Returns the edits that lead to each version. Some of them will be refused.
+pub fn made_up_edits(seed: u64, versions: Size, is_noisy: Bool = true) -> List<List<Edit>> {
+  var rng = random.new(seed), model = Model { format: studio }
+  List.filled_by(versions, version => {
+    List.filled_by(if version == 0 { 30 } else { rng.below(12) }, _ => {
+      change = made_up_edit(edit rng, model, is_noisy)
+      _ = model.apply(change)
+      change
+    })
+  })
+}
+
+fn made_up_edit(edit rng: random.Rng, model: Model, is_noisy: Bool) -> Edit {
+  match rng.below(12) {
+    0..=2 if model.probes.size < 7 => {
+      latency = rng.choice([0, 0, 1, 2, 5, 13]) else panic("there are some")
+      :add(if is_noisy { Probe.noisy(latency) } else { Probe.clean(latency) })
+    }
+    3 => :remove(any_node(edit rng, model))
+    4 if rng.choice(model.wires) is some((from, to)) => :disconnect(from, to)
+    5 => :disconnect(any_node(edit rng, model), any_node(edit rng, model))
+    else => :connect(any_node(edit rng, model), any_node(edit rng, model))
+  }
+}
+
+fn any_node(edit rng: random.Rng, model: Model) -> Node {
+  match rng.below(16) {
+    0..=2 => :input(rng.below(studio.inputs))
+    3..=5 => :output(rng.below(studio.outputs))
+    6..=14 if rng.choice(model.probes.keys()) is some(node) => node
+    else => :processor(rng.below(model.added + 1))
+  }
+}
+
+// Returns false if the patch refuses the edit.
+pub fn apply(edit patch: Patch<Probe>, change: Edit) -> Bool {
+  match change {
+    :add(probe) => { _ = patch.add(probe) }
+    :remove(node) => patch.remove(node)
+    :connect(from, to) => patch.connect(from, to)
+    :disconnect(from, to) => patch.disconnect(from, to)
+  } catch _ {
+    return false
+  }
+
+  true
+}
