@@ -2,8 +2,12 @@
 
 pub module
 
+part engine, threads
+
+import tasks { Notify }
+import ./crew { Crew, Hand, Step }
 import ./patch
-import ./plan
+import ./plan { Plan }
 import ./player
 import ./signal
 import ./strip
