@@ -12,8 +12,21 @@ pub port type Engine<P: Owned> {
   crew: Crew,
   // What each worker sleeps on. They don't share one, since a wake reaches every core that waits.
   worker_bells: List<Notify>,
+  bells: Bells,
   phase: Phase = :not_started,
+  // This is only here until the editing thread takes it.
+  patch: Patch<P>?,
+  // A commit is `pending` until the next block begins. The plan that it replaces is `superseded`
+  // until the cleanup thread takes it. The editor waits for both to be empty, so that the lead
+  // always has somewhere to put an old plan, and never has to wait or free one.
+  pending: Plan<P>? = none,
+  superseded: Plan<P>? = none,
 }
+
+data Bells { editor: Notify, cleanup: Notify, stop: Notify }
+
+// What there is for the cleanup thread. `last` has the final version, and any that never played.
+type Chore<P: Owned> = nothing_yet | superseded(Plan<P>) | last(Plan<P>, Plan<P>?)
 
 type Phase = not_started | playing | stopped
 
@@ -27,10 +40,15 @@ pub fn Engine.new<P: Processor>(take patch: Patch<P>) -> Engine<P> uses tasks {
   var first = take patch
   Engine {
     plan: first.compile(),
+    patch: first,
+    bells: Bells { editor: Notify.new(), cleanup: Notify.new(), stop: Notify.new() },
     crew: Crew.new(),
     worker_bells: List.filled_by(crew.max_workers, _ => Notify.new()),
   }
 }
+
+internal fn Engine.shared_bells(self) -> Bells { @bells }
+internal fn Engine.is_stopped(self) -> Bool { @phase is :stopped }
 
 // Returns the lead's bell.
 internal fn Engine.start(edit self) -> (Format, Notify) {
@@ -42,6 +60,7 @@ internal fn Engine.start(edit self) -> (Format, Notify) {
 internal fn Engine.stop(edit self) uses tasks {
   @phase = :stopped
   for bell in @worker_bells[..@crew.size] { bell.wake_all() }
+  for bell in [@bells.editor, @bells.cleanup, @bells.stop] { bell.wake_all() }
 }
 
 internal fn Engine.join(edit self) -> (Size, Notify) {
@@ -53,12 +72,17 @@ internal fn Engine.leave(edit self, helper: Size) -> Notify? {
   @bell_of(@crew.leave(helper, @plan.ready_count))
 }
 
-internal fn Engine.begin_block(edit self, frames: Size, input: [Sample]) -> Block {
+// This is the only place where the version changes. It also returns whether it did.
+internal fn Engine.begin_block(edit self, frames: Size, input: [Sample]) -> (Block, Bool) {
   claim never allocates
   claim never frees
 
+  is_switch = @pending is not none
+  if edit @pending is some(next) { @plan.adopt(edit next) }
+  if is_switch { swap(edit @pending, edit @superseded) }
+
   @plan.begin_block(frames, input)
-  Block { version: @plan.version, latency: @plan.latency }
+  (Block { version: @plan.version, latency: @plan.latency }, is_switch)
 }
 
 // Returns the bells to ring as well. A wake may be a system call, so it waits till the lock is
@@ -79,6 +103,33 @@ internal fn Engine.read_output(self, edit output: [Sample]) {
   claim never frees
 
   @plan.read_output(edit output)
+}
+
+internal fn Engine.take_patch(edit self) -> Patch<P> {
+  @patch.take() else panic("an engine's editor can only be run once")
+}
+
+// Whether a call of `post` would be answered now, one way or the other.
+internal fn Engine.can_post(self) -> Bool {
+  @phase is :stopped or (@pending is none and @superseded is none)
+}
+
+// Takes the plan, unless the engine has stopped.
+internal fn Engine.post(edit self, edit plan: Plan<P>?) {
+  require @can_post()
+
+  claim never allocates
+  claim never frees
+
+  if @phase is not :stopped { swap(edit @pending, edit plan) }
+}
+
+internal fn Engine.take_chore(edit self) -> Chore<P> {
+  claim never allocates
+
+  if @superseded.take() is some(plan) { return :superseded(plan) }
+  if @phase is not :stopped { return :nothing_yet }
+  :last(replace(edit @plan, Plan.empty(@plan.format)), @pending.take())
 }
 
 fn Engine.bell_of(self, worker: Size?) -> Notify? { @worker_bells[try worker] }

@@ -69,6 +69,22 @@ pub fn Plan.new<P: Owned>(
   }
 }
 
+// Returns a plan with no strips, to leave in place of one that has been taken away.
+pub fn Plan.empty<P: Owned>(format: Format) -> Plan<P> {
+  Plan {
+    version: 0,
+    format,
+    latency: 0,
+    handover: Handover { processors: [], delays: [] },
+    strips: [],
+    input_strips: [],
+    outputs: [],
+    feed_counts: [],
+    feeds_missing: [],
+    ready: [],
+  }
+}
+
 // Becomes the next version, keeping the processors and delays that survive. `next` is left holding
 // this version, whose remaining processors are the ones to retire.
 pub fn Plan.adopt(edit self, edit next: Plan<P>) {

@@ -10,10 +10,10 @@ pub fn run_audio<P: Processor, R: Owned, E>(
   play: fn(fn(Size, [Sample], edit [Sample]) -> Block) -> R fails E,
 ) -> R fails E uses tasks {
   (format, bell) = engine.start()
-  var hand = Hand<P>.new(crew.lead)
-  result = play((frames, input, edit output) => {
-    render(engine, edit hand, format, bell, frames, input, edit output)
-  }) catch e {
+  var lead = Lead { hand: Hand<P>.new(crew.lead), format, bell, bells: engine.shared_bells() }
+  result = play(
+    (frames, input, edit output) => lead.render(engine, frames, input, edit output)
+  ) catch e {
     engine.stop()
     fail e
   }
@@ -22,23 +22,24 @@ pub fn run_audio<P: Processor, R: Owned, E>(
   result
 }
 
-fn render<P: Processor>(
+type Lead<P: Owned> { hand: Hand<P>, format: Format, bell: Notify, bells: Bells }
+
+fn Lead.render<P: Processor>(
+  edit self,
   engine: port Engine<P>,
-  edit hand: Hand<P>,
-  format: Format,
-  bell: Notify,
   frames: Size,
   input: [Sample],
   edit output: [Sample],
 ) -> Block {
-  require format.fits(frames, input, output)
+  require @format.fits(frames, input, output)
 
-  block = engine.begin_block(frames, input)
+  (block, is_switch) = engine.begin_block(frames, input)
+  if is_switch { @bells.cleanup.wake_all() }
 
   // A block that has begun is always finished, even after a cancel, since helpers hold parts of it.
   // The second wait is timed because the wake may have come between the two.
-  while work(engine, edit hand) is :sleep {
-    if bell.wait() is not :woke { _ = as_cleanup(() => bell.wait(1ms)) }
+  while work(engine, edit @hand) is :sleep {
+    if @bell.wait() is not :woke { _ = as_cleanup(() => @bell.wait(1ms)) }
   }
 
   engine.read_output(edit output)
@@ -65,4 +66,65 @@ fn work<P: Processor>(engine: port Engine<P>, edit hand: Hand<P>) -> Step {
     :run(frames) = step else return step
     hand.strip.run(frames)
   }
+}
+
+// Runs the editing thread, of which an engine has at most one. `edit_patch` is given the engine's
+// patch, to change and `commit` as often as it likes. Its waits are canceled when the engine stops.
+pub fn run_editor<P: Processor, R: Owned, E>(
+  engine: port Engine<P>,
+  edit_patch: fn(edit Patch<P>) -> R fails E,
+) -> R fails E uses tasks {
+  var patch = engine.take_patch()
+  stop = engine.shared_bells().stop
+  tasks.cancel_when(
+    () => edit_patch(edit patch),
+    () => { _ = stop.wait_until(() => engine.is_stopped()) },
+  )
+}
+
+// Compiles the editor's patch on this thread, and returns the new version's number. The next block
+// to begin will use it. It first waits until the last commit has been adopted, and the cleanup
+// thread has collected what that replaced.
+//
+// Returns none if the engine has stopped or this task is canceled.
+pub fn commit<P: Processor>(engine: port Engine<P>, edit patch: Patch<P>) -> Size? uses tasks {
+  if not engine.shared_bells().editor.wait_until(() => engine.can_post()) { return none }
+
+  var plan: Plan<P>? = patch.compile()
+  engine.post(edit plan)
+  if plan is none { patch.version } else { none }
+}
+
+// Runs the cleanup thread, which frees old versions and passes their removed processors to
+// `retire`. Once the engine stops, it retires all the others and returns.
+//
+// After a cancel it carries on for the 5 s that cleanups get, so that a recorder can still be
+// saved. It returns false if the engine didn't stop in that time.
+pub fn run_cleanup<P: Processor, E>(
+  engine: port Engine<P>,
+  retire: fn(take Retired<P>) fails E,
+) -> ignorable Bool fails E uses tasks {
+  bells = engine.shared_bells()
+  as_cleanup(
+    () => loop {
+      match engine.take_chore() {
+        :nothing_yet => if bells.cleanup.wait() is not :woke { return false }
+        :superseded(plan) => {
+          bells.editor.wake_all()
+          retire_all(plan, retire)
+        }
+        :last(plan, unplayed) => {
+          retire_all(plan, retire)
+          if take unplayed is some(next) { retire_all(next, retire) }
+
+          return true
+        }
+      }
+    }
+  )
+}
+
+fn retire_all<P: Owned, E>(take plan: Plan<P>, retire: fn(take Retired<P>) fails E) fails E {
+  retired = plan.retire()
+  for gone in take retired { retire(gone) }
 }
