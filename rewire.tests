@@ -26,15 +26,20 @@ fn Journal.retire(edit self, take gone: Retired<Probe>) {
 
 locked port Notes = Journal { record, note_commit, retire, everything }
 
-fn play_blocks(count: Size) {
+fn play_block(number: Int, render: fn(Size, [Sample], edit [Sample]) -> Block) {
+  frames = sessions.frames_in(number)
+  var output = List<Sample>.filled(studio.outputs * frames, 99)
+  committed = Notes.everything().committed
+  block = render(frames, sessions.tracks(number), edit output)
+  expect block.version >= committed
+  Notes.record(Take { block, output })
+}
+
+fn play_blocks(count: Size, gap: Duration? = none) {
   run_audio(Studio, render => {
     for number in 0..count {
-      frames = sessions.frames_in(number)
-      var output = List<Sample>.filled(studio.outputs * frames, 99)
-      committed = Notes.everything().committed
-      block = render(frames, sessions.tracks(number), edit output)
-      expect block.version >= committed
-      Notes.record(Take { block, output })
+      play_block(number, render)
+      if gap is some(time) { _ = tasks.sleep(time) }
     }
   })
 }
@@ -100,4 +105,147 @@ test "any number of threads plays the model's samples, whenever the edits land" 
 
   expect journal.takes.size == 6
   expect_as_model(journal, versions)
+}
+
+// Two effects in parallel, and then each of them removed in turn.
+fn shrinking_session() -> List<List<Edit>> {
+  var first: List<Edit> = [:add(Probe.noisy(1)), :add(Probe.noisy(3))]
+  for n in 0..2 {
+    first.push(:connect(:input(0), :processor(n)))
+    first.push(:connect(:processor(n), :output(0)))
+  }
+
+  [first, [:remove(:processor(0))], [:remove(:processor(1)), :add(Probe.noisy(0))], []]
+}
+
+fn clean_up() {
+  expect run_cleanup(Studio, (take gone) => Notes.retire(gone))
+}
+
+test "the audio plays on while the cleanup thread is held up, and the editor waits" {
+  versions = shrinking_session()
+  journal = with Studio = Engine.new(patch_from(versions[0])), Notes = Journal {} {
+    cores.each(3, core => match core {
+      0 => play_blocks(6, gap: 1s)
+      1 => {
+        _ = tasks.sleep(500ms)
+        commit_each(versions[1..])
+      }
+      else => {
+        _ = tasks.sleep(3500ms)
+        clean_up()
+      }
+    })
+
+    Notes.everything()
+  }
+
+  expect journal.takes.map(played => played.block.version) == [1, 2, 2, 2, 3, 4]
+  expect_as_model(journal, versions)
+}
+
+test "the audio plays on while the editor is busy, and its end cancels the editor" {
+  versions = shrinking_session()
+  journal = with Studio = Engine.new(patch_from(versions[0])), Notes = Journal {} {
+    cores.each(3, core => match core {
+      0 => play_blocks(3, gap: 1s)
+      1 => run_editor(Studio, (edit patch) => {
+        expect patch.remove(:processor(0)) succeeds
+        expect tasks.sleep(1h) is :canceled
+        expect commit(Studio, edit patch) is none
+      })
+      else => clean_up()
+    })
+
+    Notes.everything()
+  }
+
+  expect journal.takes.map(played => played.block.version) == [1, 1, 1]
+  expect_as_model(journal, versions)
+}
+
+test "a commit that times out loses no edits" {
+  versions = shrinking_session()
+  journal = with Studio = Engine.new(patch_from(versions[0])), Notes = Journal {} {
+    cores.each(3, core => match core {
+      0 => {
+        _ = tasks.sleep(2s)
+        play_blocks(2, gap: 1s)
+      }
+      1 => run_editor(Studio, (edit patch) => {
+        for change in versions[1] { expect sessions.apply(edit patch, change) }
+        expect commit(Studio, edit patch) == 2
+        for change in versions[2] { expect sessions.apply(edit patch, change) }
+        expect tasks.limit_waits(1s, () => commit(Studio, edit patch)) is none
+        expect commit(Studio, edit patch) == 3
+        Notes.note_commit(3)
+      })
+      else => clean_up()
+    })
+
+    Notes.everything()
+  }
+
+  expect journal.takes.map(played => played.block.version) == [2, 3]
+  expect_as_model(journal, versions)
+}
+
+test "a version that's committed and never played still has its processors retired" {
+  versions: List<List<Edit>> = [[], [:add(Probe.noisy(2))]]
+  journal = with Studio = Engine.new(patch_from(versions[0])), Notes = Journal {} {
+    commit_each(versions[1..])
+    play_blocks(0)
+    clean_up()
+    Notes.everything()
+  }
+
+  expect journal.retired.values() == [Probe.noisy(2)]
+}
+
+type Unplugged {}
+
+test "when the device fails, every processor is still retired" {
+  versions = shrinking_session()
+  journal = with Studio = Engine.new(patch_from(versions[0])), Notes = Journal {} {
+    expect simulate(only: [], () => cores.each(4, core => match core {
+      0 => run_audio(Studio, render => {
+        for number in 0..3 { play_block(number, render) }
+        fail Unplugged {}
+      })
+      1 => commit_each(versions[1..])
+      2 => clean_up()
+      else => run_helper(Studio)
+    })) fails Unplugged {}
+
+    Notes.everything()
+  }
+
+  expect journal.takes.size == 3
+  expect_as_model(journal, versions)
+}
+
+test "when another thread fails and cancels the rest, each block is still finished" {
+  versions = shrinking_session()
+  journal = with Studio = Engine.new(patch_from(versions[0])), Notes = Journal {} {
+    expect simulate(only: [], () => cores.each(5, core => match core {
+      0 => play_blocks(4)
+      1 => {
+        commit_each(versions[1..2])
+        fail Unplugged {}
+      }
+      2 => clean_up()
+      else => run_helper(Studio)
+    })) fails Unplugged {}
+
+    Notes.everything()
+  }
+
+  expect journal.takes.size == 4
+  expect_as_model(journal, versions)
+}
+
+test "a canceled cleanup thread says so if the audio never stops" {
+  with Studio = Engine.new(patch_from([])) {
+    expect not tasks.limit_waits(1s, () => run_cleanup(Studio, (take _) => {}))
+  }
 }

@@ -86,7 +86,8 @@ pub fn run_editor<P: Processor, R: Owned, E>(
 // to begin will use it. It first waits until the last commit has been adopted, and the cleanup
 // thread has collected what that replaced.
 //
-// Returns none if the engine has stopped or this task is canceled.
+// Returns none if the engine has stopped. It also does if a cancel or a deadline ends that wait,
+// and then the edits stay in the patch for the next commit.
 pub fn commit<P: Processor>(engine: port Engine<P>, edit patch: Patch<P>) -> Size? uses tasks {
   if not engine.shared_bells().editor.wait_until(() => engine.can_post()) { return none }
 
