@@ -1,0 +1,43 @@
+fn through(take effect: Effect, blocks: [List<Sample>]) -> List<Sample> {
+  var running = take effect, heard = List<Sample>()
+  for block in blocks {
+    var samples = copy block
+    running.process(edit samples)
+    heard.extend(samples)
+  }
+
+  heard
+}
+
+expect through(gain(unity / 2), [[100, -101, 0]]) == [50, -50, 0]
+expect through(gain(-unity), [[7, Sample.min_value()]]) == [-7, Sample.max_value()]
+expect through(low_pass(unity / 2), [[800, 800], [800, 0]]) == [400, 600, 700, 350]
+expect through(echo(2, unity / 2), [[-4, 0, 0], [0, 0, 0, 0, 0]]) == [-4, 0, -2, 0, -1, 0, 0, 0]
+
+test "a limiter passes a quiet signal unchanged, as late as it says" {
+  expect limiter(100, 2).latency() == 2
+  expect through(limiter(100, 2), [[100, -100, 3], [0, 0]]) == [0, 0, 100, -100, 3]
+}
+
+test "a limiter recovers after a peak" {
+  heard = through(limiter(1024, 4), [[2048], List.filled(5000, 1000)])
+  expect heard[4] == 1024 and heard[5] == 500 and heard.last() == 1000
+}
+
+test "nothing gets past a limiter" (blocks: [List<Sample>]) {
+  ceiling: Sample = each(0, 1000, 1 << 30)
+  heard = through(limiter(ceiling, each(1, 3, 8)), blocks + [List.filled(8, 0)])
+  expect heard.all(sample => Int(sample).abs() <= ceiling)
+}
+
+test "no effect cares where its blocks end" (blocks: [List<Sample>], amount: Fraction) {
+  for effect in [gain(i32(amount)), low_pass(amount), echo(3, amount), limiter(5000, 3)] {
+    expect through(effect, blocks) == through(effect, [blocks.flatten()])
+  }
+}
+
+test "a filter stays in range when it's thrown from one extreme to the other" (speed: Fraction) {
+  (high, low) = (Sample.max_value(), Sample.min_value())
+  heard = through(low_pass(speed), [List.filled(200, high), List.filled(200, low)])
+  expect heard[..200].is_sorted() and heard[200..].reversed().is_sorted()
+}
