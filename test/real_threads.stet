@@ -1,0 +1,22 @@
+// The other tests simulate their threads. This one races real ones, including more of them than
+// most machines have cores.
+
+import ../bench/stage { Stage }
+
+fn main() -> u8 {
+  session = Stage { tracks: 24, frames: 32, blocks: 3000 }
+  for helpers in [0, 2, 12] {
+    heard = session.play_live(helpers, is_edited: true)
+    if not heard.any(block => block.version > 1) {
+      Log.line("with {helpers} helpers, no edit was ever heard")
+      return 1
+    }
+
+    if not session.matches_one_thread(heard) {
+      Log.line("with {helpers} helpers, the samples differ from a single-threaded run")
+      return 1
+    }
+  }
+
+  0
+}
