@@ -2,7 +2,7 @@
 // decisions: the engine supplies the lock and does the waking.
 
 import ./plan { Plan }
-import ./strip { Strip }
+import ./strip { Processor, Strip }
 
 // The most threads that a Stet program can run.
 pub const max_workers = 256
@@ -15,16 +15,39 @@ type State = absent | awake | asleep | called
 
 pub type Crew { states: List<State>, pub readonly size: Size = 1 }
 
-// What a worker has to itself. `strip` is empty unless `holds` has its number.
-pub data Hand<P: Owned> { worker: Size, strip: Strip<P>, holds: Size? = none }
+// A light strip runs in less time than it takes to pass the lock between cores. So when there's
+// plenty ready, a worker takes up to this many in a turn.
+const max_loans = 8
 
-pub fn Hand.new<P: Owned>(worker: Size) -> Hand<P> { Hand { worker, strip: Strip {} } }
+data Loan<P: Owned> { number: Size = 0, strip: Strip<P> = Strip {} }
 
-// What a worker does next: run its strip for that many frames, wait to be woken, or leave its loop.
+// The strips that a worker has to itself, which are the first `count`.
+pub type Hand<P: Owned> {
+  pub readonly worker: Size,
+  loans: [Loan<P>; max_loans],
+  pub readonly count: Size = 0,
+} where count <= max_loans
+
+pub fn Hand.new<P: Owned>(worker: Size) -> Hand<P> {
+  claim never allocates
+
+  // These are written out because a Loan can't be copied.
+  Hand { worker, loans: [Loan {}, Loan {}, Loan {}, Loan {}, Loan {}, Loan {}, Loan {}, Loan {}] }
+}
+
+pub fn Hand.run<P: Processor>(edit self, frames: Size) {
+  claim never allocates
+  claim never frees
+
+  for edit loan in @loans[..@count] { loan.strip.run(frames) }
+}
+
+// What a worker does next: run its strips for that many frames, wait to be woken, or leave its
+// loop.
 pub type Step = run(Size) | sleep | finish
 
 // A turn wakes at most two workers, and each of those can wake two more. So many of them get going
-// quickly, and none spends long on system calls before it starts its own strip.
+// quickly, and none spends long on system calls before it starts its own strips.
 pub data Turn { step: Step, wake: [Size?; 2] = [none, none] }
 
 pub fn Crew.new() -> Crew {
@@ -47,17 +70,22 @@ pub fn Crew.leave(edit self, helper: Size, ready_count: Size) -> Size? {
   @call_for(ready_count)
 }
 
-// Takes back the strip that a worker has run, if any, and gives it the next.
+// Takes back the strips that a worker has run, and gives it the next ones.
 pub fn Crew.take_turn<P: Owned>(edit self, edit plan: Plan<P>, edit hand: Hand<P>) -> Turn {
   claim never allocates
   claim never frees
 
   @states[hand.worker] = :awake
-  if hand.holds is some(strip) { plan.return_strip(strip, edit hand.strip) }
+  for edit loan in hand.loans[..hand.count] { plan.return_strip(loan.number, edit loan.strip) }
 
-  // The worker serves itself first, so others are only woken for what's left over.
-  hand.holds = plan.lend_strip(edit hand.strip)
-  if hand.holds is not none {
+  // The worker serves itself first, so others are only woken for what's left over. It takes half of
+  // an even share, so that the turns get shorter toward the end, and the workers finish together.
+  hand.count = min(plan.ready_count.ceil_div(2 * @size), max_loans)
+  for edit loan in hand.loans[..hand.count] {
+    loan.number = plan.lend_strip(edit loan.strip) else panic("that many are ready")
+  }
+
+  if hand.count > 0 {
     wake = [@call_for(plan.ready_count), @call_for(plan.ready_count)]
     return Turn { step: :run(plan.frames), wake }
   }

@@ -30,7 +30,7 @@ fn Rehearsal.new(edit patch: Patch<Probe>, helpers: Size) -> Rehearsal {
 fn Rehearsal.turn(edit self, worker: Size) -> Turn {
   turn = @crew.take_turn(edit @plan, edit @hands[worker])
   @sleepers.swap_remove(worker)
-  if turn.step is :run(frames) { @hands[worker].strip.run(frames) }
+  if turn.step is :run(frames) { @hands[worker].run(frames) }
   if turn.step is :sleep { @sleepers.add(worker) }
   for woken in turn.wake {
     if woken is some(sleeper) { expect @sleepers.swap_remove(sleeper) }
@@ -78,6 +78,12 @@ test "a wide split spreads its wakes, and stops when each strip has a worker com
   expect rehearsal.turn(lead).wake == [1, 2]
   expect rehearsal.turn(1).wake == [3, none]
   expect rehearsal.turn(2).wake == [none, none]
+}
+
+test "a worker takes several strips when there are plenty, and one at a time near the end" {
+  var rehearsal = fan(40, helpers: 1), counts = List<Size>()
+  while rehearsal.turn(lead).step is :run(_) { counts.push(rehearsal.hands[lead].count) }
+  expect counts == [1, 8, 8, 6, 5, 4, 3, 2, 1, 1, 1, 1, 1]
 }
 
 test "a helper that leaves when it's been called passes the call on" {

@@ -64,7 +64,7 @@ fn work<P: Processor>(engine: port Engine<P>, edit hand: Hand<P>) -> Step {
     }
 
     :run(frames) = step else return step
-    hand.strip.run(frames)
+    hand.run(frames)
   }
 }
 
