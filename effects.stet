@@ -74,7 +74,7 @@ fn LowPass.process(edit self, edit samples: [Sample]) {
 
 type Ring { samples: List<Sample>, at: Size = 0 } where at < samples.size
 
-fn Ring.new(frames: Size) -> Ring { Ring { samples: List.filled(frames, 0) } }
+fn Ring.new(frames: Size) -> Ring { Ring { samples: signal.silence(frames) } }
 inline fn Ring.oldest(self) -> Sample { @samples[@at] }
 
 inline fn Ring.replace_oldest(edit self, sample: Sample) {

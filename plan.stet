@@ -62,7 +62,7 @@ pub fn Plan.new<P: Owned>(
     handover,
     strips,
     input_strips,
-    outputs: List.filled(format.outputs, List<Sample>.filled(format.max_frames, 0)),
+    outputs: List.filled(format.outputs, signal.silence(format.max_frames)),
     feed_counts: layout.strips.map(strip => strip.inlet_count),
     feeds_missing: List.filled(layout.strips.size, 0),
     ready: List.filled(layout.strips.size, 0),

@@ -10,6 +10,15 @@ pub inline fn clip(value: Int) -> Sample {
   Sample(value.clamp(Int(Sample.min_value()), Int(Sample.max_value())))
 }
 
+// Returns a buffer of zeros for an audio thread. A large list of zeros only gets its pages from the
+// system when they're first written, which took over a millisecond for ten seconds of sound. So
+// this writes to all of them now.
+pub fn silence(frames: Size) -> List<Sample> {
+  var samples = List<Sample>.filled(frames, 1)
+  samples.fill(0)
+  samples
+}
+
 // Fills `out` with the sum of the sources. Only the total is clipped, so their order doesn't
 // matter.
 pub simd fn mix(sources: [List<Sample>], edit out: [Sample]) {
@@ -43,7 +52,7 @@ pub spec fn Delay.held(self) -> [Sample] { @ring[@oldest..] + @ring[..@oldest] }
 pub fn Delay.new(frames: Size) -> Delay {
   claim result.held().size == frames and result.held().all(sample => sample == 0)
 
-  Delay { ring: List.filled(frames, 0), oldest: 0 }
+  Delay { ring: silence(frames), oldest: 0 }
 }
 
 pub fn Delay.process(edit self, edit samples: [Sample]) {

@@ -4,6 +4,8 @@ fn mixed(sources: [List<Sample>], frames: Size) -> List<Sample> {
   out
 }
 
+expect silence(3) == [0, 0, 0]
+
 test "a mix of nothing is silence" { expect mixed([], 3) == [0, 0, 0] }
 
 test "a mix clips its total, and not the sums on the way to it" {

@@ -33,7 +33,7 @@ pub data Strip<P: Owned> {
 
 // Returns a strip whose seats are empty.
 pub fn Strip.new<P: Owned>(layout: StripLayout, max_frames: Size) -> Strip<P> {
-  buffer = List<Sample>.filled(max_frames, 0)
+  buffer = signal.silence(max_frames)
 
   // An input channel has no wire leading in, but gets an inlet for the device's samples.
   inlet_count = if layout.nodes[0] is :input(_) { 1 } else { layout.inlet_count }
