@@ -39,6 +39,7 @@ test "each refusal says what's wrong" {
   expect refusal(w => w.disconnect(:input(0), :output(2))) == "output(2) isn't in the patch"
   expect refusal(w => w.connect(:input(0), :output(0))) == "input(0) already feeds output(0)"
   expect refusal(w => w.disconnect(:input(0), :output(1))) == "input(0) doesn't feed output(1)"
+  expect refusal(w => w.connect(w.add(0), :processor(0))).ends_with("would close a loop")
   expect refusal(w => w.remove(:input(0))).ends_with("so it can't be removed")
   expect refusal(w => w.connect(:output(0), :output(1))).ends_with("or enter an input")
   expect refusal(w => w.connect(w.add(0), :input(0))).ends_with("or enter an input")
