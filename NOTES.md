@@ -4,6 +4,11 @@
 - Should an actor's headphone feed be allowed to run ahead of the other outputs? The spec only
   aligns paths that meet at a mix. Here all outputs are aligned too, so that a stereo pair can't
   drift apart, and so one slow effect delays every output that the engine has.
+- Does "never allocate" cover Stet's runtime? It does a little housekeeping, about once a second, on
+  any thread that waits, and a package can't turn that off. It's taken to mean the engine's own work.
+- Does "never wait for compilation" rule out any lock that the editor shares? It's taken not to. The
+  editor holds the engine's lock for one swap, after it has compiled. Stet's lock-free counters would
+  avoid even that, but only a package that its users fully trust may use them.
 
 ## Rules that must always hold
 1. Every block is rendered by one version of the graph, from its first processor to its last.
@@ -13,3 +18,19 @@
 4. A processor that survives an edit carries on from where it was, and hears every block once.
 5. A processor is retired once, after its last block has finished, and never on an audio thread.
 6. The audio threads never allocate or free, and never wait for compilation or cleanup.
+
+## Other rules
+- A processor has one channel in and one out, and its latency is fixed once it's added. To change
+  its settings, replace it.
+- Every processor in the graph runs in every block, even if it has no wires. One that doesn't lead
+  to an output adds nothing to the latency.
+- A mix adds its wires exactly, and clips only the total. There's at most one wire between two nodes.
+- A switch is a cut, with no crossfade. A wire that's in both versions keeps the samples in its delay:
+  if the delay grows, silence is played first, and if it shrinks, the oldest are skipped. A new wire's
+  delay starts silent, and a removed wire's samples are lost.
+- A block may have any number of frames up to the format's most, including none.
+- A live engine skips no version, except one that's still waiting when the audio stops. That one's
+  processors are retired without having run.
+- A processor that's never part of a successful commit is dropped, and isn't passed to cleanup.
+- With no cleanup thread, the second commit waits until the audio stops. If the cleanup function
+  fails, the processors that it hasn't been given are dropped.

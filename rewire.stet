@@ -1,4 +1,8 @@
 // An audio graph that can be rewired while it plays.
+//
+// Build a Patch of processors. To play it live, give it to an Engine, and call `run_audio`,
+// `run_helper`, `run_editor` and `run_cleanup` on threads of their own. To render it on one thread,
+// give it to a Player.
 
 pub module
 

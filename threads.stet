@@ -1,4 +1,7 @@
 // What each thread runs. A package can't start threads, so the program gives each of these its own.
+//
+// Call them straight from `cores.each`. Inside `tasks.isolated` or a pool's task, the runtime
+// copies whatever passes through a locked port, which here is whole strips and plans.
 
 part of rewire
 
@@ -82,9 +85,9 @@ pub fn run_editor<P: Processor, R: Owned, E>(
   )
 }
 
-// Compiles the editor's patch on this thread, and returns the new version's number. The next block
-// to begin will use it. It first waits until the last commit has been adopted, and the cleanup
-// thread has collected what that replaced.
+// Compiles `run_editor`'s patch on this thread, and returns the new version's number. The next
+// block to begin will use it. It first waits until the last commit has been adopted, and the
+// cleanup thread has collected what that replaced.
 //
 // Returns none if the engine has stopped. It also does if a cancel or a deadline ends that wait,
 // and then the edits stay in the patch for the next commit.
