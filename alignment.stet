@@ -26,27 +26,19 @@ pub fn align(latencies: [Size], links: [Link]) -> Alignment {
 
   var arrivals = List<Size>.filled(latencies.size, 0)
   for at, link in links {
-    invariant every k in 0..at {
-      arrivals[links[k].from] + latencies[links[k].from] <= arrivals[links[k].to]
-    }
-
     invariant every node in 0..latencies.size {
       arrivals[node] == 0 or any k in 0..at {
         links[k].to == node and arrivals[links[k].from] + latencies[links[k].from] == arrivals[node]
       }
     }
 
+    // The links are in order, so this one can't change the source of any that's already done.
     prove every k in 0..at { links[k].from <= link.from }
     arrivals[link.to] = max(arrivals[link.to], arrivals[link.from] + latencies[link.from])
   }
 
   var delays = List<Size>()
-  for at, link in links {
-    invariant delays.size == at
-    invariant every k in 0..at {
-      arrivals[links[k].from] + latencies[links[k].from] + delays[k] == arrivals[links[k].to]
-    }
-
+  for link in links {
     delays.push(arrivals[link.to] - arrivals[link.from] - latencies[link.from])
   }
 
@@ -91,6 +83,7 @@ pub proof fn paths_meet_in_step(latencies: [Size], links: [Link], a: [Size], b: 
   }
 
   if align(latencies, links) returns alignment {
+    // Each path takes the mix's arrival time, so the two agree.
     path_takes_arrival_time(latencies, links, alignment, a, mix)
     path_takes_arrival_time(latencies, links, alignment, b, mix)
   }

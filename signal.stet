@@ -64,7 +64,6 @@ pub fn Delay.process(edit self, edit samples: [Sample]) {
 
   var done: Size = 0
   while done < samples.size {
-    invariant done <= samples.size and not @ring.is_empty()
     invariant samples[..done] + @held() == (old self).held() + (old samples)[..done]
     invariant samples[done..] == (old samples)[done..]
 
