@@ -2,11 +2,16 @@
 
 pub module
 
-import ./signal { Sample, clip }
+part limiter
+
+import cpu/simd512
+import ./history { History }
+import ./scaling { Cut, Factor, scale, turn_down }
 import ./strip { Processor }
+import ./tile { Count, Sample, Tile, clip, put_row, row_at, row_size, tile_size }
 
 // Levels are fixed-point numbers, in which this stands for 1.
-pub const unity = 1 << 16
+pub const unity = scaling.unity
 
 pub type Fraction = Int where 0 <= it <= unity
 
@@ -16,14 +21,14 @@ pub type Effect = gain(i32) | low_pass(LowPass) | echo(Echo) | limiter(Limiter)
 pub fn gain(level: i32) -> Effect uses nothing { :gain(level) }
 
 // A one-pole filter. At each frame, the output moves this fraction of the way to the input.
-pub fn low_pass(speed: Fraction) -> Effect uses nothing { :low_pass(LowPass { speed }) }
+pub fn low_pass(speed: Fraction) -> Effect uses nothing { :low_pass(LowPass { speed: i32(speed) }) }
 
 // Adds the output from `frames` ago, times `feedback`. The direct sound isn't late, so an echo has
 // no latency.
 pub fn echo(frames: Size, feedback: Fraction) -> Effect uses nothing {
   require frames > 0
 
-  :echo(Echo { feedback, past: Ring.new(frames) })
+  :echo(Echo { feedback: i32(feedback), past: tile.silence(frames) })
 }
 
 // Keeps every sample within `ceiling` of 0, by turning down before a peak. Its latency is
@@ -31,95 +36,112 @@ pub fn echo(frames: Size, feedback: Fraction) -> Effect uses nothing {
 pub fn limiter(ceiling: Sample, lookahead: Size) -> Effect uses nothing {
   require ceiling >= 0, lookahead > 0
 
-  :limiter(Limiter { ceiling, waiting: Ring.new(lookahead) })
+  :limiter(Limiter.new(ceiling, lookahead))
 }
 
 pub Effect is Processor {
   fn latency(self) -> Size uses nothing {
     match self {
       :gain(_) | :low_pass(_) | :echo(_) => 0
-      :limiter(state) => state.waiting.samples.size
+      :limiter(state) => state.lookahead
     }
   }
 
-  fn process(edit self, edit samples: [Sample]) uses nothing {
+  fn process(edit self, edit samples: [Sample]) uses nothing { @process_by_tiles(edit samples) }
+}
+
+simd fn Effect.process_by_tiles(edit self, edit samples: [Sample]) {
+  simd512.enable()
+  var work: Tile = [0; tile_size]
+  for start in 0..samples.size by tile_size {
+    count: Count = min(tile_size, samples.size - start)
+    tile.load(edit work, samples[start..start + count])
     match edit self {
-      :gain(level) => amplify(edit samples, level)
-      :low_pass(state) => state.process(edit samples)
-      :echo(state) => state.process(edit samples)
-      :limiter(state) => state.process(edit samples)
+      :gain(level) => amplify(edit work, level)
+      :low_pass(state) => state.process(edit work, count)
+      :echo(state) => state.process(edit work, count)
+      :limiter(state) => if not state.pass_if_quiet(edit work, count) {
+        state.process(edit work, count)
+      }
     }
+
+    tile.store(work, edit samples[start..start + count])
   }
 }
 
-// This rounds toward 0, so that echoes die away to silence.
-inline fn scale(sample: Sample, level: Int) -> Int { Int(sample) * level / unity }
+inline fn amplify(edit samples: Tile, level: i32) {
+  // No sample that's within this of 0 can be scaled out of range.
+  safe = u32(Sample.max_value()) >> (level.abs() >> 16).bit_width()
+  if tile.exceeds(samples, safe) {
+    for edit sample in samples { sample = clip(scale(sample, level)) }
+    return
+  }
 
-simd fn amplify(edit samples: [Sample], level: i32) {
-  for edit sample in samples { sample = clip(scale(sample, level)) }
+  factor = Factor.new(level)
+  for start in 0..tile_size by row_size {
+    put_row(edit samples, start, factor.times(row_at(samples, start)))
+  }
 }
 
 // `output` is scaled up by `unity`, so that a slow filter doesn't stall on rounding.
-pub type LowPass { speed: Fraction, output: Int = 0 }
+pub type LowPass { speed: Cut, output: Smoothed = 0 }
 
-fn LowPass.process(edit self, edit samples: [Sample]) {
-  var output = @output
-  for edit sample in samples {
-    output += (Int(sample) - (output >> 16)) * @speed
+type Smoothed = Int where -(1 << 47) <= it < 1 << 47
+
+inline fn smooth(output: Smoothed, sample: Sample, speed: Cut) -> Smoothed {
+  output + Int(sample) * Int(speed) - (output >> 16) * Int(speed)
+}
+
+inline fn LowPass.process(edit self, edit samples: Tile, count: Count) {
+  var output: Smoothed = @output
+  for edit sample in samples[..count] {
+    output = smooth(output, sample, @speed)
     sample = Sample(output >> 16)
   }
 
   @output = output
 }
 
-type Ring { samples: List<Sample>, at: Size = 0 } where at < samples.size
+// `past` is a ring of the output, whose oldest sample is at `at`.
+pub type Echo { feedback: Cut, past: List<Sample>, at: Size = 0 } where at < past.size
 
-fn Ring.new(frames: Size) -> Ring { Ring { samples: signal.silence(frames) } }
-inline fn Ring.oldest(self) -> Sample { @samples[@at] }
+inline fn Echo.process(edit self, edit samples: Tile, count: Count) {
+  if count < tile_size or @at + tile_size >= @past.size {
+    @process_in_runs(edit samples[..count])
+    return
+  }
 
-inline fn Ring.replace_oldest(edit self, sample: Sample) {
-  @samples[@at] = sample
-  @at = if @at + 1 == @samples.size { 0 } else { @at + 1 }
+  factor = Factor.new(@feedback)
+  edit past = @past[@at..@at + tile_size]
+  for start in 0..tile_size by row_size {
+    var row = factor.times(row_at(past, start))
+    for k in 0..row_size { row[k] = row[k].saturating_add(samples[start + k]) }
+    put_row(edit samples, start, row)
+    put_row(edit past, start, row)
+  }
+
+  @at += tile_size
+
+  // A session's echoes don't all fit in a core's cache, and it won't guess where each is going.
+  for ahead in row_size..=tile_size by row_size { @past.prefetch(@at + ahead - 1) }
 }
 
-pub type Echo { feedback: Fraction, past: Ring }
-
-fn Echo.process(edit self, edit samples: [Sample]) {
-  for edit sample in samples {
-    sample = clip(Int(sample) + scale(@past.oldest(), @feedback))
-    @past.replace_oldest(sample)
+// A run reaches no further than the end of the ring.
+simd fn Echo.process_in_runs(edit self, edit samples: [Sample]) {
+  var done: Size = 0
+  while done < samples.size {
+    count = min(samples.size - done, @past.size - @at)
+    add_echo(edit samples[done..done + count], edit @past[@at..@at + count], @feedback)
+    @at = if @at + count == @past.size { 0 } else { @at + count }
+    done += count
   }
 }
 
-pub type Limiter {
-  ceiling: Sample,
-  waiting: Ring,
-  level: Fraction = unity,
-  // The highest levels that are safe for this lap of the ring and for the last. Between them, those
-  // laps have every sample that's waiting.
-  safe_this_lap: Fraction = unity,
-  safe_last_lap: Fraction = unity,
-}
+inline fn add_echo(edit samples: [Sample], edit past: [Sample], feedback: Cut) {
+  require samples.size == past.size
 
-// How much a limiter's level recovers in a frame. From half, it takes 85 ms at 48 kHz.
-const release_step = 8
-
-fn Limiter.process(edit self, edit samples: [Sample]) {
-  // This reaches any level by the time that the sample which needs it comes out.
-  attack_step = unity.ceil_div(@waiting.samples.size)
-
-  for edit sample in samples {
-    peak = Int(sample).abs()
-    if peak * @safe_this_lap > Int(@ceiling) * unity {
-      @safe_this_lap = Int(@ceiling) * unity / peak
-    }
-
-    target = min(@safe_this_lap, @safe_last_lap)
-    @level = max(@level - attack_step, min(@level + release_step, target))
-
-    delayed = @waiting.oldest()
-    @waiting.replace_oldest(sample)
-    sample = Sample(scale(delayed, @level))
-    if @waiting.at == 0 { (@safe_last_lap, @safe_this_lap) = (@safe_this_lap, unity) }
+  for i in 0..samples.size {
+    sum = samples[i].saturating_add(turn_down(past[i], feedback))
+    (samples[i], past[i]) = (sum, sum)
   }
 }

@@ -1,3 +1,6 @@
+import random
+import ./plain_effects { PlainEffect, made_up_setting, made_up_sound }
+
 fn through(take effect: Effect, blocks: [List<Sample>]) -> List<Sample> {
   var running = take effect, heard = List<Sample>()
   for block in blocks {
@@ -40,4 +43,19 @@ test "a filter stays in range when it's thrown from one extreme to the other" (s
   (high, low) = (Sample.max_value(), Sample.min_value())
   heard = through(low_pass(speed), [List.filled(200, high), List.filled(200, low)])
   expect heard[..200].is_sorted() and heard[200..].reversed().is_sorted()
+}
+
+test "each effect gives its plain version's samples" (seed: u64) {
+  var rng = random.new(seed)
+  for kind in 0..4 {
+    setting = made_up_setting(edit rng, kind)
+    var effect = setting.effect(), plain = PlainEffect.new(setting)
+    for _ in 0..8 {
+      var heard = made_up_sound(edit rng, if rng.below(2) == 0 { 64 } else { rng.below(150) })
+      var expected = copy heard
+      effect.process(edit heard)
+      plain.process(edit expected)
+      expect heard == expected
+    }
+  }
 }

@@ -4,6 +4,7 @@ import ./handover { Handover, Move }
 import ./layout { Layout }
 import ./signal { Sample }
 import ./strip { Strip }
+import ./tile
 import ./wiring { Node }
 
 // The device's channel counts, and the most frames that it asks for at a time.
@@ -62,7 +63,7 @@ pub fn Plan.new<P: Owned>(
     handover,
     strips,
     input_strips,
-    outputs: List.filled(format.outputs, signal.silence(format.max_frames)),
+    outputs: List.filled(format.outputs, tile.silence(format.max_frames)),
     feed_counts: layout.strips.map(strip => strip.inlet_count),
     feeds_missing: List.filled(layout.strips.size, 0),
     ready: List.filled(layout.strips.size, 0),

@@ -1,23 +1,11 @@
 // What happens to samples between processors: mixing and delay.
 
-pub type Sample = i32
+import ./tile { clip, silence }
+
+pub type Sample = tile.Sample
 
 // How many frames are summed at a time, so that their totals fit on the stack.
 const tile_size = 128
-
-// Returns the nearest value that a Sample can hold.
-pub inline fn clip(value: Int) -> Sample {
-  Sample(value.clamp(Int(Sample.min_value()), Int(Sample.max_value())))
-}
-
-// Returns a buffer of zeros for an audio thread. A large list of zeros only gets its pages from the
-// system when they're first written, which took over a millisecond for ten seconds of sound. So
-// this writes to all of them now.
-pub fn silence(frames: Size) -> List<Sample> {
-  var samples = List<Sample>.filled(frames, 1)
-  samples.fill(0)
-  samples
-}
 
 // Fills `out` with the sum of the sources. Only the total is clipped, so their order doesn't
 // matter.

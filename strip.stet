@@ -3,6 +3,7 @@
 
 import ./layout { Destination, StripLayout }
 import ./signal { Delay, Sample }
+import ./tile
 import ./wiring { Node }
 
 // An effect, a generator or a recorder, with one channel in and one out.
@@ -33,7 +34,7 @@ pub data Strip<P: Owned> {
 
 // Returns a strip whose seats are empty.
 pub fn Strip.new<P: Owned>(layout: StripLayout, max_frames: Size) -> Strip<P> {
-  buffer = signal.silence(max_frames)
+  buffer = tile.silence(max_frames)
 
   // An input channel has no wire leading in, but gets an inlet for the device's samples.
   inlet_count = if layout.nodes[0] is :input(_) { 1 } else { layout.inlet_count }

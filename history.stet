@@ -1,0 +1,38 @@
+// The recent past of a signal, from which it can be read at any delay.
+
+import ./tile { Count, Sample, Tile, copy_tile, tile_size }
+
+// The ring is followed by a copy of its first tile, so a tile that's read is always in one piece.
+pub type History { ring: List<Sample>, next: Size = 0 }
+
+// How many frames a history has to hold for that delay. The spare tile is where it's written.
+pub fn capacity_for(delay: Size) -> Size { delay.round_up(tile_size) + tile_size }
+
+// Returns a history of silence.
+pub fn History.new(capacity: Size) -> History {
+  require capacity >= tile_size
+
+  History { ring: tile.silence(capacity + tile_size) }
+}
+
+pub inline fn History.write(edit self, samples: Tile, count: Count) {
+  capacity = @ring.size - tile_size
+  at = @next
+  copy_tile(edit @ring[at..at + tile_size], samples)
+  if at + tile_size > capacity {
+    @ring.copy_items(capacity, 0, at + tile_size - capacity)
+  } else if at == 0 {
+    copy_tile(edit @ring[capacity..], samples)
+  } else if at < tile_size {
+    @ring.copy_items(0, capacity, tile_size)
+  }
+
+  @next = at + count - Int(at + count >= capacity) * capacity
+}
+
+// Returns a tile's worth of samples, from the one that was written that many frames ago. To delay
+// what was just written, that's its count plus the delay.
+pub inline fn History.since(self, frames: Size) -> [Sample] {
+  at = @next - frames + Int(@next < frames) * (@ring.size - tile_size)
+  @ring[at..at + tile_size]
+}

@@ -1,0 +1,103 @@
+// The stock effects, a sample at a time, to compare the fast ones with.
+
+import random
+import ./effects { Effect, Fraction, unity }
+import ./tile { Sample }
+
+pub type Setting = gain(i32) | low_pass(Fraction) | echo(Size, Fraction) | limiter(Sample, Size)
+
+pub fn Setting.effect(self) -> Effect {
+  match self {
+    :gain(level) => effects.gain(level)
+    :low_pass(speed) => effects.low_pass(speed)
+    :echo(frames, feedback) => effects.echo(frames, feedback)
+    :limiter(ceiling, lookahead) => effects.limiter(ceiling, lookahead)
+  }
+}
+
+pub data PlainEffect {
+  setting: Setting,
+  ring: List<Sample>,
+  at: Size = 0,
+  output: Int = 0,
+  level: Int = unity,
+  safe_this_lap: Int = unity,
+  safe_last_lap: Int = unity,
+}
+
+pub fn PlainEffect.new(setting: Setting) -> PlainEffect {
+  size = match setting {
+    :gain(_) | :low_pass(_) => 1
+    :echo(frames, _) | :limiter(_, frames) => frames
+  }
+
+  PlainEffect { setting, ring: List.filled(size, 0) }
+}
+
+pub fn PlainEffect.process(edit self, edit samples: [Sample]) {
+  for edit sample in samples { sample = @next(sample) }
+}
+
+fn PlainEffect.next(edit self, sample: Sample) -> Sample {
+  match @setting {
+    :gain(level) => clip(Int(sample) * Int(level) / unity)
+    :low_pass(speed) => {
+      @output += (Int(sample) - (@output >> 16)) * speed
+      Sample(@output >> 16)
+    }
+    :echo(_, feedback) => {
+      sum = clip(Int(sample) + Int(@ring[@at]) * feedback / unity)
+      @replace_oldest(sum)
+      sum
+    }
+    :limiter(ceiling, lookahead) => {
+      peak = Int(sample).abs()
+      if peak * @safe_this_lap > Int(ceiling) * unity {
+        @safe_this_lap = Int(ceiling) * unity / peak
+      }
+
+      target = min(@safe_this_lap, @safe_last_lap)
+      @level = max(@level - unity.ceil_div(lookahead), min(@level + 8, target))
+
+      delayed = @ring[@at]
+      @replace_oldest(sample)
+      if @at == 0 { (@safe_last_lap, @safe_this_lap) = (@safe_this_lap, unity) }
+      Sample(Int(delayed) * @level / unity)
+    }
+  }
+}
+
+fn PlainEffect.replace_oldest(edit self, sample: Sample) {
+  @ring[@at] = sample
+  @at = (@at + 1) % @ring.size
+}
+
+fn clip(value: Int) -> Sample { Sample(max(-(1 << 31), min(value, (1 << 31) - 1))) }
+
+// Half of these numbers are on an edge.
+fn up_to(edit rng: random.Rng, most: Int) -> Int {
+  edge = rng.choice([0, 1, most / 2, most / 2 + 1, most - 1, most]) else panic("there are some")
+  if rng.below(2) == 0 { edge } else { rng.below(most + 1) }
+}
+
+pub fn made_up_setting(edit rng: random.Rng, kind: Int) -> Setting {
+  frames = 1 + up_to(edit rng, 16 << rng.below(5))
+  match kind {
+    0 => {
+      span = unity << rng.below(16)
+      :gain(i32(min(up_to(edit rng, 2 * span) - span, (1 << 31) - 1)))
+    }
+    1 => :low_pass(up_to(edit rng, unity))
+    2 => :echo(frames, up_to(edit rng, unity))
+    else => :limiter(Sample(up_to(edit rng, (1 << 31) - 1) >> rng.below(16)), frames)
+  }
+}
+
+// Noise of some loudness, which may be the greatest.
+pub fn made_up_sound(edit rng: random.Rng, frames: Size) -> List<Sample> {
+  span = 1 << min(rng.below(40), 31)
+  List.filled_by(frames, _ => {
+    offset = if rng.below(20) == 0 { up_to(edit rng, 2 * span - 1) } else { rng.below(2 * span) }
+    Sample(offset - span)
+  })
+}

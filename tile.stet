@@ -1,0 +1,86 @@
+// Sound is worked on a tile at a time, in rows that each fill a vector register.
+
+pub type Sample = i32
+
+pub const row_size = 16
+pub const tile_size = 64
+
+pub type Row = [Sample; row_size]
+
+// A tile that's only partly used has stale samples after those. Most loops work on them too, since
+// that's quicker than stopping, but they never reach an effect's state or an output.
+pub type Tile = [Sample; tile_size]
+
+// How many of a tile's samples are used.
+pub type Count = Int where 1 <= it <= tile_size
+
+// Returns the nearest value that a Sample can hold.
+pub inline fn clip(value: Int) -> Sample {
+  Sample(value.clamp(Int(Sample.min_value()), Int(Sample.max_value())))
+}
+
+// Returns a buffer of zeros for an audio thread. A large list of zeros only gets its pages from the
+// system when they're first written, which took over a millisecond for ten seconds of sound. So
+// this writes to all of them now.
+pub fn silence(frames: Size) -> List<Sample> {
+  var samples = List<Sample>.filled(frames, 1)
+  samples.fill(0)
+  samples
+}
+
+// Copies up to a tile of samples into one.
+pub inline fn load(edit tile: Tile, samples: [Sample]) {
+  require samples.size <= tile_size
+
+  if samples.size == tile_size {
+    copy_tile(edit tile, samples)
+  } else {
+    tile[..samples.size].copy_from(samples)
+  }
+}
+
+// Fills `samples` from the start of a tile.
+pub inline fn store(tile: Tile, edit samples: [Sample]) {
+  require samples.size <= tile_size
+
+  if samples.size == tile_size {
+    copy_tile(edit samples, tile)
+  } else {
+    samples.copy_from(tile[..samples.size])
+  }
+}
+
+pub inline fn copy_tile(edit to: [Sample], from: [Sample]) {
+  require to.size == tile_size, from.size == tile_size
+
+  for start in 0..tile_size by row_size { put_row(edit to, start, row_at(from, start)) }
+}
+
+pub inline fn row_at(samples: [Sample], start: Size) -> Row {
+  require start + row_size <= samples.size
+
+  var row = [Sample(0); row_size]
+  for k in 0..row_size { row[k] = samples[start + k] }
+  row
+}
+
+pub inline fn put_row(edit samples: [Sample], start: Size, row: Row) {
+  require start + row_size <= samples.size
+
+  for k in 0..row_size { samples[start + k] = row[k] }
+}
+
+// Whether any sample is further than `limit` from 0.
+pub inline fn exceeds(tile: Tile, limit: u32) -> Bool {
+  var peaks = [u32(0); row_size]
+  for start in 0..tile_size by row_size {
+    for k in 0..row_size { peaks[k] = max(peaks[k], tile[start + k].abs()) }
+  }
+
+  var over: u16 = 0
+  for k in 0..row_size {
+    over |= if peaks[k] > limit { u16(1) << k } else { 0 }
+  }
+
+  over != 0
+}
