@@ -2,7 +2,8 @@
 // decisions: the engine supplies the lock and does the waking.
 
 import ./plan { Plan }
-import ./strip { Processor, Strip }
+import ./processor { Processor }
+import ./strip { Strip }
 
 // The most threads that a Stet program can run.
 pub const max_workers = 256

@@ -2,13 +2,13 @@
 
 pub module
 
-part limiter
+part limiter, side_by_side
 
 import cpu/simd512
 import ./history { History }
 import ./scaling { Cut, Factor, scale, turn_down }
-import ./strip { Processor }
-import ./tile { Count, Sample, Tile, clip, put_row, row_at, row_size, tile_size }
+import ./processor { Processor }
+import ./tile { Count, Row, Sample, Tile, clip, put_row, row_at, row_size, tile_size }
 
 // Levels are fixed-point numbers, in which this stands for 1.
 pub const unity = scaling.unity
@@ -48,6 +48,7 @@ pub Effect is Processor {
   }
 
   fn process(edit self, edit samples: [Sample]) uses nothing { @process_by_tiles(edit samples) }
+  inline fn lend_stock_effect(edit self, borrow: fn(edit Effect)) uses nothing { borrow(edit self) }
 }
 
 simd fn Effect.process_by_tiles(edit self, edit samples: [Sample]) {

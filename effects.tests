@@ -59,3 +59,40 @@ test "each effect gives its plain version's samples" (seed: u64) {
     }
   }
 }
+
+test "chains that run side by side give their plain versions' samples" (seed: u64) {
+  var rng = random.new(seed), seats = List<Effect?>(), ends = List<Size>()
+  var chains = List.filled_by(1 + rng.below(max_chains), _ => List<PlainEffect>())
+  for edit chain in chains {
+    for _ in 0..rng.below(5) {
+      setting = made_up_setting(edit rng, rng.below(4))
+      seats.push(setting.effect())
+      chain.push(PlainEffect.new(setting))
+    }
+
+    ends.push(seats.size)
+  }
+
+  var tiles: Tiles = [[99; tile_size]; max_chains + 1], frames: Frames = [[99; row_size]; tile_size]
+  for _ in 0..5 {
+    count = min(1 + rng.below(100), tile_size)
+    var expected = chains.map(_ => made_up_sound(edit rng, count))
+    for at, edit samples in expected {
+      tile.load(edit tiles[at], samples)
+      for edit effect in chains[at] { effect.process(edit samples) }
+    }
+
+    run_chains(edit seats, ends, edit tiles, edit frames, count)
+    for at, samples in expected { expect tiles[at][..count] == samples }
+  }
+}
+
+test "a lane's division is exact, on either side of every step" (ceiling: u32, level: u16) {
+  top = Sample(ceiling >> each(1, 8, 20))
+  step = Int(top) * unity / (Int(level) + 1)
+  for near in [step - 1, step, step + 1, 0, 1 << 31] {
+    peak = u32(near.clamp(Int(lowest_peak(top)), 1 << 31))
+    quotient = divide(F32(top) * a_little_over_unity, u32.wrap(top) <<% 16, peak)
+    expect Int(quotient) == Int(top) * unity / Int(peak)
+  }
+}

@@ -38,7 +38,7 @@ inline fn lowest_peak(ceiling: Sample) -> u32 { u32(max(ceiling, 1)) }
 
 inline fn safe_level(ceiling: Sample, peak: u32) -> Cut { i32(Int(ceiling) * unity / Int(peak)) }
 
-inline fn next_level(level: Cut, target: Cut, attack_step: Cut) -> Cut {
+inline fn next_level(level: Cut, target: i32, attack_step: Cut) -> Cut {
   max(level - attack_step, min(level + release_step, target))
 }
 
@@ -49,9 +49,16 @@ inline fn Limiter.pass_if_quiet(edit self, edit samples: Tile, count: Count) -> 
 
   @waiting.write(samples, count)
   tile.copy_tile(edit samples, @waiting.since(count + @lookahead))
-  left = @left_in_lap - count
-  @left_in_lap = if left > 0 { left } else { @lookahead - (0 - left) % @lookahead }
+  @count_off(count)
   true
+}
+
+inline fn Limiter.count_off(edit self, count: Count) {
+  // Whether a lap has ended is hard to predict, so the first one doesn't take a branch.
+  var left = @left_in_lap - count
+  left += Int(left <= 0) * @lookahead
+  while left <= 0 { left += @lookahead }
+  @left_in_lap = left
 }
 
 simd fn Limiter.process(edit self, edit samples: Tile, count: Count) {

@@ -3,7 +3,7 @@
 import ./handover
 import ./layout { Layout }
 import ./plan { Format, Plan }
-import ./strip { Processor }
+import ./processor { Processor }
 import ./wiring { Node, Wiring, WiringError }
 
 // A graph that's being edited. No edit is heard until the patch is committed.

@@ -3,7 +3,8 @@
 import ./patch { Patch }
 import ./plan { Plan, Retired }
 import ./signal { Sample }
-import ./strip { Processor, Strip }
+import ./processor { Processor }
+import ./strip { Strip }
 
 // Renders with no other threads, as for a mixdown.
 pub unique type Player<P: Owned> { plan: Plan<P>, hand: Strip<P> }

@@ -1,7 +1,7 @@
 // A processor for tests, whose output and state show any slip in what it was fed.
 
 import ./signal { Sample }
-import ./strip { Processor }
+import ./processor { Processor }
 
 // Its output is its input, `pipe.size` frames late, plus a hash of all that it has heard if it's
 // noisy.

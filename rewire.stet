@@ -14,7 +14,7 @@ import ./patch
 import ./plan { Plan }
 import ./player
 import ./signal
-import ./strip
+import ./processor
 import ./wiring
 
 pub type Sample = signal.Sample
@@ -24,4 +24,4 @@ pub type WiringError = wiring.WiringError
 pub type Patch<P: Owned> = patch.Patch<P>
 pub type Player<P: Owned> = player.Player<P>
 pub type Retired<P: Owned> = plan.Retired<P>
-pub trait Processor = strip.Processor
+pub trait Processor = processor.Processor

@@ -2,21 +2,10 @@
 // can run it without a lock.
 
 import ./layout { Destination, StripLayout }
+import ./processor { Processor }
 import ./signal { Delay, Sample }
 import ./tile
 import ./wiring { Node }
-
-// An effect, a generator or a recorder, with one channel in and one out.
-pub trait Processor: Owned {
-  // How many frames late its output is. This is asked once, when it's added to a patch.
-  latency(self) -> Size uses nothing
-
-  // Replaces one block of its input with its output. The input is the mix of the wires that lead
-  // to it, or silence if there are none.
-  process(edit self, edit samples: [Sample]) uses nothing
-    claim never allocates
-    claim never frees
-}
 
 // A processor's place in a strip. It's empty unless its version of the graph has the processor.
 pub data Seat<P: Owned> { node: Node, processor: P? = none }

@@ -1,0 +1,21 @@
+// What a graph asks of the things that it runs.
+
+import ./effects { Effect }
+import ./tile { Sample }
+
+// An effect, a generator or a recorder, with one channel in and one out.
+pub trait Processor: Owned {
+  // How many frames late its output is. This is asked once, when it's added to a patch.
+  latency(self) -> Size uses nothing
+
+  // Replaces one block of its input with its output. The input is the mix of the wires that lead
+  // to it, or silence if there are none.
+  process(edit self, edit samples: [Sample]) uses nothing
+    claim never allocates
+    claim never frees
+
+  // If this processor is just a stock effect, as one case of your own variant may be, call `borrow`
+  // once with that effect. The engine may then run it in place of `process`, side by side with
+  // others, which is several times faster. Lend the same effect for as long as the processor lives.
+  lend_stock_effect(edit self, _borrow: fn(edit Effect)) uses nothing {}
+}

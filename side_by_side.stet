@@ -1,0 +1,306 @@
+// Runs many chains of stock effects at once.
+//
+// A filter or a limiter needs each frame's result for the next, so it can't fill a vector with its
+// own frames. Here sixteen of them each take one lane instead.
+
+part of effects
+
+// The most chains that are run together.
+internal const max_chains = 32
+
+internal type Chain = u8 where it < max_chains
+
+// A tile for each chain, and a spare one for the lanes that have no chain.
+internal type Tiles = [Tile; max_chains + 1]
+
+// Sixteen tiles turned on their side, so that a row has one frame of each.
+internal type Frames = [Row; tile_size]
+
+// The tile that each lane works on.
+type Lanes = [Lane; row_size]
+type Lane = u8 where it <= max_chains
+
+// With fewer of a kind than this, it's quicker to run them one at a time.
+const min_filters = 3
+const min_limiters = 5
+
+// The chains whose next effect is of one kind.
+type Queue { chains: [Chain; max_chains] = [0; max_chains], size: Size = 0 }
+
+inline fn Queue.push(edit self, chain: Chain) {
+  @chains[@size] = chain
+  @size += 1
+}
+
+// Runs each chain on its own tile. `seats` has all of the first chain's effects, then all of the
+// second's, and so on, and `ends` says where each chain's end.
+internal simd fn run_chains<P: Processor>(
+  edit seats: [P?],
+  ends: [Size],
+  edit tiles: Tiles,
+  edit frames: Frames,
+  count: Count,
+) {
+  require ends.size <= max_chains
+
+  simd512.enable()
+  var next = [Size(0); max_chains], filters = Queue {}, limiters = Queue {}, moving = Queue {}
+  for chain in 0..ends.size {
+    if chain > 0 { next[chain] = ends[chain - 1] }
+    moving.push(Chain(chain))
+  }
+
+  loop {
+    // Each chain goes as far as it can alone.
+    for chain in moving.chains[..moving.size] {
+      var at = next[chain], has_stopped = false
+      edit samples = tiles[chain]
+      while at < ends[chain] {
+        borrow_effect(edit seats[at], (edit effect) => match edit effect {
+          :gain(level) => amplify(edit samples, level)
+          :echo(state) => state.process(edit samples, count)
+          :low_pass(_) => {
+            filters.push(chain)
+            has_stopped = true
+          }
+          :limiter(state) => if not state.pass_if_quiet(edit samples, count) {
+            limiters.push(chain)
+            has_stopped = true
+          }
+        })
+
+        if has_stopped { break }
+        at += 1
+      }
+
+      next[chain] = at
+    }
+
+    // The longer queue goes first, which gives the other a chance to fill.
+    is_filters = filters.size >= limiters.size
+    edit waiting = if is_filters { filters } else { limiters }
+    if waiting.size == 0 { return }
+    moving.size = min(waiting.size, row_size)
+    waiting.size -= moving.size
+
+    var places = [Size(0); row_size], lanes: Lanes = [max_chains; row_size]
+    for k in 0..moving.size {
+      chain = waiting.chains[waiting.size + k]
+      (moving.chains[k], lanes[k], places[k]) = (chain, chain, next[chain])
+      next[chain] += 1
+    }
+
+    if is_filters {
+      run_filters(edit seats, places[..moving.size], lanes, edit tiles, edit frames, count)
+    } else {
+      run_limiters(edit seats, places[..moving.size], lanes, edit tiles, edit frames, count)
+    }
+  }
+}
+
+inline fn borrow_effect<P: Processor>(edit seat: P?, borrow: fn(edit Effect)) {
+  edit processor = seat else panic("a running chain has all of its processors")
+  processor.lend_stock_effect(borrow)
+}
+
+inline fn borrow_filter<P: Processor>(edit seat: P?, borrow: fn(edit LowPass)) {
+  borrow_effect(edit seat, (edit effect) => {
+    :low_pass(state) = edit effect else panic("a processor always lends the same effect")
+    borrow(edit state)
+  })
+}
+
+inline fn borrow_limiter<P: Processor>(edit seat: P?, borrow: fn(edit Limiter)) {
+  borrow_effect(edit seat, (edit effect) => {
+    :limiter(state) = edit effect else panic("a processor always lends the same effect")
+    borrow(edit state)
+  })
+}
+
+simd fn run_filters<P: Processor>(
+  edit seats: [P?],
+  places: [Size],
+  lanes: Lanes,
+  edit tiles: Tiles,
+  edit frames: Frames,
+  count: Count,
+) {
+  require places.size <= row_size
+
+  simd512.enable()
+  if places.size < min_filters {
+    for k, at in places {
+      borrow_filter(edit seats[at], (edit state) => { state.process(edit tiles[lanes[k]], count) })
+    }
+
+    return
+  }
+
+  var speeds: [Cut; row_size] = [0; row_size], outputs: [Smoothed; row_size] = [0; row_size]
+  for k, at in places {
+    borrow_filter(edit seats[at], (edit state) => {
+      (speeds[k], outputs[k]) = (state.speed, state.output)
+    })
+  }
+
+  turn_into_frames(tiles, lanes, edit frames, count)
+  outputs = filter_frames(edit frames[..count], speeds, outputs)
+  turn_into_tiles(frames, lanes, edit tiles, count)
+
+  for k, at in places {
+    borrow_filter(edit seats[at], (edit state) => { state.output = outputs[k] })
+  }
+}
+
+inline fn filter_frames(
+  edit frames: [Row],
+  speeds: [Cut; row_size],
+  first_outputs: [Smoothed; row_size],
+) -> [Smoothed; row_size] {
+  var outputs: [Smoothed; row_size] = [0; row_size]
+  for k in 0..row_size { outputs[k] = first_outputs[k] }
+  for edit frame in frames {
+    var row = frame
+    for k in 0..row_size {
+      outputs[k] = smooth(outputs[k], row[k], speeds[k])
+      row[k] = Sample(outputs[k] >> 16)
+    }
+
+    frame = row
+  }
+
+  outputs
+}
+
+// Sixteen limiters' fields. A lap that ends after this tile is counted as ending just after it.
+type LimiterLanes {
+  ceiling: Row = [0; row_size],
+  lap_size: [u32; row_size] = [0; row_size],
+  lap_end: [u32; row_size] = [0; row_size],
+  level: [Cut; row_size] = [0; row_size],
+  attack_step: [Cut; row_size] = [0; row_size],
+  peak_this_lap: [u32; row_size] = [1; row_size],
+  peak_last_lap: [u32; row_size] = [1; row_size],
+}
+
+simd fn run_limiters<P: Processor>(
+  edit seats: [P?],
+  places: [Size],
+  lanes: Lanes,
+  edit tiles: Tiles,
+  edit frames: Frames,
+  count: Count,
+) {
+  require places.size <= row_size
+
+  simd512.enable()
+  if places.size < min_limiters {
+    for k, at in places {
+      borrow_limiter(edit seats[at], (edit state) => { state.process(edit tiles[lanes[k]], count) })
+    }
+
+    return
+  }
+
+  var all = LimiterLanes {}
+  for k, at in places {
+    borrow_limiter(edit seats[at], (edit state) => {
+      state.waiting.write(tiles[lanes[k]], count)
+      all.ceiling[k] = state.ceiling
+      all.lap_size[k] = u32(min(state.lookahead, tile_size + 1))
+      all.lap_end[k] = u32(min(state.left_in_lap, tile_size + 1))
+      all.level[k] = state.level
+      all.attack_step[k] = state.attack_step
+      all.peak_this_lap[k] = state.peak_this_lap
+      all.peak_last_lap[k] = state.peak_last_lap
+    })
+  }
+
+  turn_into_frames(tiles, lanes, edit frames, count)
+  all.find_levels(edit frames[..count])
+  frames[count..].fill([0; row_size])
+  turn_into_tiles(frames, lanes, edit tiles, tile_size)
+
+  for k, at in places {
+    borrow_limiter(edit seats[at], (edit state) => {
+      state.level = all.level[k]
+      state.peak_this_lap = all.peak_this_lap[k]
+      state.peak_last_lap = all.peak_last_lap[k]
+      state.count_off(count)
+      state.apply_levels(edit tiles[lanes[k]], count)
+    })
+  }
+}
+
+// Replaces each frame's samples with its levels.
+inline fn LimiterLanes.find_levels(edit self, edit frames: [Row]) {
+  require frames.size <= tile_size
+
+  var level = @level, lap_end = copy @lap_end, this_lap = @peak_this_lap, last_lap = @peak_last_lap
+  var lowest = [u32(0); row_size], dividend = [F32(0); row_size], low_bits = [u32(0); row_size]
+  for k in 0..row_size {
+    lowest[k] = lowest_peak(@ceiling[k])
+    dividend[k] = F32(@ceiling[k]) * a_little_over_unity
+    low_bits[k] = u32.wrap(@ceiling[k]) <<% 16
+  }
+
+  for i, edit frame in frames {
+    var row = frame
+    for k in 0..row_size {
+      this_lap[k] = max(this_lap[k], row[k].abs())
+      target = divide(dividend[k], low_bits[k], max(this_lap[k], last_lap[k]))
+      level[k] = next_level(level[k], target, @attack_step[k])
+      row[k] = level[k]
+
+      has_ended = lap_end[k] == u32(i + 1)
+      last_lap[k] = if has_ended { this_lap[k] } else { last_lap[k] }
+      this_lap[k] = if has_ended { lowest[k] } else { this_lap[k] }
+      lap_end[k] = if has_ended { u32(i + 1) + @lap_size[k] } else { lap_end[k] }
+    }
+
+    frame = row
+  }
+
+  (@level, @peak_this_lap, @peak_last_lap) = (level, this_lap, last_lap)
+}
+
+// This is 2^-21 over, and the four roundings on the way to a quotient lose at most 2^-22.
+const a_little_over_unity: F32 = 65536.03125
+
+// Gives `safe_level`, from the ceiling times `a_little_over_unity`, and the low bits of the ceiling
+// times `unity`. The estimate is right or 1 too high, and then the remainder is negative. That's
+// smaller than the peak, so its low 32 bits are enough to tell.
+inline fn divide(dividend: F32, low_bits: u32, peak: u32) -> i32 {
+  estimate = i32((dividend / F32(peak)).to_int_clamped(0, unity))
+  remainder = i32.wrap(low_bits -% (u32(estimate) *% peak))
+  estimate + (remainder >> 31)
+}
+
+inline fn turn_into_frames(tiles: Tiles, lanes: Lanes, edit frames: Frames, count: Count) {
+  for square in 0..count.ceil_div(row_size) {
+    start = square * row_size
+    var rows = [[Sample(0); row_size]; row_size]
+    for lane in 0..row_size { rows[lane] = row_at(tiles[lanes[lane]], start) }
+    turned = transposed(rows)
+    for i in 0..row_size { frames[start + i] = turned[i] }
+  }
+}
+
+inline fn turn_into_tiles(frames: Frames, lanes: Lanes, edit tiles: Tiles, count: Count) {
+  for square in 0..count.ceil_div(row_size) {
+    start = square * row_size
+    var rows = [[Sample(0); row_size]; row_size]
+    for i in 0..row_size { rows[i] = frames[start + i] }
+    turned = transposed(rows)
+    for lane in 0..row_size { put_row(edit tiles[lanes[lane]], start, turned[lane]) }
+  }
+}
+
+inline fn transposed(rows: [Row; row_size]) -> [Row; row_size] {
+  var turned = [[Sample(0); row_size]; row_size]
+  for i in 0..row_size {
+    for k in 0..row_size { turned[i][k] = rows[k][i] }
+  }
+
+  turned
+}
