@@ -8,7 +8,9 @@ import cpu/simd512
 import ./history { History }
 import ./scaling { Cut, Factor, scale, turn_down }
 import ./processor { Processor }
-import ./tile { Count, Row, Sample, Tile, clip, put_row, row_at, row_size, tile_size }
+import ./tile {
+  Chain, Count, Row, Sample, Tile, Tiles, clip, max_chains, put_row, row_at, row_size, tile_size,
+}
 
 // Levels are fixed-point numbers, in which this stands for 1.
 pub const unity = scaling.unity

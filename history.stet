@@ -36,3 +36,16 @@ pub inline fn History.since(self, frames: Size) -> [Sample] {
   at = @next - frames + Int(@next < frames) * (@ring.size - tile_size)
   @ring[at..at + tile_size]
 }
+
+// Takes over the newest samples of a history of another size.
+pub fn History.continue_from(edit self, earlier: History) {
+  require @next == 0
+
+  capacity = @ring.size - tile_size
+  newer = earlier.ring[..earlier.next].last_items(capacity)
+  newer_at = capacity - newer.size
+  older = earlier.ring[earlier.next..earlier.ring.size - tile_size].last_items(newer_at)
+  @ring[newer_at - older.size..newer_at].copy_from(older)
+  @ring[newer_at..capacity].copy_from(newer)
+  @ring.copy_items(0, capacity, tile_size)
+}

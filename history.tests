@@ -21,3 +21,14 @@ test "a history plays silence and then its input, however that's cut up" (sizes:
 
   expect heard == List.filled_by(heard.size, i => Sample(max(i + 1 - delay, 0)))
 }
+
+test "a history that changes size keeps its newest samples" {
+  (before, after, played) = (each(0, 3, 64, 130), each(0, 2, 64, 200), each(0, 5, 70, 300))
+  var earlier = History.new(capacity_for(before)), history = History.new(capacity_for(after))
+  _ = delayed(edit earlier, List.filled_by(played, i => Sample(i + 1)), before)
+  history.continue_from(earlier)
+
+  kept = min(before, after)
+  heard = delayed(edit history, List.filled(kept, 0), kept)
+  expect heard == List.filled_by(kept, i => Sample(max(played - kept + i + 1, 0)))
+}

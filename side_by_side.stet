@@ -5,14 +5,6 @@
 
 part of effects
 
-// The most chains that are run together.
-internal const max_chains = 32
-
-internal type Chain = u8 where it < max_chains
-
-// A tile for each chain, and a spare one for the lanes that have no chain.
-internal type Tiles = [Tile; max_chains + 1]
-
 // Sixteen tiles turned on their side, so that a row has one frame of each.
 internal type Frames = [Row; tile_size]
 

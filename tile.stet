@@ -14,6 +14,14 @@ pub type Tile = [Sample; tile_size]
 // How many of a tile's samples are used.
 pub type Count = Int where 1 <= it <= tile_size
 
+// The most chains of processors that are run together.
+pub const max_chains = 32
+
+pub type Chain = u8 where it < max_chains
+
+// A tile for each chain, and a spare one for the vector lanes that have no chain.
+pub type Tiles = [Tile; max_chains + 1]
+
 // Returns the nearest value that a Sample can hold.
 pub inline fn clip(value: Int) -> Sample {
   Sample(value.clamp(Int(Sample.min_value()), Int(Sample.max_value())))
