@@ -1,9 +1,11 @@
-// Shares a block's strips among the audio threads, and decides whom to wake. It only makes the
+// Shares a block's banks among the audio threads, and decides whom to wake. It only makes the
 // decisions: the engine supplies the lock and does the waking.
 
-import ./plan { Plan }
+import cpu/simd512
+import ./bank { Workbench }
+import ./plan { Berth, Plan, bank_in }
 import ./processor { Processor }
-import ./strip { Strip }
+import ./tile { Sample }
 
 // The most threads that a Stet program can run.
 pub const max_workers = 256
@@ -16,13 +18,13 @@ type State = absent | awake | asleep | called
 
 pub type Crew { states: List<State>, pub readonly size: Size = 1 }
 
-// A light strip runs in less time than it takes to pass the lock between cores. So when there's
+// A light bank runs in less time than it takes to pass the lock between cores. So when there's
 // plenty ready, a worker takes up to this many in a turn.
 const max_loans = 8
 
-data Loan<P: Owned> { number: Size = 0, strip: Strip<P> = Strip {} }
+data Loan<P: Owned> { number: Size = 0, bank: Berth<P> = none }
 
-// The strips that a worker has to itself, which are the first `count`.
+// The banks that a worker has to itself, which are the first `count`.
 pub type Hand<P: Owned> {
   pub readonly worker: Size,
   loans: [Loan<P>; max_loans],
@@ -36,19 +38,21 @@ pub fn Hand.new<P: Owned>(worker: Size) -> Hand<P> {
   Hand { worker, loans: [Loan {}, Loan {}, Loan {}, Loan {}, Loan {}, Loan {}, Loan {}, Loan {}] }
 }
 
-pub fn Hand.run<P: Processor>(edit self, frames: Size) {
+pub simd fn Hand.run<P: Processor>(edit self, frames: Size, input: [Sample]) {
   claim never allocates
   claim never frees
 
-  for edit loan in @loans[..@count] { loan.strip.run(frames) }
+  simd512.enable()
+  var bench = Workbench {}
+  for edit loan in @loans[..@count] { bank_in(edit loan.bank).run(frames, input, edit bench) }
 }
 
-// What a worker does next: run its strips for that many frames, wait to be woken, or leave its
+// What a worker does next: run its banks for that many frames, wait to be woken, or leave its
 // loop.
 pub type Step = run(Size) | sleep | finish
 
 // A turn wakes at most two workers, and each of those can wake two more. So many of them get going
-// quickly, and none spends long on system calls before it starts its own strips.
+// quickly, and none spends long on system calls before it starts its own banks.
 pub data Turn { step: Step, wake: [Size?; 2] = [none, none] }
 
 pub fn Crew.new() -> Crew {
@@ -71,19 +75,19 @@ pub fn Crew.leave(edit self, helper: Size, ready_count: Size) -> Size? {
   @call_for(ready_count)
 }
 
-// Takes back the strips that a worker has run, and gives it the next ones.
+// Takes back the banks that a worker has run, and gives it the next ones.
 pub fn Crew.take_turn<P: Owned>(edit self, edit plan: Plan<P>, edit hand: Hand<P>) -> Turn {
   claim never allocates
   claim never frees
 
   @states[hand.worker] = :awake
-  for edit loan in hand.loans[..hand.count] { plan.return_strip(loan.number, edit loan.strip) }
+  for edit loan in hand.loans[..hand.count] { plan.return_bank(loan.number, edit loan.bank) }
 
   // The worker serves itself first, so others are only woken for what's left over. It takes half of
   // an even share, so that the turns get shorter toward the end, and the workers finish together.
   hand.count = min(plan.ready_count.ceil_div(2 * @size), max_loans)
   for edit loan in hand.loans[..hand.count] {
-    loan.number = plan.lend_strip(edit loan.strip) else panic("that many are ready")
+    loan.number = plan.lend_bank(edit loan.bank) else panic("that many are ready")
   }
 
   if hand.count > 0 {
@@ -102,7 +106,7 @@ pub fn Crew.take_turn<P: Owned>(edit self, edit plan: Plan<P>, edit hand: Hand<P
   Turn { step: :sleep }
 }
 
-// Picks a sleeper, if there are more strips ready than workers on their way.
+// Picks a sleeper, if there are more banks ready than workers on their way.
 fn Crew.call_for(edit self, ready_count: Size) -> Size? {
   if ready_count == 0 { return none }
   sleeper = try @states[..@size].find(:asleep)

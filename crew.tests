@@ -4,7 +4,7 @@ import ./patch { Patch }
 import ./plan { Format }
 import ./probe { Probe }
 import ./sessions { studio }
-import ./signal { Sample }
+import ./tile { Sample }
 
 // Workers that take turns when a test says so.
 type Rehearsal { plan: Plan<Probe>, crew: Crew, hands: List<Hand<Probe>>, sleepers: Set<Size> }
@@ -30,7 +30,7 @@ fn Rehearsal.new(edit patch: Patch<Probe>, helpers: Size) -> Rehearsal {
 fn Rehearsal.turn(edit self, worker: Size) -> Turn {
   turn = @crew.take_turn(edit @plan, edit @hands[worker])
   @sleepers.swap_remove(worker)
-  if turn.step is :run(frames) { @hands[worker].run(frames) }
+  if turn.step is :run(frames) { @hands[worker].run(frames, []) }
   if turn.step is :sleep { @sleepers.add(worker) }
   for woken in turn.wake {
     if woken is some(sleeper) { expect @sleepers.swap_remove(sleeper) }
@@ -49,7 +49,8 @@ fn fan(width: Size, helpers: Size) -> Rehearsal {
   }
 
   var rehearsal = Rehearsal.new(edit patch, helpers)
-  rehearsal.plan.begin_block(1, [7])
+  rehearsal.plan.begin_block(1)
+  rehearsal.plan.copy_input([7])
   rehearsal
 }
 
@@ -72,7 +73,7 @@ test "a worker goes straight on from a split and into a mix, and wakes one helpe
   expect rehearsal.turn(lead) == Turn { step: :finish }
 }
 
-test "a wide split spreads its wakes, and stops when each strip has a worker coming" {
+test "a wide split spreads its wakes, and stops when each bank has a worker coming" {
   var rehearsal = fan(4, helpers: 6)
   _ = rehearsal.turn(lead)
   expect rehearsal.turn(lead).wake == [1, 2]
@@ -80,7 +81,7 @@ test "a wide split spreads its wakes, and stops when each strip has a worker com
   expect rehearsal.turn(2).wake == [none, none]
 }
 
-test "a worker takes several strips when there are plenty, and one at a time near the end" {
+test "a worker takes several banks when there are plenty, and one at a time near the end" {
   var rehearsal = fan(40, helpers: 1), counts = List<Size>()
   while rehearsal.turn(lead).step is :run(_) { counts.push(rehearsal.hands[lead].count) }
   expect counts == [1, 8, 8, 6, 5, 4, 3, 2, 1, 1, 1, 1, 1]
@@ -104,7 +105,8 @@ test "in any order of turns, no wake is lost and the samples are the model's" (s
   var rehearsal = Rehearsal.new(edit patch, helpers: rng.below(5))
   for block in 0..5 {
     (frames, input) = (sessions.frames_in(block), sessions.tracks(block))
-    rehearsal.plan.begin_block(frames, input)
+    rehearsal.plan.begin_block(frames)
+    rehearsal.plan.copy_input(input)
     loop {
       awake = rehearsal.hands.map(hand => hand.worker).filter(n => not rehearsal.sleepers.has(n))
       expect not awake.is_empty()

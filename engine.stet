@@ -1,7 +1,7 @@
 // The state that the threads share.
 //
 // It has one lock, which each method holds from start to finish. No processor runs under it, and
-// nothing is compiled or freed there: strips and plans are swapped in and out by pointer.
+// nothing is compiled or freed there: banks and plans are swapped in and out by pointer.
 
 part of rewire
 
@@ -81,7 +81,8 @@ internal fn Engine.begin_block(edit self, frames: Size, input: [Sample]) -> (Blo
   if edit @pending is some(next) { @plan.adopt(edit next) }
   if is_switch { swap(edit @pending, edit @superseded) }
 
-  @plan.begin_block(frames, input)
+  @plan.begin_block(frames)
+  @plan.copy_input(input)
   (Block { version: @plan.version, latency: @plan.latency }, is_switch)
 }
 
@@ -91,7 +92,7 @@ internal fn Engine.take_turn(edit self, edit hand: Hand<P>) -> (Step, [Notify?; 
   claim never allocates
   claim never frees
 
-  // The lead stops between blocks, so no worker is holding a strip.
+  // The lead stops between blocks, so no worker is holding a bank.
   if @phase is :stopped { return (:finish, [none, none]) }
 
   turn = @crew.take_turn(edit @plan, edit hand)

@@ -15,6 +15,9 @@ pub fn History.new(capacity: Size) -> History {
   History { ring: tile.silence(capacity + tile_size) }
 }
 
+// Returns one that's only there to be swapped for another.
+pub fn History.placeholder() -> History { History { ring: [] } }
+
 pub inline fn History.write(edit self, samples: Tile, count: Count) {
   capacity = @ring.size - tile_size
   at = @next

@@ -1,6 +1,11 @@
 fn delay_of(layout: Layout, from: Node, to: Node?) -> Size? {
-  routes = layout.strips.flat_map(strip => copy strip.routes)
-  routes.first_where(route => route.wire == Wire { from, to })?.delay
+  for bank in layout.banks {
+    for tap in bank.outlet.sends.flat_map(send => copy send.taps) {
+      if bank.outlet.tails[tap.strip].node == from and tap.to == to { return tap.delay }
+    }
+  }
+
+  none
 }
 
 test "a plain chain is one strip" {
@@ -12,7 +17,9 @@ test "a plain chain is one strip" {
 
   layout = lay_out(wiring)
   expect layout.latency == 12
-  expect layout.strips.map(strip => copy strip.nodes) == [[:input(0), first, second, :output(0)]]
+  expect layout.banks.map(bank => bank.rack)
+    == [RackLayout { is_stock: false, processors: [1, 0], ends: [2] }]
+  expect layout.banks[0].routes == Routes { channels: [0], destinations: [none] }
 }
 
 test "a split and a mix each begin a strip, and the dry wire gets the delay" {
@@ -23,7 +30,7 @@ test "a split and a mix each begin a strip, and the dry wire gets the delay" {
   wiring.connect(reverb, :output(0))
 
   layout = lay_out(wiring)
-  expect layout.strips.map(strip => strip.inlet_count) == [0, 1, 2]
+  expect layout.banks.map(bank => bank.routes.sources.size) == [0, 1, 2]
   expect delay_of(layout, :input(0), :output(0)) == 64
   expect delay_of(layout, reverb, :output(0)) == 0
 }

@@ -1,9 +1,9 @@
-// A slow, plain audio graph to compare with. It has no strips, plans or rings, and calls none of
+// A slow, plain audio graph to compare with. It has no banks, plans or rings, and calls none of
 // the package's code.
 
 import ./plan { Format }
 import ./probe { Probe }
-import ./signal { Sample }
+import ./tile { Sample }
 import ./wiring { Node }
 
 pub type Edit = add(Probe) | remove(Node) | connect(Node, Node) | disconnect(Node, Node)
@@ -118,4 +118,7 @@ fn Model.reaches(self, start: Node, goal: Node) -> Bool {
 
 // How late the signal is where it enters a node, and where it leaves.
 fn Model.enters(self, node: Node) -> Int { @sources(node).map(from => @leaves(from)).max() else 0 }
-fn Model.leaves(self, node: Node) -> Int { @enters(node) + (@probes.get(node)?.pipe.size else 0) }
+
+fn Model.leaves(self, node: Node) -> Int {
+  @enters(node) + (@probes.get(node).map(probe => probe.latency()) else 0)
+}

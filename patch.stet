@@ -14,7 +14,7 @@ pub unique type Patch<P: Owned> {
   committed: Layout = Layout {},
   wiring: Wiring,
   // The processors that haven't been committed yet. The others belong to the audio threads.
-  added: Map<Node, P> = Map(),
+  added: Map<Size, P> = Map(),
 }
 
 // Returns a patch that has the format's inputs and outputs, and no wires.
@@ -23,8 +23,10 @@ pub fn Patch.new<P: Processor>(format: Format) -> Patch<P> uses nothing {
 }
 
 pub fn Patch.add<P: Processor>(edit self, take processor: P) -> Node uses nothing {
-  node = @wiring.add(processor.latency())
-  @added[node] = processor
+  var newcomer = take processor, is_stock = false
+  newcomer.lend_stock_effect((edit _) => { is_stock = true })
+  node = @wiring.add(newcomer.latency(), is_stock)
+  if node is :processor(number) { @added[number] = newcomer }
   node
 }
 
@@ -32,7 +34,7 @@ pub fn Patch.add<P: Processor>(edit self, take processor: P) -> Node uses nothin
 // never committed, it's just dropped.
 pub fn Patch.remove(edit self, node: Node) fails WiringError uses nothing {
   @wiring.remove(node)
-  _ = @added.swap_remove(node)
+  if node is :processor(number) { _ = @added.swap_remove(number) }
 }
 
 // Adds a wire. A node may feed any number of others, and hears the sum of all that feed it.

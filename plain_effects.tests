@@ -34,6 +34,10 @@ pub fn PlainEffect.new(setting: Setting) -> PlainEffect {
   PlainEffect { setting, ring: List.filled(size, 0) }
 }
 
+pub fn PlainEffect.latency(self) -> Size {
+  if @setting is :limiter(_, lookahead) { lookahead } else { 0 }
+}
+
 pub fn PlainEffect.process(edit self, edit samples: [Sample]) {
   for edit sample in samples { sample = @next(sample) }
 }

@@ -1,10 +1,9 @@
 // One version of the graph, ready to run. Whatever it will need is allocated when it's made.
 
-import ./handover { Handover, Move }
-import ./layout { Layout }
-import ./signal { Sample }
-import ./strip { Strip }
-import ./tile
+import ./bank { Bank }
+import ./handover { Handover, HistoryMove, ProcessorMove, TapMove }
+import ./layout { Layout, Place }
+import ./tile { Sample, max_chains, tile_size }
 import ./wiring { Node }
 
 // The device's channel counts, and the most frames that it asks for at a time.
@@ -19,23 +18,25 @@ pub fn Format.fits(self, frames: Size, input: [Sample], output: [Sample]) -> Boo
 // A processor that has run its last block, and the node that it was.
 pub data Retired<P: Owned> { node: Node, processor: P }
 
+// A bank changes hands by its pointer.
+pub type Berth<P: Owned> = Box<Bank<P>>?
+
 pub type Plan<P: Owned> {
   pub readonly version: Size,
   pub readonly format: Format,
-  pub readonly latency: Size,
-  handover: Handover,
-  strips: List<Strip<P>>,
-  // The strip that each input channel begins.
-  input_strips: List<Size>,
-  // What each output channel plays, once the block is finished.
-  outputs: List<List<Sample>>,
-  // For each strip, how many sends lead to it.
-  feed_counts: List<Size>,
+  pub readonly latency: Size = 0,
+  handover: Handover = Handover {},
+  // A bank is missing while it's lent, or if it's in the version before or after this one.
+  banks: List<Berth<P>> = [],
+  // The sends that lead to the device.
+  outputs: List<Place> = [],
+  // For each bank, how many sends lead to it.
+  feed_counts: List<Size> = [],
   // The rest is the progress of the current block.
   pub readonly frames: Size = 0,
-  feeds_missing: List<Size>,
-  // A stack, so that a thread goes straight on to a strip that it has just fed.
-  ready: List<Size>,
+  feeds_missing: List<Size> = [],
+  // A stack, so that a thread goes straight on to a bank that it has just fed.
+  ready: List<Size> = [],
   pub readonly ready_count: Size = 0,
   pub readonly unfinished: Size = 0,
 }
@@ -46,14 +47,23 @@ pub fn Plan.new<P: Owned>(
   format: Format,
   layout: Layout,
   take handover: Handover,
-  take added: Map<Node, P>,
+  take added: Map<Size, P>,
 ) -> Plan<P> {
-  var strips = List<Strip<P>>(), input_strips = List<Size>.filled(format.inputs, 0)
-  for index, outline in layout.strips {
-    if outline.nodes[0] is :input(channel) { input_strips[channel] = index }
-    var strip = Strip<P>.new(outline, format.max_frames)
-    for edit seat in strip.seats { seat.processor = added.swap_remove(seat.node) }
-    strips.push(strip)
+  var inherited = List.filled(layout.banks.size, [false; max_chains])
+  for move in handover.histories { inherited[move.to.bank][move.to.index] = move.is_same_size }
+
+  var banks = List<Berth<P>>(), outputs = List<Place>()
+  for bank, outline in layout.banks {
+    kept = handover.kept[bank]
+    if kept.is_whole() {
+      banks.push(none)
+    } else {
+      banks.push(Box.of(Bank<P>.new(outline, format.max_frames, kept, inherited[bank], edit added)))
+    }
+
+    for index, destination in outline.routes.destinations {
+      if destination is none { outputs.push(Place { bank, index }) }
+    }
   }
 
   Plan {
@@ -61,29 +71,19 @@ pub fn Plan.new<P: Owned>(
     format,
     latency: layout.latency,
     handover,
-    strips,
-    input_strips,
-    outputs: List.filled(format.outputs, tile.silence(format.max_frames)),
-    feed_counts: layout.strips.map(strip => strip.inlet_count),
-    feeds_missing: List.filled(layout.strips.size, 0),
-    ready: List.filled(layout.strips.size, 0),
+    banks,
+    outputs,
+    feed_counts: layout.banks.map(outline => outline.routes.sources.size),
+    feeds_missing: List.filled(layout.banks.size, 0),
+    ready: List.filled(layout.banks.size, 0),
   }
 }
 
-// Returns a plan with no strips, to leave in place of one that has been taken away.
-pub fn Plan.empty<P: Owned>(format: Format) -> Plan<P> {
-  Plan {
-    version: 0,
-    format,
-    latency: 0,
-    handover: Handover { processors: [], delays: [] },
-    strips: [],
-    input_strips: [],
-    outputs: [],
-    feed_counts: [],
-    feeds_missing: [],
-    ready: [],
-  }
+// Returns a plan with no banks, to leave in place of one that has been taken away.
+pub fn Plan.empty<P: Owned>(format: Format) -> Plan<P> { Plan { version: 0, format } }
+
+pub inline fn bank_in<P: Owned>(berth: Berth<P>) -> edit Bank<P> {
+  (berth else panic("the bank is here")).value
 }
 
 // Becomes the next version, keeping the processors and delays that survive. `next` is left holding
@@ -91,16 +91,30 @@ pub fn Plan.empty<P: Owned>(format: Format) -> Plan<P> {
 pub fn Plan.adopt(edit self, edit next: Plan<P>) {
   require @unfinished == 0, next.version == @version + 1
 
-  for Move { from, to } in next.handover.processors {
-    swap(
-      edit @strips[from.strip].seats[from.index].processor,
-      edit next.strips[to.strip].seats[to.index].processor,
-    )
+  for ProcessorMove { from, to, count } in next.handover.processors {
+    edit leaving = bank_in(edit @banks[from.bank]).rack.seats[from.index..][..count]
+    edit arriving = bank_in(edit next.banks[to.bank]).rack.seats[to.index..][..count]
+    for at in 0..count { swap(edit leaving[at], edit arriving[at]) }
   }
 
-  for Move { from, to } in next.handover.delays {
-    edit earlier = @strips[from.strip].sends[from.index].delay
-    next.strips[to.strip].sends[to.index].delay.continue_from(edit earlier)
+  for HistoryMove { from, to, is_same_size } in next.handover.histories {
+    edit earlier = bank_in(edit @banks[from.bank]).outlet.histories[from.index]
+    edit later = bank_in(edit next.banks[to.bank]).outlet.histories[to.index]
+    if is_same_size { swap(edit earlier, edit later) } else { later.continue_from(earlier) }
+  }
+
+  for TapMove { from, to } in next.handover.taps {
+    earlier = bank_in(@banks[from.bank]).outlet
+    edit later = bank_in(edit next.banks[to.bank]).outlet.sends[to.send].taps[to.tap]
+    later.continue_with(earlier.in_flight(earlier.sends[from.send].taps[from.tap]))
+  }
+
+  for bank, kept in next.handover.kept.first_items(@banks.size) {
+    if kept.is_whole() {
+      swap(edit @banks[bank], edit next.banks[bank])
+    } else {
+      bank_in(edit next.banks[bank]).take_over(edit bank_in(edit @banks[bank]), kept)
+    }
   }
 
   swap(edit self, edit next)
@@ -110,67 +124,82 @@ pub fn Plan.adopt(edit self, edit next: Plan<P>) {
 pub fn Plan.retire(take self) -> List<Retired<P>> {
   require @unfinished == 0
 
-  var retired = List<Retired<P>>()
-  for strip in take @strips {
-    for seat in take strip.seats {
-      if take seat.processor is some(processor) {
-        retired.push(Retired { node: seat.node, processor })
-      }
+  var retired = List<Retired<P>>(), banks = take @banks
+  for edit berth in banks {
+    edit bank = berth else continue
+    for at, edit seat in bank.rack.seats {
+      processor = seat.take() else continue
+      retired.push(Retired { node: :processor(bank.rack.layout.processors[at]), processor })
     }
   }
 
   retired
 }
 
-pub fn Plan.begin_block(edit self, frames: Size, input: [Sample]) {
+pub fn Plan.begin_block(edit self, frames: Size) {
   require @unfinished == 0
 
-  for channel, strip in @input_strips {
-    @strips[strip].inlets[0][..frames].copy_from(input.chunk(channel, frames))
-  }
-
   @frames = frames
-  @unfinished = @strips.size
+  @unfinished = @banks.size
   @feeds_missing.copy_from(@feed_counts)
-  for strip in reverse 0..@strips.size {
-    if @feed_counts[strip] == 0 { @mark_ready(strip) }
+  for bank in reverse 0..@banks.size {
+    if @feed_counts[bank] == 0 { @mark_ready(bank) }
   }
 }
 
-// Swaps a ready strip, if there is one, for the empty one in `hand`, and returns its number.
-pub fn Plan.lend_strip(edit self, edit hand: Strip<P>) -> Size? {
+// Lets any thread run any of the block's banks.
+pub fn Plan.copy_input(edit self, input: [Sample]) {
+  for bank in @ready[..@ready_count] { bank_in(edit @banks[bank]).copy_input(@frames, input) }
+}
+
+// Moves a ready bank, if there is one, to the empty berth in `hand`, and returns its number.
+pub fn Plan.lend_bank(edit self, edit hand: Berth<P>) -> Size? {
   if @ready_count == 0 { return none }
   @ready_count -= 1
-  strip = @ready[@ready_count]
-  swap(edit @strips[strip], edit hand)
-  strip
+  bank = @ready[@ready_count]
+  swap(edit @banks[bank], edit hand)
+  bank
 }
 
-// Takes back a strip that has been run, and delivers its sends.
-pub fn Plan.return_strip(edit self, strip: Size, edit hand: Strip<P>) {
-  for edit send in hand.sends {
-    match send.destination {
-      :device(channel) => swap(edit send.buffer, edit @outputs[channel])
-      :inlet(target, inlet) => {
-        // The target can't have been lent, since it was still missing this.
-        swap(edit send.buffer, edit @strips[target].inlets[inlet])
-        @feeds_missing[target] -= 1
-        if @feeds_missing[target] == 0 { @mark_ready(target) }
-      }
-    }
+// Takes back a bank that has been run, returns the parcels that it was sent, and delivers its own.
+pub fn Plan.return_bank(edit self, number: Size, edit hand: Berth<P>) {
+  edit bank = bank_in(edit hand)
+  for inlet, from in bank.routes.sources {
+    swap(
+      edit bank.inlets[inlet],
+      edit bank_in(edit @banks[from.bank]).outlet.sends[from.index].parcel,
+    )
   }
 
-  swap(edit @strips[strip], edit hand)
+  for send, destination in bank.routes.destinations {
+    // The target can't have been lent, since it was still missing this.
+    to = destination else continue
+    swap(edit bank.outlet.sends[send].parcel, edit bank_in(edit @banks[to.bank]).inlets[to.index])
+    @feeds_missing[to.bank] -= 1
+    if @feeds_missing[to.bank] == 0 { @mark_ready(to.bank) }
+  }
+
+  swap(edit @banks[number], edit hand)
   @unfinished -= 1
 }
 
 pub fn Plan.read_output(self, edit output: [Sample]) {
   require @unfinished == 0
 
-  for channel, samples in @outputs { output.chunk(channel, @frames).copy_from(samples[..@frames]) }
+  // Each channel has one wire to the device, so its sum has no carries.
+  for from in @outputs {
+    parcel = bank_in(@banks[from.bank]).outlet.sends[from.index].parcel
+    for start in 0..@frames by tile_size {
+      count = min(tile_size, @frames - start)
+      for part, channel in parcel.targets {
+        sum = parcel.sums[parcel.position(part, start)..][..count]
+        output[channel * @frames + start..][..count].copy_from(sum)
+      }
+    }
+  }
 }
 
-fn Plan.mark_ready(edit self, strip: Size) {
-  @ready[@ready_count] = strip
+fn Plan.mark_ready(edit self, bank: Size) {
+  @ready[@ready_count] = bank
   @ready_count += 1
 }

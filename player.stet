@@ -1,19 +1,20 @@
 // Runs a graph on the caller's thread.
 
+import cpu/simd512
 import ./patch { Patch }
-import ./plan { Plan, Retired }
-import ./signal { Sample }
+import ./plan { Berth, Plan, Retired }
+import ./tile { Sample }
 import ./processor { Processor }
-import ./strip { Strip }
+import ./bank { Workbench }
 
 // Renders with no other threads, as for a mixdown.
-pub unique type Player<P: Owned> { plan: Plan<P>, hand: Strip<P> }
+pub unique type Player<P: Owned> { plan: Plan<P>, hand: Berth<P> = none }
 
 // Commits a new patch as its first version.
 pub fn Player.new<P: Processor>(edit patch: Patch<P>) -> Player<P> uses nothing {
   require patch.version == 0
 
-  Player { plan: patch.compile(), hand: Strip {} }
+  Player { plan: patch.compile() }
 }
 
 // How many frames late the output is.
@@ -40,11 +41,16 @@ pub fn Player.render<P: Processor>(edit self, frames: Size, input: [Sample], edi
   claim never allocates
   claim never frees
 
-  @plan.begin_block(frames, input)
-  while @plan.lend_strip(edit @hand) is some(strip) {
-    @hand.run(frames)
-    @plan.return_strip(strip, edit @hand)
-  }
-
+  @plan.begin_block(frames)
+  @run_banks(frames, input)
   @plan.read_output(edit output)
+}
+
+simd fn Player.run_banks<P: Processor>(edit self, frames: Size, input: [Sample]) {
+  simd512.enable()
+  var bench = Workbench {}
+  while @plan.lend_bank(edit @hand) is some(number) {
+    plan.bank_in(edit @hand).run(frames, input, edit bench)
+    @plan.return_bank(number, edit @hand)
+  }
 }

@@ -13,11 +13,11 @@ import ./crew { Crew, Hand, Step }
 import ./patch
 import ./plan { Plan }
 import ./player
-import ./signal
+import ./tile
 import ./processor
 import ./wiring
 
-pub type Sample = signal.Sample
+pub type Sample = tile.Sample
 pub type Format = plan.Format
 pub type Node = wiring.Node
 pub type WiringError = wiring.WiringError

@@ -5,7 +5,7 @@ import ./model { Edit, Model }
 import ./patch { Patch }
 import ./plan { Format }
 import ./probe { Probe }
-import ./signal { Sample }
+import ./tile { Sample }
 import ./wiring { Node }
 
 pub const studio = Format { inputs: 2, outputs: 2, max_frames: 6 }

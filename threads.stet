@@ -1,7 +1,7 @@
 // What each thread runs. A package can't start threads, so the program gives each of these its own.
 //
 // Call them straight from `cores.each`. Inside `tasks.isolated` or a pool's task, the runtime
-// copies whatever passes through a locked port, which here is whole strips and plans.
+// copies whatever passes through a locked port, which here is whole banks and plans.
 
 part of rewire
 
@@ -58,7 +58,7 @@ pub fn run_helper<P: Processor>(engine: port Engine<P>) uses tasks {
   if engine.leave(helper) is some(substitute) { substitute.wake_all() }
 }
 
-// Runs strips until there's none for this worker, and returns the step that says so.
+// Runs banks until there's none for this worker, and returns the step that says so.
 fn work<P: Processor>(engine: port Engine<P>, edit hand: Hand<P>) -> Step {
   loop {
     (step, bells) = engine.take_turn(edit hand)
@@ -67,7 +67,7 @@ fn work<P: Processor>(engine: port Engine<P>, edit hand: Hand<P>) -> Step {
     }
 
     :run(frames) = step else return step
-    hand.run(frames)
+    hand.run(frames, [])
   }
 }
 

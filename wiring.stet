@@ -27,21 +27,30 @@ pub WiringError is Shown {
   }
 }
 
-pub data Socket { latency: Size = 0, sources: Set<Node> = Set(), targets: Set<Node> = Set() }
+pub data Socket {
+  node: Node,
+  latency: Size = 0,
+  is_stock: Bool = true,
+  sources: Set<Node> = Set(),
+  targets: Set<Node> = Set(),
+}
 
 pub type Wiring { pub readonly sockets: Map<Node, Socket>, processors_added: Size = 0 }
 
 pub fn Wiring.new(inputs: Size, outputs: Size) -> Wiring {
   var sockets = Map<Node, Socket>()
-  for channel in 0..inputs { sockets[:input(channel)] = Socket {} }
-  for channel in 0..outputs { sockets[:output(channel)] = Socket {} }
+  for channel in 0..inputs { sockets[:input(channel)] = Socket { node: :input(channel) } }
+  for channel in 0..outputs {
+    sockets[:output(channel)] = Socket { node: :output(channel) }
+  }
+
   Wiring { sockets }
 }
 
-pub fn Wiring.add(edit self, latency: Size) -> Node {
+pub fn Wiring.add(edit self, latency: Size, is_stock: Bool = false) -> Node {
   node = Node.processor(@processors_added)
   @processors_added += 1
-  @sockets[node] = Socket { latency }
+  @sockets[node] = Socket { node, latency, is_stock }
   node
 }
 
@@ -80,6 +89,12 @@ pub fn Wiring.disconnect(edit self, from: Node, to: Node) fails WiringError {
 pub fn Wiring.socket(self, node: Node) -> edit Socket {
   @sockets.get(node) else panic("a wire's ends are in the wiring")
 }
+
+pub fn Wiring.place_of(self, node: Node) -> Size {
+  @sockets.position(node) else panic("a wire's ends are in the wiring")
+}
+
+pub fn Wiring.at(self, place: Size) -> read Socket { @sockets.value_at(place) }
 
 fn Wiring.has_wire(self, from: Node, to: Node) -> Bool fails WiringError {
   source = @sockets.get(from) else fail :no_such_node(from)

@@ -1,0 +1,178 @@
+// A bank's processors and buffers. A bank owns all that it touches, so the thread that holds it can
+// run it without a lock.
+
+import cpu/simd512
+import ./effects { Frames }
+import ./handover { Kept }
+import ./history { History }
+import ./layout { BankLayout, OutletLayout, RackLayout, Routes }
+import ./outlet { Outlet, Send, Tap }
+import ./parcel { Parcel }
+import ./processor { Processor }
+import ./tile { Count, Sample, Tiles, max_chains, row_size, tile_size }
+
+// A seat is empty unless its version of the graph has the processor.
+pub data Rack<P: Owned> { layout: RackLayout, seats: List<P?> }
+
+pub data Bank<P: Owned> {
+  rack: Rack<P>,
+  outlet: Outlet,
+  routes: Routes,
+  // These have their senders' parcels from when those have run until this bank has.
+  inlets: List<Parcel>,
+  // A block of each strip in turn, for the strips that need one.
+  buffer: List<Sample>,
+  // Whether `buffer` has this block's input. Otherwise, it's read from the device's own buffer.
+  has_input: Bool = false,
+}
+
+// Returns a bank that has the processors in `added`. The parts that will be handed over to it are
+// left empty, and so are the histories of the strips in `inherited`.
+pub fn Bank.new<P: Owned>(
+  layout: BankLayout,
+  max_frames: Size,
+  kept: Kept,
+  inherited: [Bool; max_chains],
+  edit added: Map<Size, P>,
+) -> Bank<P> {
+  outline = if kept.rack { RackLayout { is_stock: true } } else { layout.rack }
+  Bank {
+    rack: Rack {
+      layout: outline,
+      seats: outline.processors.map(number => added.swap_remove(number)),
+    },
+    outlet: if kept.outlet { Outlet {} } else { new_outlet(layout.outlet, max_frames, inherited) },
+    routes: layout.routes,
+    inlets: List.filled(layout.routes.sources.size, Parcel {}),
+    buffer: tile.silence(if kept.buffer { 0 } else { layout.buffered_strips() * max_frames }),
+  }
+}
+
+fn new_outlet(layout: OutletLayout, max_frames: Size, inherited: [Bool; max_chains]) -> Outlet {
+  Outlet {
+    histories: List.filled_by(layout.tails.size, strip => {
+      if inherited[strip] {
+        History.placeholder()
+      } else {
+        History.new(layout.tails[strip].capacity)
+      }
+    }),
+    sends: layout.sends.map(
+      send => Send.new(
+        send.taps.map(tap => Tap { strip: tap.strip, delay: tap.delay, silence: tap.delay }),
+        send.ends,
+        Parcel.new(send.targets, max_frames),
+      )
+    ),
+  }
+}
+
+pub fn Bank.take_over(edit self, edit earlier: Bank<P>, kept: Kept) {
+  if kept.rack { swap(edit @rack, edit earlier.rack) }
+  if kept.outlet { swap(edit @outlet, edit earlier.outlet) }
+  if kept.buffer { swap(edit @buffer, edit earlier.buffer) }
+}
+
+// Copies this bank's channels, so that it can run on a thread that can't see the device's input.
+pub fn Bank.copy_input(edit self, frames: Size, input: [Sample]) {
+  for strip, channel in @routes.channels {
+    @buffer.chunk(strip, frames).copy_from(input.chunk(channel, frames))
+  }
+
+  @has_input = true
+}
+
+// Where a thread does its work. It's on the stack, so it stays in that core's nearest cache.
+pub data Workbench {
+  tiles: Tiles = [[0; tile_size]; max_chains + 1],
+  frames: Frames = [[0; row_size]; tile_size],
+}
+
+// Mixes the inlets, runs the processors, and fills the sends.
+pub simd fn Bank.run<P: Processor>(
+  edit self,
+  frames: Size,
+  input: [Sample],
+  edit bench: Workbench,
+) {
+  claim never allocates
+  claim never frees
+
+  simd512.enable()
+  if not @rack.layout.is_stock { @process_whole_block(frames, input, edit bench.tiles) }
+  for start in 0..frames by tile_size {
+    count: Count = min(tile_size, frames - start)
+    if @rack.layout.is_stock {
+      @gather(frames, input, start, count, edit bench.tiles)
+      effects.run_chains(
+        edit @rack.seats,
+        @rack.layout.ends,
+        edit bench.tiles,
+        edit bench.frames,
+        count,
+      )
+    } else {
+      @load_buffer(frames, start, count, edit bench.tiles)
+    }
+
+    @outlet.send(bench.tiles, start, count)
+  }
+
+  @has_input = false
+}
+
+// A processor that isn't a stock effect hears each block in one piece. This leaves them in
+// `buffer`.
+inline fn Bank.process_whole_block<P: Processor>(
+  edit self,
+  frames: Size,
+  input: [Sample],
+  edit tiles: Tiles,
+) {
+  if @routes.channels.is_empty() {
+    for start in 0..frames by tile_size {
+      count = min(tile_size, frames - start)
+      parcel.mix(@inlets, start, edit tiles, @rack.layout.ends.size)
+      for strip in 0..@rack.layout.ends.size {
+        tile.store(tiles[strip], edit @buffer[strip * frames + start..][..count])
+      }
+    }
+  } else if not @has_input {
+    @copy_input(frames, input)
+  }
+
+  var first: Size = 0
+  for strip, end in @rack.layout.ends {
+    for edit seat in @rack.seats[first..end] {
+      edit processor = seat else panic("a running bank has all of its processors")
+      processor.process(edit @buffer.chunk(strip, frames))
+    }
+
+    first = end
+  }
+}
+
+inline fn Bank.gather(
+  self,
+  frames: Size,
+  input: [Sample],
+  start: Size,
+  count: Count,
+  edit tiles: Tiles,
+) {
+  if @routes.channels.is_empty() {
+    parcel.mix(@inlets, start, edit tiles, @rack.layout.ends.size)
+  } else if @has_input {
+    @load_buffer(frames, start, count, edit tiles)
+  } else {
+    for strip, channel in @routes.channels {
+      tile.load(edit tiles[strip], input[channel * frames + start..][..count])
+    }
+  }
+}
+
+inline fn Bank.load_buffer(self, frames: Size, start: Size, count: Count, edit tiles: Tiles) {
+  for strip in 0..@rack.layout.ends.size {
+    tile.load(edit tiles[strip], @buffer[strip * frames + start..][..count])
+  }
+}

@@ -1,0 +1,122 @@
+// Sessions that are wide enough to fill several banks, with stock effects and other processors.
+
+import random
+import ./effects { Effect }
+import ./model { Model }
+import ./patch { Patch }
+import ./plain_effects { PlainEffect, made_up_setting, made_up_sound }
+import ./plan { Format, Retired }
+import ./player { Player }
+import ./probe { Probe }
+import ./wiring { Node }
+
+type Mixed = stock(Effect) | own(Probe)
+
+Mixed is Processor {
+  fn latency(self) -> Size {
+    match self {
+      :stock(effect) => effect.latency()
+      :own(probe) => probe.latency()
+    }
+  }
+
+  fn process(edit self, edit samples: [Sample]) {
+    match edit self {
+      :stock(effect) => effect.process(edit samples)
+      :own(probe) => probe.process(edit samples)
+    }
+  }
+
+  fn lend_stock_effect(edit self, borrow: fn(edit Effect)) {
+    if edit self is :stock(effect) { borrow(edit effect) }
+  }
+}
+
+// Makes each edit to both a patch and the model. `own_share` in 4 of its processors aren't stock.
+type Twins { patch: Patch<Mixed>, model: Model, rng: random.Rng, own_share: Int }
+
+fn Twins.add(edit self) -> Node {
+  if @rng.below(4) < @own_share {
+    probe = Probe.clean(@rng.below(3))
+    expect @model.apply(:add(probe))
+    return @patch.add(:own(probe))
+  }
+
+  kind = @rng.below(4)
+  setting = made_up_setting(edit @rng, kind)
+  expect @model.apply(:add(Probe { ..Probe.clean(0), effect: PlainEffect.new(setting) }))
+  @patch.add(:stock(setting.effect()))
+}
+
+fn Twins.connect(edit self, from: Node, to: Node) {
+  if @model.apply(:connect(from, to)) { expect @patch.connect(from, to) succeeds }
+}
+
+fn Twins.cut_a_wire(edit self) -> (Node, Node) {
+  (from, to) = @rng.choice(@model.wires) else panic("there are plenty")
+  expect @model.apply(:disconnect(from, to))
+  expect @patch.disconnect(from, to) succeeds
+  (from, to)
+}
+
+fn Twins.change(edit self) {
+  node = @rng.choice(@model.probes.keys()) else panic("there are plenty")
+  match @rng.below(4) {
+    0 => {
+      (from, to) = @cut_a_wire()
+      inserted = @add()
+      @connect(from, inserted)
+      @connect(inserted, to)
+    }
+    1 => {
+      expect @model.apply(:remove(node))
+      expect @patch.remove(node) succeeds
+    }
+    2 => @connect(@cut_a_wire().0, node)
+    else => @connect(node, :output(@rng.below(@model.format.outputs)))
+  }
+}
+
+fn expect_retired(retired: [Retired<Mixed>], expected: Map<Node, Probe>) {
+  expect retired.size == expected.size
+  expect Set.of(retired.map(gone => gone.node)) == Set.of(expected.keys())
+  for gone in retired {
+    if gone.processor is :own(probe) { expect probe == expected[gone.node] }
+  }
+}
+
+test "through edits to a wide session, a player agrees with the plain model" (seed: u64) {
+  set_time_limit(120s)
+  var rng = random.new(seed)
+  format = Format { inputs: each(20, 70), outputs: 3, max_frames: 70 }
+  var twins = Twins {
+    patch: Patch.new(format),
+    model: Model { format },
+    rng: random.new(seed +% 1),
+    own_share: rng.choice([0, 0, 1, 4]) else panic("there are some"),
+  }
+
+  buses = List.filled_by(4, _ => twins.add())
+  for at, bus in buses { twins.connect(bus, :output(at % format.outputs)) }
+  for track in 0..format.inputs {
+    effect = twins.add()
+    twins.connect(:input(track), effect)
+    for _ in 0..2 { twins.connect(effect, buses[rng.below(buses.size)]) }
+  }
+
+  var player = Player.new(edit twins.patch)
+  _ = twins.model.commit()
+  for _ in 0..6 {
+    frames = rng.choice([0, 5, 33, 64, 64, 70]) else panic("there are some")
+    input = made_up_sound(edit rng, format.inputs * frames)
+    var output = List<Sample>.filled(format.outputs * frames, 99)
+    player.render(frames, input, edit output)
+    expect output == twins.model.render(frames, input)
+
+    for _ in 0..rng.below(4) { twins.change() }
+    expect_retired(player.commit(edit twins.patch), twins.model.commit())
+    expect player.latency() == twins.model.latency()
+  }
+
+  expect_retired(player.finish(), twins.model.probes)
+}
