@@ -6,7 +6,7 @@ part limiter, side_by_side
 
 import cpu/simd512
 import ./history { History }
-import ./scaling { Cut, Factor, scale, turn_down }
+import ./scaling { Cut, Factor, scale, turn_down, turn_row_down }
 import ./processor { Processor }
 import ./tile {
   Chain, Count, Row, Sample, Tile, Tiles, clip, max_chains, put_row, row_at, row_size, tile_size,
@@ -92,7 +92,7 @@ pub type LowPass { speed: Cut, output: Smoothed = 0 }
 type Smoothed = Int where -(1 << 47) <= it < 1 << 47
 
 inline fn smooth(output: Smoothed, sample: Sample, speed: Cut) -> Smoothed {
-  output + Int(sample) * Int(speed) - (output >> 16) * Int(speed)
+  output + Int(sample) * Int(speed) - Int(Sample(output >> 16)) * Int(speed)
 }
 
 inline fn LowPass.process(edit self, edit samples: Tile, count: Count) {

@@ -38,7 +38,7 @@ inline fn lowest_peak(ceiling: Sample) -> u32 { u32(max(ceiling, 1)) }
 
 inline fn safe_level(ceiling: Sample, peak: u32) -> Cut { i32(Int(ceiling) * unity / Int(peak)) }
 
-inline fn next_level(level: Cut, target: i32, attack_step: Cut) -> Cut {
+inline fn next_level(level: Cut, target: Cut, attack_step: Cut) -> Cut {
   max(level - attack_step, min(level + release_step, target))
 }
 
@@ -47,10 +47,14 @@ inline fn Limiter.pass_if_quiet(edit self, edit samples: Tile, count: Count) -> 
   if @level < unity or Int(max(@peak_this_lap, @peak_last_lap)) > Int(@ceiling) { return false }
   if tile.exceeds(samples, u32(@ceiling)) { return false }
 
-  @waiting.write(samples, count)
-  tile.copy_tile(edit samples, @waiting.since(count + @lookahead))
+  @delay(edit samples, count)
   @count_off(count)
   true
+}
+
+inline fn Limiter.delay(edit self, edit samples: Tile, count: Count) {
+  @waiting.write(samples, count)
+  tile.copy_tile(edit samples, @waiting.since(count + @lookahead))
 }
 
 inline fn Limiter.count_off(edit self, count: Count) {
@@ -63,19 +67,17 @@ inline fn Limiter.count_off(edit self, count: Count) {
 
 simd fn Limiter.process(edit self, edit samples: Tile, count: Count) {
   simd512.enable()
-  @waiting.write(samples, count)
-
-  // Each sample gives way to the level for its frame.
+  var levels: [Cut; tile_size] = [0; tile_size]
   var level: Cut = @level, this_lap = @peak_this_lap, done: Size = 0
   while done < count {
     end = min(count, done + @left_in_lap)
     var peak = max(this_lap, @peak_last_lap)
     var target: Cut = safe_level(@ceiling, peak)
-    for edit sample in samples[done..end] {
-      this_lap = max(this_lap, sample.abs())
+    for i in done..end {
+      this_lap = max(this_lap, samples[i].abs())
       if this_lap > peak { (peak, target) = (this_lap, safe_level(@ceiling, this_lap)) }
       level = next_level(level, target, @attack_step)
-      sample = level
+      levels[i] = level
     }
 
     @left_in_lap -= end - done
@@ -86,16 +88,6 @@ simd fn Limiter.process(edit self, edit samples: Tile, count: Count) {
   }
 
   (@level, @peak_this_lap) = (level, this_lap)
-  samples[count..].fill(0)
-  @apply_levels(edit samples, count)
-}
-
-// Replaces each level with the sample that has finished waiting, turned down by it.
-inline fn Limiter.apply_levels(self, edit levels: Tile, count: Count) {
-  delayed = @waiting.since(count + @lookahead)
-  for start in 0..tile_size by row_size {
-    var row = row_at(levels, start)
-    for k in 0..row_size { row[k] = turn_down(delayed[start + k], row[k]) }
-    put_row(edit levels, start, row)
-  }
+  @delay(edit samples, count)
+  for i in 0..tile_size { samples[i] = turn_down(samples[i], levels[i]) }
 }

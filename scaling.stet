@@ -17,6 +17,12 @@ pub inline fn turn_down(sample: Sample, level: Cut) -> Sample {
   (sample >> 16) * level + i32(low >> 16)
 }
 
+pub inline fn turn_row_down(row: Row, levels: [Cut; row_size]) -> Row {
+  var scaled = [Sample(0); row_size]
+  for k in 0..row_size { scaled[k] = turn_down(row[k], levels[k]) }
+  scaled
+}
+
 // A level that's split into `whole * unity + part`, where `part` fits in 16 bits. One instruction
 // can multiply each half of a sample by such a number, and add up the products.
 pub type Factor {

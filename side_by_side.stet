@@ -168,12 +168,14 @@ inline fn filter_frames(
 type LimiterLanes {
   ceiling: Row = [0; row_size],
   lap_size: [u32; row_size] = [0; row_size],
-  lap_end: [u32; row_size] = [0; row_size],
-  level: [Cut; row_size] = [0; row_size],
-  attack_step: [Cut; row_size] = [0; row_size],
+  left_in_lap: [u32; row_size] = [0; row_size],
+  level: Levels = [0; row_size],
+  attack_step: Levels = [0; row_size],
   peak_this_lap: [u32; row_size] = [1; row_size],
   peak_last_lap: [u32; row_size] = [1; row_size],
 }
+
+type Levels = [Cut; row_size]
 
 simd fn run_limiters<P: Processor>(
   edit seats: [P?],
@@ -194,24 +196,22 @@ simd fn run_limiters<P: Processor>(
     return
   }
 
+  turn_into_frames(tiles, lanes, edit frames, count)
   var all = LimiterLanes {}
   for k, at in places {
     borrow_limiter(edit seats[at], (edit state) => {
-      state.waiting.write(tiles[lanes[k]], count)
       all.ceiling[k] = state.ceiling
       all.lap_size[k] = u32(min(state.lookahead, tile_size + 1))
-      all.lap_end[k] = u32(min(state.left_in_lap, tile_size + 1))
+      all.left_in_lap[k] = u32(min(state.left_in_lap, tile_size + 1))
       all.level[k] = state.level
       all.attack_step[k] = state.attack_step
       all.peak_this_lap[k] = state.peak_this_lap
       all.peak_last_lap[k] = state.peak_last_lap
+      state.delay(edit tiles[lanes[k]], count)
     })
   }
 
-  turn_into_frames(tiles, lanes, edit frames, count)
-  all.find_levels(edit frames[..count])
-  frames[count..].fill([0; row_size])
-  turn_into_tiles(frames, lanes, edit tiles, tile_size)
+  all.turn_down(frames, lanes, edit tiles, count)
 
   for k, at in places {
     borrow_limiter(edit seats[at], (edit state) => {
@@ -219,53 +219,65 @@ simd fn run_limiters<P: Processor>(
       state.peak_this_lap = all.peak_this_lap[k]
       state.peak_last_lap = all.peak_last_lap[k]
       state.count_off(count)
-      state.apply_levels(edit tiles[lanes[k]], count)
     })
   }
 }
 
-// Replaces each frame's samples with its levels.
-inline fn LimiterLanes.find_levels(edit self, edit frames: [Row]) {
-  require frames.size <= tile_size
-
-  var level = @level, lap_end = copy @lap_end, this_lap = @peak_this_lap, last_lap = @peak_last_lap
+// `frames` has what's going in, and `tiles` has what has finished waiting.
+inline fn LimiterLanes.turn_down(
+  edit self,
+  frames: Frames,
+  lanes: Lanes,
+  edit tiles: Tiles,
+  count: Count,
+) {
+  var level = @level, left = copy @left_in_lap, this_lap = @peak_this_lap, last_lap = @peak_last_lap
   var lowest = [u32(0); row_size], dividend = [F32(0); row_size], low_bits = [u32(0); row_size]
   for k in 0..row_size {
     lowest[k] = lowest_peak(@ceiling[k])
-    dividend[k] = F32(@ceiling[k]) * a_little_over_unity
+    dividend[k] = F32(@ceiling[k]) * a_little_under_unity
     low_bits[k] = u32.wrap(@ceiling[k]) <<% 16
   }
 
-  for i, edit frame in frames {
-    var row = frame
-    for k in 0..row_size {
-      this_lap[k] = max(this_lap[k], row[k].abs())
-      target = divide(dividend[k], low_bits[k], max(this_lap[k], last_lap[k]))
-      level[k] = next_level(level[k], target, @attack_step[k])
-      row[k] = level[k]
+  var levels: [Levels; row_size] = [[0; row_size]; row_size]
+  for square in 0..count.ceil_div(row_size) {
+    start = square * row_size
+    for i in 0..min(row_size, count - start) {
+      row = frames[start + i]
+      for k in 0..row_size {
+        this_lap[k] = max(this_lap[k], row[k].abs())
+        target = divide(dividend[k], low_bits[k], max(this_lap[k], last_lap[k]))
+        level[k] = next_level(level[k], target, @attack_step[k])
 
-      has_ended = lap_end[k] == u32(i + 1)
-      last_lap[k] = if has_ended { this_lap[k] } else { last_lap[k] }
-      this_lap[k] = if has_ended { lowest[k] } else { this_lap[k] }
-      lap_end[k] = if has_ended { u32(i + 1) + @lap_size[k] } else { lap_end[k] }
+        has_ended = left[k] <= 1
+        last_lap[k] = if has_ended { this_lap[k] } else { last_lap[k] }
+        this_lap[k] = if has_ended { lowest[k] } else { this_lap[k] }
+        left[k] = if has_ended { @lap_size[k] } else { left[k] - 1 }
+      }
+
+      levels[i] = level
     }
 
-    frame = row
+    turned = transposed(levels)
+    for lane in 0..row_size {
+      edit samples = tiles[lanes[lane]]
+      put_row(edit samples, start, turn_row_down(row_at(samples, start), turned[lane]))
+    }
   }
 
   (@level, @peak_this_lap, @peak_last_lap) = (level, this_lap, last_lap)
 }
 
-// This is 2^-21 over, and the four roundings on the way to a quotient lose at most 2^-22.
-const a_little_over_unity: F32 = 65536.03125
+// This is 2^-21 under, and the four roundings on the way to a quotient add at most 2^-22.
+const a_little_under_unity: F32 = 65535.96875
 
-// Gives `safe_level`, from the ceiling times `a_little_over_unity`, and the low bits of the ceiling
-// times `unity`. The estimate is right or 1 too high, and then the remainder is negative. That's
-// smaller than the peak, so its low 32 bits are enough to tell.
-inline fn divide(dividend: F32, low_bits: u32, peak: u32) -> i32 {
-  estimate = i32((dividend / F32(peak)).to_int_clamped(0, unity))
-  remainder = i32.wrap(low_bits -% (u32(estimate) *% peak))
-  estimate + (remainder >> 31)
+// Gives `safe_level`, from the ceiling times `a_little_under_unity`, and the low bits of the
+// ceiling times `unity`. The estimate is right or 1 too low. So the remainder is less than twice
+// the peak, and its low 32 bits are all of it.
+inline fn divide(dividend: F32, low_bits: u32, peak: u32) -> Cut {
+  estimate = i32((dividend / F32(peak)).to_int_clamped(0, unity - 1))
+  remainder = low_bits -% (u32(estimate) *% peak)
+  if remainder >= peak { estimate + 1 } else { estimate }
 }
 
 inline fn turn_into_frames(tiles: Tiles, lanes: Lanes, edit frames: Frames, count: Count) {
@@ -288,8 +300,8 @@ inline fn turn_into_tiles(frames: Frames, lanes: Lanes, edit tiles: Tiles, count
   }
 }
 
-inline fn transposed(rows: [Row; row_size]) -> [Row; row_size] {
-  var turned = [[Sample(0); row_size]; row_size]
+inline fn transposed<T: Plain>(rows: [[T; row_size]; row_size]) -> [[T; row_size]; row_size] {
+  var turned = rows
   for i in 0..row_size {
     for k in 0..row_size { turned[i][k] = rows[k][i] }
   }
