@@ -73,10 +73,15 @@ pub fn Bank.take_over(edit self, edit earlier: Bank<P>, kept: Kept) {
   if kept.buffer { swap(edit @buffer, edit earlier.buffer) }
 }
 
-// Copies this bank's channels, so that it can run on a thread that can't see the device's input.
+// Copies this bank's channels, if it has any, so that it can run without the device's input.
 pub fn Bank.copy_input(edit self, frames: Size, input: [Sample]) {
-  for strip, channel in @routes.channels {
-    @buffer.chunk(strip, frames).copy_from(input.chunk(channel, frames))
+  channels = @routes.channels
+  if channels.first() is some(first) and channels.last() == first + channels.size - 1 {
+    @buffer[..channels.size * frames].copy_from(input[first * frames..][..channels.size * frames])
+  } else {
+    for strip, channel in channels {
+      @buffer.chunk(strip, frames).copy_from(input.chunk(channel, frames))
+    }
   }
 
   @has_input = true
@@ -99,7 +104,7 @@ pub simd fn Bank.run<P: Processor>(
   claim never frees
 
   simd512.enable()
-  if not @rack.layout.is_stock { @process_whole_block(frames, input, edit bench.tiles) }
+  if not @rack.layout.is_stock { @process_whole_block(frames, edit bench.tiles) }
   for start in 0..frames by tile_size {
     count: Count = min(tile_size, frames - start)
     if @rack.layout.is_stock {
@@ -123,12 +128,7 @@ pub simd fn Bank.run<P: Processor>(
 
 // A processor that isn't a stock effect hears each block in one piece. This leaves them in
 // `buffer`.
-inline fn Bank.process_whole_block<P: Processor>(
-  edit self,
-  frames: Size,
-  input: [Sample],
-  edit tiles: Tiles,
-) {
+inline fn Bank.process_whole_block<P: Processor>(edit self, frames: Size, edit tiles: Tiles) {
   if @routes.channels.is_empty() {
     for start in 0..frames by tile_size {
       count = min(tile_size, frames - start)
@@ -137,8 +137,6 @@ inline fn Bank.process_whole_block<P: Processor>(
         tile.store(tiles[strip], edit @buffer[strip * frames + start..][..count])
       }
     }
-  } else if not @has_input {
-    @copy_input(frames, input)
   }
 
   var first: Size = 0

@@ -1,7 +1,6 @@
 // Shares a block's banks among the audio threads, and decides whom to wake. It only makes the
 // decisions: the engine supplies the lock and does the waking.
 
-import cpu/simd512
 import ./bank { Workbench }
 import ./plan { Berth, Plan, bank_in }
 import ./processor { Processor }
@@ -16,7 +15,21 @@ pub const lead = 0
 // A worker that's `called` has been told to wake, and hasn't taken its turn yet.
 type State = absent | awake | asleep | called
 
-pub type Crew { states: List<State>, pub readonly size: Size = 1 }
+// The plan's front banks are dealt out in turn, starting with the lead, so that each stays in the
+// cache of one core. `next_front` is the first of this worker's that hasn't been lent yet.
+data Worker { state: State = :absent, next_front: Size = 0 }
+
+pub type Crew {
+  workers: List<Worker>,
+  pub readonly size: Size = 1,
+  // The crew's size when this block began.
+  dealt_to: Size = 1,
+  // Only the lead can see the device's input, so it copies the helpers' shares for them. It has
+  // done so for the front banks before `next_to_copy`, and `copies_waiting` of those haven't been
+  // lent.
+  next_to_copy: Size = 0,
+  copies_waiting: Size = 0,
+}
 
 // A light bank runs in less time than it takes to pass the lock between cores. So when there's
 // plenty ready, a worker takes up to this many in a turn.
@@ -29,6 +42,8 @@ pub type Hand<P: Owned> {
   pub readonly worker: Size,
   loans: [Loan<P>; max_loans],
   pub readonly count: Size = 0,
+  // Whether they're only here to be given their input.
+  is_copying: Bool = false,
 } where count <= max_loans
 
 pub fn Hand.new<P: Owned>(worker: Size) -> Hand<P> {
@@ -38,13 +53,21 @@ pub fn Hand.new<P: Owned>(worker: Size) -> Hand<P> {
   Hand { worker, loans: [Loan {}, Loan {}, Loan {}, Loan {}, Loan {}, Loan {}, Loan {}, Loan {}] }
 }
 
-pub simd fn Hand.run<P: Processor>(edit self, frames: Size, input: [Sample]) {
+// Only the lead needs `input`.
+pub fn Hand.run<P: Processor>(edit self, frames: Size, input: [Sample], edit bench: Workbench) {
   claim never allocates
   claim never frees
 
-  simd512.enable()
-  var bench = Workbench {}
-  for edit loan in @loans[..@count] { bank_in(edit loan.bank).run(frames, input, edit bench) }
+  for edit loan in @loans[..@count] {
+    edit bank = bank_in(edit loan.bank)
+    if @is_copying { bank.copy_input(frames, input) } else { bank.run(frames, input, edit bench) }
+  }
+}
+
+fn Hand.borrow(edit self, edit plan: Plan<P>, number: Size) {
+  @loans[@count].number = number
+  plan.exchange(number, edit @loans[@count].bank)
+  @count += 1
 }
 
 // What a worker does next: run its banks for that many frames, wait to be woken, or leave its
@@ -56,23 +79,30 @@ pub type Step = run(Size) | sleep | finish
 pub data Turn { step: Step, wake: [Size?; 2] = [none, none] }
 
 pub fn Crew.new() -> Crew {
-  var states = List<State>.filled(max_workers, :absent)
-  states[lead] = :awake
-  Crew { states }
+  var workers = List.filled(max_workers, Worker {})
+  workers[lead].state = :awake
+  Crew { workers }
 }
 
 // Returns a new helper's number.
 pub fn Crew.join(edit self) -> Size {
-  helper = @states.find(:absent) else panic("there are more helpers than there can be threads")
-  @states[helper] = :awake
+  helper = @workers.find_where(worker => worker.state is :absent)
+    else panic("there are more helpers than there can be threads")
+  @workers[helper].state = :awake
   @size = max(@size, helper + 1)
   helper
 }
 
 // The helper may have been called, so this returns whom to wake in its place.
 pub fn Crew.leave(edit self, helper: Size, ready_count: Size) -> Size? {
-  @states[helper] = :absent
+  @workers[helper].state = :absent
+  while @workers[@size - 1].state is :absent { @size -= 1 }
   @call_for(ready_count)
+}
+
+pub fn Crew.begin_block(edit self) {
+  (@dealt_to, @next_to_copy) = (@size, 0)
+  for number, edit worker in @workers[..@size] { worker.next_front = number }
 }
 
 // Takes back the banks that a worker has run, and gives it the next ones.
@@ -80,16 +110,11 @@ pub fn Crew.take_turn<P: Owned>(edit self, edit plan: Plan<P>, edit hand: Hand<P
   claim never allocates
   claim never frees
 
-  @states[hand.worker] = :awake
-  for edit loan in hand.loans[..hand.count] { plan.return_bank(loan.number, edit loan.bank) }
+  @workers[hand.worker].state = :awake
+  @take_back(edit plan, edit hand)
 
-  // The worker serves itself first, so others are only woken for what's left over. It takes half of
-  // an even share, so that the turns get shorter toward the end, and the workers finish together.
-  hand.count = min(plan.ready_count.ceil_div(2 * @size), max_loans)
-  for edit loan in hand.loans[..hand.count] {
-    loan.number = plan.lend_bank(edit loan.bank) else panic("that many are ready")
-  }
-
+  // The worker serves itself first, so others are only woken for what's left over.
+  if plan.unfinished > 0 { @lend(edit plan, edit hand) }
   if hand.count > 0 {
     wake = [@call_for(plan.ready_count), @call_for(plan.ready_count)]
     return Turn { step: :run(plan.frames), wake }
@@ -97,20 +122,87 @@ pub fn Crew.take_turn<P: Owned>(edit self, edit plan: Plan<P>, edit hand: Hand<P
 
   if plan.unfinished == 0 and hand.worker == lead { return Turn { step: :finish } }
 
-  @states[hand.worker] = :asleep
-  if plan.unfinished == 0 and @states[lead] is :asleep {
-    @states[lead] = :called
+  @workers[hand.worker].state = :asleep
+  if plan.unfinished == 0 and @workers[lead].state is :asleep {
+    @workers[lead].state = :called
     return Turn { step: :sleep, wake: [lead, none] }
   }
 
   Turn { step: :sleep }
 }
 
-// Picks a sleeper, if there are more banks ready than workers on their way.
+fn Crew.take_back<P: Owned>(edit self, edit plan: Plan<P>, edit hand: Hand<P>) {
+  for edit loan in hand.loans[..hand.count] {
+    if hand.is_copying {
+      plan.exchange(loan.number, edit loan.bank)
+      @next_to_copy = loan.number + 1
+      @copies_waiting += 1
+    } else {
+      plan.return_bank(loan.number, edit loan.bank)
+    }
+  }
+
+  (hand.count, hand.is_copying) = (0, false)
+}
+
+fn Crew.lend<P: Owned>(edit self, edit plan: Plan<P>, edit hand: Hand<P>) {
+  if hand.worker == lead { @lend_for_copying(edit plan, edit hand) }
+  if hand.count > 0 { return }
+
+  // It takes half of an even share, so that the turns get shorter toward the end, and the workers
+  // finish together.
+  for _ in 0..min(plan.ready_count.ceil_div(2 * @size), max_loans) {
+    number = plan.take_ready() else panic("that many are ready")
+    hand.borrow(edit plan, number)
+  }
+
+  if hand.count > 0 { return }
+  if hand.worker < @dealt_to {
+    @lend_front_banks(edit plan, edit hand, hand.worker, max_loans)
+  }
+
+  // A helper may be slow to wake, or may have left, so a worker with nothing to do takes one of
+  // its.
+  for owner in 1..@dealt_to {
+    if hand.count > 0 or @copies_waiting == 0 { break }
+    @lend_front_banks(edit plan, edit hand, owner, 1)
+  }
+}
+
+fn Crew.lend_for_copying<P: Owned>(edit self, edit plan: Plan<P>, edit hand: Hand<P>) {
+  if @dealt_to == 1 { return }
+
+  // The first turn only copies one for each helper, so that they can get going.
+  end = min(plan.front_banks, if @next_to_copy == 0 { @dealt_to } else { plan.front_banks })
+  for number in @next_to_copy..end {
+    if hand.count == max_loans { break }
+    if number % @dealt_to != lead { hand.borrow(edit plan, number) }
+  }
+
+  hand.is_copying = hand.count > 0
+}
+
+fn Crew.lend_front_banks<P: Owned>(
+  edit self,
+  edit plan: Plan<P>,
+  edit hand: Hand<P>,
+  owner: Size,
+  most: Size,
+) {
+  end = if owner == lead { plan.front_banks } else { @next_to_copy }
+  while hand.count < most and @workers[owner].next_front < end {
+    hand.borrow(edit plan, @workers[owner].next_front)
+    @workers[owner].next_front += @dealt_to
+    if owner != lead { @copies_waiting -= 1 }
+  }
+}
+
+// Picks a sleeper, if there are more banks to be had than workers on their way.
 fn Crew.call_for(edit self, ready_count: Size) -> Size? {
-  if ready_count == 0 { return none }
-  sleeper = try @states[..@size].find(:asleep)
-  if @states[..@size].count(state => state is :called) >= ready_count { return none }
-  @states[sleeper] = :called
+  spare = ready_count + @copies_waiting
+  if spare == 0 { return none }
+  sleeper = try @workers[..@size].find_where(worker => worker.state is :asleep)
+  if @workers[..@size].count(worker => worker.state is :called) >= spare { return none }
+  @workers[sleeper].state = :called
   sleeper
 }

@@ -7,7 +7,14 @@ import ./sessions { studio }
 import ./tile { Sample }
 
 // Workers that take turns when a test says so.
-type Rehearsal { plan: Plan<Probe>, crew: Crew, hands: List<Hand<Probe>>, sleepers: Set<Size> }
+type Rehearsal {
+  plan: Plan<Probe>,
+  crew: Crew,
+  hands: List<Hand<Probe>>,
+  sleepers: Set<Size>,
+  gone: Set<Size> = Set(),
+  input: List<Sample> = [],
+}
 
 // The helpers begin asleep.
 fn Rehearsal.new(edit patch: Patch<Probe>, helpers: Size) -> Rehearsal {
@@ -27,10 +34,20 @@ fn Rehearsal.new(edit patch: Patch<Probe>, helpers: Size) -> Rehearsal {
   rehearsal
 }
 
+fn Rehearsal.begin_block(edit self, frames: Size, input: [Sample]) {
+  @input = input
+  @plan.begin_block(frames, input)
+  @crew.begin_block()
+}
+
 fn Rehearsal.turn(edit self, worker: Size) -> Turn {
   turn = @crew.take_turn(edit @plan, edit @hands[worker])
   @sleepers.swap_remove(worker)
-  if turn.step is :run(frames) { @hands[worker].run(frames, []) }
+  if turn.step is :run(frames) {
+    var bench = Workbench {}
+    @hands[worker].run(frames, if worker == lead { @input[..] } else { @input[..0] }, edit bench)
+  }
+
   if turn.step is :sleep { @sleepers.add(worker) }
   for woken in turn.wake {
     if woken is some(sleeper) { expect @sleepers.swap_remove(sleeper) }
@@ -49,8 +66,7 @@ fn fan(width: Size, helpers: Size) -> Rehearsal {
   }
 
   var rehearsal = Rehearsal.new(edit patch, helpers)
-  rehearsal.plan.begin_block(1)
-  rehearsal.plan.copy_input([7])
+  rehearsal.begin_block(1, [7])
   rehearsal
 }
 
@@ -105,20 +121,74 @@ test "in any order of turns, no wake is lost and the samples are the model's" (s
   var rehearsal = Rehearsal.new(edit patch, helpers: rng.below(5))
   for block in 0..5 {
     (frames, input) = (sessions.frames_in(block), sessions.tracks(block))
-    rehearsal.plan.begin_block(frames)
-    rehearsal.plan.copy_input(input)
-    loop {
-      awake = rehearsal.hands.map(hand => hand.worker).filter(n => not rehearsal.sleepers.has(n))
-      expect not awake.is_empty()
+    expect rehearsal.play_in_any_order(frames, input, edit rng) == model.render(frames, input)
+  }
+}
 
-      // Now and then, a worker wakes without being called.
-      pick = rng.below(8 * awake.size + 1)
-      worker = awake.get(pick / 8) else rng.below(rehearsal.hands.size)
-      if rehearsal.turn(worker).step is :finish { break }
+fn Rehearsal.play_in_any_order(
+  edit self,
+  frames: Size,
+  input: [Sample],
+  edit rng: random.Rng,
+) -> List<Sample> {
+  @begin_block(frames, input)
+  loop {
+    present = @hands.map(hand => hand.worker).filter(n => not @gone.has(n))
+    awake = present.filter(n => not @sleepers.has(n))
+    expect not awake.is_empty()
+
+    // Now and then, a worker wakes without being called.
+    pick = rng.below(8 * awake.size + 1)
+    worker = awake.get(pick / 8) else present[rng.below(present.size)]
+    if @turn(worker).step is :finish { break }
+  }
+
+  var output = List<Sample>.filled(@plan.format.outputs * frames, 99)
+  @plan.read_output(edit output)
+  output
+}
+
+// That many front banks, whose inputs are all mixed into one output.
+fn wide_mix(banks: Size, helpers: Size) -> Rehearsal {
+  var patch =
+    Patch<Probe>.new(Format { inputs: banks * tile.max_chains, outputs: 1, max_frames: 1 })
+  for channel in 0..patch.format.inputs { patch.connect(:input(channel), :output(0)) }
+  Rehearsal.new(edit patch, helpers)
+}
+
+fn Rehearsal.banks_for(edit self, worker: Size) -> List<Size> {
+  _ = @turn(worker)
+  @hands[worker].loans[..@hands[worker].count].map(loan => loan.number)
+}
+
+test "the lead copies the helpers' input first, and each worker then runs its own banks" {
+  var rehearsal = wide_mix(7, helpers: 2)
+  rehearsal.begin_block(1, List.filled(7 * tile.max_chains, 1))
+  expect rehearsal.banks_for(lead) == [1, 2] and rehearsal.sleepers.size == 2
+  expect rehearsal.banks_for(lead) == [4, 5] and rehearsal.sleepers.is_empty()
+  expect rehearsal.banks_for(2) == [2]
+  expect rehearsal.banks_for(lead) == [0, 3, 6]
+  expect rehearsal.banks_for(2) == [5]
+
+  // The first helper is slow to wake, so the others take its banks.
+  expect rehearsal.banks_for(2) == [1]
+  expect rehearsal.banks_for(lead) == [4]
+}
+
+test "in any order of turns, as helpers come and go, each input is heard once" (seed: u64) {
+  var rng = random.new(seed), rehearsal = wide_mix(1 + rng.below(20), helpers: rng.below(4))
+  for _ in 0..3 {
+    input = List.filled_by(rehearsal.plan.format.inputs, _ => Sample(rng.below(1 << 20)))
+    expect rehearsal.play_in_any_order(1, input, edit rng) == [Sample(input.sum(x => Int(x)))]
+
+    helper = rng.below(rehearsal.hands.size)
+    if helper == lead {
+      joined = rehearsal.crew.join()
+      if joined == rehearsal.hands.size { rehearsal.hands.push(Hand.new(joined)) }
+      rehearsal.gone.swap_remove(joined)
+      rehearsal.sleepers.swap_remove(joined)
+    } else if rehearsal.gone.add(helper) {
+      expect rehearsal.crew.leave(helper, 0) is none
     }
-
-    var output = List<Sample>.filled(studio.outputs * frames, 99)
-    rehearsal.plan.read_output(edit output)
-    expect output == model.render(frames, input)
   }
 }

@@ -81,8 +81,8 @@ internal fn Engine.begin_block(edit self, frames: Size, input: [Sample]) -> (Blo
   if edit @pending is some(next) { @plan.adopt(edit next) }
   if is_switch { swap(edit @pending, edit @superseded) }
 
-  @plan.begin_block(frames)
-  @plan.copy_input(input)
+  @plan.begin_block(frames, input)
+  @crew.begin_block()
   (Block { version: @plan.version, latency: @plan.latency }, is_switch)
 }
 

@@ -28,7 +28,7 @@ pub data Tail { node: Node, capacity: Size }
 pub data OutletLayout { tails: List<Tail> = [], sends: List<SendLayout> = [] }
 
 pub data Routes {
-  // The input channel that each strip begins with, if these are inputs.
+  // The input channel that each strip begins with, if these are inputs. They're in order.
   channels: List<Size> = [],
   // For each inlet, the send that fills it.
   sources: List<Place> = [],

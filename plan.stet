@@ -28,6 +28,9 @@ pub type Plan<P: Owned> {
   handover: Handover = Handover {},
   // A bank is missing while it's lent, or if it's in the version before or after this one.
   banks: List<Berth<P>> = [],
+  // The first few banks run stock effects on the device's input, which they can read where it is.
+  // They can be lent as soon as a block begins, and aren't counted as ready.
+  pub readonly front_banks: Size = 0,
   // The sends that lead to the device.
   outputs: List<Place> = [],
   // For each bank, how many sends lead to it.
@@ -72,6 +75,9 @@ pub fn Plan.new<P: Owned>(
     latency: layout.latency,
     handover,
     banks,
+    front_banks: layout.banks.count(
+      outline => outline.rack.is_stock and not outline.routes.channels.is_empty()
+    ),
     outputs,
     feed_counts: layout.banks.map(outline => outline.routes.sources.size),
     feeds_missing: List.filled(layout.banks.size, 0),
@@ -136,29 +142,29 @@ pub fn Plan.retire(take self) -> List<Retired<P>> {
   retired
 }
 
-pub fn Plan.begin_block(edit self, frames: Size) {
+pub fn Plan.begin_block(edit self, frames: Size, input: [Sample]) {
   require @unfinished == 0
 
   @frames = frames
   @unfinished = @banks.size
   @feeds_missing.copy_from(@feed_counts)
-  for bank in reverse 0..@banks.size {
-    if @feed_counts[bank] == 0 { @mark_ready(bank) }
+  for bank in reverse @front_banks..@banks.size {
+    if @feed_counts[bank] > 0 { continue }
+    bank_in(edit @banks[bank]).copy_input(frames, input)
+    @mark_ready(bank)
   }
 }
 
-// Lets any thread run any of the block's banks.
-pub fn Plan.copy_input(edit self, input: [Sample]) {
-  for bank in @ready[..@ready_count] { bank_in(edit @banks[bank]).copy_input(@frames, input) }
-}
-
-// Moves a ready bank, if there is one, to the empty berth in `hand`, and returns its number.
-pub fn Plan.lend_bank(edit self, edit hand: Berth<P>) -> Size? {
+// Returns a bank that's ready, if there is one, which has to be lent next.
+pub fn Plan.take_ready(edit self) -> Size? {
   if @ready_count == 0 { return none }
   @ready_count -= 1
-  bank = @ready[@ready_count]
+  @ready[@ready_count]
+}
+
+// Lends a bank to an empty hand, or takes back one that hasn't been run.
+pub fn Plan.exchange(edit self, bank: Size, edit hand: Berth<P>) {
   swap(edit @banks[bank], edit hand)
-  bank
 }
 
 // Takes back a bank that has been run, returns the parcels that it was sent, and delivers its own.
@@ -179,7 +185,7 @@ pub fn Plan.return_bank(edit self, number: Size, edit hand: Berth<P>) {
     if @feeds_missing[to.bank] == 0 { @mark_ready(to.bank) }
   }
 
-  swap(edit @banks[number], edit hand)
+  @exchange(number, edit hand)
   @unfinished -= 1
 }
 

@@ -41,7 +41,7 @@ pub fn Player.render<P: Processor>(edit self, frames: Size, input: [Sample], edi
   claim never allocates
   claim never frees
 
-  @plan.begin_block(frames)
+  @plan.begin_block(frames, input)
   @run_banks(frames, input)
   @plan.read_output(edit output)
 }
@@ -49,7 +49,14 @@ pub fn Player.render<P: Processor>(edit self, frames: Size, input: [Sample], edi
 simd fn Player.run_banks<P: Processor>(edit self, frames: Size, input: [Sample]) {
   simd512.enable()
   var bench = Workbench {}
-  while @plan.lend_bank(edit @hand) is some(number) {
+  for turn in 0..@plan.unfinished {
+    number = if turn < @plan.front_banks {
+      turn
+    } else {
+      @plan.take_ready() else panic("a graph has no loops")
+    }
+
+    @plan.exchange(number, edit @hand)
     plan.bank_in(edit @hand).run(frames, input, edit bench)
     @plan.return_bank(number, edit @hand)
   }

@@ -9,6 +9,7 @@ pub module
 part engine, threads
 
 import tasks { Notify }
+import ./bank { Workbench }
 import ./crew { Crew, Hand, Step }
 import ./patch
 import ./plan { Plan }

@@ -25,7 +25,13 @@ pub fn run_audio<P: Processor, R: Owned, E>(
   result
 }
 
-type Lead<P: Owned> { hand: Hand<P>, format: Format, bell: Notify, bells: Bells }
+type Lead<P: Owned> {
+  hand: Hand<P>,
+  format: Format,
+  bell: Notify,
+  bells: Bells,
+  bench: Workbench = Workbench {},
+}
 
 fn Lead.render<P: Processor>(
   edit self,
@@ -41,7 +47,7 @@ fn Lead.render<P: Processor>(
 
   // A block that has begun is always finished, even after a cancel, since helpers hold parts of it.
   // The second wait is timed because the wake may have come between the two.
-  while work(engine, edit @hand) is :sleep {
+  while work(engine, edit @hand, input, edit @bench) is :sleep {
     if @bell.wait() is not :woke { _ = as_cleanup(() => @bell.wait(1ms)) }
   }
 
@@ -53,13 +59,18 @@ fn Lead.render<P: Processor>(
 // is canceled. An engine can have any number of them, or none.
 pub fn run_helper<P: Processor>(engine: port Engine<P>) uses tasks {
   (helper, bell) = engine.join()
-  var hand = Hand<P>.new(helper)
-  while work(engine, edit hand) is :sleep and bell.wait() is :woke {}
+  var hand = Hand<P>.new(helper), bench = Workbench {}
+  while work(engine, edit hand, [], edit bench) is :sleep and bell.wait() is :woke {}
   if engine.leave(helper) is some(substitute) { substitute.wake_all() }
 }
 
 // Runs banks until there's none for this worker, and returns the step that says so.
-fn work<P: Processor>(engine: port Engine<P>, edit hand: Hand<P>) -> Step {
+fn work<P: Processor>(
+  engine: port Engine<P>,
+  edit hand: Hand<P>,
+  input: [Sample],
+  edit bench: Workbench,
+) -> Step {
   loop {
     (step, bells) = engine.take_turn(edit hand)
     for bell in bells {
@@ -67,7 +78,7 @@ fn work<P: Processor>(engine: port Engine<P>, edit hand: Hand<P>) -> Step {
     }
 
     :run(frames) = step else return step
-    hand.run(frames, [])
+    hand.run(frames, input, edit bench)
   }
 }
 
