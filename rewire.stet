@@ -8,7 +8,7 @@ pub module
 
 part engine, threads
 
-import tasks { Notify }
+import tasks { Notify, WaitEnd }
 import ./bank { Workbench }
 import ./crew { Crew, Hand, Step }
 import ./patch

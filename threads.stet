@@ -47,8 +47,8 @@ fn Lead.render<P: Processor>(
 
   // A block that has begun is always finished, even after a cancel, since helpers hold parts of it.
   // The second wait is timed because the wake may have come between the two.
-  while work(engine, edit @hand, input, edit @bench) is :sleep {
-    if @bell.wait() is not :woke { _ = as_cleanup(() => @bell.wait(1ms)) }
+  while work_then_wait(engine, edit @hand, input, edit @bench, @bell) is some(end) {
+    if end is not :woke { _ = as_cleanup(() => @bell.wait(1ms)) }
   }
 
   engine.read_output(edit output)
@@ -60,8 +60,31 @@ fn Lead.render<P: Processor>(
 pub fn run_helper<P: Processor>(engine: port Engine<P>) uses tasks {
   (helper, bell) = engine.join()
   var hand = Hand<P>.new(helper), bench = Workbench {}
-  while work(engine, edit hand, [], edit bench) is :sleep and bell.wait() is :woke {}
+  while work_then_wait(engine, edit hand, [], edit bench, bell) is some(:woke) {}
   if engine.leave(helper) is some(substitute) { substitute.wake_all() }
+}
+
+// Waking a thread that has gone to sleep can take longer than a block does. So a worker first looks
+// for its bell this many times, which takes about 50 us.
+const polls_before_sleep = 256
+
+// Returns how the wait ended, or none if this worker has finished.
+fn work_then_wait<P: Processor>(
+  engine: port Engine<P>,
+  edit hand: Hand<P>,
+  input: [Sample],
+  edit bench: Workbench,
+  bell: Notify,
+) -> WaitEnd? {
+  bell.watch(watch => {
+    if work(engine, edit hand, input, edit bench) is :finish { return none }
+    for _ in 0..polls_before_sleep {
+      end = watch.wait(0s)
+      if end is not :timed_out { return end }
+    }
+
+    watch.wait()
+  })
 }
 
 // Runs banks until there's none for this worker, and returns the step that says so.
