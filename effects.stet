@@ -30,7 +30,7 @@ pub fn low_pass(speed: Fraction) -> Effect uses nothing { :low_pass(LowPass { sp
 pub fn echo(frames: Size, feedback: Fraction) -> Effect uses nothing {
   require frames > 0
 
-  :echo(Echo { feedback: i32(feedback), past: tile.silence(frames) })
+  :echo(Echo { feedback: i32(feedback), past: tile.silence(frames + tile_size) })
 }
 
 // Keeps every sample within `ceiling` of 0, by turning down before a peak. Its latency is
@@ -105,25 +105,31 @@ inline fn LowPass.process(edit self, edit samples: Tile, count: Count) {
   @output = output
 }
 
-// `past` is a ring of the output, whose oldest sample is at `at`.
-pub type Echo { feedback: Cut, past: List<Sample>, at: Size = 0 } where at < past.size
+// `past` is a ring of the last `frames` of output, whose oldest sample is at `at`. It's followed by
+// a spare tile, so that a tile which crosses the ring's end can be worked on in one piece.
+pub type Echo { feedback: Cut, past: List<Sample>, at: Size = 0 } where at + tile_size < past.size
 
 inline fn Echo.process(edit self, edit samples: Tile, count: Count) {
-  if count < tile_size or @at + tile_size >= @past.size {
+  frames = @past.size - tile_size
+  if count < tile_size or frames < tile_size {
     @process_in_runs(edit samples[..count])
     return
   }
 
+  end = @at + tile_size
+  if end > frames { @past.copy_items(0, frames, tile_size) }
+
   factor = Factor.new(@feedback)
-  edit past = @past[@at..@at + tile_size]
+  edit past = @past[@at..end]
   for start in 0..tile_size by row_size {
-    var row = factor.times(row_at(past, start))
+    var row = factor.cut(row_at(past, start))
     for k in 0..row_size { row[k] = row[k].saturating_add(samples[start + k]) }
     put_row(edit samples, start, row)
     put_row(edit past, start, row)
   }
 
-  @at += tile_size
+  if end > frames { @past.copy_items(frames, 0, end - frames) }
+  @at = if end >= frames { end - frames } else { end }
 
   // A session's echoes don't all fit in a core's cache, and it won't guess where each is going.
   for ahead in row_size..=tile_size by row_size { @past.prefetch(@at + ahead - 1) }
@@ -131,11 +137,13 @@ inline fn Echo.process(edit self, edit samples: Tile, count: Count) {
 
 // A run reaches no further than the end of the ring.
 simd fn Echo.process_in_runs(edit self, edit samples: [Sample]) {
+  simd512.enable()
+  frames = @past.size - tile_size
   var done: Size = 0
   while done < samples.size {
-    count = min(samples.size - done, @past.size - @at)
+    count = min(samples.size - done, frames - @at)
     add_echo(edit samples[done..done + count], edit @past[@at..@at + count], @feedback)
-    @at = if @at + count == @past.size { 0 } else { @at + count }
+    @at = if @at + count == frames { 0 } else { @at + count }
     done += count
   }
 }

@@ -30,13 +30,13 @@ pub inline fn History.write(edit self, samples: Tile, count: Count) {
     @ring.copy_items(0, capacity, tile_size)
   }
 
-  @next = at + count - Int(at + count >= capacity) * capacity
+  @next = if at + count >= capacity { at + count - capacity } else { at + count }
 }
 
 // Returns a tile's worth of samples, from the one that was written that many frames ago. To delay
 // what was just written, that's its count plus the delay.
-pub inline fn History.since(self, frames: Size) -> [Sample] {
-  at = @next - frames + Int(@next < frames) * (@ring.size - tile_size)
+pub inline fn History.since(self, frames: Int) -> [Sample] {
+  at = @next - frames + (((@next - frames) >> 63) & (@ring.size - tile_size))
   @ring[at..at + tile_size]
 }
 

@@ -53,15 +53,31 @@ pub inline fn Factor.new(level: i32) -> Factor {
 // Returns the low 32 bits of each scaled sample. The sum is worked out modulo 2^32, since its terms
 // may not fit even when it does.
 pub inline fn Factor.times(self, row: Row) -> Row {
+  var wholes = [Sample(0); row_size]
+  for k in 0..row_size { wholes[k] = row[k] *% @whole }
+  @add_parts(row, wholes)
+}
+
+// Does the same for a factor that was made from a Cut, whose `whole` is 0 or 1.
+pub inline fn Factor.cut(self, row: Row) -> Row {
+  var wholes = [Sample(0); row_size]
+  for k in 0..row_size { wholes[k] = row[k] & (0 - @whole) }
+  @add_parts(row, wholes)
+}
+
+inline fn Factor.add_parts(self, row: Row, wholes: Row) -> Row {
   var scaled = [Sample(0); row_size]
   for k in 0..row_size {
     rounding = if row[k] < 0 { @below_zero } else { @from_zero }
-    low = dot(row[k] ^ 0x8000, @for_low_half[k]) +% rounding
-    scaled[k] = dot(row[k], @for_high_half[k]) +% ((row[k] *% @whole) +% (low >> 16))
+    low = dot(row[k] ^ sign_bits, @for_low_half[k]) +% rounding
+    scaled[k] = dot(row[k], @for_high_half[k]) +% (wholes[k] +% (low >> 16))
   }
 
   scaled
 }
+
+// Only the low half's matters, but flipping both takes one instruction.
+const sign_bits = i32.wrap(0x8000_8000)
 
 inline fn dot(a: i32, b: i32) -> i32 {
   (i32(i16.wrap(a)) * i32(i16.wrap(b))) +% ((a >> 16) * (b >> 16))
