@@ -2,7 +2,7 @@
 // thread only has to follow a list. The list's length goes with the size of the edit.
 
 import ./layout { BankLayout, Layout, Place, SendLayout }
-import ./wiring { Node }
+import ./wiring { Label }
 
 // Which parts of a bank are just as they were in the last version's bank of that number.
 pub data Kept {
@@ -92,7 +92,7 @@ fn ProcessorMove.goes_on_to(self, from: Place, to: Place) -> Bool {
 }
 
 fn history_moves(before: Layout, after: Layout, is_kept: [Bool]) -> List<HistoryMove> {
-  var places = Map<Node, Place>(), moves = List<HistoryMove>()
+  var places = Map<Label, Place>(), moves = List<HistoryMove>()
   each_changed(before, is_kept, (bank, outline) => {
     for index, tail in outline.outlet.tails { places[tail.node] = Place { bank, index } }
   })
@@ -109,7 +109,7 @@ fn history_moves(before: Layout, after: Layout, is_kept: [Bool]) -> List<History
 }
 
 fn tap_moves(before: Layout, after: Layout, is_kept: [Bool]) -> List<TapMove> {
-  var places = Map<(Node, Node?), TapPlace>(), moves = List<TapMove>()
+  var places = Map<(Label, Label), TapPlace>(), moves = List<TapMove>()
   each_delayed_wire(before, is_kept, (wire, place) => { places[wire] = place })
   each_delayed_wire(after, is_kept, (wire, to) => {
     if places.get(wire) is some(from) { moves.push(TapMove { from, to }) }
@@ -118,7 +118,7 @@ fn tap_moves(before: Layout, after: Layout, is_kept: [Bool]) -> List<TapMove> {
   moves
 }
 
-inline fn each_delayed_wire(layout: Layout, is_kept: [Bool], visit: fn((Node, Node?), TapPlace)) {
+inline fn each_delayed_wire(layout: Layout, is_kept: [Bool], visit: fn((Label, Label), TapPlace)) {
   each_changed(layout, is_kept, (bank, outline) => {
     for send, SendLayout { taps, .. } in outline.outlet.sends {
       for tap, wire in taps {

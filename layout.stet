@@ -8,7 +8,7 @@ import ./alignment { Link }
 import ./history
 import ./strips { Strip, Strips }
 import ./tile { Chain, max_chains }
-import ./wiring { Node, Wiring }
+import ./wiring { Label, Wiring, label_of }
 
 // An index in one of a bank's lists.
 pub data Place { bank: Size, index: Size }
@@ -16,14 +16,14 @@ pub data Place { bank: Size, index: Size }
 // The numbers of the first strip's processors, then the second's, and so on.
 pub data RackLayout { is_stock: Bool, processors: List<Size> = [], ends: List<Size> = [] }
 
-// An output's wire to the device has no `to`.
-pub data TapLayout { strip: Chain, to: Node?, delay: Size }
+// An output's wire to the device counts as leading to that output.
+pub data TapLayout { strip: Chain, to: Label, delay: Size }
 
 // The taps are in order of the strips or channels that they lead to, which are the `targets`.
 pub data SendLayout { taps: List<TapLayout> = [], targets: List<Size> = [], ends: List<Size> = [] }
 
 // A strip's last node, and how much of its output has to be kept.
-pub data Tail { node: Node, capacity: Size }
+pub data Tail { node: Label, capacity: Size }
 
 pub data OutletLayout { tails: List<Tail> = [], sends: List<SendLayout> = [] }
 
@@ -76,11 +76,9 @@ pub fn lay_out(wiring: Wiring) -> Layout {
 fn links_between(wiring: Wiring, all: Strips) -> List<Link> {
   var links = List<Link>()
   for from, strip in all.strips {
-    tail = wiring.at(strip.tail)
+    tail = wiring.socket(strip.tail)
     if tail.node is :output(_) { links.push(Link { from, to: all.strips.size }) }
-    for target in tail.targets {
-      links.push(Link { from, to: all.strip_at[wiring.place_of(target)] })
-    }
+    for target in tail.targets { links.push(Link { from, to: all.strip_at[target] }) }
   }
 
   links
@@ -102,9 +100,9 @@ fn Layout.add_banks(edit self, wiring: Wiring, all: Strips) -> List<Place> {
         places.push(Place { bank: @banks.size, index })
         bank.rack.processors.extend(all.processors[strip.first..strip.end])
         bank.rack.ends.push(bank.rack.processors.size)
-        if wiring.at(strip.head).node is :input(channel) { bank.routes.channels.push(channel) }
+        if wiring.socket(strip.head).node is :input(channel) { bank.routes.channels.push(channel) }
         bank.outlet.tails.push(Tail {
-          node: wiring.at(strip.tail).node,
+          node: label_of(wiring.socket(strip.tail).node),
           capacity: history.capacity_for(0),
         })
       }
@@ -122,13 +120,14 @@ data Wire { order: Size, to_bank: Size?, target: Size, tap: TapLayout }
 
 fn wire(wiring: Wiring, all: Strips, places: [Place], link: Link, delay: Size) -> Wire {
   strip = Chain(places[link.from].index)
-  if wiring.at(all.strips[link.from].tail).node is :output(channel) {
-    tap = TapLayout { strip, to: none, delay }
+  from = wiring.socket(all.strips[link.from].tail).node
+  if from is :output(channel) {
+    tap = TapLayout { strip, to: label_of(from), delay }
     return Wire { order: link.to + channel, to_bank: none, target: channel, tap }
   }
 
   to = places[link.to]
-  tap = TapLayout { strip, to: wiring.at(all.strips[link.to].head).node, delay }
+  tap = TapLayout { strip, to: label_of(wiring.socket(all.strips[link.to].head).node), delay }
   Wire { order: link.to, to_bank: to.bank, target: to.index, tap }
 }
 

@@ -1,7 +1,11 @@
+import ./wiring { Node }
+
 fn delay_of(layout: Layout, from: Node, to: Node?) -> Size? {
   for bank in layout.banks {
     for tap in bank.outlet.sends.flat_map(send => copy send.taps) {
-      if bank.outlet.tails[tap.strip].node == from and tap.to == to { return tap.delay }
+      if bank.outlet.tails[tap.strip].node == label_of(from) and tap.to == label_of(to else from) {
+        return tap.delay
+      }
     }
   }
 

@@ -1,12 +1,12 @@
 // Cuts a wiring into strips. A *strip* is a mix followed by a run of nodes that only feed each
 // other.
 
-import ./wiring { Node, Socket, Wiring }
+import ./wiring { Slot, Socket, Wiring }
 
 pub data Strip {
-  // Where its first and last nodes are among the wiring's sockets.
-  head: Size,
-  tail: Size,
+  // Its first and last nodes.
+  head: Slot,
+  tail: Slot,
   // Which of `Strips.processors` are its own.
   first: Size,
   end: Size,
@@ -26,15 +26,17 @@ pub data Strips {
   strips: List<Strip>,
   // The numbers of each strip's processors, in the order that they run.
   processors: List<Size>,
-  // For each socket that's a head, which strip it begins.
+  // For each slot that has a head, which strip it begins.
   strip_at: List<Size>,
 }
 
 pub fn cut(wiring: Wiring) -> Strips {
-  var all = Strips { strips: [], processors: [], strip_at: List.filled(wiring.sockets.size, 0) }
-  for place in 0..wiring.sockets.size {
-    if is_head(wiring, wiring.at(place)) {
-      all.strips.push(follow(wiring, place, edit all.processors))
+  slots = wiring.sockets.size
+  var all = Strips { strips: [], processors: [], strip_at: List.filled(slots, 0) }
+  all.processors.reserve(slots)
+  for slot, plugged in wiring.sockets {
+    if plugged is some(socket) and is_head(wiring, socket) {
+      all.strips.push(follow(wiring, slot, edit all.processors))
     }
   }
 
@@ -46,34 +48,26 @@ pub fn cut(wiring: Wiring) -> Strips {
 }
 
 fn is_head(wiring: Wiring, socket: Socket) -> Bool {
-  source = only(socket.sources) else return true
+  [source] = socket.sources else return true
   wiring.socket(source).targets.size != 1
 }
 
-fn follow(wiring: Wiring, head: Size, edit processors: List<Size>) -> Strip {
+fn follow(wiring: Wiring, head: Slot, edit processors: List<Size>) -> Strip {
   first = processors.size
   var tail = head, latency: Size = 0, is_stock = true
   loop {
-    socket = wiring.at(tail)
+    socket = wiring.socket(tail)
     if socket.node is :processor(number) { processors.push(number) }
     latency += socket.latency
     is_stock = is_stock and socket.is_stock
 
-    next = only(socket.targets) else break
+    [next] = socket.targets else break
     if wiring.socket(next).sources.size != 1 { break }
-    tail = wiring.place_of(next)
+    tail = next
   }
 
-  is_input = wiring.at(head).node is :input(_)
+  is_input = wiring.socket(head).node is :input(_)
   Strip { head, tail, first, end: processors.size, latency, is_input, is_stock }
-}
-
-inline fn only(nodes: Set<Node>) -> Node? {
-  if nodes.size == 1 {
-    for node in nodes { return node }
-  }
-
-  none
 }
 
 fn Strips.number_heads(edit self) {
@@ -81,14 +75,14 @@ fn Strips.number_heads(edit self) {
 }
 
 fn Strips.find_depths(edit self, wiring: Wiring) {
-  var missing = @strips.map(strip => wiring.at(strip.head).sources.size), known = List<Size>()
+  var missing = @strips.map(strip => wiring.socket(strip.head).sources.size), known = List<Size>()
   for number, count in missing {
     if count == 0 { known.push(number) }
   }
 
   while known.pop() is some(from) {
-    for node in wiring.at(@strips[from].tail).targets {
-      to = @strip_at[wiring.place_of(node)]
+    for target in wiring.socket(@strips[from].tail).targets {
+      to = @strip_at[target]
       @strips[to].depth = max(@strips[to].depth, @strips[from].depth + 1)
       missing[to] -= 1
       if missing[to] == 0 { known.push(to) }

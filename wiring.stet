@@ -27,30 +27,51 @@ pub WiringError is Shown {
   }
 }
 
+// A node as one number, which is quicker to compare and to hash.
+pub type Label = distinct Int
+
+pub fn label_of(node: Node) -> Label {
+  Label(match node {
+    :input(channel) => 3 * channel
+    :output(channel) => 3 * channel + 1
+    :processor(number) => 3 * number + 2
+  })
+}
+
+// Where a node is among the sockets. It stays there until it's removed.
+pub type Slot = Size
+
 pub data Socket {
   node: Node,
   latency: Size = 0,
   is_stock: Bool = true,
-  sources: Set<Node> = Set(),
-  targets: Set<Node> = Set(),
+  sources: List<Slot> = [],
+  targets: List<Slot> = [],
 }
 
-pub type Wiring { pub readonly sockets: Map<Node, Socket>, processors_added: Size = 0 }
+// Where a wire is listed by the sockets at its ends, so that it can be cut with no search.
+data Listing { among_targets: Size, among_sources: Size }
+
+pub type Wiring {
+  // The inputs come first, in order.
+  pub readonly sockets: List<Socket?> = [],
+  free_slots: List<Slot> = [],
+  slots: Map<Label, Slot> = Map(),
+  wires: Map<(Slot, Slot), Listing> = Map(),
+  processors_added: Size = 0,
+}
 
 pub fn Wiring.new(inputs: Size, outputs: Size) -> Wiring {
-  var sockets = Map<Node, Socket>()
-  for channel in 0..inputs { sockets[:input(channel)] = Socket { node: :input(channel) } }
-  for channel in 0..outputs {
-    sockets[:output(channel)] = Socket { node: :output(channel) }
-  }
-
-  Wiring { sockets }
+  var wiring = Wiring {}
+  for channel in 0..inputs { wiring.plug_in(Socket { node: :input(channel) }) }
+  for channel in 0..outputs { wiring.plug_in(Socket { node: :output(channel) }) }
+  wiring
 }
 
 pub fn Wiring.add(edit self, latency: Size, is_stock: Bool = false) -> Node {
   node = Node.processor(@processors_added)
   @processors_added += 1
-  @sockets[node] = Socket { node, latency, is_stock }
+  @plug_in(Socket { node, latency, is_stock })
   node
 }
 
@@ -58,58 +79,79 @@ pub fn Wiring.add(edit self, latency: Size, is_stock: Bool = false) -> Node {
 pub fn Wiring.remove(edit self, node: Node) fails WiringError {
   claim if fails { identical(self, old self) }
 
-  if not @sockets.has(node) { fail :no_such_node(node) }
+  slot = @slot_of(node)
   if node is not :processor(_) { fail :not_a_processor(node) }
 
-  removed = @sockets.swap_remove(node) else panic("it was just found")
-  for source in removed.sources { @socket(source).targets.swap_remove(node) }
-  for target in removed.targets { @socket(target).sources.swap_remove(node) }
+  for source in copy @socket(slot).sources { @cut(source, slot) }
+  for target in copy @socket(slot).targets { @cut(slot, target) }
+  @sockets[slot] = none
+  @slots.swap_remove(label_of(node))
+  @free_slots.push(slot)
 }
 
 pub fn Wiring.connect(edit self, from: Node, to: Node) fails WiringError {
   claim if fails { identical(self, old self) }
 
-  if @has_wire(from, to) { fail :already_connected(from, to) }
+  (source, target) = (@slot_of(from), @slot_of(to))
+  if @wires.has((source, target)) { fail :already_connected(from, to) }
   if from is :output(_) or to is :input(_) { fail :backward(from, to) }
-  if @leads_to(to, from) { fail :feedback(from, to) }
+  if @leads_to(target, source) { fail :feedback(from, to) }
 
-  @socket(from).targets.add(to)
-  @socket(to).sources.add(from)
+  @wires[(source, target)] = Listing {
+    among_targets: @socket(source).targets.size,
+    among_sources: @socket(target).sources.size,
+  }
+
+  @socket(source).targets.push(target)
+  @socket(target).sources.push(source)
 }
 
 pub fn Wiring.disconnect(edit self, from: Node, to: Node) fails WiringError {
   claim if fails { identical(self, old self) }
 
-  if not @has_wire(from, to) { fail :not_connected(from, to) }
+  (source, target) = (@slot_of(from), @slot_of(to))
+  if not @wires.has((source, target)) { fail :not_connected(from, to) }
 
-  @socket(from).targets.swap_remove(to)
-  @socket(to).sources.swap_remove(from)
+  @cut(source, target)
 }
 
-pub fn Wiring.socket(self, node: Node) -> edit Socket {
-  @sockets.get(node) else panic("a wire's ends are in the wiring")
+pub inline fn Wiring.socket(self, slot: Slot) -> edit Socket {
+  @sockets[slot] else panic("a wire's ends are in the wiring")
 }
 
-pub fn Wiring.place_of(self, node: Node) -> Size {
-  @sockets.position(node) else panic("a wire's ends are in the wiring")
+fn Wiring.slot_of(self, node: Node) -> Slot fails WiringError {
+  @slots.get(label_of(node)) else fail :no_such_node(node)
 }
 
-pub fn Wiring.at(self, place: Size) -> read Socket { @sockets.value_at(place) }
-
-fn Wiring.has_wire(self, from: Node, to: Node) -> Bool fails WiringError {
-  source = @sockets.get(from) else fail :no_such_node(from)
-  if not @sockets.has(to) { fail :no_such_node(to) }
-  source.targets.has(to)
+fn Wiring.plug_in(edit self, take socket: Socket) {
+  slot = @free_slots.pop() else @sockets.size
+  @slots[label_of(socket.node)] = slot
+  if slot == @sockets.size { @sockets.push(socket) } else { @sockets[slot] = socket }
 }
 
-fn Wiring.leads_to(self, start: Node, goal: Node) -> Bool {
+fn Wiring.cut(edit self, source: Slot, target: Slot) {
+  Listing { among_targets, among_sources } =
+    @wires.swap_remove((source, target)) else panic("the wire is there")
+
+  _ = @socket(source).targets.swap_remove(among_targets)
+  if @socket(source).targets.get(among_targets) is some(moved) {
+    @wires[(source, moved)].among_targets = among_targets
+  }
+
+  _ = @socket(target).sources.swap_remove(among_sources)
+  if @socket(target).sources.get(among_sources) is some(moved) {
+    @wires[(moved, target)].among_sources = among_sources
+  }
+}
+
+fn Wiring.leads_to(self, start: Slot, goal: Slot) -> Bool {
   // Without this, building a long chain from its far end would search all of it for each wire.
   if @socket(goal).sources.is_empty() { return start == goal }
 
-  var seen = Set.of([start]), to_visit: List<Node> = [start]
-  while to_visit.pop() is some(node) {
-    if node == goal { return true }
-    for target in @socket(node).targets {
+  var seen = Set.of([start]), to_visit: List<Slot> = [start]
+  while to_visit.pop() is some(slot) {
+    if slot == goal { return true }
+    for target in @socket(slot).targets {
       if seen.add(target) { to_visit.push(target) }
     }
   }

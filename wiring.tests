@@ -22,7 +22,7 @@ test "removing a processor takes its wires, and its number isn't used again" {
   wiring.connect(effect, :output(0))
   wiring.remove(effect)
 
-  expect wiring.sockets == Wiring.new(1, 1).sockets
+  expect wiring.sockets == Wiring.new(1, 1).sockets + [none] and wiring.wires.is_empty()
   expect wiring.add(0) != effect
   expect wiring.remove(effect) fails :no_such_node(_)
 }
