@@ -21,6 +21,9 @@ pub port type Engine<P: Owned> {
   // always has somewhere to put an old plan, and never has to wait or free one.
   pending: Plan<P>? = none,
   superseded: Plan<P>? = none,
+  // Once its processors have been retired, an old plan goes back to the editor, to be freed on the
+  // thread that made it. Otherwise the cleanup thread's heap hoards megabytes that it can't use.
+  spent: Plan<P>? = none,
 }
 
 data Bells { editor: Notify, cleanup: Notify, stop: Notify }
@@ -123,6 +126,13 @@ internal fn Engine.post(edit self, edit plan: Plan<P>?) {
   claim never frees
 
   if @phase is not :stopped { swap(edit @pending, edit plan) }
+}
+
+internal fn Engine.swap_spent(edit self, edit plan: Plan<P>?) {
+  claim never allocates
+  claim never frees
+
+  swap(edit @spent, edit plan)
 }
 
 internal fn Engine.take_chore(edit self) -> Chore<P> {

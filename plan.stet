@@ -126,12 +126,12 @@ pub fn Plan.adopt(edit self, edit next: Plan<P>) {
   swap(edit self, edit next)
 }
 
-// Frees the plan, and returns the processors that were still in it.
-pub fn Plan.retire(take self) -> List<Retired<P>> {
+// Takes out the processors that are still in the plan, which leaves it fit only to be dropped.
+pub fn Plan.retire(edit self) -> List<Retired<P>> {
   require @unfinished == 0
 
-  var retired = List<Retired<P>>(), banks = take @banks
-  for edit berth in banks {
+  var retired = List<Retired<P>>()
+  for edit berth in @banks {
     edit bank = berth else continue
     for at, edit seat in bank.rack.seats {
       processor = seat.take() else continue

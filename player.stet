@@ -31,7 +31,10 @@ pub fn Player.commit(edit self, edit patch: Patch<P>) -> List<Retired<P>> uses n
 }
 
 // Returns the processors that are still playing.
-pub fn Player.finish(take self) -> List<Retired<P>> uses nothing { (take @plan).retire() }
+pub fn Player.finish(take self) -> List<Retired<P>> uses nothing {
+  var last = take @plan
+  last.retire()
+}
 
 // Renders one block. The sizes have to fit the patch's format.
 pub fn Player.render<P: Processor>(edit self, frames: Size, input: [Sample], edit output: [Sample])

@@ -128,12 +128,13 @@ pub fn run_editor<P: Processor, R: Owned, E>(
 pub fn commit<P: Processor>(engine: port Engine<P>, edit patch: Patch<P>) -> Size? uses tasks {
   if not engine.shared_bells().editor.wait_until(() => engine.can_post()) { return none }
 
+  replace_spent(engine, none)
   var plan: Plan<P>? = patch.compile()
   engine.post(edit plan)
   if plan is none { patch.version } else { none }
 }
 
-// Runs the cleanup thread, which frees old versions and passes their removed processors to
+// Runs the cleanup thread, which collects old versions and passes their removed processors to
 // `retire`. Once the engine stops, it retires all the others and returns.
 //
 // After a cancel it carries on for the 5 s that cleanups get, so that a recorder can still be
@@ -149,11 +150,12 @@ pub fn run_cleanup<P: Processor, E>(
         :nothing_yet => if bells.cleanup.wait() is not :woke { return false }
         :superseded(plan) => {
           bells.editor.wake_all()
-          retire_all(plan, retire)
+          replace_spent(engine, retire_all(plan, retire))
         }
         :last(plan, unplayed) => {
-          retire_all(plan, retire)
-          if take unplayed is some(next) { retire_all(next, retire) }
+          _ = retire_all(plan, retire)
+          if take unplayed is some(next) { _ = retire_all(next, retire) }
+          replace_spent(engine, none)
 
           return true
         }
@@ -162,7 +164,17 @@ pub fn run_cleanup<P: Processor, E>(
   )
 }
 
-fn retire_all<P: Owned, E>(take plan: Plan<P>, retire: fn(take Retired<P>) fails E) fails E {
-  retired = plan.retire()
+// Returns what's left of the plan.
+fn retire_all<P: Owned, E>(take plan: Plan<P>, retire: fn(take Retired<P>) fails E) -> Plan<P>
+    fails E {
+  var spent = take plan
+  retired = spent.retire()
   for gone in take retired { retire(gone) }
+  spent
+}
+
+// Frees the one that was there, outside the lock.
+fn replace_spent<P: Processor>(engine: port Engine<P>, take plan: Plan<P>?) {
+  var swapped = take plan
+  engine.swap_spent(edit swapped)
 }
