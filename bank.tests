@@ -88,7 +88,8 @@ fn expect_retired(retired: [Retired<Mixed>], expected: Map<Node, Probe>) {
 test "through edits to a wide session, a player agrees with the plain model" (seed: u64) {
   set_time_limit(120s)
   var rng = random.new(seed)
-  format = Format { inputs: each(20, 70), outputs: 3, max_frames: 70 }
+  inputs = rng.choice([20, 20, 70, 140]) else panic("there are some")
+  format = Format { inputs, outputs: 3, max_frames: 70 }
   var twins = Twins {
     patch: Patch.new(format),
     model: Model { format },

@@ -15,7 +15,7 @@ pub type Tile = [Sample; tile_size]
 pub type Count = Int where 1 <= it <= tile_size
 
 // The most chains of processors that are run together.
-pub const max_chains = 32
+pub const max_chains = 64
 
 pub type Chain = u8 where it < max_chains
 
