@@ -68,8 +68,8 @@ internal simd fn run_chains<P: Processor>(
       next[chain] = at
     }
 
-    // The longer queue goes first, which gives the other a chance to fill.
-    is_filters = filters.size >= limiters.size
+    // Limiters cost the most, so they wait until they fill the lanes, or no more can join them.
+    is_filters = filters.size > 0 and limiters.size < row_size
     edit waiting = if is_filters { filters } else { limiters }
     if waiting.size == 0 { return }
     moving.size = min(waiting.size, row_size)
