@@ -6,11 +6,12 @@
 
 pub module
 
-part engine, threads
+part engine, threads, no_heap
 
 import tasks { Notify, WaitEnd }
 import ./bank { Workbench }
 import ./crew { Crew, Hand, Step }
+import ./effects { Effect }
 import ./patch
 import ./plan { Plan }
 import ./player
