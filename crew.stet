@@ -31,7 +31,7 @@ pub type Crew {
   copies_waiting: Size = 0,
 }
 
-// A light bank runs in less time than it takes to pass the lock between cores. So when there's
+// A light bank can run in less time than it takes to pass the lock between cores. So when there's
 // plenty ready, a worker takes up to this many in a turn.
 const max_loans = 8
 

@@ -81,7 +81,7 @@ simd fn Send.find_carries(
   simd512.enable()
   var first: Size = 0
   for part, end in @ends {
-    // A part has one tap at most from each strip, so neither of these sums can wrap.
+    // A part has one tap at most from each strip, so these sums can't wrap.
     var total = [[0; row_size]; rows_in_tile]
     for tap in @taps[first..end] {
       rows = tap.read(histories, played, count)
