@@ -87,7 +87,7 @@ pub fn Bank.copy_input(edit self, frames: Size, input: [Sample]) {
   @has_input = true
 }
 
-// Where a thread does its work. It's on the stack, so it stays in that core's nearest cache.
+// Where a thread does its work. Each has its own, so it stays in that core's nearest cache.
 pub data Workbench {
   tiles: Tiles = [[0; tile_size]; max_chains + 1],
   frames: Frames = [[0; row_size]; tile_size],

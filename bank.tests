@@ -97,7 +97,7 @@ test "through edits to a wide session, a player agrees with the plain model" (se
     own_share: rng.choice([0, 0, 1, 4]) else panic("there are some"),
   }
 
-  buses = List.filled_by(4, _ => twins.add())
+  buses = List.filled_by(rng.choice([4, 4, 20]) else panic("there are some"), _ => twins.add())
   for at, bus in buses { twins.connect(bus, :output(at % format.outputs)) }
   for track in 0..format.inputs {
     effect = twins.add()

@@ -39,7 +39,10 @@ pub simd fn mix(parcels: [Parcel], start: Size, edit tiles: Tiles, strip_count: 
 
   simd512.enable()
   if parcels.sum(parcel => parcel.bound) > Sample.max_value() {
-    mix_loud(parcels, start, edit tiles[..strip_count])
+    for first in 0..strip_count by loud_group {
+      mix_loud(parcels, start, first, edit tiles[first..min(first + loud_group, strip_count)])
+    }
+
     return
   }
 
@@ -66,15 +69,20 @@ pub inline fn wrapping_sum(a: Row, b: Row) -> Row {
   sum
 }
 
-simd fn mix_loud(parcels: [Parcel], start: Size, edit tiles: [Tile]) {
-  require tiles.size <= max_chains
+// How many strips' 64-bit totals are on the stack at a time.
+const loud_group = 16
+
+// `tiles` is for the strips from `first` on.
+simd fn mix_loud(parcels: [Parcel], start: Size, first: Size, edit tiles: [Tile]) {
+  require tiles.size <= loud_group
 
   simd512.enable()
-  var totals = [[0; tile_size]; max_chains]
+  var totals = [[0; tile_size]; loud_group]
   for parcel in parcels {
     for part, strip in parcel.targets {
+      if not (first <= strip < first + tiles.size) { continue }
       at = parcel.position(part, start)
-      edit total = totals[strip]
+      edit total = totals[strip - first]
 
       // These would take 2^32 wires to wrap, and a guard would keep them from being vectorized.
       for i, sum in parcel.sums[at..at + tile_size] { total[i] = total[i] +% Int(sum) }

@@ -1,6 +1,5 @@
 // Runs a graph on the caller's thread.
 
-import cpu/simd512
 import ./patch { Patch }
 import ./plan { Berth, Plan, Retired }
 import ./tile { Sample }
@@ -8,13 +7,13 @@ import ./processor { Processor }
 import ./bank { Workbench }
 
 // Renders with no other threads, as for a mixdown.
-pub unique type Player<P: Owned> { plan: Plan<P>, hand: Berth<P> = none }
+pub unique type Player<P: Owned> { plan: Plan<P>, hand: Berth<P> = none, bench: Box<Workbench> }
 
 // Commits a new patch as its first version.
 pub fn Player.new<P: Processor>(edit patch: Patch<P>) -> Player<P> uses nothing {
   require patch.version == 0
 
-  Player { plan: patch.compile() }
+  Player { plan: patch.compile(), bench: Box.of(Workbench {}) }
 }
 
 // How many frames late the output is.
@@ -45,13 +44,6 @@ pub fn Player.render<P: Processor>(edit self, frames: Size, input: [Sample], edi
   claim never frees
 
   @plan.begin_block(frames, input)
-  @run_banks(frames, input)
-  @plan.read_output(edit output)
-}
-
-simd fn Player.run_banks<P: Processor>(edit self, frames: Size, input: [Sample]) {
-  simd512.enable()
-  var bench = Workbench {}
   for turn in 0..@plan.unfinished {
     number = if turn < @plan.front_banks {
       turn
@@ -60,7 +52,9 @@ simd fn Player.run_banks<P: Processor>(edit self, frames: Size, input: [Sample])
     }
 
     @plan.exchange(number, edit @hand)
-    plan.bank_in(edit @hand).run(frames, input, edit bench)
+    plan.bank_in(edit @hand).run(frames, input, edit @bench.value)
     @plan.return_bank(number, edit @hand)
   }
+
+  @plan.read_output(edit output)
 }
