@@ -31,6 +31,10 @@
 - A block may have any number of frames up to the format's most, including none.
 - A live engine skips no version, except one that's still waiting when the audio stops. That one's
   processors are retired without having run.
+- A processor that lends a stock effect may never have its `process` called. The effect is run instead.
+- Processors that are retired together come in no particular order.
+- A live engine keeps the buffers that an edit replaced until the next commit, or until it stops. The
+  removed processors don't wait for that.
 - A processor that's never part of a successful commit is dropped, and isn't passed to cleanup.
 - With no cleanup thread, the second commit waits until the audio stops. If the cleanup function
   fails, the processors that it hasn't been given are dropped.

@@ -1,4 +1,5 @@
-// A few stock processors. To use them beside your own, make Effect a case of your own variant.
+// A few stock processors. To use them beside your own, make Effect a case of your own variant, and
+// give that a `lend_stock_effect`.
 
 pub module
 
