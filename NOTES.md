@@ -32,6 +32,8 @@
 - A live engine skips no version, except one that's still waiting when the audio stops. That one's
   processors are retired without having run.
 - A processor that lends a stock effect may never have its `process` called. The effect is run instead.
+  If it lends several when it's added, or one whose latency isn't its own, `process` is always run.
+- A processor that lends one effect when it's added, and later lends none or several, ends the program.
 - Processors that are retired together come in no particular order.
 - A live engine keeps the buffers that an edit replaced until the next commit, or until it stops. The
   removed processors don't wait for that.

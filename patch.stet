@@ -23,11 +23,22 @@ pub fn Patch.new<P: Processor>(format: Format) -> Patch<P> uses nothing {
 }
 
 pub fn Patch.add<P: Processor>(edit self, take processor: P) -> Node uses nothing {
-  var newcomer = take processor, is_stock = false
-  newcomer.lend_stock_effect((edit _) => { is_stock = true })
-  node = @wiring.add(newcomer.latency(), is_stock)
+  var newcomer = take processor
+  latency = newcomer.latency()
+  node = @wiring.add(latency, is_just_a_stock_effect(edit newcomer, latency))
   if node is :processor(number) { @added[number] = newcomer }
   node
+}
+
+// Whether what it lends could stand in for its `process`.
+fn is_just_a_stock_effect<P: Processor>(edit processor: P, latency: Size) -> Bool {
+  var loans = 0, is_as_late = false
+  processor.lend_stock_effect((edit effect) => {
+    loans += 1
+    is_as_late = effect.latency() == latency
+  })
+
+  loans == 1 and is_as_late
 }
 
 // Removes a processor and its wires. It's retired once the next version has been adopted. If it was

@@ -17,6 +17,9 @@ pub trait Processor: Owned {
   // If this processor is just a stock effect, as one case of your own variant may be, call `borrow`
   // once with that effect. The engine may then run it in place of `process`, side by side with
   // others, which is several times faster. Lend the same effect for as long as the processor lives.
+  //
+  // If it lends several when it's added, or one whose latency isn't its own, `process` is run. One
+  // that lends just one then, and later lends none or several, panics in that block.
   lend_stock_effect(edit self, _borrow: fn(edit Effect)) uses nothing {
     claim never allocates
     claim never frees

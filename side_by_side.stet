@@ -92,7 +92,19 @@ internal simd fn run_chains<P: Processor>(
 
 inline fn borrow_effect<P: Processor>(edit seat: P?, borrow: fn(edit Effect)) {
   edit processor = seat else panic("a running chain has all of its processors")
-  processor.lend_stock_effect(borrow)
+  var is_lent = false
+  processor.lend_stock_effect((edit effect) => {
+    if is_lent {
+      panic("a processor that lent one effect when it was added has now lent two")
+    }
+
+    is_lent = true
+    borrow(edit effect)
+  })
+
+  if not is_lent {
+    panic("a processor that lent an effect when it was added has now lent none")
+  }
 }
 
 inline fn borrow_filter<P: Processor>(edit seat: P?, borrow: fn(edit LowPass)) {
