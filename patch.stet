@@ -44,16 +44,22 @@ fn is_just_a_stock_effect<P: Processor>(edit processor: P, latency: Size) -> Boo
 // Removes a processor and its wires. It's retired once the next version has been adopted. If it was
 // never committed, it's just dropped.
 pub fn Patch.remove(edit self, node: Node) fails WiringError uses nothing {
+  claim if fails { identical(self, old self) }
+
   @wiring.remove(node)
   if node is :processor(number) { _ = @added.swap_remove(number) }
 }
 
 // Adds a wire. A node may feed any number of others, and hears the sum of all that feed it.
 pub fn Patch.connect(edit self, from: Node, to: Node) fails WiringError uses nothing {
+  claim if fails { identical(self, old self) }
+
   @wiring.connect(from, to)
 }
 
 pub fn Patch.disconnect(edit self, from: Node, to: Node) fails WiringError uses nothing {
+  claim if fails { identical(self, old self) }
+
   @wiring.disconnect(from, to)
 }
 
