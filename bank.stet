@@ -59,7 +59,7 @@ fn new_outlet(layout: OutletLayout, max_frames: Size, inherited: [Bool; max_chai
     }),
     sends: layout.sends.map(
       send => Send.new(
-        send.taps.map(tap => Tap { strip: tap.strip, delay: tap.delay, silence: tap.delay }),
+        send.taps.map(tap => Tap.new(tap.strip, tap.delay)),
         send.ends,
         Parcel.new(send.targets, max_frames),
       )

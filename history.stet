@@ -3,22 +3,61 @@
 import ./tile { Count, Sample, Tile, copy_tile, tile_size }
 
 // The ring is followed by a copy of its first tile, so a tile that's read is always in one piece.
-pub type History { ring: List<Sample>, next: Size = 0 }
+pub type History {
+  ring: List<Sample>,
+  next: Size = 0,
+  // The samples that can be read, oldest first: the last tile, and `longest_delay` before it.
+  pub readonly held: ProofOnly<List<Sample>> = proof_only([]),
+}
+  claim if @ring.size == 0 {
+    @held.size == 0
+  } else {
+    is_capacity(@ring.size - tile_size)
+      and @next < @ring.size - tile_size
+      and @ring.size - 2 * tile_size <= @held.size <= @ring.size - tile_size
+  }
+  // They end at `next`, and may begin before the ring's end.
+  claim every k in 0..@held.size {
+    at = @next - @held.size + k
+    @held[k] == @ring[if at < 0 { at + @ring.size - tile_size } else { at }]
+  }
+  // A ring of one tile only keeps up the part of the copy that a read can reach.
+  claim if @ring.size > 2 * tile_size or @held.size > @next {
+    every at in 0..if @ring.size > 2 * tile_size { tile_size } else { @next } {
+      @ring[@ring.size - tile_size + at] == @ring[at]
+    }
+  }
+
+spec fn is_capacity(frames: Int) -> Bool { frames == tile_size or frames >= 2 * tile_size }
 
 // How many frames a history has to hold for that delay. The spare tile is where it's written.
-pub fn capacity_for(delay: Size) -> Size { delay.round_up(tile_size) + tile_size }
+pub fn capacity_for(delay: Size) -> Size {
+  claim result >= delay + tile_size and is_capacity(result)
+
+  delay.round_up(tile_size) + tile_size
+}
+
+// This is negative for a placeholder.
+pub inline fn History.longest_delay(self) -> Int { @ring.size - 2 * tile_size }
 
 // Returns a history of silence.
 pub fn History.new(capacity: Size) -> History {
-  require capacity >= tile_size
+  require capacity == tile_size or capacity >= 2 * tile_size
 
-  History { ring: tile.silence(capacity + tile_size) }
+  claim result.longest_delay() == capacity - tile_size and result.next == 0
+  claim result.held.size == capacity - tile_size and result.held.all(sample => sample == 0)
+
+  ring = tile.silence(capacity + tile_size)
+  History { held: proof_only(ring[tile_size..capacity]), ring }
 }
 
 // Returns one that's only there to be swapped for another.
 pub fn History.placeholder() -> History { History { ring: [] } }
 
 pub inline fn History.write(edit self, samples: Tile, count: Count) {
+  claim @longest_delay() == (old self).longest_delay() and @longest_delay() >= 0
+  claim @held == (old @held).last_items(@longest_delay()) + samples[..count]
+
   capacity = @ring.size - tile_size
   at = @next
   copy_tile(edit @ring[at..at + tile_size], samples)
@@ -31,18 +70,33 @@ pub inline fn History.write(edit self, samples: Tile, count: Count) {
   }
 
   @next = if at + count >= capacity { at + count - capacity } else { at + count }
+  @held = proof_only(@held.last_items(capacity - tile_size) + samples[..count])
 }
 
 // Returns a tile's worth of samples, from the one that was written that many frames ago. To delay
 // what was just written, that's its count plus the delay.
 pub inline fn History.since(self, frames: Int) -> [Sample] {
+  proved require 1 <= frames <= @held.size
+
+  claim result.size == tile_size
+  claim every k in 0..min(frames, tile_size) { result[k] == @held[@held.size - frames + k] }
+
   at = @next - frames + (((@next - frames) >> 63) & (@ring.size - tile_size))
   @ring[at..at + tile_size]
+}
+
+// Whether it has the same newest samples as `earlier`, as far back as both can be read.
+pub spec fn History.carries_on(self, earlier: History) -> Bool {
+  every ago in 1..=min(@longest_delay(), earlier.longest_delay()) {
+    @held[@held.size - ago] == earlier.held[earlier.held.size - ago]
+  }
 }
 
 // Takes over the newest samples of a history of another size.
 pub fn History.continue_from(edit self, earlier: History) {
   require @next == 0
+
+  claim @longest_delay() == (old self).longest_delay() and @carries_on(earlier)
 
   capacity = @ring.size - tile_size
   newer = earlier.ring[..earlier.next].last_items(capacity)
@@ -51,4 +105,5 @@ pub fn History.continue_from(edit self, earlier: History) {
   @ring[newer_at - older.size..newer_at].copy_from(older)
   @ring[newer_at..capacity].copy_from(newer)
   @ring.copy_items(0, capacity, tile_size)
+  @held = proof_only(@ring[tile_size..capacity])
 }

@@ -17,6 +17,7 @@ pub type Limiter {
   peak_this_lap: u32,
   peak_last_lap: u32,
 }
+  claim @lookahead <= @waiting.longest_delay()
 
 // How much a limiter's level recovers in a frame. From half, it takes 85 ms at 48 kHz.
 const release_step = 8

@@ -1,12 +1,12 @@
 import random
+import sim
+import tasks
 import ./plain_effects { made_up_sound }
 import ./tile { max_chains }
 
 // Each source has one wire, with that delay, and they all lead to one mix.
 fn outlet_to_one_mix(delays: [Size], max_frames: Size) -> Outlet {
-  taps = List.filled_by(delays.size, at => {
-    Tap { strip: Chain(at), delay: delays[at], silence: delays[at] }
-  })
+  taps = List.filled_by(delays.size, at => Tap.new(Chain(at), delays[at]))
 
   Outlet {
     histories: delays.map(delay => History.new(history.capacity_for(delay))),
@@ -90,10 +90,19 @@ test "a delay that changes size keeps its newest samples" {
   _ = send_block(edit earlier, [List.filled_by(played, i => Sample(i + 1))], played)
 
   outlet.histories[0].continue_from(earlier.histories[0])
-  outlet.sends[0].taps[0].continue_with(earlier.in_flight(earlier.sends[0].taps[0]))
+  outlet.sends[0].taps[0].continue_from(earlier.sends[0].taps[0], earlier.frames_played)
   heard = receive([send_block(edit outlet, [List.filled(after, 99)], after)], after)
 
   kept = min(played, min(before, after))
   expect heard[..after - kept].all(sample => sample == 0)
   expect heard[after - kept..] == List.filled_by(kept, i => Sample(played - kept + i + 1))
+}
+
+test "a tap that reaches past its history is stopped, and doesn't play stale samples" {
+  sim.allow_panics(1)
+  expect tasks.isolated(() => {
+    var outlet = outlet_to_one_mix([tile_size], 1)
+    outlet.sends[0].taps[0] = Tap.new(0, tile_size + 1)
+    _ = send_block(edit outlet, [[7]], 1)
+  }) fails tasks.StopReport { .. }
 }

@@ -112,7 +112,7 @@ pub fn Plan.adopt(edit self, edit next: Plan<P>) {
   for TapMove { from, to } in next.handover.taps {
     earlier = bank_in(@banks[from.bank]).outlet
     edit later = bank_in(edit next.banks[to.bank]).outlet.sends[to.send].taps[to.tap]
-    later.continue_with(earlier.in_flight(earlier.sends[from.send].taps[from.tap]))
+    later.continue_from(earlier.sends[from.send].taps[from.tap], earlier.frames_played)
   }
 
   for bank, kept in next.handover.kept.first_items(@banks.size) {

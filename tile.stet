@@ -31,6 +31,8 @@ pub inline fn clip(value: Int) -> Sample {
 // system when they're first written, which took over a millisecond for ten seconds of sound. So
 // this writes to all of them now.
 pub fn silence(frames: Size) -> List<Sample> {
+  claim result.size == frames and result.all(sample => sample == 0)
+
   var samples = List<Sample>.filled(frames, 1)
   samples.fill(0)
   samples
@@ -61,11 +63,15 @@ pub inline fn store(tile: Tile, edit samples: [Sample]) {
 pub inline fn copy_tile(edit to: [Sample], from: [Sample]) {
   require to.size == tile_size, from.size == tile_size
 
+  claim to == from
+
   for start in 0..tile_size by row_size { put_row(edit to, start, row_at(from, start)) }
 }
 
 pub inline fn row_at(samples: [Sample], start: Size) -> Row {
   require start + row_size <= samples.size
+
+  claim every k in 0..row_size { result[k] == samples[start + k] }
 
   var row = [Sample(0); row_size]
   for k in 0..row_size { row[k] = samples[start + k] }
@@ -74,6 +80,10 @@ pub inline fn row_at(samples: [Sample], start: Size) -> Row {
 
 pub inline fn put_row(edit samples: [Sample], start: Size, row: Row) {
   require start + row_size <= samples.size
+
+  claim every at in 0..samples.size {
+    samples[at] == if start <= at < start + row_size { row[at - start] } else { (old samples)[at] }
+  }
 
   for k in 0..row_size { samples[start + k] = row[k] }
 }
