@@ -43,7 +43,7 @@ pub fn Bank.new<P: Owned>(
     },
     outlet: if kept.outlet { Outlet {} } else { new_outlet(layout.outlet, max_frames, inherited) },
     routes: layout.routes,
-    inlets: List.filled(layout.routes.sources.size, Parcel {}),
+    inlets: List.filled(layout.routes.sources.size, Parcel.placeholder()),
     buffer: tile.silence(if kept.buffer { 0 } else { layout.buffered_strips() * max_frames }),
   }
 }

@@ -4,18 +4,27 @@ import cpu/simd512
 import ./tile { Row, Sample, Tile, Tiles, clip, max_chains, put_row, row_at, row_size, tile_size }
 
 // The sums are kept modulo 2^32, which is exact for any sound that leaves some headroom.
-pub data Parcel {
+pub type Parcel {
   // The strip or the device's channel that each part is for.
-  targets: List<Size> = [],
+  pub readonly targets: List<Size> = [],
   // The first tile of every part, then the second of every part, and so on.
-  sums: List<Sample> = [],
+  pub sums: List<Sample> = [],
   // No true sum in this block is further than this from 0.
-  bound: Size = 0,
+  pub bound: Size = 0,
   // How many times 2^32 to add to each sum. It's only filled in while the parcel is loud.
-  carries: List<i8> = [],
+  pub carries: List<i8> = [],
 }
+  // A mix only counts a parcel's bound once, so it mustn't get two parts.
+  claim every later in 0..@targets.size {
+    every part in 0..later { @targets[part] < @targets[later] }
+  }
+
+// Returns one that's only there to be swapped for another.
+pub fn Parcel.placeholder() -> Parcel { Parcel {} }
 
 pub fn Parcel.new(take targets: List<Size>, max_frames: Size) -> Parcel {
+  require every part in 1..targets.size { targets[part - 1] < targets[part] }
+
   size = targets.size * max_frames.round_up(tile_size)
   var carries = List<i8>.filled(size, 1)
   carries.fill(0)
@@ -29,41 +38,142 @@ pub inline fn Parcel.position(self, part: Size, start: Size) -> Size {
   start * @targets.size + part * tile_size
 }
 
+// The true sum that's kept at that position.
+pub spec fn Parcel.total(self, at: Int) -> Int {
+  carry = if @bound > Sample.max_value() { Int(@carries.get(at) else 0) } else { 0 }
+  Int(@sums.get(at) else 0) + carry * (1 << 32)
+}
+
+// The true sum of a part, at frame `i` of the tile that begins at `start`.
+pub spec fn Parcel.sum_at(self, part: Int, start: Int, i: Int) -> Int {
+  @total(start * @targets.size + part * tile_size + i)
+}
+
+pub spec fn Parcel.keeps_bound(self, start: Int, i: Int) -> Bool {
+  every part in 0..@targets.size { -@bound <= @sum_at(part, start, i) <= @bound }
+}
+
+// What the first `parts` parts have for that strip.
+spec fn Parcel.share(self, parts: Int, strip: Int, start: Int, i: Int) -> Int {
+  claim if @keeps_bound(start, i) { -@bound <= result <= @bound }
+  claim if 0 <= parts < @targets.size and strip >= @targets[parts] { result == 0 }
+
+  if parts <= 0 { return 0 }
+  if parts <= @targets.size and @targets[parts - 1] == strip { return @sum_at(parts - 1, start, i) }
+  @share(parts - 1, strip, start, i)
+}
+
+// The exact sum of all that the parcels have for that strip.
+spec fn exact_mix(parcels: [Parcel], strip: Int, start: Int, i: Int) -> Int {
+  claim if keep_bounds(parcels, start, i) { -bound_of(parcels) <= result <= bound_of(parcels) }
+
+  parcels.sum(parcel => parcel.share(parcel.targets.size, strip, start, i))
+}
+
+spec fn bound_of(parcels: [Parcel]) -> Int { parcels.sum(parcel => parcel.bound) }
+
+spec fn keep_bounds(parcels: [Parcel], start: Int, i: Int) -> Bool {
+  every parcel in parcels { parcel.keeps_bound(start, i) }
+}
+
+// The bounds say nothing of a tile's stale samples, so neither does this.
+spec fn is_mixed(tile: Tile, parcels: [Parcel], strip: Int, start: Int) -> Bool {
+  every i in 0..tile_size {
+    if keep_bounds(parcels, start, i) {
+      tile[i] == max(-(1 << 31), min(exact_mix(parcels, strip, start, i), (1 << 31) - 1))
+    }
+  }
+}
+
+// The sum of the first `done` parcels, and the first `parts` parts of the next.
+spec fn so_far(parcels: [Parcel], done: Int, parts: Int, strip: Int, start: Int, i: Int) -> Int {
+  require 0 <= done <= parcels.size
+
+  claim if keep_bounds(parcels, start, i) { -bound_of(parcels) <= result <= bound_of(parcels) }
+
+  next = parcels.get(done) else return exact_mix(parcels, strip, start, i)
+  prove bound_of(parcels[..done]) + next.bound <= bound_of(parcels)
+  exact_mix(parcels[..done], strip, start, i) + next.share(parts, strip, start, i)
+}
+
 // Fills the first few tiles with the sums of their parts. Only the total is clipped, so the order
 // of the wires doesn't matter.
 pub simd fn mix(parcels: [Parcel], start: Size, edit tiles: Tiles, strip_count: Size) {
   require strip_count <= max_chains
 
+  claim every strip in 0..strip_count { is_mixed(tiles[strip], parcels, strip, start) }
   claim never allocates
   claim never frees
 
   simd512.enable()
   if parcels.sum(parcel => parcel.bound) > Sample.max_value() {
     for first in 0..strip_count by loud_group {
+      invariant every strip in 0..min(first, strip_count) {
+        is_mixed(tiles[strip], parcels, strip, start)
+      }
+
       mix_loud(parcels, start, first, edit tiles[first..min(first + loud_group, strip_count)])
     }
-
-    return
+  } else {
+    mix_quiet(parcels, start, edit tiles, strip_count)
   }
+}
 
-  for edit total in tiles[..strip_count] {
+inline fn mix_quiet(parcels: [Parcel], start: Size, edit tiles: Tiles, strip_count: Size) {
+  require strip_count <= max_chains
+  proved require bound_of(parcels) <= Sample.max_value()
+
+  claim every strip in 0..strip_count { is_mixed(tiles[strip], parcels, strip, start) }
+
+  for done, edit total in tiles[..strip_count] {
+    invariant every strip in 0..done {
+      every i in 0..tile_size { tiles[strip][i] == 0 }
+    }
+
     for at in 0..tile_size by row_size { put_row(edit total, at, [0; row_size]) }
   }
 
-  for parcel in parcels {
-    sums = parcel.sums[parcel.position(0, start)..]
-    for part, strip in parcel.targets {
-      edit total = tiles[strip]
-      sum = sums.chunk(part, tile_size)
-      for at in 0..tile_size by row_size {
-        // The bounds were just added up, so this can't wrap.
-        put_row(edit total, at, wrapping_sum(row_at(total, at), row_at(sum, at)))
+  for done, parcel in parcels {
+    invariant every strip in 0..strip_count {
+      every i in 0..tile_size {
+        if keep_bounds(parcels, start, i) {
+          tiles[strip][i] == so_far(parcels, done, 0, strip, start, i)
+        }
       }
     }
+
+    prove parcel.bound <= bound_of(parcels)
+    sums = parcel.sums[parcel.position(0, start)..]
+    for part, target in parcel.targets {
+      invariant every strip in 0..strip_count {
+        every i in 0..tile_size {
+          if keep_bounds(parcels, start, i) {
+            tiles[strip][i] == so_far(parcels, done, part, strip, start, i)
+          }
+        }
+      }
+
+      proof one_more_part(parcels, done, part, start)
+      add_wrapping(edit tiles[target], sums.chunk(part, tile_size))
+    }
+
+    proof one_more_parcel(parcels, done, start)
+  }
+}
+
+inline fn add_wrapping(edit total: Tile, sum: [Sample]) {
+  require sum.size == tile_size
+
+  claim every i in 0..tile_size { total[i] == (old total)[i] +% sum[i] }
+
+  for at in 0..tile_size by row_size {
+    put_row(edit total, at, wrapping_sum(row_at(total, at), row_at(sum, at)))
   }
 }
 
 pub inline fn wrapping_sum(a: Row, b: Row) -> Row {
+  claim every k in 0..row_size { result[k] == a[k] +% b[k] }
+
   var sum = [Sample(0); row_size]
   for k in 0..row_size { sum[k] = a[k] +% b[k] }
   sum
@@ -75,25 +185,83 @@ const loud_group = 16
 // `tiles` is for the strips from `first` on.
 simd fn mix_loud(parcels: [Parcel], start: Size, first: Size, edit tiles: [Tile]) {
   require tiles.size <= loud_group
+  proved require bound_of(parcels) <= Int.max_value()
+
+  claim every at, tile in tiles { is_mixed(tile, parcels, first + at, start) }
 
   simd512.enable()
   var totals = [[0; tile_size]; loud_group]
-  for parcel in parcels {
-    for part, strip in parcel.targets {
-      if not (first <= strip < first + tiles.size) { continue }
-      at = parcel.position(part, start)
-      edit total = totals[strip - first]
-
-      // These would take 2^32 wires to wrap, and a guard would keep them from being vectorized.
-      for i, sum in parcel.sums[at..at + tile_size] { total[i] = total[i] +% Int(sum) }
-      if not parcel.is_loud() { continue }
-      for i, carry in parcel.carries[at..at + tile_size] {
-        total[i] = total[i] +% (Int(carry) * (1 << 32))
+  for done, parcel in parcels {
+    invariant every at in 0..tiles.size {
+      every i in 0..tile_size {
+        if keep_bounds(parcels, start, i) {
+          totals[at][i] == so_far(parcels, done, 0, first + at, start, i)
+        }
       }
     }
+
+    for part, strip in parcel.targets {
+      invariant every at in 0..tiles.size {
+        every i in 0..tile_size {
+          if keep_bounds(parcels, start, i) {
+            totals[at][i] == so_far(parcels, done, part, first + at, start, i)
+          }
+        }
+      }
+
+      proof one_more_part(parcels, done, part, start)
+      if first <= strip < first + tiles.size {
+        parcel.add_part(part, start, edit totals[strip - first])
+      }
+    }
+
+    proof one_more_parcel(parcels, done, start)
   }
 
   for strip, edit mixed in tiles {
+    invariant every at in 0..strip { is_mixed(tiles[at], parcels, first + at, start) }
+
     for i in 0..tile_size { mixed[i] = clip(totals[strip][i]) }
+  }
+}
+
+// These sums never wrap, and a guard would keep them from being vectorized.
+inline fn Parcel.add_part(self, part: Size, start: Size, edit total: [Int; tile_size]) {
+  claim every i in 0..tile_size {
+    exact = (old total)[i] + @sum_at(part, start, i)
+    if Int.min_value() <= exact <= Int.max_value() { total[i] == exact }
+  }
+
+  at = @position(part, start)
+  for i, sum in @sums[at..at + tile_size] { total[i] = total[i] +% Int(sum) }
+  if not @is_loud() { return }
+  for i, carry in @carries[at..at + tile_size] { total[i] = total[i] +% (Int(carry) * (1 << 32)) }
+}
+
+proof fn one_more_part(parcels: [Parcel], done: Size, part: Size, start: Size) {
+  require done < parcels.size, part < parcels[done].targets.size
+
+  claim every strip: Size {
+    every i in 0..tile_size {
+      added = if strip == parcels[done].targets[part] {
+        parcels[done].sum_at(part, start, i)
+      } else {
+        0
+      }
+
+      so_far(parcels, done, part + 1, strip, start, i)
+        == so_far(parcels, done, part, strip, start, i) + added
+    }
+  }
+}
+
+proof fn one_more_parcel(parcels: [Parcel], done: Size, start: Size) {
+  require done < parcels.size
+
+  claim every strip: Size {
+    every i in 0..tile_size {
+      so_far(parcels, done + 1, 0, strip, start, i)
+        == so_far(parcels, done, parcels[done].targets.size, strip, start, i)
+    }
   }
 }
