@@ -1,10 +1,12 @@
 // The wires that leave a group of strips. Each strip's output is kept once, in a history, and each
 // of its wires is a tap that reads from there at its own delay.
 
+part proofs/outlet
+
 import cpu/simd512
 import ./history { History }
 import ./parcel { Parcel, wrapping_sum }
-import ./tile { Chain, Count, Row, Sample, Tiles, put_row, row_at, row_size, tile_size }
+import ./tile { Chain, Count, Row, Sample, Tiles, max_chains, put_row, row_at, row_size, tile_size }
 
 // A tap is silent until its outlet has played `silence` frames. What the history has from before
 // then was never sent along this wire.
@@ -30,11 +32,34 @@ spec fn Tap.sample(self, history: History, played: Int, size: Int, k: Int) -> Sa
 
 // The taps that fill one parcel. `ends` says where each part's end, and no part has more than
 // `most_taps`.
-pub data Send { taps: List<Tap>, ends: List<Size>, most_taps: Size, parcel: Parcel }
+pub type Send {
+  pub taps: List<Tap>,
+  pub readonly ends: List<Size>,
+  most_taps: Size,
+  pub parcel: Parcel,
+}
+  claim @most_taps <= max_chains
+  claim every part, end in @ends { 0 <= end - first_of(@ends, part) <= @most_taps }
 
+// Where a part begins, given where each ends.
+pub spec fn first_of(ends: [Size], part: Int) -> Int { ends.get(part - 1) else 0 }
+
+// A part has one tap at most from each strip.
 pub fn Send.new(take taps: List<Tap>, take ends: List<Size>, take parcel: Parcel) -> Send {
+  claim result.taps == taps and result.ends == ends and identical(result.parcel, parcel)
+
   var most_taps: Size = 0, first: Size = 0
-  for end in ends { (most_taps, first) = (max(most_taps, end - first), end) }
+  for part, end in ends {
+    invariant first == first_of(ends, part) and most_taps <= max_chains
+    invariant every done in 0..part { 0 <= ends[done] - first_of(ends, done) <= most_taps }
+
+    if not (first <= end <= first + max_chains) {
+      panic("a part has more taps than there are strips")
+    }
+
+    (most_taps, first) = (max(most_taps, end - first), end)
+  }
+
   Send { taps, ends, most_taps, parcel }
 }
 
@@ -74,6 +99,33 @@ pub spec fn Outlet.passing(self, tap: Tap, tiles: Tiles, count: Count) -> [Sampl
   tap.waiting(history, @frames_played) + tiles[tap.strip][..count]
 }
 
+// The sum of sample `i` out of each tap from `first` up to `end`.
+spec fn Outlet.coming_out(
+  self,
+  taps: [Tap],
+  first: Int,
+  end: Int,
+  tiles: Tiles,
+  count: Count,
+  i: Int,
+) -> Int {
+  decreases end - first
+
+  if end <= first { return 0 }
+  tap = taps.get(end - 1) else return 0
+  @coming_out(taps, first, end - 1, tiles, count, i)
+    + Int(@passing(tap, tiles, count).get(i) else 0)
+}
+
+// Whether it has the same wires as before, and one more tile in its parcel that a mix can rely on.
+spec fn Send.is_filled_from(self, before: Send, start: Int, count: Int) -> Bool {
+  @taps == before.taps
+    and @ends == before.ends
+    and @parcel.targets == before.parcel.targets
+    and @parcel.keeps_earlier_tiles(before.parcel, start)
+    and every i in 0..count { @parcel.keeps_bound(start, i) }
+}
+
 // Sends one tile of each strip's output. `start` is where that comes in its block.
 pub simd fn Outlet.send(edit self, tiles: Tiles, start: Size, count: Count) {
   // The oldest `count` samples come out of each wire, and the others go on waiting in order.
@@ -86,10 +138,28 @@ pub simd fn Outlet.send(edit self, tiles: Tiles, start: Size, count: Count) {
     }
   }
 
+  // Each part of each parcel gets the exact sum of what came out of its wires.
+  claim @sends.size == old @sends.size
+  claim every number, send in @sends {
+    send.is_filled_from((old @sends)[number], start, count) and every part in 0..send.ends.size {
+      every i in 0..count {
+        send.parcel.sum_at(part, start, i) == (old self).coming_out(
+          send.taps,
+          first_of(send.ends, part),
+          send.ends[part],
+          tiles,
+          count,
+          i,
+        )
+      }
+    }
+  }
+
   claim never allocates
   claim never frees
 
   simd512.enable()
+  spec earlier = self
   spec before = @histories
   for strip, edit history in @histories {
     invariant every done in 0..strip {
@@ -101,45 +171,117 @@ pub simd fn Outlet.send(edit self, tiles: Tiles, start: Size, count: Count) {
     history.write(tiles[strip], count)
   }
 
-  for edit send in @sends { send.fill(@histories, @frames_played, start, count) }
+  for number, edit send in @sends {
+    invariant every left in number..@sends.size { identical(@sends[left], earlier.sends[left]) }
+    invariant every done in 0..number {
+      @sends[done].is_filled_from(earlier.sends[done], start, count)
+        and every part in 0..@sends[done].ends.size {
+          every i in 0..count {
+            @sends[done].parcel.sum_at(part, start, i) == earlier.coming_out(
+              @sends[done].taps,
+              first_of(@sends[done].ends, part),
+              @sends[done].ends[part],
+              tiles,
+              count,
+              i,
+            )
+          }
+        }
+    }
+
+    send.fill(@histories, @frames_played, start, count)
+    prove every part in 0..send.ends.size {
+      every i in 0..count {
+        send.parcel.sum_at(part, start, i) == earlier.coming_out(
+          send.taps,
+          first_of(send.ends, part),
+          send.ends[part],
+          tiles,
+          count,
+          i,
+        )
+      }
+    } by {
+      reads_what_was_waiting(
+        earlier,
+        @histories,
+        send.taps,
+        first_of(send.ends, part),
+        send.ends[part],
+        tiles,
+        count,
+        i,
+      )
+    }
+  }
+
   @frames_played += count
-}
-
-spec fn follows(after: History, before: History, samples: [Sample]) -> Bool {
-  after.longest_delay() == before.longest_delay()
-    and before.longest_delay() >= 0
-    and after.held == before.held.last_items(before.longest_delay()) + samples
-}
-
-// Whether each history has just been given that many frames.
-spec fn are_fresh(histories: [History], count: Count) -> Bool {
-  every history in histories { history.held.size == history.longest_delay() + count }
 }
 
 const rows_in_tile = tile_size / row_size
 
 inline fn Send.fill(edit self, histories: [History], played: Size, start: Size, count: Count) {
+  require @ends.size == @parcel.targets.size
   proved require are_fresh(histories, count)
 
+  claim @is_filled_from(old self, start, count)
+  claim every end in @ends {
+    every t in 0..end { t < @taps.size and reaches(histories, @taps[t]) }
+  }
+
+  claim every part in 0..@ends.size {
+    every i in 0..count {
+      @parcel.sum_at(part, start, i) == (old self).exact(histories, played, count, part, i)
+    }
+  }
+
+  spec before = self
   var peaks = [u32(0); row_size], first: Size = 0
   edit sums = @parcel.sums[@parcel.position(0, start)..]
   for part, end in @ends {
-    var total = [[Sample(0); row_size]; rows_in_tile]
-    for tap in @taps[first..end] {
-      rows = tap.read(histories, played, count)
-      for r in 0..rows_in_tile {
-        total[r] = wrapping_sum(total[r], rows[r])
-        for k in 0..row_size { peaks[k] = max(peaks[k], rows[r][k].abs()) }
+    invariant first == first_of(@ends, part)
+    invariant every done in 0..part { @ends[done] <= first }
+    invariant part * tile_size <= sums.size
+    invariant every t in 0..first { t < @taps.size and reaches(histories, @taps[t]) }
+    invariant are_under(peaks, @taps, histories, played, count, first)
+    invariant every done in 0..part {
+      every i in 0..count {
+        sums[done * tile_size + i] == wrapped(before.exact(histories, played, count, done, i))
       }
     }
 
-    edit sum = sums.chunk(part, tile_size)
-    for r in 0..rows_in_tile { put_row(edit sum, r * row_size, total[r]) }
+    var total = [[Sample(0); row_size]; rows_in_tile]
+    for at, tap in @taps[first..end] {
+      invariant every t in 0..first + at { t < @taps.size and reaches(histories, @taps[t]) }
+      invariant are_under(peaks, @taps, histories, played, count, first + at)
+      invariant every i in 0..count {
+        total[i / row_size][i % row_size]
+          == wrapped(heard_together(@taps, histories, played, count, first, first + at, i))
+      }
+
+      add_rows(edit total, edit peaks, tap.read(histories, played, count))
+    }
+
+    put_rows(edit sums.chunk(part, tile_size), total)
     first = end
   }
 
   var peak: u32 = 0
-  for k in 0..row_size { peak = max(peak, peaks[k]) }
+  for k in 0..row_size {
+    invariant every done in 0..k { peaks[done] <= peak }
+
+    peak = max(peak, peaks[k])
+  }
+
+  prove every part in 0..@ends.size {
+    every i in 0..count {
+      before.exact(histories, played, count, part, i).abs() <= Int(peak) * @most_taps
+    }
+  } by {
+    sum_is_bounded(@taps, histories, played, count, first_of(@ends, part), @ends[part], i, peak)
+    mul_monotonic(@ends[part] - first_of(@ends, part), @most_taps, peak)
+  }
+
   if start == 0 { @parcel.bound = 0 }
   was_loud = @parcel.is_loud()
   @parcel.bound = max(@parcel.bound, Int(peak) * @most_taps)
@@ -147,6 +289,30 @@ inline fn Send.fill(edit self, histories: [History], played: Size, start: Size, 
 
   if not was_loud { @parcel.carries[..@parcel.position(0, start)].fill(0) }
   @find_carries(histories, played, start, count)
+}
+
+type Rows = [Row; rows_in_tile]
+
+inline fn add_rows(edit total: Rows, edit peaks: [u32; row_size], rows: Rows) {
+  claim every k in 0..row_size { peaks[k] >= (old peaks)[k] }
+  claim every r in 0..rows_in_tile {
+    every k in 0..row_size {
+      total[r][k] == (old total)[r][k] +% rows[r][k] and Int(rows[r][k]).abs() <= peaks[k]
+    }
+  }
+
+  for r in 0..rows_in_tile {
+    total[r] = wrapping_sum(total[r], rows[r])
+    for k in 0..row_size { peaks[k] = max(peaks[k], rows[r][k].abs()) }
+  }
+}
+
+inline fn put_rows(edit samples: [Sample], rows: Rows) {
+  require samples.size == tile_size
+
+  claim every i in 0..tile_size { samples[i] == rows[i / row_size][i % row_size] }
+
+  for r in 0..rows_in_tile { put_row(edit samples, r * row_size, rows[r]) }
 }
 
 simd fn Send.find_carries(
@@ -158,30 +324,73 @@ simd fn Send.find_carries(
 ) {
   proved require are_fresh(histories, count)
 
+  spec offset = start * old @parcel.targets.size
+
+  claim @taps == old @taps and @ends == old @ends and @parcel.targets == old @parcel.targets
+  claim @parcel.sums == old @parcel.sums and @parcel.bound == old @parcel.bound
+  claim every at in 0..offset { @parcel.carries.get(at) == (old @parcel.carries).get(at) }
+  claim every part in 0..@ends.size {
+    every i in 0..count {
+      @parcel.carries.get(offset + part * tile_size + i) is some(carry)
+        and carry == carry_of((old self).exact(histories, played, count, part, i))
+    }
+  }
+
   simd512.enable()
+  spec before = self
   var first: Size = 0
   for part, end in @ends {
-    // A part has one tap at most from each strip, so these sums can't wrap.
+    invariant first == first_of(@ends, part)
+    invariant every at in 0..offset { @parcel.carries.get(at) == before.parcel.carries.get(at) }
+    invariant every done in 0..part {
+      every i in 0..count {
+        @parcel.carries.get(offset + done * tile_size + i) is some(carry)
+          and carry == carry_of(before.exact(histories, played, count, done, i))
+      }
+    }
+
     var total = [[0; row_size]; rows_in_tile]
-    for tap in @taps[first..end] {
-      rows = tap.read(histories, played, count)
-      for r in 0..rows_in_tile {
-        for k in 0..row_size { total[r][k] = total[r][k] +% Int(rows[r][k]) }
+    for at, tap in @taps[first..end] {
+      invariant every i in 0..count {
+        total[i / row_size][i % row_size]
+          == heard_together(@taps, histories, played, count, first, first + at, i)
       }
+
+      add_widened(edit total, tap.read(histories, played, count))
     }
 
-    edit carries = @parcel.carries[@parcel.position(part, start)..][..tile_size]
-    for r in 0..rows_in_tile {
-      for k in 0..row_size {
-        carries[r * row_size + k] = i8((total[r][k] +% (1 << 31)) >> 32)
-      }
-    }
-
+    put_carries(edit @parcel.carries[@parcel.position(part, start)..][..tile_size], total)
     first = end
   }
 }
 
-inline fn Tap.read(self, histories: [History], played: Size, count: Count) -> [Row; rows_in_tile] {
+type WideRows = [[Int; row_size]; rows_in_tile]
+
+inline fn add_widened(edit total: WideRows, rows: Rows) {
+  claim every r in 0..rows_in_tile {
+    every k in 0..row_size { total[r][k] == (old total)[r][k] +% Int(rows[r][k]) }
+  }
+
+  for r in 0..rows_in_tile {
+    for k in 0..row_size { total[r][k] = total[r][k] +% Int(rows[r][k]) }
+  }
+}
+
+inline fn put_carries(edit carries: [i8], total: WideRows) {
+  require carries.size == tile_size
+
+  claim every i in 0..tile_size {
+    carries[i] == (total[i / row_size][i % row_size] +% (1 << 31)) >> 32
+  }
+
+  for r in 0..rows_in_tile {
+    for k in 0..row_size {
+      carries[r * row_size + k] = i8((total[r][k] +% (1 << 31)) >> 32)
+    }
+  }
+}
+
+inline fn Tap.read(self, histories: [History], played: Size, count: Count) -> Rows {
   require @strip < histories.size, @delay <= histories[@strip].longest_delay()
   proved require are_fresh(histories, count)
 

@@ -53,6 +53,12 @@ pub spec fn Parcel.keeps_bound(self, start: Int, i: Int) -> Bool {
   every part in 0..@targets.size { -@bound <= @sum_at(part, start, i) <= @bound }
 }
 
+// Whether the tiles before `start` have the sums that they had, within a bound that's no lower.
+pub spec fn Parcel.keeps_earlier_tiles(self, before: Parcel, start: Int) -> Bool {
+  (start == 0 or @bound >= before.bound)
+    and every at in 0..start * @targets.size { @total(at) == before.total(at) }
+}
+
 // What the first `parts` parts have for that strip.
 spec fn Parcel.share(self, parts: Int, strip: Int, start: Int, i: Int) -> Int {
   claim if @keeps_bound(start, i) { -@bound <= result <= @bound }
