@@ -7,10 +7,11 @@ part limiter, side_by_side
 
 import cpu/simd512
 import ./history { History }
-import ./scaling { Cut, Factor, scale, turn_down, turn_row_down }
+import ./scaling { Cut, Factor, scale, scaled, turn_down, turn_row_down }
 import ./processor { Processor }
 import ./tile {
-  Chain, Count, Row, Sample, Tile, Tiles, clip, max_chains, put_row, row_at, row_size, tile_size,
+  Chain, Count, Row, Sample, Tile, Tiles, clip, clipped, max_chains, put_row, row_at, row_size,
+  tile_size,
 }
 
 // Levels are fixed-point numbers, in which this stands for 1.
@@ -74,6 +75,8 @@ simd fn Effect.process_by_tiles(edit self, edit samples: [Sample]) {
 }
 
 inline fn amplify(edit samples: Tile, level: i32) {
+  claim every i in 0..tile_size { samples[i] == clipped(scaled((old samples)[i], level)) }
+
   // No sample that's within this of 0 can be scaled out of range.
   safe = u32(Sample.max_value()) >> (level.abs() >> 16).bit_width()
   if tile.exceeds(samples, safe) {
@@ -81,8 +84,18 @@ inline fn amplify(edit samples: Tile, level: i32) {
     return
   }
 
+  prove Int(safe) * Int(level).abs() < 1 << 47 by { cases (level.abs() >> 16).bit_width() }
+  prove every sample in samples { scaled(sample, level).abs() < 1 << 31 } by {
+    mul_monotonic(Int(sample).abs(), safe, Int(level).abs())
+  }
+
+  spec before = samples
   factor = Factor.new(level)
   for start in 0..tile_size by row_size {
+    invariant every i in 0..tile_size {
+      samples[i] == if i < start { scaled(before[i], level) } else { before[i] }
+    }
+
     put_row(edit samples, start, factor.times(row_at(samples, start)))
   }
 }
@@ -93,6 +106,8 @@ pub type LowPass { speed: Cut, output: Smoothed = 0 }
 type Smoothed = Int where -(1 << 47) <= it < 1 << 47
 
 inline fn smooth(output: Smoothed, sample: Sample, speed: Cut) -> Smoothed {
+  claim result == output + (sample - (output >> 16)) * speed
+
   output + Int(sample) * Int(speed) - Int(Sample(output >> 16)) * Int(speed)
 }
 

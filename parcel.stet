@@ -1,7 +1,9 @@
 // What one group of strips sends to another: its share of each mix there, already added up.
 
 import cpu/simd512
-import ./tile { Row, Sample, Tile, Tiles, clip, max_chains, put_row, row_at, row_size, tile_size }
+import ./tile {
+  Row, Sample, Tile, Tiles, clip, clipped, max_chains, put_row, row_at, row_size, tile_size,
+}
 
 // The sums are kept modulo 2^32, which is exact for any sound that leaves some headroom.
 pub type Parcel {
@@ -85,9 +87,7 @@ spec fn keep_bounds(parcels: [Parcel], start: Int, i: Int) -> Bool {
 // The bounds say nothing of a tile's stale samples, so neither does this.
 spec fn is_mixed(tile: Tile, parcels: [Parcel], strip: Int, start: Int) -> Bool {
   every i in 0..tile_size {
-    if keep_bounds(parcels, start, i) {
-      tile[i] == max(-(1 << 31), min(exact_mix(parcels, strip, start, i), (1 << 31) - 1))
-    }
+    if keep_bounds(parcels, start, i) { tile[i] == clipped(exact_mix(parcels, strip, start, i)) }
   }
 }
 

@@ -22,8 +22,12 @@ pub type Chain = u8 where it < max_chains
 // A tile for each chain, and a spare one for the vector lanes that have no chain.
 pub type Tiles = [Tile; max_chains + 1]
 
-// Returns the nearest value that a Sample can hold.
+// The nearest value that a Sample can hold.
+pub spec fn clipped(value: Int) -> Int { max(-(1 << 31), min(value, (1 << 31) - 1)) }
+
 pub inline fn clip(value: Int) -> Sample {
+  claim result == clipped(value)
+
   Sample(value.clamp(Int(Sample.min_value()), Int(Sample.max_value())))
 }
 
@@ -90,13 +94,19 @@ pub inline fn put_row(edit samples: [Sample], start: Size, row: Row) {
 
 // Whether any sample is further than `limit` from 0.
 pub inline fn exceeds(tile: Tile, limit: u32) -> Bool {
+  claim result or every sample in tile { Int(sample).abs() <= limit }
+
   var peaks = [u32(0); row_size]
   for start in 0..tile_size by row_size {
+    invariant every i in 0..start { Int(tile[i]).abs() <= peaks[i % row_size] }
+
     for k in 0..row_size { peaks[k] = max(peaks[k], tile[start + k].abs()) }
   }
 
   var over: u16 = 0
   for k in 0..row_size {
+    invariant over != 0 or every done in 0..k { peaks[done] <= limit }
+
     over |= if peaks[k] > limit { u16(1) << k } else { 0 }
   }
 
