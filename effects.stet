@@ -3,7 +3,7 @@
 
 pub module
 
-part limiter, side_by_side
+part limiter, side_by_side, proofs/lanes
 
 import cpu/simd512
 import ./history { History }

@@ -92,7 +92,7 @@ test "a lane's division is exact, on either side of every step" (ceiling: u32, l
   step = Int(top) * unity / (Int(level) + 1)
   for near in [step - 1, step, step + 1, 0, 1 << 31] {
     peak = u32(near.clamp(Int(lowest_peak(top)), 1 << 31))
-    quotient = divide(F32(top) * a_little_under_unity, u32.wrap(top) <<% 16, peak)
+    quotient = divide(dividend_of(top), low_bits_of(top), peak)
     expect Int(quotient) == Int(top) * unity / Int(peak)
   }
 }

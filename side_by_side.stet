@@ -247,8 +247,8 @@ inline fn LimiterLanes.turn_down(
   var lowest = [u32(0); row_size], dividend = [F32(0); row_size], low_bits = [u32(0); row_size]
   for k in 0..row_size {
     lowest[k] = lowest_peak(@ceiling[k])
-    dividend[k] = F32(@ceiling[k]) * a_little_under_unity
-    low_bits[k] = u32.wrap(@ceiling[k]) <<% 16
+    dividend[k] = dividend_of(@ceiling[k])
+    low_bits[k] = low_bits_of(@ceiling[k])
   }
 
   var levels: [Levels; row_size] = [[0; row_size]; row_size]
@@ -287,9 +287,16 @@ const a_little_under_unity: F32 = 65535.96875
 // ceiling times `unity`. The estimate is right or 1 too low. So the remainder is less than twice
 // the peak, and its low 32 bits are all of it.
 inline fn divide(dividend: F32, low_bits: u32, peak: u32) -> Cut {
-  estimate = i32((dividend / F32(peak)).to_int_clamped(0, unity - 1))
+  estimate = estimate_level(dividend, peak)
   remainder = low_bits -% (u32(estimate) *% peak)
   if remainder >= peak { estimate + 1 } else { estimate }
+}
+
+inline fn dividend_of(ceiling: Sample) -> F32 { F32(ceiling) * a_little_under_unity }
+inline fn low_bits_of(ceiling: Sample) -> u32 { u32.wrap(ceiling) <<% 16 }
+
+inline fn estimate_level(dividend: F32, peak: u32) -> i32 {
+  i32((dividend / F32(peak)).to_int_clamped(0, unity - 1))
 }
 
 inline fn turn_into_frames(tiles: Tiles, lanes: Lanes, edit frames: Frames, count: Count) {
