@@ -3,7 +3,7 @@
 
 pub module
 
-part limiter, side_by_side, proofs/lanes
+part limiter, side_by_side, proofs/ceiling, proofs/lanes
 
 import cpu/simd512
 import ./history { History }
@@ -40,7 +40,14 @@ pub fn echo(frames: Size, feedback: Fraction) -> Effect uses nothing {
 pub fn limiter(ceiling: Sample, lookahead: Size) -> Effect uses nothing {
   require ceiling >= 0, lookahead > 0
 
+  claim result.keeps_within(ceiling)
+
   :limiter(Limiter.new(ceiling, lookahead))
+}
+
+// Whether it's a limiter that's in a state to keep to that ceiling.
+pub spec fn Effect.keeps_within(self, ceiling: Sample) -> Bool {
+  self is :limiter(state) and state.ceiling == ceiling and state.is_ready()
 }
 
 pub Effect is Processor {
@@ -51,23 +58,41 @@ pub Effect is Processor {
     }
   }
 
-  fn process(edit self, edit samples: [Sample]) uses nothing { @process_by_tiles(edit samples) }
+  fn process(edit self, edit samples: [Sample]) uses nothing {
+    claim every ceiling: Sample {
+      if (old self).keeps_within(ceiling) {
+        @keeps_within(ceiling) and every sample in samples { Int(sample).abs() <= ceiling }
+      }
+    }
+
+    @process_by_tiles(edit samples)
+  }
+
   inline fn lend_stock_effect(edit self, borrow: fn(edit Effect)) uses nothing { borrow(edit self) }
 }
 
 simd fn Effect.process_by_tiles(edit self, edit samples: [Sample]) {
+  claim if old self is :limiter(before) and before.is_ready() {
+    @keeps_within(before.ceiling)
+      and every sample in samples { Int(sample).abs() <= before.ceiling }
+  }
+
   simd512.enable()
+  spec first = self
   var work: Tile = [0; tile_size]
   for start in 0..samples.size by tile_size {
+    invariant if first is :limiter(before) and before.is_ready() {
+      @keeps_within(before.ceiling)
+        and every i in 0..min(start, samples.size) { Int(samples[i]).abs() <= before.ceiling }
+    }
+
     count: Count = min(tile_size, samples.size - start)
     tile.load(edit work, samples[start..start + count])
     match edit self {
       :gain(level) => amplify(edit work, level)
       :low_pass(state) => state.process(edit work, count)
       :echo(state) => state.process(edit work, count)
-      :limiter(state) => if not state.pass_if_quiet(edit work, count) {
-        state.process(edit work, count)
-      }
+      :limiter(state) => state.limit(edit work, count)
     }
 
     tile.store(work, edit samples[start..start + count])

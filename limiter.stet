@@ -19,10 +19,44 @@ pub type Limiter {
 }
   claim @lookahead <= @waiting.longest_delay()
 
+spec fn Limiter.envelope(self) -> Envelope {
+  Envelope {
+    ceiling: @ceiling,
+    lap_size: @lookahead,
+    attack_step: @attack_step,
+    level: @level,
+    this_lap: @peak_this_lap,
+    last_lap: @peak_last_lap,
+    left: @left_in_lap,
+  }
+}
+
+// The samples that have gone in and not yet come out, oldest first.
+spec fn Limiter.queue(self) -> [Sample] { @waiting.held.last_items(@lookahead) }
+
+// Whether it can turn down in time for all of those. This isn't a claim on the type, since a
+// limiter that runs in a lane is updated in two steps.
+spec fn Limiter.is_ready(self) -> Bool { @envelope().is_ready_for(@queue(), 0) }
+
+// Whether this is `before` a tile later, and `output` is the input `lookahead` frames late, times
+// the envelope's level.
+spec fn Limiter.follows(self, before: Limiter, input: Tile, output: Tile, count: Count) -> Bool {
+  line = before.queue() + input[..count]
+  @envelope() == before.envelope().after(input, count)
+    and @queue() == line[count..]
+    and every i in 0..count {
+      output[i] == scaled(line[i], before.envelope().after(input, i + 1).level)
+    }
+}
+
 // How much a limiter's level recovers in a frame. From half, it takes 85 ms at 48 kHz.
 const release_step = 8
 
 fn Limiter.new(ceiling: Sample, lookahead: Size) -> Limiter {
+  require ceiling >= 0, lookahead > 0
+
+  claim result.is_ready() and result.ceiling == ceiling and result.lookahead == lookahead
+
   Limiter {
     ceiling,
     lookahead,
@@ -43,10 +77,30 @@ inline fn next_level(level: Cut, target: Cut, attack_step: Cut) -> Cut {
   max(level - attack_step, min(level + release_step, target))
 }
 
+inline fn Limiter.limit(edit self, edit samples: Tile, count: Count) {
+  claim if (old self).is_ready() {
+    @is_ready()
+      and @ceiling == old @ceiling
+      and every i in 0..count { Int(samples[i]).abs() <= @ceiling }
+  }
+
+  spec (before, input) = (self, samples)
+  if not @pass_if_quiet(edit samples, count) { @process(edit samples, count) }
+  proof if before.is_ready() { nothing_gets_past(before, self, input, samples, count) }
+}
+
 // Returns false, and does nothing, unless the limiter is at rest and these samples leave it so.
 inline fn Limiter.pass_if_quiet(edit self, edit samples: Tile, count: Count) -> Bool {
+  claim if not result { identical(self, old self) and samples == old samples }
+  claim if result and (old self).is_ready() { @follows(old self, old samples, samples, count) }
+
   if @level < unity or Int(max(@peak_this_lap, @peak_last_lap)) > Int(@ceiling) { return false }
   if tile.exceeds(samples, u32(@ceiling)) { return false }
+
+  proof if @is_ready() {
+    stays_at_rest(@envelope(), samples, count)
+    laps_go_by(@envelope(), samples, count)
+  }
 
   @delay(edit samples, count)
   @count_off(count)
@@ -54,27 +108,75 @@ inline fn Limiter.pass_if_quiet(edit self, edit samples: Tile, count: Count) -> 
 }
 
 inline fn Limiter.delay(edit self, edit samples: Tile, count: Count) {
+  claim samples[..count] + @queue() == (old self).queue() + (old samples)[..count]
+  claim @envelope() == (old self).envelope()
+
   @waiting.write(samples, count)
   tile.copy_tile(edit samples, @waiting.since(count + @lookahead))
 }
 
 inline fn Limiter.count_off(edit self, count: Count) {
+  claim @queue() == (old self).queue()
+  claim @envelope() == Envelope { ..(old self).envelope(), left: @left_in_lap }
+  claim if @lookahead > 0 { @left_in_lap == lapped(old @left_in_lap - count, @lookahead) }
+
   // Whether a lap has ended is hard to predict, so the first one doesn't take a branch.
   var left = @left_in_lap - count
   left += Int(left <= 0) * @lookahead
-  while left <= 0 { left += @lookahead }
+  while left <= 0 {
+    invariant @lookahead == 0
+      or lapped(left, @lookahead) == lapped(@left_in_lap - count, @lookahead)
+
+    left += @lookahead
+  }
+
   @left_in_lap = left
 }
 
 simd fn Limiter.process(edit self, edit samples: Tile, count: Count) {
+  claim if (old self).is_ready() { @follows(old self, old samples, samples, count) }
+
   simd512.enable()
+  spec first = @envelope()
   var levels: [Cut; tile_size] = [0; tile_size]
   var level: Cut = @level, this_lap = @peak_this_lap, done: Size = 0
   while done < count {
+    invariant done <= count
+    invariant if first.is_valid() {
+      first.after(samples, done) == Envelope { ..@envelope(), level, this_lap }
+    }
+
+    invariant if first.is_valid() {
+      every k in 0..done { levels[k] == first.after(samples, k + 1).level }
+    }
+
     end = min(count, done + @left_in_lap)
     var peak = max(this_lap, @peak_last_lap)
     var target: Cut = safe_level(@ceiling, peak)
     for i in done..end {
+      invariant if first.is_valid() {
+        peak == max(this_lap, @peak_last_lap) and target == highest_level(@ceiling, peak)
+      }
+
+      invariant if first.is_valid() {
+        first.after(samples, i)
+          == if i - done < @left_in_lap {
+            Envelope { ..@envelope(), level, this_lap, left: @left_in_lap - (i - done) }
+          } else {
+            Envelope {
+              ..@envelope(),
+              level,
+              this_lap: max(@ceiling, 1),
+              last_lap: this_lap,
+              left: @lookahead,
+            }
+          }
+      }
+
+      invariant if first.is_valid() {
+        every k in 0..i { levels[k] == first.after(samples, k + 1).level }
+      }
+
       this_lap = max(this_lap, samples[i].abs())
       if this_lap > peak { (peak, target) = (this_lap, safe_level(@ceiling, this_lap)) }
       level = next_level(level, target, @attack_step)
