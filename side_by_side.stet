@@ -212,27 +212,46 @@ simd fn run_limiters<P: Processor>(
   var all = LimiterLanes {}
   for k, at in places {
     borrow_limiter(edit seats[at], (edit state) => {
-      all.ceiling[k] = state.ceiling
-      all.lap_size[k] = u32(min(state.lookahead, tile_size + 1))
-      all.left_in_lap[k] = u32(min(state.left_in_lap, tile_size + 1))
-      all.level[k] = state.level
-      all.attack_step[k] = state.attack_step
-      all.peak_this_lap[k] = state.peak_this_lap
-      all.peak_last_lap[k] = state.peak_last_lap
-      state.delay(edit tiles[lanes[k]], count)
+      state.enter_lane(edit all, k, edit tiles[lanes[k]], count)
     })
   }
 
   all.turn_down(frames, lanes, edit tiles, count)
 
   for k, at in places {
-    borrow_limiter(edit seats[at], (edit state) => {
-      state.level = all.level[k]
-      state.peak_this_lap = all.peak_this_lap[k]
-      state.peak_last_lap = all.peak_last_lap[k]
-      state.count_off(count)
-    })
+    borrow_limiter(edit seats[at], (edit state) => { state.leave_lane(all, k, count) })
   }
+}
+
+inline fn Limiter.enter_lane(
+  edit self,
+  edit all: LimiterLanes,
+  k: Size,
+  edit samples: Tile,
+  count: Count,
+) {
+  require k < row_size
+
+  claim all.lane(k) == (old self).envelope().shortened()
+  claim every other in 0..row_size { other == k or all.lane(other) == (old all).lane(other) }
+  claim samples[..count] + @queue() == (old self).queue() + (old samples)[..count]
+  claim @envelope() == (old self).envelope()
+
+  all.ceiling[k] = @ceiling
+  all.lap_size[k] = u32(min(@lookahead, tile_size + 1))
+  all.left_in_lap[k] = u32(min(@left_in_lap, tile_size + 1))
+  all.level[k] = @level
+  all.attack_step[k] = @attack_step
+  all.peak_this_lap[k] = @peak_this_lap
+  all.peak_last_lap[k] = @peak_last_lap
+  @delay(edit samples, count)
+}
+
+inline fn Limiter.leave_lane(edit self, all: LimiterLanes, k: Size, count: Count) {
+  @level = all.level[k]
+  @peak_this_lap = all.peak_this_lap[k]
+  @peak_last_lap = all.peak_last_lap[k]
+  @count_off(count)
 }
 
 // `frames` has what's going in, and `tiles` has what has finished waiting.
@@ -243,21 +262,89 @@ inline fn LimiterLanes.turn_down(
   edit tiles: Tiles,
   count: Count,
 ) {
+  claim every k in 0..row_size {
+    first = (old self).lane(k)
+    if first.is_valid() { @lane(k).agrees_with(first.after(column(frames, k), count)) }
+  }
+
+  claim every k in 0..row_size {
+    if (old self).lane(k).is_valid() and is_alone(lanes, k) {
+      is_turned_down(
+        tiles[lanes[k]],
+        (old tiles)[lanes[k]],
+        (old self).lane(k),
+        column(frames, k),
+        count,
+      )
+    }
+  }
+
   var level = @level, left = copy @left_in_lap, this_lap = @peak_this_lap, last_lap = @peak_last_lap
   var lowest = [u32(0); row_size], dividend = [F32(0); row_size], low_bits = [u32(0); row_size]
   for k in 0..row_size {
+    invariant every j in 0..k {
+      lowest[j] == max(@ceiling[j], 1)
+        and identical(dividend[j], dividend_of(@ceiling[j]))
+        and low_bits[j] == low_bits_of(@ceiling[j])
+    }
+
     lowest[k] = lowest_peak(@ceiling[k])
     dividend[k] = dividend_of(@ceiling[k])
     low_bits[k] = low_bits_of(@ceiling[k])
   }
 
+  spec waited = tiles
   var levels: [Levels; row_size] = [[0; row_size]; row_size]
   for square in 0..count.ceil_div(row_size) {
+    invariant every j in 0..row_size {
+      @has_heard(
+        frames,
+        j,
+        min(square * row_size, count),
+        level[j],
+        this_lap[j],
+        last_lap[j],
+        left[j],
+      )
+    }
+
+    invariant every j in 0..row_size {
+      if @lane(j).is_valid() and is_alone(lanes, j) {
+        is_turned_down(
+          tiles[lanes[j]],
+          waited[lanes[j]],
+          @lane(j),
+          column(frames, j),
+          min(square * row_size, count),
+        ) and every i in square * row_size..tile_size { tiles[lanes[j]][i] == waited[lanes[j]][i] }
+      }
+    }
+
     start = square * row_size
     for i in 0..min(row_size, count - start) {
+      invariant every j in 0..row_size {
+        @has_heard(frames, j, start + i, level[j], this_lap[j], last_lap[j], left[j])
+      }
+
+      invariant every j in 0..row_size {
+        every done in 0..i {
+          if @lane(j).is_valid() {
+            levels[done][j] == @lane(j).after(column(frames, j), start + done + 1).level
+          }
+        }
+      }
+
       row = frames[start + i]
       for k in 0..row_size {
+        invariant every j in 0..row_size {
+          @has_heard(frames, j, start + i + Int(j < k), level[j], this_lap[j], last_lap[j], left[j])
+        }
+
         this_lap[k] = max(this_lap[k], row[k].abs())
+        proof if @lane(k).is_valid() {
+          division_is_exact(@ceiling[k], max(this_lap[k], last_lap[k]))
+        }
+
         target = divide(dividend[k], low_bits[k], max(this_lap[k], last_lap[k]))
         level[k] = next_level(level[k], target, @attack_step[k])
 
@@ -265,19 +352,46 @@ inline fn LimiterLanes.turn_down(
         last_lap[k] = if has_ended { this_lap[k] } else { last_lap[k] }
         this_lap[k] = if has_ended { lowest[k] } else { this_lap[k] }
         left[k] = if has_ended { @lap_size[k] } else { left[k] - 1 }
+        prove @has_heard(frames, k, start + i + 1, level[k], this_lap[k], last_lap[k], left[k])
       }
 
       levels[i] = level
     }
 
-    turned = transposed(levels)
-    for lane in 0..row_size {
-      edit samples = tiles[lanes[lane]]
-      put_row(edit samples, start, turn_row_down(row_at(samples, start), turned[lane]))
-    }
+    turn_square_down(edit tiles, lanes, start, transposed(levels))
   }
 
   (@level, @peak_this_lap, @peak_last_lap) = (level, this_lap, last_lap)
+}
+
+// Turns down one row of each lane's tile.
+inline fn turn_square_down(
+  edit tiles: Tiles,
+  lanes: Lanes,
+  start: Size,
+  levels: [Levels; row_size],
+) {
+  claim every k in 0..row_size {
+    if is_alone(lanes, k) {
+      has_row_turned_down(tiles[lanes[k]], (old tiles)[lanes[k]], start, levels[k])
+    }
+  }
+
+  spec before = tiles
+  for lane in 0..row_size {
+    invariant every k in 0..row_size {
+      if is_alone(lanes, k) {
+        if k < lane {
+          has_row_turned_down(tiles[lanes[k]], before[lanes[k]], start, levels[k])
+        } else {
+          tiles[lanes[k]] == before[lanes[k]]
+        }
+      }
+    }
+
+    edit samples = tiles[lanes[lane]]
+    put_row(edit samples, start, turn_row_down(row_at(samples, start), levels[lane]))
+  }
 }
 
 // This is 2^-21 under, and the four roundings on the way to a quotient add at most 2^-22.
@@ -300,7 +414,15 @@ inline fn estimate_level(dividend: F32, peak: u32) -> i32 {
 }
 
 inline fn turn_into_frames(tiles: Tiles, lanes: Lanes, edit frames: Frames, count: Count) {
+  claim every i in 0..count {
+    every k in 0..row_size { frames[i][k] == tiles[lanes[k]][i] }
+  }
+
   for square in 0..count.ceil_div(row_size) {
+    invariant every i in 0..square * row_size {
+      every k in 0..row_size { frames[i][k] == tiles[lanes[k]][i] }
+    }
+
     start = square * row_size
     var rows = [[Sample(0); row_size]; row_size]
     for lane in 0..row_size { rows[lane] = row_at(tiles[lanes[lane]], start) }
@@ -320,6 +442,10 @@ inline fn turn_into_tiles(frames: Frames, lanes: Lanes, edit tiles: Tiles, count
 }
 
 inline fn transposed<T: Plain>(rows: [[T; row_size]; row_size]) -> [[T; row_size]; row_size] {
+  claim every i in 0..row_size {
+    every k in 0..row_size { identical(result[i][k], rows[k][i]) }
+  }
+
   var turned = rows
   for i in 0..row_size {
     for k in 0..row_size { turned[i][k] = rows[k][i] }
