@@ -58,32 +58,142 @@ pub type Wiring {
   free_slots: List<Slot> = [],
   slots: Map<Label, Slot> = Map(),
   wires: Map<(Slot, Slot), Listing> = Map(),
-  processors_added: Size = 0,
+  pub readonly processors_added: Size = 0,
+  pub readonly heights: ProofOnly<List<Height>> = proof_only([]),
+}
+  // A wire is listed once at each of its ends, just where `wires` says.
+  claim every wire, listing in @wires {
+    targets_of(@sockets, wire.0).get(listing.among_targets) == wire.1
+      and sources_of(@sockets, wire.1).get(listing.among_sources) == wire.0
+  }
+  claim every slot in 0..@sockets.size {
+    every at, target in targets_of(@sockets, slot) {
+      @wires.get((slot, target)) is some(listing) and listing.among_targets == at
+    }
+  }
+  claim every slot in 0..@sockets.size {
+    every at, source in sources_of(@sockets, slot) {
+      @wires.get((source, slot)) is some(listing) and listing.among_sources == at
+    }
+  }
+  // Every wire leads uphill, so there are no loops.
+  claim @heights.size == @sockets.size and every height in @heights { height.value >= 0 }
+  claim every wire, _ in @wires {
+    height_of(@heights, wire.0) < height_of(@heights, wire.1)
+      and node_in(@sockets, wire.0) is not some(:output(_))
+      and node_in(@sockets, wire.1) is not some(:input(_))
+  }
+  // Each node has one slot.
+  claim every label, slot in @slots {
+    node_in(@sockets, slot) is some(node) and label_of(node) == label
+  }
+  claim every slot in 0..@sockets.size {
+    if node_in(@sockets, slot) is some(node) {
+      @slots.get(label_of(node)) == slot and not (node is :processor(n) and n >= @processors_added)
+    }
+  }
+  claim every at, slot in @free_slots {
+    slot < @sockets.size
+      and @sockets[slot] is none
+      and every earlier in 0..at { @free_slots[earlier] != slot }
+  }
+
+pub spec data Height { value: Int }
+
+pub spec fn height_of(heights: [Height], slot: Int) -> Int {
+  if heights.get(slot) is some(height) { height.value } else { 0 }
+}
+
+pub spec fn node_in(sockets: [Socket?], slot: Int) -> Node? {
+  if sockets.get(slot) is some(some(socket)) { socket.node } else { none }
+}
+
+pub spec fn sources_of(sockets: [Socket?], slot: Int) -> [Slot] {
+  if sockets.get(slot) is some(some(socket)) { socket.sources } else { [] }
+}
+
+pub spec fn targets_of(sockets: [Socket?], slot: Int) -> [Slot] {
+  if sockets.get(slot) is some(some(socket)) { socket.targets } else { [] }
+}
+
+pub spec fn Wiring.has(self, node: Node) -> Bool {
+  any slot in 0..@sockets.size { node_in(@sockets, slot) == node }
+}
+
+spec fn Wiring.has_nodes_of(self, other: Wiring) -> Bool {
+  @sockets.size == other.sockets.size
+    and @processors_added == other.processors_added
+    and every slot in 0..@sockets.size { node_in(@sockets, slot) == node_in(other.sockets, slot) }
 }
 
 pub fn Wiring.new(inputs: Size, outputs: Size) -> Wiring {
   var wiring = Wiring {}
-  for channel in 0..inputs { wiring.plug_in(Socket { node: :input(channel) }) }
-  for channel in 0..outputs { wiring.plug_in(Socket { node: :output(channel) }) }
+  for channel in 0..inputs {
+    invariant every node: Node {
+      if wiring.has(node) { node is :input(n) and n < channel }
+    }
+
+    wiring.plug_in(:input(channel))
+  }
+
+  for channel in 0..outputs {
+    invariant every node: Node {
+      if wiring.has(node) and node is :output(n) { n < channel }
+    }
+
+    wiring.plug_in(:output(channel))
+  }
+
   wiring
 }
 
 pub fn Wiring.add(edit self, latency: Size, is_stock: Bool = false) -> Node {
+  claim result == :processor(old @processors_added)
+    and @processors_added == old @processors_added + 1
+  claim every node: Node { @has(node) == (node == result or (old self).has(node)) }
+
   node = Node.processor(@processors_added)
   @processors_added += 1
-  @plug_in(Socket { node, latency, is_stock })
+  @plug_in(node, latency, is_stock)
   node
 }
 
 // Removes a processor, and the wires to and from it.
 pub fn Wiring.remove(edit self, node: Node) fails WiringError {
   claim if fails { identical(self, old self) }
+  claim @processors_added == old @processors_added
+  claim if succeeds {
+    every other: Node { @has(other) == (other != node and (old self).has(other)) }
+  }
 
   slot = @slot_of(node)
   if node is not :processor(_) { fail :not_a_processor(node) }
 
-  for source in copy @socket(slot).sources { @cut(source, slot) }
-  for target in copy @socket(slot).targets { @cut(slot, target) }
+  spec before = self
+  sources = copy @socket(slot).sources
+  for at, source in sources {
+    invariant @has_nodes_of(before)
+    invariant every other: Slot {
+      if @wires.has((other, slot)) {
+        any k in at..sources.size { sources[k] == other }
+      }
+    }
+
+    @cut(source, slot)
+  }
+
+  targets = copy @socket(slot).targets
+  for at, target in targets {
+    invariant @has_nodes_of(before) and every other: Slot { not @wires.has((other, slot)) }
+    invariant every other: Slot {
+      if @wires.has((slot, other)) {
+        any k in at..targets.size { targets[k] == other }
+      }
+    }
+
+    @cut(slot, target)
+  }
+
   @sockets[slot] = none
   @slots.swap_remove(label_of(node))
   @free_slots.push(slot)
@@ -91,23 +201,32 @@ pub fn Wiring.remove(edit self, node: Node) fails WiringError {
 
 pub fn Wiring.connect(edit self, from: Node, to: Node) fails WiringError {
   claim if fails { identical(self, old self) }
+  claim @has_nodes_of(old self)
 
   (source, target) = (@slot_of(from), @slot_of(to))
   if @wires.has((source, target)) { fail :already_connected(from, to) }
   if from is :output(_) or to is :input(_) { fail :backward(from, to) }
-  if @leads_to(target, source) { fail :feedback(from, to) }
+  beyond = @all_beyond(target, source) else fail :feedback(from, to)
 
   @wires[(source, target)] = Listing {
     among_targets: @socket(source).targets.size,
     among_sources: @socket(target).sources.size,
   }
 
-  @socket(source).targets.push(target)
-  @socket(target).sources.push(source)
+  socket_in(edit @sockets, source).targets.push(target)
+  socket_in(edit @sockets, target).sources.push(source)
+  @heights = proof_only(raised(@heights, beyond, height_of(@heights, source) + 1))
+}
+
+spec fn raised(heights: [Height], slots: [Bool], step: Int) -> [Height] {
+  range_list(0, heights.size).map(slot => Height {
+    value: height_of(heights, slot) + if slots.get(slot) == true { step } else { 0 },
+  })
 }
 
 pub fn Wiring.disconnect(edit self, from: Node, to: Node) fails WiringError {
   claim if fails { identical(self, old self) }
+  claim @has_nodes_of(old self)
 
   (source, target) = (@slot_of(from), @slot_of(to))
   if not @wires.has((source, target)) { fail :not_connected(from, to) }
@@ -115,46 +234,95 @@ pub fn Wiring.disconnect(edit self, from: Node, to: Node) fails WiringError {
   @cut(source, target)
 }
 
-pub inline fn Wiring.socket(self, slot: Slot) -> edit Socket {
-  @sockets[slot] else panic("a wire's ends are in the wiring")
+pub inline fn Wiring.socket(self, slot: Slot) -> read Socket { socket_in(@sockets, slot) }
+
+inline fn socket_in(sockets: [Socket?], slot: Slot) -> edit Socket {
+  sockets[slot] else panic("a wire's ends are in the wiring")
 }
 
 fn Wiring.slot_of(self, node: Node) -> Slot fails WiringError {
+  claim if succeeds { node_in(@sockets, result) == node }
+
   @slots.get(label_of(node)) else fail :no_such_node(node)
 }
 
-fn Wiring.plug_in(edit self, take socket: Socket) {
+fn Wiring.plug_in(edit self, node: Node, latency: Size = 0, is_stock: Bool = true) {
+  proved require not @has(node) and not (node is :processor(n) and n >= @processors_added)
+
+  claim @processors_added == old @processors_added
+  claim every other: Node { @has(other) == (other == node or (old self).has(other)) }
+
+  socket = Socket { node, latency, is_stock }
   slot = @free_slots.pop() else @sockets.size
-  @slots[label_of(socket.node)] = slot
-  if slot == @sockets.size { @sockets.push(socket) } else { @sockets[slot] = socket }
+  @slots[label_of(node)] = slot
+  if slot == @sockets.size {
+    @sockets.push(socket)
+    @heights = proof_only(@heights + [Height { value: 0 }])
+  } else {
+    @sockets[slot] = socket
+  }
+
+  prove node_in(@sockets, slot) == node
 }
 
 fn Wiring.cut(edit self, source: Slot, target: Slot) {
+  claim @has_nodes_of(old self)
+  claim every wire: (Slot, Slot) {
+    @wires.has(wire) == (wire != (source, target) and (old @wires).has(wire))
+  }
+
   Listing { among_targets, among_sources } =
     @wires.swap_remove((source, target)) else panic("the wire is there")
 
-  _ = @socket(source).targets.swap_remove(among_targets)
-  if @socket(source).targets.get(among_targets) is some(moved) {
+  edit targets = socket_in(edit @sockets, source).targets
+  _ = targets.swap_remove(among_targets)
+  if targets.get(among_targets) is some(moved) {
     @wires[(source, moved)].among_targets = among_targets
   }
 
-  _ = @socket(target).sources.swap_remove(among_sources)
-  if @socket(target).sources.get(among_sources) is some(moved) {
+  edit sources = socket_in(edit @sockets, target).sources
+  _ = sources.swap_remove(among_sources)
+  if sources.get(among_sources) is some(moved) {
     @wires[(moved, target)].among_sources = among_sources
   }
 }
 
-fn Wiring.leads_to(self, start: Slot, goal: Slot) -> Bool {
+// Returns none if `start` leads to `goal`. Otherwise it returns the evidence that it doesn't, which
+// marks some slots that no wire leads out of.
+fn Wiring.all_beyond(self, start: Slot, goal: Slot) -> ProofOnly<List<Bool>>? {
+  require start < @sockets.size
+
+  claim if result is some(beyond) {
+    beyond.get(start) == true and beyond.get(goal) != true and every wire, _ in @wires {
+      if beyond.get(wire.0) == true { beyond.get(wire.1) == true }
+    }
+  }
+
   // Without this, building a long chain from its far end would search all of it for each wire.
-  if @socket(goal).sources.is_empty() { return start == goal }
+  if @socket(goal).sources.is_empty() and start != goal {
+    return proof_only(range_list(0, @sockets.size).map(slot => slot != goal))
+  }
 
   var seen = Set.of([start]), to_visit: List<Slot> = [start]
   while to_visit.pop() is some(slot) {
-    if slot == goal { return true }
-    for target in @socket(slot).targets {
+    invariant seen.has(start)
+    invariant every done in seen {
+      to_visit.has(done)
+        or (done != goal and every next in targets_of(@sockets, done) { seen.has(next) })
+    }
+
+    if slot == goal { return none }
+    for at, target in @socket(slot).targets {
+      invariant seen.has(start) and every k in 0..at { seen.has(targets_of(@sockets, slot)[k]) }
+      invariant every done in seen {
+        done == slot
+          or to_visit.has(done)
+          or (done != goal and every next in targets_of(@sockets, done) { seen.has(next) })
+      }
+
       if seen.add(target) { to_visit.push(target) }
     }
   }
 
-  false
+  proof_only(range_list(0, @sockets.size).map(slot => seen.has(slot)))
 }
