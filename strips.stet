@@ -1,7 +1,9 @@
 // Cuts a wiring into strips. A *strip* is a mix followed by a run of nodes that only feed each
 // other.
 
-import ./wiring { Slot, Socket, Wiring }
+part proofs/strips
+
+import ./wiring { Slot, Socket, Wiring, height_of, node_in, sources_of, targets_of }
 
 pub data Strip {
   // Its first and last nodes.
@@ -31,10 +33,29 @@ pub data Strips {
 }
 
 pub fn cut(wiring: Wiring) -> Strips {
+  claim result.are_runs_of(wiring) and result.has_every_head(wiring)
+
+  // Each processor is in just one.
+  claim result.share_no_processors()
+  claim every number: Size {
+    result.has(number, result.strips.size) == wiring.has(:processor(number))
+  }
+
   slots = wiring.sockets.size
   var all = Strips { strips: [], processors: [], strip_at: List.filled(slots, 0) }
   all.processors.reserve(slots)
   for slot, plugged in wiring.sockets {
+    invariant every strip in all.strips {
+      strip.is_run_of(wiring, all.processors) and strip.head < slot
+    }
+
+    invariant have_different_heads(all.strips)
+    invariant every head in 0..slot {
+      if node_in(wiring.sockets, head) is not none and previous(wiring, head) is none {
+        any strip in all.strips { strip.head == head }
+      }
+    }
+
     if plugged is some(socket) and is_head(wiring, socket) {
       all.strips.push(follow(wiring, slot, edit all.processors))
     }
@@ -43,7 +64,10 @@ pub fn cut(wiring: Wiring) -> Strips {
   all.number_heads()
   all.find_depths(wiring)
   all.strips.sort_by_int(strip => strip.rank())
+  prove have_different_heads(all.strips)
+  prove every strip in all.strips { strip.is_run_of(wiring, all.processors) }
   all.number_heads()
+  proof each_processor_is_in_one_strip(wiring, all)
   all
 }
 
@@ -53,9 +77,22 @@ fn is_head(wiring: Wiring, socket: Socket) -> Bool {
 }
 
 fn follow(wiring: Wiring, head: Slot, edit processors: List<Size>) -> Strip {
+  proved require previous(wiring, head) is none
+
+  claim result.head == head and result.is_run_of(wiring, processors)
+  claim (old processors).is_prefix_of(processors)
+
+  spec before = processors
   first = processors.size
   var tail = head, latency: Size = 0, is_stock = true
   loop {
+    invariant head_of(wiring, tail) == head
+    invariant if previous(wiring, tail) is some(source) {
+      latency == latency_to(wiring, source) and processors == before + processors_to(wiring, source)
+    } else {
+      latency == 0 and processors == before
+    }
+
     socket = wiring.socket(tail)
     if socket.node is :processor(number) { processors.push(number) }
     latency += socket.latency
@@ -71,10 +108,22 @@ fn follow(wiring: Wiring, head: Slot, edit processors: List<Size>) -> Strip {
 }
 
 fn Strips.number_heads(edit self) {
+  proved require have_different_heads(@strips)
+
+  claim every number, strip in @strips { @strip_at.get(strip.head) == number }
+  claim @strip_at.size == old @strip_at.size
+    and @strips == old @strips
+    and @processors == old @processors
+
   for number, strip in @strips { @strip_at[strip.head] = number }
 }
 
 fn Strips.find_depths(edit self, wiring: Wiring) {
+  claim @strips.size == old @strips.size
+    and @processors == old @processors
+    and @strip_at == old @strip_at
+  claim every at, strip in @strips { strip == Strip { ..(old @strips)[at], depth: strip.depth } }
+
   var missing = @strips.map(strip => wiring.socket(strip.head).sources.size), known = List<Size>()
   for number, count in missing {
     if count == 0 { known.push(number) }
@@ -87,5 +136,123 @@ fn Strips.find_depths(edit self, wiring: Wiring) {
       missing[to] -= 1
       if missing[to] == 0 { known.push(to) }
     }
+  }
+}
+
+// The rest of this file defines the words that the claims use.
+
+// The node before this one in its strip: its only source, if that feeds nothing else.
+pub spec fn previous(wiring: Wiring, slot: Int) -> Slot? {
+  claim if result is some(source) {
+    0 <= height_of(wiring.heights, source) < height_of(wiring.heights, slot)
+      and targets_of(wiring.sockets, source) == [slot]
+  }
+
+  [source] = sources_of(wiring.sockets, slot) else return none
+  if targets_of(wiring.sockets, source).size == 1 { source } else { none }
+}
+
+pub spec fn is_tail(wiring: Wiring, slot: Int) -> Bool {
+  node_in(wiring.sockets, slot) is not none
+    and every target in targets_of(wiring.sockets, slot) { previous(wiring, target) is none }
+}
+
+pub spec fn head_of(wiring: Wiring, slot: Slot) -> Slot {
+  decreases height_of(wiring.heights, slot)
+
+  claim previous(wiring, result) is none
+  claim (node_in(wiring.sockets, result) is none) == (node_in(wiring.sockets, slot) is none)
+
+  if previous(wiring, slot) is some(source) { head_of(wiring, source) } else { slot }
+}
+
+// The nodes of a strip, from its head up to this one.
+pub spec fn run_to(wiring: Wiring, slot: Slot) -> [Slot] {
+  decreases height_of(wiring.heights, slot)
+
+  claim result.has(slot) and result.has(head_of(wiring, slot))
+  claim every other in result {
+    head_of(wiring, other) == head_of(wiring, slot)
+      and height_of(wiring.heights, other) <= height_of(wiring.heights, slot)
+  }
+
+  if previous(wiring, slot) is some(source) { run_to(wiring, source) + [slot] } else { [slot] }
+}
+
+// The numbers of the processors among those.
+pub spec fn processors_to(wiring: Wiring, slot: Slot) -> [Size] {
+  decreases height_of(wiring.heights, slot)
+
+  own: [Size] = if node_in(wiring.sockets, slot) is some(:processor(number)) {
+    [number]
+  } else {
+    []
+  }
+
+  if previous(wiring, slot) is some(source) { processors_to(wiring, source) + own } else { own }
+}
+
+pub spec fn latency_to(wiring: Wiring, slot: Slot) -> Int {
+  run_to(wiring, slot).sum(each => latency_in(wiring.sockets, each))
+}
+
+spec fn latency_in(sockets: [Socket?], slot: Int) -> Int {
+  if sockets.get(slot) is some(some(socket)) { socket.latency } else { 0 }
+}
+
+// Whether it's a whole run of the wiring, with that run's processors and the sum of their
+// latencies.
+pub spec fn Strip.is_run_of(self, wiring: Wiring, processors: [Size]) -> Bool {
+  is_tail(wiring, @tail)
+    and head_of(wiring, @tail) == @head
+    and @latency == latency_to(wiring, @tail)
+    and @first <= @end <= processors.size
+    and processors[@first..@end] == processors_to(wiring, @tail)
+}
+
+pub spec fn Strips.are_runs_of(self, wiring: Wiring) -> Bool {
+  every number, strip in @strips {
+    strip.is_run_of(wiring, @processors) and @strip_at.get(strip.head) == number
+  }
+}
+
+pub spec fn Strips.has_every_head(self, wiring: Wiring) -> Bool {
+  @strip_at.size == wiring.sockets.size and every slot in 0..wiring.sockets.size {
+    if node_in(wiring.sockets, slot) is not none and previous(wiring, slot) is none {
+      @strips.get(@strip_at[slot]) is some(strip) and strip.head == slot
+    }
+  }
+}
+
+pub spec fn Strips.processors_of(self, number: Int) -> [Size] {
+  strip = @strips.get(number) else return []
+  if strip.first <= strip.end <= @processors.size {
+    @processors[strip.first..strip.end]
+  } else {
+    []
+  }
+}
+
+// Whether one of the strips before `end` has that processor.
+pub spec fn Strips.has(self, processor: Size, end: Int) -> Bool {
+  any number in 0..end { @processors_of(number).has(processor) }
+}
+
+pub spec fn Strips.share_no_processors(self) -> Bool {
+  every number in 0..@strips.size {
+    has_no_repeats(@processors_of(number))
+      and every processor in @processors_of(number) { not @has(processor, number) }
+  }
+}
+
+pub spec fn has_no_repeats(numbers: [Size]) -> Bool {
+  every later in 0..numbers.size {
+    every at in 0..later { numbers[at] != numbers[later] }
+  }
+}
+
+spec fn have_different_heads(strips: [Strip]) -> Bool {
+  every later in 0..strips.size {
+    every at in 0..later { strips[at].head != strips[later].head }
   }
 }
