@@ -6,9 +6,10 @@
 
 import ./alignment { Link }
 import ./history
-import ./strips { Strip, Strips }
+import ./outlet { first_of }
+import ./strips { Strip, Strips, has_no_repeats }
 import ./tile { Chain, max_chains }
-import ./wiring { Label, Wiring, label_of }
+import ./wiring { Label, Wiring, label_of, node_in }
 
 // An index in one of a bank's lists.
 pub data Place { bank: Size, index: Size }
@@ -46,25 +47,38 @@ pub data Layout {
   banks: List<BankLayout> = [],
   // How many frames late the signal reaches the device, on every channel.
   latency: Size = 0,
+  // The strips that it was made from, and where each of them went.
+  strips: ProofOnly<Strips> = proof_only(Strips { strips: [], processors: [], strip_at: [] }),
+  places: ProofOnly<List<Place>> = proof_only([]),
 }
 
 pub fn lay_out(wiring: Wiring) -> Layout {
+  claim result.has_strips_of(wiring)
+
+  // Each of the wiring's processors has one seat.
+  claim result.seats_each_once()
+  claim every number: Size { result.has(number) == wiring.has(:processor(number)) }
+
   all = strips.cut(wiring)
   links = links_between(wiring, all)
   var latencies = all.strips.map(strip => strip.latency)
   latencies.push(0)
   timing = alignment.align(latencies, links)
 
-  var layout = Layout { latency: timing.arrivals[all.strips.size] }
-  places = layout.add_banks(wiring, all)
+  var layout = Layout { latency: timing.arrivals[all.strips.size], strips: proof_only(all) }
+  places = add_banks(edit layout.banks, wiring, all)
+  layout.places = proof_only(places)
+  spec unwired = layout.banks
 
   // The links are in order of where they're from, so each bank's are together.
   var wires = List<Wire>()
   for at, link in links {
+    invariant have_same_strips(layout.banks, unwired)
+
     from = places[link.from]
     wires.push(wire(wiring, all, places, link, timing.delays[at]))
     if at + 1 == links.size or places[links[at + 1].from].bank != from.bank {
-      layout.add_sends(from.bank, edit wires)
+      add_sends(edit layout.banks, from.bank, edit wires)
       wires.clear()
     }
   }
@@ -91,27 +105,72 @@ fn bank_size(is_stock: Bool, strips_in_rank: Size) -> Size {
 }
 
 // Returns where each strip went.
-fn Layout.add_banks(edit self, wiring: Wiring, all: Strips) -> List<Place> {
-  var places = List<Place>()
-  for rank in all.strips.chunks_by(strip => strip.rank()) {
-    for group in rank.chunks(bank_size(rank[0].is_stock, rank.size)) {
-      var bank = BankLayout { rack: RackLayout { is_stock: rank[0].is_stock } }
-      for index, strip in group {
-        places.push(Place { bank: @banks.size, index })
-        bank.rack.processors.extend(all.processors[strip.first..strip.end])
-        bank.rack.ends.push(bank.rack.processors.size)
-        if wiring.socket(strip.head).node is :input(channel) { bank.routes.channels.push(channel) }
-        bank.outlet.tails.push(Tail {
-          node: label_of(wiring.socket(strip.tail).node),
-          capacity: history.capacity_for(0),
-        })
-      }
+fn add_banks(edit banks: List<BankLayout>, wiring: Wiring, all: Strips) -> List<Place> {
+  proved require banks.is_empty() and all.are_runs_of(wiring) and all.share_no_processors()
 
-      @banks.push(bank)
+  claim result.size == all.strips.size and are_placed(banks, wiring, all, result)
+  claim every bank in banks { bank.is_unwired() }
+  claim seat_each_once(banks)
+  claim every number: Size { have(banks, number) == all.has(number, all.strips.size) }
+
+  var places = List<Place>(), rank_end: Size = 0, size: Size = 0
+  while places.size < all.strips.size {
+    invariant places.size <= rank_end <= all.strips.size and are_placed(banks, wiring, all, places)
+    invariant every bank in banks { bank.is_unwired() }
+    invariant seat_each_once(banks)
+    invariant every number: Size { have(banks, number) == all.has(number, places.size) }
+
+    first = places.size
+    if first == rank_end {
+      rest = all.strips[first..]
+      in_rank = rest.find_where(strip => strip.rank() != rest[0].rank()) else rest.size
+      (rank_end, size) = (first + in_rank, bank_size(rest[0].is_stock, in_rank))
     }
+
+    end = min(first + size, rank_end)
+    places.append(List.filled_by(end - first, index => Place { bank: banks.size, index }))
+    banks.push(bank_of(wiring, all, first, end))
   }
 
   places
+}
+
+// Returns a bank of the strips from `first` up to `end`, with no wires yet.
+fn bank_of(wiring: Wiring, all: Strips, first: Size, end: Size) -> BankLayout {
+  require first <= end <= all.strips.size
+  proved require all.are_runs_of(wiring) and all.share_no_processors()
+
+  claim result.is_unwired()
+    and result.rack.ends.size == end - first
+    and result.outlet.tails.size == end - first
+  claim every index in 0..end - first { result.has_strip(index, wiring, all, first + index) }
+  claim has_no_repeats(result.rack.processors)
+  claim every number: Size {
+    result.rack.processors.has(number) == any at in first..end { all.processors_of(at).has(number) }
+  }
+
+  var bank = BankLayout { rack: RackLayout { is_stock: all.strips[first].is_stock } }
+  for index, strip in all.strips[first..end] {
+    invariant bank.is_unwired() and bank.rack.ends.size == index and bank.outlet.tails.size == index
+    invariant bank.rack.processors.size == first_of(bank.rack.ends, index)
+    invariant every done in 0..index { bank.has_strip(done, wiring, all, first + done) }
+    invariant has_no_repeats(bank.rack.processors)
+    invariant every number: Size {
+      bank.rack.processors.has(number)
+        == any at in first..first + index { all.processors_of(at).has(number) }
+    }
+
+    prove all.processors_of(first + index) == all.processors[strip.first..strip.end]
+    bank.rack.processors.extend(all.processors[strip.first..strip.end])
+    bank.rack.ends.push(bank.rack.processors.size)
+    if wiring.socket(strip.head).node is :input(channel) { bank.routes.channels.push(channel) }
+    bank.outlet.tails.push(Tail {
+      node: label_of(wiring.socket(strip.tail).node),
+      capacity: history.capacity_for(0),
+    })
+  }
+
+  bank
 }
 
 // `target` is a strip of `to_bank`, or with no bank, a channel of the device. `order` sorts by
@@ -132,12 +191,19 @@ fn wire(wiring: Wiring, all: Strips, places: [Place], link: Link, delay: Size) -
 }
 
 // Gives a bank one send for each bank that its wires lead to.
-fn Layout.add_sends(edit self, from: Size, edit wires: [Wire]) {
+fn add_sends(edit banks: [BankLayout], from: Size, edit wires: [Wire]) {
+  claim have_same_strips(banks, old banks)
+
+  spec before = banks
   wires.sort_by_int(each => each.order)
   for bundle in wires.chunks_by(each => each.to_bank) {
+    invariant have_same_strips(banks, before)
+
     var send = SendLayout { taps: bundle.map(each => each.tap) }
     for at, Wire { target, tap, .. } in bundle {
-      edit tail = @banks[from].outlet.tails[tap.strip]
+      invariant have_same_strips(banks, before)
+
+      edit tail = banks[from].outlet.tails[tap.strip]
       tail.capacity = max(tail.capacity, history.capacity_for(tap.delay))
       if at + 1 == bundle.size or bundle[at + 1].target != target {
         send.targets.push(target)
@@ -147,12 +213,12 @@ fn Layout.add_sends(edit self, from: Size, edit wires: [Wire]) {
 
     var destination: Place? = none
     if bundle[0].to_bank is some(to) {
-      destination = Place { bank: to, index: @banks[to].routes.sources.size }
-      @banks[to].routes.sources.push(Place { bank: from, index: @banks[from].outlet.sends.size })
+      destination = Place { bank: to, index: banks[to].routes.sources.size }
+      banks[to].routes.sources.push(Place { bank: from, index: banks[from].outlet.sends.size })
     }
 
-    @banks[from].routes.destinations.push(destination)
-    @banks[from].outlet.sends.push(send)
+    banks[from].routes.destinations.push(destination)
+    banks[from].outlet.sends.push(send)
   }
 }
 
@@ -160,4 +226,66 @@ fn Layout.add_sends(edit self, from: Size, edit wires: [Wire]) {
 // the device's input may have to be copied for another thread.
 pub fn BankLayout.buffered_strips(self) -> Size {
   if @rack.is_stock { @routes.channels.size } else { @rack.ends.size }
+}
+
+// The rest of this file defines the words that the claims use.
+
+pub spec fn Layout.has(self, processor: Size) -> Bool { have(@banks, processor) }
+pub spec fn Layout.seats_each_once(self) -> Bool { seat_each_once(@banks) }
+
+spec fn have(banks: [BankLayout], processor: Size) -> Bool {
+  any bank in banks { bank.rack.processors.has(processor) }
+}
+
+spec fn seat_each_once(banks: [BankLayout]) -> Bool {
+  every at, bank in banks {
+    has_no_repeats(bank.rack.processors) and every earlier in 0..at {
+      every processor in bank.rack.processors { not banks[earlier].rack.processors.has(processor) }
+    }
+  }
+}
+
+// Whether every run of the wiring is a strip, and has its own place in a bank.
+spec fn Layout.has_strips_of(self, wiring: Wiring) -> Bool {
+  @strips.are_runs_of(wiring)
+    and @strips.has_every_head(wiring)
+    and @places.size == @strips.strips.size
+    and are_placed(@banks, wiring, @strips, @places)
+}
+
+spec fn are_placed(banks: [BankLayout], wiring: Wiring, all: Strips, places: [Place]) -> Bool {
+  every number, place in places {
+    banks.get(place.bank) is some(bank)
+      and bank.has_strip(place.index, wiring, all, number)
+      and every earlier in 0..number { places[earlier].is_before(place) }
+  }
+}
+
+pub spec fn Place.is_before(self, other: Place) -> Bool {
+  @bank < other.bank or (@bank == other.bank and @index < other.index)
+}
+
+// Whether its strip at `index` runs just that strip's processors, in order, and has its name.
+spec fn BankLayout.has_strip(self, index: Int, wiring: Wiring, all: Strips, number: Int) -> Bool {
+  strip = all.strips.get(number) else return false
+  (first, end) = (first_of(@rack.ends, index), @rack.ends.get(index) else -1)
+  tail = @outlet.tails.get(index) else return false
+  first <= end <= @rack.processors.size
+    and @rack.processors[first..end] == all.processors_of(number)
+    and node_in(wiring.sockets, strip.tail) is some(node)
+    and tail.node == label_of(node)
+}
+
+spec fn BankLayout.is_unwired(self) -> Bool {
+  @outlet.sends.is_empty() and @routes.destinations.is_empty()
+}
+
+spec fn have_same_strips(banks: [BankLayout], others: [BankLayout]) -> Bool {
+  banks.size == others.size and every at, bank in banks {
+    bank.rack == others[at].rack
+      and bank.outlet.tails.size == others[at].outlet.tails.size
+      and every index, tail in bank.outlet.tails {
+        tail.node == others[at].outlet.tails[index].node
+      }
+  }
 }
