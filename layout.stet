@@ -8,8 +8,8 @@ import ./alignment { Link }
 import ./history
 import ./outlet { first_of }
 import ./strips { Strip, Strips, has_no_repeats }
-import ./tile { Chain, max_chains }
-import ./wiring { Label, Wiring, label_of, node_in }
+import ./tile { Chain, max_chains, tile_size }
+import ./wiring { Label, Wiring, label_of, node_in, targets_of }
 
 // An index in one of a bank's lists.
 pub data Place { bank: Size, index: Size }
@@ -47,9 +47,11 @@ pub data Layout {
   banks: List<BankLayout> = [],
   // How many frames late the signal reaches the device, on every channel.
   latency: Size = 0,
-  // The strips that it was made from, and where each of them went.
+  // The strips that it was made from, where each of them went, and how late the signal enters each.
+  // The device counts as one more strip.
   strips: ProofOnly<Strips> = proof_only(Strips { strips: [], processors: [], strip_at: [] }),
   places: ProofOnly<List<Place>> = proof_only([]),
+  arrivals: ProofOnly<List<Size>> = proof_only([]),
 }
 
 pub fn lay_out(wiring: Wiring) -> Layout {
@@ -59,40 +61,101 @@ pub fn lay_out(wiring: Wiring) -> Layout {
   claim result.seats_each_once()
   claim every number: Size { result.has(number) == wiring.has(:processor(number)) }
 
+  // The taps are just the wires between the strips, and all that meet at a mix are in step.
+  claim result.has_wires_of(wiring) and result.adds_no_latency(wiring)
+  claim have_room(result.banks) and are_joined(result.banks)
+
   all = strips.cut(wiring)
   links = links_between(wiring, all)
   var latencies = all.strips.map(strip => strip.latency)
   latencies.push(0)
   timing = alignment.align(latencies, links)
 
-  var layout = Layout { latency: timing.arrivals[all.strips.size], strips: proof_only(all) }
-  places = add_banks(edit layout.banks, wiring, all)
-  layout.places = proof_only(places)
-  spec unwired = layout.banks
+  var banks = List<BankLayout>()
+  places = add_banks(edit banks, wiring, all)
+  spec unwired = banks
+  spec var made = List<Wire>()
 
   // The links are in order of where they're from, so each bank's are together.
   var wires = List<Wire>()
   for at, link in links {
-    invariant have_same_strips(layout.banks, unwired)
+    spec sent = at - wires.size
+
+    invariant have_same_strips(banks, unwired) and have_room(banks) and are_joined(banks)
+    invariant made.size == at and sent >= 0 and wires == made[sent..]
+    invariant every k in 0..at {
+      made[k].tap.delay == timing.delays[k]
+        and made[k].joins(wiring, all, places, links[k].from, links[k].to)
+    }
+
+    invariant every k in sent..at {
+      at < links.size and places[links[k].from].bank == places[links[at].from].bank
+    }
+
+    invariant every number, bank in banks {
+      every each: Wire {
+        bank.has_wire(each) == any k in 0..sent {
+          places[links[k].from].bank == number and made[k].matches(each)
+        }
+      }
+    }
 
     from = places[link.from]
     wires.push(wire(wiring, all, places, link, timing.delays[at]))
+    spec made = made + [wires[wires.size - 1]]
     if at + 1 == links.size or places[links[at + 1].from].bank != from.bank {
-      add_sends(edit layout.banks, from.bank, edit wires)
+      add_sends(edit banks, from.bank, edit wires)
       wires.clear()
     }
   }
 
-  layout
+  prove every k in 0..links.size { banks[places[links[k].from].bank].has_wire(made[k]) }
+  Layout {
+    banks,
+    latency: timing.arrivals[all.strips.size],
+    strips: proof_only(all),
+    places: proof_only(places),
+    arrivals: proof_only(timing.arrivals),
+  }
 }
 
 // The device counts as one last mix, which all outputs feed. That keeps them in step.
 fn links_between(wiring: Wiring, all: Strips) -> List<Link> {
+  proved require all.are_runs_of(wiring) and all.has_every_head(wiring)
+
+  claim every link in result { feeds(wiring, all, link.from, link.to) }
+  claim every from in 0..all.strips.size {
+    every to in 0..=all.strips.size {
+      if feeds(wiring, all, from, to) {
+        any link in result { link.from == from and link.to == to }
+      }
+    }
+  }
+
   var links = List<Link>()
   for from, strip in all.strips {
+    invariant every link in links { feeds(wiring, all, link.from, link.to) }
+    invariant every done in 0..from {
+      every to in 0..=all.strips.size {
+        if feeds(wiring, all, done, to) {
+          any link in links { link.from == done and link.to == to }
+        }
+      }
+    }
+
     tail = wiring.socket(strip.tail)
     if tail.node is :output(_) { links.push(Link { from, to: all.strips.size }) }
-    for target in tail.targets { links.push(Link { from, to: all.strip_at[target] }) }
+    spec before = links
+    for at, target in tail.targets {
+      invariant every link in links { feeds(wiring, all, link.from, link.to) }
+      invariant before.is_prefix_of(links) and links.size == before.size + at
+      invariant every k in 0..at {
+        links[before.size + k].from == from
+          and links[before.size + k].to == all.strip_at[tail.targets[k]]
+      }
+
+      links.push(Link { from, to: all.strip_at[target] })
+    }
   }
 
   links
@@ -178,6 +241,10 @@ fn bank_of(wiring: Wiring, all: Strips, first: Size, end: Size) -> BankLayout {
 data Wire { order: Size, to_bank: Size?, target: Size, tap: TapLayout }
 
 fn wire(wiring: Wiring, all: Strips, places: [Place], link: Link, delay: Size) -> Wire {
+  proved require feeds(wiring, all, link.from, link.to)
+
+  claim result.tap.delay == delay and result.joins(wiring, all, places, link.from, link.to)
+
   strip = Chain(places[link.from].index)
   from = wiring.socket(all.strips[link.from].tail).node
   if from is :output(channel) {
@@ -192,34 +259,110 @@ fn wire(wiring: Wiring, all: Strips, places: [Place], link: Link, delay: Size) -
 
 // Gives a bank one send for each bank that its wires lead to.
 fn add_sends(edit banks: [BankLayout], from: Size, edit wires: [Wire]) {
-  claim have_same_strips(banks, old banks)
+  proved require have_room(banks) and are_joined(banks)
+
+  claim have_same_strips(banks, old banks) and have_room(banks) and are_joined(banks)
+  claim every number, bank in banks {
+    every wire: Wire {
+      bank.has_wire(wire)
+        == ((old banks)[number].has_wire(wire)
+          or (number == from and any each in old wires { each.matches(wire) }))
+    }
+  }
 
   spec before = banks
   wires.sort_by_int(each => each.order)
-  for bundle in wires.chunks_by(each => each.to_bank) {
-    invariant have_same_strips(banks, before)
-
-    var send = SendLayout { taps: bundle.map(each => each.tap) }
-    for at, Wire { target, tap, .. } in bundle {
-      invariant have_same_strips(banks, before)
-
-      edit tail = banks[from].outlet.tails[tap.strip]
-      tail.capacity = max(tail.capacity, history.capacity_for(tap.delay))
-      if at + 1 == bundle.size or bundle[at + 1].target != target {
-        send.targets.push(target)
-        send.ends.push(at + 1)
+  var first: Size = 0
+  while first < wires.size {
+    invariant first <= wires.size
+    invariant have_same_strips(banks, before) and have_room(banks) and are_joined(banks)
+    invariant every number, bank in banks {
+      every wire: Wire {
+        bank.has_wire(wire)
+          == (before[number].has_wire(wire)
+            or (number == from and any k in 0..first { wires[k].matches(wire) }))
       }
     }
 
-    var destination: Place? = none
-    if bundle[0].to_bank is some(to) {
-      destination = Place { bank: to, index: banks[to].routes.sources.size }
-      banks[to].routes.sources.push(Place { bank: from, index: banks[from].outlet.sends.size })
+    rest = wires[first..]
+    count = rest.find_where(each => each.to_bank != rest[0].to_bank) else rest.size
+    add_send(edit banks, from, rest[..count])
+    first += count
+  }
+}
+
+fn add_send(edit banks: [BankLayout], from: Size, bundle: [Wire]) {
+  proved require have_room(banks) and are_joined(banks)
+  proved require every each in bundle { each.to_bank == bundle[0].to_bank }
+
+  claim have_same_strips(banks, old banks) and have_room(banks) and are_joined(banks)
+  claim every number, bank in banks {
+    every wire: Wire {
+      bank.has_wire(wire)
+        == ((old banks)[number].has_wire(wire)
+          or (number == from and any each in bundle { each.matches(wire) }))
+    }
+  }
+
+  make_room(edit banks[from].outlet.tails, bundle)
+  var destination: Place? = none
+  if bundle[0].to_bank is some(to) {
+    destination = Place { bank: to, index: banks[to].routes.sources.size }
+    banks[to].routes.sources.push(Place { bank: from, index: banks[from].outlet.sends.size })
+  }
+
+  banks[from].routes.destinations.push(destination)
+  banks[from].outlet.sends.push(send_of(bundle))
+}
+
+fn make_room(edit tails: [Tail], wires: [Wire]) {
+  claim every at, tail in tails {
+    tail.node == (old tails)[at].node and tail.capacity >= (old tails)[at].capacity
+  }
+
+  claim every each in wires { has_room(tails, each.tap) }
+
+  for at, Wire { tap, .. } in wires {
+    invariant every k in 0..at { has_room(tails, wires[k].tap) }
+
+    edit tail = tails[tap.strip]
+    tail.capacity = max(tail.capacity, history.capacity_for(tap.delay))
+  }
+}
+
+// The wires that lead to one strip or channel are next to each other, and become one part.
+fn send_of(bundle: [Wire]) -> SendLayout {
+  claim every each in bundle { result.has(each.target, each.tap) }
+  claim every target: Size {
+    every tap: TapLayout {
+      if result.has(target, tap) {
+        any each in bundle { each.target == target and each.tap == tap }
+      }
+    }
+  }
+
+  var send = SendLayout { taps: bundle.map(each => each.tap) }
+  for at, Wire { target, .. } in bundle {
+    spec done = first_of(send.ends, send.ends.size)
+
+    invariant send.targets.size == send.ends.size and done <= at
+    invariant every k in done..at { at < bundle.size and bundle[k].target == bundle[at].target }
+    invariant every part, end in send.ends {
+      end <= done
+        and every k in first_of(send.ends, part)..end { bundle[k].target == send.targets[part] }
     }
 
-    banks[from].routes.destinations.push(destination)
-    banks[from].outlet.sends.push(send)
+    invariant every k in 0..done {
+      any part in 0..send.ends.size { first_of(send.ends, part) <= k < send.ends[part] }
+    }
+
+    if at + 1 == bundle.size or bundle[at + 1].target != target {
+      send.targets.push(target)
+      send.ends.push(at + 1)
+    }
   }
+
+  send
 }
 
 // How many strips need a buffer for a whole block. Stock effects only need a tile at a time, but
@@ -286,6 +429,129 @@ spec fn have_same_strips(banks: [BankLayout], others: [BankLayout]) -> Bool {
       and bank.outlet.tails.size == others[at].outlet.tails.size
       and every index, tail in bank.outlet.tails {
         tail.node == others[at].outlet.tails[index].node
+      }
+  }
+}
+
+// Whether a wire leads from one strip to the other. The strip after the last is the device.
+spec fn feeds(wiring: Wiring, all: Strips, from: Int, to: Int) -> Bool {
+  source = all.strips.get(from) else return false
+  if to == all.strips.size {
+    return node_in(wiring.sockets, source.tail) is some(:output(_))
+  }
+
+  all.strips.get(to) is some(target) and targets_of(wiring.sockets, source.tail).has(target.head)
+}
+
+// Whether it taps the one strip, and is added to the other's mix under that strip's name.
+spec fn Wire.joins(self, wiring: Wiring, all: Strips, places: [Place], from: Int, to: Int) -> Bool {
+  source = all.strips.get(from) else return false
+  start = places.get(from) else return false
+  if @tap.strip != start.index { return false }
+  if to == all.strips.size {
+    return node_in(wiring.sockets, source.tail) == :output(@target)
+      and @to_bank is none
+      and @tap.to == label_of(:output(@target))
+  }
+
+  target = all.strips.get(to) else return false
+  end = places.get(to) else return false
+  @to_bank == end.bank
+    and @target == end.index
+    and node_in(wiring.sockets, target.head) is some(node)
+    and @tap.to == label_of(node)
+}
+
+spec fn Wire.matches(self, other: Wire) -> Bool {
+  @to_bank == other.to_bank and @target == other.target and @tap == other.tap
+}
+
+// Whether that tap is in the part that's for `target`.
+spec fn SendLayout.has(self, target: Size, tap: TapLayout) -> Bool {
+  any part, end in @ends {
+    @targets.get(part) == target and any at in first_of(@ends, part)..end { @taps.get(at) == tap }
+  }
+}
+
+spec fn BankLayout.has_wire(self, wire: Wire) -> Bool {
+  any at, send in @outlet.sends {
+    @routes.destinations.get(at) is some(to)
+      and to?.bank == wire.to_bank
+      and send.has(wire.target, wire.tap)
+  }
+}
+
+// How late the signal is where it leaves a strip.
+spec fn Layout.departure(self, number: Int) -> Int {
+  (@arrivals.get(number) else 0) + (@strips.strips.get(number)?.latency else 0)
+}
+
+// Whether it stands for the wire between those strips, and delivers just when that mix expects.
+spec fn Layout.is_in_step(self, wiring: Wiring, bank: Int, wire: Wire, from: Int, to: Int) -> Bool {
+  @places.get(from) is some(place)
+    and place.bank == bank
+    and feeds(wiring, @strips, from, to)
+    and wire.joins(wiring, @strips, @places, from, to)
+    and @arrivals.get(to) is some(arrival)
+    and @departure(from) + wire.tap.delay == arrival
+}
+
+spec fn Layout.has_wires_of(self, wiring: Wiring) -> Bool {
+  size = @strips.strips.size
+  has_no_others = every number, bank in @banks {
+    every wire: Wire {
+      if bank.has_wire(wire) {
+        any from in 0..size {
+          any to in 0..=size { @is_in_step(wiring, number, wire, from, to) }
+        }
+      }
+    }
+  }
+
+  has_no_others and every from, place in @places {
+    every to in 0..=size {
+      if feeds(wiring, @strips, from, to) {
+        @banks.get(place.bank) is some(bank) and any wire: Wire {
+          bank.has_wire(wire) and @is_in_step(wiring, place.bank, wire, from, to)
+        }
+      }
+    }
+  }
+}
+
+// Whether each mix, and the device, is only as late as its slowest wire.
+spec fn Layout.adds_no_latency(self, wiring: Wiring) -> Bool {
+  @arrivals.get(@strips.strips.size) == @latency and every to, arrival in @arrivals {
+    arrival == 0 or any from in 0..to {
+      feeds(wiring, @strips, from, to) and @departure(from) == arrival
+    }
+  }
+}
+
+// Whether every tap's history is long enough for it.
+spec fn have_room(banks: [BankLayout]) -> Bool {
+  every bank in banks {
+    every wire: Wire {
+      if bank.has_wire(wire) { has_room(bank.outlet.tails, wire.tap) }
+    }
+  }
+}
+
+spec fn has_room(tails: [Tail], tap: TapLayout) -> Bool {
+  tails.get(tap.strip) is some(tail) and tail.capacity >= tap.delay + tile_size
+}
+
+// Whether each send has an inlet of its own.
+spec fn are_joined(banks: [BankLayout]) -> Bool {
+  every number, bank in banks {
+    bank.routes.destinations.size == bank.outlet.sends.size
+      and every send, destination in bank.routes.destinations {
+        if destination is some(to) {
+          banks.get(to.bank) is some(target)
+            and target.routes.sources.get(to.index) is some(source)
+            and source.bank == number
+            and source.index == send
+        }
       }
   }
 }
