@@ -32,6 +32,10 @@ pub data Handover {
 }
 
 pub fn between(before: Layout, after: Layout) -> Handover {
+  proved require before.seats_each_once() and after.seats_each_once()
+
+  claim result.is_between(before, after)
+
   kept = List.filled_by(after.banks.size, bank => {
     if before.banks.get(bank) is some(earlier) {
       compare(earlier, after.banks[bank])
@@ -42,6 +46,15 @@ pub fn between(before: Layout, after: Layout) -> Handover {
 
   racks = kept.map(parts => parts.rack)
   outlets = kept.map(parts => parts.outlet)
+  prove every from: Place {
+    every to: Place {
+      if is_survivor(before, after, from, to)
+          and (racks.get(from.bank) == true or racks.get(to.bank) == true) {
+        from == to
+      }
+    }
+  }
+
   Handover {
     kept,
     processors: processor_moves(before, after, racks),
@@ -59,36 +72,121 @@ fn compare(before: BankLayout, after: BankLayout) -> Kept {
   }
 }
 
-inline fn each_changed(layout: Layout, is_kept: [Bool], visit: fn(Size, BankLayout)) {
-  for number, bank in layout.banks {
-    if is_kept.get(number) != true { visit(number, bank) }
-  }
-}
-
 fn processor_moves(before: Layout, after: Layout, is_kept: [Bool]) -> List<ProcessorMove> {
-  var places = Map<Size, Place>(), moves = List<ProcessorMove>()
-  each_changed(before, is_kept, (bank, outline) => {
-    for index, processor in outline.rack.processors { places[processor] = Place { bank, index } }
-  })
+  proved require before.seats_each_once()
 
-  each_changed(after, is_kept, (bank, outline) => {
-    for index, processor in outline.rack.processors {
-      from = places.get(processor) else continue
-      to = Place { bank, index }
-      if edit moves.last() is some(run) and run.goes_on_to(from, to) {
-        run.count += 1
-      } else {
-        moves.push(ProcessorMove { from, to, count: 1 })
+  claim are_in_order(result)
+  claim every from: Place {
+    every to: Place {
+      carry(result, from, to)
+        == (is_survivor(before, after, from, to)
+          and is_kept.get(from.bank) != true
+          and is_kept.get(to.bank) != true)
+    }
+  }
+
+  places = changed_seats(before, is_kept)
+  var moves = List<ProcessorMove>()
+  for bank, outline in after.banks {
+    invariant are_in_order(moves) and every move in moves { move.to.bank < bank }
+    invariant every from: Place {
+      every to: Place {
+        carry(moves, from, to)
+          == (to.bank < bank
+            and is_kept.get(to.bank) != true
+            and after.processor_at(to) is some(number)
+            and places.get(number) == from)
       }
     }
-  })
+
+    if is_kept.get(bank) == true { continue }
+    for index, processor in outline.rack.processors {
+      invariant are_in_order(moves) and every move in moves { move.ends_by(bank, index) }
+      invariant every from: Place {
+        every to: Place {
+          carry(moves, from, to)
+            == ((to.bank < bank or (to.bank == bank and to.index < index))
+              and is_kept.get(to.bank) != true
+              and after.processor_at(to) is some(number)
+              and places.get(number) == from)
+        }
+      }
+
+      if places.get(processor) is some(from) { add_move(edit moves, from, Place { bank, index }) }
+    }
+  }
 
   moves
+}
+
+// Returns where each processor is, unless its rack is kept.
+fn changed_seats(layout: Layout, is_kept: [Bool]) -> Map<Size, Place> {
+  proved require layout.seats_each_once()
+
+  claim every number: Size {
+    every place: Place {
+      (result.get(number) == place)
+        == (layout.processor_at(place) == number and is_kept.get(place.bank) != true)
+    }
+  }
+
+  var places = Map<Size, Place>()
+  for bank, outline in layout.banks {
+    invariant every number: Size {
+      every place: Place {
+        (places.get(number) == place)
+          == (place.bank < bank
+            and layout.processor_at(place) == number
+            and is_kept.get(place.bank) != true)
+      }
+    }
+
+    if is_kept.get(bank) == true { continue }
+    for index, processor in outline.rack.processors {
+      invariant every number: Size {
+        every place: Place {
+          (places.get(number) == place)
+            == (place.is_before(Place { bank, index })
+              and layout.processor_at(place) == number
+              and is_kept.get(place.bank) != true)
+        }
+      }
+
+      places[processor] = Place { bank, index }
+    }
+  }
+
+  places
+}
+
+fn add_move(edit moves: List<ProcessorMove>, from: Place, to: Place) {
+  proved require are_in_order(moves) and every move in moves { move.ends_by(to.bank, to.index) }
+
+  claim are_in_order(moves) and every move in moves { move.ends_by(to.bank, to.index + 1) }
+  claim every start: Place {
+    every end: Place {
+      carry(moves, start, end) == (carry(old moves, start, end) or (start == from and end == to))
+    }
+  }
+
+  if edit moves.last() is some(run) and run.goes_on_to(from, to) {
+    run.count += 1
+  } else {
+    moves.push(ProcessorMove { from, to, count: 1 })
+  }
+
+  prove moves[moves.size - 1].carries(from, to)
 }
 
 fn ProcessorMove.goes_on_to(self, from: Place, to: Place) -> Bool {
   from == Place { ..@from, index: @from.index + @count }
     and to == Place { ..@to, index: @to.index + @count }
+}
+
+inline fn each_changed(layout: Layout, is_kept: [Bool], visit: fn(Size, BankLayout)) {
+  for number, bank in layout.banks {
+    if is_kept.get(number) != true { visit(number, bank) }
+  }
 }
 
 fn history_moves(before: Layout, after: Layout, is_kept: [Bool]) -> List<HistoryMove> {
@@ -127,4 +225,57 @@ inline fn each_delayed_wire(layout: Layout, is_kept: [Bool], visit: fn((Label, L
       }
     }
   })
+}
+
+// The rest of this file defines the words that the claims use.
+
+// Whether it keeps only what's unchanged, and moves just the other survivors, each to its own seat.
+pub spec fn Handover.is_between(self, before: Layout, after: Layout) -> Bool {
+  @kept.size == after.banks.size
+    and are_in_order(@processors)
+    and (every bank, kept in @kept { kept.is_true_of(before.banks.get(bank), after.banks[bank]) })
+    and every from: Place {
+      every to: Place {
+        carry(@processors, from, to)
+          == (is_survivor(before, after, from, to) and not @keeps_rack(to.bank))
+      }
+    }
+}
+
+spec fn Kept.is_true_of(self, before: BankLayout?, after: BankLayout) -> Bool {
+  earlier = before else return self == Kept {}
+  (not @rack or earlier.rack == after.rack)
+    and (not @outlet or earlier.outlet == after.outlet)
+    and (not @routes or earlier.routes == after.routes)
+}
+
+pub spec fn Handover.keeps_rack(self, bank: Int) -> Bool {
+  @kept.get(bank) is some(kept) and kept.rack
+}
+
+// Whether one processor has those two places.
+pub spec fn is_survivor(before: Layout, after: Layout, from: Place, to: Place) -> Bool {
+  before.processor_at(from) is some(number) and after.processor_at(to) == number
+}
+
+pub spec fn carry(moves: [ProcessorMove], from: Place, to: Place) -> Bool {
+  any move in moves { move.carries(from, to) }
+}
+
+pub spec fn ProcessorMove.carries(self, from: Place, to: Place) -> Bool {
+  from.bank == @from.bank
+    and to.bank == @to.bank
+    and from.index - @from.index == to.index - @to.index
+    and 0 <= to.index - @to.index < @count
+}
+
+// Whether they go by the seats that they fill, so that no seat is filled twice.
+pub spec fn are_in_order(moves: [ProcessorMove]) -> Bool {
+  every later, move in moves {
+    every at in 0..later { moves[at].ends_by(move.to.bank, move.to.index) }
+  }
+}
+
+spec fn ProcessorMove.ends_by(self, bank: Int, index: Int) -> Bool {
+  @to.bank < bank or (@to.bank == bank and @to.index + @count <= index)
 }

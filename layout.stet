@@ -376,6 +376,16 @@ pub fn BankLayout.buffered_strips(self) -> Size {
 pub spec fn Layout.has(self, processor: Size) -> Bool { have(@banks, processor) }
 pub spec fn Layout.seats_each_once(self) -> Bool { seat_each_once(@banks) }
 
+pub spec fn Layout.processor_at(self, place: Place) -> Size? {
+  bank = @banks.get(place.bank) else return none
+  bank.rack.processors.get(place.index)
+}
+
+pub spec fn Layout.tail_at(self, place: Place) -> Tail? {
+  bank = @banks.get(place.bank) else return none
+  bank.outlet.tails.get(place.index)
+}
+
 spec fn have(banks: [BankLayout], processor: Size) -> Bool {
   any bank in banks { bank.rack.processors.has(processor) }
 }

@@ -16,6 +16,7 @@ pub unique type Patch<P: Owned> {
   // The processors that haven't been committed yet. The others belong to the audio threads.
   added: Map<Size, P> = Map(),
 }
+  claim @committed.seats_each_once()
 
 // Returns a patch that has the format's inputs and outputs, and no wires.
 pub fn Patch.new<P: Processor>(format: Format) -> Patch<P> uses nothing {
