@@ -1,8 +1,12 @@
 // One version of the graph, ready to run. Whatever it will need is allocated when it's made.
 
+part adoption, seating, proofs/adoption
+
 import ./bank { Bank }
-import ./handover { Handover, HistoryMove, ProcessorMove, TapMove }
-import ./layout { Layout, Place }
+import ./handover {
+  Handover, HistoryMove, Kept, ProcessorMove, TapMove, are_in_order, carry, is_survivor,
+}
+import ./layout { Layout, Place, RackLayout }
 import ./tile { Sample, max_chains, tile_size }
 import ./wiring { Node }
 
@@ -25,6 +29,7 @@ pub type Plan<P: Owned> {
   pub readonly version: Size,
   pub readonly format: Format,
   pub readonly latency: Size = 0,
+  pub readonly layout: ProofOnly<Layout> = proof_only(Layout {}),
   handover: Handover = Handover {},
   // A bank is missing while it's lent, or if it's in the version before or after this one.
   banks: List<Berth<P>> = [],
@@ -73,6 +78,7 @@ pub fn Plan.new<P: Owned>(
     version,
     format,
     latency: layout.latency,
+    layout: proof_only(layout),
     handover,
     banks,
     front_banks: layout.banks.count(
@@ -90,40 +96,6 @@ pub fn Plan.empty<P: Owned>(format: Format) -> Plan<P> { Plan { version: 0, form
 
 pub inline fn bank_in<P: Owned>(berth: Berth<P>) -> edit Bank<P> {
   (berth else panic("the bank is here")).value
-}
-
-// Becomes the next version, keeping the processors and delays that survive. `next` is left holding
-// this version, whose remaining processors are the ones to retire.
-pub fn Plan.adopt(edit self, edit next: Plan<P>) {
-  require @unfinished == 0, next.version == @version + 1
-
-  for ProcessorMove { from, to, count } in next.handover.processors {
-    edit leaving = bank_in(edit @banks[from.bank]).rack.seats[from.index..][..count]
-    edit arriving = bank_in(edit next.banks[to.bank]).rack.seats[to.index..][..count]
-    for at in 0..count { swap(edit leaving[at], edit arriving[at]) }
-  }
-
-  for HistoryMove { from, to, is_same_size } in next.handover.histories {
-    edit earlier = bank_in(edit @banks[from.bank]).outlet.histories[from.index]
-    edit later = bank_in(edit next.banks[to.bank]).outlet.histories[to.index]
-    if is_same_size { swap(edit earlier, edit later) } else { later.continue_from(earlier) }
-  }
-
-  for TapMove { from, to } in next.handover.taps {
-    earlier = bank_in(@banks[from.bank]).outlet
-    edit later = bank_in(edit next.banks[to.bank]).outlet.sends[to.send].taps[to.tap]
-    later.continue_from(earlier.sends[from.send].taps[from.tap], earlier.frames_played)
-  }
-
-  for bank, kept in next.handover.kept.first_items(@banks.size) {
-    if kept.is_whole() {
-      swap(edit @banks[bank], edit next.banks[bank])
-    } else {
-      bank_in(edit next.banks[bank]).take_over(edit bank_in(edit @banks[bank]), kept)
-    }
-  }
-
-  swap(edit self, edit next)
 }
 
 // Takes out the processors that are still in the plan, which leaves it fit only to be dropped.

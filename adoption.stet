@@ -1,0 +1,237 @@
+// How a plan takes over from the one before it. This runs on an audio thread, between two blocks.
+
+part of plan
+
+// Becomes the next version, keeping the processors and delays that survive. `next` is left holding
+// this version, whose remaining processors are the ones to retire.
+pub fn Plan.adopt(edit self, edit next: Plan<P>) {
+  require @unfinished == 0, next.version == @version + 1
+
+  spec before = old @layout
+  spec after = old next.layout
+  spec is_sound = (old self).is_whole() and (old next).is_next_after(before)
+
+  claim @version == old next.version and next.version == old @version
+  claim @layout == after and @unfinished == old next.unfinished and next.unfinished == 0
+  claim if is_sound { @is_whole() and next.is_labeled() }
+
+  // A survivor carries on just as it was, a newcomer arrives, and the rest are left behind.
+  claim if is_sound {
+    every number: Size {
+      every processor: P {
+        @holds(number, processor)
+          == if before.has(number) {
+            after.has(number) and (old self).holds(number, processor)
+          } else {
+            (old next).holds(number, processor)
+          }
+      }
+    }
+  }
+
+  claim if is_sound {
+    every number: Size {
+      every processor: P {
+        next.holds(number, processor)
+          == ((old self).holds(number, processor) and not after.has(number))
+      }
+    }
+  }
+
+  spec (playing, waiting) = (@banks, next.banks)
+  prove if is_sound { are_one_to_one(next.handover.processors) }
+  move_processors(edit @banks, edit next.banks, next.handover.processors)
+  move_histories(edit @banks, edit next.banks, next.handover.histories)
+  move_taps(@banks, edit next.banks, next.handover.taps)
+  keep_parts(edit @banks, edit next.banks, next.handover.kept)
+
+  prove if is_sound { next.is_whole() }
+  prove if is_sound {
+    every from: Place {
+      every to: Place {
+        if is_survivor(before, after, from, to) {
+          identical(seat_in(next.banks, to), seat_in(playing, from))
+            and seat_in(@banks, from) is none
+        }
+      }
+    }
+  }
+
+  prove if is_sound {
+    every to: Place {
+      if after.processor_at(to) is some(number) and not before.has(number) {
+        identical(seat_in(next.banks, to), seat_in(waiting, to))
+          and number_in(waiting, to) == number
+      }
+    }
+  }
+
+  prove if is_sound {
+    every from: Place {
+      if before.processor_at(from) is some(number) and not after.has(number) {
+        identical(seat_in(@banks, from), seat_in(playing, from))
+          and number_in(@banks, from) == number
+      }
+    }
+  }
+
+  prove if is_sound {
+    every place: Place {
+      number_in(next.banks, place) == after.processor_at(place)
+        and number_in(playing, place) == before.processor_at(place)
+    }
+  }
+
+  prove if is_sound { @is_labeled() }
+  prove if is_sound {
+    every place: Place {
+      if seat_in(waiting, place) is not none {
+        number_in(waiting, place) == after.processor_at(place)
+      }
+    }
+  }
+
+  proof {
+    places_of(before)
+    places_of(after)
+  }
+
+  swap(edit self, edit next)
+}
+
+fn move_processors<P: Owned>(
+  edit earlier: [Berth<P>],
+  edit later: [Berth<P>],
+  moves: [ProcessorMove],
+) {
+  claim have_same_seats(earlier, old earlier) and have_same_seats(later, old later)
+  claim if are_one_to_one(moves) { are_exchanged(old earlier, old later, earlier, later, moves) }
+
+  spec (leaving, arriving) = (earlier, later)
+  for done, move in moves {
+    invariant have_same_seats(earlier, leaving) and have_same_seats(later, arriving)
+    invariant if are_one_to_one(moves) {
+      are_exchanged(leaving, arriving, earlier, later, moves[..done])
+    }
+
+    prove every from: Place {
+      every to: Place {
+        carry(moves[..done + 1], from, to)
+            == (carry(moves[..done], from, to) or move.carries(from, to))
+          and (not carry(moves[..done + 1], from, to) or carry(moves, from, to))
+      }
+    }
+
+    prove if are_one_to_one(moves) {
+      every from: Place {
+        every to: Place {
+          if move.carries(from, to) {
+            every other: Place {
+              not carry(moves[..done], other, to) and not carry(moves[..done], from, other)
+            }
+          }
+        }
+      }
+    }
+
+    move_run(edit earlier, edit later, move)
+  }
+}
+
+inline fn move_run<P: Owned>(
+  edit earlier: [Berth<P>],
+  edit later: [Berth<P>],
+  move: ProcessorMove,
+) {
+  claim have_same_seats(earlier, old earlier) and have_same_seats(later, old later)
+  claim every from: Place {
+    every to: Place {
+      if move.carries(from, to) {
+        identical(seat_in(later, to), seat_in(old earlier, from))
+          and identical(seat_in(earlier, from), seat_in(old later, to))
+      }
+    }
+  }
+
+  claim every from: Place {
+    identical(seat_in(earlier, from), seat_in(old earlier, from))
+      or any to: Place { move.carries(from, to) }
+  } by {
+    if from.bank == move.from.bank and 0 <= from.index - move.from.index < move.count {
+      prove move.carries(from, Place {
+        ..move.to,
+        index: move.to.index + from.index - move.from.index,
+      })
+    }
+  }
+
+  claim every to: Place {
+    identical(seat_in(later, to), seat_in(old later, to))
+      or any from: Place { move.carries(from, to) }
+  } by {
+    if to.bank == move.to.bank and 0 <= to.index - move.to.index < move.count {
+      prove move.carries(
+        Place { ..move.from, index: move.from.index + to.index - move.to.index },
+        to,
+      )
+    }
+  }
+
+  ProcessorMove { from, to, count } = move
+  edit leaving = bank_in(edit earlier[from.bank]).rack.seats[from.index..][..count]
+  edit arriving = bank_in(edit later[to.bank]).rack.seats[to.index..][..count]
+  swap_all(edit leaving, edit arriving)
+}
+
+inline fn swap_all<P: Owned>(edit these: [P?], edit those: [P?]) {
+  require these.size == those.size
+
+  claim identical(these, old those) and identical(those, old these)
+
+  for at in 0..these.size { swap(edit these[at], edit those[at]) }
+}
+
+fn move_histories<P: Owned>(
+  edit earlier: [Berth<P>],
+  edit later: [Berth<P>],
+  moves: [HistoryMove],
+) {
+  claim have_same_racks(earlier, old earlier) and have_same_racks(later, old later)
+
+  spec (leaving, arriving) = (earlier, later)
+  for HistoryMove { from, to, is_same_size } in moves {
+    invariant have_same_racks(earlier, leaving) and have_same_racks(later, arriving)
+
+    edit source = bank_in(edit earlier[from.bank]).outlet.histories[from.index]
+    edit target = bank_in(edit later[to.bank]).outlet.histories[to.index]
+    if is_same_size { swap(edit source, edit target) } else { target.continue_from(source) }
+  }
+}
+
+fn move_taps<P: Owned>(earlier: [Berth<P>], edit later: [Berth<P>], moves: [TapMove]) {
+  claim have_same_racks(later, old later)
+
+  spec arriving = later
+  for TapMove { from, to } in moves {
+    invariant have_same_racks(later, arriving)
+
+    source = bank_in(earlier[from.bank]).outlet
+    edit tap = bank_in(edit later[to.bank]).outlet.sends[to.send].taps[to.tap]
+    tap.continue_from(source.sends[from.send].taps[from.tap], source.frames_played)
+  }
+}
+
+fn keep_parts<P: Owned>(edit earlier: [Berth<P>], edit later: [Berth<P>], kept: [Kept]) {
+  claim are_kept(old earlier, old later, earlier, later, kept, kept.size)
+
+  spec (leaving, arriving) = (earlier, later)
+  for bank, parts in kept.first_items(earlier.size) {
+    invariant are_kept(leaving, arriving, earlier, later, kept, bank)
+
+    if parts.is_whole() {
+      swap(edit earlier[bank], edit later[bank])
+    } else {
+      bank_in(edit later[bank]).take_over(edit bank_in(edit earlier[bank]), parts)
+    }
+  }
+}

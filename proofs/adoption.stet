@@ -1,0 +1,80 @@
+// What each step of adopting a version does to the seats.
+
+part of plan
+
+proof fn places_of(layout: Layout) {
+  claim every number: Size {
+    layout.has(number) == any place: Place { layout.processor_at(place) == number }
+  }
+
+  prove every bank, outline in layout.banks {
+    every index, number in outline.rack.processors {
+      if bank <= 1 << 48 and index <= 1 << 48 {
+        layout.processor_at(Place { bank, index }) == number
+      }
+    }
+  }
+}
+
+// Whether no two moves begin at one seat, or end at one.
+spec fn are_one_to_one(moves: [ProcessorMove]) -> Bool {
+  are_in_order(moves) and every from: Place {
+    every to: Place {
+      every other: Place {
+        if carry(moves, from, to) and carry(moves, from, other) { to == other }
+      }
+    }
+  }
+}
+
+// Whether the seats at the two ends of each move have been exchanged, and no others have changed.
+spec fn are_exchanged<P: Owned>(
+  leaving: [Berth<P>],
+  arriving: [Berth<P>],
+  left: [Berth<P>],
+  arrived: [Berth<P>],
+  moves: [ProcessorMove],
+) -> Bool {
+  (every from: Place {
+    every to: Place {
+      if carry(moves, from, to) {
+        identical(seat_in(arrived, to), seat_in(leaving, from))
+          and identical(seat_in(left, from), seat_in(arriving, to))
+      }
+    }
+  })
+    and (every from: Place {
+      identical(seat_in(left, from), seat_in(leaving, from))
+        or any to: Place { carry(moves, from, to) }
+    })
+    and every to: Place {
+      identical(seat_in(arrived, to), seat_in(arriving, to))
+        or any from: Place { carry(moves, from, to) }
+    }
+}
+
+// Whether the racks that are kept have been exchanged, among the first `end`.
+spec fn are_kept<P: Owned>(
+  leaving: [Berth<P>],
+  arriving: [Berth<P>],
+  left: [Berth<P>],
+  arrived: [Berth<P>],
+  kept: [Kept],
+  end: Int,
+) -> Bool {
+  left.size == leaving.size
+    and arrived.size == arriving.size
+    and (every bank in 0..left.size {
+      if bank < end and kept.get(bank)?.rack == true {
+        bank < arrived.size
+          and has_same_rack(left[bank], arriving[bank])
+          and has_same_rack(arrived[bank], leaving[bank])
+      } else {
+        has_same_rack(left[bank], leaving[bank])
+      }
+    })
+    and every bank in 0..arrived.size {
+      (bank < min(end, left.size) and kept.get(bank)?.rack == true)
+        or has_same_rack(arrived[bank], arriving[bank])
+    }
+}
