@@ -9,6 +9,7 @@ import ./layout { BankLayout, OutletLayout, RackLayout, Routes }
 import ./outlet { Outlet, Send, Tap }
 import ./parcel { Parcel }
 import ./processor { Processor }
+import ./strips { has_no_repeats }
 import ./tile { Count, Sample, Tiles, max_chains, row_size, tile_size }
 
 // A seat is empty unless its version of the graph has the processor.
@@ -35,17 +36,61 @@ pub fn Bank.new<P: Owned>(
   inherited: [Bool; max_chains],
   edit added: Map<Size, P>,
 ) -> Bank<P> {
-  outline = if kept.rack { RackLayout { is_stock: true } } else { layout.rack }
+  claim if kept.rack {
+    result.rack.seats.is_empty() and identical(added, old added)
+  } else {
+    result.rack.is_filled_from(layout.rack, old added, added)
+  }
+
   Bank {
-    rack: Rack {
-      layout: outline,
-      seats: outline.processors.map(number => added.swap_remove(number)),
+    rack: if kept.rack {
+      Rack { layout: RackLayout { is_stock: true }, seats: [] }
+    } else {
+      new_rack(layout.rack, edit added)
     },
     outlet: if kept.outlet { Outlet {} } else { new_outlet(layout.outlet, max_frames, inherited) },
     routes: layout.routes,
     inlets: List.filled(layout.routes.sources.size, Parcel.placeholder()),
     buffer: tile.silence(if kept.buffer { 0 } else { layout.buffered_strips() * max_frames }),
   }
+}
+
+fn new_rack<P: Owned>(layout: RackLayout, edit added: Map<Size, P>) -> Rack<P> {
+  claim result.is_filled_from(layout, old added, added)
+
+  spec before = added
+  var seats = List<P?>()
+  seats.reserve(layout.processors.size)
+  for at, number in layout.processors {
+    invariant seats.size == at
+    invariant if has_no_repeats(layout.processors) {
+      every done in 0..at { identical(seats[done], before.get(layout.processors[done])) }
+    }
+
+    invariant every other: Size {
+      layout.processors[..at].has(other) or identical(added.get(other), before.get(other))
+    }
+
+    seats.push(added.swap_remove(number))
+  }
+
+  Rack { layout, seats }
+}
+
+// Whether it has taken its own processors out of `before`, and left the others in `after`.
+pub spec fn Rack.is_filled_from(
+  self,
+  layout: RackLayout,
+  before: Map<Size, P>,
+  after: Map<Size, P>,
+) -> Bool {
+  @layout == layout
+    and @seats.size == layout.processors.size
+    and (not has_no_repeats(layout.processors)
+      or every at, number in layout.processors { identical(@seats[at], before.get(number)) })
+    and every other: Size {
+      layout.processors.has(other) or identical(after.get(other), before.get(other))
+    }
 }
 
 fn new_outlet(layout: OutletLayout, max_frames: Size, inherited: [Bool; max_chains]) -> Outlet {
@@ -100,6 +145,7 @@ pub simd fn Bank.run<P: Processor>(
   input: [Sample],
   edit bench: Workbench,
 ) {
+  claim @rack.layout == old @rack.layout and @rack.seats.size == old @rack.seats.size
   claim never allocates
   claim never frees
 

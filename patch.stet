@@ -16,7 +16,23 @@ pub unique type Patch<P: Owned> {
   // The processors that haven't been committed yet. The others belong to the audio threads.
   added: Map<Size, P> = Map(),
 }
-  claim @committed.seats_each_once()
+  claim @committed.seats_each_once() and (@version > 0 or @committed.banks.is_empty())
+  claim every number: Size {
+    @added.has(number) == (@wiring.has(:processor(number)) and not @committed.has(number))
+      and (number < @wiring.processors_added or not @committed.has(number))
+  }
+  claim every pub method except [compile] {
+    @committed == old @committed and @version == old @version
+  }
+
+internal spec fn Patch.has(self, number: Size) -> Bool { @wiring.has(:processor(number)) }
+
+// Whether it has that processor, under that number, and hasn't committed it yet.
+internal spec fn Patch.holds(self, number: Size, processor: P) -> Bool {
+  identical(@added.get(number), some(processor))
+}
+
+internal spec fn Patch.last_layout(self) -> Layout { @committed }
 
 // Returns a patch that has the format's inputs and outputs, and no wires.
 pub fn Patch.new<P: Processor>(format: Format) -> Patch<P> uses nothing {
@@ -66,9 +82,23 @@ pub fn Patch.disconnect(edit self, from: Node, to: Node) fails WiringError uses 
 
 // Returns the next version, which can only be adopted straight after the last.
 internal fn Patch.compile(edit self) -> Plan<P> {
+  claim @version == old @version + 1 and result.version == @version and result.unfinished == 0
+  claim result.layout == @committed and result.is_next_after(old @committed) and result.is_labeled()
+  claim if old @version == 0 { result.is_whole() }
+  claim every number: Size {
+    @has(number) == (old self).has(number) and result.layout.has(number) == @has(number)
+  }
+
+  claim every number: Size {
+    every processor: P {
+      result.holds(number, processor) == (old self).holds(number, processor)
+    }
+  }
+
+  spec before = @committed
   next = layout.lay_out(@wiring)
   moves = handover.between(@committed, next)
   @committed = next
   @version += 1
-  Plan.new(@version, @format, @committed, moves, replace(edit @added, Map()))
+  Plan.new(@version, @format, @committed, moves, replace(edit @added, Map()), proof_only(before))
 }

@@ -56,13 +56,50 @@ pub fn Plan.new<P: Owned>(
   layout: Layout,
   take handover: Handover,
   take added: Map<Size, P>,
+  before: ProofOnly<Layout>,
 ) -> Plan<P> {
+  proved require layout.seats_each_once() and handover.is_between(before, layout)
+  proved require every number: Size {
+    added.has(number) == (layout.has(number) and not before.has(number))
+  }
+
+  claim result.version == version and result.layout == layout and result.unfinished == 0
+  claim result.is_next_after(before) and result.is_labeled()
+  claim if before.banks.is_empty() { result.is_whole() }
+  claim every number: Size {
+    every processor: P {
+      result.holds(number, processor) == identical(added.get(number), some(processor))
+    }
+  }
+
+  spec newcomers = added
   var inherited = List.filled(layout.banks.size, [false; max_chains])
   for move in handover.histories { inherited[move.to.bank][move.to.index] = move.is_same_size }
 
   var banks = List<Berth<P>>(), outputs = List<Place>()
   for bank, outline in layout.banks {
+    invariant banks.size == bank
+    invariant every done in 0..bank {
+      awaits(banks[done], layout.banks[done].rack, handover.kept[done])
+    }
+
+    invariant every place: Place {
+      if place.bank < bank and layout.processor_at(place) is some(number) {
+        identical(seat_in(banks, place), newcomers.get(number))
+      }
+    }
+
+    invariant every place: Place {
+      if place.bank >= bank and layout.processor_at(place) is some(number) {
+        identical(added.get(number), newcomers.get(number))
+      }
+    }
+
     kept = handover.kept[bank]
+    prove if kept.rack {
+      every number in outline.rack.processors { before.has(number) }
+    }
+
     if kept.is_whole() {
       banks.push(none)
     } else {
@@ -71,6 +108,17 @@ pub fn Plan.new<P: Owned>(
 
     for index, destination in outline.routes.destinations {
       if destination is none { outputs.push(Place { bank, index }) }
+    }
+  }
+
+  proof {
+    places_of(layout)
+    places_of(before)
+  }
+
+  prove every place: Place {
+    if seat_in(banks, place) is not none {
+      number_in(banks, place) is some(number) and layout.processor_at(place) == number
     }
   }
 
@@ -102,11 +150,35 @@ pub inline fn bank_in<P: Owned>(berth: Berth<P>) -> edit Bank<P> {
 pub fn Plan.retire(edit self) -> List<Retired<P>> {
   require @unfinished == 0
 
+  claim every number: Size {
+    every processor: P {
+      includes(result, number, processor) == (old self).holds(number, processor)
+    }
+  }
+
+  claim if (old self).is_labeled() { are_different(result) }
+  claim every number: Size {
+    every processor: P { not @holds(number, processor) }
+  }
+
+  spec before = @banks
+  spec is_labeled = @is_labeled()
   var retired = List<Retired<P>>()
-  for edit berth in @banks {
+  for number, edit berth in @banks {
+    invariant have_same_seats(@banks, before)
+      and is_retired_to(Place { bank: number, index: 0 }, before, @banks, retired)
+    invariant if is_labeled { are_different(retired) }
+
     edit bank = berth else continue
     for at, edit seat in bank.rack.seats {
+      invariant have_same_seats(@banks, before)
+        and is_retired_to(Place { bank: number, index: at }, before, @banks, retired)
+      invariant if is_labeled { are_different(retired) }
+
+      prove identical(seat, seat_in(@banks, Place { bank: number, index: at }))
       processor = seat.take() else continue
+      prove number_in(before, Place { bank: number, index: at })
+        == bank.rack.layout.processors.get(at)
       retired.push(Retired { node: :processor(bank.rack.layout.processors[at]), processor })
     }
   }
@@ -117,10 +189,15 @@ pub fn Plan.retire(edit self) -> List<Retired<P>> {
 pub fn Plan.begin_block(edit self, frames: Size, input: [Sample]) {
   require @unfinished == 0
 
+  claim have_same_racks(@banks, old @banks)
+
+  spec before = @banks
   @frames = frames
   @unfinished = @banks.size
   @feeds_missing.copy_from(@feed_counts)
   for bank in reverse @front_banks..@banks.size {
+    invariant have_same_racks(@banks, before)
+
     if @feed_counts[bank] > 0 { continue }
     bank_in(edit @banks[bank]).copy_input(frames, input)
     @mark_ready(bank)
@@ -141,8 +218,16 @@ pub fn Plan.exchange(edit self, bank: Size, edit hand: Berth<P>) {
 
 // Takes back a bank that has been run, returns the parcels that it was sent, and delivers its own.
 pub fn Plan.return_bank(edit self, number: Size, edit hand: Berth<P>) {
+  claim has_same_rack(@banks[number], old hand) and has_same_rack(hand, (old @banks)[number])
+  claim @banks.size == old @banks.size and every other in 0..@banks.size {
+    other == number or has_same_rack(@banks[other], (old @banks)[other])
+  }
+
+  spec before = @banks
   edit bank = bank_in(edit hand)
   for inlet, from in bank.routes.sources {
+    invariant have_same_racks(@banks, before)
+
     swap(
       edit bank.inlets[inlet],
       edit bank_in(edit @banks[from.bank]).outlet.sends[from.index].parcel,
@@ -150,6 +235,8 @@ pub fn Plan.return_bank(edit self, number: Size, edit hand: Berth<P>) {
   }
 
   for send, destination in bank.routes.destinations {
+    invariant have_same_racks(@banks, before)
+
     // The target can't have been lent, since it was still missing this.
     to = destination else continue
     swap(edit bank.outlet.sends[send].parcel, edit bank_in(edit @banks[to.bank]).inlets[to.index])

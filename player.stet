@@ -9,9 +9,27 @@ import ./bank { Workbench }
 // Renders with no other threads, as for a mixdown.
 pub unique type Player<P: Owned> { plan: Plan<P>, hand: Berth<P> = none, bench: Box<Workbench> }
 
+internal spec fn Player.holds(self, number: Size, processor: P) -> Bool {
+  @plan.holds(number, processor)
+}
+
+// Whether it's playing that patch's last commit.
+internal spec fn Player.follows(self, patch: Patch<P>) -> Bool {
+  @is_whole() and @plan.layout == patch.last_layout()
+}
+
+spec fn Player.is_whole(self) -> Bool { @plan.is_whole() and @hand is none }
+
 // Commits a new patch as its first version.
 pub fn Player.new<P: Processor>(edit patch: Patch<P>) -> Player<P> uses nothing {
   require patch.version == 0
+
+  claim result.follows(patch)
+  claim every number: Size {
+    every processor: P {
+      result.holds(number, processor) == (old patch).holds(number, processor)
+    }
+  }
 
   Player { plan: patch.compile(), bench: Box.of(Workbench {}) }
 }
@@ -24,6 +42,20 @@ pub fn Player.latency(self) -> Size uses nothing { @plan.latency }
 pub fn Player.commit(edit self, edit patch: Patch<P>) -> List<Retired<P>> uses nothing {
   require patch.version == @plan.version
 
+  spec is_own_patch = (old self).follows(old patch)
+
+  claim if is_own_patch { @follows(patch) and plan.are_different(result) }
+  claim if is_own_patch {
+    every number: Size {
+      every processor: P {
+        was_playing = (old self).holds(number, processor)
+        @holds(number, processor)
+            == ((was_playing and patch.has(number)) or (old patch).holds(number, processor))
+          and plan.includes(result, number, processor) == (was_playing and not patch.has(number))
+      }
+    }
+  }
+
   var other = patch.compile()
   @plan.adopt(edit other)
   other.retire()
@@ -31,6 +63,13 @@ pub fn Player.commit(edit self, edit patch: Patch<P>) -> List<Retired<P>> uses n
 
 // Returns the processors that are still playing.
 pub fn Player.finish(take self) -> List<Retired<P>> uses nothing {
+  claim if @is_whole() { plan.are_different(result) }
+  claim every number: Size {
+    every processor: P {
+      plan.includes(result, number, processor) == @holds(number, processor)
+    }
+  }
+
   var last = take @plan
   last.retire()
 }
@@ -40,11 +79,16 @@ pub fn Player.render<P: Processor>(edit self, frames: Size, input: [Sample], edi
     uses nothing {
   require @plan.format.fits(frames, input, output)
 
+  claim @plan.version == old @plan.version and @plan.layout == old @plan.layout
+  claim if (old self).is_whole() { @is_whole() }
   claim never allocates
   claim never frees
 
+  spec was_whole = @is_whole()
   @plan.begin_block(frames, input)
   for turn in 0..@plan.unfinished {
+    invariant if was_whole { @is_whole() }
+
     number = if turn < @plan.front_banks {
       turn
     } else {

@@ -120,13 +120,15 @@ pub spec fn Wiring.has(self, node: Node) -> Bool {
   any slot in 0..@sockets.size { node_in(@sockets, slot) == node }
 }
 
-spec fn Wiring.has_nodes_of(self, other: Wiring) -> Bool {
+pub spec fn Wiring.has_nodes_of(self, other: Wiring) -> Bool {
   @sockets.size == other.sockets.size
     and @processors_added == other.processors_added
     and every slot in 0..@sockets.size { node_in(@sockets, slot) == node_in(other.sockets, slot) }
 }
 
 pub fn Wiring.new(inputs: Size, outputs: Size) -> Wiring {
+  claim every number: Size { not result.has(:processor(number)) }
+
   var wiring = Wiring {}
   for channel in 0..inputs {
     invariant every node: Node {
@@ -138,7 +140,7 @@ pub fn Wiring.new(inputs: Size, outputs: Size) -> Wiring {
 
   for channel in 0..outputs {
     invariant every node: Node {
-      if wiring.has(node) and node is :output(n) { n < channel }
+      if wiring.has(node) { node is :input(_) or (node is :output(n) and n < channel) }
     }
 
     wiring.plug_in(:output(channel))

@@ -1,4 +1,4 @@
-// What each step of adopting a version does to the seats.
+// What each step of adopting or retiring a version does to the seats.
 
 part of plan
 
@@ -77,4 +77,30 @@ spec fn are_kept<P: Owned>(
       (bank < min(end, left.size) and kept.get(bank)?.rack == true)
         or has_same_rack(arrived[bank], arriving[bank])
     }
+}
+
+// Whether the processors of the seats before `end`, and no others, have gone into `retired`.
+spec fn is_retired_to<P: Owned>(
+  end: Place,
+  before: [Berth<P>],
+  now: [Berth<P>],
+  retired: [Retired<P>],
+) -> Bool {
+  (every place: Place {
+    if place.is_before(end) {
+      seat_in(now, place) is none
+        and (seat_in(before, place) is none or any gone in retired { is_from(gone, before, place) })
+    } else {
+      identical(seat_in(now, place), seat_in(before, place))
+    }
+  })
+    and every gone in retired {
+      any place: Place { place.is_before(end) and is_from(gone, before, place) }
+    }
+}
+
+spec fn is_from<P: Owned>(gone: Retired<P>, banks: [Berth<P>], place: Place) -> Bool {
+  gone.node is :processor(number)
+    and number_in(banks, place) == number
+    and sits_at(banks, place, gone.processor)
 }
