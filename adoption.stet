@@ -5,38 +5,15 @@ part of plan
 // Becomes the next version, keeping the processors and delays that survive. `next` is left holding
 // this version, whose remaining processors are the ones to retire.
 pub fn Plan.adopt(edit self, edit next: Plan<P>) {
-  require @unfinished == 0, next.version == @version + 1
+  require @is_between_blocks(), next.version == @version + 1
 
   spec before = old @layout
   spec after = old next.layout
   spec is_sound = (old self).is_whole() and (old next).is_next_after(before)
 
   claim @version == old next.version and next.version == old @version
-  claim @layout == after and @unfinished == old next.unfinished and next.unfinished == 0
-  claim if is_sound { @is_whole() and next.is_labeled() }
-
-  // A survivor carries on just as it was, a newcomer arrives, and the rest are left behind.
-  claim if is_sound {
-    every number: Size {
-      every processor: P {
-        @holds(number, processor)
-          == if before.has(number) {
-            after.has(number) and (old self).holds(number, processor)
-          } else {
-            (old next).holds(number, processor)
-          }
-      }
-    }
-  }
-
-  claim if is_sound {
-    every number: Size {
-      every processor: P {
-        next.holds(number, processor)
-          == ((old self).holds(number, processor) and not after.has(number))
-      }
-    }
-  }
+  claim @layout == after and next.is_between_blocks()
+  claim if is_sound { @has_taken_over(old self, old next, next) }
 
   spec (playing, waiting) = (@banks, next.banks)
   prove if is_sound { are_one_to_one(next.handover.processors) }

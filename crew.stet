@@ -107,6 +107,7 @@ pub fn Crew.begin_block(edit self) {
 
 // Takes back the banks that a worker has run, and gives it the next ones.
 pub fn Crew.take_turn<P: Owned>(edit self, edit plan: Plan<P>, edit hand: Hand<P>) -> Turn {
+  claim plan.version == old plan.version
   claim never allocates
   claim never frees
 

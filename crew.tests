@@ -1,4 +1,6 @@
 import random
+import sim
+import tasks
 import ./model { Model }
 import ./patch { Patch }
 import ./plan { Format }
@@ -191,4 +193,14 @@ test "in any order of turns, as helpers come and go, each input is heard once" (
       expect rehearsal.crew.leave(helper, 0) is none
     }
   }
+}
+
+test "a plan can't be retired while a worker has one of its banks" {
+  sim.allow_panics(1)
+  expect tasks.isolated(() => {
+    var rehearsal = fan(2, helpers: 0), berth: Berth<Probe> = none
+    while rehearsal.turn(lead).step is :run(_) {}
+    rehearsal.plan.exchange(1, edit berth)
+    _ = rehearsal.plan.retire()
+  }) fails tasks.StopReport { .. }
 }

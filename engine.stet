@@ -25,6 +25,21 @@ pub port type Engine<P: Owned> {
   // thread that made it. Otherwise the cleanup thread's heap hoards megabytes that it can't use.
   spent: Plan<P>? = none,
 }
+  // The version never changes while a block is being rendered.
+  claim every method {
+    (old @plan).is_between_blocks() or @plan.version == old @plan.version
+  }
+  claim every method except [begin_block, take_chore] { @plan.version == old @plan.version }
+  // The cleanup thread only ever gets a plan whose last block has finished.
+  claim @phase is not :stopped or @plan.is_between_blocks()
+  claim if @superseded is some(left) { left.is_between_blocks() and @pending is none }
+  // No plan is overwritten, or leaves by another way.
+  claim every method except [take_chore] {
+    old @superseded is none or identical(@superseded, old @superseded)
+  }
+  claim every method except [begin_block, take_chore] {
+    old @pending is none or identical(@pending, old @pending)
+  }
 
 data Bells { editor: Notify, cleanup: Notify, stop: Notify }
 
@@ -61,6 +76,8 @@ internal fn Engine.start(edit self) -> (Format, Notify) {
 }
 
 internal fn Engine.stop(edit self) uses tasks {
+  require @plan.is_between_blocks()
+
   @phase = :stopped
   for bell in @worker_bells[..@crew.size] { bell.wake_all() }
   for bell in [@bells.editor, @bells.cleanup, @bells.stop] { bell.wake_all() }
@@ -77,6 +94,23 @@ internal fn Engine.leave(edit self, helper: Size) -> Notify? {
 
 // This is the only place where the version changes. It also returns whether it did.
 internal fn Engine.begin_block(edit self, frames: Size, input: [Sample]) -> (Block, Bool) {
+  require @phase is :playing
+
+  spec playing = old @plan
+
+  claim result.0.version == @plan.version and result.0.latency == @plan.latency
+  claim @pending is none and result.1 == (old @pending is not none)
+  claim if old @pending is some(next) {
+    @plan.version == next.version
+      and next.version == playing.version + 1
+      and @superseded is some(left)
+      and left.version == playing.version
+      and (not (playing.is_whole() and next.is_next_after(playing.layout))
+        or @plan.has_taken_over(playing, next, left))
+  } else {
+    @plan.version == playing.version
+  }
+
   claim never allocates
   claim never frees
 
@@ -136,6 +170,20 @@ internal fn Engine.swap_spent(edit self, edit plan: Plan<P>?) {
 }
 
 internal fn Engine.take_chore(edit self) -> Chore<P> {
+  // Each plan is handed out once, and the one that's playing only after the audio has stopped.
+  claim @superseded is none
+  claim match result {
+    :nothing_yet => identical(self, old self) and old @superseded is none and @phase is not :stopped
+    :superseded(left) => identical(some(left), old @superseded) and identical(@plan, old @plan)
+    :last(final, unplayed) => @phase is :stopped
+      and final.is_between_blocks()
+      and old @superseded is none
+      and identical(final, old @plan)
+      and identical(unplayed, old @pending)
+      and @pending is none
+      and @plan.version == 0
+  }
+
   claim never allocates
 
   if @superseded.take() is some(plan) { return :superseded(plan) }

@@ -82,7 +82,7 @@ pub fn Patch.disconnect(edit self, from: Node, to: Node) fails WiringError uses 
 
 // Returns the next version, which can only be adopted straight after the last.
 internal fn Patch.compile(edit self) -> Plan<P> {
-  claim @version == old @version + 1 and result.version == @version and result.unfinished == 0
+  claim @version == old @version + 1 and result.version == @version and result.is_between_blocks()
   claim result.layout == @committed and result.is_next_after(old @committed) and result.is_labeled()
   claim if old @version == 0 { result.is_whole() }
   claim every number: Size {

@@ -47,7 +47,13 @@ pub type Plan<P: Owned> {
   ready: List<Size> = [],
   pub readonly ready_count: Size = 0,
   pub readonly unfinished: Size = 0,
+  // How many banks the workers have.
+  lent: Int = 0,
 }
+  claim every method except [adopt] { @version == old @version and @layout == old @layout }
+
+// Only then can it be replaced or retired, or its output be read.
+pub inline fn Plan.is_between_blocks(self) -> Bool { @unfinished == 0 and @lent == 0 }
 
 // Seats the processors in `added`. The other seats stay empty until the plan is adopted.
 pub fn Plan.new<P: Owned>(
@@ -63,7 +69,7 @@ pub fn Plan.new<P: Owned>(
     added.has(number) == (layout.has(number) and not before.has(number))
   }
 
-  claim result.version == version and result.layout == layout and result.unfinished == 0
+  claim result.version == version and result.layout == layout and result.is_between_blocks()
   claim result.is_next_after(before) and result.is_labeled()
   claim if before.banks.is_empty() { result.is_whole() }
   claim every number: Size {
@@ -148,7 +154,7 @@ pub inline fn bank_in<P: Owned>(berth: Berth<P>) -> edit Bank<P> {
 
 // Takes out the processors that are still in the plan, which leaves it fit only to be dropped.
 pub fn Plan.retire(edit self) -> List<Retired<P>> {
-  require @unfinished == 0
+  require @is_between_blocks()
 
   claim every number: Size {
     every processor: P {
@@ -187,7 +193,7 @@ pub fn Plan.retire(edit self) -> List<Retired<P>> {
 }
 
 pub fn Plan.begin_block(edit self, frames: Size, input: [Sample]) {
-  require @unfinished == 0
+  require @is_between_blocks()
 
   claim have_same_racks(@banks, old @banks)
 
@@ -213,6 +219,7 @@ pub fn Plan.take_ready(edit self) -> Size? {
 
 // Lends a bank to an empty hand, or takes back one that hasn't been run.
 pub fn Plan.exchange(edit self, bank: Size, edit hand: Berth<P>) {
+  @lent += Int(@banks[bank] is not none) - Int(hand is not none)
   swap(edit @banks[bank], edit hand)
 }
 
@@ -249,7 +256,7 @@ pub fn Plan.return_bank(edit self, number: Size, edit hand: Berth<P>) {
 }
 
 pub fn Plan.read_output(self, edit output: [Sample]) {
-  require @unfinished == 0
+  require @is_between_blocks()
 
   // Each channel has one wire to the device, so its sum has no carries.
   for from in @outputs {

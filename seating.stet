@@ -31,6 +31,19 @@ pub spec fn Plan.is_next_after(self, before: Layout) -> Bool {
     }
 }
 
+// Whether it's what `waiting` became when it replaced `playing`, which became `left`. A survivor
+// carries on just as it was, a newcomer arrives, and the others are left to be retired.
+pub spec fn Plan.has_taken_over(self, playing: Plan<P>, waiting: Plan<P>, left: Plan<P>) -> Bool {
+  @is_whole() and left.is_labeled() and every number: Size {
+    every processor: P {
+      was_playing = playing.holds(number, processor)
+      survives = waiting.layout.has(number)
+      @holds(number, processor) == ((was_playing and survives) or waiting.holds(number, processor))
+        and left.holds(number, processor) == (was_playing and not survives)
+    }
+  }
+}
+
 // Whether each of its processors is where its layout says, so that no two have the same number.
 pub spec fn Plan.is_labeled(self) -> Bool {
   @layout.seats_each_once() and every place: Place {

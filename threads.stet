@@ -12,6 +12,9 @@ pub fn run_audio<P: Processor, R: Owned, E>(
   engine: port Engine<P>,
   play: fn(fn(Size, [Sample], edit [Sample]) -> Block) -> R fails E,
 ) -> R fails E uses tasks {
+  claim never uses Patch.compile except [play]
+  claim never uses Plan.retire except [play]
+
   (format, bell) = engine.start()
   var lead = Lead { hand: Hand<P>.new(crew.lead), format, bell, bells: engine.shared_bells() }
   result = play(
@@ -58,6 +61,9 @@ fn Lead.render<P: Processor>(
 // Runs one more audio thread, which shares each block's work, until the engine stops or this task
 // is canceled. An engine can have any number of them, or none.
 pub fn run_helper<P: Processor>(engine: port Engine<P>) uses tasks {
+  claim never uses Patch.compile
+  claim never uses Plan.retire
+
   (helper, bell) = engine.join()
   var hand = Hand<P>.new(helper), bench = Workbench {}
   while work_then_wait(engine, edit hand, [], edit bench, bell) is some(:woke) {}
