@@ -1,7 +1,7 @@
 // Works out what one version of the graph takes over from the one before it, so that an audio
 // thread only has to follow a list. The list's length goes with the size of the edit.
 
-import ./layout { BankLayout, Layout, Place, SendLayout }
+import ./layout { BankLayout, Layout, Place, SendLayout, TapLayout }
 import ./wiring { Label }
 
 // Which parts of a bank are just as they were in the last version's bank of that number.
@@ -33,8 +33,9 @@ pub data Handover {
 
 pub fn between(before: Layout, after: Layout) -> Handover {
   proved require before.seats_each_once() and after.seats_each_once()
+  proved require before.has_sound_tails() and after.has_sound_tails()
 
-  claim result.is_between(before, after)
+  claim result.is_between(before, after) and result.has_delays_between(before, after)
 
   kept = List.filled_by(after.banks.size, bank => {
     if before.banks.get(bank) is some(earlier) {
@@ -51,6 +52,14 @@ pub fn between(before: Layout, after: Layout) -> Handover {
       if is_survivor(before, after, from, to)
           and (racks.get(from.bank) == true or racks.get(to.bank) == true) {
         from == to
+      }
+    }
+  }
+
+  prove every from: Place {
+    every to: Place {
+      if is_same_tail(before, after, from, to) and outlets.get(from.bank) == true {
+        after.tail_at(from) == before.tail_at(from) and from == to
       }
     }
   }
@@ -183,48 +192,179 @@ fn ProcessorMove.goes_on_to(self, from: Place, to: Place) -> Bool {
     and to == Place { ..@to, index: @to.index + @count }
 }
 
-inline fn each_changed(layout: Layout, is_kept: [Bool], visit: fn(Size, BankLayout)) {
-  for number, bank in layout.banks {
-    if is_kept.get(number) != true { visit(number, bank) }
-  }
-}
-
 fn history_moves(before: Layout, after: Layout, is_kept: [Bool]) -> List<HistoryMove> {
-  var places = Map<Label, Place>(), moves = List<HistoryMove>()
-  each_changed(before, is_kept, (bank, outline) => {
-    for index, tail in outline.outlet.tails { places[tail.node] = Place { bank, index } }
-  })
+  claim every at, move in result {
+    move.is_between(before, after, is_kept)
+      and every earlier in 0..at { result[earlier].to.is_before(move.to) }
+  }
 
-  each_changed(after, is_kept, (bank, outline) => {
+  claim every from: Place {
+    every to: Place {
+      if is_same_tail(before, after, from, to)
+          and is_kept.get(from.bank) != true
+          and is_kept.get(to.bank) != true {
+        any move in result { move.to == to }
+      }
+    }
+  }
+
+  places = changed_tails(before, is_kept)
+  var moves = List<HistoryMove>()
+  for bank, outline in after.banks {
+    invariant every at, move in moves {
+      move.to.bank < bank
+        and move.is_between(before, after, is_kept)
+        and every earlier in 0..at { moves[earlier].to.is_before(move.to) }
+    }
+
+    invariant every to: Place {
+      if to.bank < bank
+          and is_kept.get(to.bank) != true
+          and after.tail_at(to) is some(tail)
+          and places.has(tail.node) {
+        any move in moves { move.to == to }
+      }
+    }
+
+    if is_kept.get(bank) == true { continue }
     for index, tail in outline.outlet.tails {
+      invariant every at, move in moves {
+        move.to.is_before(Place { bank, index })
+          and move.is_between(before, after, is_kept)
+          and every earlier in 0..at { moves[earlier].to.is_before(move.to) }
+      }
+
+      invariant every to: Place {
+        if to.is_before(Place { bank, index })
+            and is_kept.get(to.bank) != true
+            and after.tail_at(to) is some(other)
+            and places.has(other.node) {
+          any move in moves { move.to == to }
+        }
+      }
+
       from = places.get(tail.node) else continue
       is_same_size = before.banks[from.bank].outlet.tails[from.index].capacity == tail.capacity
       moves.push(HistoryMove { from, to: Place { bank, index }, is_same_size })
     }
-  })
+  }
 
   moves
+}
+
+// Returns where each strip's history is, unless its outlet is kept.
+fn changed_tails(layout: Layout, is_kept: [Bool]) -> Map<Label, Place> {
+  claim every node, place in result {
+    layout.tail_at(place)?.node == node and is_kept.get(place.bank) != true
+  }
+
+  claim every place: Place {
+    if layout.tail_at(place) is some(tail) and is_kept.get(place.bank) != true {
+      result.has(tail.node)
+    }
+  }
+
+  var places = Map<Label, Place>()
+  for bank, outline in layout.banks {
+    invariant every node, place in places {
+      layout.tail_at(place)?.node == node and is_kept.get(place.bank) != true
+    }
+
+    invariant every place: Place {
+      if place.bank < bank
+          and layout.tail_at(place) is some(tail)
+          and is_kept.get(place.bank) != true {
+        places.has(tail.node)
+      }
+    }
+
+    if is_kept.get(bank) == true { continue }
+    for index, tail in outline.outlet.tails {
+      invariant every node, place in places {
+        layout.tail_at(place)?.node == node and is_kept.get(place.bank) != true
+      }
+
+      invariant every place: Place {
+        if place.is_before(Place { bank, index })
+            and layout.tail_at(place) is some(other)
+            and is_kept.get(place.bank) != true {
+          places.has(other.node)
+        }
+      }
+
+      places[tail.node] = Place { bank, index }
+    }
+  }
+
+  places
 }
 
 fn tap_moves(before: Layout, after: Layout, is_kept: [Bool]) -> List<TapMove> {
-  var places = Map<(Label, Label), TapPlace>(), moves = List<TapMove>()
-  each_delayed_wire(before, is_kept, (wire, place) => { places[wire] = place })
-  each_delayed_wire(after, is_kept, (wire, to) => {
+  claim every move in result { move.is_between(before, after, is_kept) }
+  claim every from: TapPlace {
+    every to: TapPlace {
+      if is_same_wire(before, after, from, to)
+          and is_kept.get(from.bank) != true
+          and is_kept.get(to.bank) != true {
+        any move in result { move.to == to }
+      }
+    }
+  }
+
+  places = changed_wires(before, is_kept)
+  var moves = List<TapMove>()
+  wires = delayed_wires(after, is_kept)
+  for at, (wire, to) in wires {
+    invariant every move in moves { move.is_between(before, after, is_kept) }
+    invariant every done in 0..at {
+      if places.has(wires[done].0) {
+        any move in moves { move.to == wires[done].1 }
+      }
+    }
+
     if places.get(wire) is some(from) { moves.push(TapMove { from, to }) }
-  })
+  }
 
   moves
 }
 
-inline fn each_delayed_wire(layout: Layout, is_kept: [Bool], visit: fn((Label, Label), TapPlace)) {
-  each_changed(layout, is_kept, (bank, outline) => {
+// A wire's two ends.
+type Ends = (Label, Label)
+
+fn changed_wires(layout: Layout, is_kept: [Bool]) -> Map<Ends, TapPlace> {
+  claim every wire, place in result {
+    wire_at(layout, place) == wire and is_kept.get(place.bank) != true
+  }
+
+  claim every place: TapPlace {
+    if wire_at(layout, place) is some(wire) and is_kept.get(place.bank) != true { result.has(wire) }
+  }
+
+  Map.of_pairs(delayed_wires(layout, is_kept))
+}
+
+// Leaves out those whose outlets are kept.
+fn delayed_wires(layout: Layout, is_kept: [Bool]) -> List<(Ends, TapPlace)> {
+  claim lists_wires(result, layout, is_kept, layout.banks.size, 0, 0)
+
+  var wires = List<(Ends, TapPlace)>()
+  for bank, outline in layout.banks {
+    invariant lists_wires(wires, layout, is_kept, bank, 0, 0)
+
+    if is_kept.get(bank) == true { continue }
     for send, SendLayout { taps, .. } in outline.outlet.sends {
+      invariant lists_wires(wires, layout, is_kept, bank, send, 0)
+
       for tap, wire in taps {
+        invariant lists_wires(wires, layout, is_kept, bank, send, tap)
+
         from = outline.outlet.tails[wire.strip].node
-        if wire.delay > 0 { visit((from, wire.to), TapPlace { bank, send, tap }) }
+        if wire.delay > 0 { wires.push(((from, wire.to), TapPlace { bank, send, tap })) }
       }
     }
-  })
+  }
+
+  wires
 }
 
 // The rest of this file defines the words that the claims use.
@@ -278,4 +418,88 @@ pub spec fn are_in_order(moves: [ProcessorMove]) -> Bool {
 
 spec fn ProcessorMove.ends_by(self, bank: Int, index: Int) -> Bool {
   @to.bank < bank or (@to.bank == bank and @to.index + @count <= index)
+}
+
+// Whether it moves the history of each strip that survives, and carries on each wire that does,
+// unless their outlets are kept.
+pub spec fn Handover.has_delays_between(self, before: Layout, after: Layout) -> Bool {
+  outlets = @kept.map(parts => parts.outlet)
+  (every at, move in @histories {
+    move.is_between(before, after, outlets)
+      and every earlier in 0..at { @histories[earlier].to.is_before(move.to) }
+  })
+    and (every from: Place {
+      every to: Place {
+        if is_same_tail(before, after, from, to) and not @keeps_outlet(to.bank) {
+          any move in @histories { move.from == from and move.to == to }
+        }
+      }
+    })
+    and (every move in @taps { move.is_between(before, after, outlets) })
+    and every from: TapPlace {
+      every to: TapPlace {
+        if is_same_wire(before, after, from, to) and not @keeps_outlet(to.bank) {
+          any move in @taps { move.to == to }
+        }
+      }
+    }
+}
+
+pub spec fn Handover.keeps_outlet(self, bank: Int) -> Bool {
+  @kept.get(bank) is some(kept) and kept.outlet
+}
+
+spec fn HistoryMove.is_between(self, before: Layout, after: Layout, is_kept: [Bool]) -> Bool {
+  is_same_tail(before, after, @from, @to)
+    and is_kept.get(@from.bank) != true
+    and is_kept.get(@to.bank) != true
+    and @is_same_size == (before.tail_at(@from) == after.tail_at(@to))
+}
+
+spec fn TapMove.is_between(self, before: Layout, after: Layout, is_kept: [Bool]) -> Bool {
+  is_same_wire(before, after, @from, @to)
+    and is_kept.get(@from.bank) != true
+    and is_kept.get(@to.bank) != true
+}
+
+pub spec fn is_same_tail(before: Layout, after: Layout, from: Place, to: Place) -> Bool {
+  before.tail_at(from) is some(tail) and after.tail_at(to)?.node == tail.node
+}
+
+pub spec fn is_same_wire(before: Layout, after: Layout, from: TapPlace, to: TapPlace) -> Bool {
+  wire_at(before, from) is some(wire) and wire_at(after, to) == wire
+}
+
+pub spec fn tap_at(layout: Layout, place: TapPlace) -> TapLayout? {
+  bank = layout.banks.get(place.bank) else return none
+  send = bank.outlet.sends.get(place.send) else return none
+  send.taps.get(place.tap)
+}
+
+// The ends of the wire that's there, if it has a delay.
+spec fn wire_at(layout: Layout, place: TapPlace) -> Ends? {
+  tap = tap_at(layout, place) else return none
+  tail = layout.tail_at(Place { bank: place.bank, index: tap.strip }) else return none
+  if tap.delay > 0 { (tail.node, tap.to) } else { none }
+}
+
+// Whether it has the delayed wires that come before that tap, and only real ones.
+spec fn lists_wires(
+  wires: [(Ends, TapPlace)],
+  layout: Layout,
+  is_kept: [Bool],
+  bank: Int,
+  send: Int,
+  tap: Int,
+) -> Bool {
+  (every each in wires {
+    wire_at(layout, each.1) == each.0 and is_kept.get(each.1.bank) != true
+  })
+    and every place: TapPlace {
+      is_earlier = place.bank < bank
+        or (place.bank == bank and (place.send < send or (place.send == send and place.tap < tap)))
+      if is_earlier and wire_at(layout, place) is not none and is_kept.get(place.bank) != true {
+        any each in wires { each.1 == place }
+      }
+    }
 }

@@ -4,6 +4,8 @@
 // scheduling between its processors. A bank's layout is in parts, so that a part which an edit
 // leaves alone can be kept as it is.
 
+part proofs/layout
+
 import ./alignment { Link }
 import ./history
 import ./outlet { first_of }
@@ -63,7 +65,7 @@ pub fn lay_out(wiring: Wiring) -> Layout {
 
   // The taps are just the wires between the strips, and all that meet at a mix are in step.
   claim result.has_wires_of(wiring) and result.adds_no_latency(wiring)
-  claim have_room(result.banks) and are_joined(result.banks)
+  claim result.has_sound_tails() and are_joined(result.banks)
 
   all = strips.cut(wiring)
   links = links_between(wiring, all)
@@ -110,6 +112,7 @@ pub fn lay_out(wiring: Wiring) -> Layout {
   }
 
   prove every k in 0..links.size { banks[places[links[k].from].bank].has_wire(made[k]) }
+  proof same_strips_have_same_tails(banks, unwired)
   Layout {
     banks,
     latency: timing.arrivals[all.strips.size],
@@ -173,14 +176,14 @@ fn add_banks(edit banks: List<BankLayout>, wiring: Wiring, all: Strips) -> List<
 
   claim result.size == all.strips.size and are_placed(banks, wiring, all, result)
   claim every bank in banks { bank.is_unwired() }
-  claim seat_each_once(banks)
+  claim seat_each_once(banks) and have_different_tails(banks)
   claim every number: Size { have(banks, number) == all.has(number, all.strips.size) }
 
   var places = List<Place>(), rank_end: Size = 0, size: Size = 0
   while places.size < all.strips.size {
     invariant places.size <= rank_end <= all.strips.size and are_placed(banks, wiring, all, places)
     invariant every bank in banks { bank.is_unwired() }
-    invariant seat_each_once(banks)
+    invariant seat_each_once(banks) and have_no_other_strips(banks, places)
     invariant every number: Size { have(banks, number) == all.has(number, places.size) }
 
     first = places.size
@@ -192,9 +195,14 @@ fn add_banks(edit banks: List<BankLayout>, wiring: Wiring, all: Strips) -> List<
 
     end = min(first + size, rank_end)
     places.append(List.filled_by(end - first, index => Place { bank: banks.size, index }))
+    prove every index in 0..end - first {
+      places[first + index].bank == banks.size and places[first + index].index == index
+    }
+
     banks.push(bank_of(wiring, all, first, end))
   }
 
+  proof tails_differ(banks, wiring, all, places)
   places
 }
 
@@ -332,6 +340,7 @@ fn make_room(edit tails: [Tail], wires: [Wire]) {
 
 // The wires that lead to one strip or channel are next to each other, and become one part.
 fn send_of(bundle: [Wire]) -> SendLayout {
+  claim result.taps == bundle.map(each => each.tap)
   claim every each in bundle { result.has(each.target, each.tap) }
   claim every target: Size {
     every tap: TapLayout {
@@ -381,10 +390,7 @@ pub spec fn Layout.processor_at(self, place: Place) -> Size? {
   bank.rack.processors.get(place.index)
 }
 
-pub spec fn Layout.tail_at(self, place: Place) -> Tail? {
-  bank = @banks.get(place.bank) else return none
-  bank.outlet.tails.get(place.index)
-}
+pub spec fn Layout.tail_at(self, place: Place) -> Tail? { tail_in(@banks, place) }
 
 spec fn have(banks: [BankLayout], processor: Size) -> Bool {
   any bank in banks { bank.rack.processors.has(processor) }
@@ -541,10 +547,30 @@ spec fn Layout.adds_no_latency(self, wiring: Wiring) -> Bool {
 // Whether every tap's history is long enough for it.
 spec fn have_room(banks: [BankLayout]) -> Bool {
   every bank in banks {
-    every wire: Wire {
-      if bank.has_wire(wire) { has_room(bank.outlet.tails, wire.tap) }
+    every send in bank.outlet.sends {
+      every tap in send.taps { has_room(bank.outlet.tails, tap) }
     }
   }
+}
+
+// Whether each strip has one history, which is long enough for all of its taps.
+pub spec fn Layout.has_sound_tails(self) -> Bool {
+  have_room(@banks) and have_different_tails(@banks)
+}
+
+spec fn have_different_tails(banks: [BankLayout]) -> Bool {
+  every place: Place {
+    every other: Place {
+      if tail_in(banks, place) is some(tail) and tail_in(banks, other)?.node == tail.node {
+        place == other
+      }
+    }
+  }
+}
+
+spec fn tail_in(banks: [BankLayout], place: Place) -> Tail? {
+  bank = banks.get(place.bank) else return none
+  bank.outlet.tails.get(place.index)
 }
 
 spec fn has_room(tails: [Tail], tap: TapLayout) -> Bool {

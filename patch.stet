@@ -16,7 +16,8 @@ pub unique type Patch<P: Owned> {
   // The processors that haven't been committed yet. The others belong to the audio threads.
   added: Map<Size, P> = Map(),
 }
-  claim @committed.seats_each_once() and (@version > 0 or @committed.banks.is_empty())
+  claim @committed.seats_each_once() and @committed.has_sound_tails()
+  claim @version > 0 or @committed.banks.is_empty()
   claim every number: Size {
     @added.has(number) == (@wiring.has(:processor(number)) and not @committed.has(number))
       and (number < @wiring.processors_added or not @committed.has(number))
