@@ -36,6 +36,7 @@ pub fn Bank.new<P: Owned>(
   inherited: [Bool; max_chains],
   edit added: Map<Size, P>,
 ) -> Bank<P> {
+  claim kept.outlet or is_made_from(result.outlet, layout.outlet, inherited)
   claim if kept.rack {
     result.rack.seats.is_empty() and identical(added, old added)
   } else {
@@ -94,6 +95,8 @@ pub spec fn Rack.is_filled_from(
 }
 
 fn new_outlet(layout: OutletLayout, max_frames: Size, inherited: [Bool; max_chains]) -> Outlet {
+  claim is_made_from(result, layout, inherited)
+
   Outlet {
     histories: List.filled_by(layout.tails.size, strip => {
       if inherited[strip] {
@@ -109,6 +112,42 @@ fn new_outlet(layout: OutletLayout, max_frames: Size, inherited: [Bool; max_chai
         Parcel.new(send.targets, max_frames),
       )
     ),
+  }
+}
+
+pub spec fn is_made_from(outlet: Outlet, layout: OutletLayout, inherited: [Bool]) -> Bool {
+  has_taps(outlet, layout)
+    and is_unplayed(outlet)
+    and (every at, send in outlet.sends { send.parcel.targets == layout.sends[at].targets })
+    and every strip in 0..outlet.histories.size {
+      inherited.get(strip) == true or fits(outlet, layout, strip)
+    }
+}
+
+// Whether it has the layout's taps, in the layout's parts, and a history for each strip.
+pub spec fn has_taps(outlet: Outlet, layout: OutletLayout) -> Bool {
+  outlet.histories.size == layout.tails.size
+    and outlet.sends.size == layout.sends.size
+    and every number, send in outlet.sends {
+      outline = layout.sends[number]
+      send.ends == outline.ends
+        and send.taps.size == outline.taps.size
+        and every at, tap in send.taps {
+          tap.strip == outline.taps[at].strip and tap.delay == outline.taps[at].delay
+        }
+    }
+}
+
+// Whether that strip's history is the size that the layout says.
+pub spec fn fits(outlet: Outlet, layout: OutletLayout, strip: Int) -> Bool {
+  outlet.histories.get(strip) is some(history)
+    and layout.tails.get(strip) is some(tail)
+    and history.longest_delay() == tail.capacity - tile_size
+}
+
+pub spec fn is_unplayed(outlet: Outlet) -> Bool {
+  outlet.frames_played == 0 and every send in outlet.sends {
+    every tap in send.taps { tap.silence == tap.delay }
   }
 }
 

@@ -14,7 +14,7 @@ pub data Tap { strip: Chain, delay: Size, silence: Size } where silence <= delay
 
 // Returns a wire that has carried nothing yet.
 pub fn Tap.new(strip: Chain, delay: Size) -> Tap {
-  claim result.strip == strip and result.delay == delay
+  claim result.strip == strip and result.delay == delay and result.silence == delay
   claim every history: History { result.waiting(history, 0).all(sample => sample == 0) }
 
   Tap { strip, delay, silence: delay }

@@ -85,7 +85,8 @@ pub fn Patch.disconnect(edit self, from: Node, to: Node) fails WiringError uses 
 internal fn Patch.compile(edit self) -> Plan<P> {
   claim @version == old @version + 1 and result.version == @version and result.is_between_blocks()
   claim result.layout == @committed and result.is_next_after(old @committed) and result.is_labeled()
-  claim if old @version == 0 { result.is_whole() }
+  claim result.is_wired_after(old @committed)
+  claim if old @version == 0 { result.is_whole() and result.is_wired() }
   claim every number: Size {
     @has(number) == (old self).has(number) and result.layout.has(number) == @has(number)
   }

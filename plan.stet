@@ -1,12 +1,15 @@
 // One version of the graph, ready to run. Whatever it will need is allocated when it's made.
 
-part adoption, seating, proofs/adoption
+part adoption, delays, seating, proofs/adoption
 
-import ./bank { Bank }
+import ./bank { Bank, fits, has_taps, is_unplayed }
 import ./handover {
-  Handover, HistoryMove, Kept, ProcessorMove, TapMove, are_in_order, carry, is_survivor,
+  Handover, HistoryMove, Kept, ProcessorMove, TapMove, TapPlace, is_same_wire, tap_at, are_in_order,
+  carry, is_survivor,
 }
-import ./layout { Layout, Place, RackLayout }
+import ./history { History }
+import ./layout { Layout, OutletLayout, Place, RackLayout }
+import ./outlet { Outlet, Tap, resized }
 import ./tile { Sample, max_chains, tile_size }
 import ./wiring { Node }
 
@@ -69,6 +72,9 @@ pub fn Plan.new<P: Owned>(
     added.has(number) == (layout.has(number) and not before.has(number))
   }
 
+  proved require layout.has_sound_tails() and handover.has_delays_between(before, layout)
+
+  claim result.is_wired_after(before) and (result.is_wired() or not before.banks.is_empty())
   claim result.version == version and result.layout == layout and result.is_between_blocks()
   claim result.is_next_after(before) and result.is_labeled()
   claim if before.banks.is_empty() { result.is_whole() }
@@ -80,11 +86,24 @@ pub fn Plan.new<P: Owned>(
 
   spec newcomers = added
   var inherited = List.filled(layout.banks.size, [false; max_chains])
-  for move in handover.histories { inherited[move.to.bank][move.to.index] = move.is_same_size }
+  for move in handover.histories {
+    invariant every bank, strips in inherited {
+      every strip in 0..max_chains {
+        if strips[strip] { is_inherited(handover.histories, bank, strip) }
+      }
+    }
+
+    inherited[move.to.bank][move.to.index] = move.is_same_size
+  }
 
   var banks = List<Berth<P>>(), outputs = List<Place>()
   for bank, outline in layout.banks {
     invariant banks.size == bank
+    invariant every done in 0..bank {
+      handover.keeps_outlet(done)
+        or awaits_delays(banks, done, layout.banks[done].outlet, handover.histories)
+    }
+
     invariant every done in 0..bank {
       awaits(banks[done], layout.banks[done].rack, handover.kept[done])
     }
