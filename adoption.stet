@@ -10,17 +10,31 @@ pub fn Plan.adopt(edit self, edit next: Plan<P>) {
   spec before = old @layout
   spec after = old next.layout
   spec is_sound = (old self).is_whole() and (old next).is_next_after(before)
+  spec is_wired = (old self).is_wired() and (old next).is_wired_after(before)
 
   claim @version == old next.version and next.version == old @version
   claim @layout == after and next.is_between_blocks()
   claim if is_sound { @has_taken_over(old self, old next, next) }
+  claim if is_wired { @is_wired() and @has_delays_of(old self) }
 
+  spec (earlier, later) = (self, next)
   spec (playing, waiting) = (@banks, next.banks)
   prove if is_sound { are_one_to_one(next.handover.processors) }
   move_processors(edit @banks, edit next.banks, next.handover.processors)
+  prove if is_wired { are_apart(next.handover.histories) }
+  prove every place: Place {
+    identical(history_in(@banks, place), history_in(playing, place))
+      and identical(history_in(next.banks, place), history_in(waiting, place))
+  }
+
   move_histories(edit @banks, edit next.banks, next.handover.histories)
+  spec (left, with_histories) = (@banks, next.banks)
   move_taps(@banks, edit next.banks, next.handover.taps)
+  spec with_taps = next.banks
   keep_parts(edit @banks, edit next.banks, next.handover.kept)
+  proof if is_wired {
+    delays_arrive(earlier, later, Stages { left, with_histories, with_taps, arrived: next.banks })
+  }
 
   prove if is_sound { next.is_whole() }
   prove if is_sound {
@@ -82,11 +96,13 @@ fn move_processors<P: Owned>(
   moves: [ProcessorMove],
 ) {
   claim have_same_seats(earlier, old earlier) and have_same_seats(later, old later)
+  claim have_same_outlets(earlier, old earlier) and have_same_outlets(later, old later)
   claim if are_one_to_one(moves) { are_exchanged(old earlier, old later, earlier, later, moves) }
 
   spec (leaving, arriving) = (earlier, later)
   for done, move in moves {
     invariant have_same_seats(earlier, leaving) and have_same_seats(later, arriving)
+    invariant have_same_outlets(earlier, leaving) and have_same_outlets(later, arriving)
     invariant if are_one_to_one(moves) {
       are_exchanged(leaving, arriving, earlier, later, moves[..done])
     }
@@ -121,6 +137,7 @@ inline fn move_run<P: Owned>(
   move: ProcessorMove,
 ) {
   claim have_same_seats(earlier, old earlier) and have_same_seats(later, old later)
+  claim have_same_outlets(earlier, old earlier) and have_same_outlets(later, old later)
   claim every from: Place {
     every to: Place {
       if move.carries(from, to) {
@@ -174,9 +191,18 @@ fn move_histories<P: Owned>(
   moves: [HistoryMove],
 ) {
   claim have_same_racks(earlier, old earlier) and have_same_racks(later, old later)
+  claim have_same_sends(earlier, old earlier) and have_same_sends(later, old later)
+  claim if are_apart(moves) {
+    are_histories_moved(old earlier, old later, earlier, later, moves, moves.size)
+  }
 
   spec (leaving, arriving) = (earlier, later)
-  for HistoryMove { from, to, is_same_size } in moves {
+  for done, HistoryMove { from, to, is_same_size } in moves {
+    invariant have_same_sends(earlier, leaving) and have_same_sends(later, arriving)
+    invariant if are_apart(moves) {
+      are_histories_moved(leaving, arriving, earlier, later, moves, done)
+    }
+
     invariant have_same_racks(earlier, leaving) and have_same_racks(later, arriving)
 
     edit source = bank_in(edit earlier[from.bank]).outlet.histories[from.index]
@@ -186,10 +212,13 @@ fn move_histories<P: Owned>(
 }
 
 fn move_taps<P: Owned>(earlier: [Berth<P>], edit later: [Berth<P>], moves: [TapMove]) {
-  claim have_same_racks(later, old later)
+  claim have_same_racks(later, old later) and have_same_histories(later, old later)
+  claim are_taps_moved(earlier, old later, later, moves, moves.size)
 
   spec arriving = later
-  for TapMove { from, to } in moves {
+  for done, TapMove { from, to } in moves {
+    invariant have_same_histories(later, arriving)
+      and are_taps_moved(earlier, arriving, later, moves, done)
     invariant have_same_racks(later, arriving)
 
     source = bank_in(earlier[from.bank]).outlet
@@ -200,10 +229,13 @@ fn move_taps<P: Owned>(earlier: [Berth<P>], edit later: [Berth<P>], moves: [TapM
 
 fn keep_parts<P: Owned>(edit earlier: [Berth<P>], edit later: [Berth<P>], kept: [Kept]) {
   claim are_kept(old earlier, old later, earlier, later, kept, kept.size)
+  claim are_outlets_kept(old earlier, old later, later, kept, kept.size)
 
   spec (leaving, arriving) = (earlier, later)
   for bank, parts in kept.first_items(earlier.size) {
     invariant are_kept(leaving, arriving, earlier, later, kept, bank)
+    invariant are_outlets_kept(leaving, arriving, later, kept, bank)
+    invariant every rest in bank..earlier.size { identical(earlier[rest], leaving[rest]) }
 
     if parts.is_whole() {
       swap(edit earlier[bank], edit later[bank])

@@ -4,14 +4,18 @@ part of plan
 
 // Whether it has the taps and the histories that its layout gives it, so that each tap's history is
 // long enough.
-pub spec fn Plan.is_wired(self) -> Bool {
-  @layout.has_sound_tails()
-    and @banks.size == @layout.banks.size
-    and every number, bank in @layout.banks {
-      outlet_in(@banks, number) is some(outlet)
-        and has_taps(outlet, bank.outlet)
-        and every strip in 0..outlet.histories.size { fits(outlet, bank.outlet, strip) }
-    }
+pub spec fn Plan.is_wired(self) -> Bool { are_wired(@layout, @banks) }
+
+spec fn are_wired<P: Owned>(layout: Layout, banks: [Berth<P>]) -> Bool {
+  layout.has_sound_tails()
+    and banks.size == layout.banks.size
+    and every number, bank in layout.banks { is_wired_as(outlet_in(banks, number), bank.outlet) }
+}
+
+spec fn is_wired_as(found: Outlet?, layout: OutletLayout) -> Bool {
+  found is some(outlet)
+    and has_taps(outlet, layout)
+    and every strip in 0..outlet.histories.size { fits(outlet, layout, strip) }
 }
 
 // Whether it was made to take over the delays of a plan with that layout, and hasn't yet.
@@ -29,18 +33,23 @@ pub spec fn Plan.is_wired_after(self, before: Layout) -> Bool {
 // Whether each wire that `playing` had too has kept the newest samples that fit, after silence if
 // its delay has grown, and each new wire is silent.
 pub spec fn Plan.has_delays_of(self, playing: Plan<P>) -> Bool {
-  every to: TapPlace {
-    if tap_at(@layout, to) is some(tap) {
-      waiting = waiting_in(@banks, to)
-      if any from: TapPlace { is_same_wire(playing.layout, @layout, from, to) } {
-        any from: TapPlace {
-          is_same_wire(playing.layout, @layout, from, to)
-            and waiting == resized(waiting_in(playing.banks, from), tap.delay)
-        }
-      } else {
-        waiting == resized([], tap.delay)
-      }
+  every to: TapPlace { has_delay_of(@layout, @banks, to, playing) }
+}
+
+spec fn has_delay_of<P: Owned>(
+  layout: Layout,
+  banks: [Berth<P>],
+  to: TapPlace,
+  playing: Plan<P>,
+) -> Bool {
+  tap = tap_at(layout, to) else return true
+  if any from: TapPlace { is_same_wire(playing.layout, layout, from, to) } {
+    any from: TapPlace {
+      is_same_wire(playing.layout, layout, from, to)
+        and waiting_in(banks, to) == resized(waiting_in(playing.banks, from), tap.delay)
     }
+  } else {
+    waiting_in(banks, to) == resized([], tap.delay)
   }
 }
 

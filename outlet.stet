@@ -68,8 +68,15 @@ pub data Outlet { histories: List<History> = [], sends: List<Send> = [], frames_
 // Carries on a wire from the last version, whose outlet had played that many frames. A delay that
 // has grown plays silence first, and one that has shrunk skips the oldest.
 pub fn Tap.continue_from(edit self, earlier: Tap, played: Size) {
-  claim @strip == old @strip and @delay == old @delay
-  claim every before: History {
+  claim @strip == old @strip and @delay == old @delay and @carries_on(earlier, played)
+
+  in_flight = earlier.delay - max(earlier.silence - played, 0)
+  @silence = max(@delay - in_flight, 0)
+}
+
+// Whether it has what was waiting on `earlier`, resized, provided that its history carries on too.
+pub spec fn Tap.carries_on(self, earlier: Tap, played: Int) -> Bool {
+  every before: History {
     every after: History {
       if @delay <= after.longest_delay()
           and earlier.delay <= before.longest_delay()
@@ -78,9 +85,16 @@ pub fn Tap.continue_from(edit self, earlier: Tap, played: Size) {
       }
     }
   }
+}
 
-  in_flight = earlier.delay - max(earlier.silence - played, 0)
-  @silence = max(@delay - in_flight, 0)
+// Whether it has the same taps in the same parts, apart from their silences.
+pub spec fn Outlet.has_wires_of(self, other: Outlet) -> Bool {
+  @sends.size == other.sends.size and every number, send in @sends {
+    twin = other.sends[number]
+    send.ends == twin.ends and send.taps.size == twin.taps.size and every at, tap in send.taps {
+      tap.strip == twin.taps[at].strip and tap.delay == twin.taps[at].delay
+    }
+  }
 }
 
 // The newest samples that fit in that size, after enough silence to fill it.

@@ -1,11 +1,11 @@
 // One version of the graph, ready to run. Whatever it will need is allocated when it's made.
 
-part adoption, delays, seating, proofs/adoption
+part adoption, delays, seating, proofs/adoption, proofs/delays
 
 import ./bank { Bank, fits, has_taps, is_unplayed }
 import ./handover {
-  Handover, HistoryMove, Kept, ProcessorMove, TapMove, TapPlace, is_same_wire, tap_at, are_in_order,
-  carry, is_survivor,
+  Handover, HistoryMove, Kept, ProcessorMove, TapMove, TapPlace, is_same_tail, is_same_wire, tap_at,
+  are_in_order, carry, is_survivor,
 }
 import ./history { History }
 import ./layout { Layout, OutletLayout, Place, RackLayout }
