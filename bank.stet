@@ -185,12 +185,16 @@ pub simd fn Bank.run<P: Processor>(
   edit bench: Workbench,
 ) {
   claim @rack.layout == old @rack.layout and @rack.seats.size == old @rack.seats.size
+  claim @outlet.has_shape_of(old @outlet)
   claim never allocates
   claim never frees
 
   simd512.enable()
   if not @rack.layout.is_stock { @process_whole_block(frames, edit bench.tiles) }
+  spec before = @outlet
   for start in 0..frames by tile_size {
+    invariant @outlet.has_shape_of(before)
+
     count: Count = min(tile_size, frames - start)
     if @rack.layout.is_stock {
       @gather(frames, input, start, count, edit bench.tiles)

@@ -111,6 +111,12 @@ internal fn Engine.begin_block(edit self, frames: Size, input: [Sample]) -> (Blo
     @plan.version == playing.version
   }
 
+  claim if old @pending is some(next)
+      and playing.is_wired()
+      and next.is_wired_after(playing.layout) {
+    @plan.is_wired() and @plan.has_delays_of(playing)
+  }
+
   claim never allocates
   claim never frees
 

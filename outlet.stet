@@ -97,6 +97,15 @@ pub spec fn Outlet.has_wires_of(self, other: Outlet) -> Bool {
   }
 }
 
+// Whether its histories are the same sizes too.
+pub spec fn Outlet.has_shape_of(self, other: Outlet) -> Bool {
+  @has_wires_of(other)
+    and @histories.size == other.histories.size
+    and every strip, history in @histories {
+      history.longest_delay() == other.histories[strip].longest_delay()
+    }
+}
+
 // The newest samples that fit in that size, after enough silence to fill it.
 pub spec fn resized(samples: [Sample], size: Size) -> [Sample] {
   range_list(samples.size - size, samples.size).map(at => samples.get(at) else 0)
@@ -143,7 +152,7 @@ spec fn Send.is_filled_from(self, before: Send, start: Int, count: Int) -> Bool 
 // Sends one tile of each strip's output. `start` is where that comes in its block.
 pub simd fn Outlet.send(edit self, tiles: Tiles, start: Size, count: Count) {
   // The oldest `count` samples come out of each wire, and the others go on waiting in order.
-  claim @histories.size == old @histories.size
+  claim @has_shape_of(old self)
   claim every tap: Tap {
     if reaches(old @histories, tap) {
       reaches(@histories, tap)

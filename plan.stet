@@ -214,14 +214,14 @@ pub fn Plan.retire(edit self) -> List<Retired<P>> {
 pub fn Plan.begin_block(edit self, frames: Size, input: [Sample]) {
   require @is_between_blocks()
 
-  claim have_same_racks(@banks, old @banks)
+  claim have_same_racks(@banks, old @banks) and have_same_outlets(@banks, old @banks)
 
   spec before = @banks
   @frames = frames
   @unfinished = @banks.size
   @feeds_missing.copy_from(@feed_counts)
   for bank in reverse @front_banks..@banks.size {
-    invariant have_same_racks(@banks, before)
+    invariant have_same_racks(@banks, before) and have_same_outlets(@banks, before)
 
     if @feed_counts[bank] > 0 { continue }
     bank_in(edit @banks[bank]).copy_input(frames, input)
@@ -249,10 +249,19 @@ pub fn Plan.return_bank(edit self, number: Size, edit hand: Berth<P>) {
     other == number or has_same_rack(@banks[other], (old @banks)[other])
   }
 
+  claim every other in 0..@banks.size {
+    has_same_delays(
+      outlet_in(@banks, other),
+      if other == number { outlet_in([old hand], 0) } else { outlet_in(old @banks, other) },
+    )
+  }
+
   spec before = @banks
   edit bank = bank_in(edit hand)
+  spec outlet = bank.outlet
   for inlet, from in bank.routes.sources {
-    invariant have_same_racks(@banks, before)
+    invariant have_same_racks(@banks, before) and have_same_delays(@banks, before)
+    invariant has_same_delays(bank.outlet, outlet)
 
     swap(
       edit bank.inlets[inlet],
@@ -261,7 +270,8 @@ pub fn Plan.return_bank(edit self, number: Size, edit hand: Berth<P>) {
   }
 
   for send, destination in bank.routes.destinations {
-    invariant have_same_racks(@banks, before)
+    invariant have_same_racks(@banks, before) and have_same_delays(@banks, before)
+    invariant has_same_delays(bank.outlet, outlet)
 
     // The target can't have been lent, since it was still missing this.
     to = destination else continue

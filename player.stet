@@ -18,7 +18,7 @@ internal spec fn Player.follows(self, patch: Patch<P>) -> Bool {
   @is_whole() and @plan.layout == patch.last_layout()
 }
 
-spec fn Player.is_whole(self) -> Bool { @plan.is_whole() and @hand is none }
+spec fn Player.is_whole(self) -> Bool { @plan.is_whole() and @plan.is_wired() and @hand is none }
 
 // Commits a new patch as its first version.
 pub fn Player.new<P: Processor>(edit patch: Patch<P>) -> Player<P> uses nothing {
@@ -45,6 +45,7 @@ pub fn Player.commit(edit self, edit patch: Patch<P>) -> List<Retired<P>> uses n
   spec is_own_patch = (old self).follows(old patch)
 
   claim if is_own_patch { @follows(patch) and plan.are_different(result) }
+  claim if is_own_patch { @plan.has_delays_of(old @plan) }
   claim if is_own_patch {
     every number: Size {
       every processor: P {

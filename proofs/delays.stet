@@ -288,3 +288,19 @@ proof fn delays_arrive<P: Owned>(playing: Plan<P>, waiting: Plan<P>, stages: Sta
     history_arrives(playing, waiting, stages, Place { bank, index })
   }
 }
+
+// Whether they only differ in their parcels.
+spec fn have_same_delays<P: Owned>(banks: [Berth<P>], others: [Berth<P>]) -> Bool {
+  banks.size == others.size and every number in 0..banks.size {
+    has_same_delays(outlet_in(banks, number), outlet_in(others, number))
+  }
+}
+
+spec fn has_same_delays(now: Outlet?, before: Outlet?) -> Bool {
+  has_same_histories(now, before)
+    and if now is some(outlet) and before is some(other) {
+      every number, send in outlet.sends { send.taps == other.sends[number].taps }
+    } else {
+      true
+    }
+}
