@@ -89,7 +89,20 @@ test "through edits to a wide session, a player agrees with the plain model" (se
   set_time_limit(120s)
   var rng = random.new(seed)
   inputs = rng.choice([20, 20, 70, 140]) else panic("there are some")
-  format = Format { inputs, outputs: 3, max_frames: 70 }
+  expect_as_model(seed, edit rng, Format { inputs, outputs: 3, max_frames: 70 }, [
+    0, 5, 33, 64, 64, 70,
+  ])
+}
+
+test "in blocks of many tiles, a player agrees with the plain model" (seed: u64) {
+  set_time_limit(120s)
+  var rng = random.new(seed)
+  expect_as_model(seed, edit rng, Format { inputs: 6, outputs: 3, max_frames: 480 }, [
+    1, 129, 256, 333, 480,
+  ])
+}
+
+fn expect_as_model(seed: u64, edit rng: random.Rng, format: Format, block_sizes: [Size]) {
   var twins = Twins {
     patch: Patch.new(format),
     model: Model { format },
@@ -108,7 +121,7 @@ test "through edits to a wide session, a player agrees with the plain model" (se
   var player = Player.new(edit twins.patch)
   _ = twins.model.commit()
   for _ in 0..6 {
-    frames = rng.choice([0, 5, 33, 64, 64, 70]) else panic("there are some")
+    frames = rng.choice(block_sizes) else panic("there are some")
     input = made_up_sound(edit rng, format.inputs * frames)
     var output = List<Sample>.filled(format.outputs * frames, 99)
     player.render(frames, input, edit output)
