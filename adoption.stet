@@ -21,11 +21,6 @@ pub fn Plan.adopt(edit self, edit next: Plan<P>) {
   spec (playing, waiting) = (@banks, next.banks)
   prove if is_sound { are_one_to_one(next.handover.processors) }
   move_processors(edit @banks, edit next.banks, next.handover.processors)
-  prove if is_wired { are_apart(next.handover.histories) }
-  prove every place: Place {
-    identical(history_in(@banks, place), history_in(playing, place))
-      and identical(history_in(next.banks, place), history_in(waiting, place))
-  }
 
   move_histories(edit @banks, edit next.banks, next.handover.histories)
   spec (left, with_histories) = (@banks, next.banks)
@@ -74,13 +69,6 @@ pub fn Plan.adopt(edit self, edit next: Plan<P>) {
   }
 
   prove if is_sound { @is_labeled() }
-  prove if is_sound {
-    every place: Place {
-      if seat_in(waiting, place) is not none {
-        number_in(waiting, place) == after.processor_at(place)
-      }
-    }
-  }
 
   proof {
     places_of(before)
@@ -101,18 +89,8 @@ fn move_processors<P: Owned>(
 
   spec (leaving, arriving) = (earlier, later)
   for done, move in moves {
-    invariant have_same_seats(earlier, leaving) and have_same_seats(later, arriving)
-    invariant have_same_outlets(earlier, leaving) and have_same_outlets(later, arriving)
     invariant if are_one_to_one(moves) {
       are_exchanged(leaving, arriving, earlier, later, moves[..done])
-    }
-
-    prove every from: Place {
-      every to: Place {
-        carry(moves[..done + 1], from, to)
-            == (carry(moves[..done], from, to) or move.carries(from, to))
-          and (not carry(moves[..done + 1], from, to) or carry(moves, from, to))
-      }
     }
 
     prove if are_one_to_one(moves) {
@@ -234,8 +212,6 @@ fn keep_parts<P: Owned>(edit earlier: [Berth<P>], edit later: [Berth<P>], kept: 
   spec (leaving, arriving) = (earlier, later)
   for bank, parts in kept.first_items(earlier.size) {
     invariant are_kept(leaving, arriving, earlier, later, kept, bank)
-    invariant are_outlets_kept(leaving, arriving, later, kept, bank)
-    invariant every rest in bank..earlier.size { identical(earlier[rest], leaving[rest]) }
 
     if parts.is_whole() {
       swap(edit earlier[bank], edit later[bank])

@@ -63,7 +63,6 @@ fn new_rack<P: Owned>(layout: RackLayout, edit added: Map<Size, P>) -> Rack<P> {
   var seats = List<P?>()
   seats.reserve(layout.processors.size)
   for at, number in layout.processors {
-    invariant seats.size == at
     invariant if has_no_repeats(layout.processors) {
       every done in 0..at { identical(seats[done], before.get(layout.processors[done])) }
     }
@@ -191,10 +190,7 @@ pub simd fn Bank.run<P: Processor>(
 
   simd512.enable()
   if not @rack.layout.is_stock { @process_whole_block(frames, edit bench.tiles) }
-  spec before = @outlet
   for start in 0..frames by tile_size {
-    invariant @outlet.has_shape_of(before)
-
     count: Count = min(tile_size, frames - start)
     if @rack.layout.is_stock {
       @gather(frames, input, start, count, edit bench.tiles)

@@ -78,14 +78,8 @@ simd fn Effect.process_by_tiles(edit self, edit samples: [Sample]) {
   }
 
   simd512.enable()
-  spec first = self
   var work: Tile = [0; tile_size]
   for start in 0..samples.size by tile_size {
-    invariant if first is :limiter(before) and before.is_ready() {
-      @keeps_within(before.ceiling)
-        and every i in 0..min(start, samples.size) { Int(samples[i]).abs() <= before.ceiling }
-    }
-
     count: Count = min(tile_size, samples.size - start)
     tile.load(edit work, samples[start..start + count])
     match edit self {
@@ -109,10 +103,8 @@ inline fn amplify(edit samples: Tile, level: i32) {
     return
   }
 
-  prove Int(safe) * Int(level).abs() < 1 << 47 by { cases (level.abs() >> 16).bit_width() }
-  prove every sample in samples { scaled(sample, level).abs() < 1 << 31 } by {
-    mul_monotonic(Int(sample).abs(), safe, Int(level).abs())
-  }
+  prove Int(safe) * Int(level).abs() < 1 << 47
+  prove every sample in samples { scaled(sample, level).abs() < 1 << 31 }
 
   spec before = samples
   factor = Factor.new(level)

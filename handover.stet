@@ -47,22 +47,6 @@ pub fn between(before: Layout, after: Layout) -> Handover {
 
   racks = kept.map(parts => parts.rack)
   outlets = kept.map(parts => parts.outlet)
-  prove every from: Place {
-    every to: Place {
-      if is_survivor(before, after, from, to)
-          and (racks.get(from.bank) == true or racks.get(to.bank) == true) {
-        from == to
-      }
-    }
-  }
-
-  prove every from: Place {
-    every to: Place {
-      if is_same_tail(before, after, from, to) and outlets.get(from.bank) == true {
-        after.tail_at(from) == before.tail_at(from) and from == to
-      }
-    }
-  }
 
   Handover {
     kept,
@@ -97,20 +81,8 @@ fn processor_moves(before: Layout, after: Layout, is_kept: [Bool]) -> List<Proce
   places = changed_seats(before, is_kept)
   var moves = List<ProcessorMove>()
   for bank, outline in after.banks {
-    invariant are_in_order(moves) and every move in moves { move.to.bank < bank }
-    invariant every from: Place {
-      every to: Place {
-        carry(moves, from, to)
-          == (to.bank < bank
-            and is_kept.get(to.bank) != true
-            and after.processor_at(to) is some(number)
-            and places.get(number) == from)
-      }
-    }
-
     if is_kept.get(bank) == true { continue }
     for index, processor in outline.rack.processors {
-      invariant are_in_order(moves) and every move in moves { move.ends_by(bank, index) }
       invariant every from: Place {
         every to: Place {
           carry(moves, from, to)
@@ -141,15 +113,6 @@ fn changed_seats(layout: Layout, is_kept: [Bool]) -> Map<Size, Place> {
 
   var places = Map<Size, Place>()
   for bank, outline in layout.banks {
-    invariant every number: Size {
-      every place: Place {
-        (places.get(number) == place)
-          == (place.bank < bank
-            and layout.processor_at(place) == number
-            and is_kept.get(place.bank) != true)
-      }
-    }
-
     if is_kept.get(bank) == true { continue }
     for index, processor in outline.rack.processors {
       invariant every number: Size {
@@ -183,8 +146,6 @@ fn add_move(edit moves: List<ProcessorMove>, from: Place, to: Place) {
   } else {
     moves.push(ProcessorMove { from, to, count: 1 })
   }
-
-  prove moves[moves.size - 1].carries(from, to)
 }
 
 fn ProcessorMove.goes_on_to(self, from: Place, to: Place) -> Bool {
@@ -211,21 +172,6 @@ fn history_moves(before: Layout, after: Layout, is_kept: [Bool]) -> List<History
   places = changed_tails(before, is_kept)
   var moves = List<HistoryMove>()
   for bank, outline in after.banks {
-    invariant every at, move in moves {
-      move.to.bank < bank
-        and move.is_between(before, after, is_kept)
-        and every earlier in 0..at { moves[earlier].to.is_before(move.to) }
-    }
-
-    invariant every to: Place {
-      if to.bank < bank
-          and is_kept.get(to.bank) != true
-          and after.tail_at(to) is some(tail)
-          and places.has(tail.node) {
-        any move in moves { move.to == to }
-      }
-    }
-
     if is_kept.get(bank) == true { continue }
     for index, tail in outline.outlet.tails {
       invariant every at, move in moves {
@@ -266,24 +212,8 @@ fn changed_tails(layout: Layout, is_kept: [Bool]) -> Map<Label, Place> {
 
   var places = Map<Label, Place>()
   for bank, outline in layout.banks {
-    invariant every node, place in places {
-      layout.tail_at(place)?.node == node and is_kept.get(place.bank) != true
-    }
-
-    invariant every place: Place {
-      if place.bank < bank
-          and layout.tail_at(place) is some(tail)
-          and is_kept.get(place.bank) != true {
-        places.has(tail.node)
-      }
-    }
-
     if is_kept.get(bank) == true { continue }
     for index, tail in outline.outlet.tails {
-      invariant every node, place in places {
-        layout.tail_at(place)?.node == node and is_kept.get(place.bank) != true
-      }
-
       invariant every place: Place {
         if place.is_before(Place { bank, index })
             and layout.tail_at(place) is some(other)
@@ -315,7 +245,6 @@ fn tap_moves(before: Layout, after: Layout, is_kept: [Bool]) -> List<TapMove> {
   var moves = List<TapMove>()
   wires = delayed_wires(after, is_kept)
   for at, (wire, to) in wires {
-    invariant every move in moves { move.is_between(before, after, is_kept) }
     invariant every done in 0..at {
       if places.has(wires[done].0) {
         any move in moves { move.to == wires[done].1 }
@@ -349,12 +278,8 @@ fn delayed_wires(layout: Layout, is_kept: [Bool]) -> List<(Ends, TapPlace)> {
 
   var wires = List<(Ends, TapPlace)>()
   for bank, outline in layout.banks {
-    invariant lists_wires(wires, layout, is_kept, bank, 0, 0)
-
     if is_kept.get(bank) == true { continue }
     for send, SendLayout { taps, .. } in outline.outlet.sends {
-      invariant lists_wires(wires, layout, is_kept, bank, send, 0)
-
       for tap, wire in taps {
         invariant lists_wires(wires, layout, is_kept, bank, send, tap)
 

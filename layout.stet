@@ -181,8 +181,6 @@ fn add_banks(edit banks: List<BankLayout>, wiring: Wiring, all: Strips) -> List<
 
   var places = List<Place>(), rank_end: Size = 0, size: Size = 0
   while places.size < all.strips.size {
-    invariant places.size <= rank_end <= all.strips.size and are_placed(banks, wiring, all, places)
-    invariant every bank in banks { bank.is_unwired() }
     invariant seat_each_once(banks) and have_no_other_strips(banks, places)
     invariant every number: Size { have(banks, number) == all.has(number, places.size) }
 
@@ -282,8 +280,6 @@ fn add_sends(edit banks: [BankLayout], from: Size, edit wires: [Wire]) {
   wires.sort_by_int(each => each.order)
   var first: Size = 0
   while first < wires.size {
-    invariant first <= wires.size
-    invariant have_same_strips(banks, before) and have_room(banks) and are_joined(banks)
     invariant every number, bank in banks {
       every wire: Wire {
         bank.has_wire(wire)
@@ -330,9 +326,7 @@ fn make_room(edit tails: [Tail], wires: [Wire]) {
 
   claim every each in wires { has_room(tails, each.tap) }
 
-  for at, Wire { tap, .. } in wires {
-    invariant every k in 0..at { has_room(tails, wires[k].tap) }
-
+  for Wire { tap, .. } in wires {
     edit tail = tails[tap.strip]
     tail.capacity = max(tail.capacity, history.capacity_for(tap.delay))
   }

@@ -49,10 +49,7 @@ pub fn Send.new(take taps: List<Tap>, take ends: List<Size>, take parcel: Parcel
   claim result.taps == taps and result.ends == ends and identical(result.parcel, parcel)
 
   var most_taps: Size = 0, first: Size = 0
-  for part, end in ends {
-    invariant first == first_of(ends, part) and most_taps <= max_chains
-    invariant every done in 0..part { 0 <= ends[done] - first_of(ends, done) <= most_taps }
-
+  for end in ends {
     if not (first <= end <= first + max_chains) {
       panic("a part has more taps than there are strips")
     }
@@ -183,35 +180,9 @@ pub simd fn Outlet.send(edit self, tiles: Tiles, start: Size, count: Count) {
 
   simd512.enable()
   spec earlier = self
-  spec before = @histories
-  for strip, edit history in @histories {
-    invariant every done in 0..strip {
-      follows(@histories[done], before[done], tiles[done][..count])
-    }
+  for strip, edit history in @histories { history.write(tiles[strip], count) }
 
-    invariant every left in strip..before.size { identical(@histories[left], before[left]) }
-
-    history.write(tiles[strip], count)
-  }
-
-  for number, edit send in @sends {
-    invariant every left in number..@sends.size { identical(@sends[left], earlier.sends[left]) }
-    invariant every done in 0..number {
-      @sends[done].is_filled_from(earlier.sends[done], start, count)
-        and every part in 0..@sends[done].ends.size {
-          every i in 0..count {
-            @sends[done].parcel.sum_at(part, start, i) == earlier.coming_out(
-              @sends[done].taps,
-              first_of(@sends[done].ends, part),
-              @sends[done].ends[part],
-              tiles,
-              count,
-              i,
-            )
-          }
-        }
-    }
-
+  for edit send in @sends {
     send.fill(@histories, @frames_played, start, count)
     prove every part in 0..send.ends.size {
       every i in 0..count {
@@ -302,7 +273,6 @@ inline fn Send.fill(edit self, histories: [History], played: Size, start: Size, 
     }
   } by {
     sum_is_bounded(@taps, histories, played, count, first_of(@ends, part), @ends[part], i, peak)
-    mul_monotonic(@ends[part] - first_of(@ends, part), @most_taps, peak)
   }
 
   if start == 0 { @parcel.bound = 0 }
@@ -360,17 +330,9 @@ simd fn Send.find_carries(
   }
 
   simd512.enable()
-  spec before = self
   var first: Size = 0
   for part, end in @ends {
     invariant first == first_of(@ends, part)
-    invariant every at in 0..offset { @parcel.carries.get(at) == before.parcel.carries.get(at) }
-    invariant every done in 0..part {
-      every i in 0..count {
-        @parcel.carries.get(offset + done * tile_size + i) is some(carry)
-          and carry == carry_of(before.exact(histories, played, count, done, i))
-      }
-    }
 
     var total = [[0; row_size]; rows_in_tile]
     for at, tap in @taps[first..end] {

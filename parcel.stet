@@ -114,10 +114,6 @@ pub simd fn mix(parcels: [Parcel], start: Size, edit tiles: Tiles, strip_count: 
   simd512.enable()
   if parcels.sum(parcel => parcel.bound) > Sample.max_value() {
     for first in 0..strip_count by loud_group {
-      invariant every strip in 0..min(first, strip_count) {
-        is_mixed(tiles[strip], parcels, strip, start)
-      }
-
       mix_loud(parcels, start, first, edit tiles[first..min(first + loud_group, strip_count)])
     }
   } else {
@@ -131,24 +127,11 @@ inline fn mix_quiet(parcels: [Parcel], start: Size, edit tiles: Tiles, strip_cou
 
   claim every strip in 0..strip_count { is_mixed(tiles[strip], parcels, strip, start) }
 
-  for done, edit total in tiles[..strip_count] {
-    invariant every strip in 0..done {
-      every i in 0..tile_size { tiles[strip][i] == 0 }
-    }
-
+  for edit total in tiles[..strip_count] {
     for at in 0..tile_size by row_size { put_row(edit total, at, [0; row_size]) }
   }
 
   for done, parcel in parcels {
-    invariant every strip in 0..strip_count {
-      every i in 0..tile_size {
-        if keep_bounds(parcels, start, i) {
-          tiles[strip][i] == so_far(parcels, done, 0, strip, start, i)
-        }
-      }
-    }
-
-    prove parcel.bound <= bound_of(parcels)
     sums = parcel.sums[parcel.position(0, start)..]
     for part, target in parcel.targets {
       invariant every strip in 0..strip_count {
@@ -159,7 +142,6 @@ inline fn mix_quiet(parcels: [Parcel], start: Size, edit tiles: Tiles, strip_cou
         }
       }
 
-      proof one_more_part(parcels, done, part, start)
       add_wrapping(edit tiles[target], sums.chunk(part, tile_size))
     }
 
@@ -198,14 +180,6 @@ simd fn mix_loud(parcels: [Parcel], start: Size, first: Size, edit tiles: [Tile]
   simd512.enable()
   var totals = [[0; tile_size]; loud_group]
   for done, parcel in parcels {
-    invariant every at in 0..tiles.size {
-      every i in 0..tile_size {
-        if keep_bounds(parcels, start, i) {
-          totals[at][i] == so_far(parcels, done, 0, first + at, start, i)
-        }
-      }
-    }
-
     for part, strip in parcel.targets {
       invariant every at in 0..tiles.size {
         every i in 0..tile_size {
@@ -215,18 +189,13 @@ simd fn mix_loud(parcels: [Parcel], start: Size, first: Size, edit tiles: [Tile]
         }
       }
 
-      proof one_more_part(parcels, done, part, start)
       if first <= strip < first + tiles.size {
         parcel.add_part(part, start, edit totals[strip - first])
       }
     }
-
-    proof one_more_parcel(parcels, done, start)
   }
 
   for strip, edit mixed in tiles {
-    invariant every at in 0..strip { is_mixed(tiles[at], parcels, first + at, start) }
-
     for i in 0..tile_size { mixed[i] = clip(totals[strip][i]) }
   }
 }
@@ -242,23 +211,6 @@ inline fn Parcel.add_part(self, part: Size, start: Size, edit total: [Int; tile_
   for i, sum in @sums[at..at + tile_size] { total[i] = total[i] +% Int(sum) }
   if not @is_loud() { return }
   for i, carry in @carries[at..at + tile_size] { total[i] = total[i] +% (Int(carry) * (1 << 32)) }
-}
-
-proof fn one_more_part(parcels: [Parcel], done: Size, part: Size, start: Size) {
-  require done < parcels.size, part < parcels[done].targets.size
-
-  claim every strip: Size {
-    every i in 0..tile_size {
-      added = if strip == parcels[done].targets[part] {
-        parcels[done].sum_at(part, start, i)
-      } else {
-        0
-      }
-
-      so_far(parcels, done, part + 1, strip, start, i)
-        == so_far(parcels, done, part, strip, start, i) + added
-    }
-  }
 }
 
 proof fn one_more_parcel(parcels: [Parcel], done: Size, start: Size) {

@@ -58,7 +58,8 @@ pub type Plan<P: Owned> {
 // Only then can it be replaced or retired, or its output be read.
 pub inline fn Plan.is_between_blocks(self) -> Bool { @unfinished == 0 and @lent == 0 }
 
-// Seats the processors in `added`. The other seats stay empty until the plan is adopted.
+// Seats the processors in `added`. The other seats stay empty until the plan is adopted, in place
+// of one whose layout is `before`.
 pub fn Plan.new<P: Owned>(
   version: Size,
   format: Format,
@@ -68,16 +69,14 @@ pub fn Plan.new<P: Owned>(
   before: ProofOnly<Layout>,
 ) -> Plan<P> {
   proved require layout.seats_each_once() and handover.is_between(before, layout)
+  proved require layout.has_sound_tails() and handover.has_delays_between(before, layout)
   proved require every number: Size {
     added.has(number) == (layout.has(number) and not before.has(number))
   }
 
-  proved require layout.has_sound_tails() and handover.has_delays_between(before, layout)
-
-  claim result.is_wired_after(before) and (result.is_wired() or not before.banks.is_empty())
   claim result.version == version and result.layout == layout and result.is_between_blocks()
-  claim result.is_next_after(before) and result.is_labeled()
-  claim if before.banks.is_empty() { result.is_whole() }
+  claim result.is_next_after(before) and result.is_wired_after(before) and result.is_labeled()
+  claim if before.banks.is_empty() { result.is_whole() and result.is_wired() }
   claim every number: Size {
     every processor: P {
       result.holds(number, processor) == identical(added.get(number), some(processor))
@@ -192,7 +191,6 @@ pub fn Plan.retire(edit self) -> List<Retired<P>> {
   for number, edit berth in @banks {
     invariant have_same_seats(@banks, before)
       and is_retired_to(Place { bank: number, index: 0 }, before, @banks, retired)
-    invariant if is_labeled { are_different(retired) }
 
     edit bank = berth else continue
     for at, edit seat in bank.rack.seats {
@@ -200,7 +198,6 @@ pub fn Plan.retire(edit self) -> List<Retired<P>> {
         and is_retired_to(Place { bank: number, index: at }, before, @banks, retired)
       invariant if is_labeled { are_different(retired) }
 
-      prove identical(seat, seat_in(@banks, Place { bank: number, index: at }))
       processor = seat.take() else continue
       prove number_in(before, Place { bank: number, index: at })
         == bank.rack.layout.processors.get(at)
@@ -216,13 +213,10 @@ pub fn Plan.begin_block(edit self, frames: Size, input: [Sample]) {
 
   claim have_same_racks(@banks, old @banks) and have_same_outlets(@banks, old @banks)
 
-  spec before = @banks
   @frames = frames
   @unfinished = @banks.size
   @feeds_missing.copy_from(@feed_counts)
   for bank in reverse @front_banks..@banks.size {
-    invariant have_same_racks(@banks, before) and have_same_outlets(@banks, before)
-
     if @feed_counts[bank] > 0 { continue }
     bank_in(edit @banks[bank]).copy_input(frames, input)
     @mark_ready(bank)
@@ -256,11 +250,9 @@ pub fn Plan.return_bank(edit self, number: Size, edit hand: Berth<P>) {
     )
   }
 
-  spec before = @banks
   edit bank = bank_in(edit hand)
   spec outlet = bank.outlet
   for inlet, from in bank.routes.sources {
-    invariant have_same_racks(@banks, before) and have_same_delays(@banks, before)
     invariant has_same_delays(bank.outlet, outlet)
 
     swap(
@@ -270,9 +262,6 @@ pub fn Plan.return_bank(edit self, number: Size, edit hand: Berth<P>) {
   }
 
   for send, destination in bank.routes.destinations {
-    invariant have_same_racks(@banks, before) and have_same_delays(@banks, before)
-    invariant has_same_delays(bank.outlet, outlet)
-
     // The target can't have been lent, since it was still missing this.
     to = destination else continue
     swap(edit bank.outlet.sends[send].parcel, edit bank_in(edit @banks[to.bank]).inlets[to.index])

@@ -90,26 +90,12 @@ pub inline fn Factor.cut(self, row: Row) -> Row {
 
   var wholes = [Sample(0); row_size]
   for k in 0..row_size { wholes[k] = row[k] & (0 - @whole) }
-  prove every k in 0..row_size { wholes[k] == row[k] *% @whole } by { cases @whole == 0 }
-  prove every k in 0..row_size {
-    scaled(row[k], @level).abs() <= Int(row[k]).abs()
-      and (row[k] < 0 or scaled(row[k], @level) >= 0)
-      and (row[k] > 0 or scaled(row[k], @level) <= 0)
-  } by {
-    only_turns_down(row[k], @level)
-  }
 
   @add_parts(row, wholes)
 }
 
 pub spec fn is_exact(answer: Sample, sample: Sample, level: Int) -> Bool {
   answer == scaled(sample, level) or not (-(1 << 31) <= scaled(sample, level) < 1 << 31)
-}
-
-pub proof fn only_turns_down(sample: Int, level: Int) {
-  require 0 <= level <= unity
-
-  claim min(sample, 0) <= scaled(sample, level) <= max(sample, 0)
 }
 
 inline fn Factor.add_parts(self, row: Row, wholes: Row) -> Row {
@@ -130,20 +116,18 @@ inline fn Factor.add_part(self, k: Size, sample: Sample, whole: Sample) -> Sampl
 
   spec high_half = Int(sample) >> 16
   spec low_half = Int(sample) - high_half * 0x10000
-  spec up = if (sample < 0) == (@level < 0) { 0 } else { unity - 1 }
   prove i16.wrap(sample ^ sign_bits) == low_half - 0x8000
   prove i16.wrap(@for_low_half[k]) == @part and @for_low_half[k] >> 16 == 0
-  prove i16.wrap(@for_high_half[k]) == 0 and @for_high_half[k] >> 16 == @part
 
   rounding = if sample < 0 { @below_zero } else { @from_zero }
   low = dot(sample ^ sign_bits, @for_low_half[k]) +% rounding
   prove dot(sample ^ sign_bits, @for_low_half[k]) == (low_half - 0x8000) * @part
-  prove -(1 << 31) <= low_half * @part <= (1 << 31) - unity
+
+  // Rounding toward 0 is rounding up or down, by the product's sign, and only the low half has any.
+  spec up = if (sample < 0) == (@level < 0) { 0 } else { unity - 1 }
   prove low == low_half * @part + up
-  prove dot(sample, @for_high_half[k]) == high_half * @part
-  prove scaled(sample, @level) == (sample * @level + up) >> 16
-  prove sample * @level == (sample * @whole + high_half * @part) * unity + low_half * @part
   prove scaled(sample, @level) == sample * @whole + high_half * @part + (low >> 16)
+
   dot(sample, @for_high_half[k]) +% (whole +% (low >> 16))
 }
 

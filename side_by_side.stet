@@ -282,12 +282,6 @@ inline fn LimiterLanes.turn_down(
   var level = @level, left = copy @left_in_lap, this_lap = @peak_this_lap, last_lap = @peak_last_lap
   var lowest = [u32(0); row_size], dividend = [F32(0); row_size], low_bits = [u32(0); row_size]
   for k in 0..row_size {
-    invariant every j in 0..k {
-      lowest[j] == max(@ceiling[j], 1)
-        and identical(dividend[j], dividend_of(@ceiling[j]))
-        and low_bits[j] == low_bits_of(@ceiling[j])
-    }
-
     lowest[k] = lowest_peak(@ceiling[k])
     dividend[k] = dividend_of(@ceiling[k])
     low_bits[k] = low_bits_of(@ceiling[k])
@@ -323,10 +317,6 @@ inline fn LimiterLanes.turn_down(
     start = square * row_size
     for i in 0..min(row_size, count - start) {
       invariant every j in 0..row_size {
-        @has_heard(frames, j, start + i, level[j], this_lap[j], last_lap[j], left[j])
-      }
-
-      invariant every j in 0..row_size {
         every done in 0..i {
           if @lane(j).is_valid() {
             levels[done][j] == @lane(j).after(column(frames, j), start + done + 1).level
@@ -352,7 +342,6 @@ inline fn LimiterLanes.turn_down(
         last_lap[k] = if has_ended { this_lap[k] } else { last_lap[k] }
         this_lap[k] = if has_ended { lowest[k] } else { this_lap[k] }
         left[k] = if has_ended { @lap_size[k] } else { left[k] - 1 }
-        prove @has_heard(frames, k, start + i + 1, level[k], this_lap[k], last_lap[k], left[k])
       }
 
       levels[i] = level
@@ -419,10 +408,6 @@ inline fn turn_into_frames(tiles: Tiles, lanes: Lanes, edit frames: Frames, coun
   }
 
   for square in 0..count.ceil_div(row_size) {
-    invariant every i in 0..square * row_size {
-      every k in 0..row_size { frames[i][k] == tiles[lanes[k]][i] }
-    }
-
     start = square * row_size
     var rows = [[Sample(0); row_size]; row_size]
     for lane in 0..row_size { rows[lane] = row_at(tiles[lanes[lane]], start) }

@@ -49,7 +49,6 @@ pub fn cut(wiring: Wiring) -> Strips {
       strip.is_run_of(wiring, all.processors) and strip.head < slot
     }
 
-    invariant have_different_heads(all.strips)
     invariant every head in 0..slot {
       if node_in(wiring.sockets, head) is not none and previous(wiring, head) is none {
         any strip in all.strips { strip.head == head }

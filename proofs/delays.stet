@@ -168,11 +168,7 @@ proof fn history_arrives<P: Owned>(
     }
   }
 
-  if waiting.handover.keeps_outlet(to.bank) {
-    prove playing.layout.tail_at(to) == waiting.layout.tail_at(to)
-    prove identical(history_in(stages.left, to), history_in(playing.banks, to))
-    prove identical(history_in(stages.arrived, to), history_in(playing.banks, to))
-  } else {
+  if waiting.handover.keeps_outlet(to.bank) {} else {
     prove identical(history_in(stages.arrived, to), history_in(stages.with_histories, to))
   }
 }
@@ -182,8 +178,6 @@ proof fn taps_arrive<P: Owned>(playing: Plan<P>, waiting: Plan<P>, stages: Stage
 
   claim outlet_in(stages.arrived, bank) is some(outlet)
     and has_taps(outlet, waiting.layout.banks[bank].outlet)
-
-  cases waiting.handover.keeps_outlet(bank)
 }
 
 proof fn tap_is_in_reach<P: Owned>(layout: Layout, banks: [Berth<P>], place: TapPlace) {
@@ -245,22 +239,15 @@ proof fn wire_arrives<P: Owned>(
   tap_is_in_reach(waiting.layout, stages.arrived, to)
   if tap_in(stages.arrived, to) is some(tap) {
     strip = Place { bank: to.bank, index: tap.strip }
-    history_arrives(playing, waiting, stages, strip)
     if waiting.handover.keeps_outlet(to.bank) {
       prove tap_at(playing.layout, to) == tap_at(waiting.layout, to)
       prove playing.layout.tail_at(strip) == waiting.layout.tail_at(strip)
       prove identical(history_in(stages.left, strip), history_in(playing.banks, strip))
-      prove waiting_in(stages.arrived, to) == waiting_in(playing.banks, to)
-      prove waiting_in(stages.arrived, to) == resized(waiting_in(playing.banks, to), tap.delay)
-      prove tap.delay == 0 or is_same_wire(playing.layout, waiting.layout, to, to)
     } else if waiting.handover.taps.first_where(
       move => move.to == to and is_continued(stages.left, stages.with_taps, move)
     ) is some(move) {
       moved_wire_arrives(playing, waiting, stages, move)
     } else {
-      prove every move in waiting.handover.taps { move.to != to }
-      prove tap_in(stages.arrived, to) == tap_in(waiting.banks, to)
-      prove tap.silence == tap.delay and played_in(stages.arrived, to.bank) == 0
       prove waiting_in(stages.arrived, to) == resized([], tap.delay)
     }
   }
@@ -275,24 +262,11 @@ proof fn delays_arrive<P: Owned>(playing: Plan<P>, waiting: Plan<P>, stages: Sta
   }
 
   prove every bank, outline in waiting.layout.banks {
-    outlet_in(stages.arrived, bank) is some(outlet) and has_taps(outlet, outline.outlet)
-  } by {
-    taps_arrive(playing, waiting, stages, bank)
-  }
-
-  prove every bank, outline in waiting.layout.banks {
     every index in 0..outline.outlet.tails.size {
       outlet_in(stages.arrived, bank) is some(outlet) and fits(outlet, outline.outlet, index)
     }
   } by {
     history_arrives(playing, waiting, stages, Place { bank, index })
-  }
-}
-
-// Whether they only differ in their parcels.
-spec fn have_same_delays<P: Owned>(banks: [Berth<P>], others: [Berth<P>]) -> Bool {
-  banks.size == others.size and every number in 0..banks.size {
-    has_same_delays(outlet_in(banks, number), outlet_in(others, number))
   }
 }
 

@@ -10,13 +10,11 @@ proof fn estimate_is_close(ceiling: Sample, peak: u32) {
   claim estimate * peak <= ceiling * unity < (estimate + 2) * peak
 
   quotient = dividend_of(ceiling) / F32(peak)
+
+  // The rounded quotient is never over the true one, and is less than a half under it.
   exact = F64(ceiling) * 65536.0
-  prove 0.0 <= F64(quotient) <= 65536.0
-  prove F64(quotient) * F64(peak) <= exact
-  prove (F64(quotient) + 0.5) * F64(peak) >= exact
+  prove F64(quotient) * F64(peak) <= exact <= (F64(quotient) + 0.5) * F64(peak)
   prove F64(estimate) <= F64(quotient) <= F64(estimate) + 1.0
-  prove F64(estimate) * F64(peak) <= exact + 0.5
-  prove (F64(estimate) + 1.75) * F64(peak) >= exact
 }
 
 proof fn division_is_exact(ceiling: Sample, peak: u32) {

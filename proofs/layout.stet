@@ -32,6 +32,4 @@ proof fn same_strips_have_same_tails(banks: [BankLayout], others: [BankLayout]) 
   require have_same_strips(banks, others), have_different_tails(others)
 
   claim have_different_tails(banks)
-
-  prove every place: Place { tail_in(banks, place)?.node == tail_in(others, place)?.node }
 }

@@ -65,8 +65,5 @@ proof fn each_processor_is_in_one_strip(wiring: Wiring, all: Strips) {
   } by {
     at = all.strip_at[head_of(wiring, slot)]
     run_has_all_of_its_nodes(wiring, all.strips[at].tail, slot)
-    prove if node_in(wiring.sockets, slot) is some(:processor(number)) {
-      all.processors_of(at).has(number)
-    }
   }
 }

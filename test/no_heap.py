@@ -1,6 +1,6 @@
 #!/usr/bin/env python3
-# Counts what the audio threads ask of the heap, on real threads under callgrind. This covers what the
-# compiler's check can't see into: the lock, the polling, the sleeps and the wakes.
+# Counts what the audio threads ask of the heap, on real threads under callgrind. This covers what
+# the compiler's check can't see into: the lock, the polling, the sleeps and the wakes.
 
 import collections
 import glob
@@ -55,7 +55,7 @@ def calls_of(counts, name):
 
 
 def heap_use(counts):
-    """The calls that an audio thread shouldn't have made. Housekeeping is let off (see NOTES.md)."""
+    """The calls that an audio thread shouldn't make. Housekeeping is let off (see NOTES.md)."""
     found, growth = collections.Counter(), collections.Counter()
     for chain, count in counts.items():
         if PROGRAM_HEAP.match(chain[0]):
