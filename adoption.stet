@@ -17,62 +17,20 @@ pub fn Plan.adopt(edit self, edit next: Plan<P>) {
   claim if is_sound { @has_taken_over(old self, old next, next) }
   claim if is_wired { @is_wired() and @has_delays_of(old self) }
 
-  spec (earlier, later) = (self, next)
-  spec (playing, waiting) = (@banks, next.banks)
+  spec (playing, waiting) = (self, next)
   prove if is_sound { are_one_to_one(next.handover.processors) }
   move_processors(edit @banks, edit next.banks, next.handover.processors)
-
+  spec (unseated, seated) = (@banks, next.banks)
   move_histories(edit @banks, edit next.banks, next.handover.histories)
   spec (left, with_histories) = (@banks, next.banks)
   move_taps(@banks, edit next.banks, next.handover.taps)
   spec with_taps = next.banks
   keep_parts(edit @banks, edit next.banks, next.handover.kept)
-  proof if is_wired {
-    delays_arrive(earlier, later, Stages { left, with_histories, with_taps, arrived: next.banks })
-  }
 
-  prove if is_sound { next.is_whole() }
-  prove if is_sound {
-    every from: Place {
-      every to: Place {
-        if is_survivor(before, after, from, to) {
-          identical(seat_in(next.banks, to), seat_in(playing, from))
-            and seat_in(@banks, from) is none
-        }
-      }
-    }
-  }
-
-  prove if is_sound {
-    every to: Place {
-      if after.processor_at(to) is some(number) and not before.has(number) {
-        identical(seat_in(next.banks, to), seat_in(waiting, to))
-          and number_in(waiting, to) == number
-      }
-    }
-  }
-
-  prove if is_sound {
-    every from: Place {
-      if before.processor_at(from) is some(number) and not after.has(number) {
-        identical(seat_in(@banks, from), seat_in(playing, from))
-          and number_in(@banks, from) == number
-      }
-    }
-  }
-
-  prove if is_sound {
-    every place: Place {
-      number_in(next.banks, place) == after.processor_at(place)
-        and number_in(playing, place) == before.processor_at(place)
-    }
-  }
-
-  prove if is_sound { @is_labeled() }
-
-  proof {
-    places_of(before)
-    places_of(after)
+  spec stages = Stages { left, with_histories, with_taps, arrived: next.banks }
+  proof if is_wired { delays_arrive(playing, waiting, stages) }
+  proof if is_sound {
+    processors_arrive(playing, waiting, unseated, seated, stages, self, next)
   }
 
   swap(edit self, edit next)
