@@ -41,6 +41,11 @@ pub fn Patch.new<P: Processor>(format: Format) -> Patch<P> uses nothing {
 }
 
 pub fn Patch.add<P: Processor>(edit self, take processor: P) -> Node uses nothing {
+  claim result is :processor(number) and @added.has(number) and not (old self).has(number)
+  claim every number: Size {
+    @has(number) == ((old self).has(number) or result == :processor(number))
+  }
+
   var newcomer = take processor
   latency = newcomer.latency()
   node = @wiring.add(latency, is_just_a_stock_effect(edit newcomer, latency))
@@ -63,6 +68,11 @@ fn is_just_a_stock_effect<P: Processor>(edit processor: P, latency: Size) -> Boo
 // never committed, it's just dropped.
 pub fn Patch.remove(edit self, node: Node) fails WiringError uses nothing {
   claim if fails { identical(self, old self) }
+  claim if succeeds {
+    every number: Size {
+      @has(number) == ((old self).has(number) and node != :processor(number))
+    }
+  }
 
   @wiring.remove(node)
   if node is :processor(number) { _ = @added.swap_remove(number) }
@@ -71,12 +81,14 @@ pub fn Patch.remove(edit self, node: Node) fails WiringError uses nothing {
 // Adds a wire. A node may feed any number of others, and hears the sum of all that feed it.
 pub fn Patch.connect(edit self, from: Node, to: Node) fails WiringError uses nothing {
   claim if fails { identical(self, old self) }
+  claim if succeeds { @wiring.differs_by_one_wire(old @wiring, from, to) }
 
   @wiring.connect(from, to)
 }
 
 pub fn Patch.disconnect(edit self, from: Node, to: Node) fails WiringError uses nothing {
   claim if fails { identical(self, old self) }
+  claim if succeeds { (old @wiring).differs_by_one_wire(@wiring, from, to) }
 
   @wiring.disconnect(from, to)
 }

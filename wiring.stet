@@ -120,6 +120,22 @@ pub spec fn Wiring.has(self, node: Node) -> Bool {
   any slot in 0..@sockets.size { node_in(@sockets, slot) == node }
 }
 
+// Whether there's a wire from the one to the other.
+pub spec fn Wiring.joins(self, from: Node, to: Node) -> Bool {
+  @slots.get(label_of(from)) is some(source)
+    and @slots.get(label_of(to)) is some(target)
+    and @wires.has((source, target))
+}
+
+// Whether it has that wire, which `other` lacks, and otherwise the same ones.
+pub spec fn Wiring.differs_by_one_wire(self, other: Wiring, from: Node, to: Node) -> Bool {
+  @joins(from, to) and not other.joins(from, to) and every start: Node {
+    every end: Node {
+      (start == from and end == to) or @joins(start, end) == other.joins(start, end)
+    }
+  }
+}
+
 pub spec fn Wiring.has_nodes_of(self, other: Wiring) -> Bool {
   @sockets.size == other.sockets.size
     and @processors_added == other.processors_added
@@ -204,6 +220,7 @@ pub fn Wiring.remove(edit self, node: Node) fails WiringError {
 pub fn Wiring.connect(edit self, from: Node, to: Node) fails WiringError {
   claim if fails { identical(self, old self) }
   claim @has_nodes_of(old self)
+  claim if succeeds { @differs_by_one_wire(old self, from, to) }
 
   (source, target) = (@slot_of(from), @slot_of(to))
   if @wires.has((source, target)) { fail :already_connected(from, to) }
@@ -229,6 +246,7 @@ spec fn raised(heights: [Height], slots: [Bool], step: Int) -> [Height] {
 pub fn Wiring.disconnect(edit self, from: Node, to: Node) fails WiringError {
   claim if fails { identical(self, old self) }
   claim @has_nodes_of(old self)
+  claim if succeeds { (old self).differs_by_one_wire(self, from, to) }
 
   (source, target) = (@slot_of(from), @slot_of(to))
   if not @wires.has((source, target)) { fail :not_connected(from, to) }
@@ -268,7 +286,7 @@ fn Wiring.plug_in(edit self, node: Node, latency: Size = 0, is_stock: Bool = tru
 }
 
 fn Wiring.cut(edit self, source: Slot, target: Slot) {
-  claim @has_nodes_of(old self)
+  claim @has_nodes_of(old self) and identical(@slots, old @slots)
   claim every wire: (Slot, Slot) {
     @wires.has(wire) == (wire != (source, target) and (old @wires).has(wire))
   }
