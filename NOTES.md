@@ -4,11 +4,14 @@
 - Should an actor's headphone feed be allowed to run ahead of the other outputs? The spec only
   aligns paths that meet at a mix. Here all outputs are aligned too, so that a stereo pair can't
   drift apart, and so one slow effect delays every output that the engine has.
-- Does "never allocate" cover Stet's runtime? It does a little housekeeping, about once a second, on
-  any thread that waits, and a package can't turn that off. It's taken to mean the engine's own work.
+- Does "never allocate" cover Stet's runtime? It makes a few tables when a thread first waits, and does
+  a little housekeeping about once a second. A package can't turn that off, so it's taken to mean the
+  engine's own work.
 - Does "never wait for compilation" rule out any lock that the editor shares? It's taken not to. The
   editor holds the engine's lock for one swap, after it has compiled. Stet's lock-free counters would
   avoid even that, but only a package that its users fully trust may use them.
+- Should `add` refuse a processor that lends several stock effects? It's taken not to, since that
+  processor's own `process` still gives the right samples. It's just slower.
 
 ## Rules that must always hold
 1. Every block is rendered by one version of the graph, from its first processor to its last.
@@ -18,6 +21,9 @@
 4. A processor that survives an edit carries on from where it was, and hears every block once.
 5. A processor is retired once, after its last block has finished, and never on an audio thread.
 6. The audio threads never allocate or free, and never wait for compilation or cleanup.
+7. A delay gives back exactly what went in, in order.
+8. A refused edit changes nothing.
+9. No sample gets past a limiter's ceiling.
 
 ## Other rules
 - A processor has one channel in and one out, and its latency is fixed once it's added. To change
