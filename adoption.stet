@@ -167,10 +167,7 @@ fn keep_parts<P: Owned>(edit earlier: [Berth<P>], edit later: [Berth<P>], kept: 
   claim are_kept(old earlier, old later, earlier, later, kept, kept.size)
   claim are_outlets_kept(old earlier, old later, later, kept, kept.size)
 
-  spec (leaving, arriving) = (earlier, later)
   for bank, parts in kept.first_items(earlier.size) {
-    invariant are_kept(leaving, arriving, earlier, later, kept, bank)
-
     if parts.is_whole() {
       swap(edit earlier[bank], edit later[bank])
     } else {

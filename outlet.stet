@@ -234,10 +234,7 @@ inline fn Send.fill(edit self, histories: [History], played: Size, start: Size, 
   edit sums = @parcel.sums[@parcel.position(0, start)..]
   for part, end in @ends {
     invariant first == first_of(@ends, part)
-    invariant every done in 0..part { @ends[done] <= first }
     invariant part * tile_size <= sums.size
-    invariant every t in 0..first { t < @taps.size and reaches(histories, @taps[t]) }
-    invariant are_under(peaks, @taps, histories, played, count, first)
     invariant every done in 0..part {
       every i in 0..count {
         sums[done * tile_size + i] == wrapped(before.exact(histories, played, count, done, i))

@@ -189,9 +189,6 @@ pub fn Plan.retire(edit self) -> List<Retired<P>> {
   spec is_labeled = @is_labeled()
   var retired = List<Retired<P>>()
   for number, edit berth in @banks {
-    invariant have_same_seats(@banks, before)
-      and is_retired_to(Place { bank: number, index: 0 }, before, @banks, retired)
-
     edit bank = berth else continue
     for at, edit seat in bank.rack.seats {
       invariant have_same_seats(@banks, before)

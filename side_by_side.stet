@@ -291,18 +291,6 @@ inline fn LimiterLanes.turn_down(
   var levels: [Levels; row_size] = [[0; row_size]; row_size]
   for square in 0..count.ceil_div(row_size) {
     invariant every j in 0..row_size {
-      @has_heard(
-        frames,
-        j,
-        min(square * row_size, count),
-        level[j],
-        this_lap[j],
-        last_lap[j],
-        left[j],
-      )
-    }
-
-    invariant every j in 0..row_size {
       if @lane(j).is_valid() and is_alone(lanes, j) {
         is_turned_down(
           tiles[lanes[j]],

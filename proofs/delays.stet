@@ -241,7 +241,6 @@ proof fn wire_arrives<P: Owned>(
     strip = Place { bank: to.bank, index: tap.strip }
     if waiting.handover.keeps_outlet(to.bank) {
       prove tap_at(playing.layout, to) == tap_at(waiting.layout, to)
-      prove playing.layout.tail_at(strip) == waiting.layout.tail_at(strip)
       prove identical(history_in(stages.left, strip), history_in(playing.banks, strip))
     } else if waiting.handover.taps.first_where(
       move => move.to == to and is_continued(stages.left, stages.with_taps, move)
