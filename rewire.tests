@@ -249,3 +249,18 @@ test "a canceled cleanup thread says so if the audio never stops" {
     expect not tasks.limit_waits(1s, () => run_cleanup(Studio, (take _) => {}))
   }
 }
+
+type CannotSave { node: Node }
+
+test "when one recorder can't be saved, the others are still handed over" {
+  var given = List<Node>()
+  with Studio = Engine.new(patch_from(shrinking_session()[0])), Notes = Journal {} {
+    play_blocks(1)
+    expect run_cleanup(Studio, (take gone) => {
+      given.push(gone.node)
+      if given.size == 1 { fail CannotSave { node: gone.node } }
+    }) fails CannotSave { .. }
+  }
+
+  expect given == [:processor(0), :processor(1)]
+}
