@@ -264,3 +264,39 @@ test "when one recorder can't be saved, the others are still handed over" {
 
   expect given == [:processor(0), :processor(1)]
 }
+
+test "each processor is handed over once, whichever cleanups fail" (seed: u64, unsaved: u64) {
+  versions = sessions.made_up_edits(seed, 5)
+  journal = with Studio = Engine.new(patch_from(versions[0])), Notes = Journal {} {
+    simulate(only: [], () => cores.each(3, core => match core {
+      0 => play_blocks(4)
+      1 => commit_each(versions[1..])
+      else => clean_up_despite_failures(unsaved)
+    }))
+
+    Notes.everything()
+  }
+
+  expect_as_model(journal, versions)
+}
+
+// Fails for the processors whose bits are set in `unsaved`, and begins again after each failure.
+fn clean_up_despite_failures(unsaved: u64) {
+  loop {
+    var failed = List<Node>()
+    has_ended = run_cleanup(Studio, (take gone) => {
+      node = gone.node
+      Notes.retire(gone)
+      if node is :processor(number) and ((unsaved >> (number % 64)) & 1) == 1 {
+        failed.push(node)
+        fail CannotSave { node }
+      }
+    }) catch e {
+      expect failed.first() == e.node
+      continue
+    }
+
+    expect has_ended and failed.is_empty()
+    return
+  }
+}
