@@ -44,5 +44,6 @@
 - A live engine keeps the buffers that an edit replaced until the next commit, or until it stops. The
   removed processors don't wait for that.
 - A processor that's never part of a successful commit is dropped, and isn't passed to cleanup.
-- With no cleanup thread, the second commit waits until the audio stops. If the cleanup function
-  fails, the processors that it hasn't been given are dropped.
+- With no cleanup thread, the second commit waits until the audio stops.
+- If the cleanup function fails, it's still given the other processors that are retired with that one.
+  `run_cleanup` then fails with the first of their failures, and can be called again to carry on.

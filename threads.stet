@@ -143,6 +143,9 @@ pub fn commit<P: Processor>(engine: port Engine<P>, edit patch: Patch<P>) -> Siz
 // Runs the cleanup thread, which collects old versions and passes their removed processors to
 // `retire`. Once the engine stops, it retires all the others and returns.
 //
+// If `retire` fails, it's still given the others that are retired with that one. This then fails
+// with the first failure, and can be called again to carry on.
+//
 // After a cancel it carries on for the 5 s that cleanups get, so that a recorder can still be
 // saved. It returns false if the engine didn't stop in that time.
 pub fn run_cleanup<P: Processor, E>(
@@ -156,11 +159,14 @@ pub fn run_cleanup<P: Processor, E>(
         :nothing_yet => if bells.cleanup.wait() is not :woke { return false }
         :superseded(plan) => {
           bells.editor.wake_all()
-          replace_spent(engine, retire_all(plan, retire))
+          var spent = take plan
+          hand_over(spent.retire(), retire)
+          replace_spent(engine, spent)
         }
         :last(plan, unplayed) => {
-          _ = retire_all(plan, retire)
-          if take unplayed is some(next) { _ = retire_all(next, retire) }
+          var last = take plan, next = take unplayed, retired = last.retire()
+          if edit next is some(waiting) { retired.append(waiting.retire()) }
+          hand_over(retired, retire)
           replace_spent(engine, none)
 
           return true
@@ -170,13 +176,17 @@ pub fn run_cleanup<P: Processor, E>(
   )
 }
 
-// Returns what's left of the plan.
-fn retire_all<P: Owned, E>(take plan: Plan<P>, retire: fn(take Retired<P>) fails E) -> Plan<P>
+// One recorder that can't be saved mustn't cost the others their takes.
+fn hand_over<P: Owned, E>(take retired: List<Retired<P>>, retire: fn(take Retired<P>) fails E)
     fails E {
-  var spent = take plan
-  retired = spent.retire()
-  for gone in take retired { retire(gone) }
-  spent
+  var first_failure: E? = none
+  for gone in take retired {
+    retire(gone) catch e {
+      if first_failure is none { first_failure = e }
+    }
+  }
+
+  if take first_failure is some(e) { fail e }
 }
 
 // Frees the one that was there, outside the lock.
