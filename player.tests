@@ -1,4 +1,5 @@
 import ./model { Model }
+import ./panics { panic_of }
 import ./plan { Format }
 import ./probe { Probe }
 import ./sessions { studio }
@@ -118,4 +119,29 @@ test "a click arrives by every path at once, at the reported latency" (seed: u64
     heard = play(edit player, if frame == 0 { [1, 1] } else { [0, 0] })
     if frame == player.latency() { expect heard == clicks } else { expect heard == [0, 0] }
   }
+}
+
+const not_its_patch = "a player can only commit the patch that it was made from"
+
+fn chain_of(latencies: [Size]) -> Patch<Probe> {
+  var patch = Patch<Probe>.new(studio), last = Node.input(0)
+  for latency in latencies {
+    next = patch.add(Probe.clean(latency))
+    expect patch.connect(last, next) succeeds
+    last = next
+  }
+
+  expect patch.connect(last, :output(0)) succeeds
+  patch
+}
+
+test "a player that's given another reel's patch doesn't carry on as if it had switched" {
+  complaint = panic_of(() => {
+    var first = chain_of([2, 3]), second = chain_of([1])
+    var player = Player.new(edit first)
+    _ = Player.new(edit second)
+    _ = player.commit(edit second)
+  })
+
+  expect complaint == not_its_patch
 }

@@ -1,5 +1,6 @@
 import cores
 import ./model { Edit, Model }
+import ./panics { panic_of }
 import ./probe { Probe }
 import ./sessions { studio }
 
@@ -298,5 +299,18 @@ fn clean_up_despite_failures(unsaved: u64) {
 
     expect has_ended and failed.is_empty()
     return
+  }
+}
+
+const not_its_patch = "an engine can only commit the patch that `run_editor` lends"
+
+test "an editor that starts afresh with a new patch isn't told that it was committed" {
+  with Studio = Engine.new(patch_from(shrinking_session()[0])) {
+    complaint = panic_of(() => run_editor(Studio, (edit patch) => {
+      patch = Patch.new(studio)
+      _ = commit(Studio, edit patch)
+    }))
+
+    expect complaint == not_its_patch
   }
 }
