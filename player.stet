@@ -8,6 +8,7 @@ import ./bank { Workbench }
 
 // Renders with no other threads, as for a mixdown.
 pub unique type Player<P: Owned> { plan: Plan<P>, hand: Berth<P> = none, bench: Box<Workbench> }
+  claim @is_whole()
 
 internal spec fn Player.holds(self, number: Size, processor: P) -> Bool {
   @plan.holds(number, processor)
@@ -15,7 +16,7 @@ internal spec fn Player.holds(self, number: Size, processor: P) -> Bool {
 
 // Whether it's playing that patch's last commit.
 internal spec fn Player.follows(self, patch: Patch<P>) -> Bool {
-  @is_whole() and @plan.layout == patch.last_layout()
+  @plan.layout == patch.last_layout()
 }
 
 spec fn Player.is_whole(self) -> Bool { @plan.is_whole() and @plan.is_wired() and @hand is none }
@@ -42,18 +43,14 @@ pub fn Player.latency(self) -> Size uses nothing { @plan.latency }
 pub fn Player.commit(edit self, edit patch: Patch<P>) -> List<Retired<P>> uses nothing {
   require patch.version == @plan.version
 
-  spec is_own_patch = (old self).follows(old patch)
-
-  claim if is_own_patch { @follows(patch) and plan.are_different(result) }
-  claim if is_own_patch { @plan.has_delays_of(old @plan) }
-  claim if is_own_patch {
-    every number: Size {
-      every processor: P {
-        was_playing = (old self).holds(number, processor)
-        @holds(number, processor)
-            == ((was_playing and patch.has(number)) or (old patch).holds(number, processor))
-          and plan.includes(result, number, processor) == (was_playing and not patch.has(number))
-      }
+  claim @follows(patch) and plan.are_different(result)
+  claim @plan.has_delays_of(old @plan)
+  claim every number: Size {
+    every processor: P {
+      was_playing = (old self).holds(number, processor)
+      @holds(number, processor)
+          == ((was_playing and patch.has(number)) or (old patch).holds(number, processor))
+        and plan.includes(result, number, processor) == (was_playing and not patch.has(number))
     }
   }
 
@@ -64,7 +61,7 @@ pub fn Player.commit(edit self, edit patch: Patch<P>) -> List<Retired<P>> uses n
 
 // Returns the processors that are still playing.
 pub fn Player.finish(take self) -> List<Retired<P>> uses nothing {
-  claim if @is_whole() { plan.are_different(result) }
+  claim plan.are_different(result)
   claim every number: Size {
     every processor: P {
       plan.includes(result, number, processor) == @holds(number, processor)
@@ -81,14 +78,12 @@ pub fn Player.render<P: Processor>(edit self, frames: Size, input: [Sample], edi
   require @plan.format.fits(frames, input, output)
 
   claim @plan.version == old @plan.version and @plan.layout == old @plan.layout
-  claim if (old self).is_whole() { @is_whole() }
   claim never allocates
   claim never frees
 
-  spec was_whole = @is_whole()
   @plan.begin_block(frames, input)
   for turn in 0..@plan.unfinished {
-    invariant if was_whole { @is_whole() }
+    invariant @is_whole()
 
     number = if turn < @plan.front_banks {
       turn

@@ -314,3 +314,25 @@ test "an editor that starts afresh with a new patch isn't told that it was commi
     expect complaint == not_its_patch
   }
 }
+
+locked port NextDoor = Engine<Probe>
+
+test "an engine and its patch can't be mixed up with any other, even a twin" (seed: u64) {
+  changes = sessions.made_up_edits(seed, 1)[0]
+  with Studio = Engine.new(patch_from(changes)), NextDoor = Engine.new(patch_from(changes)) {
+    expect not_its_patch == panic_of(() => {
+      var twin = patch_from(changes)
+      _ = Player.new(edit twin)
+      _ = commit(Studio, edit twin)
+    })
+
+    expect not_its_patch == panic_of(() => {
+      _ = run_editor(NextDoor, (edit twin) => commit(Studio, edit twin))
+    })
+
+    expect panic_of(() => {
+      var twin = patch_from(changes), mixdown = Player.new(edit twin)
+      _ = run_editor(Studio, (edit patch) => mixdown.commit(edit patch))
+    }) == "a player can only commit the patch that it was made from"
+  }
+}
