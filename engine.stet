@@ -55,11 +55,13 @@ pub data Block { version: Size, latency: Size }
 pub fn Engine.new<P: Processor>(take patch: Patch<P>) -> Engine<P> uses tasks {
   require patch.version == 0
 
+  bells = Bells { editor: Notify.new(), cleanup: Notify.new(), stop: Notify.new() }
   var first = take patch
+  first.engine = bells.editor
   Engine {
     plan: first.compile(),
     patch: first,
-    bells: Bells { editor: Notify.new(), cleanup: Notify.new(), stop: Notify.new() },
+    bells,
     crew: Crew.new(),
     worker_bells: List.filled_by(crew.max_workers, _ => Notify.new()),
   }

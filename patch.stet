@@ -1,7 +1,8 @@
 // The graph as its editor sees it.
 
+import tasks { Notify }
 import ./handover
-import ./layout { Layout }
+import ./layout { BankLayout, Layout }
 import ./plan { Format, Plan }
 import ./processor { Processor }
 import ./wiring { Node, Wiring, WiringError }
@@ -12,6 +13,8 @@ pub unique type Patch<P: Owned> {
   // The number of the last version that was committed. The first is 1.
   pub readonly version: Size = 0,
   committed: Layout = Layout {},
+  // The live engine that it belongs to, if any, which goes by its editor's bell.
+  internal engine: Notify? = none,
   wiring: Wiring,
   // The processors that haven't been committed yet. The others belong to the audio threads.
   added: Map<Size, P> = Map(),
@@ -34,6 +37,13 @@ internal spec fn Patch.holds(self, number: Size, processor: P) -> Bool {
 }
 
 internal spec fn Patch.last_layout(self) -> Layout { @committed }
+
+// What a player knows its patch by. A player uses no ports, so it can't give the patch an identity.
+internal data Likeness { engine: Notify?, format: Format, version: Size, banks: List<BankLayout> }
+
+internal fn Patch.likeness(self) -> Likeness {
+  Likeness { engine: @engine, format: @format, version: @version, banks: @committed.banks }
+}
 
 // Returns a patch that has the format's inputs and outputs, and no wires.
 pub fn Patch.new<P: Processor>(format: Format) -> Patch<P> uses nothing {

@@ -1,14 +1,19 @@
 // Runs a graph on the caller's thread.
 
-import ./patch { Patch }
+import ./patch { Likeness, Patch }
 import ./plan { Berth, Plan, Retired }
 import ./tile { Sample }
 import ./processor { Processor }
 import ./bank { Workbench }
 
 // Renders with no other threads, as for a mixdown.
-pub unique type Player<P: Owned> { plan: Plan<P>, hand: Berth<P> = none, bench: Box<Workbench> }
-  claim @is_whole()
+pub unique type Player<P: Owned> {
+  plan: Plan<P>,
+  own_patch: Likeness,
+  hand: Berth<P> = none,
+  bench: Box<Workbench>,
+}
+  claim @is_whole() and @own_patch.banks == @plan.layout.banks
 
 internal spec fn Player.holds(self, number: Size, processor: P) -> Bool {
   @plan.holds(number, processor)
@@ -32,17 +37,17 @@ pub fn Player.new<P: Processor>(edit patch: Patch<P>) -> Player<P> uses nothing 
     }
   }
 
-  Player { plan: patch.compile(), bench: Box.of(Workbench {}) }
+  first = patch.compile()
+  Player { plan: first, own_patch: patch.likeness(), bench: Box.of(Workbench {}) }
 }
 
 // How many frames late the output is.
 pub fn Player.latency(self) -> Size uses nothing { @plan.latency }
 
 // Switches to the current state of the patch that this player was made from. Returns the processors
-// that have been removed since the last commit.
+// that have been removed since the last commit. It panics if it can tell that the patch isn't its
+// own.
 pub fn Player.commit(edit self, edit patch: Patch<P>) -> List<Retired<P>> uses nothing {
-  require patch.version == @plan.version
-
   claim @follows(patch) and plan.are_different(result)
   claim @plan.has_delays_of(old @plan)
   claim every number: Size {
@@ -54,8 +59,14 @@ pub fn Player.commit(edit self, edit patch: Patch<P>) -> List<Retired<P>> uses n
     }
   }
 
+  if patch.likeness() != @own_patch {
+    panic("a player can only commit the patch that it was made from")
+  }
+
   var other = patch.compile()
+  prove other.is_next_after(@plan.layout) and other.is_wired_after(@plan.layout)
   @plan.adopt(edit other)
+  @own_patch = patch.likeness()
   other.retire()
 }
 

@@ -130,9 +130,15 @@ pub fn run_editor<P: Processor, R: Owned, E>(
 // cleanup thread has collected what that replaced.
 //
 // Returns none if the engine has stopped. It also does if a cancel or a deadline ends that wait,
-// and then the edits stay in the patch for the next commit.
+// and then the edits stay in the patch for the next commit. It panics if it's given any other
+// patch.
 pub fn commit<P: Processor>(engine: port Engine<P>, edit patch: Patch<P>) -> Size? uses tasks {
-  if not engine.shared_bells().editor.wait_until(() => engine.can_post()) { return none }
+  bell = engine.shared_bells().editor
+  if patch.engine != bell {
+    panic("an engine can only commit the patch that `run_editor` lends")
+  }
+
+  if not bell.wait_until(() => engine.can_post()) { return none }
 
   replace_spent(engine, none)
   var plan: Plan<P>? = patch.compile()
