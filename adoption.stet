@@ -13,7 +13,7 @@ pub fn Plan.adopt(edit self, edit next: Plan<P>) {
   spec is_wired = (old self).is_wired() and (old next).is_wired_after(before)
 
   claim @version == old next.version and next.version == old @version
-  claim @layout == after and next.is_between_blocks()
+  claim @layout == after and @latency == old next.latency and next.is_between_blocks()
   claim if is_sound { @has_taken_over(old self, old next, next) }
   claim if is_wired { @is_wired() and @has_delays_of(old self) }
 

@@ -376,6 +376,11 @@ pub fn BankLayout.buffered_strips(self) -> Size {
 
 // The rest of this file defines the words that the claims use.
 
+// Whether it has just that wiring's strips and wires, with every mix in step.
+pub spec fn Layout.stands_for(self, wiring: Wiring) -> Bool {
+  @has_strips_of(wiring) and @has_wires_of(wiring) and @adds_no_latency(wiring)
+}
+
 pub spec fn Layout.has(self, processor: Size) -> Bool { have(@banks, processor) }
 pub spec fn Layout.seats_each_once(self) -> Bool { seat_each_once(@banks) }
 

@@ -53,7 +53,9 @@ pub type Plan<P: Owned> {
   // How many banks the workers have.
   lent: Int = 0,
 }
-  claim every method except [adopt] { @version == old @version and @layout == old @layout }
+  claim every method except [adopt] {
+    @version == old @version and @layout == old @layout and @latency == old @latency
+  }
 
 // Only then can it be replaced or retired, or its output be read.
 pub inline fn Plan.is_between_blocks(self) -> Bool { @unfinished == 0 and @lent == 0 }
@@ -75,6 +77,7 @@ pub fn Plan.new<P: Owned>(
   }
 
   claim result.version == version and result.layout == layout and result.is_between_blocks()
+  claim result.format == format and result.latency == layout.latency
   claim result.is_next_after(before) and result.is_wired_after(before) and result.is_labeled()
   claim if before.banks.is_empty() { result.is_whole() and result.is_wired() }
   claim every number: Size {

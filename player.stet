@@ -14,6 +14,7 @@ pub unique type Player<P: Owned> {
   bench: Box<Workbench>,
 }
   claim @is_whole() and @own_patch.banks == @plan.layout.banks
+  claim @plan.latency == @plan.layout.latency
 
 internal spec fn Player.holds(self, number: Size, processor: P) -> Bool {
   @plan.holds(number, processor)
