@@ -52,6 +52,8 @@ pub fn Patch.new<P: Processor>(format: Format) -> Patch<P> uses nothing {
 
 pub fn Patch.add<P: Processor>(edit self, take processor: P) -> Node uses nothing {
   claim result is :processor(number) and @added.has(number) and not (old self).has(number)
+  claim @wiring.latency_of(result) == processor.latency()
+  claim @wiring.has_wires_without(old @wiring, result)
   claim every number: Size {
     @has(number) == ((old self).has(number) or result == :processor(number))
   }
@@ -78,6 +80,8 @@ fn is_just_a_stock_effect<P: Processor>(edit processor: P, latency: Size) -> Boo
 // never committed, it's just dropped.
 pub fn Patch.remove(edit self, node: Node) fails WiringError uses nothing {
   claim if fails { identical(self, old self) }
+  claim succeeds == (node is :processor(number) and (old self).has(number))
+  claim if succeeds { @wiring.has_wires_without(old @wiring, node) }
   claim if succeeds {
     every number: Size {
       @has(number) == ((old self).has(number) and node != :processor(number))
@@ -91,6 +95,7 @@ pub fn Patch.remove(edit self, node: Node) fails WiringError uses nothing {
 // Adds a wire. A node may feed any number of others, and hears the sum of all that feed it.
 pub fn Patch.connect(edit self, from: Node, to: Node) fails WiringError uses nothing {
   claim if fails { identical(self, old self) }
+  claim succeeds == (old @wiring).can_join(from, to)
   claim if succeeds { @wiring.differs_by_one_wire(old @wiring, from, to) }
 
   @wiring.connect(from, to)
@@ -98,6 +103,7 @@ pub fn Patch.connect(edit self, from: Node, to: Node) fails WiringError uses not
 
 pub fn Patch.disconnect(edit self, from: Node, to: Node) fails WiringError uses nothing {
   claim if fails { identical(self, old self) }
+  claim succeeds == (old @wiring).joins(from, to)
   claim if succeeds { (old @wiring).differs_by_one_wire(@wiring, from, to) }
 
   @wiring.disconnect(from, to)

@@ -136,6 +136,42 @@ pub spec fn Wiring.differs_by_one_wire(self, other: Wiring, from: Node, to: Node
   }
 }
 
+// Whether it has just the wires of `other` that don't touch that node.
+pub spec fn Wiring.has_wires_without(self, other: Wiring, node: Node) -> Bool {
+  every start: Node {
+    every end: Node {
+      @joins(start, end) == (other.joins(start, end) and start != node and end != node)
+    }
+  }
+}
+
+// Whether they're the same slot, or wires lead from the one to the other.
+spec fn Wiring.leads(self, start: Slot, goal: Slot) -> Bool {
+  every marks: List<Bool> { not @are_parted_by(marks, start, goal) }
+}
+
+// Whether `start` is marked and `goal` isn't, and no wire leads out of the marked slots.
+spec fn Wiring.are_parted_by(self, marks: [Bool], start: Slot, goal: Slot) -> Bool {
+  marks.get(start) == true and marks.get(goal) != true and every wire, _ in @wires {
+    if marks.get(wire.0) == true { marks.get(wire.1) == true }
+  }
+}
+
+// Whether there's no reason to refuse that wire.
+pub spec fn Wiring.can_join(self, from: Node, to: Node) -> Bool {
+  @slots.get(label_of(from)) is some(source)
+    and @slots.get(label_of(to)) is some(target)
+    and from is not :output(_)
+    and to is not :input(_)
+    and not @joins(from, to)
+    and not @leads(target, source)
+}
+
+pub spec fn Wiring.latency_of(self, node: Node) -> Size? {
+  slot = @slots.get(label_of(node)) else return none
+  if @sockets.get(slot) is some(some(socket)) { socket.latency } else { none }
+}
+
 pub spec fn Wiring.has_nodes_of(self, other: Wiring) -> Bool {
   @sockets.size == other.sockets.size
     and @processors_added == other.processors_added
@@ -169,6 +205,7 @@ pub fn Wiring.add(edit self, latency: Size, is_stock: Bool = false) -> Node {
   claim result == :processor(old @processors_added)
     and @processors_added == old @processors_added + 1
   claim every node: Node { @has(node) == (node == result or (old self).has(node)) }
+  claim @latency_of(result) == latency and @has_wires_without(old self, result)
 
   node = Node.processor(@processors_added)
   @processors_added += 1
@@ -180,6 +217,8 @@ pub fn Wiring.add(edit self, latency: Size, is_stock: Bool = false) -> Node {
 pub fn Wiring.remove(edit self, node: Node) fails WiringError {
   claim if fails { identical(self, old self) }
   claim @processors_added == old @processors_added
+  claim succeeds == (node is :processor(_) and (old self).has(node))
+  claim if succeeds { @has_wires_without(old self, node) }
   claim if succeeds {
     every other: Node { @has(other) == (other != node and (old self).has(other)) }
   }
@@ -197,6 +236,10 @@ pub fn Wiring.remove(edit self, node: Node) fails WiringError {
       }
     }
 
+    invariant identical(@slots, before.slots) and every wire: (Slot, Slot) {
+      wire.0 == slot or wire.1 == slot or @wires.has(wire) == before.wires.has(wire)
+    }
+
     @cut(source, slot)
   }
 
@@ -207,6 +250,10 @@ pub fn Wiring.remove(edit self, node: Node) fails WiringError {
       if @wires.has((slot, other)) {
         any k in at..targets.size { targets[k] == other }
       }
+    }
+
+    invariant identical(@slots, before.slots) and every wire: (Slot, Slot) {
+      wire.0 == slot or wire.1 == slot or @wires.has(wire) == before.wires.has(wire)
     }
 
     @cut(slot, target)
@@ -220,6 +267,7 @@ pub fn Wiring.remove(edit self, node: Node) fails WiringError {
 pub fn Wiring.connect(edit self, from: Node, to: Node) fails WiringError {
   claim if fails { identical(self, old self) }
   claim @has_nodes_of(old self)
+  claim succeeds == (old self).can_join(from, to)
   claim if succeeds { @differs_by_one_wire(old self, from, to) }
 
   (source, target) = (@slot_of(from), @slot_of(to))
@@ -246,6 +294,7 @@ spec fn raised(heights: [Height], slots: [Bool], step: Int) -> [Height] {
 pub fn Wiring.disconnect(edit self, from: Node, to: Node) fails WiringError {
   claim if fails { identical(self, old self) }
   claim @has_nodes_of(old self)
+  claim succeeds == (old self).joins(from, to)
   claim if succeeds { (old self).differs_by_one_wire(self, from, to) }
 
   (source, target) = (@slot_of(from), @slot_of(to))
@@ -313,9 +362,9 @@ fn Wiring.all_beyond(self, start: Slot, goal: Slot) -> ProofOnly<List<Bool>>? {
   require start < @sockets.size
 
   claim if result is some(beyond) {
-    beyond.get(start) == true and beyond.get(goal) != true and every wire, _ in @wires {
-      if beyond.get(wire.0) == true { beyond.get(wire.1) == true }
-    }
+    @are_parted_by(beyond, start, goal)
+  } else {
+    @leads(start, goal)
   }
 
   // Without this, building a long chain from its far end would search all of it for each wire.
@@ -325,7 +374,7 @@ fn Wiring.all_beyond(self, start: Slot, goal: Slot) -> ProofOnly<List<Bool>>? {
 
   var seen = Set.of([start]), to_visit: List<Slot> = [start]
   while to_visit.pop() is some(slot) {
-    invariant seen.has(start)
+    invariant seen.has(start) and every next in to_visit { @leads(start, next) }
     invariant every done in seen {
       to_visit.has(done)
         or (done != goal and every next in targets_of(@sockets, done) { seen.has(next) })
@@ -333,6 +382,7 @@ fn Wiring.all_beyond(self, start: Slot, goal: Slot) -> ProofOnly<List<Bool>>? {
 
     if slot == goal { return none }
     for at, target in @socket(slot).targets {
+      invariant every next in to_visit { @leads(start, next) }
       invariant seen.has(start) and every k in 0..at { seen.has(targets_of(@sockets, slot)[k]) }
       invariant every done in seen {
         done == slot
