@@ -164,6 +164,12 @@ internal fn Engine.can_post(self) -> Bool {
 internal fn Engine.post(edit self, edit plan: Plan<P>?) {
   require @can_post()
 
+  claim if @phase is :stopped {
+    identical(plan, old plan)
+  } else {
+    plan is none and identical(@pending, old plan)
+  }
+
   claim never allocates
   claim never frees
 
