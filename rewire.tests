@@ -251,6 +251,48 @@ test "a canceled cleanup thread says so if the audio never stops" {
   }
 }
 
+// The substitute counts as called, so nobody else would wake it. If it were the lead, the audio
+// would hang.
+test "a helper that leaves when it's been called wakes its substitute" {
+  with Studio = Engine.new(patch_from(shrinking_session()[0])) {
+    cores.each(2, core => if core == 0 {
+      expect_to_stand_in()
+    } else {
+      tasks.limit_waits(2s, () => run_helper(Studio))
+    })
+  }
+}
+
+// Plays both the lead and a second helper. The first is called for one of the two effects, and its
+// bell isn't rung, so it's still asleep at its deadline.
+fn expect_to_stand_in() {
+  _ = tasks.sleep(1s)
+  _ = Studio.start()
+  (number, bell) = Studio.join()
+  var lead = Hand<Probe>.new(crew.lead), second = Hand<Probe>.new(number)
+  expect Studio.take_turn(edit second).0 is :sleep
+
+  _ = Studio.begin_block(0, [])
+  loop {
+    (step, bells) = Studio.take_turn(edit lead)
+    expect step is :run(_)
+    if bells[0] is not none { break }
+  }
+
+  expect bell.wait(1h) is :woke
+}
+
+test "a commit frees the buffers that the last one replaced" {
+  with Studio = Engine.new(patch_from([])) {
+    replace_spent(Studio, Plan<Probe>.empty(studio))
+    expect run_editor(Studio, (edit patch) => commit(Studio, edit patch)) == 2
+
+    var spent: Plan<Probe>? = none
+    Studio.swap_spent(edit spent)
+    expect spent is none
+  }
+}
+
 type CannotSave { node: Node }
 
 test "when one recorder can't be saved, the others are still handed over" {
