@@ -1,6 +1,10 @@
 # Notes
 
 ## Open questions
+- Must sound that's already on its way stay in step when a switch changes a latency? It's taken not to:
+  each version is aligned, and so is all that enters after the switch. But add an effect ahead of a slow
+  one, and what was inside the slow one comes out before its dry copy does, so it's heard twice. Avoiding
+  that needs delays that change some time after the switch, or muting the mix until the old sound is out.
 - Should an actor's headphone feed be allowed to run ahead of the other outputs? The spec only
   aligns paths that meet at a mix. Here all outputs are aligned too, so that a stereo pair can't
   drift apart, and so one slow effect delays every output that the engine has.

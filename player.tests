@@ -113,12 +113,47 @@ test "a click arrives by every path at once, at the reported latency" (seed: u64
     expect sessions.apply(edit patch, change) == model.apply(change)
   }
 
-  clicks = List.filled_by(2, channel => Sample(paths_to(:output(channel), model.wires)))
   var player = Player.new(edit patch)
+  expect_one_click(edit player, model.wires)
+}
+
+fn expect_one_click(edit player: Player<Probe>, wires: [(Node, Node)]) {
+  clicks = List.filled_by(2, channel => Sample(paths_to(:output(channel), wires)))
   for frame in 0..100 {
     heard = play(edit player, if frame == 0 { [1, 1] } else { [0, 0] })
     if frame == player.latency() { expect heard == clicks } else { expect heard == [0, 0] }
   }
+}
+
+test "a click that enters after a switch arrives by every path at once" (seed: u64) {
+  var patch = Patch<Probe>.new(studio), model = Model { format: studio }
+  var player = Player.new(edit patch)
+  for changes in sessions.made_up_edits(seed, 4, is_noisy: false) {
+    for change in changes {
+      expect sessions.apply(edit patch, change) == model.apply(change)
+    }
+
+    _ = player.commit(edit patch)
+    expect_one_click(edit player, model.wires)
+  }
+}
+
+// NOTES.md asks whether this is good enough.
+test "a click that's on its way when a latency changes may arrive twice" {
+  var patch = Patch<Probe>.new(Format { inputs: 1, outputs: 1, max_frames: 6 })
+  slow = patch.add(Probe.clean(3))
+  patch.connect(:input(0), slow)
+  patch.connect(slow, :output(0))
+  patch.connect(:input(0), :output(0))
+  var player = Player.new(edit patch)
+  expect play(edit player, [100]) == [0]
+
+  inserted = patch.add(Probe.clean(2))
+  patch.disconnect(:input(0), slow)
+  patch.connect(:input(0), inserted)
+  patch.connect(inserted, slow)
+  _ = player.commit(edit patch)
+  expect play(edit player, [7, 0, 0, 0, 0, 0]) == [0, 0, 100, 0, 100, 14]
 }
 
 const not_its_patch = "a player can only commit the patch that it was made from"
