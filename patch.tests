@@ -1,7 +1,5 @@
-import runtime
-import sim
-import tasks
 import ./effects { Effect, unity }
+import ./panics { panic_of }
 import ./player { Player }
 import ./tile { Sample }
 
@@ -52,10 +50,6 @@ test "a processor that changes how many effects it lends is stopped, and not pla
   gains = [effects.gain(2 * unity), effects.gain(5 * unity)]
   (lent_later, complaint) = each((0, "has now lent none"), (2, "has now lent two"))
   stack = Stack { effects: gains, lent: 1, lent_later }
-  sim.allow_panics(1)
-  outcome = tasks.isolated(() => "played {played_through(stack, [7])}") catch _ {
-    (runtime.last_stop() else panic("it was stopped")).message
-  }
-
-  expect outcome.contains(complaint)
+  message = try panic_of(() => { _ = played_through(stack, [7]) })
+  expect message.contains(complaint)
 }
