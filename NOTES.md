@@ -5,6 +5,16 @@
   each version is aligned, and so is all that enters after the switch. But add an effect ahead of a slow
   one, and what was inside the slow one comes out before its dry copy does, so it's heard twice. Avoiding
   that needs delays that change some time after the switch, or muting the mix until the old sound is out.
+- Must a switch fit in a block however long the delays are? It's taken not to. One that resizes 256
+  delays of 100 ms takes about as long as a block of 64 frames lasts, so it could cause a dropout. Histories
+  with room to spare would make that rarer, at the cost of memory and cache.
+- Should a `Player` own its patch? For now the caller keeps it, so a player can be given a twin with the
+  same graph and version, and then plays the twin's edits on its own processors. Owning it would rule that
+  out, but would change every caller.
+- Should the editor be able to start again after it fails? For now its patch is lost, and a second
+  `run_editor` ends the program. The engine could take the patch back, with its half-made edits.
+- Should the engine check that a lent effect's latency never changes? It's taken on trust, as a processor's
+  own latency is, so one that swaps its effect is played out of step. A check would run for every tile.
 - Should an actor's headphone feed be allowed to run ahead of the other outputs? The spec only
   aligns paths that meet at a mix. Here all outputs are aligned too, so that a stereo pair can't
   drift apart, and so one slow effect delays every output that the engine has.
@@ -48,6 +58,7 @@
 - A live engine keeps the buffers that an edit replaced until the next commit, or until it stops. The
   removed processors don't wait for that.
 - A processor that's never part of a successful commit is dropped, and isn't passed to cleanup.
+- An engine can have 255 helpers at a time, and one more ends the program.
 - With no cleanup thread, the second commit waits until the audio stops.
 - If the cleanup function fails, it's still given the other processors that are retired with that one.
   `run_cleanup` then fails with the first of their failures, and can be called again to carry on.

@@ -10,7 +10,8 @@ import ./wiring { Node, Wiring, WiringError }
 // A graph that's being edited. No edit is heard until the patch is committed.
 pub unique type Patch<P: Owned> {
   pub readonly format: Format,
-  // The number of the last version that was committed. The first is 1.
+  // The number of the last version that was compiled. The first is 1. A commit that finds its
+  // engine stopped still uses up a number.
   pub readonly version: Size = 0,
   committed: Layout = Layout {},
   // The live engine that it belongs to, if any, which goes by its editor's bell.

@@ -59,7 +59,7 @@ fn Lead.render<P: Processor>(
 }
 
 // Runs one more audio thread, which shares each block's work, until the engine stops or this task
-// is canceled. An engine can have any number of them, or none.
+// is canceled. An engine can have up to 255 of them, or none.
 pub fn run_helper<P: Processor>(engine: port Engine<P>) uses tasks {
   claim never uses Patch.compile
   claim never uses Plan.retire
