@@ -1,0 +1,145 @@
+// One editor after another, on a live engine whose input is always 1000.
+
+import cores
+import tasks
+import ./effects { Effect }
+import ./probe { Probe }
+import ./rewire { Engine, Format, Node, Patch, Processor, Sample, WiringError, commit, run_editor }
+
+locked port Desk = Engine<Effect>
+locked port Booth = Engine<Probe>
+
+const block: List<Sample> = [1000, 1000, 1000]
+
+fn dry_patch<P: Processor>() -> Patch<P> {
+  var patch = Patch<P>.new(Format { inputs: 1, outputs: 1, max_frames: block.size })
+  expect patch.connect(:input(0), :output(0)) succeeds
+  patch
+}
+
+fn replace_dry_wire(edit patch: Patch<Effect>, effect: Node) fails WiringError {
+  patch.disconnect(:input(0), :output(0))
+  patch.connect(:input(0), effect)
+  patch.connect(effect, :output(0))
+}
+
+// Returns the next block's version, and the level of all its samples.
+fn listen(render: fn(Size, [Sample], edit [Sample]) -> rewire.Block) -> (Size, Sample) {
+  var output = List<Sample>.filled(block.size, 99)
+  version = render(block.size, block, edit output).version
+  expect output.all(sample => sample == output[0])
+  (version, output[0])
+}
+
+fn retired_from_desk() -> List<Node> {
+  var nodes = List<Node>()
+  expect rewire.run_cleanup(Desk, (take gone) => nodes.push(gone.node))
+  nodes
+}
+
+fn fail_halfway() {
+  expect run_editor(Desk, (edit patch) => {
+    gain = patch.add(effects.gain(32768))
+    patch.disconnect(:input(0), :output(0))
+    patch.connect(gain, gain)
+  }) fails :feedback(:processor(0), :processor(0))
+}
+
+test "an editor can start again after a failure, and the failed edits aren't heard" {
+  with Desk = Engine.new(dry_patch<Effect>()) {
+    rewire.run_audio(Desk, render => {
+      fail_halfway()
+      expect listen(render) == (1, 1000)
+      expect run_editor(Desk, (edit patch) => commit(Desk, edit patch)) == 2
+      expect listen(render) == (2, 1000)
+    })
+
+    expect retired_from_desk() == []
+  }
+}
+
+test "a discarded processor's number isn't given out again" {
+  with Desk = Engine.new(dry_patch<Effect>()) {
+    rewire.run_audio(Desk, render => {
+      fail_halfway()
+      expect listen(render) == (1, 1000)
+      run_editor(Desk, (edit patch) => {
+        expect patch.add(effects.gain(16384)) == :processor(1)
+        expect patch.connect(:input(0), :processor(0)) fails :no_such_node(:processor(0))
+        replace_dry_wire(edit patch, :processor(1))
+        expect commit(Desk, edit patch) == 2
+      })
+
+      expect listen(render) == (2, 250)
+    })
+
+    expect retired_from_desk() == [:processor(1)]
+  }
+}
+
+test "a recorder that a failed editor removed goes on recording" {
+  var first = dry_patch<Probe>(), undisturbed = Probe.clean(0), retired = List<(Node, Probe)>()
+  recorder = first.add(Probe.clean(0))
+  first.connect(:input(0), recorder)
+  with Booth = Engine.new(first) {
+    rewire.run_audio(Booth, render => {
+      expect listen(render) == (1, 1000)
+      expect run_editor(Booth, (edit patch) => {
+        patch.remove(recorder)
+        patch.connect(:input(0), recorder)
+      }) fails :no_such_node(_)
+
+      expect listen(render) == (1, 1000)
+      expect run_editor(Booth, (edit patch) => commit(Booth, edit patch)) == 2
+      expect listen(render) == (2, 1000)
+    })
+
+    expect rewire.run_cleanup(Booth, (take gone) => retired.push((gone.node, gone.processor)))
+  }
+
+  for _ in 0..3 {
+    var samples = copy block
+    undisturbed.process(edit samples)
+  }
+
+  expect retired == [(recorder, undisturbed)]
+}
+
+test "an editor on another thread carries on from a version that's still waiting" {
+  with Desk = Engine.new(dry_patch<Effect>()) {
+    cores.each(4, core => match core {
+      0 => rewire.run_audio(Desk, render => {
+        for expected in [(1, 1000), (2, 500), (3, 500)] {
+          expect listen(render) == expected
+          _ = tasks.sleep(3s)
+        }
+      })
+      1 => run_editor(Desk, (edit patch) => {
+        _ = tasks.sleep(1s)
+        gain = patch.add(effects.gain(32768))
+        replace_dry_wire(edit patch, gain)
+        expect commit(Desk, edit patch) == 2
+        patch.disconnect(gain, :output(0))
+      })
+      2 => {
+        _ = tasks.sleep(2s)
+        run_editor(Desk, (edit patch) => {
+          expect patch.version == 2
+          expect commit(Desk, edit patch) == 3
+        })
+      }
+      else => { expect retired_from_desk() == [:processor(0)] }
+    })
+  }
+}
+
+test "after the audio has stopped, an editor still runs, and its commit returns none" {
+  with Desk = Engine.new(dry_patch<Effect>()) {
+    run_editor(Desk, (edit _) => {})
+    rewire.run_audio(Desk, _ => {})
+    for _ in 0..2 {
+      expect run_editor(Desk, (edit patch) => (patch.version, commit(Desk, edit patch)))
+        == (1, none)
+    }
+  }
+}
