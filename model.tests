@@ -6,7 +6,8 @@ import ./probe { Probe }
 import ./tile { Sample }
 import ./wiring { Node }
 
-pub type Edit = add(Probe) | remove(Node) | connect(Node, Node) | disconnect(Node, Node)
+// At a `restart`, one editor ends and another begins.
+pub type Edit = add(Probe) | remove(Node) | connect(Node, Node) | disconnect(Node, Node) | restart
 
 pub data Model {
   format: Format,
@@ -16,6 +17,7 @@ pub data Model {
   // The samples on their way along each wire, or from an output to the device.
   in_flight: Map<(Node, Node?), List<Sample>> = Map(),
   committed: Set<Node> = Set(),
+  committed_wires: List<(Node, Node)> = [],
   removed: Map<Node, Probe> = Map(),
 }
 
@@ -41,6 +43,11 @@ pub fn Model.apply(edit self, change: Edit) -> Bool {
       if not @wires.has((from, to)) { return false }
       @wires.retain(wire => wire != (from, to))
     }
+    :restart => {
+      @probes.retain((node, _) => @committed.has(node))
+      for node, probe in replace(edit @removed, Map()) { @probes[node] = probe }
+      @wires = @committed_wires
+    }
   }
 
   true
@@ -59,6 +66,7 @@ pub fn Model.commit(edit self) -> Map<Node, Probe> {
   }
 
   @committed = Set.of(@probes.keys())
+  @committed_wires = @wires
   replace(edit @removed, Map())
 }
 

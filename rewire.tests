@@ -344,6 +344,57 @@ fn clean_up_despite_failures(unsaved: u64) {
   }
 }
 
+test "only committed edits are heard, wherever and however the editors end" (seed: u64) {
+  versions = sessions.made_up_edits(seed, 6, has_restarts: true)
+  journal = with Studio = Engine.new(patch_from(versions[0])), Notes = Journal {} {
+    simulate(only: [], () => cores.each(3 + Int(seed % 2), core => match core {
+      0 => play_blocks(6, gap: 1s)
+      1 => run_each_editor(versions)
+      2 => clean_up()
+      else => run_helper(Studio)
+    }))
+
+    Notes.everything()
+  }
+
+  expect_as_model(journal, versions)
+}
+
+type GaveUp {}
+
+// Makes the versions after the first. At each restart the editor either fails or returns.
+fn run_each_editor(versions: [List<Edit>]) {
+  var model = Model { format: studio }
+  _ = switch(edit model, versions[0])
+
+  // A step that has no edit is a commit.
+  var steps = Deque<Edit?>()
+  for changes in versions[1..] {
+    for change in changes { steps.push_back(change) }
+    steps.push_back(none)
+  }
+
+  while not steps.is_empty() {
+    run_editor(Studio, (edit patch) => {
+      expect patch.version == Notes.everything().committed
+      while steps.pop_front() is some(step) {
+        match step {
+          some(:restart) => if steps.size % 2 == 0 { fail GaveUp {} } else { return }
+          some(change) => {
+            expect sessions.apply(edit patch, change) == model.apply(change)
+          }
+          none => if commit(Studio, edit patch) is some(version) {
+            Notes.note_commit(version)
+            _ = model.commit()
+          }
+        }
+      }
+    }) catch GaveUp(_) {}
+
+    _ = model.apply(:restart)
+  }
+}
+
 const not_its_patch = "an engine can only commit the patch that `run_editor` lends"
 
 test "an editor that starts afresh with a new patch isn't told that it was committed" {

@@ -20,11 +20,17 @@ pub fn tracks(block: Int) -> List<Sample> {
 }
 
 // Returns the edits that lead to each version. Some of them will be refused.
-pub fn made_up_edits(seed: u64, versions: Size, is_noisy: Bool = true) -> List<List<Edit>> {
+pub fn made_up_edits(
+  seed: u64,
+  versions: Size,
+  is_noisy: Bool = true,
+  has_restarts: Bool = false,
+) -> List<List<Edit>> {
   var rng = random.new(seed), model = Model { format: studio }
   List.filled_by(versions, version => {
     List.filled_by(if version == 0 { 30 } else { rng.below(12) }, _ => {
-      change = made_up_edit(edit rng, model, is_noisy)
+      is_restart = has_restarts and version > 0 and rng.below(4) == 0
+      change = if is_restart { Edit.restart } else { made_up_edit(edit rng, model, is_noisy) }
       _ = model.apply(change)
       change
     })
@@ -60,6 +66,7 @@ pub fn apply(edit patch: Patch<Probe>, change: Edit) -> Bool {
     :remove(node) => patch.remove(node)
     :connect(from, to) => patch.connect(from, to)
     :disconnect(from, to) => patch.disconnect(from, to)
+    :restart => panic("that takes an engine")
   } catch _ {
     return false
   }
