@@ -11,8 +11,6 @@
 - Should a `Player` own its patch? For now the caller keeps it, so a player can be given a twin with the
   same graph and version, and then plays the twin's edits on its own processors. Owning it would rule that
   out, but would change every caller.
-- Should the editor be able to start again after it fails? For now its patch is lost, and a second
-  `run_editor` ends the program. The engine could take the patch back, with its half-made edits.
 - Should the engine check that a lent effect's latency never changes? It's taken on trust, as a processor's
   own latency is, so one that swaps its effect is played out of step. A check would run for every tile.
 - Should an actor's headphone feed be allowed to run ahead of the other outputs? The spec only
@@ -38,6 +36,7 @@
 7. A delay gives back exactly what went in, in order.
 8. A refused edit changes nothing.
 9. No sample gets past a limiter's ceiling.
+10. An edit that was never committed is never heard, and retires nothing, however its editor ended.
 
 ## Other rules
 - A processor has one channel in and one out, and its latency is fixed once it's added. To change
@@ -58,6 +57,9 @@
 - A live engine keeps the buffers that an edit replaced until the next commit, or until it stops. The
   removed processors don't wait for that.
 - A processor that's never part of a successful commit is dropped, and isn't passed to cleanup.
+- A commit that finds the audio stopped still raises `patch.version`, but the next editor doesn't see that.
+- If an editor ends with some other patch in place of the one that it was lent, the next still gets the last
+  commit. Nobody can tell how many processors the lost patch had added, so the numbers jump by 2^32.
 - An engine can have 255 helpers at a time, and one more ends the program.
 - With no cleanup thread, the second commit waits until the audio stops.
 - If the cleanup function fails, it's still given the other processors that are retired with that one.

@@ -3,6 +3,7 @@
 import cores
 import tasks
 import ./effects { Effect }
+import ./panics { panic_of }
 import ./probe { Probe }
 import ./rewire { Engine, Format, Node, Patch, Processor, Sample, WiringError, commit, run_editor }
 
@@ -141,5 +142,61 @@ test "after the audio has stopped, an editor still runs, and its commit returns 
       expect run_editor(Desk, (edit patch) => (patch.version, commit(Desk, edit patch)))
         == (1, none)
     }
+  }
+}
+
+test "the edits of a commit that timed out are discarded with the rest" {
+  with Desk = Engine.new(dry_patch<Effect>()) {
+    run_editor(Desk, (edit patch) => {
+      expect commit(Desk, edit patch) == 2
+      replace_dry_wire(edit patch, patch.add(effects.gain(32768)))
+      expect tasks.limit_waits(1s, () => commit(Desk, edit patch)) is none
+    })
+
+    run_editor(Desk, (edit patch) => {
+      expect patch.version == 2
+      expect patch.remove(:processor(0)) fails :no_such_node(_)
+      expect patch.disconnect(:input(0), :output(0)) succeeds
+    })
+  }
+}
+
+test "an editor that throws its patch away doesn't cost the next one the graph" {
+  with Desk = Engine.new(dry_patch<Effect>()) {
+    left_over = run_editor(Desk, (edit patch) => {
+      gain = patch.add(effects.gain(32768))
+      patch = Patch.new(patch.format)
+      gain
+    })
+
+    run_editor(Desk, (edit patch) => {
+      replace_dry_wire(edit patch, patch.add(effects.gain(16384)))
+      expect patch.remove(left_over) fails :no_such_node(_)
+      expect commit(Desk, edit patch) == 2
+    })
+
+    expect rewire.run_audio(Desk, render => listen(render)) == (2, 250)
+  }
+}
+
+test "a patch that was kept from an earlier editor can't be committed" {
+  is_editing = each(false, true)
+  with Desk = Engine.new(dry_patch<Effect>()) {
+    expect panic_of(() => {
+      var kept = dry_patch<Effect>()
+      run_editor(Desk, (edit patch) => swap(edit patch, edit kept))
+      _ = if is_editing {
+        run_editor(Desk, (edit _) => commit(Desk, edit kept))
+      } else {
+        commit(Desk, edit kept)
+      }
+    }) == "an engine can only commit the patch that `run_editor` lends"
+  }
+}
+
+test "a second editor can't start while the first is running" {
+  with Desk = Engine.new(dry_patch<Effect>()) {
+    expect panic_of(() => run_editor(Desk, (edit _) => run_editor(Desk, (edit _) => {})))
+      == "an engine can only have one editor at a time"
   }
 }

@@ -14,8 +14,11 @@ pub port type Engine<P: Owned> {
   worker_bells: List<Notify>,
   bells: Bells,
   phase: Phase = :not_started,
-  // This is only here until the editing thread takes it.
-  patch: Patch<P>?,
+  // Each editor's patch is made from these, so nothing that an editor leaves undone can reach the
+  // next. The checkpoint is frozen so that it can be copied outside the lock.
+  last_commit: Frozen<Checkpoint>,
+  next_number: Size,
+  editor: EditorId? = none,
   // A commit is `pending` until the next block begins. The plan that it replaces is `superseded`
   // until the cleanup thread takes it. The editor waits for both to be empty, so that the lead
   // always has somewhere to put an old plan, and never has to wait or free one.
@@ -40,6 +43,10 @@ pub port type Engine<P: Owned> {
   claim every method except [begin_block, take_chore] {
     old @pending is none or identical(@pending, old @pending)
   }
+  // An editor starts from the newest version that was posted, whether or not that's playing yet.
+  claim @phase is :stopped or @last_commit.version == (@pending?.version else @plan.version)
+  claim every method except [post] { identical(@last_commit, old @last_commit) }
+  claim every method { @next_number >= old @next_number }
 
 data Bells { editor: Notify, cleanup: Notify, stop: Notify }
 
@@ -57,10 +64,10 @@ pub fn Engine.new<P: Processor>(take patch: Patch<P>) -> Engine<P> uses tasks {
 
   bells = Bells { editor: Notify.new(), cleanup: Notify.new(), stop: Notify.new() }
   var first = take patch
-  first.engine = bells.editor
   Engine {
     plan: first.compile(),
-    patch: first,
+    last_commit: Frozen.of(first.checkpoint()),
+    next_number: first.next_number(),
     bells,
     crew: Crew.new(),
     worker_bells: List.filled_by(crew.max_workers, _ => Notify.new()),
@@ -151,8 +158,29 @@ internal fn Engine.read_output(self, edit output: [Sample]) {
   @plan.read_output(edit output)
 }
 
-internal fn Engine.take_patch(edit self) -> Patch<P> {
-  @patch.take() else panic("an engine's editor can only be run once")
+// Returns the last commit and the first number that no processor has had, unless there's already an
+// editor.
+internal fn Engine.begin_editing(edit self, editor: EditorId) -> (Frozen<Checkpoint>, Size)? {
+  claim if old @editor is none {
+    result is some(start) and identical(start.0, @last_commit) and start.1 == @next_number
+  } else {
+    result is none and identical(self, old self)
+  }
+
+  if @editor is not none { return none }
+  @editor = editor
+  (@last_commit, @next_number)
+}
+
+internal fn Engine.end_editing(edit self, numbers_used: Size) {
+  claim @editor is none
+
+  @editor = none
+  @next_number += numbers_used
+}
+
+internal fn Engine.is_edited_by(self, editor: EditorId?) -> Bool {
+  @editor is not none and @editor == editor
 }
 
 // Whether a call of `post` would be answered now, one way or the other.
@@ -160,20 +188,28 @@ internal fn Engine.can_post(self) -> Bool {
   @phase is :stopped or (@pending is none and @superseded is none)
 }
 
-// Takes the plan, unless the engine has stopped.
-internal fn Engine.post(edit self, edit plan: Plan<P>?) {
-  require @can_post()
+// Takes the plan, and exchanges its checkpoint for the last one, unless the engine has stopped.
+internal fn Engine.post(
+  edit self,
+  editor: EditorId?,
+  edit plan: Plan<P>?,
+  edit checkpoint: Frozen<Checkpoint>,
+) {
+  require @can_post(), @is_edited_by(editor)
+  require plan is some(next) and next.version == checkpoint.version
 
   claim if @phase is :stopped {
-    identical(plan, old plan)
+    identical(plan, old plan) and identical(@last_commit, old @last_commit)
   } else {
-    plan is none and identical(@pending, old plan)
+    plan is none and identical(@pending, old plan) and identical(@last_commit, old checkpoint)
   }
 
   claim never allocates
   claim never frees
 
-  if @phase is not :stopped { swap(edit @pending, edit plan) }
+  if @phase is :stopped { return }
+  swap(edit @pending, edit plan)
+  swap(edit @last_commit, edit checkpoint)
 }
 
 internal fn Engine.swap_spent(edit self, edit plan: Plan<P>?) {

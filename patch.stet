@@ -11,11 +11,11 @@ import ./wiring { Node, Wiring, WiringError }
 pub unique type Patch<P: Owned> {
   pub readonly format: Format,
   // The number of the last version that was compiled. The first is 1. A commit that finds its
-  // engine stopped still uses up a number.
+  // engine stopped still uses up a number, until its editor ends.
   pub readonly version: Size = 0,
   committed: Layout = Layout {},
-  // The live engine that it belongs to, if any, which goes by its editor's bell.
-  internal engine: Notify? = none,
+  // The call of `run_editor` that it was lent to, if any.
+  internal editor: EditorId? = none,
   wiring: Wiring,
   // The processors that haven't been committed yet. The others belong to the audio threads.
   added: Map<Size, P> = Map(),
@@ -29,6 +29,10 @@ pub unique type Patch<P: Owned> {
   claim every pub method except [compile] {
     @committed == old @committed and @version == old @version
   }
+  claim every method { @wiring.processors_added >= old @wiring.processors_added }
+
+// Nothing waits on this. It's just a key that's like no other, even on another engine.
+internal type EditorId = Notify
 
 internal spec fn Patch.has(self, number: Size) -> Bool { @wiring.has(:processor(number)) }
 
@@ -40,10 +44,10 @@ internal spec fn Patch.holds(self, number: Size, processor: P) -> Bool {
 internal spec fn Patch.last_layout(self) -> Layout { @committed }
 
 // What a player knows its patch by. A player uses no ports, so it can't give the patch an identity.
-internal data Likeness { engine: Notify?, format: Format, version: Size, banks: List<BankLayout> }
+internal data Likeness { editor: EditorId?, format: Format, version: Size, banks: List<BankLayout> }
 
 internal fn Patch.likeness(self) -> Likeness {
-  Likeness { engine: @engine, format: @format, version: @version, banks: @committed.banks }
+  Likeness { editor: @editor, format: @format, version: @version, banks: @committed.banks }
 }
 
 // Returns a patch that has the format's inputs and outputs, and no wires.
@@ -51,8 +55,13 @@ pub fn Patch.new<P: Processor>(format: Format) -> Patch<P> uses nothing {
   Patch { format, wiring: Wiring.new(format.inputs, format.outputs) }
 }
 
+// The number that the next processor will get.
+internal fn Patch.next_number(self) -> Size { @wiring.processors_added }
+
 pub fn Patch.add<P: Processor>(edit self, take processor: P) -> Node uses nothing {
   claim result is :processor(number) and @added.has(number) and not (old self).has(number)
+  claim result == :processor((old self).next_number())
+    and @next_number() == (old self).next_number() + 1
   claim @wiring.latency_of(result) == processor.latency()
   claim @wiring.has_wires_without(old @wiring, result)
   claim every number: Size {
@@ -134,4 +143,43 @@ internal fn Patch.compile(edit self) -> Plan<P> {
   @committed = next
   @version += 1
   Plan.new(@version, @format, @committed, moves, replace(edit @added, Map()), proof_only(before))
+}
+
+// A patch as it was at a commit. It needs no processors, since those had all been handed over.
+internal type Checkpoint {
+  format: Format,
+  internal readonly version: Size,
+  layout: Layout,
+  wiring: Wiring,
+}
+  claim @version > 0 and @layout.seats_each_once() and @layout.has_sound_tails()
+  claim is_laid_out(@wiring, @layout)
+
+// Whether its last version is just the graph that it has now.
+internal spec fn Patch.is_committed(self) -> Bool {
+  @version > 0 and is_laid_out(@wiring, @committed)
+}
+
+spec fn is_laid_out(wiring: Wiring, layout: Layout) -> Bool {
+  layout.stands_for(wiring)
+    and every number: Size { layout.has(number) == wiring.has(:processor(number)) }
+}
+
+internal fn Patch.checkpoint(self) -> Checkpoint {
+  proved require @is_committed()
+
+  claim result.version == @version and result.layout == @committed
+  claim identical(result.wiring, @wiring)
+
+  Checkpoint { format: @format, version: @version, layout: @committed, wiring: @wiring }
+}
+
+// Returns the patch as it was, except that it gives out no number below `next_number`.
+internal fn Checkpoint.resume<P: Owned>(self, editor: EditorId, next_number: Size) -> Patch<P> {
+  claim result.version == @version and result.committed == @layout and result.added.is_empty()
+  claim result.wiring.sockets == @wiring.sockets and result.next_number() >= next_number
+
+  var wiring = copy @wiring
+  wiring.skip_to(next_number)
+  Patch { format: @format, version: @version, committed: @layout, editor, wiring }
 }

@@ -12,7 +12,7 @@ import tasks { Notify, WaitEnd }
 import ./bank { Workbench }
 import ./crew { Crew, Hand, Step }
 import ./effects { Effect }
-import ./patch
+import ./patch { Checkpoint, EditorId }
 import ./plan { Plan }
 import ./player
 import ./tile

@@ -111,18 +111,37 @@ fn work<P: Processor>(
   }
 }
 
-// Runs the editing thread, of which an engine has at most one. `edit_patch` is given the engine's
-// patch, to change and `commit` as often as it likes. Its waits are canceled when the engine stops.
+// Runs the editing thread, of which an engine has one at a time. `edit_patch` is lent the patch as
+// it was at the last successful commit, to change and `commit` as often as it likes. Its waits are
+// canceled when the engine stops.
+//
+// When it returns or fails, the edits that it hasn't committed are discarded, and this can be
+// called again from any thread.
 pub fn run_editor<P: Processor, R: Owned, E>(
   engine: port Engine<P>,
   edit_patch: fn(edit Patch<P>) -> R fails E,
 ) -> R fails E uses tasks {
-  var patch = engine.take_patch()
+  editor = Notify.new()
+  (last_commit, first_number) =
+    engine.begin_editing(editor) else panic("an engine can only have one editor at a time")
+  var patch = last_commit.resume<P>(editor, first_number)
   stop = engine.shared_bells().stop
-  tasks.cancel_when(
+  result = tasks.cancel_when(
     () => edit_patch(edit patch),
     () => { _ = stop.wait_until(() => engine.is_stopped()) },
-  )
+  ) catch e {
+    engine.end_editing(numbers_used(patch, editor, first_number))
+    fail e
+  }
+
+  engine.end_editing(numbers_used(patch, editor, first_number))
+  result
+}
+
+// How many processors an editor added, given the patch that it ended with. If it has put another in
+// place of its own, the count is lost, so this returns far more than a session could use.
+fn numbers_used<P: Owned>(patch: Patch<P>, editor: EditorId, first_number: Size) -> Size {
+  if patch.editor == editor { patch.next_number() - first_number } else { 1 << 32 }
 }
 
 // Compiles `run_editor`'s patch on this thread, and returns the new version's number. The next
@@ -133,16 +152,15 @@ pub fn run_editor<P: Processor, R: Owned, E>(
 // and then the edits stay in the patch for the next commit. It panics if it's given any other
 // patch.
 pub fn commit<P: Processor>(engine: port Engine<P>, edit patch: Patch<P>) -> Size? uses tasks {
-  bell = engine.shared_bells().editor
-  if patch.engine != bell {
+  if not engine.is_edited_by(patch.editor) {
     panic("an engine can only commit the patch that `run_editor` lends")
   }
 
-  if not bell.wait_until(() => engine.can_post()) { return none }
+  if not engine.shared_bells().editor.wait_until(() => engine.can_post()) { return none }
 
   replace_spent(engine, none)
-  var plan: Plan<P>? = patch.compile()
-  engine.post(edit plan)
+  var plan: Plan<P>? = patch.compile(), checkpoint = Frozen.of(patch.checkpoint())
+  engine.post(patch.editor, edit plan, edit checkpoint)
   if plan is none { patch.version } else { none }
 }
 

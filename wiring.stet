@@ -213,6 +213,13 @@ pub fn Wiring.add(edit self, latency: Size, is_stock: Bool = false) -> Node {
   node
 }
 
+// Makes sure that no new processor gets a number below that one.
+pub fn Wiring.skip_to(edit self, number: Size) {
+  claim identical(self, Wiring { ..old self, processors_added: max(old @processors_added, number) })
+
+  @processors_added = max(@processors_added, number)
+}
+
 // Removes a processor, and the wires to and from it.
 pub fn Wiring.remove(edit self, node: Node) fails WiringError {
   claim if fails { identical(self, old self) }
