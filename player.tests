@@ -1,4 +1,6 @@
-import ./model { Model }
+import random
+import ./effects { Effect }
+import ./model { Edit, Model }
 import ./panics { panic_of }
 import ./plan { Format }
 import ./probe { Probe }
@@ -99,6 +101,79 @@ test "through any edits, a player agrees with the plain model" (seed: u64) {
   }
 
   expect by_node(player.finish()) == model.probes
+}
+
+// The inputs have dry wires, and a probe with no input sets how long those are held back.
+test "long delays keep the model's samples, however much and however often they change" (
+  seed: u64,
+) {
+  format = Format { inputs: 2, outputs: 2, max_frames: 2000 }
+  var patch = Patch<Probe>.new(format), model = Model { format }, rng = random.new(seed)
+  var player = Player.new(edit patch), played = 0
+  for number in 0..12 {
+    padding = rng.below(rng.choice([1, 600, 1200, 5000, 5000]) else panic("there are some"))
+    changes: List<Edit> = [
+      :remove(:processor(max(number - 2, 0))),
+      :add(Probe { ..Probe.clean(0), padding }),
+      :connect(:processor(number), :output(number % 2)),
+      :disconnect(:input(rng.below(2)), :output(rng.below(4))),
+      :connect(:input(rng.below(2)), :output(rng.below(2))),
+    ]
+    for change in changes {
+      expect sessions.apply(edit patch, change) == model.apply(change)
+    }
+
+    expect by_node(player.commit(edit patch)) == model.commit()
+
+    for _ in 0..rng.below(4) {
+      frames = rng.choice([1, 64, 1920, rng.below(2000)]) else panic("there are some")
+      input = List.filled_by(2 * frames, at => Sample(played + at + 1))
+      expect play(edit player, input) == model.render(frames, input)
+      played += input.size
+    }
+  }
+}
+
+fn counting_from(first: Int) -> List<Sample> { List.filled_by(64, at => Sample(first + at)) }
+
+// Plays a block in which input 0 is silent, and input 1 goes on counting.
+fn play_count(edit player: Player<Effect>, edit blocks: Int) -> List<Sample> {
+  var output = List<Sample>.filled(64, 99)
+  player.render(64, List<Sample>.filled(64, 0) + counting_from(64 * blocks + 1), edit output)
+  blocks += 1
+  output
+}
+
+fn insert_limiter(edit patch: Patch<Effect>, after: Node, lookahead: Size) -> Node {
+  limiter = patch.add(effects.limiter(100, lookahead))
+  patch.disconnect(after, :output(0))
+  patch.connect(after, limiter)
+  patch.connect(limiter, :output(0))
+  limiter
+}
+
+test "a delay of a second keeps its samples as it grows and shrinks" {
+  var patch = Patch<Effect>.new(Format { inputs: 2, outputs: 1, max_frames: 64 })
+  for channel in 0..2 { patch.connect(:input(channel), :output(0)) }
+  first = insert_limiter(edit patch, :input(0), 48_000)
+  var player = Player.new(edit patch), blocks = 0
+  for _ in 0..999 { _ = play_count(edit player, edit blocks) }
+  expect play_count(edit player, edit blocks) == counting_from(15_937)
+
+  silence = List<Sample>.filled(64, 0)
+  second = insert_limiter(edit patch, first, 128)
+  _ = player.commit(edit patch)
+  expect play_count(edit player, edit blocks) == silence
+
+  patch.remove(second)
+  patch.connect(first, :output(0))
+  _ = player.commit(edit patch)
+  expect play_count(edit player, edit blocks) == counting_from(16_065)
+
+  _ = insert_limiter(edit patch, first, 48_000)
+  _ = player.commit(edit patch)
+  for _ in 0..750 { expect play_count(edit player, edit blocks) == silence }
+  expect play_count(edit player, edit blocks) == counting_from(16_129)
 }
 
 fn paths_to(node: Node, wires: [(Node, Node)]) -> Int {

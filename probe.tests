@@ -5,13 +5,15 @@ import ./plain_effects { PlainEffect }
 import ./processor { Processor }
 
 // Its output is its input, `pipe.size` frames late, plus a hash of all that it has heard if it's
-// noisy. One that stands in for a stock effect puts it through `effect` too.
+// noisy. One that stands in for a stock effect puts it through `effect` too. It adds `padding`
+// to the latency that it reports, which is a cheap way to hold the other wires back.
 pub data Probe {
   pipe: List<Sample>,
   is_noisy: Bool,
   hash: Sample = 1,
   blocks: Int = 0,
   effect: PlainEffect? = none,
+  padding: Size = 0,
 }
 
 pub fn Probe.clean(latency: Size) -> Probe {
@@ -22,7 +24,7 @@ pub fn Probe.noisy(latency: Size) -> Probe { Probe { ..Probe.clean(latency), is_
 
 pub Probe is Processor {
   fn latency(self) -> Size {
-    @pipe.size + (@effect.map(effect => effect.latency()) else 0)
+    @pipe.size + @padding + (@effect.map(effect => effect.latency()) else 0)
   }
 
   fn process(edit self, edit samples: [Sample]) {
