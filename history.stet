@@ -1,5 +1,6 @@
 // The recent past of a signal, from which it can be read at any delay.
 
+import cost
 import ./tile { Count, Sample, Tile, copy_tile, tile_size }
 
 // The ring is followed by a copy of its first tile, so a tile that's read is always in one piece.
@@ -97,6 +98,9 @@ pub fn History.continue_from(edit self, earlier: History) {
   require @next == 0
 
   claim @longest_delay() == (old self).longest_delay() and @carries_on(earlier)
+
+  // An audio thread may do this for every track in one block. A step copies about four samples.
+  claim cost.steps() <= 1000 + (old self).longest_delay() / 100
 
   capacity = @ring.size - tile_size
   newer = earlier.ring[..earlier.next].last_items(capacity)

@@ -6,6 +6,18 @@ trap 'rm -r "$folder"' EXIT
 stet build bench/switches.stet -o "$folder/switches" || exit 1
 
 status=0
-"$folder/switches" 48000 128 20 || status=1
-"$folder/switches" 24000 24000 20 || status=1
+check() { "$folder/switches" "$@" || status=1; }
+
+check 48000 128 20
+check 24000 24000 20
+
+# From each of these lengths to each longer one and back, in consecutive blocks and with a gap.
+lengths="0 200 500 900 2000 4800 47000 47999 48000"
+for short in $lengths; do
+  for long in $lengths; do
+    [ "$short" -lt "$long" ] || continue
+    for gap in 0 20; do check "$short" $((long - short)) "$gap"; done
+  done
+done
+
 exit $status
