@@ -5,9 +5,6 @@
   each version is aligned, and so is all that enters after the switch. But add an effect ahead of a slow
   one, and what was inside the slow one comes out before its dry copy does, so it's heard twice. Avoiding
   that needs delays that change some time after the switch, or muting the mix until the old sound is out.
-- Must a switch fit in a block however long the delays are? It's taken not to. One that resizes 256
-  delays of 100 ms takes about as long as a block of 64 frames lasts, so it could cause a dropout. Histories
-  with room to spare would make that rarer, at the cost of memory and cache.
 - Should a `Player` own its patch? For now the caller keeps it, so a player can be given a twin with the
   same graph and version, and then plays the twin's edits on its own processors. Owning it would rule that
   out, but would change every caller.
@@ -37,6 +34,10 @@
 8. A refused edit changes nothing.
 9. No sample gets past a limiter's ceiling.
 10. An edit that was never committed is never heard, and retires nothing, however its editor ended.
+11. Long delays don't make a switch miss its block. On a desk of 256 tracks with delays of up to 48,000
+    frames, the median block that adopts a change of latency, or follows one, takes at most ten times as
+    long as one that adopts a gain.
+12. A wire that survives a switch keeps its samples, however soon the next switch comes.
 
 ## Other rules
 - A processor has one channel in and one out, and its latency is fixed once it's added. To change

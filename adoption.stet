@@ -143,7 +143,7 @@ fn move_histories<P: Owned>(
 
     edit source = bank_in(edit earlier[from.bank]).outlet.histories[from.index]
     edit target = bank_in(edit later[to.bank]).outlet.histories[to.index]
-    if is_same_size { swap(edit source, edit target) } else { target.continue_from(source) }
+    if is_same_size { swap(edit source, edit target) } else { target.continue_from(edit source) }
   }
 }
 

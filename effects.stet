@@ -6,7 +6,7 @@ pub module
 part limiter, side_by_side, proofs/ceiling, proofs/lanes
 
 import cpu/simd512
-import ./history { History }
+import ./ring { Ring }
 import ./scaling { Cut, Factor, scale, scaled, turn_down, turn_row_down }
 import ./processor { Processor }
 import ./tile {

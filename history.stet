@@ -1,89 +1,87 @@
-// The recent past of a signal, from which it can be read at any delay.
+// The recent past of a strip's output, from which it can be read at any delay.
 
 import cost
-import ./tile { Count, Sample, Tile, copy_tile, tile_size }
+import cpu/simd512
+import ./pages { Pages }
+import ./ring { Ring }
+import ./tile { Count, Rows, Sample, Tile, begin_with_last, put_rows, rows_at, tile_size }
 
-// The ring is followed by a copy of its first tile, so a tile that's read is always in one piece.
+// A ring takes less of the cache, but has to be copied when its delay changes. So this is the
+// longest delay that's kept in one.
+const longest_ring = 128
+
+type Store = short(Ring) | long(Pages)
+
 pub type History {
-  ring: List<Sample>,
-  next: Size = 0,
+  store: Store,
   // The samples that can be read, oldest first: the last tile, and `longest_delay` before it.
-  pub readonly held: ProofOnly<List<Sample>> = proof_only([]),
+  pub readonly held: ProofOnly<List<Sample>>,
 }
-  claim if @ring.size == 0 {
-    @held.size == 0
-  } else {
-    is_capacity(@ring.size - tile_size)
-      and @next < @ring.size - tile_size
-      and @ring.size - 2 * tile_size <= @held.size <= @ring.size - tile_size
-  }
-  // They end at `next`, and may begin before the ring's end.
-  claim every k in 0..@held.size {
-    at = @next - @held.size + k
-    @held[k] == @ring[if at < 0 { at + @ring.size - tile_size } else { at }]
-  }
-  // A ring of one tile only keeps up the part of the copy that a read can reach.
-  claim if @ring.size > 2 * tile_size or @held.size > @next {
-    every at in 0..if @ring.size > 2 * tile_size { tile_size } else { @next } {
-      @ring[@ring.size - tile_size + at] == @ring[at]
+  claim match @store {
+    :short(ring) => @held == ring.held and ring.longest_delay() <= longest_ring
+    :long(pages) => if pages.longest_delay < 0 {
+      @held.is_empty()
+    } else {
+      pages.longest_delay <= @held.size <= pages.longest_delay + tile_size
+        and @held == pages.past.last_items(@held.size)
     }
   }
 
-spec fn is_capacity(frames: Int) -> Bool { frames == tile_size or frames >= 2 * tile_size }
-
-// How many frames a history has to hold for that delay. The spare tile is where it's written.
-pub fn capacity_for(delay: Size) -> Size {
-  claim result >= delay + tile_size and is_capacity(result)
-
-  delay.round_up(tile_size) + tile_size
+// This is negative for a placeholder, or for one that has handed its pages over.
+pub inline fn History.longest_delay(self) -> Int {
+  match @store {
+    :short(ring) => ring.longest_delay()
+    :long(pages) => pages.longest_delay
+  }
 }
-
-// This is negative for a placeholder.
-pub inline fn History.longest_delay(self) -> Int { @ring.size - 2 * tile_size }
 
 // Returns a history of silence.
 pub fn History.new(capacity: Size) -> History {
   require capacity == tile_size or capacity >= 2 * tile_size
 
-  claim result.longest_delay() == capacity - tile_size and result.next == 0
+  claim result.longest_delay() == capacity - tile_size
   claim result.held.size == capacity - tile_size and result.held.all(sample => sample == 0)
 
-  ring = tile.silence(capacity + tile_size)
-  History { held: proof_only(ring[tile_size..capacity]), ring }
+  delay = capacity - tile_size
+  store: Store = if delay <= longest_ring {
+    :short(Ring.new(capacity))
+  } else {
+    :long(Pages.new(delay))
+  }
+
+  History { held: proof_only(range_list(0, delay).map(_ => Sample(0))), store }
 }
 
 // Returns one that's only there to be swapped for another.
-pub fn History.placeholder() -> History { History { ring: [] } }
+pub fn History.placeholder() -> History {
+  History { store: :short(Ring.placeholder()), held: proof_only([]) }
+}
 
 pub inline fn History.write(edit self, samples: Tile, count: Count) {
   claim @longest_delay() == (old self).longest_delay() and @longest_delay() >= 0
   claim @held == (old @held).last_items(@longest_delay()) + samples[..count]
+  claim cost.steps() <= 100
 
-  capacity = @ring.size - tile_size
-  at = @next
-  copy_tile(edit @ring[at..at + tile_size], samples)
-  if at + tile_size > capacity {
-    @ring.copy_items(capacity, 0, at + tile_size - capacity)
-  } else if at == 0 {
-    copy_tile(edit @ring[capacity..], samples)
-  } else if at < tile_size {
-    @ring.copy_items(0, capacity, tile_size)
+  spec delay = @longest_delay()
+  match edit @store {
+    :short(ring) => ring.write(samples, count)
+    :long(pages) => pages.write(samples, count)
   }
 
-  @next = if at + count >= capacity { at + count - capacity } else { at + count }
-  @held = proof_only(@held.last_items(capacity - tile_size) + samples[..count])
+  @held = proof_only(@held.last_items(delay) + samples[..count])
 }
 
 // Returns a tile's worth of samples, from the one that was written that many frames ago. To delay
 // what was just written, that's its count plus the delay.
-pub inline fn History.since(self, frames: Int) -> [Sample] {
+pub inline fn History.since(self, frames: Int) -> Rows {
   proved require 1 <= frames <= @held.size
 
-  claim result.size == tile_size
-  claim every k in 0..min(frames, tile_size) { result[k] == @held[@held.size - frames + k] }
+  claim begin_with_last(result, @held, frames)
 
-  at = @next - frames + (((@next - frames) >> 63) & (@ring.size - tile_size))
-  @ring[at..at + tile_size]
+  match @store {
+    :short(ring) => rows_at(ring.since(frames), 0)
+    :long(pages) => pages.since(frames)
+  }
 }
 
 // Whether it has the same newest samples as `earlier`, as far back as both can be read.
@@ -93,21 +91,42 @@ pub spec fn History.carries_on(self, earlier: History) -> Bool {
   }
 }
 
-// Takes over the newest samples of a history of another size.
-pub fn History.continue_from(edit self, earlier: History) {
-  require @next == 0
-
-  claim @longest_delay() == (old self).longest_delay() and @carries_on(earlier)
+// Takes over the newest samples of a history of another size, which is then only fit to be dropped.
+pub fn History.continue_from(edit self, edit earlier: History) {
+  claim @longest_delay() == (old self).longest_delay() and @carries_on(old earlier)
 
   // An audio thread may do this for every track in one block. A step copies about four samples.
   claim cost.steps() <= 1000 + (old self).longest_delay() / 100
 
-  capacity = @ring.size - tile_size
-  newer = earlier.ring[..earlier.next].last_items(capacity)
-  newer_at = capacity - newer.size
-  older = earlier.ring[earlier.next..earlier.ring.size - tile_size].last_items(newer_at)
-  @ring[newer_at - older.size..newer_at].copy_from(older)
-  @ring[newer_at..capacity].copy_from(newer)
-  @ring.copy_items(0, capacity, tile_size)
-  @held = proof_only(@ring[tile_size..capacity])
+  if edit @store is :long(pages) and edit earlier.store is :long(earlier_pages) {
+    pages.take_over(edit earlier_pages)
+    @held = proof_only(pages.past.last_items(pages.longest_delay))
+    earlier.held = proof_only([])
+  } else {
+    @copy_from(earlier, min(@longest_delay(), earlier.longest_delay()))
+  }
+}
+
+// Writes the newest few frames of another history.
+simd fn History.copy_from(edit self, earlier: History, frames: Size) {
+  proved require frames <= min(@longest_delay(), earlier.longest_delay())
+
+  claim @longest_delay() == (old self).longest_delay()
+  claim every ago in 1..=frames {
+    @held[@held.size - ago] == earlier.held[earlier.held.size - ago]
+  }
+
+  claim cost.steps() <= 3 * frames + 200
+
+  simd512.enable()
+  var samples: Tile = [0; tile_size]
+  for done in 0..frames by tile_size {
+    invariant @longest_delay() == (old self).longest_delay()
+    invariant every ago in 1..=done {
+      @held[@held.size - ago] == earlier.held[earlier.held.size - (frames - done) - ago]
+    }
+
+    put_rows(edit samples, earlier.since(frames - done))
+    @write(samples, min(frames - done, tile_size))
+  }
 }

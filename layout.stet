@@ -7,8 +7,8 @@
 part proofs/layout
 
 import ./alignment { Link }
-import ./history
 import ./outlet { first_of }
+import ./ring
 import ./strips { Strip, Strips, has_no_repeats }
 import ./tile { Chain, max_chains, tile_size }
 import ./wiring { Label, Wiring, label_of, node_in, targets_of }
@@ -235,7 +235,7 @@ fn bank_of(wiring: Wiring, all: Strips, first: Size, end: Size) -> BankLayout {
     if wiring.socket(strip.head).node is :input(channel) { bank.routes.channels.push(channel) }
     bank.outlet.tails.push(Tail {
       node: label_of(wiring.socket(strip.tail).node),
-      capacity: history.capacity_for(0),
+      capacity: ring.capacity_for(0),
     })
   }
 
@@ -328,7 +328,7 @@ fn make_room(edit tails: [Tail], wires: [Wire]) {
 
   for Wire { tap, .. } in wires {
     edit tail = tails[tap.strip]
-    tail.capacity = max(tail.capacity, history.capacity_for(tap.delay))
+    tail.capacity = max(tail.capacity, ring.capacity_for(tap.delay))
   }
 }
 

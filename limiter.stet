@@ -6,7 +6,7 @@ part of effects
 pub type Limiter {
   ceiling: Sample,
   lookahead: Size,
-  waiting: History,
+  waiting: Ring,
   level: Cut = unity,
   // How far the level can fall in a frame. That reaches any level by the time that the sample which
   // needs it comes out.
@@ -60,7 +60,7 @@ fn Limiter.new(ceiling: Sample, lookahead: Size) -> Limiter {
   Limiter {
     ceiling,
     lookahead,
-    waiting: History.new(history.capacity_for(lookahead)),
+    waiting: Ring.new(ring.capacity_for(lookahead)),
     attack_step: i32(unity.ceil_div(lookahead)),
     left_in_lap: lookahead,
     peak_this_lap: lowest_peak(ceiling),

@@ -6,7 +6,9 @@ part proofs/outlet
 import cpu/simd512
 import ./history { History }
 import ./parcel { Parcel, wrapping_sum }
-import ./tile { Chain, Count, Row, Sample, Tiles, max_chains, put_row, row_at, row_size, tile_size }
+import ./tile {
+  Chain, Count, Rows, Sample, Tiles, max_chains, put_rows, row_size, rows_in_tile, tile_size,
+}
 
 // A tap is silent until its outlet has played `silence` frames. What the history has from before
 // then was never sent along this wire.
@@ -212,8 +214,6 @@ pub simd fn Outlet.send(edit self, tiles: Tiles, start: Size, count: Count) {
   @frames_played += count
 }
 
-const rows_in_tile = tile_size / row_size
-
 inline fn Send.fill(edit self, histories: [History], played: Size, start: Size, count: Count) {
   require @ends.size == @parcel.targets.size
   proved require are_fresh(histories, count)
@@ -281,8 +281,6 @@ inline fn Send.fill(edit self, histories: [History], played: Size, start: Size, 
   @find_carries(histories, played, start, count)
 }
 
-type Rows = [Row; rows_in_tile]
-
 inline fn add_rows(edit total: Rows, edit peaks: [u32; row_size], rows: Rows) {
   claim every k in 0..row_size { peaks[k] >= (old peaks)[k] }
   claim every r in 0..rows_in_tile {
@@ -295,14 +293,6 @@ inline fn add_rows(edit total: Rows, edit peaks: [u32; row_size], rows: Rows) {
     total[r] = wrapping_sum(total[r], rows[r])
     for k in 0..row_size { peaks[k] = max(peaks[k], rows[r][k].abs()) }
   }
-}
-
-inline fn put_rows(edit samples: [Sample], rows: Rows) {
-  require samples.size == tile_size
-
-  claim every i in 0..tile_size { samples[i] == rows[i / row_size][i % row_size] }
-
-  for r in 0..rows_in_tile { put_row(edit samples, r * row_size, rows[r]) }
 }
 
 simd fn Send.find_carries(
@@ -385,9 +375,10 @@ inline fn Tap.read(self, histories: [History], played: Size, count: Count) -> Ro
     }
   }
 
-  samples = histories[@strip].since(count + @delay)
-  var rows = [[Sample(0); row_size]; rows_in_tile]
-  for r in 0..rows_in_tile { rows[r] = row_at(samples, r * row_size) }
+  // A delay that has just grown would be read from pages that aren't in any cache.
+  if @silence - played >= count { return [[0; row_size]; rows_in_tile] }
+
+  var rows = histories[@strip].since(count + @delay)
   if @silence > played {
     silent = i32(min(@silence - played, tile_size))
     for r in 0..rows_in_tile {

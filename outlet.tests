@@ -2,6 +2,7 @@ import random
 import sim
 import tasks
 import ./plain_effects { made_up_sound }
+import ./ring
 import ./tile { max_chains }
 
 // Each source has one wire, with that delay, and they all lead to one mix.
@@ -9,7 +10,7 @@ fn outlet_to_one_mix(delays: [Size], max_frames: Size) -> Outlet {
   taps = List.filled_by(delays.size, at => Tap.new(Chain(at), delays[at]))
 
   Outlet {
-    histories: delays.map(delay => History.new(history.capacity_for(delay))),
+    histories: delays.map(delay => History.new(ring.capacity_for(delay))),
     sends: [Send.new(taps, [delays.size], Parcel.new([0], max_frames))],
   }
 }
@@ -89,7 +90,7 @@ test "a delay that changes size keeps its newest samples" {
   var earlier = outlet_to_one_mix([before], 8), outlet = outlet_to_one_mix([after], 8)
   _ = send_block(edit earlier, [List.filled_by(played, i => Sample(i + 1))], played)
 
-  outlet.histories[0].continue_from(earlier.histories[0])
+  outlet.histories[0].continue_from(edit earlier.histories[0])
   outlet.sends[0].taps[0].continue_from(earlier.sends[0].taps[0], earlier.frames_played)
   heard = receive([send_block(edit outlet, [List.filled(after, 99)], after)], after)
 

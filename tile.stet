@@ -11,6 +11,11 @@ pub type Row = [Sample; row_size]
 // that's quicker than stopping, but they never reach an effect's state or an output.
 pub type Tile = [Sample; tile_size]
 
+pub const rows_in_tile = tile_size / row_size
+
+// A tile that can stay in registers.
+pub type Rows = [Row; rows_in_tile]
+
 // How many of a tile's samples are used.
 pub type Count = Int where 1 <= it <= tile_size
 
@@ -72,6 +77,11 @@ pub inline fn copy_tile(edit to: [Sample], from: [Sample]) {
   for start in 0..tile_size by row_size { put_row(edit to, start, row_at(from, start)) }
 }
 
+// This even pays just before the tile is written, since stores that miss the cache wait in turn.
+pub inline fn prefetch_tile(samples: [Sample], start: Size) {
+  for end in row_size..=tile_size by row_size { samples.prefetch(start + end - 1) }
+}
+
 pub inline fn row_at(samples: [Sample], start: Size) -> Row {
   require start + row_size <= samples.size
 
@@ -82,6 +92,28 @@ pub inline fn row_at(samples: [Sample], start: Size) -> Row {
   row
 }
 
+pub inline fn rows_at(samples: [Sample], start: Size) -> Rows {
+  require start + tile_size <= samples.size
+
+  claim every r in 0..rows_in_tile {
+    every k in 0..row_size { result[r][k] == samples[start + r * row_size + k] }
+  }
+
+  var rows = [[Sample(0); row_size]; rows_in_tile]
+  for r in 0..rows_in_tile { rows[r] = row_at(samples, start + r * row_size) }
+  rows
+}
+
+// Whether they begin with the last few of those samples, as far as a tile goes.
+pub spec fn begin_with_last(rows: Rows, samples: [Sample], frames: Int) -> Bool {
+  frames <= samples.size and every r in 0..rows_in_tile {
+    every k in 0..row_size {
+      at = r * row_size + k
+      if at < frames { rows[r][k] == samples[samples.size - frames + at] }
+    }
+  }
+}
+
 pub inline fn put_row(edit samples: [Sample], start: Size, row: Row) {
   require start + row_size <= samples.size
 
@@ -90,6 +122,14 @@ pub inline fn put_row(edit samples: [Sample], start: Size, row: Row) {
   }
 
   for k in 0..row_size { samples[start + k] = row[k] }
+}
+
+pub inline fn put_rows(edit samples: [Sample], rows: Rows) {
+  require samples.size == tile_size
+
+  claim every i in 0..tile_size { samples[i] == rows[i / row_size][i % row_size] }
+
+  for r in 0..rows_in_tile { put_row(edit samples, r * row_size, rows[r]) }
 }
 
 // Whether any sample is further than `limit` from 0.

@@ -68,9 +68,13 @@ fn add_track(edit patch: Patch<Unit>, track: Size, take unit: Unit) -> Node fail
 // The latency goes up and down, so the other wires' histories are copied as well as handed over.
 fn keep_rewiring(edit patch: Patch<Unit>) fails WiringError {
   loop {
-    node = add_track(edit patch, 1, :stock(effects.limiter(unity, lookahead: 500)))
-    if rewire.commit(Studio, edit patch) is none { return }
-    patch.remove(node)
+    var nodes = List<Node>()
+    for lookahead in [500, 2000] {
+      nodes.push(add_track(edit patch, 1, :stock(effects.limiter(unity, lookahead))))
+      if rewire.commit(Studio, edit patch) is none { return }
+    }
+
+    for node in nodes { patch.remove(node) }
     if rewire.commit(Studio, edit patch) is none { return }
   }
 }

@@ -12,7 +12,7 @@ check 48000 128 20
 check 24000 24000 20
 
 # From each of these lengths to each longer one and back, in consecutive blocks and with a gap.
-lengths="0 200 500 900 2000 4800 47000 47999 48000"
+lengths="0 128 200 500 900 2000 4800 47000 47999 48000"
 for short in $lengths; do
   for long in $lengths; do
     [ "$short" -lt "$long" ] || continue
