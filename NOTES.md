@@ -1,26 +1,10 @@
 # Notes
 
 ## Open questions
-- Must sound that's already on its way stay in step when a switch changes a latency? It's taken not to:
-  each version is aligned, and so is all that enters after the switch. But add an effect ahead of a slow
-  one, and what was inside the slow one comes out before its dry copy does, so it's heard twice. Avoiding
-  that needs delays that change some time after the switch, or muting the mix until the old sound is out.
-- Should a `Player` own its patch? For now the caller keeps it, so a player can be given a twin with the
-  same graph and version, and then plays the twin's edits on its own processors. Owning it would rule that
-  out, but would change every caller.
-- Should the engine check that a lent effect's latency never changes? It's taken on trust, as a processor's
-  own latency is, so one that swaps its effect is played out of step. A check would run for every tile.
-- Should an actor's headphone feed be allowed to run ahead of the other outputs? The spec only
-  aligns paths that meet at a mix. Here all outputs are aligned too, so that a stereo pair can't
-  drift apart, and so one slow effect delays every output that the engine has.
-- Does "never allocate" cover Stet's runtime? It makes a few tables when a thread first waits, and does
-  a little housekeeping about once a second. A package can't turn that off, so it's taken to mean the
-  engine's own work.
-- Does "never wait for compilation" rule out any lock that the editor shares? It's taken not to. The
-  editor holds the engine's lock for one swap, after it has compiled. Stet's lock-free counters would
-  avoid even that, but only a package that its users fully trust may use them.
-- Should `add` refuse a processor that lends several stock effects? It's taken not to, since that
-  processor's own `process` still gives the right samples. It's just slower.
+- Is it all right that ordinary blocks with middling delays are a little slower, so that switches keep to
+  their bound? It's taken to be: 1 to 3 us for 256 tracks, and about 6% on bench/dubbing.stet. Raising
+  `longest_ring` in history.stet to 320 wins back half of that, but a switch from 320 frames to 48,000 then
+  sometimes took eleven times as long as a gain.
 
 ## Rules that must always hold
 1. Every block is rendered by one version of the graph, from its first processor to its last.

@@ -213,7 +213,7 @@ test "a click that enters after a switch arrives by every path at once" (seed: u
   }
 }
 
-// NOTES.md asks whether this is good enough.
+// Alignment is only about one version, as README.md says.
 test "a click that's on its way when a latency changes may arrive twice" {
   var patch = Patch<Probe>.new(Format { inputs: 1, outputs: 1, max_frames: 6 })
   slow = patch.add(Probe.clean(3))

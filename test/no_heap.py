@@ -55,7 +55,7 @@ def calls_of(counts, name):
 
 
 def heap_use(counts):
-    """The calls that an audio thread shouldn't make. Housekeeping is let off (see NOTES.md)."""
+    """The calls that an audio thread shouldn't make. Housekeeping is let off (see README.md)."""
     found, growth = collections.Counter(), collections.Counter()
     for chain, count in counts.items():
         if PROGRAM_HEAP.match(chain[0]):
