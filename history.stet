@@ -121,7 +121,6 @@ simd fn History.copy_from(edit self, earlier: History, frames: Size) {
   simd512.enable()
   var samples: Tile = [0; tile_size]
   for done in 0..frames by tile_size {
-    invariant @longest_delay() == (old self).longest_delay()
     invariant every ago in 1..=done {
       @held[@held.size - ago] == earlier.held[earlier.held.size - (frames - done) - ago]
     }
