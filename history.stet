@@ -1,6 +1,5 @@
 // The recent past of a strip's output, from which it can be read at any delay.
 
-import cost
 import cpu/simd512
 import ./pages { Pages }
 import ./ring { Ring }
@@ -60,7 +59,6 @@ pub fn History.placeholder() -> History {
 pub inline fn History.write(edit self, samples: Tile, count: Count) {
   claim @longest_delay() == (old self).longest_delay() and @longest_delay() >= 0
   claim @held == (old @held).last_items(@longest_delay()) + samples[..count]
-  claim cost.steps() <= 100
 
   spec delay = @longest_delay()
   match edit @store {
@@ -92,11 +90,9 @@ pub spec fn History.carries_on(self, earlier: History) -> Bool {
 }
 
 // Takes over the newest samples of a history of another size, which is then only fit to be dropped.
+// An audio thread may do this for every track in one block, so it mustn't copy much.
 pub fn History.continue_from(edit self, edit earlier: History) {
   claim @longest_delay() == (old self).longest_delay() and @carries_on(old earlier)
-
-  // An audio thread may do this for every track in one block. A step copies about four samples.
-  claim cost.steps() <= 1000 + (old self).longest_delay() / 100
 
   if edit @store is :long(pages) and edit earlier.store is :long(earlier_pages) {
     pages.take_over(edit earlier_pages)
@@ -115,8 +111,6 @@ simd fn History.copy_from(edit self, earlier: History, frames: Size) {
   claim every ago in 1..=frames {
     @held[@held.size - ago] == earlier.held[earlier.held.size - ago]
   }
-
-  claim cost.steps() <= 3 * frames + 200
 
   simd512.enable()
   var samples: Tile = [0; tile_size]

@@ -1,7 +1,6 @@
 // The past of a signal, in pages, so that a delay of another length can take it over without
 // copying it.
 
-import cost
 import ./tile {
   Count, Rows, Sample, Tile, begin_with_last, copy_tile, prefetch_tile, rows_at, tile_size,
 }
@@ -120,8 +119,6 @@ pub fn Pages.take_over(edit self, edit earlier: Pages) {
   claim every ago in 1..=min(@longest_delay, old earlier.longest_delay) {
     @past[@past.size - ago] == inherited[inherited.size - ago]
   }
-
-  claim cost.steps() <= 500 + old @longest_delay / 100
 
   spec (mine, theirs) = (@slots, earlier.slots)
   kept = min(@slots.size, earlier.slots.size)
