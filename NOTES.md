@@ -1,16 +1,13 @@
 # Notes
 
 ## Open questions
-- Is it all right that ordinary blocks with middling delays are a little slower, so that switches keep to
-  their bound? It's taken to be: 1 to 3 us for 256 tracks, and about 6% on bench/dubbing.stet. Raising
-  `longest_ring` in history.stet to 320 wins back half of that, but a switch from 320 frames to 48,000 then
-  sometimes took eleven times as long as a gain.
+None.
 
 ## Rules that must always hold
 1. Every block is rendered by one version of the graph, from its first processor to its last.
 2. The samples are the same on any number of threads: those of a single-threaded run that switches
    versions at the same blocks.
-3. Paths that meet at a mix have the same total delay.
+3. Paths that meet at a mix have the same total delay. One that begins at a pinned node starts that late.
 4. A processor that survives an edit carries on from where it was, and hears every block once.
 5. A processor is retired once, after its last block has finished, and never on an audio thread.
 6. The audio threads never allocate or free, and never wait for compilation or cleanup.
@@ -20,8 +17,15 @@
 10. An edit that was never committed is never heard, and retires nothing, however its editor ended.
 11. Long delays don't make a switch miss its block. On a desk of 256 tracks with delays of up to 48,000
     frames, the median block that adopts a change of latency, or follows one, takes at most ten times as
-    long as one that adopts a gain.
+    long as one that adopts a gain. That includes a change of pins or groups.
 12. A wire that survives a switch keeps its samples, however soon the next switch comes.
+13. In every version, a pinned node is exactly as late as its pin.
+14. An edit that keeps every pin is never refused on account of one.
+15. The outputs of a group are in step, don't wait for other groups, and are just as late as they're
+    reported to be.
+16. If a switch leaves a path's wires, processors and delays as they were, its sound goes on without a lost
+    or added frame.
+17. Pins and groups never restart or retire a processor. A patch that uses neither pays nothing for them.
 
 ## Other rules
 - A processor has one channel in and one out, and its latency is fixed once it's added. To change
@@ -32,6 +36,14 @@
 - A switch is a cut, with no crossfade. A wire that's in both versions keeps the samples in its delay:
   if the delay grows, silence is played first, and if it shrinks, the oldest are skipped. A new wire's
   delay starts silent, and a removed wire's samples are lost.
+- An output's wait for its group is a delay of its own, after its mix, and a pin's delays are in the wires
+  before it. So pinning an output that's waiting, even at the latency that it has, shrinks the one and grows
+  the others, and is heard as a gap.
+- A refusal says how late a pinned output would reach the device, which counts the rest of its group.
+- Two pinned outputs in one group have the same pin. To change it, unpin one of them first.
+- A live engine gives version 1's output latencies until its first block, and the last block's once it has
+  stopped. A mixdown gives those of its last commit. Asking either about a channel that the format doesn't
+  have ends the program.
 - A block may have any number of frames up to the format's most, including none.
 - A live engine skips no version, except one that's still waiting when the audio stops. That one's
   processors are retired without having run.
