@@ -47,10 +47,11 @@ pub data BankLayout {
 
 pub data Layout {
   banks: List<BankLayout> = [],
-  // How many frames late the signal reaches the device, on every channel.
+  // How many frames late the signal reaches the device on each channel, and the greatest of those.
+  output_latencies: List<Size> = [],
   latency: Size = 0,
   // The strips that it was made from, where each of them went, and how late the signal enters each.
-  // The device counts as one more strip.
+  // The groups' arrivals come after the strips'.
   strips: ProofOnly<Strips> = proof_only(Strips { strips: [], processors: [], strip_at: [] }),
   places: ProofOnly<List<Place>> = proof_only([]),
   arrivals: ProofOnly<List<Size>> = proof_only([]),
@@ -65,12 +66,13 @@ pub fn lay_out(wiring: Wiring) -> Layout {
 
   // The taps are just the wires between the strips, and all that meet at a mix are in step.
   claim result.has_wires_of(wiring) and result.adds_no_latency(wiring)
+  claim result.reports_arrivals(wiring)
   claim result.has_sound_tails() and are_joined(result.banks)
 
   all = strips.cut(wiring)
   links = links_between(wiring, all)
   var latencies = all.strips.map(strip => strip.latency)
-  latencies.push(0)
+  latencies.grow_by(wiring.groups.size, 0)
   timing = alignment.align(latencies, links)
 
   var banks = List<BankLayout>()
@@ -113,22 +115,29 @@ pub fn lay_out(wiring: Wiring) -> Layout {
 
   prove every k in 0..links.size { banks[places[links[k].from].bank].has_wire(made[k]) }
   proof same_strips_have_same_tails(banks, unwired)
+  output_latencies = wiring.groups.map(group => timing.arrivals[mix_of(wiring, all, group)])
   Layout {
     banks,
-    latency: timing.arrivals[all.strips.size],
+    latency: output_latencies.max() else 0,
+    output_latencies,
     strips: proof_only(all),
     places: proof_only(places),
     arrivals: proof_only(timing.arrivals),
   }
 }
 
-// The device counts as one last mix, which all outputs feed. That keeps them in step.
+// Each group counts as one last mix, which its outputs feed. That keeps them in step. These mixes
+// are numbered after the strips, by their lowest channels.
+fn mix_of(wiring: Wiring, all: Strips, group: Size) -> Size {
+  all.strips.size + (wiring.groups.find(group) else panic("the group has an output"))
+}
+
 fn links_between(wiring: Wiring, all: Strips) -> List<Link> {
   proved require all.are_runs_of(wiring) and all.has_every_head(wiring)
 
   claim every link in result { feeds(wiring, all, link.from, link.to) }
   claim every from in 0..all.strips.size {
-    every to in 0..=all.strips.size {
+    every to in 0..all.strips.size + wiring.groups.size {
       if feeds(wiring, all, from, to) {
         any link in result { link.from == from and link.to == to }
       }
@@ -139,7 +148,7 @@ fn links_between(wiring: Wiring, all: Strips) -> List<Link> {
   for from, strip in all.strips {
     invariant every link in links { feeds(wiring, all, link.from, link.to) }
     invariant every done in 0..from {
-      every to in 0..=all.strips.size {
+      every to in 0..all.strips.size + wiring.groups.size {
         if feeds(wiring, all, done, to) {
           any link in links { link.from == done and link.to == to }
         }
@@ -147,7 +156,10 @@ fn links_between(wiring: Wiring, all: Strips) -> List<Link> {
     }
 
     tail = wiring.socket(strip.tail)
-    if tail.node is :output(_) { links.push(Link { from, to: all.strips.size }) }
+    if tail.node is :output(channel) {
+      links.push(Link { from, to: mix_of(wiring, all, wiring.groups[channel]) })
+    }
+
     spec before = links
     for at, target in tail.targets {
       invariant every link in links { feeds(wiring, all, link.from, link.to) }
@@ -255,7 +267,7 @@ fn wire(wiring: Wiring, all: Strips, places: [Place], link: Link, delay: Size) -
   from = wiring.socket(all.strips[link.from].tail).node
   if from is :output(channel) {
     tap = TapLayout { strip, to: label_of(from), delay }
-    return Wire { order: link.to + channel, to_bank: none, target: channel, tap }
+    return Wire { order: all.strips.size + channel, to_bank: none, target: channel, tap }
   }
 
   to = places[link.to]
@@ -378,7 +390,10 @@ pub fn BankLayout.buffered_strips(self) -> Size {
 
 // Whether it has just that wiring's strips and wires, with every mix in step.
 pub spec fn Layout.stands_for(self, wiring: Wiring) -> Bool {
-  @has_strips_of(wiring) and @has_wires_of(wiring) and @adds_no_latency(wiring)
+  @has_strips_of(wiring)
+    and @has_wires_of(wiring)
+    and @adds_no_latency(wiring)
+    and @reports_arrivals(wiring)
 }
 
 pub spec fn Layout.has(self, processor: Size) -> Bool { have(@banks, processor) }
@@ -448,14 +463,22 @@ spec fn have_same_strips(banks: [BankLayout], others: [BankLayout]) -> Bool {
   }
 }
 
-// Whether a wire leads from one strip to the other. The strip after the last is the device.
+// Whether a wire leads from one strip to the other. After the last strip come the groups.
 spec fn feeds(wiring: Wiring, all: Strips, from: Int, to: Int) -> Bool {
   source = all.strips.get(from) else return false
-  if to == all.strips.size {
-    return node_in(wiring.sockets, source.tail) is some(:output(_))
+  if to >= all.strips.size {
+    return node_in(wiring.sockets, source.tail) is some(:output(channel))
+      and is_mix_of(wiring, all, channel, to)
   }
 
   all.strips.get(to) is some(target) and targets_of(wiring.sockets, source.tail).has(target.head)
+}
+
+// Whether that's the number of the mix for that channel's group.
+spec fn is_mix_of(wiring: Wiring, all: Strips, channel: Int, mix: Int) -> Bool {
+  wiring.groups.get(channel) is some(group)
+    and wiring.groups.find(group) is some(lowest)
+    and mix == all.strips.size + lowest
 }
 
 // Whether it taps the one strip, and is added to the other's mix under that strip's name.
@@ -463,7 +486,7 @@ spec fn Wire.joins(self, wiring: Wiring, all: Strips, places: [Place], from: Int
   source = all.strips.get(from) else return false
   start = places.get(from) else return false
   if @tap.strip != start.index { return false }
-  if to == all.strips.size {
+  if to >= all.strips.size {
     return node_in(wiring.sockets, source.tail) == :output(@target)
       and @to_bank is none
       and @tap.to == label_of(:output(@target))
@@ -517,14 +540,14 @@ spec fn Layout.has_wires_of(self, wiring: Wiring) -> Bool {
     every wire: Wire {
       if bank.has_wire(wire) {
         any from in 0..size {
-          any to in 0..=size { @is_in_step(wiring, number, wire, from, to) }
+          any to in 0..size + wiring.groups.size { @is_in_step(wiring, number, wire, from, to) }
         }
       }
     }
   }
 
   has_no_others and every from, place in @places {
-    every to in 0..=size {
+    every to in 0..size + wiring.groups.size {
       if feeds(wiring, @strips, from, to) {
         @banks.get(place.bank) is some(bank) and any wire: Wire {
           bank.has_wire(wire) and @is_in_step(wiring, place.bank, wire, from, to)
@@ -534,9 +557,20 @@ spec fn Layout.has_wires_of(self, wiring: Wiring) -> Bool {
   }
 }
 
-// Whether each mix, and the device, is only as late as its slowest wire.
+// Whether it gives each output its group's arrival, and has the greatest as its latency.
+spec fn Layout.reports_arrivals(self, wiring: Wiring) -> Bool {
+  @output_latencies.size == wiring.groups.size
+    and (@latency == 0 or @output_latencies.has(@latency))
+    and every channel, latency in @output_latencies {
+      latency <= @latency and any mix, arrival in @arrivals {
+        is_mix_of(wiring, @strips, channel, mix) and arrival == latency
+      }
+    }
+}
+
+// Whether each mix, and each group, is only as late as its slowest wire.
 spec fn Layout.adds_no_latency(self, wiring: Wiring) -> Bool {
-  @arrivals.get(@strips.strips.size) == @latency and every to, arrival in @arrivals {
+  every to, arrival in @arrivals {
     arrival == 0 or any from in 0..to {
       feeds(wiring, @strips, from, to) and @departure(from) == arrival
     }

@@ -7,17 +7,26 @@ import ./tile { Sample }
 import ./wiring { Node }
 
 // At a `restart`, one editor ends and another begins.
-pub type Edit = add(Probe) | remove(Node) | connect(Node, Node) | disconnect(Node, Node) | restart
+pub type Edit =
+  | add(Probe)
+  | remove(Node)
+  | connect(Node, Node)
+  | disconnect(Node, Node)
+  | move(Node, Size)
+  | restart
 
 pub data Model {
   format: Format,
   probes: Map<Node, Probe> = Map(),
   added: Size = 0,
   wires: List<(Node, Node)> = [],
+  // An output that's never been moved isn't here.
+  groups: Map<Node, Size> = Map(),
   // The samples on their way along each wire, or from an output to the device.
   in_flight: Map<(Node, Node?), List<Sample>> = Map(),
   committed: Set<Node> = Set(),
   committed_wires: List<(Node, Node)> = [],
+  committed_groups: Map<Node, Size> = Map(),
   removed: Map<Node, Probe> = Map(),
 }
 
@@ -43,10 +52,14 @@ pub fn Model.apply(edit self, change: Edit) -> Bool {
       if not @wires.has((from, to)) { return false }
       @wires.retain(wire => wire != (from, to))
     }
+    :move(output, group) => {
+      if not @outputs().has(output) { return false }
+      @groups[output] = group
+    }
     :restart => {
       @probes.retain((node, _) => @committed.has(node))
       for node, probe in replace(edit @removed, Map()) { @probes[node] = probe }
-      @wires = @committed_wires
+      (@wires, @groups) = (@committed_wires, @committed_groups)
     }
   }
 
@@ -58,7 +71,10 @@ pub fn Model.commit(edit self) -> Map<Node, Probe> {
   before = replace(edit @in_flight, Map())
   var delays = Map<(Node, Node?), Int>()
   for (from, to) in @wires { delays[(from, to)] = @enters(to) - @leaves(from) }
-  for output in @outputs() { delays[(output, none)] = @latency() - @leaves(output) }
+  for output in @outputs() {
+    delays[(output, none)] = @latency_at(output) - @leaves(output)
+  }
+
   for wire, delay in delays {
     var samples = List<Sample>.filled(delay, 0)
     if before.get(wire) is some(held) { samples.extend(held) }
@@ -66,11 +82,18 @@ pub fn Model.commit(edit self) -> Map<Node, Probe> {
   }
 
   @committed = Set.of(@probes.keys())
-  @committed_wires = @wires
+  (@committed_wires, @committed_groups) = (@wires, @groups)
   replace(edit @removed, Map())
 }
 
 pub fn Model.latency(self) -> Int { @outputs().map(output => @leaves(output)).max() else 0 }
+
+// How late an output reaches the device, or sound enters any other node.
+pub fn Model.latency_at(self, node: Node) -> Int {
+  if node is not :output(_) { return @enters(node) }
+  together = @outputs().filter(other => (@groups.get(other) else 0) == (@groups.get(node) else 0))
+  together.map(output => @leaves(output)).max() else panic("it's in its own group")
+}
 
 pub fn Model.render(edit self, frames: Size, input: [Sample]) -> List<Sample> {
   var signals = Map<Node, List<Sample>>()

@@ -119,6 +119,12 @@ pub fn Patch.disconnect(edit self, from: Node, to: Node) fails WiringError uses 
   @wiring.disconnect(from, to)
 }
 
+// The outputs of a group reach the device together, and don't wait for any others. They all begin
+// in group 0.
+pub fn Patch.move_to_group(edit self, output: Node, group: Size) fails WiringError uses nothing {
+  @wiring.move_to_group(output, group)
+}
+
 // Returns the next version, which can only be adopted straight after the last.
 internal fn Patch.compile(edit self) -> Plan<P> {
   claim @version == old @version + 1 and result.version == @version and result.is_between_blocks()

@@ -189,14 +189,16 @@ test "a click arrives by every path at once, at the reported latency" (seed: u64
   }
 
   var player = Player.new(edit patch)
-  expect_one_click(edit player, model.wires)
+  expect_one_click(edit player, model)
 }
 
-fn expect_one_click(edit player: Player<Probe>, wires: [(Node, Node)]) {
-  clicks = List.filled_by(2, channel => Sample(paths_to(:output(channel), wires)))
+fn expect_one_click(edit player: Player<Probe>, model: Model) {
+  clicks = List.filled_by(2, channel => Sample(paths_to(:output(channel), model.wires)))
   for frame in 0..100 {
     heard = play(edit player, if frame == 0 { [1, 1] } else { [0, 0] })
-    if frame == player.latency() { expect heard == clicks } else { expect heard == [0, 0] }
+    for channel, click in clicks {
+      expect heard[channel] == if frame == model.latency_at(:output(channel)) { click } else { 0 }
+    }
   }
 }
 
@@ -209,7 +211,7 @@ test "a click that enters after a switch arrives by every path at once" (seed: u
     }
 
     _ = player.commit(edit patch)
-    expect_one_click(edit player, model.wires)
+    expect_one_click(edit player, model)
   }
 }
 

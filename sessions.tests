@@ -28,13 +28,28 @@ pub fn made_up_edits(
 ) -> List<List<Edit>> {
   var rng = random.new(seed), model = Model { format: studio }
   List.filled_by(versions, version => {
-    List.filled_by(if version == 0 { 30 } else { rng.below(12) }, _ => {
+    var changes = List<Edit>()
+    for _ in 0..if version == 0 { 30 } else { rng.below(12) } {
       is_restart = has_restarts and version > 0 and rng.below(4) == 0
-      change = if is_restart { Edit.restart } else { made_up_edit(edit rng, model, is_noisy) }
-      _ = model.apply(change)
-      change
-    })
+      var next: List<Edit> = [
+        if is_restart { Edit.restart } else { made_up_edit(edit rng, model, is_noisy) },
+      ]
+
+      // A third of the sessions leave the timing alone.
+      if seed % 3 != 0 and rng.below(3) == 0 { next.push(made_up_timing(edit rng, model)) }
+      for change in next { _ = model.apply(change) }
+      changes.append(next)
+    }
+
+    changes
   })
+}
+
+pub fn made_up_timing(edit rng: random.Rng, model: Model) -> Edit {
+  match rng.below(3) {
+    0 => :move(any_node(edit rng, model), rng.below(3))
+    else => :move(:output(rng.below(model.format.outputs + 1)), rng.below(3))
+  }
 }
 
 fn made_up_edit(edit rng: random.Rng, model: Model, is_noisy: Bool) -> Edit {
@@ -52,8 +67,8 @@ fn made_up_edit(edit rng: random.Rng, model: Model, is_noisy: Bool) -> Edit {
 
 fn any_node(edit rng: random.Rng, model: Model) -> Node {
   match rng.below(16) {
-    0..=2 => :input(rng.below(studio.inputs))
-    3..=5 => :output(rng.below(studio.outputs))
+    0..=2 => :input(rng.below(model.format.inputs))
+    3..=5 => :output(rng.below(model.format.outputs))
     6..=14 if rng.choice(model.probes.keys()) is some(node) => node
     else => :processor(rng.below(model.added + 1))
   }
@@ -66,6 +81,7 @@ pub fn apply(edit patch: Patch<Probe>, change: Edit) -> Bool {
     :remove(node) => patch.remove(node)
     :connect(from, to) => patch.connect(from, to)
     :disconnect(from, to) => patch.disconnect(from, to)
+    :move(output, group) => patch.move_to_group(output, group)
     :restart => panic("that takes an engine")
   } catch _ {
     return false

@@ -13,6 +13,7 @@ pub type WiringError =
   | feedback(Node, Node)
   | already_connected(Node, Node)
   | not_connected(Node, Node)
+  | not_an_output(Node)
 
 pub WiringError is Shown {
   fn text(self) -> Text {
@@ -23,6 +24,7 @@ pub WiringError is Shown {
       :feedback(from, to) => "a wire from {from} to {to} would close a loop"
       :already_connected(from, to) => "{from} already feeds {to}"
       :not_connected(from, to) => "{from} doesn't feed {to}"
+      :not_an_output(node) => "{node} isn't an output, so it can't be in a group"
     }
   }
 }
@@ -59,6 +61,8 @@ pub type Wiring {
   slots: Map<Label, Slot> = Map(),
   wires: Map<(Slot, Slot), Listing> = Map(),
   pub readonly processors_added: Size = 0,
+  // The group of each output channel.
+  pub readonly groups: List<Size>,
   pub readonly heights: ProofOnly<List<Height>> = proof_only([]),
 }
   // A wire is listed once at each of its ends, just where `wires` says.
@@ -181,7 +185,7 @@ pub spec fn Wiring.has_nodes_of(self, other: Wiring) -> Bool {
 pub fn Wiring.new(inputs: Size, outputs: Size) -> Wiring {
   claim every number: Size { not result.has(:processor(number)) }
 
-  var wiring = Wiring {}
+  var wiring = Wiring { groups: List.filled(outputs, 0) }
   for channel in 0..inputs {
     invariant every node: Node {
       if wiring.has(node) { node is :input(n) and n < channel }
@@ -308,6 +312,13 @@ pub fn Wiring.disconnect(edit self, from: Node, to: Node) fails WiringError {
   if not @wires.has((source, target)) { fail :not_connected(from, to) }
 
   @cut(source, target)
+}
+
+pub fn Wiring.move_to_group(edit self, output: Node, group: Size) fails WiringError {
+  _ = @slot_of(output)
+  :output(channel) = output else fail :not_an_output(output)
+
+  @groups[channel] = group
 }
 
 pub inline fn Wiring.socket(self, slot: Slot) -> read Socket { socket_in(@sockets, slot) }

@@ -41,6 +41,7 @@ test "each refusal says what's wrong" {
   expect refusal(w => w.disconnect(:input(0), :output(1))) == "input(0) doesn't feed output(1)"
   expect refusal(w => w.connect(w.add(0), :processor(0))).ends_with("would close a loop")
   expect refusal(w => w.remove(:input(0))).ends_with("so it can't be removed")
+  expect refusal(w => w.move_to_group(:input(0), 1)).ends_with("so it can't be in a group")
   expect refusal(w => w.connect(:output(0), :output(1))).ends_with("or enter an input")
   expect refusal(w => w.connect(w.add(0), :input(0))).ends_with("or enter an input")
 }
