@@ -200,3 +200,22 @@ test "a second editor can't start while the first is running" {
       == "an engine can only have one editor at a time"
   }
 }
+
+test "an output's latency is the last block's, while a commit waits and after the cleanup" {
+  with Desk = Engine.new(dry_patch<Effect>()) {
+    rewire.run_audio(Desk, render => {
+      expect listen(render) == (1, 1000)
+      run_editor(Desk, (edit patch) => {
+        replace_dry_wire(edit patch, patch.add(effects.limiter(1000, 5)))
+        expect commit(Desk, edit patch) == 2
+      })
+
+      expect rewire.output_latency(Desk, 0) == 0
+      expect listen(render) == (2, 0)
+      expect rewire.output_latency(Desk, 0) == 5
+    })
+
+    expect retired_from_desk() == [:processor(0)]
+    expect rewire.output_latency(Desk, 0) == 5
+  }
+}

@@ -55,7 +55,7 @@ type Chore<P: Owned> = nothing_yet | superseded(Plan<P>) | last(Plan<P>, Plan<P>
 
 type Phase = not_started | playing | stopped
 
-// Which version of the graph rendered a block, and how many frames late its output is.
+// Which version of the graph rendered a block, and how many frames late its slowest output is.
 pub data Block { version: Size, latency: Size }
 
 // Commits a new patch as version 1.
@@ -158,6 +158,13 @@ internal fn Engine.read_output(self, edit output: [Sample]) {
   @plan.read_output(edit output)
 }
 
+internal fn Engine.output_latency(self, channel: Size) -> Size {
+  claim never allocates
+  claim never frees
+
+  @plan.output_latencies.value[channel]
+}
+
 // Returns the last commit and the first number that no processor has had, unless there's already an
 // editor.
 internal fn Engine.begin_editing(edit self, editor: EditorId) -> (Frozen<Checkpoint>, Size)? {
@@ -238,7 +245,7 @@ internal fn Engine.take_chore(edit self) -> Chore<P> {
 
   if @superseded.take() is some(plan) { return :superseded(plan) }
   if @phase is not :stopped { return :nothing_yet }
-  :last(replace(edit @plan, Plan.empty(@plan.format)), @pending.take())
+  :last(replace(edit @plan, @plan.emptied()), @pending.take())
 }
 
 fn Engine.bell_of(self, worker: Size?) -> Notify? { @worker_bells[try worker] }

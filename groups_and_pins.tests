@@ -17,6 +17,11 @@ fn Mixdown.play(edit self, edit patch: Patch<Effect>, level: Sample = 0) -> List
   List.filled_by(patch.format.outputs, channel => copy output.chunk(channel, 8))
 }
 
+fn Mixdown.has_latencies(self, expected: [Size]) -> Bool {
+  List.filled_by(expected.size, channel => @player.output_latency(channel)) == expected
+    and @player.latency() == expected.max()
+}
+
 fn counting_from(first: Int) -> List<Sample> { List.filled_by(8, at => Sample(first + at)) }
 
 fn new_patch(outputs: Size) -> Patch<Effect> {
@@ -37,17 +42,19 @@ test "an output only waits for its own group, and can be moved while it plays" {
   patch.move_to_group(:output(2), 1)
   var heard = mixdown.play(edit patch)
   expect heard[0] == [0, 0, 0, 0, 1, 2, 3, 4] and heard[2] == counting_from(1)
-  expect mixdown.player.latency() == 4
+  expect mixdown.has_latencies([4, 4, 0])
 
   second = patch.add(limiter(3))
   patch.disconnect(first, :output(1))
   chain(edit patch, [first, second, :output(1)])
   heard = mixdown.play(edit patch)
   expect heard[0] == [0, 0, 0, 5, 6, 7, 8, 9] and heard[2] == counting_from(9)
+  expect mixdown.has_latencies([7, 7, 0])
 
   patch.move_to_group(:output(0), 1)
   heard = mixdown.play(edit patch)
   expect heard[0] == counting_from(17) and heard[2] == counting_from(17)
+  expect mixdown.has_latencies([0, 7, 0])
 
   patch.move_to_group(:output(0), 0)
   heard = mixdown.play(edit patch)

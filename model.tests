@@ -88,6 +88,10 @@ pub fn Model.commit(edit self) -> Map<Node, Probe> {
 
 pub fn Model.latency(self) -> Int { @outputs().map(output => @leaves(output)).max() else 0 }
 
+pub fn Model.output_latencies(self) -> List<Size> {
+  @outputs().map(output => Size(@latency_at(output)))
+}
+
 // How late an output reaches the device, or sound enters any other node.
 pub fn Model.latency_at(self, node: Node) -> Int {
   if node is not :output(_) { return @enters(node) }

@@ -131,7 +131,7 @@ internal fn Patch.compile(edit self) -> Plan<P> {
   claim result.layout == @committed and result.is_next_after(old @committed) and result.is_labeled()
   claim result.is_wired_after(old @committed)
   claim result.layout.stands_for(@wiring) and identical(@wiring, old @wiring)
-  claim result.format == @format and result.latency == result.layout.latency
+  claim result.format == @format and result.reports_its_layout()
   claim if old @version == 0 { result.is_whole() and result.is_wired() }
   claim every number: Size {
     @has(number) == (old self).has(number) and result.layout.has(number) == @has(number)

@@ -31,6 +31,8 @@ pub type Berth<P: Owned> = Box<Bank<P>>?
 pub type Plan<P: Owned> {
   pub readonly version: Size,
   pub readonly format: Format,
+  // These are frozen so that an empty plan can share them without allocating.
+  pub readonly output_latencies: Frozen<List<Size>>,
   pub readonly latency: Size = 0,
   pub readonly layout: ProofOnly<Layout> = proof_only(Layout {}),
   handover: Handover = Handover {},
@@ -54,11 +56,19 @@ pub type Plan<P: Owned> {
   lent: Int = 0,
 }
   claim every method except [adopt] {
-    @version == old @version and @layout == old @layout and @latency == old @latency
+    @version == old @version
+      and @layout == old @layout
+      and @latency == old @latency
+      and @output_latencies.value == old @output_latencies.value
   }
 
 // Only then can it be replaced or retired, or its output be read.
 pub inline fn Plan.is_between_blocks(self) -> Bool { @unfinished == 0 and @lent == 0 }
+
+// Whether it reports the latencies that it was laid out with.
+pub spec fn Plan.reports_its_layout(self) -> Bool {
+  @latency == @layout.latency and @output_latencies.value == @layout.output_latencies
+}
 
 // Seats the processors in `added`. The other seats stay empty until the plan is adopted, in place
 // of one whose layout is `before`.
@@ -77,7 +87,7 @@ pub fn Plan.new<P: Owned>(
   }
 
   claim result.version == version and result.layout == layout and result.is_between_blocks()
-  claim result.format == format and result.latency == layout.latency
+  claim result.format == format and result.reports_its_layout()
   claim result.is_next_after(before) and result.is_wired_after(before) and result.is_labeled()
   claim if before.banks.is_empty() { result.is_whole() and result.is_wired() }
   claim every number: Size {
@@ -152,6 +162,7 @@ pub fn Plan.new<P: Owned>(
   Plan {
     version,
     format,
+    output_latencies: Frozen.of(layout.output_latencies),
     latency: layout.latency,
     layout: proof_only(layout),
     handover,
@@ -166,8 +177,10 @@ pub fn Plan.new<P: Owned>(
   }
 }
 
-// Returns a plan with no banks, to leave in place of one that has been taken away.
-pub fn Plan.empty<P: Owned>(format: Format) -> Plan<P> { Plan { version: 0, format } }
+// Returns a plan with no banks, to leave in place of this one when it's taken away.
+pub fn Plan.emptied(self) -> Plan<P> {
+  Plan { version: 0, format: @format, output_latencies: @output_latencies }
+}
 
 pub inline fn bank_in<P: Owned>(berth: Berth<P>) -> edit Bank<P> {
   (berth else panic("the bank is here")).value

@@ -14,7 +14,7 @@ pub unique type Player<P: Owned> {
   bench: Box<Workbench>,
 }
   claim @is_whole() and @own_patch.banks == @plan.layout.banks
-  claim @plan.latency == @plan.layout.latency
+  claim @plan.reports_its_layout()
 
 internal spec fn Player.holds(self, number: Size, processor: P) -> Bool {
   @plan.holds(number, processor)
@@ -42,8 +42,17 @@ pub fn Player.new<P: Processor>(edit patch: Patch<P>) -> Player<P> uses nothing 
   Player { plan: first, own_patch: patch.likeness(), bench: Box.of(Workbench {}) }
 }
 
-// How many frames late the output is.
+// How many frames late the slowest output is.
 pub fn Player.latency(self) -> Size uses nothing { @plan.latency }
+
+// How many frames late that output channel is, from the last commit on.
+pub fn Player.output_latency(self, channel: Size) -> Size uses nothing {
+  claim @plan.layout.output_latencies.get(channel) == result
+  claim never allocates
+  claim never frees
+
+  @plan.output_latencies.value[channel]
+}
 
 // Switches to the current state of the patch that this player was made from. Returns the processors
 // that have been removed since the last commit. It panics if it can tell that the patch isn't its

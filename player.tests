@@ -91,6 +91,8 @@ test "through any edits, a player agrees with the plain model" (seed: u64) {
 
     expect by_node(player.commit(edit patch)) == model.commit()
     expect player.latency() == model.latency()
+    expect List.filled_by(studio.outputs, at => player.output_latency(at))
+      == model.output_latencies()
 
     // Some versions are replaced before they've played at all.
     for _ in 0..(version * 3 + 6) % 7 {
@@ -189,15 +191,15 @@ test "a click arrives by every path at once, at the reported latency" (seed: u64
   }
 
   var player = Player.new(edit patch)
-  expect_one_click(edit player, model)
+  expect_one_click(edit player, model.wires)
 }
 
-fn expect_one_click(edit player: Player<Probe>, model: Model) {
-  clicks = List.filled_by(2, channel => Sample(paths_to(:output(channel), model.wires)))
+fn expect_one_click(edit player: Player<Probe>, wires: [(Node, Node)]) {
+  clicks = List.filled_by(2, channel => Sample(paths_to(:output(channel), wires)))
   for frame in 0..100 {
     heard = play(edit player, if frame == 0 { [1, 1] } else { [0, 0] })
     for channel, click in clicks {
-      expect heard[channel] == if frame == model.latency_at(:output(channel)) { click } else { 0 }
+      expect heard[channel] == if frame == player.output_latency(channel) { click } else { 0 }
     }
   }
 }
@@ -211,7 +213,7 @@ test "a click that enters after a switch arrives by every path at once" (seed: u
     }
 
     _ = player.commit(edit patch)
-    expect_one_click(edit player, model)
+    expect_one_click(edit player, model.wires)
   }
 }
 

@@ -7,7 +7,7 @@ import ./sessions { studio }
 locked port Studio = Engine<Probe>
 
 // What the audio thread played.
-data Take { block: Block, output: List<Sample> }
+data Take { block: Block, output: List<Sample>, latencies: List<Size> }
 
 type Journal {
   takes: List<Take> = [],
@@ -33,7 +33,8 @@ fn play_block(number: Int, render: fn(Size, [Sample], edit [Sample]) -> Block) {
   committed = Notes.everything().committed
   block = render(frames, sessions.tracks(number), edit output)
   expect block.version >= committed
-  Notes.record(Take { block, output })
+  latencies = List.filled_by(studio.outputs, channel => output_latency(Studio, channel))
+  Notes.record(Take { block, output, latencies })
 }
 
 fn play_blocks(count: Size, gap: Duration? = none) {
@@ -73,6 +74,7 @@ fn expect_as_model(journal: Journal, versions: [List<Edit>]) {
     }
 
     expect played.block.latency == model.latency()
+    expect played.latencies == model.output_latencies()
     expect played.output == model.render(sessions.frames_in(number), sessions.tracks(number))
   }
 
@@ -284,7 +286,8 @@ fn expect_to_stand_in() {
 
 test "a commit frees the buffers that the last one replaced" {
   with Studio = Engine.new(patch_from([])) {
-    replace_spent(Studio, Plan<Probe>.empty(studio))
+    var earlier = patch_from([])
+    replace_spent(Studio, earlier.compile())
     expect run_editor(Studio, (edit patch) => commit(Studio, edit patch)) == 2
 
     var spent: Plan<Probe>? = none

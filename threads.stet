@@ -28,6 +28,12 @@ pub fn run_audio<P: Processor, R: Owned, E>(
   result
 }
 
+// How many frames late that output channel was in the last block, or will be in the first. Ask on
+// the audio thread, between two calls of `render`, since any block may begin a new version.
+pub fn output_latency<P: Processor>(engine: port Engine<P>, channel: Size) -> Size uses nothing {
+  engine.output_latency(channel)
+}
+
 type Lead<P: Owned> {
   hand: Hand<P>,
   format: Format,

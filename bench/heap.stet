@@ -86,6 +86,7 @@ fn play(is_careless: Bool) {
     var blocks = 0, version = 0
     while blocks < 300 or version < 30 {
       version = render(format.max_frames, input, edit output).version
+      if rewire.output_latency(Studio, 0) == 0 { panic("every track has a limiter") }
       if is_careless { tape = copy output[..1 + blocks % 2] + tape.last_items(1) }
       blocks += 1
 
