@@ -140,6 +140,8 @@ fn Model.pass_along(edit self, wire: (Node, Node?), samples: [Sample]) -> List<S
   replace(edit queue, rest)
 }
 
+pub fn Model.nodes(self) -> List<Node> { @inputs() + @outputs() + @probes.keys() }
+
 fn Model.inputs(self) -> List<Node> { List.filled_by(@format.inputs, n => Node.input(n)) }
 fn Model.outputs(self) -> List<Node> { List.filled_by(@format.outputs, n => Node.output(n)) }
 

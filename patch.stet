@@ -125,6 +125,12 @@ pub fn Patch.move_to_group(edit self, output: Node, group: Size) fails WiringErr
   @wiring.move_to_group(output, group)
 }
 
+// How many frames late sound enters a processor, or an output reaches the device. An input gives 0.
+// This counts the edits that haven't been committed.
+pub fn Patch.latency_at(self, node: Node) -> Size fails WiringError uses nothing {
+  @wiring.latency_at(node)
+}
+
 // Returns the next version, which can only be adopted straight after the last.
 internal fn Patch.compile(edit self) -> Plan<P> {
   claim @version == old @version + 1 and result.version == @version and result.is_between_blocks()

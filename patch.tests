@@ -1,6 +1,10 @@
+import random
 import ./effects { Effect, unity }
+import ./model { Model }
 import ./panics { panic_of }
 import ./player { Player }
+import ./probe { Probe }
+import ./sessions
 import ./tile { Sample }
 
 // Runs its effects one after another, and lends the first `lent` of them. If it has a
@@ -52,4 +56,25 @@ test "a processor that changes how many effects it lends is stopped, and not pla
   stack = Stack { effects: gains, lent: 1, lent_later }
   message = try panic_of(() => { _ = played_through(stack, [7]) })
   expect message.contains(complaint)
+}
+
+test "after each edit, a patch says that every node is as late as the plain model does" (
+  seed: u64,
+) {
+  format = Format { inputs: 2, outputs: 4, max_frames: 1 }
+  var patch = Patch<Probe>.new(format), model = Model { format }, rng = random.new(seed)
+  for _ in 0..100 {
+    change = if rng.below(4) == 0 {
+      sessions.made_up_timing(edit rng, model)
+    } else {
+      sessions.made_up_edit(edit rng, model, false)
+    }
+
+    expect sessions.apply(edit patch, change) == model.apply(change)
+    for node in model.nodes() { expect patch.latency_at(node) == model.latency_at(node) }
+  }
+
+  for node in [Node.input(2), :output(4), :processor(model.added)] {
+    expect patch.latency_at(node) fails :no_such_node(_)
+  }
 }

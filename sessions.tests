@@ -52,7 +52,7 @@ pub fn made_up_timing(edit rng: random.Rng, model: Model) -> Edit {
   }
 }
 
-fn made_up_edit(edit rng: random.Rng, model: Model, is_noisy: Bool) -> Edit {
+pub fn made_up_edit(edit rng: random.Rng, model: Model, is_noisy: Bool) -> Edit {
   match rng.below(12) {
     0..=2 if model.probes.size < 7 => {
       latency = rng.choice([0, 0, 1, 2, 5, 13]) else panic("there are some")

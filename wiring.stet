@@ -1,6 +1,8 @@
 // Which nodes there are, and which feed which. Every edit keeps it free of loops, so any wiring can
 // be compiled.
 
+part timing
+
 // One end of a wire. Inputs and outputs are the device's channels, counted from 0. A processor gets
 // its number when it's added, and the number is never used again.
 pub type Node = input(Size) | output(Size) | processor(Size)
