@@ -73,7 +73,7 @@ pub fn lay_out(wiring: Wiring) -> Layout {
   links = links_between(wiring, all)
   var latencies = all.strips.map(strip => strip.latency)
   latencies.grow_by(wiring.groups.size, 0)
-  timing = alignment.align(latencies, links)
+  timing = alignment.align(latencies, List<Size>.filled(latencies.size, 0), links)
 
   var banks = List<BankLayout>()
   places = add_banks(edit banks, wiring, all)
