@@ -73,7 +73,9 @@ pub fn lay_out(wiring: Wiring) -> Layout {
   links = links_between(wiring, all)
   var latencies = all.strips.map(strip => strip.latency)
   latencies.grow_by(wiring.groups.size, 0)
-  timing = alignment.align(latencies, List<Size>.filled(latencies.size, 0), links)
+  var floors: List<Size> = all.strips.map(strip => wiring.pins.get(strip.head) else 0)
+  floors.grow_by(wiring.groups.size, 0)
+  timing = alignment.align(latencies, floors, links)
 
   var banks = List<BankLayout>()
   places = add_banks(edit banks, wiring, all)
@@ -568,10 +570,11 @@ spec fn Layout.reports_arrivals(self, wiring: Wiring) -> Bool {
     }
 }
 
-// Whether each mix, and each group, is only as late as its slowest wire.
+// Whether each mix, and each group, is only as late as its pin or its slowest wire.
 spec fn Layout.adds_no_latency(self, wiring: Wiring) -> Bool {
   every to, arrival in @arrivals {
-    arrival == 0 or any from in 0..to {
+    pin = if @strips.strips.get(to) is some(strip) { wiring.pins.get(strip.head) else 0 } else { 0 }
+    arrival == pin or any from in 0..to {
       feeds(wiring, @strips, from, to) and @departure(from) == arrival
     }
   }

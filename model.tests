@@ -13,6 +13,8 @@ pub type Edit =
   | connect(Node, Node)
   | disconnect(Node, Node)
   | move(Node, Size)
+  | pin(Node, Size)
+  | unpin(Node)
   | restart
 
 pub data Model {
@@ -22,16 +24,34 @@ pub data Model {
   wires: List<(Node, Node)> = [],
   // An output that's never been moved isn't here.
   groups: Map<Node, Size> = Map(),
+  pins: Map<Node, Size> = Map(),
   // The samples on their way along each wire, or from an output to the device.
   in_flight: Map<(Node, Node?), List<Sample>> = Map(),
   committed: Set<Node> = Set(),
   committed_wires: List<(Node, Node)> = [],
   committed_groups: Map<Node, Size> = Map(),
+  committed_pins: Map<Node, Size> = Map(),
   removed: Map<Node, Probe> = Map(),
 }
 
 // Returns false if the edit should be refused.
 pub fn Model.apply(edit self, change: Edit) -> Bool {
+  before = (@wires, @groups, @pins)
+  if not @apply_despite_pins(change) { return false }
+  if @broken_pins().is_empty() { return true }
+
+  (@wires, @groups, @pins) = before
+  false
+}
+
+// Each node that's later than its pin, with that pin and how late it is.
+pub fn Model.broken_pins(self) -> List<(Node, Size, Int)> {
+  @pins
+    .map((node, pin) => (node, pin, @latency_at(node)))
+    .filter(((_, pin, frames)) => frames > pin)
+}
+
+pub fn Model.apply_despite_pins(edit self, change: Edit) -> Bool {
   match change {
     :add(probe) => {
       @probes[:processor(@added)] = probe
@@ -40,6 +60,7 @@ pub fn Model.apply(edit self, change: Edit) -> Bool {
     :remove(node) => {
       probe = @probes.swap_remove(node) else return false
       if @committed.has(node) { @removed[node] = probe }
+      @pins.swap_remove(node)
       @wires.retain(((from, to)) => from != node and to != node)
     }
     :connect(from, to) => {
@@ -56,10 +77,18 @@ pub fn Model.apply(edit self, change: Edit) -> Bool {
       if not @outputs().has(output) { return false }
       @groups[output] = group
     }
+    :pin(node, frames) => {
+      if not (@outputs().has(node) or @probes.has(node)) or frames > 48_000 { return false }
+      @pins[node] = frames
+    }
+    :unpin(node) => {
+      if not (@outputs().has(node) or @probes.has(node)) { return false }
+      @pins.swap_remove(node)
+    }
     :restart => {
       @probes.retain((node, _) => @committed.has(node))
       for node, probe in replace(edit @removed, Map()) { @probes[node] = probe }
-      (@wires, @groups) = (@committed_wires, @committed_groups)
+      (@wires, @groups, @pins) = (@committed_wires, @committed_groups, @committed_pins)
     }
   }
 
@@ -82,7 +111,7 @@ pub fn Model.commit(edit self) -> Map<Node, Probe> {
   }
 
   @committed = Set.of(@probes.keys())
-  (@committed_wires, @committed_groups) = (@wires, @groups)
+  (@committed_wires, @committed_groups, @committed_pins) = (@wires, @groups, @pins)
   replace(edit @removed, Map())
 }
 
@@ -154,7 +183,9 @@ fn Model.reaches(self, start: Node, goal: Node) -> Bool {
 }
 
 // How late the signal is where it enters a node, and where it leaves.
-fn Model.enters(self, node: Node) -> Int { @sources(node).map(from => @leaves(from)).max() else 0 }
+fn Model.enters(self, node: Node) -> Int {
+  max(@pins.get(node) else 0, @sources(node).map(from => @leaves(from)).max() else 0)
+}
 
 fn Model.leaves(self, node: Node) -> Int {
   @enters(node) + (@probes.get(node).map(probe => probe.latency()) else 0)

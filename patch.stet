@@ -86,8 +86,8 @@ fn is_just_a_stock_effect<P: Processor>(edit processor: P, latency: Size) -> Boo
   loans == 1 and is_as_late
 }
 
-// Removes a processor and its wires. It's retired once the next version has been adopted. If it was
-// never committed, it's just dropped.
+// Removes a processor, its pin and its wires. It's retired once the next version has been adopted.
+// If it was never committed, it's just dropped.
 pub fn Patch.remove(edit self, node: Node) fails WiringError uses nothing {
   claim if fails { identical(self, old self) }
   claim succeeds == (node is :processor(number) and (old self).has(number))
@@ -124,6 +124,17 @@ pub fn Patch.disconnect(edit self, from: Node, to: Node) fails WiringError uses 
 pub fn Patch.move_to_group(edit self, output: Node, group: Size) fails WiringError uses nothing {
   @wiring.move_to_group(output, group)
 }
+
+// Has sound enter a processor or an output exactly that many frames late, up to 48,000. A pinned
+// output reaches the device that late too, and so does its group. This replaces any earlier pin.
+//
+// From then on, a wire, a pin or a move that would make the node any later is refused.
+pub fn Patch.pin(edit self, node: Node, frames: Size) fails WiringError uses nothing {
+  @wiring.pin(node, frames)
+}
+
+// Removes a processor's or an output's pin, if it has one.
+pub fn Patch.unpin(edit self, node: Node) fails WiringError uses nothing { @wiring.unpin(node) }
 
 // How many frames late sound enters a processor, or an output reaches the device. An input gives 0.
 // This counts the edits that haven't been committed.

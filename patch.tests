@@ -1,6 +1,6 @@
 import random
 import ./effects { Effect, unity }
-import ./model { Model }
+import ./model { Edit, Model }
 import ./panics { panic_of }
 import ./player { Player }
 import ./probe { Probe }
@@ -58,6 +58,18 @@ test "a processor that changes how many effects it lends is stopped, and not pla
   expect message.contains(complaint)
 }
 
+// A refusal only names a pin if there's no other reason, and then gives the model's figures.
+fn is_accepted(edit patch: Patch<Probe>, change: Edit, model: Model) -> Bool {
+  sessions.make(edit patch, change) catch e {
+    var forced = copy model
+    expect forced.apply_despite_pins(change) == (e is :too_late(_, _, _))
+    if e is :too_late(node, pin, frames) { expect forced.broken_pins().has((node, pin, frames)) }
+    return false
+  }
+
+  true
+}
+
 test "after each edit, a patch says that every node is as late as the plain model does" (
   seed: u64,
 ) {
@@ -70,7 +82,7 @@ test "after each edit, a patch says that every node is as late as the plain mode
       sessions.made_up_edit(edit rng, model, false)
     }
 
-    expect sessions.apply(edit patch, change) == model.apply(change)
+    expect is_accepted(edit patch, change, model) == model.apply(change)
     for node in model.nodes() { expect patch.latency_at(node) == model.latency_at(node) }
   }
 

@@ -6,7 +6,7 @@ import ./patch { Patch }
 import ./plan { Format }
 import ./probe { Probe }
 import ./tile { Sample }
-import ./wiring { Node }
+import ./wiring { Node, WiringError }
 
 pub const studio = Format { inputs: 2, outputs: 2, max_frames: 6 }
 
@@ -46,9 +46,14 @@ pub fn made_up_edits(
 }
 
 pub fn made_up_timing(edit rng: random.Rng, model: Model) -> Edit {
-  match rng.below(3) {
-    0 => :move(any_node(edit rng, model), rng.below(3))
-    else => :move(:output(rng.below(model.format.outputs + 1)), rng.below(3))
+  node = any_node(edit rng, model)
+  match rng.below(10) {
+    0 => :move(node, rng.below(3))
+    1..=2 => :move(:output(rng.below(model.format.outputs + 1)), rng.below(3))
+    3 => :unpin(node)
+    4 if rng.choice(model.pins.keys()) is some(pinned) => :unpin(pinned)
+    5..=7 => :pin(node, max(model.latency_at(node) + rng.below(4) - 1, 0))
+    else => :pin(node, rng.below(16))
   }
 }
 
@@ -76,16 +81,19 @@ fn any_node(edit rng: random.Rng, model: Model) -> Node {
 
 // Returns false if the patch refuses the edit.
 pub fn apply(edit patch: Patch<Probe>, change: Edit) -> Bool {
+  make(edit patch, change) catch _ { return false }
+  true
+}
+
+pub fn make(edit patch: Patch<Probe>, change: Edit) fails WiringError {
   match change {
     :add(probe) => { _ = patch.add(probe) }
     :remove(node) => patch.remove(node)
     :connect(from, to) => patch.connect(from, to)
     :disconnect(from, to) => patch.disconnect(from, to)
     :move(output, group) => patch.move_to_group(output, group)
+    :pin(node, frames) => patch.pin(node, frames)
+    :unpin(node) => patch.unpin(node)
     :restart => panic("that takes an engine")
-  } catch _ {
-    return false
   }
-
-  true
 }

@@ -1,5 +1,5 @@
 // Cuts a wiring into strips. A *strip* is a mix followed by a run of nodes that only feed each
-// other.
+// other. Only the wires into a mix can be delayed, so a pinned node always begins a strip.
 
 part proofs/strips
 
@@ -55,7 +55,7 @@ pub fn cut(wiring: Wiring) -> Strips {
       }
     }
 
-    if plugged is some(socket) and is_head(wiring, socket) {
+    if plugged is not none and is_head(wiring, slot) {
       all.strips.push(follow(wiring, slot, edit all.processors))
     }
   }
@@ -70,9 +70,9 @@ pub fn cut(wiring: Wiring) -> Strips {
   all
 }
 
-fn is_head(wiring: Wiring, socket: Socket) -> Bool {
-  [source] = socket.sources else return true
-  wiring.socket(source).targets.size != 1
+fn is_head(wiring: Wiring, slot: Slot) -> Bool {
+  [source] = wiring.socket(slot).sources else return true
+  wiring.socket(source).targets.size != 1 or wiring.pins.has(slot)
 }
 
 fn follow(wiring: Wiring, head: Slot, edit processors: List<Size>) -> Strip {
@@ -98,7 +98,7 @@ fn follow(wiring: Wiring, head: Slot, edit processors: List<Size>) -> Strip {
     is_stock = is_stock and socket.is_stock
 
     [next] = socket.targets else break
-    if wiring.socket(next).sources.size != 1 { break }
+    if wiring.socket(next).sources.size != 1 or wiring.pins.has(next) { break }
     tail = next
   }
 
@@ -140,13 +140,15 @@ fn Strips.find_depths(edit self, wiring: Wiring) {
 
 // The rest of this file defines the words that the claims use.
 
-// The node before this one in its strip: its only source, if that feeds nothing else.
-pub spec fn previous(wiring: Wiring, slot: Int) -> Slot? {
+// The node before this one in its strip: its only source, if that feeds nothing else and there's no
+// pin between them.
+pub spec fn previous(wiring: Wiring, slot: Slot) -> Slot? {
   claim if result is some(source) {
     0 <= height_of(wiring.heights, source) < height_of(wiring.heights, slot)
       and targets_of(wiring.sockets, source) == [slot]
   }
 
+  if wiring.pins.has(slot) { return none }
   [source] = sources_of(wiring.sockets, slot) else return none
   if targets_of(wiring.sockets, source).size == 1 { source } else { none }
 }

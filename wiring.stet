@@ -1,11 +1,14 @@
-// Which nodes there are, and which feed which. Every edit keeps it free of loops, so any wiring can
-// be compiled.
+// Which nodes there are, and which feed which. Every edit keeps it free of loops and within its
+// pins, so any wiring can be compiled.
 
 part timing
 
 // One end of a wire. Inputs and outputs are the device's channels, counted from 0. A processor gets
 // its number when it's added, and the number is never used again.
 pub type Node = input(Size) | output(Size) | processor(Size)
+
+// The latest that a node can be pinned, in frames.
+pub const max_pin = 48_000
 
 // Why an edit was refused. A refused edit changes nothing.
 pub type WiringError =
@@ -16,6 +19,10 @@ pub type WiringError =
   | already_connected(Node, Node)
   | not_connected(Node, Node)
   | not_an_output(Node)
+  | not_pinnable(Node)
+  | pin_too_long(Size)
+  // A pinned node, its pin, and how late the edit would have made it.
+  | too_late(Node, Size, Size)
 
 pub WiringError is Shown {
   fn text(self) -> Text {
@@ -27,6 +34,9 @@ pub WiringError is Shown {
       :already_connected(from, to) => "{from} already feeds {to}"
       :not_connected(from, to) => "{from} doesn't feed {to}"
       :not_an_output(node) => "{node} isn't an output, so it can't be in a group"
+      :not_pinnable(node) => "{node} is an input, so it can't have a pin"
+      :pin_too_long(frames) => "a pin of {frames} frames is over the limit of {max_pin}"
+      :too_late(node, pin, frames) => "{node} is pinned at {pin}, and would be {frames} late"
     }
   }
 }
@@ -63,6 +73,8 @@ pub type Wiring {
   slots: Map<Label, Slot> = Map(),
   wires: Map<(Slot, Slot), Listing> = Map(),
   pub readonly processors_added: Size = 0,
+  // How late sound has to enter each pinned node.
+  pub readonly pins: Map<Slot, Size> = Map(),
   // The group of each output channel.
   pub readonly groups: List<Size>,
   pub readonly heights: ProofOnly<List<Height>> = proof_only([]),
@@ -226,7 +238,7 @@ pub fn Wiring.skip_to(edit self, number: Size) {
   @processors_added = max(@processors_added, number)
 }
 
-// Removes a processor, and the wires to and from it.
+// Removes a processor, its pin, and the wires to and from it.
 pub fn Wiring.remove(edit self, node: Node) fails WiringError {
   claim if fails { identical(self, old self) }
   claim @processors_added == old @processors_added
@@ -273,6 +285,7 @@ pub fn Wiring.remove(edit self, node: Node) fails WiringError {
   }
 
   @sockets[slot] = none
+  @pins.swap_remove(slot)
   @slots.swap_remove(label_of(node))
   @free_slots.push(slot)
 }
@@ -287,6 +300,7 @@ pub fn Wiring.connect(edit self, from: Node, to: Node) fails WiringError {
   if @wires.has((source, target)) { fail :already_connected(from, to) }
   if from is :output(_) or to is :input(_) { fail :backward(from, to) }
   beyond = @all_beyond(target, source) else fail :feedback(from, to)
+  @check_wire(source, target)
 
   @wires[(source, target)] = Listing {
     among_targets: @socket(source).targets.size,
@@ -317,10 +331,27 @@ pub fn Wiring.disconnect(edit self, from: Node, to: Node) fails WiringError {
 }
 
 pub fn Wiring.move_to_group(edit self, output: Node, group: Size) fails WiringError {
-  _ = @slot_of(output)
+  slot = @slot_of(output)
   :output(channel) = output else fail :not_an_output(output)
+  @check_move(slot, group)
 
   @groups[channel] = group
+}
+
+pub fn Wiring.pin(edit self, node: Node, frames: Size) fails WiringError {
+  slot = @slot_of(node)
+  if node is :input(_) { fail :not_pinnable(node) }
+  if frames > max_pin { fail :pin_too_long(frames) }
+  @check_pin(slot, frames)
+
+  @pins[slot] = frames
+}
+
+pub fn Wiring.unpin(edit self, node: Node) fails WiringError {
+  slot = @slot_of(node)
+  if node is :input(_) { fail :not_pinnable(node) }
+
+  @pins.swap_remove(slot)
 }
 
 pub inline fn Wiring.socket(self, slot: Slot) -> read Socket { socket_in(@sockets, slot) }

@@ -42,6 +42,13 @@ test "each refusal says what's wrong" {
   expect refusal(w => w.connect(w.add(0), :processor(0))).ends_with("would close a loop")
   expect refusal(w => w.remove(:input(0))).ends_with("so it can't be removed")
   expect refusal(w => w.move_to_group(:input(0), 1)).ends_with("so it can't be in a group")
+  expect refusal(w => w.unpin(:input(0))) == "input(0) is an input, so it can't have a pin"
+  expect refusal(w => w.pin(:output(0), 48_001)).ends_with("over the limit of 48000")
+  expect refusal(w => {
+    w.pin(:output(0), 6)
+    w.pin(:output(1), 7)
+  }) == "output(0) is pinned at 6, and would be 7 late"
+
   expect refusal(w => w.connect(:output(0), :output(1))).ends_with("or enter an input")
   expect refusal(w => w.connect(w.add(0), :input(0))).ends_with("or enter an input")
 }
