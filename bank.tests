@@ -77,6 +77,25 @@ fn Twins.change(edit self) {
   }
 }
 
+// A pin may cut a strip in two, and so move its processors to another bank.
+fn Twins.change_timing(edit self) {
+  node = @rng.choice(@model.nodes()[@model.format.inputs..]) else panic("there are plenty")
+  match @rng.below(4) {
+    0 => {
+      (output, group) = (Node.output(@rng.below(@model.format.outputs)), @rng.below(2))
+      if @model.apply(:move(output, group)) { expect @patch.move_to_group(output, group) succeeds }
+    }
+    1 if @rng.choice(@model.pins.keys()) is some(pinned) => {
+      expect @model.apply(:unpin(pinned))
+      expect @patch.unpin(pinned) succeeds
+    }
+    else => {
+      frames = @model.latency_at(node) + @rng.below(150)
+      if @model.apply(:pin(node, frames)) { expect @patch.pin(node, frames) succeeds }
+    }
+  }
+}
+
 fn expect_retired(retired: [Retired<Mixed>], expected: Map<Node, Probe>) {
   expect retired.size == expected.size
   expect Set.of(retired.map(gone => gone.node)) == Set.of(expected.keys())
@@ -128,6 +147,7 @@ fn expect_as_model(seed: u64, edit rng: random.Rng, format: Format, block_sizes:
     expect output == twins.model.render(frames, input)
 
     for _ in 0..rng.below(4) { twins.change() }
+    for _ in 0..Int(seed % 3) { twins.change_timing() }
     expect_retired(player.commit(edit twins.patch), twins.model.commit())
     expect player.latency() == twins.model.latency()
   }

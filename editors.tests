@@ -219,3 +219,39 @@ test "an output's latency is the last block's, while a commit waits and after th
     expect rewire.output_latency(Desk, 0) == 5
   }
 }
+
+test "the next editor gets the pins and groups that were committed, and no others" {
+  var first = Patch<Effect>.new(Format { inputs: 1, outputs: 2, max_frames: 1 })
+  for channel in 0..2 { first.connect(:input(0), :output(channel)) }
+
+  with Desk = Engine.new(first) {
+    cores.each(3, core => match core {
+      0 => rewire.run_audio(Desk, render => {
+        var output = [Sample(0); 2]
+        for (version, latency) in [(1, 0), (1, 0), (2, 6), (2, 6), (3, 6), (3, 6)] {
+          expect render(1, [1000], edit output) == rewire.Block { version, latency }
+          expect rewire.output_latency(Desk, 0) == latency and rewire.output_latency(Desk, 1) == 0
+          _ = tasks.sleep(2s)
+        }
+      })
+      1 => {
+        _ = tasks.sleep(3s)
+        expect run_editor(Desk, (edit patch) => {
+          patch.move_to_group(:output(1), 1)
+          patch.pin(:output(0), 6)
+          expect commit(Desk, edit patch) == 2
+          patch.unpin(:output(0))
+          patch.pin(:output(1), 9)
+          patch.remove(:input(0))
+        }) fails :not_a_processor(_)
+
+        _ = tasks.sleep(4s)
+        run_editor(Desk, (edit patch) => {
+          expect patch.latency_at(:output(0)) == 6 and patch.latency_at(:output(1)) == 0
+          expect commit(Desk, edit patch) == 3
+        })
+      }
+      else => { expect retired_from_desk() == [] }
+    })
+  }
+}
