@@ -1,5 +1,5 @@
 // Times switches on a desk of 256 filtered tracks, where a limiter on the first holds the others
-// back. One more effect is put in after that limiter and taken out again, over and over.
+// back. A change of latency is made and undone, over and over.
 
 import clock { FineClock }
 import cores
@@ -9,11 +9,26 @@ import rewire/effects { Effect, unity }
 
 locked port Studio = rewire.Engine<Effect>
 
-const format = Format { inputs: 256, outputs: 1, max_frames: 64 }
+const tracks = 256
+const frames = 64
 
-// The extra effect is a limiter with a lookahead of `change`, or a gain if that's 0. `gap` is the
-// number of blocks between two that adopt a version.
-pub data Trial { held_back: Size, change: Size, gap: Size }
+// How the latency is changed: by one more limiter after the first, by a pin on the output or on
+// every filter, or by moving outputs to a later group. For that, each track has an output too.
+pub type Means = limiter | output_pin | track_pins | moves
+
+// If `change` is 0, a gain is put in after the limiter, whatever the means. `gap` is the number of
+// blocks between two that adopt a version.
+pub data Trial { held_back: Size, change: Size, gap: Size, means: Means }
+
+fn Trial.format(self) -> Format {
+  Format {
+    inputs: tracks,
+    outputs: if @means is :moves { 2 + tracks } else { 1 },
+    max_frames: frames,
+  }
+}
+
+fn own_output(track: Size) -> Node { :output(2 + track) }
 
 // Median times of a block, in microseconds. `first` is for the first switch of an engine, and
 // `following` is for whichever block in the gap after a switch is slowest.
@@ -66,11 +81,11 @@ fn wait_for_turn(turn: Size) -> Bool {
 }
 
 fn Trial.play_live(self) -> Session fails WiringError {
-  (patch, last) = @set_up()
+  (patch, filters, last) = @set_up()
   with Studio = rewire.Engine.new(patch), Baton = Turns { bell: Notify.new() }, Tape = Session {} {
     cores.each(3, core => match core {
       0 => Tape.keep(rewire.run_audio(Studio, render => @play(render)))
-      1 => rewire.run_editor(Studio, (edit live) => @keep_switching(edit live, last))
+      1 => rewire.run_editor(Studio, (edit live) => @keep_switching(edit live, filters, last))
       else => rewire.run_cleanup(Studio, (take _) => {})
     })
 
@@ -83,17 +98,23 @@ fn Session.all(self) -> Session { self }
 
 locked port Tape = Session { keep, all }
 
-// Also returns the first track's last node.
-fn Trial.set_up(self) -> (Patch<Effect>, Node) fails WiringError {
-  var patch = Patch<Effect>.new(format)
-  filters = List.filled_by(format.inputs, _ => patch.add(effects.low_pass(unity / 2)))
+// Also returns the filters, and the first track's last node.
+fn Trial.set_up(self) -> (Patch<Effect>, List<Node>, Node) fails WiringError {
+  var patch = Patch<Effect>.new(@format())
+  filters = List.filled_by(tracks, _ => patch.add(effects.low_pass(unity / 2)))
   for track, filter in filters {
     patch.connect(:input(track), filter)
     patch.connect(filter, :output(0))
   }
 
+  if @means is :moves {
+    for track, filter in filters { patch.connect(filter, own_output(track)) }
+    patch.move_to_group(:output(1), 1)
+    patch.pin(:output(1), @held_back + @change)
+  }
+
   last = append(edit patch, filters[0], effect_with(@held_back))
-  (patch, last)
+  (patch, filters, last)
 }
 
 fn effect_with(latency: Size) -> Effect {
@@ -108,15 +129,25 @@ fn append(edit patch: Patch<Effect>, last: Node, take effect: Effect) -> Node fa
   node
 }
 
-fn Trial.keep_switching(self, edit patch: Patch<Effect>, last: Node) fails WiringError {
+fn Trial.keep_switching(self, edit patch: Patch<Effect>, filters: [Node], last: Node)
+    fails WiringError {
   var extra: Node? = none
   for switch in 0..switches {
     if not wait_for_turn(2 * switch + 1) { return }
-    if extra.take() is some(node) {
-      patch.remove(node)
-      patch.connect(last, :output(0))
-    } else {
-      extra = append(edit patch, last, effect_with(@change))
+
+    is_growing = switch % 2 == 0
+    match if @change == 0 { Means.limiter } else { @means } {
+      :limiter => if extra.take() is some(node) {
+        patch.remove(node)
+        patch.connect(last, :output(0))
+      } else {
+        extra = append(edit patch, last, effect_with(@change))
+      }
+      :output_pin if is_growing => patch.pin(:output(0), @held_back + @change)
+      :output_pin => patch.unpin(:output(0))
+      :track_pins if is_growing => for filter in filters { patch.pin(filter, @change) }
+      :track_pins => for filter in filters { patch.unpin(filter) }
+      :moves => for track in 0..tracks { patch.move_to_group(own_output(track), Int(is_growing)) }
     }
 
     _ = rewire.commit(Studio, edit patch)
@@ -125,27 +156,28 @@ fn Trial.keep_switching(self, edit patch: Patch<Effect>, last: Node) fails Wirin
 }
 
 fn Trial.play(self, render: fn(Size, [Sample], edit [Sample]) -> Block) -> Session {
-  input = List.filled_by(format.inputs * format.max_frames, at => Sample(at * 7919 % 65_536))
-  before = time_blocks(200, 1, input, render)
+  input = List.filled_by(tracks * frames, at => Sample(at * 7919 % 65_536))
+  before = @time_blocks(200, 1, input, render)
   versions = List.filled_by(switches, switch => {
     Baton.pass()
     _ = wait_for_turn(2 * switch + 2)
-    time_blocks(1 + @gap, switch + 2, input, render)
+    @time_blocks(1 + @gap, switch + 2, input, render)
   })
 
   Session { before, versions }
 }
 
-fn time_blocks(
+fn Trial.time_blocks(
+  self,
   count: Size,
   version: Size,
   input: [Sample],
   render: fn(Size, [Sample], edit [Sample]) -> Block,
 ) -> List<Int> {
-  var output = List<Sample>.filled(format.max_frames, 0)
+  var output = List<Sample>.filled(@format().outputs * frames, 0)
   List.filled_by(count, _ => {
     start = FineClock.nanos()
-    block = render(format.max_frames, input, edit output)
+    block = render(frames, input, edit output)
     if block.version != version { panic("a switch came at the wrong block") }
     (FineClock.nanos() - start) / 1000
   })

@@ -22,4 +22,10 @@ for short in $lengths; do
   done
 done
 
+for means in output_pin track_pins moves; do
+  for short in 0 128 24000 47872; do
+    for gap in 0 20; do check "$short" $((48000 - short)) "$gap" "$means"; done
+  done
+done
+
 exit $status
