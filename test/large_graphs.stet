@@ -6,7 +6,14 @@ import rewire/effects { Effect }
 const size = 50_000
 
 fn main() -> u8 {
-  var chain = new_patch(), after = Node.output(0)
+  if are_clicks_right(none) and are_clicks_right(3) { return 0 }
+  Log.line("a click came out wrong")
+  1
+}
+
+// With a pin on the output, every wire has to be checked against it.
+fn are_clicks_right(pin: Size?) -> Bool fails WiringError {
+  var chain = new_patch(pin), after = Node.output(0)
   for _ in 0..size {
     effect = chain.add(effects.gain(effects.unity))
     chain.connect(effect, after)
@@ -15,19 +22,26 @@ fn main() -> u8 {
 
   chain.connect(:input(0), after)
 
-  var fan = new_patch()
+  var fan = new_patch(pin)
   for n in 0..size {
     effect = fan.add(effects.limiter(100, lookahead: 1 + n % 3))
     fan.connect(:input(0), effect)
     fan.connect(effect, :output(0))
   }
 
-  if click(edit chain) == [1, 0, 0, 0] and click(edit fan) == [0, 0, 0, size] { return 0 }
-  Log.line("a click came out wrong")
-  1
+  var through_chain = [Sample(0); 4]
+  through_chain[pin else 0] = 1
+  chain.latency_at(:output(0)) == (pin else 0)
+    and fan.latency_at(:output(0)) == 3
+    and click(edit chain) == through_chain
+    and click(edit fan) == [0, 0, 0, size]
 }
 
-fn new_patch() -> Patch<Effect> { Patch.new(Format { inputs: 1, outputs: 1, max_frames: 2 }) }
+fn new_patch(pin: Size?) -> Patch<Effect> fails WiringError {
+  var patch = Patch<Effect>.new(Format { inputs: 1, outputs: 1, max_frames: 2 })
+  if pin is some(frames) { patch.pin(:output(0), frames) }
+  patch
+}
 
 // Plays two blocks, with a switch between them.
 fn click(edit patch: Patch<Effect>) -> [Sample; 4] {
