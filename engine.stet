@@ -159,6 +159,7 @@ internal fn Engine.read_output(self, edit output: [Sample]) {
 }
 
 internal fn Engine.output_latency(self, channel: Size) -> Size {
+  claim @plan.output_latencies.value.get(channel) == result
   claim never allocates
   claim never frees
 

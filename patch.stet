@@ -29,6 +29,8 @@ pub unique type Patch<P: Owned> {
   claim every pub method except [compile] {
     @committed == old @committed and @version == old @version
   }
+  claim every pub method except [pin, unpin, remove] { identical(@wiring.pins, old @wiring.pins) }
+  claim every pub method except [move_to_group] { @wiring.groups == old @wiring.groups }
   claim every method { @wiring.processors_added >= old @wiring.processors_added }
 
 // Nothing waits on this. It's just a key that's like no other, even on another engine.
@@ -62,7 +64,7 @@ pub fn Patch.add<P: Processor>(edit self, take processor: P) -> Node uses nothin
   claim result is :processor(number) and @added.has(number) and not (old self).has(number)
   claim result == :processor((old self).next_number())
     and @next_number() == (old self).next_number() + 1
-  claim @wiring.latency_of(result) == processor.latency()
+  claim @wiring.latency_of(result) == processor.latency() and @wiring.pin_of(result) is none
   claim @wiring.has_wires_without(old @wiring, result)
   claim every number: Size {
     @has(number) == ((old self).has(number) or result == :processor(number))
@@ -92,6 +94,7 @@ pub fn Patch.remove(edit self, node: Node) fails WiringError uses nothing {
   claim if fails { identical(self, old self) }
   claim succeeds == (node is :processor(number) and (old self).has(number))
   claim if succeeds { @wiring.has_wires_without(old @wiring, node) }
+  claim if succeeds { @wiring.has_pins_of(old @wiring, node, none) }
   claim if succeeds {
     every number: Size {
       @has(number) == ((old self).has(number) and node != :processor(number))
@@ -122,6 +125,10 @@ pub fn Patch.disconnect(edit self, from: Node, to: Node) fails WiringError uses 
 // The outputs of a group reach the device together, and don't wait for any others. They all begin
 // in group 0.
 pub fn Patch.move_to_group(edit self, output: Node, group: Size) fails WiringError uses nothing {
+  claim if fails { identical(self, old self) }
+  claim succeeds == (old @wiring).can_move(output, group)
+  claim if succeeds { @wiring.is_after_move(old @wiring, output, group) }
+
   @wiring.move_to_group(output, group)
 }
 
@@ -130,15 +137,30 @@ pub fn Patch.move_to_group(edit self, output: Node, group: Size) fails WiringErr
 //
 // From then on, a wire, a pin or a move that would make the node any later is refused.
 pub fn Patch.pin(edit self, node: Node, frames: Size) fails WiringError uses nothing {
+  claim if fails { identical(self, old self) }
+  claim succeeds == (old @wiring).can_pin(node, frames)
+  claim @wiring.has_graph_of(old @wiring)
+  claim if succeeds { @wiring.has_pins_of(old @wiring, node, frames) }
+
   @wiring.pin(node, frames)
 }
 
 // Removes a processor's or an output's pin, if it has one.
-pub fn Patch.unpin(edit self, node: Node) fails WiringError uses nothing { @wiring.unpin(node) }
+pub fn Patch.unpin(edit self, node: Node) fails WiringError uses nothing {
+  claim if fails { identical(self, old self) }
+  claim succeeds == ((old @wiring).has(node) and node is not :input(_))
+  claim @wiring.has_graph_of(old @wiring)
+  claim if succeeds { @wiring.has_pins_of(old @wiring, node, none) }
+
+  @wiring.unpin(node)
+}
 
 // How many frames late sound enters a processor, or an output reaches the device. An input gives 0.
 // This counts the edits that haven't been committed.
 pub fn Patch.latency_at(self, node: Node) -> Size fails WiringError uses nothing {
+  claim succeeds == @wiring.has(node)
+  claim if succeeds { @wiring.is_late_by(node, result) }
+
   @wiring.latency_at(node)
 }
 
@@ -201,6 +223,7 @@ internal fn Patch.checkpoint(self) -> Checkpoint {
 internal fn Checkpoint.resume<P: Owned>(self, editor: EditorId, next_number: Size) -> Patch<P> {
   claim result.version == @version and result.committed == @layout and result.added.is_empty()
   claim result.wiring.sockets == @wiring.sockets and result.next_number() >= next_number
+  claim identical(result.wiring.pins, @wiring.pins) and result.wiring.groups == @wiring.groups
 
   var wiring = copy @wiring
   wiring.skip_to(next_number)

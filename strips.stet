@@ -3,7 +3,7 @@
 
 part proofs/strips
 
-import ./wiring { Slot, Socket, Wiring, height_of, node_in, sources_of, targets_of }
+import ./wiring { Slot, Wiring, height_of, latency_in, node_in, sources_of, targets_of }
 
 pub data Strip {
   // Its first and last nodes.
@@ -195,10 +195,6 @@ pub spec fn processors_to(wiring: Wiring, slot: Slot) -> [Size] {
 
 pub spec fn latency_to(wiring: Wiring, slot: Slot) -> Int {
   run_to(wiring, slot).sum(each => latency_in(wiring.sockets, each))
-}
-
-spec fn latency_in(sockets: [Socket?], slot: Int) -> Int {
-  if sockets.get(slot) is some(some(socket)) { socket.latency } else { 0 }
 }
 
 // Whether it's a whole run of the wiring, with that run's processors and the sum of their

@@ -1,7 +1,7 @@
 // Which nodes there are, and which feed which. Every edit keeps it free of loops and within its
 // pins, so any wiring can be compiled.
 
-part timing
+part timing, timetables, proofs/timing
 
 // One end of a wire. Inputs and outputs are the device's channels, counted from 0. A processor gets
 // its number when it's added, and the number is never used again.
@@ -115,6 +115,14 @@ pub type Wiring {
       and @sockets[slot] is none
       and every earlier in 0..at { @free_slots[earlier] != slot }
   }
+  claim every slot in 0..@sockets.size {
+    if node_in(@sockets, slot) is some(:output(_)) { latency_in(@sockets, slot) == 0 }
+  }
+  claim every slot, _ in @pins { node_in(@sockets, slot) is not none }
+  // There's a way to delay the wires that keeps every pin.
+  claim can_keep_pins(@sockets, @wires, @pins, @groups)
+  claim every pub method except [pin, unpin, remove] { identical(@pins, old @pins) }
+  claim every pub method except [move_to_group] { @groups == old @groups }
 
 pub spec data Height { value: Int }
 
@@ -124,6 +132,10 @@ pub spec fn height_of(heights: [Height], slot: Int) -> Int {
 
 pub spec fn node_in(sockets: [Socket?], slot: Int) -> Node? {
   if sockets.get(slot) is some(some(socket)) { socket.node } else { none }
+}
+
+pub spec fn latency_in(sockets: [Socket?], slot: Int) -> Int {
+  if sockets.get(slot) is some(some(socket)) { socket.latency } else { 0 }
 }
 
 pub spec fn sources_of(sockets: [Socket?], slot: Int) -> [Slot] {
@@ -183,6 +195,7 @@ pub spec fn Wiring.can_join(self, from: Node, to: Node) -> Bool {
     and to is not :input(_)
     and not @joins(from, to)
     and not @leads(target, source)
+    and @has_time_for_wire(source, target)
 }
 
 pub spec fn Wiring.latency_of(self, node: Node) -> Size? {
@@ -194,6 +207,46 @@ pub spec fn Wiring.has_nodes_of(self, other: Wiring) -> Bool {
   @sockets.size == other.sockets.size
     and @processors_added == other.processors_added
     and every slot in 0..@sockets.size { node_in(@sockets, slot) == node_in(other.sockets, slot) }
+}
+
+// Whether they only differ in their pins and groups.
+pub spec fn Wiring.has_graph_of(self, other: Wiring) -> Bool {
+  identical(@sockets, other.sockets)
+    and identical(@slots, other.slots)
+    and identical(@wires, other.wires)
+    and @processors_added == other.processors_added
+}
+
+pub spec fn Wiring.pin_of(self, node: Node) -> Size? {
+  slot = @slots.get(label_of(node)) else return none
+  @pins.get(slot)
+}
+
+// Whether that node has that pin, and the rest have the same ones as in `other`.
+pub spec fn Wiring.has_pins_of(self, other: Wiring, node: Node, pin: Size?) -> Bool {
+  every each: Node {
+    @pin_of(each) == if each == node { pin } else { other.pin_of(each) }
+  }
+}
+
+pub spec fn Wiring.is_after_move(self, before: Wiring, output: Node, group: Size) -> Bool {
+  output is :output(channel)
+    and channel < before.groups.size
+    and @groups == before.groups.with_item_at(channel, group)
+    and @has_graph_of(before)
+}
+
+// Whether there's no reason to refuse that pin.
+pub spec fn Wiring.can_pin(self, node: Node, frames: Size) -> Bool {
+  @slots.get(label_of(node)) is some(slot)
+    and node is not :input(_)
+    and frames <= 48_000
+    and @has_time_for_pin(slot, frames)
+}
+
+// Whether there's no reason to refuse that move.
+pub spec fn Wiring.can_move(self, output: Node, group: Size) -> Bool {
+  @slots.get(label_of(output)) is some(slot) and @has_time_for_move(slot, group)
 }
 
 pub fn Wiring.new(inputs: Size, outputs: Size) -> Wiring {
@@ -244,6 +297,7 @@ pub fn Wiring.remove(edit self, node: Node) fails WiringError {
   claim @processors_added == old @processors_added
   claim succeeds == (node is :processor(_) and (old self).has(node))
   claim if succeeds { @has_wires_without(old self, node) }
+  claim if succeeds { @has_pins_of(old self, node, none) }
   claim if succeeds {
     every other: Node { @has(other) == (other != node and (old self).has(other)) }
   }
@@ -300,6 +354,7 @@ pub fn Wiring.connect(edit self, from: Node, to: Node) fails WiringError {
   if @wires.has((source, target)) { fail :already_connected(from, to) }
   if from is :output(_) or to is :input(_) { fail :backward(from, to) }
   beyond = @all_beyond(target, source) else fail :feedback(from, to)
+  proof wire_fits_if_target_can_wait(self, source, target, beyond)
   @check_wire(source, target)
 
   @wires[(source, target)] = Listing {
@@ -331,6 +386,10 @@ pub fn Wiring.disconnect(edit self, from: Node, to: Node) fails WiringError {
 }
 
 pub fn Wiring.move_to_group(edit self, output: Node, group: Size) fails WiringError {
+  claim if fails { identical(self, old self) }
+  claim succeeds == (old self).can_move(output, group)
+  claim if succeeds { @is_after_move(old self, output, group) }
+
   slot = @slot_of(output)
   :output(channel) = output else fail :not_an_output(output)
   @check_move(slot, group)
@@ -339,6 +398,11 @@ pub fn Wiring.move_to_group(edit self, output: Node, group: Size) fails WiringEr
 }
 
 pub fn Wiring.pin(edit self, node: Node, frames: Size) fails WiringError {
+  claim if fails { identical(self, old self) }
+  claim succeeds == (old self).can_pin(node, frames)
+  claim @has_graph_of(old self)
+  claim if succeeds { @has_pins_of(old self, node, frames) }
+
   slot = @slot_of(node)
   if node is :input(_) { fail :not_pinnable(node) }
   if frames > max_pin { fail :pin_too_long(frames) }
@@ -348,6 +412,11 @@ pub fn Wiring.pin(edit self, node: Node, frames: Size) fails WiringError {
 }
 
 pub fn Wiring.unpin(edit self, node: Node) fails WiringError {
+  claim if fails { identical(self, old self) }
+  claim succeeds == ((old self).has(node) and node is not :input(_))
+  claim @has_graph_of(old self)
+  claim if succeeds { @has_pins_of(old self, node, none) }
+
   slot = @slot_of(node)
   if node is :input(_) { fail :not_pinnable(node) }
 
@@ -368,6 +437,7 @@ fn Wiring.slot_of(self, node: Node) -> Slot fails WiringError {
 
 fn Wiring.plug_in(edit self, node: Node, latency: Size = 0, is_stock: Bool = true) {
   proved require not @has(node) and not (node is :processor(n) and n >= @processors_added)
+  proved require node is :processor(_) or (latency == 0 and @pins.is_empty())
 
   claim @processors_added == old @processors_added
   claim every other: Node { @has(other) == (other == node or (old self).has(other)) }
