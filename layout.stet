@@ -11,7 +11,10 @@ import ./outlet { first_of }
 import ./ring
 import ./strips { Strip, Strips, has_no_repeats }
 import ./tile { Chain, max_chains, tile_size }
-import ./wiring { Label, Wiring, label_of, node_in, targets_of }
+import ./wiring {
+  Label, Slot, Wiring, arrival_is_slowest_wire, arrivals_keep_pins, height_of, label_of, node_in,
+  outputs_feed_nothing, sources_of, targets_of,
+}
 
 // An index in one of a bank's lists.
 pub data Place { bank: Size, index: Size }
@@ -66,7 +69,7 @@ pub fn lay_out(wiring: Wiring) -> Layout {
 
   // The taps are just the wires between the strips, and all that meet at a mix are in step.
   claim result.has_wires_of(wiring) and result.adds_no_latency(wiring)
-  claim result.reports_arrivals(wiring)
+  claim result.waits_for_pins(wiring) and result.reports_arrivals(wiring)
   claim result.has_sound_tails() and are_joined(result.banks)
 
   all = strips.cut(wiring)
@@ -126,6 +129,35 @@ pub fn lay_out(wiring: Wiring) -> Layout {
     places: proof_only(places),
     arrivals: proof_only(timing.arrivals),
   }
+}
+
+// A version's timing is worked out by strips, and a patch's by nodes. They always agree.
+pub proof fn plays_as_late_as_the_patch_says(layout: Layout, wiring: Wiring) {
+  require layout.stands_for(wiring)
+
+  claim every slot in 0..wiring.sockets.size {
+    if node_in(wiring.sockets, slot) is not none {
+      layout.arrival_at(wiring, slot) == wiring.arrival(slot)
+    }
+  } by {
+    node_arrives_on_time(layout, wiring, slot)
+  }
+
+  claim every slot in 0..wiring.sockets.size {
+    if node_in(wiring.sockets, slot) is some(:output(channel))
+        and layout.output_latencies.get(channel) is some(latency) {
+      wiring.is_slot_late_by(slot, latency) and latency == (wiring.pins.get(slot) else latency)
+    }
+  } by {
+    output_arrives_on_time(layout, wiring, slot)
+  }
+
+  // A pinned node is exactly as late as its pin.
+  claim every slot, pin in wiring.pins { layout.arrival_at(wiring, slot) == pin } by {
+    node_arrives_on_time(layout, wiring, slot)
+  }
+
+  arrivals_keep_pins(wiring)
 }
 
 // Each group counts as one last mix, which its outputs feed. That keeps them in step. These mixes
@@ -395,6 +427,7 @@ pub spec fn Layout.stands_for(self, wiring: Wiring) -> Bool {
   @has_strips_of(wiring)
     and @has_wires_of(wiring)
     and @adds_no_latency(wiring)
+    and @waits_for_pins(wiring)
     and @reports_arrivals(wiring)
 }
 
@@ -521,6 +554,17 @@ spec fn BankLayout.has_wire(self, wire: Wire) -> Bool {
   }
 }
 
+// How late the signal is where it enters a node, which may be partway along its strip.
+spec fn Layout.arrival_at(self, wiring: Wiring, slot: Slot) -> Int {
+  number = @strips.strip_at.get(strips.head_of(wiring, slot)) else return -1
+  start = @arrivals.get(number) else return -1
+  if strips.previous(wiring, slot) is some(source) {
+    start + strips.latency_to(wiring, source)
+  } else {
+    start
+  }
+}
+
 // How late the signal is where it leaves a strip.
 spec fn Layout.departure(self, number: Int) -> Int {
   (@arrivals.get(number) else 0) + (@strips.strips.get(number)?.latency else 0)
@@ -557,6 +601,13 @@ spec fn Layout.has_wires_of(self, wiring: Wiring) -> Bool {
       }
     }
   }
+}
+
+spec fn Layout.waits_for_pins(self, wiring: Wiring) -> Bool {
+  @arrivals.size == @strips.strips.size + wiring.groups.size
+    and every number, strip in @strips.strips {
+      @arrivals[number] >= (wiring.pins.get(strip.head) else 0)
+    }
 }
 
 // Whether it gives each output its group's arrival, and has the greatest as its latency.

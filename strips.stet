@@ -3,7 +3,9 @@
 
 part proofs/strips
 
-import ./wiring { Slot, Wiring, height_of, latency_in, node_in, sources_of, targets_of }
+import ./wiring {
+  Slot, Wiring, arrival_is_slowest_wire, height_of, latency_in, node_in, sources_of, targets_of,
+}
 
 pub data Strip {
   // Its first and last nodes.

@@ -1,4 +1,4 @@
-// Why each node is in just one strip.
+// Why each node is in just one strip, and nothing inside a strip has to wait.
 
 part of strips
 
@@ -66,4 +66,29 @@ proof fn each_processor_is_in_one_strip(wiring: Wiring, all: Strips) {
     at = all.strip_at[head_of(wiring, slot)]
     run_has_all_of_its_nodes(wiring, all.strips[at].tail, slot)
   }
+}
+
+pub proof fn tail_ends_its_strip(wiring: Wiring, all: Strips, tail: Slot) {
+  require all.are_runs_of(wiring), all.has_every_head(wiring), is_tail(wiring, tail)
+
+  claim any strip in all.strips { strip.tail == tail }
+
+  strip = all.strips[all.strip_at[head_of(wiring, tail)]]
+  run_has_all_of_its_nodes(wiring, strip.tail, tail)
+  run_has_all_of_its_nodes(wiring, tail, strip.tail)
+}
+
+pub proof fn head_is_fed_by_tails(wiring: Wiring, head: Slot, source: Slot) {
+  require previous(wiring, head) is none, sources_of(wiring.sockets, head).has(source)
+
+  claim is_tail(wiring, source) and targets_of(wiring.sockets, source).has(head)
+}
+
+pub proof fn latencies_add_up(wiring: Wiring, slot: Slot) {
+  decreases height_of(wiring.heights, slot)
+
+  claim wiring.departure(slot) == wiring.arrival(head_of(wiring, slot)) + latency_to(wiring, slot)
+
+  arrival_is_slowest_wire(wiring, slot)
+  if previous(wiring, slot) is some(source) { latencies_add_up(wiring, source) }
 }

@@ -244,7 +244,7 @@ proof fn pin_fits_if_neighbors_allow(wiring: Wiring, slot: Slot, frames: Size) {
   }
 }
 
-proof fn outputs_feed_nothing(wiring: Wiring, slot: Slot) {
+pub proof fn outputs_feed_nothing(wiring: Wiring, slot: Slot) {
   claim if node_in(wiring.sockets, slot) is some(:output(_)) {
     targets_of(wiring.sockets, slot).is_empty()
   }
