@@ -14,7 +14,7 @@ pub fn Plan.adopt(edit self, edit next: Plan<P>) {
 
   claim @version == old next.version and next.version == old @version
   claim @layout == after and @latency == old next.latency and next.is_between_blocks()
-  claim @output_latencies.value == old next.output_latencies.value
+  claim @output_latencies == old next.output_latencies
   claim if is_sound { @has_taken_over(old self, old next, next) }
   claim if is_wired { @is_wired() and @has_delays_of(old self) }
 

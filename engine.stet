@@ -9,6 +9,8 @@ part of rewire
 // call.
 pub port type Engine<P: Owned> {
   plan: Plan<P>,
+  // A copy of the plan's, which can still be read once the cleanup thread has taken the last plan.
+  output_latencies: List<Size>,
   crew: Crew,
   // What each worker sleeps on. They don't share one, since a wake reaches every core that waits.
   worker_bells: List<Notify>,
@@ -33,6 +35,7 @@ pub port type Engine<P: Owned> {
     (old @plan).is_between_blocks() or @plan.version == old @plan.version
   }
   claim every method except [begin_block, take_chore] { @plan.version == old @plan.version }
+  claim @phase is :stopped or @output_latencies == @plan.output_latencies
   // The cleanup thread only ever gets a plan whose last block has finished.
   claim @phase is not :stopped or @plan.is_between_blocks()
   claim if @superseded is some(left) { left.is_between_blocks() and @pending is none }
@@ -64,8 +67,10 @@ pub fn Engine.new<P: Processor>(take patch: Patch<P>) -> Engine<P> uses tasks {
 
   bells = Bells { editor: Notify.new(), cleanup: Notify.new(), stop: Notify.new() }
   var first = take patch
+  plan = first.compile()
   Engine {
-    plan: first.compile(),
+    output_latencies: plan.output_latencies,
+    plan,
     last_commit: Frozen.of(first.checkpoint()),
     next_number: first.next_number(),
     bells,
@@ -131,7 +136,10 @@ internal fn Engine.begin_block(edit self, frames: Size, input: [Sample]) -> (Blo
 
   is_switch = @pending is not none
   if edit @pending is some(next) { @plan.adopt(edit next) }
-  if is_switch { swap(edit @pending, edit @superseded) }
+  if is_switch {
+    swap(edit @pending, edit @superseded)
+    @output_latencies.copy_from(@plan.output_latencies)
+  }
 
   @plan.begin_block(frames, input)
   @crew.begin_block()
@@ -159,11 +167,11 @@ internal fn Engine.read_output(self, edit output: [Sample]) {
 }
 
 internal fn Engine.output_latency(self, channel: Size) -> Size {
-  claim @plan.output_latencies.value.get(channel) == result
+  claim @output_latencies.get(channel) == result
   claim never allocates
   claim never frees
 
-  @plan.output_latencies.value[channel]
+  @output_latencies[channel]
 }
 
 // Returns the last commit and the first number that no processor has had, unless there's already an
@@ -246,7 +254,7 @@ internal fn Engine.take_chore(edit self) -> Chore<P> {
 
   if @superseded.take() is some(plan) { return :superseded(plan) }
   if @phase is not :stopped { return :nothing_yet }
-  :last(replace(edit @plan, @plan.emptied()), @pending.take())
+  :last(replace(edit @plan, Plan.empty(@plan.format)), @pending.take())
 }
 
 fn Engine.bell_of(self, worker: Size?) -> Notify? { @worker_bells[try worker] }

@@ -31,8 +31,7 @@ pub type Berth<P: Owned> = Box<Bank<P>>?
 pub type Plan<P: Owned> {
   pub readonly version: Size,
   pub readonly format: Format,
-  // These are frozen so that an empty plan can share them without allocating.
-  pub readonly output_latencies: Frozen<List<Size>>,
+  pub readonly output_latencies: List<Size> = [],
   pub readonly latency: Size = 0,
   pub readonly layout: ProofOnly<Layout> = proof_only(Layout {}),
   handover: Handover = Handover {},
@@ -59,7 +58,7 @@ pub type Plan<P: Owned> {
     @version == old @version
       and @layout == old @layout
       and @latency == old @latency
-      and @output_latencies.value == old @output_latencies.value
+      and @output_latencies == old @output_latencies
   }
 
 // Only then can it be replaced or retired, or its output be read.
@@ -67,7 +66,7 @@ pub inline fn Plan.is_between_blocks(self) -> Bool { @unfinished == 0 and @lent 
 
 // Whether it reports the latencies that it was laid out with.
 pub spec fn Plan.reports_its_layout(self) -> Bool {
-  @latency == @layout.latency and @output_latencies.value == @layout.output_latencies
+  @latency == @layout.latency and @output_latencies == @layout.output_latencies
 }
 
 // Seats the processors in `added`. The other seats stay empty until the plan is adopted, in place
@@ -162,7 +161,7 @@ pub fn Plan.new<P: Owned>(
   Plan {
     version,
     format,
-    output_latencies: Frozen.of(layout.output_latencies),
+    output_latencies: layout.output_latencies,
     latency: layout.latency,
     layout: proof_only(layout),
     handover,
@@ -177,10 +176,8 @@ pub fn Plan.new<P: Owned>(
   }
 }
 
-// Returns a plan with no banks, to leave in place of this one when it's taken away.
-pub fn Plan.emptied(self) -> Plan<P> {
-  Plan { version: 0, format: @format, output_latencies: @output_latencies }
-}
+// Returns a plan with no banks, to leave in place of one that has been taken away.
+pub fn Plan.empty<P: Owned>(format: Format) -> Plan<P> { Plan { version: 0, format } }
 
 pub inline fn bank_in<P: Owned>(berth: Berth<P>) -> edit Bank<P> {
   (berth else panic("the bank is here")).value

@@ -51,7 +51,7 @@ pub fn Player.output_latency(self, channel: Size) -> Size uses nothing {
   claim never allocates
   claim never frees
 
-  @plan.output_latencies.value[channel]
+  @plan.output_latencies[channel]
 }
 
 // Switches to the current state of the patch that this player was made from. Returns the processors

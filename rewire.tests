@@ -286,8 +286,7 @@ fn expect_to_stand_in() {
 
 test "a commit frees the buffers that the last one replaced" {
   with Studio = Engine.new(patch_from([])) {
-    var earlier = patch_from([])
-    replace_spent(Studio, earlier.compile())
+    replace_spent(Studio, Plan<Probe>.empty(studio))
     expect run_editor(Studio, (edit patch) => commit(Studio, edit patch)) == 2
 
     var spent: Plan<Probe>? = none
