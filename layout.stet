@@ -13,7 +13,7 @@ import ./strips { Strip, Strips, has_no_repeats }
 import ./tile { Chain, max_chains, tile_size }
 import ./wiring {
   Label, Slot, Wiring, arrival_is_slowest_wire, arrivals_keep_pins, height_of, label_of, node_in,
-  outputs_feed_nothing, sources_of, targets_of,
+  sources_of, targets_of,
 }
 
 // An index in one of a bank's lists.
@@ -153,9 +153,7 @@ pub proof fn plays_as_late_as_the_patch_says(layout: Layout, wiring: Wiring) {
   }
 
   // A pinned node is exactly as late as its pin.
-  claim every slot, pin in wiring.pins { layout.arrival_at(wiring, slot) == pin } by {
-    node_arrives_on_time(layout, wiring, slot)
-  }
+  claim every slot, pin in wiring.pins { layout.arrival_at(wiring, slot) == pin }
 
   arrivals_keep_pins(wiring)
 }

@@ -42,15 +42,6 @@ spec fn Layout.is_on_time(self, wiring: Wiring, number: Int) -> Bool {
     and @departure(number) == wiring.departure(strip.tail)
 }
 
-proof fn mix_waits_for_wire(layout: Layout, wiring: Wiring, from: Int, to: Int) {
-  require layout.stands_for(wiring), feeds(wiring, layout.strips, from, to)
-
-  claim layout.arrivals.get(to) is some(arrival) and layout.departure(from) <= arrival
-
-  prove layout.places.get(from) is some(place)
-    and any wire: Wire { layout.is_in_step(wiring, place.bank, wire, from, to) }
-}
-
 proof fn strip_arrives_on_time(layout: Layout, wiring: Wiring, number: Int) {
   require layout.stands_for(wiring), 0 <= number < layout.strips.strips.size
   decreases height_of(wiring.heights, layout.strips.strips[number].head)
@@ -67,7 +58,6 @@ proof fn strip_arrives_on_time(layout: Layout, wiring: Wiring, number: Int) {
   } by {
     prove strips.run_to(wiring, all.strips[from].tail).has(all.strips[from].head)
     strip_arrives_on_time(layout, wiring, from)
-    mix_waits_for_wire(layout, wiring, from, number)
     arrivals_keep_pins(wiring)
   }
 
@@ -79,6 +69,8 @@ proof fn strip_arrives_on_time(layout: Layout, wiring: Wiring, number: Int) {
   }
 
   arrival_is_slowest_wire(wiring, head)
+
+  // Both wait for the pin and for each wire, and for nothing else.
   prove layout.arrivals[number] >= wiring.arrival(head)
   prove layout.arrivals[number] <= wiring.arrival(head)
   strips.latencies_add_up(wiring, all.strips[number].tail)
@@ -126,15 +118,11 @@ proof fn group_arrives_on_time(layout: Layout, wiring: Wiring, slot: Slot, mix: 
     }
   } by {
     strip_arrives_on_time(layout, wiring, from)
-    mix_waits_for_wire(layout, wiring, from, mix)
   }
 
   prove every other: Slot {
     if wiring.waits_for(slot, other) { wiring.arrival(other) <= layout.arrivals[mix] }
   } by {
-    outputs_feed_nothing(wiring, other)
     strips.tail_ends_its_strip(wiring, all, other)
   }
-
-  prove wiring.waits_for(slot, slot) and wiring.arrival(slot) >= 0
 }

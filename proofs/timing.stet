@@ -44,7 +44,6 @@ proof fn arrival_is_earliest(wiring: Wiring, times: Timetable, loose: Int, slot:
   prove every source in sources_of(wiring.sockets, slot) {
     wiring.departure(source) <= times.at(slot)
   } by {
-    prove wiring.wires.has((source, slot))
     arrival_is_earliest(wiring, times, loose, source)
   }
 }
@@ -78,8 +77,6 @@ pub proof fn arrivals_keep_pins(wiring: Wiring) {
 
   prove every wire, _ in wiring.wires {
     wiring.pins.has(wire.1) or wiring.departure(wire.0) <= wiring.arrival(wire.1)
-  } by {
-    arrival_is_slowest_wire(wiring, wire.1)
   }
 
   prove every times: Timetable {
@@ -99,8 +96,6 @@ proof fn pins_of_a_group_agree(wiring: Wiring) {
       if wiring.waits_for(slot, other) { pin == other_pin }
     }
   }
-
-  arrivals_keep_pins(wiring)
 }
 
 // The marked slots are no earlier than in `later`, and the others are as early as they can be.
@@ -170,7 +165,6 @@ proof fn free_to_wait(wiring: Wiring, slots: [Slot], frames: Int) {
   }
 
   arrivals_keep_pins(wiring)
-  prove wiring.admits(wiring.earliest())
   if wiring.pins.is_empty() {
     prove wiring.admits(wiring.shifted(wiring.earliest(), frames))
   }
@@ -244,13 +238,9 @@ proof fn pin_fits_if_neighbors_allow(wiring: Wiring, slot: Slot, frames: Size) {
   }
 }
 
-pub proof fn outputs_feed_nothing(wiring: Wiring, slot: Slot) {
+proof fn outputs_feed_nothing(wiring: Wiring, slot: Slot) {
   claim if node_in(wiring.sockets, slot) is some(:output(_)) {
     targets_of(wiring.sockets, slot).is_empty()
-  }
-
-  if targets_of(wiring.sockets, slot).first() is some(target) {
-    prove wiring.wires.has((slot, target))
   }
 }
 
