@@ -25,7 +25,8 @@ None.
     reported to be.
 16. If a switch leaves a path's wires, processors and delays as they were, its sound goes on without a lost
     or added frame.
-17. Pins and groups never restart or retire a processor. A patch that uses neither pays nothing for them.
+17. Pins and groups never restart or retire a processor. A patch that uses neither has the same samples
+    as it would without them, and is as fast.
 
 ## Other rules
 - A processor has one channel in and one out, and its latency is fixed once it's added. To change
