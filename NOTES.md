@@ -1,7 +1,10 @@
 # Notes
 
 ## Open questions
-None.
+- A lowered ceiling is in force from the next frame, and a limiter is meant to keep to its usual speed of
+  attack. It can't do both if it's holding a loud sample that's about to come out. Rule 9 wins: its level then
+  drops at once, by just enough for the usual attack to do the rest, which may be heard as a click. Would you
+  rather have no click, and let up to one lookahead of sound past the new ceiling?
 
 ## Rules that must always hold
 1. Every block is rendered by one version of the graph, from its first processor to its last.
@@ -13,7 +16,7 @@ None.
 6. The audio threads never allocate or free, and never wait for compilation or cleanup.
 7. A delay gives back exactly what went in, in order.
 8. A refused edit changes nothing.
-9. No sample gets past a limiter's ceiling.
+9. No sample gets past a limiter's ceiling, even one that it was holding when the ceiling was lowered.
 10. An edit that was never committed is never heard, and retires nothing, however its editor ended.
 11. Long delays don't make a switch miss its block. On a desk of 256 tracks with delays of up to 48,000
     frames, the median block that adopts a change of latency, or follows one, takes at most ten times as
@@ -27,10 +30,20 @@ None.
     or added frame.
 17. Pins and groups never restart or retire a processor. A patch that uses neither has the same samples
     as it would without them, and is as fast.
+18. A setting loses or adds no frame on any path, changes no latency, and never restarts or retires a
+    processor. A patch that sets nothing has the same samples as it would without settings, and is as fast.
+19. All of a commit's settings take effect in the same block as its other edits, from its first frame.
+20. Setting the value that a processor already has changes no sample.
 
 ## Other rules
 - A processor has one channel in and one out, and its latency is fixed once it's added. To change
-  its settings, replace it.
+  anything but a gain's level or a limiter's ceiling, replace it.
+- When its ceiling changes, a limiter still remembers a recent peak that was over the old one, for as long as
+  it would have. Any other sound that has already left it makes no difference.
+- A ceiling of 0 turns a limiter all the way down, even in silence. Once that's raised, it comes back at its
+  usual speed of release.
+- A negative ceiling is only given as the reason for a refusal if the node is a limiter.
+- A processor that's removed is retired without any setting that was made since the last commit.
 - Every processor in the graph runs in every block, even if it has no wires. One that doesn't lead
   to an output adds nothing to the latency.
 - A mix adds its wires exactly, and clips only the total. There's at most one wire between two nodes.
@@ -47,9 +60,10 @@ None.
   have ends the program.
 - A block may have any number of frames up to the format's most, including none.
 - A live engine skips no version, except one that's still waiting when the audio stops. That one's
-  processors are retired without having run.
+  processors are retired without having run, and its settings are never made.
 - A processor that lends a stock effect may never have its `process` called. The effect is run instead.
-  If it lends several when it's added, or one whose latency isn't its own, `process` is always run.
+  If it lends several when it's added, or one whose latency isn't its own, `process` is always run, and
+  it can't be set.
 - A processor that lends one effect when it's added, and later lends none or several, ends the program.
 - Processors that are retired together come in no particular order.
 - A live engine keeps the buffers that an edit replaced until the next commit, or until it stops. The
