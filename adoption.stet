@@ -2,9 +2,9 @@
 
 part of plan
 
-// Becomes the next version, keeping the processors and delays that survive. `next` is left holding
-// this version, whose remaining processors are the ones to retire.
-pub fn Plan.adopt(edit self, edit next: Plan<P>) {
+// Becomes the next version, keeping the processors and delays that survive, and makes its settings.
+// `next` is left holding this version, whose remaining processors are the ones to retire.
+pub fn Plan.adopt<P: Processor>(edit self, edit next: Plan<P>) {
   require @is_between_blocks(), next.version == @version + 1
 
   spec before = old @layout
@@ -35,6 +35,7 @@ pub fn Plan.adopt(edit self, edit next: Plan<P>) {
   }
 
   swap(edit self, edit next)
+  @make_settings()
 }
 
 fn move_processors<P: Owned>(

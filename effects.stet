@@ -9,6 +9,7 @@ import cpu/simd512
 import ./ring { Ring }
 import ./scaling { Cut, Factor, scale, scaled, turn_down, turn_row_down }
 import ./processor { Processor }
+import ./knobs { Knob, Setting }
 import ./tile {
   Chain, Count, Row, Sample, Tile, Tiles, clip, clipped, max_chains, put_row, row_at, row_size,
   tile_size,
@@ -69,6 +70,25 @@ pub Effect is Processor {
   }
 
   inline fn lend_stock_effect(edit self, borrow: fn(edit Effect)) uses nothing { borrow(edit self) }
+}
+
+internal fn Effect.knob(self) -> Knob? {
+  match self {
+    :gain(_) => :level
+    :low_pass(_) | :echo(_) | :limiter(_) => none
+  }
+}
+
+fn Effect.set(edit self, setting: Setting) {
+  match setting {
+    :level(level) if self is :gain(_) => self = :gain(level)
+    else => panic("a processor always lends the same effect")
+  }
+}
+
+// Sets the effect that's lent by the processor in that seat.
+internal fn set_lent_effect<P: Processor>(edit seat: P?, setting: Setting) {
+  borrow_effect(edit seat, (edit effect) => effect.set(setting))
 }
 
 simd fn Effect.process_by_tiles(edit self, edit samples: [Sample]) {

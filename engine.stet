@@ -67,7 +67,8 @@ pub fn Engine.new<P: Processor>(take patch: Patch<P>) -> Engine<P> uses tasks {
 
   bells = Bells { editor: Notify.new(), cleanup: Notify.new(), stop: Notify.new() }
   var first = take patch
-  plan = first.compile()
+  var plan = first.compile()
+  plan.make_settings()
   Engine {
     output_latencies: plan.output_latencies,
     plan,
@@ -107,7 +108,11 @@ internal fn Engine.leave(edit self, helper: Size) -> Notify? {
 }
 
 // This is the only place where the version changes. It also returns whether it did.
-internal fn Engine.begin_block(edit self, frames: Size, input: [Sample]) -> (Block, Bool) {
+internal fn Engine.begin_block<P: Processor>(
+  edit self,
+  frames: Size,
+  input: [Sample],
+) -> (Block, Bool) {
   require @phase is :playing
 
   spec playing = old @plan

@@ -5,6 +5,7 @@ import ./handover
 import ./layout { BankLayout, Layout }
 import ./plan { Format, Plan }
 import ./processor { Processor }
+import ./knobs { Knob, Setting }
 import ./wiring { Node, Wiring, WiringError }
 
 // A graph that's being edited. No edit is heard until the patch is committed.
@@ -19,6 +20,8 @@ pub unique type Patch<P: Owned> {
   wiring: Wiring,
   // The processors that haven't been committed yet. The others belong to the audio threads.
   added: Map<Size, P> = Map(),
+  // The last setting of each processor that has had one since the last commit.
+  settings: Map<Node, Setting> = Map(),
 }
   claim @committed.seats_each_once() and @committed.has_sound_tails()
   claim @version > 0 or @committed.banks.is_empty()
@@ -72,20 +75,22 @@ pub fn Patch.add<P: Processor>(edit self, take processor: P) -> Node uses nothin
 
   var newcomer = take processor
   latency = newcomer.latency()
-  node = @wiring.add(latency, is_just_a_stock_effect(edit newcomer, latency))
+  (is_stock, knob) = inspect_loan(edit newcomer, latency)
+  node = @wiring.add(latency, is_stock, knob)
   if node is :processor(number) { @added[number] = newcomer }
   node
 }
 
-// Whether what it lends could stand in for its `process`.
-fn is_just_a_stock_effect<P: Processor>(edit processor: P, latency: Size) -> Bool {
-  var loans = 0, is_as_late = false
+// Returns whether what it lends could stand in for its `process`, and if so, that effect's knob.
+fn inspect_loan<P: Processor>(edit processor: P, latency: Size) -> (Bool, Knob?) {
+  var loans = 0, is_as_late = false, knob: Knob? = none
   processor.lend_stock_effect((edit effect) => {
     loans += 1
     is_as_late = effect.latency() == latency
+    knob = effect.knob()
   })
 
-  loans == 1 and is_as_late
+  if loans == 1 and is_as_late { (true, knob) } else { (false, none) }
 }
 
 // Removes a processor, its pin and its wires. It's retired once the next version has been adopted.
@@ -102,6 +107,7 @@ pub fn Patch.remove(edit self, node: Node) fails WiringError uses nothing {
   }
 
   @wiring.remove(node)
+  @settings.swap_remove(node)
   if node is :processor(number) { _ = @added.swap_remove(number) }
 }
 
@@ -155,6 +161,14 @@ pub fn Patch.unpin(edit self, node: Node) fails WiringError uses nothing {
   @wiring.unpin(node)
 }
 
+// Changes a stock gain's level, with no fade, from the first frame of the next version. It also
+// works on a processor that lends a gain to be run in its place.
+pub fn Patch.set_level(edit self, node: Node, level: i32) fails WiringError uses nothing {
+  if @wiring.knob_at(node) != :level { fail :not_a_gain(node) }
+
+  @settings[node] = :level(level)
+}
+
 // How many frames late sound enters a processor, or an output reaches the device. An input gives 0.
 // This counts the edits that haven't been committed.
 pub fn Patch.latency_at(self, node: Node) -> Size fails WiringError uses nothing {
@@ -187,7 +201,8 @@ internal fn Patch.compile(edit self) -> Plan<P> {
   moves = handover.between(@committed, next)
   @committed = next
   @version += 1
-  Plan.new(@version, @format, @committed, moves, replace(edit @added, Map()), proof_only(before))
+  (added, settings) = (replace(edit @added, Map()), replace(edit @settings, Map()))
+  Plan.new(@version, @format, @committed, moves, added, settings, proof_only(before))
 }
 
 // A patch as it was at a commit. It needs no processors, since those had all been handed over.

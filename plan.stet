@@ -1,8 +1,9 @@
 // One version of the graph, ready to run. Whatever it will need is allocated when it's made.
 
-part adoption, delays, seating, proofs/adoption, proofs/delays
+part adoption, delays, seating, settings, proofs/adoption, proofs/delays
 
 import ./bank { Bank, fits, has_taps, is_unplayed }
+import ./effects
 import ./handover {
   Handover, HistoryMove, Kept, ProcessorMove, TapMove, TapPlace, is_same_tail, is_same_wire, tap_at,
   are_in_order, carry, is_survivor,
@@ -10,6 +11,8 @@ import ./handover {
 import ./history { History }
 import ./layout { Layout, OutletLayout, Place, RackLayout }
 import ./outlet { Outlet, Tap, resized }
+import ./processor { Processor }
+import ./knobs { Setting }
 import ./tile { Sample, max_chains, tile_size }
 import ./wiring { Node }
 
@@ -35,6 +38,8 @@ pub type Plan<P: Owned> {
   pub readonly latency: Size = 0,
   pub readonly layout: ProofOnly<Layout> = proof_only(Layout {}),
   handover: Handover = Handover {},
+  // The settings that come into force with this version.
+  settings: List<SeatSetting> = [],
   // A bank is missing while it's lent, or if it's in the version before or after this one.
   banks: List<Berth<P>> = [],
   // The first few banks run stock effects on the device's input, which they can read where it is.
@@ -77,6 +82,7 @@ pub fn Plan.new<P: Owned>(
   layout: Layout,
   take handover: Handover,
   take added: Map<Size, P>,
+  settings: Map<Node, Setting>,
   before: ProofOnly<Layout>,
 ) -> Plan<P> {
   proved require layout.seats_each_once() and handover.is_between(before, layout)
@@ -165,6 +171,7 @@ pub fn Plan.new<P: Owned>(
     latency: layout.latency,
     layout: proof_only(layout),
     handover,
+    settings: by_seat(settings, layout),
     banks,
     front_banks: layout.banks.count(
       outline => outline.rack.is_stock and not outline.routes.channels.is_empty()

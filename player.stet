@@ -38,7 +38,8 @@ pub fn Player.new<P: Processor>(edit patch: Patch<P>) -> Player<P> uses nothing 
     }
   }
 
-  first = patch.compile()
+  var first = patch.compile()
+  first.make_settings()
   Player { plan: first, own_patch: patch.likeness(), bench: Box.of(Workbench {}) }
 }
 
@@ -57,7 +58,8 @@ pub fn Player.output_latency(self, channel: Size) -> Size uses nothing {
 // Switches to the current state of the patch that this player was made from. Returns the processors
 // that have been removed since the last commit. It panics if it can tell that the patch isn't its
 // own.
-pub fn Player.commit(edit self, edit patch: Patch<P>) -> List<Retired<P>> uses nothing {
+pub fn Player.commit<P: Processor>(edit self, edit patch: Patch<P>) -> List<Retired<P>>
+    uses nothing {
   claim @follows(patch) and plan.are_different(result)
   claim @plan.has_delays_of(old @plan)
   claim every number: Size {

@@ -3,6 +3,8 @@
 
 part timing, timetables, proofs/timing
 
+import ./knobs { Knob }
+
 // One end of a wire. Inputs and outputs are the device's channels, counted from 0. A processor gets
 // its number when it's added, and the number is never used again.
 pub type Node = input(Size) | output(Size) | processor(Size)
@@ -23,6 +25,7 @@ pub type WiringError =
   | pin_too_long(Size)
   // A pinned node, its pin, and how late the edit would have made it.
   | too_late(Node, Size, Size)
+  | not_a_gain(Node)
 
 pub WiringError is Shown {
   fn text(self) -> Text {
@@ -37,6 +40,7 @@ pub WiringError is Shown {
       :not_pinnable(node) => "{node} is an input, so it can't have a pin"
       :pin_too_long(frames) => "a pin of {frames} frames is over the limit of {max_pin}"
       :too_late(node, pin, frames) => "{node} is pinned at {pin}, and would be {frames} late"
+      :not_a_gain(node) => "{node} isn't a stock gain, so it has no level to set"
     }
   }
 }
@@ -59,6 +63,7 @@ pub data Socket {
   node: Node,
   latency: Size = 0,
   is_stock: Bool = true,
+  knob: Knob? = none,
   sources: List<Slot> = [],
   targets: List<Slot> = [],
 }
@@ -272,7 +277,7 @@ pub fn Wiring.new(inputs: Size, outputs: Size) -> Wiring {
   wiring
 }
 
-pub fn Wiring.add(edit self, latency: Size, is_stock: Bool = false) -> Node {
+pub fn Wiring.add(edit self, latency: Size, is_stock: Bool = false, knob: Knob? = none) -> Node {
   claim result == :processor(old @processors_added)
     and @processors_added == old @processors_added + 1
   claim every node: Node { @has(node) == (node == result or (old self).has(node)) }
@@ -280,7 +285,7 @@ pub fn Wiring.add(edit self, latency: Size, is_stock: Bool = false) -> Node {
 
   node = Node.processor(@processors_added)
   @processors_added += 1
-  @plug_in(node, latency, is_stock)
+  @plug_in(node, latency, is_stock, knob)
   node
 }
 
@@ -423,6 +428,8 @@ pub fn Wiring.unpin(edit self, node: Node) fails WiringError {
   @pins.swap_remove(slot)
 }
 
+pub fn Wiring.knob_at(self, node: Node) -> Knob? fails WiringError { @socket(@slot_of(node)).knob }
+
 pub inline fn Wiring.socket(self, slot: Slot) -> read Socket { socket_in(@sockets, slot) }
 
 inline fn socket_in(sockets: [Socket?], slot: Slot) -> edit Socket {
@@ -435,14 +442,20 @@ fn Wiring.slot_of(self, node: Node) -> Slot fails WiringError {
   @slots.get(label_of(node)) else fail :no_such_node(node)
 }
 
-fn Wiring.plug_in(edit self, node: Node, latency: Size = 0, is_stock: Bool = true) {
+fn Wiring.plug_in(
+  edit self,
+  node: Node,
+  latency: Size = 0,
+  is_stock: Bool = true,
+  knob: Knob? = none,
+) {
   proved require not @has(node) and not (node is :processor(n) and n >= @processors_added)
   proved require node is :processor(_) or (latency == 0 and @pins.is_empty())
 
   claim @processors_added == old @processors_added
   claim every other: Node { @has(other) == (other == node or (old self).has(other)) }
 
-  socket = Socket { node, latency, is_stock }
+  socket = Socket { node, latency, is_stock, knob }
   slot = @free_slots.pop() else @sockets.size
   @slots[label_of(node)] = slot
   if slot == @sockets.size {
