@@ -75,13 +75,15 @@ pub Effect is Processor {
 internal fn Effect.knob(self) -> Knob? {
   match self {
     :gain(_) => :level
-    :low_pass(_) | :echo(_) | :limiter(_) => none
+    :limiter(_) => :ceiling
+    :low_pass(_) | :echo(_) => none
   }
 }
 
 fn Effect.set(edit self, setting: Setting) {
   match setting {
     :level(level) if self is :gain(_) => self = :gain(level)
+    :ceiling(ceiling) if edit self is :limiter(state) => state.set_ceiling(ceiling)
     else => panic("a processor always lends the same effect")
   }
 }

@@ -1,5 +1,5 @@
 import random
-import ./plain_effects { PlainEffect, made_up_setting, made_up_sound }
+import ./plain_effects { PlainEffect, made_up_ceiling, made_up_setting, made_up_sound }
 
 fn through(take effect: Effect, blocks: [List<Sample>]) -> List<Sample> {
   var running = take effect, heard = List<Sample>()
@@ -58,6 +58,70 @@ test "each effect gives its plain version's samples" (seed: u64) {
       expect heard == expected
     }
   }
+}
+
+// Returns what comes out of a limiter that's holding those samples when its ceiling is lowered.
+fn after_lowering(ceiling: Sample, held: [Sample]) -> List<Sample> {
+  var effect = limiter(Sample.max_value(), held.size), samples = copy held
+  effect.process(edit samples)
+  effect.set(:ceiling(ceiling))
+  through(effect, [List.filled(held.size, 0)])
+}
+
+// The level can fall by a quarter in each frame, which is in time for these.
+expect after_lowering(1000, [800, 800, 800, 8000]) == [600, 400, 200, 1000]
+expect after_lowering(1000, [800, 2000, 800, 800]) == [600, 1000, 400, 400]
+expect after_lowering(0, [1, 0, 0, 0]) == [0, 0, 0, 0]
+
+// It isn't for these, so the first frame falls further.
+expect after_lowering(1000, [-4000, 800, 800, 800]) == [-1000, 200, 200, 200]
+expect after_lowering(1000, [800, 4000, 800, 800]) == [400, 1000, 200, 200]
+
+test "a limiter gives its plain version's samples as its ceiling moves" (seed: u64) {
+  var rng = random.new(seed)
+  setting = made_up_setting(edit rng, 3)
+  var effect = setting.effect(), plain = PlainEffect.new(setting)
+  for _ in 0..12 {
+    var heard = made_up_sound(edit rng, rng.below(4 << rng.below(7)))
+    var expected = copy heard
+
+    // A ceiling that's near the sound is the likeliest to matter.
+    near = Sample(Int(rng.choice(heard) else 0).abs() / 2)
+    next = if rng.below(2) == 0 { near } else { made_up_ceiling(edit rng) }
+    effect.process(edit heard)
+    plain.process(edit expected)
+    expect heard == expected
+
+    effect.set(:ceiling(next))
+    expect plain.set_ceiling(next)
+  }
+}
+
+test "nothing gets past a ceiling that has just been set" (steps: [(u32, List<Sample>)]) {
+  lookahead = each(1, 3, 8, 70)
+  var effect = limiter(Sample.max_value(), lookahead)
+  for (doubled, block) in steps {
+    var samples = copy block
+    effect.set(:ceiling(Sample(doubled / 2)))
+    effect.process(edit samples)
+    expect samples.all(sample => Int(sample).abs() <= doubled / 2)
+  }
+}
+
+test "the same ceiling changes no sample, and a lower one makes none louder" (seed: u64) {
+  var rng = random.new(seed)
+  ceiling = made_up_ceiling(edit rng)
+  var effect = limiter(ceiling, 1 + rng.below(100)), before = made_up_sound(edit rng, 100)
+  before.append(made_up_sound(edit rng, rng.below(200)))
+  effect.process(edit before)
+
+  var same = copy effect, lower = copy effect
+  same.set(:ceiling(ceiling))
+  lower.set(:ceiling(Sample(max(Int(ceiling) - (1 << rng.below(31)), 0))))
+  after = [made_up_sound(edit rng, 300)]
+  untouched = through(effect, after)
+  expect through(same, after) == untouched
+  for at, sample in through(lower, after) { expect sample.abs() <= untouched[at].abs() }
 }
 
 test "chains that run side by side give their plain versions' samples" (seed: u64) {

@@ -194,3 +194,54 @@ simd fn Limiter.process(edit self, edit samples: Tile, count: Count) {
   @delay(edit samples, count)
   for i in 0..tile_size { samples[i] = turn_down(samples[i], levels[i]) }
 }
+
+// Carries on from the level that it has, unless that would let a waiting sample past the new
+// ceiling.
+fn Limiter.set_ceiling(edit self, ceiling: Sample) {
+  require ceiling >= 0
+
+  floor = lowest_peak(ceiling)
+  if ceiling < @ceiling {
+    // A lap's peak wasn't recorded unless it was over the old ceiling.
+    if Int(@peak_last_lap) <= @ceiling { @peak_last_lap = @peak_waiting(0, @left_in_lap) }
+    if Int(@peak_this_lap) <= @ceiling { @peak_this_lap = @peak_waiting(@left_in_lap, @lookahead) }
+    @level = @level_in_time_for(ceiling, max(@peak_this_lap, @peak_last_lap))
+  }
+
+  (@peak_this_lap, @peak_last_lap) = (max(@peak_this_lap, floor), max(@peak_last_lap, floor))
+  @ceiling = ceiling
+}
+
+// The waiting samples from `start` up to `end`, counted from the oldest, as far as a tile goes.
+inline fn Limiter.tile_waiting(self, start: Size, end: Size) -> [Sample] {
+  require start < end <= @lookahead
+
+  @waiting.since(@lookahead - start)[..min(tile_size, end - start)]
+}
+
+simd fn Limiter.peak_waiting(self, first: Size, end: Size) -> u32 {
+  simd512.enable()
+  var peak: u32 = 0
+  for start in first..end by tile_size {
+    for sample in @tile_waiting(start, end) { peak = max(peak, sample.abs()) }
+  }
+
+  peak
+}
+
+// The highest level, up to the one that it has, from which its usual attack is in time for every
+// waiting sample. None of those is over `peak`.
+fn Limiter.level_in_time_for(self, ceiling: Sample, peak: u32) -> Cut {
+  // A product is rounded toward 0, so it may be a little over the ceiling.
+  most = (Int(ceiling) + 1) * unity - 1
+  var level = Int(@level)
+  for start in 0..@lookahead by tile_size {
+    if (level - (start + 1) * @attack_step) * Int(peak) <= most { break }
+    for k, sample in @tile_waiting(start, @lookahead) {
+      (size, fall) = (Int(sample).abs(), (start + k + 1) * @attack_step)
+      if (level - fall) * size > most { level = most / size + fall }
+    }
+  }
+
+  i32(level)
+}

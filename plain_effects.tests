@@ -21,8 +21,8 @@ pub data PlainEffect {
   at: Size = 0,
   output: Int = 0,
   level: Int = unity,
-  safe_this_lap: Int = unity,
-  safe_last_lap: Int = unity,
+  peak_this_lap: Int = 0,
+  peak_last_lap: Int = 0,
 }
 
 pub fn PlainEffect.new(setting: Setting) -> PlainEffect {
@@ -55,20 +55,47 @@ fn PlainEffect.next(edit self, sample: Sample) -> Sample {
       sum
     }
     :limiter(ceiling, lookahead) => {
-      peak = Int(sample).abs()
-      if peak * @safe_this_lap > Int(ceiling) * unity {
-        @safe_this_lap = Int(ceiling) * unity / peak
-      }
-
-      target = min(@safe_this_lap, @safe_last_lap)
+      @peak_this_lap = max(@peak_this_lap, Int(sample).abs())
+      peak = max(max(@peak_this_lap, @peak_last_lap), 1)
+      target = min(Int(ceiling) * unity / peak, unity)
       @level = max(@level - unity.ceil_div(lookahead), min(@level + 8, target))
 
       delayed = @ring[@at]
       @replace_oldest(sample)
-      if @at == 0 { (@safe_last_lap, @safe_this_lap) = (@safe_this_lap, unity) }
+      if @at == 0 { (@peak_last_lap, @peak_this_lap) = (@peak_this_lap, 0) }
       Sample(Int(delayed) * @level / unity)
     }
   }
+}
+
+// Returns false if it isn't a gain.
+pub fn PlainEffect.set_level(edit self, level: i32) -> Bool {
+  if @setting is not :gain(_) { return false }
+  @setting = :gain(level)
+  true
+}
+
+// Returns false if it isn't a limiter, or the ceiling is negative.
+pub fn PlainEffect.set_ceiling(edit self, ceiling: Sample) -> Bool {
+  :limiter(before, lookahead) = @setting else return false
+  if ceiling < 0 { return false }
+  @setting = :limiter(ceiling, lookahead)
+  if @peak_last_lap <= before {
+    @peak_last_lap = @ring[@at..].map(sample => Int(sample).abs()).max() else 0
+  }
+
+  // It tries levels out, and keeps the highest that lets nothing past.
+  var highest = 0
+  for bit in reverse 0..=16 {
+    level = highest + (1 << bit)
+    if level > @level { continue }
+    var trial = PlainEffect { ..self, level }, rest = List<Sample>.filled(lookahead, 0)
+    trial.process(edit rest)
+    if rest.all(sample => Int(sample).abs() <= ceiling) { highest = level }
+  }
+
+  @level = highest
+  true
 }
 
 fn PlainEffect.replace_oldest(edit self, sample: Sample) {
@@ -87,14 +114,20 @@ fn up_to(edit rng: random.Rng, most: Int) -> Int {
 pub fn made_up_setting(edit rng: random.Rng, kind: Int) -> Setting {
   frames = 1 + up_to(edit rng, 16 << rng.below(5))
   match kind {
-    0 => {
-      span = unity << rng.below(16)
-      :gain(i32(min(up_to(edit rng, 2 * span) - span, (1 << 31) - 1)))
-    }
+    0 => :gain(made_up_level(edit rng))
     1 => :low_pass(up_to(edit rng, unity))
     2 => :echo(frames, up_to(edit rng, unity))
-    else => :limiter(Sample(up_to(edit rng, (1 << 31) - 1) >> rng.below(16)), frames)
+    else => :limiter(made_up_ceiling(edit rng), frames)
   }
+}
+
+pub fn made_up_level(edit rng: random.Rng) -> i32 {
+  span = unity << rng.below(16)
+  i32(min(up_to(edit rng, 2 * span) - span, (1 << 31) - 1))
+}
+
+pub fn made_up_ceiling(edit rng: random.Rng) -> Sample {
+  Sample(up_to(edit rng, (1 << 31) - 1) >> rng.below(16))
 }
 
 // Noise of some loudness, which may be the greatest.
