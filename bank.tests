@@ -4,7 +4,9 @@ import random
 import ./effects { Effect }
 import ./model { Model }
 import ./patch { Patch }
-import ./plain_effects { PlainEffect, made_up_setting, made_up_sound }
+import ./plain_effects {
+  PlainEffect, made_up_ceiling, made_up_level, made_up_setting, made_up_sound,
+}
 import ./plan { Format, Retired }
 import ./player { Player }
 import ./probe { Probe }
@@ -96,6 +98,28 @@ fn Twins.change_timing(edit self) {
   }
 }
 
+// Tries both settings on one node, which may have neither.
+fn Twins.turn_a_knob(edit self) {
+  node = @rng.choice(@model.nodes()) else panic("there are plenty")
+  (level, ceiling) = (made_up_level(edit @rng), made_up_ceiling(edit @rng))
+  if @model.apply(:set_level(node, level)) {
+    expect @patch.set_level(node, level) succeeds
+  } else {
+    expect @patch.set_level(node, level) fails :not_a_gain(_)
+  }
+
+  if @model.apply(:set_ceiling(node, ceiling)) {
+    expect @patch.set_ceiling(node, ceiling) succeeds
+  } else {
+    expect @patch.set_ceiling(node, ceiling) fails :not_a_limiter(_)
+  }
+}
+
+// Half of the sessions set nothing.
+fn Twins.turn_knobs(edit self, seed: u64) {
+  for _ in 0..Int(seed % 2) * @rng.below(@model.probes.size) { @turn_a_knob() }
+}
+
 fn expect_retired(retired: [Retired<Mixed>], expected: Map<Node, Probe>) {
   expect retired.size == expected.size
   expect Set.of(retired.map(gone => gone.node)) == Set.of(expected.keys())
@@ -137,6 +161,7 @@ fn expect_as_model(seed: u64, edit rng: random.Rng, format: Format, block_sizes:
     for _ in 0..2 { twins.connect(effect, buses[rng.below(buses.size)]) }
   }
 
+  twins.turn_knobs(seed)
   var player = Player.new(edit twins.patch)
   _ = twins.model.commit()
   for _ in 0..6 {
@@ -146,8 +171,10 @@ fn expect_as_model(seed: u64, edit rng: random.Rng, format: Format, block_sizes:
     player.render(frames, input, edit output)
     expect output == twins.model.render(frames, input)
 
+    twins.turn_knobs(seed)
     for _ in 0..rng.below(4) { twins.change() }
     for _ in 0..Int(seed % 3) { twins.change_timing() }
+    twins.turn_knobs(seed)
     expect_retired(player.commit(edit twins.patch), twins.model.commit())
     expect player.latency() == twins.model.latency()
   }

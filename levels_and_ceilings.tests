@@ -3,7 +3,9 @@
 import cores
 import tasks
 import ./effects { Effect, unity }
-import ./rewire { Engine, Format, Node, Patch, Player, Processor, Sample, commit, run_editor }
+import ./rewire {
+  Engine, Format, Node, Patch, Player, Processor, Sample, WiringError, commit, run_editor,
+}
 
 const fader = Node.processor(0)
 
@@ -77,6 +79,81 @@ test "a gain that's set and then removed is retired as it last played" {
   retired = player.commit(edit patch)
   expect retired.size == 1 and retired[0].processor is :gain(level) and level == unity
 }
+
+test "a limiter keeps its sound, and moves to a new ceiling at its usual speeds" {
+  var patch = track(effects.limiter(1_000_000, 4)), player = Player.new(edit patch)
+  expect play(edit player, edit patch, counting_from(1)) == [0, 0, 0, 0, 1, 2, 3, 4]
+
+  patch.set_ceiling(fader, 1000)
+  expect play(edit player, edit patch, counting_from(9)) == counting_from(5)
+  expect play(edit player, edit patch, steady(2000)) == [9, 7, 7, 8, 1000, 1000, 1000, 1000]
+
+  patch.set_ceiling(fader, 1000)
+  expect play(edit player, edit patch, steady(2000)) == steady(1000)
+
+  patch.set_ceiling(fader, 4000)
+  heard = List.filled_by(600, _ => play(edit player, edit patch, steady(2000))).flatten()
+  expect heard[0] == 1000 and heard[4199..].all(sample => sample == 2000)
+  for at in 1..heard.size { expect 0 <= heard[at] - heard[at - 1] <= 1 }
+}
+
+// NOTES.md's open question is about this.
+test "a lowered ceiling holds from its first frame, even if the usual attack is too slow" {
+  var patch = track(effects.limiter(1_000_000, 4)), player = Player.new(edit patch)
+  _ = play(edit player, edit patch, steady(2000))
+  patch.set_ceiling(fader, 1000)
+  expect play(edit player, edit patch, steady(2000)) == steady(1000)
+}
+
+test "a ceiling that's lowered and put back before a commit isn't heard" {
+  // It's holding sound when it's added, as one that's been retired may be.
+  var limiter = effects.limiter(4000, 4), earlier = steady(2000)
+  limiter.process(edit earlier)
+  var patch = track(limiter)
+  for ceiling in [Sample(0), 4000] { patch.set_ceiling(fader, ceiling) }
+  var player = Player.new(edit patch)
+  expect render(edit player, steady(2000)) == steady(2000)
+
+  for ceiling in [Sample(0), 4000] { patch.set_ceiling(fader, ceiling) }
+  expect play(edit player, edit patch, steady(2000)) == steady(2000)
+}
+
+fn refusals(edit patch: Patch<Effect>, node: Node) -> List<WiringError> {
+  var reasons = List<WiringError>()
+  patch.set_level(node, 0) catch e { reasons.push(e) }
+  patch.set_ceiling(node, 0) catch e { reasons.push(e) }
+  reasons
+}
+
+test "a setting that's refused says why, and isn't heard" {
+  var patch = track(effects.gain(unity))
+  (limiter, removed) = (patch.add(effects.limiter(1000, 4)), patch.add(effects.gain(unity)))
+  (filter, echo) = (patch.add(effects.low_pass(unity)), patch.add(effects.echo(3, 0)))
+  for node in [limiter, filter, echo] {
+    patch.connect(:input(0), node)
+    patch.connect(node, :output(0))
+  }
+
+  var player = Player.new(edit patch)
+  patch.remove(removed)
+  expect player.commit(edit patch).size == 1
+  _ = render(edit player, steady(100))
+
+  patch.set_level(fader, 2 * unity)
+  expect patch.set_level(limiter, 0) fails :not_a_gain(:processor(1))
+  expect patch.set_ceiling(fader, 0) fails :not_a_limiter(:processor(0))
+  expect patch.set_ceiling(limiter, -1) fails :negative_ceiling(-1)
+  expect refusals(edit patch, removed) == List.filled(2, WiringError.no_such_node(removed))
+  for node in [filter, echo, :input(0), :output(0)] {
+    expect refusals(edit patch, node) == [:not_a_gain(node), :not_a_limiter(node)]
+  }
+
+  expect play(edit player, edit patch, steady(100)) == [400, 400, 400, 400, 500, 500, 500, 500]
+}
+
+expect "{WiringError.not_a_gain(:input(0))}".ends_with("so it has no level to set")
+expect "{WiringError.not_a_limiter(:input(0))}".ends_with("so it has no ceiling to set")
+expect "{WiringError.negative_ceiling(-1)}" == "a ceiling of -1 is below 0"
 
 // Runs all of its effects, and lends the first `lent` of them. It says that it's `padding` later
 // than they are.

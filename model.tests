@@ -15,6 +15,8 @@ pub type Edit =
   | move(Node, Size)
   | pin(Node, Size)
   | unpin(Node)
+  | set_level(Node, i32)
+  | set_ceiling(Node, Sample)
   | restart
 
 pub data Model {
@@ -32,6 +34,8 @@ pub data Model {
   committed_groups: Map<Node, Size> = Map(),
   committed_pins: Map<Node, Size> = Map(),
   removed: Map<Node, Probe> = Map(),
+  // The last level or ceiling that each processor has been given since the last commit.
+  settings: Map<Node, Edit> = Map(),
 }
 
 // Returns false if the edit should be refused.
@@ -85,7 +89,13 @@ pub fn Model.apply_despite_pins(edit self, change: Edit) -> Bool {
       if not (@outputs().has(node) or @probes.has(node)) { return false }
       @pins.swap_remove(node)
     }
+    :set_level(node, _) | :set_ceiling(node, _) => {
+      var trial = copy @probes.get(node) else return false
+      if not set(edit trial, change) { return false }
+      @settings[node] = change
+    }
     :restart => {
+      @settings.clear()
       @probes.retain((node, _) => @committed.has(node))
       for node, probe in replace(edit @removed, Map()) { @probes[node] = probe }
       (@wires, @groups, @pins) = (@committed_wires, @committed_groups, @committed_pins)
@@ -93,6 +103,16 @@ pub fn Model.apply_despite_pins(edit self, change: Edit) -> Bool {
   }
 
   true
+}
+
+// Returns false if that isn't a setting which the probe's effect can have.
+fn set(edit probe: Probe, change: Edit) -> Bool {
+  edit effect = probe.effect else return false
+  match change {
+    :set_level(_, level) => effect.set_level(level)
+    :set_ceiling(_, ceiling) => effect.set_ceiling(ceiling)
+    else => false
+  }
 }
 
 // Puts the edits into effect, and returns the processors to retire.
@@ -108,6 +128,10 @@ pub fn Model.commit(edit self) -> Map<Node, Probe> {
     var samples = List<Sample>.filled(delay, 0)
     if before.get(wire) is some(held) { samples.extend(held) }
     @in_flight[wire] = copy samples.last_items(delay)
+  }
+
+  for node, change in replace(edit @settings, Map()) {
+    if edit @probes.get(node) is some(probe) { _ = set(edit probe, change) }
   }
 
   @committed = Set.of(@probes.keys())

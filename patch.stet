@@ -6,6 +6,7 @@ import ./layout { BankLayout, Layout }
 import ./plan { Format, Plan }
 import ./processor { Processor }
 import ./knobs { Knob, Setting }
+import ./tile { Sample }
 import ./wiring { Node, Wiring, WiringError }
 
 // A graph that's being edited. No edit is heard until the patch is committed.
@@ -167,6 +168,16 @@ pub fn Patch.set_level(edit self, node: Node, level: i32) fails WiringError uses
   if @wiring.knob_at(node) != :level { fail :not_a_gain(node) }
 
   @settings[node] = :level(level)
+}
+
+// Changes a stock limiter's ceiling, or a lent one's, from the first frame of the next version. It
+// goes on at its usual speeds, unless a sample that it's holding would then get past the new
+// ceiling. In that case it turns down at once, by just enough.
+pub fn Patch.set_ceiling(edit self, node: Node, ceiling: Sample) fails WiringError uses nothing {
+  if @wiring.knob_at(node) != :ceiling { fail :not_a_limiter(node) }
+  if ceiling < 0 { fail :negative_ceiling(ceiling) }
+
+  @settings[node] = :ceiling(ceiling)
 }
 
 // How many frames late sound enters a processor, or an output reaches the device. An input gives 0.

@@ -94,6 +94,8 @@ pub fn make(edit patch: Patch<Probe>, change: Edit) fails WiringError {
     :move(output, group) => patch.move_to_group(output, group)
     :pin(node, frames) => patch.pin(node, frames)
     :unpin(node) => patch.unpin(node)
+    :set_level(node, level) => patch.set_level(node, level)
+    :set_ceiling(node, ceiling) => patch.set_ceiling(node, ceiling)
     :restart => panic("that takes an engine")
   }
 }

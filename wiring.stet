@@ -4,6 +4,7 @@
 part timing, timetables, proofs/timing
 
 import ./knobs { Knob }
+import ./tile { Sample }
 
 // One end of a wire. Inputs and outputs are the device's channels, counted from 0. A processor gets
 // its number when it's added, and the number is never used again.
@@ -26,6 +27,8 @@ pub type WiringError =
   // A pinned node, its pin, and how late the edit would have made it.
   | too_late(Node, Size, Size)
   | not_a_gain(Node)
+  | not_a_limiter(Node)
+  | negative_ceiling(Sample)
 
 pub WiringError is Shown {
   fn text(self) -> Text {
@@ -41,6 +44,8 @@ pub WiringError is Shown {
       :pin_too_long(frames) => "a pin of {frames} frames is over the limit of {max_pin}"
       :too_late(node, pin, frames) => "{node} is pinned at {pin}, and would be {frames} late"
       :not_a_gain(node) => "{node} isn't a stock gain, so it has no level to set"
+      :not_a_limiter(node) => "{node} isn't a stock limiter, so it has no ceiling to set"
+      :negative_ceiling(ceiling) => "a ceiling of {ceiling} is below 0"
     }
   }
 }
