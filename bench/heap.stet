@@ -65,12 +65,16 @@ fn add_track(edit patch: Patch<Unit>, track: Size, take unit: Unit) -> Node fail
   node
 }
 
-// The latency goes up and down, so the other wires' histories are copied as well as handed over.
+// The latency goes up and down, so the other wires' histories are copied as well as handed over. A
+// level and a ceiling do too.
 fn keep_rewiring(edit patch: Patch<Unit>) fails WiringError {
+  fader = add_track(edit patch, 0, :stock(effects.gain(unity)))
   loop {
     var nodes = List<Node>()
     for lookahead in [500, 2000] {
       nodes.push(add_track(edit patch, 1, :stock(effects.limiter(unity, lookahead))))
+      patch.set_level(fader, i32(lookahead))
+      patch.set_ceiling(nodes[0], Sample(unity / lookahead))
       if rewire.commit(Studio, edit patch) is none { return }
     }
 

@@ -16,7 +16,7 @@ const bus_count = 8
 // What was heard in a block, and how long it took to render.
 pub data Heard { version: Size = 0, checksum: u32 = 0, time: Duration = 0s }
 
-// Where a track's inserted effect sits. Each edit replaces one.
+// Where a track's inserted limiter sits. Each edit replaces one, and sets the ceilings of a few.
 data Insert { before: Node, effect: Node, after: Node }
 
 fn Stage.format(self) -> Format { Format { inputs: @tracks, outputs: 2, max_frames: @frames } }
@@ -48,6 +48,9 @@ fn replace_an_insert(edit patch: Patch<Effect>, edit inserts: [Insert]) fails Wi
   insert.effect = patch.add(effects.limiter(1 << 20, 1 + rng.below(200)))
   patch.connect(insert.before, insert.effect)
   patch.connect(insert.effect, insert.after)
+  for _ in 0..4 {
+    patch.set_ceiling(inserts[rng.below(inserts.size)].effect, Sample(rng.below(1 << 22)))
+  }
 }
 
 // Calls `render` for each block, with its number. That returns the version that it used.

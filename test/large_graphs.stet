@@ -15,7 +15,8 @@ fn main() -> u8 {
 fn are_clicks_right(pin: Size?) -> Bool fails WiringError {
   var chain = new_patch(pin), after = Node.output(0)
   for _ in 0..size {
-    effect = chain.add(effects.gain(effects.unity))
+    effect = chain.add(effects.gain(0))
+    chain.set_level(effect, effects.unity)
     chain.connect(effect, after)
     after = effect
   }
@@ -25,6 +26,7 @@ fn are_clicks_right(pin: Size?) -> Bool fails WiringError {
   var fan = new_patch(pin)
   for n in 0..size {
     effect = fan.add(effects.limiter(100, lookahead: 1 + n % 3))
+    fan.set_ceiling(effect, 50)
     fan.connect(:input(0), effect)
     fan.connect(effect, :output(0))
   }
