@@ -81,10 +81,23 @@ internal fn Effect.knob(self) -> Knob? {
 }
 
 fn Effect.set(edit self, setting: Setting) {
+  claim @is_after(old self, setting) and @latency() == (old self).latency()
+  claim if setting is :ceiling(ceiling) and any before: Sample { (old self).keeps_within(before) } {
+    @keeps_within(ceiling)
+  }
+
   match setting {
     :level(level) if self is :gain(_) => self = :gain(level)
     :ceiling(ceiling) if edit self is :limiter(state) => state.set_ceiling(ceiling)
     else => panic("a processor always lends the same effect")
+  }
+}
+
+internal spec fn Effect.is_after(self, before: Effect, setting: Setting) -> Bool {
+  match setting {
+    :level(level) => before is :gain(_) and self is :gain(now) and now == level
+    :ceiling(ceiling) =>
+      before is :limiter(earlier) and self is :limiter(now) and now.goes_on_from(earlier, ceiling)
   }
 }
 

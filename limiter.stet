@@ -200,6 +200,8 @@ simd fn Limiter.process(edit self, edit samples: Tile, count: Count) {
 fn Limiter.set_ceiling(edit self, ceiling: Sample) {
   require ceiling >= 0
 
+  claim @goes_on_from(old self, ceiling)
+
   floor = lowest_peak(ceiling)
   if ceiling < @ceiling {
     // A lap's peak wasn't recorded unless it was over the old ceiling.
@@ -216,14 +218,27 @@ fn Limiter.set_ceiling(edit self, ceiling: Sample) {
 inline fn Limiter.tile_waiting(self, start: Size, end: Size) -> [Sample] {
   require start < end <= @lookahead
 
+  claim result == @queue()[start..min(start + tile_size, end)]
+
   @waiting.since(@lookahead - start)[..min(tile_size, end - start)]
 }
 
 simd fn Limiter.peak_waiting(self, first: Size, end: Size) -> u32 {
+  require end <= @lookahead
+
+  claim result <= 1 << 31 and every at in first..end { Int(@queue()[at]).abs() <= result }
+
   simd512.enable()
   var peak: u32 = 0
   for start in first..end by tile_size {
-    for sample in @tile_waiting(start, end) { peak = max(peak, sample.abs()) }
+    invariant peak <= 1 << 31
+      and every at in first..min(start, end) { Int(@queue()[at]).abs() <= peak }
+
+    for k, sample in @tile_waiting(start, end) {
+      invariant peak <= 1 << 31 and every at in first..start + k { Int(@queue()[at]).abs() <= peak }
+
+      peak = max(peak, sample.abs())
+    }
   }
 
   peak
@@ -232,12 +247,26 @@ simd fn Limiter.peak_waiting(self, first: Size, end: Size) -> u32 {
 // The highest level, up to the one that it has, from which its usual attack is in time for every
 // waiting sample. None of those is over `peak`.
 fn Limiter.level_in_time_for(self, ceiling: Sample, peak: u32) -> Cut {
+  require ceiling >= 0
+
+  claim result <= @level
+  claim result == @level or not @is_in_time(ceiling, result + 1, @lookahead)
+  claim if @queue().all(sample => Int(sample).abs() <= peak) {
+    @is_in_time(ceiling, result, @lookahead)
+  }
+
   // A product is rounded toward 0, so it may be a little over the ceiling.
   most = (Int(ceiling) + 1) * unity - 1
   var level = Int(@level)
   for start in 0..@lookahead by tile_size {
+    invariant 0 <= level <= @level and @is_in_time(ceiling, level, start)
+    invariant level == @level or not @is_in_time(ceiling, level + 1, @lookahead)
+
     if (level - (start + 1) * @attack_step) * Int(peak) <= most { break }
     for k, sample in @tile_waiting(start, @lookahead) {
+      invariant 0 <= level <= @level and @is_in_time(ceiling, level, start + k)
+      invariant level == @level or not @is_in_time(ceiling, level + 1, @lookahead)
+
       (size, fall) = (Int(sample).abs(), (start + k + 1) * @attack_step)
       if (level - fall) * size > most { level = most / size + fall }
     }

@@ -54,7 +54,34 @@ spec fn Envelope.is_ready_for(self, line: [Sample], at: Int) -> Bool {
 // `age` is how many frames it has had to react to a sample of that size.
 spec fn Envelope.allows_for(self, size: Int, age: Int) -> Bool {
   size <= (if age <= @lap_size - @left { @this_lap } else { max(@this_lap, @last_lap) })
-    and (@level * size <= @ceiling * unity or @level <= unity - age * @attack_step)
+    and stays_under(@ceiling, @level - (@lap_size - age + 1) * @attack_step, size)
+}
+
+// Whether a sample of that size comes out within the ceiling, once it's been rounded toward 0.
+spec fn stays_under(ceiling: Int, level: Int, size: Int) -> Bool {
+  level * size < (ceiling + 1) * unity
+}
+
+// Whether the usual attack, from that level, is in time for the first `count` samples in the queue.
+spec fn Limiter.is_in_time(self, ceiling: Int, level: Int, count: Int) -> Bool {
+  every k, sample in @queue() {
+    k >= count or stays_under(ceiling, level - (k + 1) * @attack_step, Int(sample).abs())
+  }
+}
+
+// Whether it's `before` with that ceiling, and has the same sound and speeds. Its level is the same
+// too, unless a sample would then get past, and in that case it's as high as it can be.
+spec fn Limiter.goes_on_from(self, before: Limiter, ceiling: Sample) -> Bool {
+  @ceiling == ceiling
+    and identical(@waiting, before.waiting)
+    and @lookahead == before.lookahead
+    and @attack_step == before.attack_step
+    and @left_in_lap == before.left_in_lap
+    and (not before.is_ready()
+      or (@is_ready()
+        and @level <= before.level
+        and (@level == before.level or not before.is_in_time(ceiling, @level + 1, @lookahead))
+        and (ceiling != before.ceiling or identical(self, before))))
 }
 
 // The level either reaches one that's safe for the sample, or falls by a whole step. A lap's worth
@@ -69,7 +96,7 @@ proof fn one_frame_for_one_sample(before: Envelope, sample: Sample, size: Int, a
   claim if age < before.lap_size {
     after.allows_for(size, age + 1)
   } else {
-    after.level * size <= before.ceiling * unity
+    stays_under(before.ceiling, after.level, size)
   }
 }
 
