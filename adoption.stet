@@ -2,9 +2,9 @@
 
 part of plan
 
-// Becomes the next version, keeping the processors and delays that survive, and makes its settings.
-// `next` is left holding this version, whose remaining processors are the ones to retire.
-pub fn Plan.adopt<P: Processor>(edit self, edit next: Plan<P>) {
+// Becomes the next version, keeping the processors and delays that survive. `next` is left holding
+// this version, whose remaining processors are the ones to retire.
+pub fn Plan.adopt(edit self, edit next: Plan<P>) {
   require @is_between_blocks(), next.version == @version + 1
 
   spec before = old @layout
@@ -14,7 +14,7 @@ pub fn Plan.adopt<P: Processor>(edit self, edit next: Plan<P>) {
 
   claim @version == old next.version and next.version == old @version
   claim @layout == after and @latency == old next.latency and next.is_between_blocks()
-  claim @output_latencies == old next.output_latencies
+  claim @output_latencies == old next.output_latencies and identical(@settings, old next.settings)
   claim if is_sound { @has_taken_over(old self, old next, next) }
   claim if is_wired { @is_wired() and @has_delays_of(old self) }
 
@@ -35,7 +35,6 @@ pub fn Plan.adopt<P: Processor>(edit self, edit next: Plan<P>) {
   }
 
   swap(edit self, edit next)
-  @make_settings()
 }
 
 fn move_processors<P: Owned>(

@@ -70,6 +70,8 @@ pub Effect is Processor {
   }
 
   inline fn lend_stock_effect(edit self, borrow: fn(edit Effect)) uses nothing { borrow(edit self) }
+
+  spec fn effect_for_proofs(self) -> Effect? { self }
 }
 
 internal fn Effect.knob(self) -> Knob? {
@@ -87,7 +89,7 @@ fn Effect.set(edit self, setting: Setting) {
   }
 
   match setting {
-    :level(level) if self is :gain(_) => self = :gain(level)
+    :level(next) if edit self is :gain(level) => level = next
     :ceiling(ceiling) if edit self is :limiter(state) => state.set_ceiling(ceiling)
     else => panic("a processor always lends the same effect")
   }
@@ -101,8 +103,16 @@ internal spec fn Effect.is_after(self, before: Effect, setting: Setting) -> Bool
   }
 }
 
+// This says nothing of a processor that doesn't tell proofs what it lends.
+internal spec fn is_lender_after<P: Processor>(now: P, before: P, setting: Setting) -> Bool {
+  earlier = before.effect_for_proofs() else return true
+  now.effect_for_proofs() is some(effect) and effect.is_after(earlier, setting)
+}
+
 // Sets the effect that's lent by the processor in that seat.
 internal fn set_lent_effect<P: Processor>(edit seat: P?, setting: Setting) {
+  claim seat is some(now) and old seat is some(before) and is_lender_after(now, before, setting)
+
   borrow_effect(edit seat, (edit effect) => effect.set(setting))
 }
 

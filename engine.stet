@@ -65,6 +65,13 @@ pub data Block { version: Size, latency: Size }
 pub fn Engine.new<P: Processor>(take patch: Patch<P>) -> Engine<P> uses tasks {
   require patch.version == 0
 
+  claim every number: Size {
+    every processor: P {
+      is_given = patch.holds(number, processor)
+      result.plan.has_as_set(number, processor, patch.setting_of(number), is_given)
+    }
+  }
+
   bells = Bells { editor: Notify.new(), cleanup: Notify.new(), stop: Notify.new() }
   var first = take patch
   var plan = first.compile()
@@ -125,7 +132,7 @@ internal fn Engine.begin_block<P: Processor>(
       and @superseded is some(left)
       and left.version == playing.version
       and (not (playing.is_whole() and next.is_next_after(playing.layout))
-        or @plan.has_taken_over(playing, next, left))
+        or @plan.has_switched(playing, next, left))
   } else {
     @plan.version == playing.version
   }
@@ -142,6 +149,7 @@ internal fn Engine.begin_block<P: Processor>(
   is_switch = @pending is not none
   if edit @pending is some(next) { @plan.adopt(edit next) }
   if is_switch {
+    @plan.make_settings()
     swap(edit @pending, edit @superseded)
     @output_latencies.copy_from(@plan.output_latencies)
   }

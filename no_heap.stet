@@ -7,6 +7,7 @@ part of rewire
 
 internal fn render_stock_effects(
   edit solo: Player<Effect>,
+  edit engine: Engine<Effect>,
   edit hand: Hand<Effect>,
   edit bench: Workbench,
   frames: Size,
@@ -17,5 +18,14 @@ internal fn render_stock_effects(
   claim never frees
 
   solo.render(frames, input, edit output)
+  _ = engine.begin_block(frames, input)
   hand.run(frames, input, edit bench)
+}
+
+// The claims about settings need the same help, since a made-up processor may not lend the effect
+// that it tells proofs about.
+internal fn commit_stock_effects(edit patch: Patch<Effect>, take other: Patch<Effect>) uses tasks {
+  var solo = Player.new(edit patch)
+  _ = solo.commit(edit patch)
+  _ = Engine.new(other)
 }

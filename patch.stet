@@ -35,6 +35,12 @@ pub unique type Patch<P: Owned> {
   }
   claim every pub method except [pin, unpin, remove] { identical(@wiring.pins, old @wiring.pins) }
   claim every pub method except [move_to_group] { @wiring.groups == old @wiring.groups }
+  claim every pub method except [set_level, set_ceiling, remove, compile] {
+    identical(@settings, old @settings)
+  }
+  claim every number: Size {
+    @wiring.has(:processor(number)) or not @settings.has(:processor(number))
+  }
   claim every method { @wiring.processors_added >= old @wiring.processors_added }
 
 // Nothing waits on this. It's just a key that's like no other, even on another engine.
@@ -45,6 +51,18 @@ internal spec fn Patch.has(self, number: Size) -> Bool { @wiring.has(:processor(
 // Whether it has that processor, under that number, and hasn't committed it yet.
 internal spec fn Patch.holds(self, number: Size, processor: P) -> Bool {
   identical(@added.get(number), some(processor))
+}
+
+// What the next commit will set that processor to.
+internal spec fn Patch.setting_of(self, number: Size) -> Setting? {
+  @settings.get(:processor(number))
+}
+
+// Whether that node has that setting, and the rest have the same ones as in `other`.
+spec fn Patch.has_settings_of(self, other: Patch<P>, node: Node, setting: Setting?) -> Bool {
+  every each: Node {
+    @settings.get(each) == if each == node { setting } else { other.settings.get(each) }
+  }
 }
 
 internal spec fn Patch.last_layout(self) -> Layout { @committed }
@@ -101,6 +119,7 @@ pub fn Patch.remove(edit self, node: Node) fails WiringError uses nothing {
   claim succeeds == (node is :processor(number) and (old self).has(number))
   claim if succeeds { @wiring.has_wires_without(old @wiring, node) }
   claim if succeeds { @wiring.has_pins_of(old @wiring, node, none) }
+  claim if succeeds { @has_settings_of(old self, node, none) }
   claim if succeeds {
     every number: Size {
       @has(number) == ((old self).has(number) and node != :processor(number))
@@ -165,6 +184,11 @@ pub fn Patch.unpin(edit self, node: Node) fails WiringError uses nothing {
 // Changes a stock gain's level, with no fade, from the first frame of the next version. It also
 // works on a processor that lends a gain to be run in its place.
 pub fn Patch.set_level(edit self, node: Node, level: i32) fails WiringError uses nothing {
+  claim if fails { identical(self, old self) }
+  claim succeeds == (@wiring.knob_of(node) == :level)
+  claim identical(@wiring, old @wiring) and identical(@added, old @added)
+  claim if succeeds { @has_settings_of(old self, node, :level(level)) }
+
   if @wiring.knob_at(node) != :level { fail :not_a_gain(node) }
 
   @settings[node] = :level(level)
@@ -174,6 +198,11 @@ pub fn Patch.set_level(edit self, node: Node, level: i32) fails WiringError uses
 // goes on at its usual speeds, unless a sample that it's holding would then get past the new
 // ceiling. In that case it turns down at once, by just enough.
 pub fn Patch.set_ceiling(edit self, node: Node, ceiling: Sample) fails WiringError uses nothing {
+  claim if fails { identical(self, old self) }
+  claim succeeds == (@wiring.knob_of(node) == :ceiling and ceiling >= 0)
+  claim identical(@wiring, old @wiring) and identical(@added, old @added)
+  claim if succeeds { @has_settings_of(old self, node, :ceiling(ceiling)) }
+
   if @wiring.knob_at(node) != :ceiling { fail :not_a_limiter(node) }
   if ceiling < 0 { fail :negative_ceiling(ceiling) }
 
@@ -206,6 +235,9 @@ internal fn Patch.compile(edit self) -> Plan<P> {
       result.holds(number, processor) == (old self).holds(number, processor)
     }
   }
+
+  claim every number: Size { result.setting_of(number) == (old self).setting_of(number) }
+  claim @settings.is_empty()
 
   spec before = @committed
   next = layout.lay_out(@wiring)
@@ -248,6 +280,7 @@ internal fn Patch.checkpoint(self) -> Checkpoint {
 // Returns the patch as it was, except that it gives out no number below `next_number`.
 internal fn Checkpoint.resume<P: Owned>(self, editor: EditorId, next_number: Size) -> Patch<P> {
   claim result.version == @version and result.committed == @layout and result.added.is_empty()
+  claim result.settings.is_empty()
   claim result.wiring.sockets == @wiring.sockets and result.next_number() >= next_number
   claim identical(result.wiring.pins, @wiring.pins) and result.wiring.groups == @wiring.groups
 

@@ -38,8 +38,8 @@ pub type Plan<P: Owned> {
   pub readonly latency: Size = 0,
   pub readonly layout: ProofOnly<Layout> = proof_only(Layout {}),
   handover: Handover = Handover {},
-  // The settings that come into force with this version.
-  settings: List<SeatSetting> = [],
+  // The settings that come into force with this version, by their processors' numbers.
+  settings: Map<Size, SeatSetting> = Map(),
   // A bank is missing while it's lent, or if it's in the version before or after this one.
   banks: List<Berth<P>> = [],
   // The first few banks run stock effects on the device's input, which they can read where it is.
@@ -59,11 +59,13 @@ pub type Plan<P: Owned> {
   // How many banks the workers have.
   lent: Int = 0,
 }
+  claim are_seated(@settings, @layout)
   claim every method except [adopt] {
     @version == old @version
       and @layout == old @layout
       and @latency == old @latency
       and @output_latencies == old @output_latencies
+      and identical(@settings, old @settings)
   }
 
 // Only then can it be replaced or retired, or its output be read.
@@ -99,6 +101,11 @@ pub fn Plan.new<P: Owned>(
     every processor: P {
       result.holds(number, processor) == identical(added.get(number), some(processor))
     }
+  }
+
+  claim every number: Size {
+    result.setting_of(number)
+      == if layout.has(number) { settings.get(:processor(number)) } else { none }
   }
 
   spec newcomers = added
@@ -171,7 +178,7 @@ pub fn Plan.new<P: Owned>(
     latency: layout.latency,
     layout: proof_only(layout),
     handover,
-    settings: by_seat(settings, layout),
+    settings: with_seats(settings, layout),
     banks,
     front_banks: layout.banks.count(
       outline => outline.rack.is_stock and not outline.routes.channels.is_empty()

@@ -1,5 +1,6 @@
 // Runs a graph on the caller's thread.
 
+import ./knobs { Setting }
 import ./patch { Likeness, Patch }
 import ./plan { Berth, Plan, Retired }
 import ./tile { Sample }
@@ -20,6 +21,17 @@ internal spec fn Player.holds(self, number: Size, processor: P) -> Bool {
   @plan.holds(number, processor)
 }
 
+// Whether it has that processor if it was given it, changed only by the setting.
+internal spec fn Player.has_as_set<P: Processor>(
+  self,
+  number: Size,
+  processor: P,
+  setting: Setting?,
+  is_given: Bool,
+) -> Bool {
+  @plan.has_as_set(number, processor, setting, is_given)
+}
+
 // Whether it's playing that patch's last commit.
 internal spec fn Player.follows(self, patch: Patch<P>) -> Bool {
   @plan.layout == patch.last_layout()
@@ -34,7 +46,8 @@ pub fn Player.new<P: Processor>(edit patch: Patch<P>) -> Player<P> uses nothing 
   claim result.follows(patch)
   claim every number: Size {
     every processor: P {
-      result.holds(number, processor) == (old patch).holds(number, processor)
+      is_given = (old patch).holds(number, processor)
+      result.has_as_set(number, processor, (old patch).setting_of(number), is_given)
     }
   }
 
@@ -65,8 +78,8 @@ pub fn Player.commit<P: Processor>(edit self, edit patch: Patch<P>) -> List<Reti
   claim every number: Size {
     every processor: P {
       was_playing = (old self).holds(number, processor)
-      @holds(number, processor)
-          == ((was_playing and patch.has(number)) or (old patch).holds(number, processor))
+      is_given = (was_playing and patch.has(number)) or (old patch).holds(number, processor)
+      @has_as_set(number, processor, (old patch).setting_of(number), is_given)
         and plan.includes(result, number, processor) == (was_playing and not patch.has(number))
     }
   }
@@ -78,6 +91,7 @@ pub fn Player.commit<P: Processor>(edit self, edit patch: Patch<P>) -> List<Reti
   var other = patch.compile()
   prove other.is_next_after(@plan.layout) and other.is_wired_after(@plan.layout)
   @plan.adopt(edit other)
+  @plan.make_settings()
   @own_patch = patch.likeness()
   other.retire()
 }

@@ -25,4 +25,7 @@ pub trait Processor: Owned {
     claim never allocates
     claim never frees
   }
+
+  // The effect that it lends, for the claims about settings. It's never run, and can be left out.
+  spec effect_for_proofs(self) -> Effect? { none }
 }

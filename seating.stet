@@ -44,6 +44,24 @@ pub spec fn Plan.has_taken_over(self, playing: Plan<P>, waiting: Plan<P>, left: 
   }
 }
 
+// Whether it has done that, and then made its settings.
+pub spec fn Plan.has_switched<P: Processor>(
+  self,
+  playing: Plan<P>,
+  waiting: Plan<P>,
+  left: Plan<P>,
+) -> Bool {
+  @is_whole() and left.is_labeled() and every number: Size {
+    every processor: P {
+      was_playing = playing.holds(number, processor)
+      survives = waiting.layout.has(number)
+      is_given = (was_playing and survives) or waiting.holds(number, processor)
+      @has_as_set(number, processor, waiting.setting_of(number), is_given)
+        and left.holds(number, processor) == (was_playing and not survives)
+    }
+  }
+}
+
 // Whether each of its processors is where its layout says, so that no two have the same number.
 pub spec fn Plan.is_labeled(self) -> Bool {
   @layout.seats_each_once() and every place: Place {

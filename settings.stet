@@ -4,24 +4,89 @@ part of plan
 
 data SeatSetting { place: Place, setting: Setting }
 
-// Looks up the processors' seats, so that an audio thread only has to follow a list.
-fn by_seat(settings: Map<Node, Setting>, layout: Layout) -> List<SeatSetting> {
-  var seated = List<SeatSetting>()
+// Looks up the processors' seats, so that an audio thread doesn't have to.
+fn with_seats(settings: Map<Node, Setting>, layout: Layout) -> Map<Size, SeatSetting> {
+  claim are_seated(result, layout)
+  claim every number: Size {
+    result.get(number)?.setting
+      == if layout.has(number) { settings.get(:processor(number)) } else { none }
+  }
+
+  var seated = Map<Size, SeatSetting>()
   if settings.is_empty() { return seated }
 
   for bank, outline in layout.banks {
     for index, number in outline.rack.processors {
+      invariant every other, each in seated {
+        layout.processor_at(each.place) == other and settings.get(:processor(other)) == each.setting
+      }
+
+      invariant every place: Place {
+        if place.is_before(Place { bank, index }) and layout.processor_at(place) is some(other) {
+          seated.has(other) == settings.has(:processor(other))
+        }
+      }
+
       setting = settings.get(:processor(number)) else continue
-      seated.push(SeatSetting { place: Place { bank, index }, setting })
+      seated[number] = SeatSetting { place: Place { bank, index }, setting }
     }
   }
 
+  proof places_of(layout)
   seated
 }
 
 // A version does this once it has all of its processors, and before its first block.
 pub fn Plan.make_settings<P: Processor>(edit self) {
-  for SeatSetting { place, setting } in @settings {
+  claim have_same_seats(@banks, old @banks) and have_same_outlets(@banks, old @banks)
+  claim if (old self).is_whole() {
+    every number: Size {
+      every processor: P {
+        @has_as_set(number, processor, @setting_of(number), (old self).holds(number, processor))
+      }
+    }
+  }
+
+  spec before = @banks
+  for _, SeatSetting { place, setting } in @settings {
+    invariant have_same_seats(@banks, before) and have_same_outlets(@banks, before)
+    invariant every other: Place {
+      if @layout.processor_at(other) is some(number)
+          and @settings.get(number) is some(each)
+          and each.place == other
+          and not _rest.has(number) {
+        is_seat_after(seat_in(@banks, other), seat_in(before, other), each.setting)
+      } else {
+        identical(seat_in(@banks, other), seat_in(before, other))
+      }
+    }
+
     effects.set_lent_effect(edit bank_in(edit @banks[place.bank]).rack.seats[place.index], setting)
   }
+}
+
+// The rest of this file defines the words that the claims use.
+
+pub spec fn Plan.setting_of(self, number: Size) -> Setting? { @settings.get(number)?.setting }
+
+spec fn are_seated(settings: Map<Size, SeatSetting>, layout: Layout) -> Bool {
+  every number, each in settings { layout.processor_at(each.place) == number }
+}
+
+// Whether it has that processor under that number if it was given it, changed only by the setting.
+pub spec fn Plan.has_as_set<P: Processor>(
+  self,
+  number: Size,
+  processor: P,
+  setting: Setting?,
+  is_given: Bool,
+) -> Bool {
+  made = setting else return @holds(number, processor) == is_given
+  not is_given or any now: P {
+    @holds(number, now) and effects.is_lender_after(now, processor, made)
+  }
+}
+
+spec fn is_seat_after<P: Processor>(seat: P?, before: P?, setting: Setting) -> Bool {
+  seat is some(now) and before is some(earlier) and effects.is_lender_after(now, earlier, setting)
 }

@@ -213,6 +213,11 @@ pub spec fn Wiring.latency_of(self, node: Node) -> Size? {
   if @sockets.get(slot) is some(some(socket)) { socket.latency } else { none }
 }
 
+pub spec fn Wiring.knob_of(self, node: Node) -> Knob? {
+  slot = @slots.get(label_of(node)) else return none
+  if @sockets.get(slot) is some(some(socket)) { socket.knob } else { none }
+}
+
 pub spec fn Wiring.has_nodes_of(self, other: Wiring) -> Bool {
   @sockets.size == other.sockets.size
     and @processors_added == other.processors_added
@@ -287,6 +292,7 @@ pub fn Wiring.add(edit self, latency: Size, is_stock: Bool = false, knob: Knob? 
     and @processors_added == old @processors_added + 1
   claim every node: Node { @has(node) == (node == result or (old self).has(node)) }
   claim @latency_of(result) == latency and @has_wires_without(old self, result)
+  claim @knob_of(result) == knob
 
   node = Node.processor(@processors_added)
   @processors_added += 1
