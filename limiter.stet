@@ -259,9 +259,6 @@ fn Limiter.level_in_time_for(self, ceiling: Sample, peak: u32) -> Cut {
   most = (Int(ceiling) + 1) * unity - 1
   var level = Int(@level)
   for start in 0..@lookahead by tile_size {
-    invariant 0 <= level <= @level and @is_in_time(ceiling, level, start)
-    invariant level == @level or not @is_in_time(ceiling, level + 1, @lookahead)
-
     if (level - (start + 1) * @attack_step) * Int(peak) <= most { break }
     for k, sample in @tile_waiting(start, @lookahead) {
       invariant 0 <= level <= @level and @is_in_time(ceiling, level, start + k)

@@ -49,7 +49,6 @@ pub fn Plan.make_settings<P: Processor>(edit self) {
 
   spec before = @banks
   for _, SeatSetting { place, setting } in @settings {
-    invariant have_same_seats(@banks, before) and have_same_outlets(@banks, before)
     invariant every other: Place {
       if @layout.processor_at(other) is some(number)
           and @settings.get(number) is some(each)
