@@ -68,3 +68,79 @@ README.md or NOTES.md names each of these. I tried them, and each could spoil a 
 - 1,024 tracks that each feed 128 buses. Wiring them took 47 ms, or 1.3 s with a pin, and a commit under 15 ms.
 - README.md's first program, in a new project by `stet add`. It ran and was released, and the release was
   refused once its `process` allocated.
+
+## 2027-01-08, a second look, at e51e23d
+This looked where the review above didn't: how a session ends, and processors of your own that are large or
+heavy. It found one bug, which loses recordings. No wrong sample turned up. The bug above is still open.
+
+### Bug: after a cancel, takes are lost even if the audio loop ends at once, as README.md advises
+**Input.** 256 inputs each feed a recorder that holds two minutes of sound, or 23 MB. The cleanup function saves
+each with `io.save`. The audio loop ends as soon as `tasks.is_canceled()`. The editor then makes a wire that's
+already there, and that refusal leaves its core, which cancels the others.
+
+| Session | Takes saved |
+|-|-|
+| Nothing fails | 256, in about 8 s |
+| The editor fails | **158** |
+| The editor fails, and `run_cleanup` is in `tasks.uncanceled` | 256 |
+
+**Right answer.** All 256. README.md says that `run_cleanup` "only waits 5 s for the audio to stop. So either end
+your loop once `tasks.is_canceled()`, or put `run_cleanup` in `tasks.uncanceled`." This program does the first.
+
+**What it did.** Every recorder was handed over, but from 5 s after the cancel, each save failed with "it was
+stopped". Those 98 recorders had been given up, so they couldn't be tried again. A line was logged, and
+`run_cleanup` failed. In a smaller session, whose cleanup function took 0.5 s for each of 16 processors and caught
+its own failures, 9 were saved and `run_cleanup` returned true.
+
+This isn't gap 3 above, where the audio ran on. The comment on `run_cleanup` does mention the 5 s, but README.md
+offers two remedies as equals, and only one of them is safe.
+
+### Gaps, for the owner to decide
+These go on from the seven above. I saw each of them, and an owner could fairly accept any.
+
+8. **One failed save can cost every other take.** With `run_cleanup` straight on its core, as in README.md's
+   program, I removed one of 256 recorders, and its save failed. That canceled the audio, and the other 255 were
+   never handed over. NOTES.md says that `run_cleanup` can be called again, but README.md only warns of the
+   editor's failures.
+9. **A bad argument to a stock effect ends the take.** An editor called `effects.limiter(8000, 0)` while the audio
+   played. The program ended, and nothing was retired. That's the function's `require`, but README.md's list of
+   what ends the program leaves it out, and the same kind of slip in `set_ceiling` or `pin` is only refused.
+10. **An array in one kind of processor makes switches miss their blocks.** `Unit` was a stock effect or a reverb.
+    The desk had 256 tracks of four stock effects, and just one reverb. A gain was put into track 0 and taken out,
+    40 times, with no helpers. A block lasts 1,333 us. README.md doesn't say that a processor's size matters.
+
+    | The reverb keeps its past in | Median block that adopts | Missed | Memory |
+    |-|-|-|-|
+    | A `List` of 4,800 samples | 93 us | 0 | 5 MB |
+    | `[Sample; 4800]` | 1,270 us | 12 | 48 MB |
+    | `[Sample; 48000]` | 11,600 us | 40 | 440 MB |
+
+11. **Helpers don't share heavy processors on neighboring tracks.** Each track had one processor of my own. Eight
+    took about 0.4 ms each, and the rest next to nothing. With no helpers, a block took 3.0 to 3.4 ms. With three,
+    it took 0.8 ms on a desk of just those eight, and 0.9 ms if they were every 32nd of 256 tracks. But if they
+    were the first eight of 63 or of 256, it still took 3.2 to 3.4 ms.
+12. **Faders freeze while a recorder is being saved.** While the cleanup function spent 3 s on a removed
+    processor, one `set_level` was committed at once, and the next commit waited 2.9 s. README.md does say that a
+    commit waits until the one before has been collected.
+13. **An editor can't save a file once the audio has stopped.** Its `io.save` failed with "it was stopped", and so
+    did that of a new editor. The comment on `run_editor` says that its waits are canceled. README.md only says
+    that it can be called "even after the audio has stopped".
+
+### What else I tried
+- 2,000 mixdowns with a known answer. Up to 200 tracks of full-scale noise were each mixed with their own inverse,
+  through different limiters and pins, half of them with many equal latencies. Each block had a commit that shifted
+  the banks. The mix was always silent, and two other outputs, in different groups, were just as late as reported.
+- One desk of 256 tracks at 16, 24 and 32 bits, in blocks of nine sizes from 1 to 4,096 frames, in a development
+  build, and under valgrind, which has no AVX-512. The samples' checksums agreed. Blocks of 1 frame were too slow
+  for real time, and those of 7 weren't.
+- Rule 11 on five desks, with bare wires, filters, 16 or 256 outputs, or three delays on each track. A change of
+  latency took at most five times as long as a gain.
+- 4,000 changes of long delays, and 20,000 of long echoes, from 1 to 16 editors that took turns on their own
+  threads. Memory leveled off, at about 160 MB and 30 MB.
+- New editors committing a graph of 100,000 processors, 99 times. The audio thread's longest call under the lock
+  took 105 us.
+- Lowering a ceiling on loud sound by 1, 10 or 100 in each block. The output never jumped by more than that step
+  and 1, as README.md suggests.
+- README.md's desk and fader, in a new project, with a recorder that can't be copied and a `Player` inside a
+  processor. The recording was unbroken and the inner graph was in step, on four cores and on one, and it was
+  released.
