@@ -1,0 +1,93 @@
+// How a session's takes are saved, on a desk whose 16 inputs each feed their own recorder.
+
+import cores
+import tasks
+import ./probe { Probe }
+import ./rewire { Engine, Format, Node, Patch, Retired, Sample, run_cleanup }
+
+locked port Desk = Engine<Probe>
+
+const tracks = 16
+
+fn recorder(track: Size) -> Node { :processor(track) }
+fn all_recorders() -> Set<Node> { Set.of(List.filled_by(tracks, recorder)) }
+
+fn recording_desk() -> Engine<Probe> {
+  var patch = Patch<Probe>.new(Format { inputs: tracks, outputs: 0, max_frames: 1 })
+  for track in 0..tracks {
+    expect patch.connect(:input(track), patch.add(Probe.clean(0))) succeeds
+  }
+
+  Engine.new(patch)
+}
+
+type Takes { handed_over: Set<Node> = Set(), saved: Set<Node> = Set() }
+
+fn Takes.receive(edit self, node: Node) { expect @handed_over.add(node) }
+fn Takes.keep(edit self, node: Node) { @saved.add(node) }
+fn Takes.all(self) -> Takes { self }
+
+locked port Shelf = Takes { receive, keep, all }
+
+data CannotSave { node: Node }
+data Unplugged {}
+
+// As a file's save would, this fails if it's cut short.
+fn save(gone: Retired<Probe>, time: Duration) fails CannotSave {
+  Shelf.receive(gone.node)
+  if tasks.sleep(time) is not :woke { fail CannotSave { node: gone.node } }
+  Shelf.keep(gone.node)
+}
+
+fn protected_cleanup(save_time: Duration) -> Bool fails CannotSave {
+  tasks.uncanceled(forever, () => run_cleanup(Desk, (take gone) => save(gone, save_time)))
+}
+
+// Plays a block every 100 ms until it's canceled, and then for `overrun` more.
+fn play_until_canceled(overrun: Duration) {
+  rewire.run_audio(Desk, render => {
+    var output = List<Sample>()
+    input = List<Sample>.filled(tracks, 1)
+    while tasks.sleep(100ms) is :woke { _ = render(1, input, edit output) }
+    tasks.uncanceled(overrun, () => {
+      while tasks.sleep(100ms) is :woke { _ = render(1, input, edit output) }
+    })
+  })
+}
+
+// Runs a session in which one core fails after a second.
+fn fail_during_a_take(overrun: Duration, clean_up: concurrent fn()) {
+  expect cores.each(3, core => match core {
+    0 => play_until_canceled(overrun)
+    1 => {
+      _ = tasks.sleep(1s)
+      fail Unplugged {}
+    }
+    else => clean_up()
+  }) fails Unplugged {}
+}
+
+test "after a cancel, a protected cleanup saves every take, however slow the saves or the audio" {
+  (save_time, overrun) = each((400ms, 0s), (0s, 6s), (1m, 1h))
+  with Desk = recording_desk(), Shelf = Takes {} {
+    fail_during_a_take(overrun, () => { expect protected_cleanup(save_time) })
+
+    expect Shelf.all().saved == all_recorders()
+  }
+}
+
+test "a cleanup that runs out of time says so, and leaves the rest for a protected one" {
+  is_failure_caught = each(true, false)
+  with Desk = recording_desk(), Shelf = Takes {} {
+    fail_during_a_take(0s, () => {
+      expect not run_cleanup(Desk, (take gone) => save(gone, 400ms) catch e {
+        if not is_failure_caught { fail e }
+      })
+    })
+
+    first = Shelf.all()
+    expect first.saved.size == 12 and first.handed_over.size == 13
+    expect protected_cleanup(400ms)
+    expect Shelf.all().handed_over == all_recorders() and Shelf.all().saved.size == tracks - 1
+  }
+}
