@@ -1,6 +1,7 @@
 // How a session's takes are saved, on a desk whose 16 inputs each feed their own recorder.
 
 import cores
+import random
 import tasks
 import ./probe { Probe }
 import ./rewire { Engine, Format, Node, Patch, Retired, Sample, run_cleanup }
@@ -89,5 +90,54 @@ test "a cleanup that runs out of time says so, and leaves the rest for a protect
     expect first.saved.size == 12 and first.handed_over.size == 13
     expect protected_cleanup(400ms)
     expect Shelf.all().handed_over == all_recorders() and Shelf.all().saved.size == tracks - 1
+  }
+}
+
+// Removes the recorders a few at a time, for as long as its commits go through.
+fn keep_removing(seed: u64) {
+  var rng = random.new(seed), next = 0
+  rewire.run_editor(
+    Desk,
+    (edit patch) => while next < tracks {
+      for _ in 0..min(rng.below(7), tracks - next) {
+        expect patch.remove(recorder(next)) succeeds
+        next += 1
+      }
+
+      if rewire.commit(Desk, edit patch) is none { return }
+    },
+  )
+}
+
+// Its saves take up to 3 s each. It's given nothing that it has no time for, and its answer is
+// true.
+fn clean_up_until_out_of_time(seed: u64) {
+  var rng = random.new(seed), lost = 0
+  has_finished = run_cleanup(Desk, (take gone) => {
+    expect not tasks.is_canceled()
+    save(gone, 10ms * rng.below(300)) catch _ { lost += 1 }
+  })
+
+  expect lost <= 1
+  if has_finished {
+    expect lost == 0 and Shelf.all().handed_over == all_recorders()
+  }
+}
+
+test "whenever time runs out, only the save that's under way is lost" (seed: u64) {
+  var rng = random.new(seed)
+  (overrun, deadlines) = (1s * rng.below(8), List.filled_by(rng.below(3), _ => 1s * rng.below(3)))
+  with Desk = recording_desk(), Shelf = Takes {} {
+    simulate(only: [], () => fail_during_a_take(overrun, () => {
+      _ = tasks.all(() => clean_up_until_out_of_time(seed), () => keep_removing(seed))
+    }))
+
+    for deadline in deadlines {
+      tasks.limit_waits(deadline, () => clean_up_until_out_of_time(seed))
+    }
+
+    expect protected_cleanup(1m)
+    expect Shelf.all().handed_over == all_recorders()
+    expect Shelf.all().saved.size >= tracks - 1 - deadlines.size
   }
 }
