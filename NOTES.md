@@ -34,6 +34,7 @@
     processor. A patch that sets nothing has the same samples as it would without settings, and is as fast.
 19. All of a commit's settings take effect in the same block as its other edits, from its first frame.
 20. Setting the value that a processor already has changes no sample.
+21. Each processor is handed to cleanup once, and never after cleanup's time has run out.
 
 ## Other rules
 - A processor has one channel in and one out, and its latency is fixed once it's added. To change

@@ -29,6 +29,9 @@ pub port type Engine<P: Owned> {
   // Once its processors have been retired, an old plan goes back to the editor, to be freed on the
   // thread that made it. Otherwise the cleanup thread's heap hoards megabytes that it can't use.
   spent: Plan<P>? = none,
+  // What each cleanup that ran out of time had yet to hand over. The lists aren't joined, since
+  // that would move their processors under the lock.
+  left_over: List<List<Retired<P>>> = [],
 }
   // The version never changes while a block is being rendered.
   claim every method {
@@ -46,6 +49,7 @@ pub port type Engine<P: Owned> {
   claim every method except [begin_block, take_chore] {
     old @pending is none or identical(@pending, old @pending)
   }
+  claim every method except [take_chore, put_back] { identical(@left_over, old @left_over) }
   // An editor starts from the newest version that was posted, whether or not that's playing yet.
   claim @phase is :stopped or @last_commit.version == (@pending?.version else @plan.version)
   claim every method except [post] { identical(@last_commit, old @last_commit) }
@@ -54,7 +58,11 @@ pub port type Engine<P: Owned> {
 data Bells { editor: Notify, cleanup: Notify, stop: Notify }
 
 // What there is for the cleanup thread. `last` has the final version, and any that never played.
-type Chore<P: Owned> = nothing_yet | superseded(Plan<P>) | last(Plan<P>, Plan<P>?)
+type Chore<P: Owned> =
+  | nothing_yet
+  | superseded(Plan<P>)
+  | left_over(List<Retired<P>>)
+  | last(Plan<P>, Plan<P>?)
 
 type Phase = not_started | playing | stopped
 
@@ -254,6 +262,8 @@ internal fn Engine.take_chore(edit self) -> Chore<P> {
   claim match result {
     :nothing_yet => identical(self, old self) and old @superseded is none and @phase is not :stopped
     :superseded(left) => identical(some(left), old @superseded) and identical(@plan, old @plan)
+    :left_over(_) =>
+      old @superseded is none and identical(@plan, old @plan) and identical(@pending, old @pending)
     :last(final, unplayed) => @phase is :stopped
       and final.is_between_blocks()
       and old @superseded is none
@@ -263,11 +273,25 @@ internal fn Engine.take_chore(edit self) -> Chore<P> {
       and @plan.version == 0
   }
 
+  // So is whatever was put back, and none of that is still here when a cleanup is told to finish.
+  claim if result is :left_over(retired) {
+    identical(old @left_over, @left_over + [retired])
+  } else {
+    identical(@left_over, old @left_over) and (result is :superseded(_) or @left_over.is_empty())
+  }
+
   claim never allocates
 
   if @superseded.take() is some(plan) { return :superseded(plan) }
+  if @left_over.pop() is some(retired) { return :left_over(retired) }
   if @phase is not :stopped { return :nothing_yet }
   :last(replace(edit @plan, Plan.empty(@plan.format)), @pending.take())
+}
+
+internal fn Engine.put_back(edit self, take retired: List<Retired<P>>) {
+  claim identical(@left_over, old @left_over + [retired])
+
+  @left_over.push(retired)
 }
 
 fn Engine.bell_of(self, worker: Size?) -> Notify? { @worker_bells[try worker] }

@@ -176,46 +176,62 @@ pub fn commit<P: Processor>(engine: port Engine<P>, edit patch: Patch<P>) -> Siz
 // If `retire` fails, it's still given the others that are retired with that one. This then fails
 // with the first failure, and can be called again to carry on.
 //
-// After a cancel it carries on for the 5 s that cleanups get, so that a recorder can still be
-// saved. It returns false if the engine didn't stop in that time.
+// Call it inside `tasks.uncanceled(forever, …)`, or it only carries on for 5 s after a cancel. Once
+// those have run out, it hands over no more and returns false, even if that cut a save short and
+// made it fail. The engine keeps the other processors for a later call.
 pub fn run_cleanup<P: Processor, E>(
   engine: port Engine<P>,
   retire: fn(take Retired<P>) fails E,
 ) -> ignorable Bool fails E uses tasks {
   bells = engine.shared_bells()
-  as_cleanup(
-    () => loop {
+  as_cleanup(() => {
+    while has_time_left() {
       match engine.take_chore() {
-        :nothing_yet => if bells.cleanup.wait() is not :woke { return false }
+        :nothing_yet => if bells.cleanup.wait() is not :woke { break }
+        :left_over(retired) => hand_over(engine, retired, retire)
         :superseded(plan) => {
           bells.editor.wake_all()
           var spent = take plan
-          hand_over(spent.retire(), retire)
+          hand_over(engine, spent.retire(), retire)
           replace_spent(engine, spent)
         }
         :last(plan, unplayed) => {
           var last = take plan, next = take unplayed, retired = last.retire()
           if edit next is some(waiting) { retired.append(waiting.retire()) }
-          hand_over(retired, retire)
+          hand_over(engine, retired, retire)
           replace_spent(engine, none)
 
-          return true
+          return has_time_left()
         }
       }
     }
-  )
+
+    false
+  })
 }
 
+// Inside `as_cleanup`, a task only counts as canceled once its 5 s have run out. The yield lets a
+// cancel arrive even if no save waits, and the time may run out while other tasks have their turn.
+fn has_time_left() -> Bool uses tasks { tasks.yield_now() and not tasks.is_canceled() }
+
 // One recorder that can't be saved mustn't cost the others their takes.
-fn hand_over<P: Owned, E>(take retired: List<Retired<P>>, retire: fn(take Retired<P>) fails E)
-    fails E {
-  var first_failure: E? = none
+fn hand_over<P: Processor, E>(
+  engine: port Engine<P>,
+  take retired: List<Retired<P>>,
+  retire: fn(take Retired<P>) fails E,
+) fails E {
+  var first_failure: E? = none, rest = List<Retired<P>>()
   for gone in take retired {
-    retire(gone) catch e {
-      if first_failure is none { first_failure = e }
+    if rest.is_empty() and has_time_left() {
+      retire(gone) catch e {
+        if first_failure is none and has_time_left() { first_failure = e }
+      }
+    } else {
+      rest.push(gone)
     }
   }
 
+  if not rest.is_empty() { engine.put_back(rest) }
   if take first_failure is some(e) { fail e }
 }
 

@@ -29,7 +29,10 @@ fn main() {
         // A failure that left this core would cancel the others, and so end the recording.
         engineer(edit live) catch e { Console.print("engineer: {e}") }
       })
-      2 => rewire.run_cleanup(Studio, (take gone) => Console.print("cleanup: retired {gone.node}"))
+      // Without `uncanceled`, a cancel would leave only 5 s to save every take.
+      2 => tasks.uncanceled(forever, () => {
+        _ = rewire.run_cleanup(Studio, (take gone) => Console.print("cleanup: retired {gone.node}"))
+      })
       else => rewire.run_helper(Studio)
     })
   }
