@@ -141,3 +141,49 @@ test "whenever time runs out, only the save that's under way is lost" (seed: u64
     expect Shelf.all().saved.size >= tracks - 1 - deadlines.size
   }
 }
+
+fn remove_and_commit(track: Size) -> Size? {
+  rewire.run_editor(Desk, (edit patch) => {
+    expect patch.remove(recorder(track)) succeeds
+    rewire.commit(Desk, edit patch)
+  })
+}
+
+fn save_unless(gone: Retired<Probe>, is_doomed: Bool, time: Duration) fails CannotSave {
+  if is_doomed {
+    Shelf.receive(gone.node)
+    fail CannotSave { node: gone.node }
+  }
+
+  save(gone, time)
+}
+
+// Returns the version of each of four blocks, two seconds apart, unless it's canceled first.
+fn play_four_blocks() -> List<Size> {
+  var versions = List<Size>(), output = List<Sample>()
+  rewire.run_audio(
+    Desk,
+    render => while versions.size < 4 and tasks.sleep(2s) is :woke {
+      versions.push(render(1, List<Sample>.filled(tracks, 1), edit output).version)
+    },
+  )
+
+  versions
+}
+
+test "a failed save stops neither the audio, the commits nor the other saves" {
+  doomed = [recorder(0), recorder(5)]
+  with Desk = recording_desk(), Shelf = Takes {} {
+    expect cores.each(3, core => match core {
+      0 => { expect play_four_blocks() == [2, 3, 4, 4] }
+      1 => {
+        expect remove_and_commit(0) == 2 and remove_and_commit(1) == 3
+        expect rewire.run_editor(Desk, (edit patch) => rewire.commit(Desk, edit patch)) == 4
+      }
+      else => run_cleanup(Desk, (take gone) => save_unless(gone, doomed.has(gone.node), 0s))
+    }) fails CannotSave { node: :processor(0) }
+
+    expect Shelf.all().handed_over == all_recorders()
+    expect Shelf.all().saved == all_recorders().difference(Set.of(doomed))
+  }
+}
