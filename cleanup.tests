@@ -187,3 +187,17 @@ test "a failed save stops neither the audio, the commits nor the other saves" {
     expect Shelf.all().saved == all_recorders().difference(Set.of(doomed))
   }
 }
+
+test "a save that failed in good time is still reported by a cleanup that then runs out of it" {
+  with Desk = recording_desk(), Shelf = Takes {} {
+    fail_during_a_take(0s, () => {
+      expect run_cleanup(
+        Desk,
+        (take gone) => save_unless(gone, gone.node == recorder(3), 400ms),
+      ) fails CannotSave { node: :processor(3) }
+    })
+
+    expect Shelf.all().saved.size == 12
+    expect protected_cleanup(400ms) and Shelf.all().saved.size == tracks - 2
+  }
+}

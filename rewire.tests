@@ -325,25 +325,24 @@ test "each processor is handed over once, whichever cleanups fail" (seed: u64, u
   expect_as_model(journal, versions)
 }
 
-// Fails for the processors whose bits are set in `unsaved`, and begins again after each failure.
+// Fails for the processors whose bits are set in `unsaved`. One call has to get through them all.
 fn clean_up_despite_failures(unsaved: u64) {
-  loop {
-    var failed = List<Node>()
-    has_ended = run_cleanup(Studio, (take gone) => {
-      node = gone.node
-      Notes.retire(gone)
-      if node is :processor(number) and ((unsaved >> (number % 64)) & 1) == 1 {
-        failed.push(node)
-        fail CannotSave { node }
-      }
-    }) catch e {
-      expect failed.first() == e.node
-      continue
+  var failed = List<Node>(), reported: Node? = none
+  has_finished = run_cleanup(Studio, (take gone) => {
+    node = gone.node
+    Notes.retire(gone)
+    if node is :processor(number) and ((unsaved >> (number % 64)) & 1) == 1 {
+      failed.push(node)
+      fail CannotSave { node }
     }
-
-    expect has_ended and failed.is_empty()
-    return
+  }) catch e {
+    reported = e.node
+    false
   }
+
+  expect reported == failed.first() and has_finished == failed.is_empty()
+  expect Studio.is_stopped()
+  expect run_cleanup(Studio, (take gone) => panic("{gone.node} was left behind"))
 }
 
 test "only committed edits are heard, wherever and however the editors end" (seed: u64) {
