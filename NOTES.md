@@ -1,6 +1,10 @@
 # Notes
 
 ## Open questions
+- A cleanup that isn't protected may both have a save fail and then run out of time, and it can only report
+  one of those. It fails with that failure, so its caller has to call again to be sure that nothing is left. The
+  failure of the save that was under way when time ran out doesn't count, and it just says that it hasn't
+  finished. Would you rather it always said that, and dropped the earlier failure?
 - A lowered ceiling is in force from the next frame, and a limiter is meant to keep to its usual speed of
   attack. It can't do both if it's holding a loud sample that's about to come out. Rule 9 wins: its level then
   drops at once, by just enough for the usual attack to do the rest, which may be heard as a click. Would you
@@ -34,7 +38,7 @@
     processor. A patch that sets nothing has the same samples as it would without settings, and is as fast.
 19. All of a commit's settings take effect in the same block as its other edits, from its first frame.
 20. Setting the value that a processor already has changes no sample.
-21. Each processor is handed to cleanup once, and never after cleanup's time has run out.
+21. Each processor is handed to cleanup once, whichever saves fail, and never after cleanup's time has run out.
 
 ## Other rules
 - A processor has one channel in and one out, and its latency is fixed once it's added. To change
@@ -75,5 +79,5 @@
   commit. Nobody can tell how many processors the lost patch had added, so the numbers jump by 2^32.
 - An engine can have 255 helpers at a time, and one more ends the program.
 - With no cleanup thread, the second commit waits until the audio stops.
-- If the cleanup function fails, it's still given the other processors that are retired with that one.
-  `run_cleanup` then fails with the first of their failures, and can be called again to carry on.
+- If cleanup's time runs out during the last save, it still says that it hasn't finished. A later call has
+  nothing to hand over, and reports success.
