@@ -22,9 +22,10 @@ Mixed is Processor {
     }
   }
 
+  // The model plays each lent effect, so any wiring that fell back on this would be heard.
   fn process(edit self, edit samples: [Sample]) {
     match edit self {
-      :stock(effect) => effect.process(edit samples)
+      :stock(_) => samples.fill(99)
       :own(probe) => probe.process(edit samples)
     }
   }
