@@ -39,6 +39,8 @@
 19. All of a commit's settings take effect in the same block as its other edits, from its first frame.
 20. Setting the value that a processor already has changes no sample.
 21. Each processor is handed to cleanup once, whichever saves fail, and never after cleanup's time has run out.
+22. A processor that lends one effect, with its own latency, always sounds as that effect does, whatever it's
+    wired to. So rewiring never loses a setting that was made on a lent effect.
 
 ## Other rules
 - A processor has one channel in and one out, and its latency is fixed once it's added. To change
@@ -66,9 +68,8 @@
 - A block may have any number of frames up to the format's most, including none.
 - A live engine skips no version, except one that's still waiting when the audio stops. That one's
   processors are retired without having run, and its settings are never made.
-- A processor that lends a stock effect may never have its `process` called. The effect is run instead.
-  If it lends several when it's added, or one whose latency isn't its own, `process` is always run, and
-  it can't be set.
+- A processor that lends several effects when it's added, or one whose latency isn't its own, always has its
+  `process` run, and can't be set.
 - A processor that lends one effect when it's added, and later lends none or several, ends the program.
 - Processors that are retired together come in no particular order.
 - A live engine keeps the buffers that an edit replaced until the next commit, or until it stops. The

@@ -212,7 +212,7 @@ pub simd fn Bank.run<P: Processor>(
 }
 
 // A processor that isn't a stock effect hears each block in one piece. This leaves them in
-// `buffer`.
+// `buffer`. A lent effect stands in for its processor here too, since only the effect has been set.
 inline fn Bank.process_whole_block<P: Processor>(edit self, frames: Size, edit tiles: Tiles) {
   if @routes.channels.is_empty() {
     for start in 0..frames by tile_size {
@@ -226,9 +226,14 @@ inline fn Bank.process_whole_block<P: Processor>(edit self, frames: Size, edit t
 
   var first: Size = 0
   for strip, end in @rack.layout.ends {
-    for edit seat in @rack.seats[first..end] {
-      edit processor = seat else panic("a running bank has all of its processors")
-      processor.process(edit @buffer.chunk(strip, frames))
+    edit samples = @buffer.chunk(strip, frames)
+    for at in first..end {
+      if @rack.layout.are_stock[at] {
+        effects.run_lent_effect(edit @rack.seats[at], edit samples)
+      } else {
+        edit processor = @rack.seats[at] else panic("a running bank has all of its processors")
+        processor.process(edit samples)
+      }
     }
 
     first = end

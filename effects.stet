@@ -116,6 +116,11 @@ internal fn set_lent_effect<P: Processor>(edit seat: P?, setting: Setting) {
   borrow_effect(edit seat, (edit effect) => effect.set(setting))
 }
 
+// Runs the effect that's lent by the processor in that seat, by itself.
+internal fn run_lent_effect<P: Processor>(edit seat: P?, edit samples: [Sample]) {
+  borrow_effect(edit seat, (edit effect) => effect.process_by_tiles(edit samples))
+}
+
 simd fn Effect.process_by_tiles(edit self, edit samples: [Sample]) {
   claim if old self is :limiter(before) and before.is_ready() {
     @keeps_within(before.ceiling)

@@ -19,8 +19,14 @@ import ./wiring {
 // An index in one of a bank's lists.
 pub data Place { bank: Size, index: Size }
 
-// The numbers of the first strip's processors, then the second's, and so on.
-pub data RackLayout { is_stock: Bool, processors: List<Size> = [], ends: List<Size> = [] }
+pub data RackLayout {
+  is_stock: Bool,
+  // The numbers of the first strip's processors, then the second's, and so on.
+  processors: List<Size> = [],
+  ends: List<Size> = [],
+  // Which of them have a stock effect run in their place. It's empty in a stock rack, where all do.
+  are_stock: List<Bool> = [],
+}
 
 // An output's wire to the device counts as leading to that output.
 pub data TapLayout { strip: Chain, to: Label, delay: Size }
@@ -281,6 +287,10 @@ fn bank_of(wiring: Wiring, all: Strips, first: Size, end: Size) -> BankLayout {
       node: label_of(wiring.socket(strip.tail).node),
       capacity: ring.capacity_for(0),
     })
+  }
+
+  if not bank.rack.is_stock {
+    bank.rack.are_stock = bank.rack.processors.map(number => wiring.is_stock(number))
   }
 
   bank

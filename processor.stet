@@ -15,9 +15,10 @@ pub trait Processor: Owned {
     claim never frees
 
   // If this processor is just a stock effect, as one case of your own variant may be, call `borrow`
-  // once with that effect. The engine may then run it in place of `process`, side by side with
-  // others, which is several times faster. Lend the same effect for as long as the processor lives,
-  // and not a copy of it, since that's where a patch puts a new level or ceiling.
+  // once with that effect. The engine then always runs it in place of `process`, and side by side
+  // with others where it can, which is several times faster. Lend the same effect for as long as
+  // the processor lives, and not a copy of it, since that's where a patch puts a new level or
+  // ceiling.
   //
   // If it lends several when it's added, or one whose latency isn't its own, `process` is run. One
   // that lends just one then, and later lends none or several, panics in that block.

@@ -441,6 +441,10 @@ pub fn Wiring.unpin(edit self, node: Node) fails WiringError {
 
 pub fn Wiring.knob_at(self, node: Node) -> Knob? fails WiringError { @socket(@slot_of(node)).knob }
 
+pub fn Wiring.is_stock(self, processor: Size) -> Bool {
+  @socket(@slots[label_of(:processor(processor))]).is_stock
+}
+
 pub inline fn Wiring.socket(self, slot: Slot) -> read Socket { socket_in(@sockets, slot) }
 
 inline fn socket_in(sockets: [Socket?], slot: Slot) -> edit Socket {
