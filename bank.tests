@@ -22,6 +22,13 @@ Mixed is Processor {
     }
   }
 
+  fn is_heavy(self) -> Bool {
+    match self {
+      :stock(effect) => effect is :echo(_)
+      :own(probe) => probe.is_heavy()
+    }
+  }
+
   // The model plays each lent effect, so any wiring that fell back on this would be heard.
   fn process(edit self, edit samples: [Sample]) {
     match edit self {
@@ -40,7 +47,7 @@ type Twins { patch: Patch<Mixed>, model: Model, rng: random.Rng, own_share: Int 
 
 fn Twins.add(edit self) -> Node {
   if @rng.below(4) < @own_share {
-    probe = Probe.clean(@rng.below(3))
+    probe = Probe { ..Probe.clean(@rng.below(3)), says_it_is_heavy: @model.added % 7 == 0 }
     expect @model.apply(:add(probe))
     return @patch.add(:own(probe))
   }

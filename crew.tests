@@ -7,6 +7,7 @@ import ./plan { Format }
 import ./probe { Probe }
 import ./sessions { studio }
 import ./tile { Sample }
+import ./wiring { Node }
 
 // Workers that take turns when a test says so.
 type Rehearsal {
@@ -193,6 +194,58 @@ test "in any order of turns, as helpers come and go, each input is heard once" (
       expect rehearsal.crew.leave(helper, 0) is none
     }
   }
+}
+
+// Each track has one processor. Some also have a dry wire, which puts their input in a front bank,
+// or a light processor that feeds the other from another bank.
+fn desk_with(is_heavy: [Bool], helpers: Size, edit rng: random.Rng) -> Rehearsal {
+  var patch = Patch<Probe>.new(Format { inputs: is_heavy.size, outputs: 1, max_frames: 1 })
+  shapes = 1 + rng.below(3)
+  for track, says_it_is_heavy in is_heavy {
+    shape = rng.below(shapes)
+    source = if shape == 2 { patch.add(Probe.clean(0)) } else { Node.input(track) }
+    if shape == 2 { patch.connect(:input(track), source) }
+    if shape > 0 { patch.connect(source, :output(0)) }
+
+    effect = patch.add(Probe { ..Probe.clean(0), says_it_is_heavy })
+    patch.connect(source, effect)
+    patch.connect(effect, :output(0))
+  }
+
+  Rehearsal.new(edit patch, helpers)
+}
+
+fn Hand.heavy_count<P: Processor>(self) -> Size {
+  @loans[..@count].sum(loan => {
+    bank_in(loan.bank).rack.seats.count(seat => seat is some(processor) and processor.is_heavy())
+  })
+}
+
+// How long a block takes, if each heavy processor takes 1 and nothing else takes any time.
+fn Rehearsal.time_a_block(edit self, edit rng: random.Rng) -> Size {
+  @begin_block(1, List.filled(@plan.format.inputs, 1))
+  var busy_until = List.filled(@hands.size, 0), now = 0
+  loop {
+    free =
+      @hands.map(hand => hand.worker).filter(n => busy_until[n] <= now and not @sleepers.has(n))
+    if rng.choice(free) is some(worker) {
+      if @turn(worker).step is :finish { return now }
+      busy_until[worker] = now + @hands[worker].heavy_count()
+    } else {
+      expect busy_until.any(time => time > now)
+      now += 1
+    }
+  }
+}
+
+test "heavy processors are shared evenly, whichever tracks they're on" (seed: u64) {
+  var rng = random.new(seed), is_heavy = List.filled(1 + rng.below(300), false)
+  (first, spacing) = (rng.below(is_heavy.size), 1 + rng.below([1, 4, 40][rng.below(3)]))
+  for n in 0..rng.below(20) { is_heavy[(first + n * spacing) % is_heavy.size] = true }
+
+  helpers = rng.below(6)
+  var rehearsal = desk_with(is_heavy, helpers, edit rng)
+  expect rehearsal.time_a_block(edit rng) == is_heavy.count(each => each).ceil_div(1 + helpers)
 }
 
 test "a plan can't be retired while a worker has one of its banks" {

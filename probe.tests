@@ -14,6 +14,7 @@ pub data Probe {
   blocks: Int = 0,
   effect: PlainEffect? = none,
   padding: Size = 0,
+  says_it_is_heavy: Bool = false,
 }
 
 pub fn Probe.clean(latency: Size) -> Probe {
@@ -26,6 +27,8 @@ pub Probe is Processor {
   fn latency(self) -> Size {
     @pipe.size + @padding + (@effect.map(effect => effect.latency()) else 0)
   }
+
+  fn is_heavy(self) -> Bool { @says_it_is_heavy }
 
   fn process(edit self, edit samples: [Sample]) {
     @blocks += 1

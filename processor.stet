@@ -14,6 +14,11 @@ pub trait Processor: Owned {
     claim never allocates
     claim never frees
 
+  // Whether a block takes it long enough, about 10 us or more, to be worth a thread to itself. The
+  // helpers share such processors one by one, and any others in batches. This is asked once, when
+  // it's added to a patch. It changes no sample, and is ignored if a lent effect is run instead.
+  is_heavy(self) -> Bool uses nothing { false }
+
   // If this processor is just a stock effect, as one case of your own variant may be, call `borrow`
   // once with that effect. The engine then always runs it in place of `process`, and side by side
   // with others where it can, which is several times faster. Lend the same effect for as long as

@@ -61,7 +61,7 @@ pub fn made_up_edit(edit rng: random.Rng, model: Model, is_noisy: Bool) -> Edit 
   match rng.below(12) {
     0..=2 if model.probes.size < 7 => {
       latency = rng.choice([0, 0, 1, 2, 5, 13]) else panic("there are some")
-      :add(if is_noisy { Probe.noisy(latency) } else { Probe.clean(latency) })
+      :add(Probe { ..Probe.clean(latency), is_noisy, says_it_is_heavy: model.added % 3 == 2 })
     }
     3 => :remove(any_node(edit rng, model))
     4 if rng.choice(model.wires) is some((from, to)) => :disconnect(from, to)

@@ -18,6 +18,8 @@ type Churn { rounds: Size, state: u32 }
 Churn is Processor {
   fn latency(self) -> Size { 0 }
 
+  fn is_heavy(self) -> Bool { @rounds > 0 }
+
   fn process(edit self, edit samples: [Sample]) {
     var state = @state
     for edit sample in samples {
