@@ -45,7 +45,7 @@ pub fn Bank.new<P: Owned>(
 
   Bank {
     rack: if kept.rack {
-      Rack { layout: RackLayout { is_stock: true }, seats: [] }
+      Rack { layout: RackLayout { weight: :stock }, seats: [] }
     } else {
       new_rack(layout.rack, edit added)
     },
@@ -189,10 +189,10 @@ pub simd fn Bank.run<P: Processor>(
   claim never frees
 
   simd512.enable()
-  if not @rack.layout.is_stock { @process_whole_block(frames, edit bench.tiles) }
+  if @rack.layout.weight is not :stock { @process_whole_block(frames, edit bench.tiles) }
   for start in 0..frames by tile_size {
     count: Count = min(tile_size, frames - start)
-    if @rack.layout.is_stock {
+    if @rack.layout.weight is :stock {
       @gather(frames, input, start, count, edit bench.tiles)
       effects.run_chains(
         edit @rack.seats,

@@ -152,7 +152,8 @@ fn Crew.lend<P: Owned>(edit self, edit plan: Plan<P>, edit hand: Hand<P>) {
 
   // It takes half of an even share, so that the turns get shorter toward the end, and the workers
   // finish together.
-  for _ in 0..min(plan.ready_count.ceil_div(2 * @size), max_loans) {
+  light_count = plan.ready_count - plan.heavy_ready_count
+  for _ in 0..min(light_count.ceil_div(2 * @size), max_loans) {
     number = plan.take_ready() else panic("that many are ready")
     hand.borrow(edit plan, number)
   }
@@ -168,6 +169,10 @@ fn Crew.lend<P: Owned>(edit self, edit plan: Plan<P>, edit hand: Hand<P>) {
     if hand.count > 0 or @copies_waiting == 0 { break }
     @lend_front_banks(edit plan, edit hand, owner, 1)
   }
+
+  // A heavy bank is lent alone. It comes last, so that no light one waits behind it while other
+  // workers could be running the heavy banks which that feeds.
+  if hand.count == 0 and plan.take_ready() is some(number) { hand.borrow(edit plan, number) }
 }
 
 fn Crew.lend_for_copying<P: Owned>(edit self, edit plan: Plan<P>, edit hand: Hand<P>) {

@@ -12,15 +12,15 @@ import ./ring
 import ./strips { Strip, Strips, has_no_repeats }
 import ./tile { Chain, max_chains, tile_size }
 import ./wiring {
-  Label, Slot, Wiring, arrival_is_slowest_wire, arrivals_keep_pins, height_of, label_of, node_in,
-  sources_of, targets_of,
+  Label, Slot, Weight, Wiring, arrival_is_slowest_wire, arrivals_keep_pins, height_of, label_of,
+  node_in, sources_of, targets_of,
 }
 
 // An index in one of a bank's lists.
 pub data Place { bank: Size, index: Size }
 
 pub data RackLayout {
-  is_stock: Bool,
+  weight: Weight,
   // The numbers of the first strip's processors, then the second's, and so on.
   processors: List<Size> = [],
   ends: List<Size> = [],
@@ -214,10 +214,14 @@ fn links_between(wiring: Wiring, all: Strips) -> List<Link> {
   links
 }
 
-// Stock effects are light, and run best side by side. Other processors may be heavy, so they only
-// share a bank when that leaves plenty for the threads to share.
-fn bank_size(is_stock: Bool, strips_in_rank: Size) -> Size {
-  if is_stock { max_chains } else { (strips_in_rank / 32).clamp(1, 8) }
+// Stock effects run best side by side. Other light processors only share a bank when that leaves
+// plenty for the threads to share.
+fn bank_size(weight: Weight, strips_in_rank: Size) -> Size {
+  match weight {
+    :stock => max_chains
+    :light => (strips_in_rank / 32).clamp(1, 8)
+    :heavy => 1
+  }
 }
 
 // Returns where each strip went.
@@ -238,7 +242,7 @@ fn add_banks(edit banks: List<BankLayout>, wiring: Wiring, all: Strips) -> List<
     if first == rank_end {
       rest = all.strips[first..]
       in_rank = rest.find_where(strip => strip.rank() != rest[0].rank()) else rest.size
-      (rank_end, size) = (first + in_rank, bank_size(rest[0].is_stock, in_rank))
+      (rank_end, size) = (first + in_rank, bank_size(rest[0].weight, in_rank))
     }
 
     end = min(first + size, rank_end)
@@ -268,7 +272,7 @@ fn bank_of(wiring: Wiring, all: Strips, first: Size, end: Size) -> BankLayout {
     result.rack.processors.has(number) == any at in first..end { all.processors_of(at).has(number) }
   }
 
-  var bank = BankLayout { rack: RackLayout { is_stock: all.strips[first].is_stock } }
+  var bank = BankLayout { rack: RackLayout { weight: all.strips[first].weight } }
   for index, strip in all.strips[first..end] {
     invariant bank.is_unwired() and bank.rack.ends.size == index and bank.outlet.tails.size == index
     invariant bank.rack.processors.size == first_of(bank.rack.ends, index)
@@ -289,7 +293,7 @@ fn bank_of(wiring: Wiring, all: Strips, first: Size, end: Size) -> BankLayout {
     })
   }
 
-  if not bank.rack.is_stock {
+  if bank.rack.weight is not :stock {
     bank.rack.are_stock = bank.rack.processors.map(number => wiring.is_stock(number))
   }
 
@@ -425,7 +429,7 @@ fn send_of(bundle: [Wire]) -> SendLayout {
 // How many strips need a buffer for a whole block. Stock effects only need a tile at a time, but
 // the device's input may have to be copied for another thread.
 pub fn BankLayout.buffered_strips(self) -> Size {
-  if @rack.is_stock { @routes.channels.size } else { @rack.ends.size }
+  if @rack.weight is :stock { @routes.channels.size } else { @rack.ends.size }
 }
 
 // The rest of this file defines the words that the claims use.

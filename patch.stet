@@ -7,7 +7,7 @@ import ./plan { Format, Plan }
 import ./processor { Processor }
 import ./knobs { Knob, Setting }
 import ./tile { Sample }
-import ./wiring { Node, Wiring, WiringError }
+import ./wiring { Node, Weight, Wiring, WiringError }
 
 // A graph that's being edited. No edit is heard until the patch is committed.
 pub unique type Patch<P: Owned> {
@@ -94,14 +94,14 @@ pub fn Patch.add<P: Processor>(edit self, take processor: P) -> Node uses nothin
 
   var newcomer = take processor
   latency = newcomer.latency()
-  (is_stock, knob) = inspect_loan(edit newcomer, latency)
-  node = @wiring.add(latency, is_stock, knob)
+  (weight, knob) = inspect(edit newcomer, latency)
+  node = @wiring.add(latency, weight, knob)
   if node is :processor(number) { @added[number] = newcomer }
   node
 }
 
-// Returns whether what it lends could stand in for its `process`, and if so, that effect's knob.
-fn inspect_loan<P: Processor>(edit processor: P, latency: Size) -> (Bool, Knob?) {
+// It's stock if what it lends could stand in for its `process`, and then has that effect's knob.
+fn inspect<P: Processor>(edit processor: P, latency: Size) -> (Weight, Knob?) {
   var loans = 0, is_as_late = false, knob: Knob? = none
   processor.lend_stock_effect((edit effect) => {
     loans += 1
@@ -109,7 +109,8 @@ fn inspect_loan<P: Processor>(edit processor: P, latency: Size) -> (Bool, Knob?)
     knob = effect.knob()
   })
 
-  if loans == 1 and is_as_late { (true, knob) } else { (false, none) }
+  if loans == 1 and is_as_late { return (:stock, knob) }
+  (if processor.is_heavy() { :heavy } else { :light }, none)
 }
 
 // Removes a processor, its pin and its wires. It's retired once the next version has been adopted.

@@ -49,12 +49,15 @@ pub type Plan<P: Owned> {
   outputs: List<Place> = [],
   // For each bank, how many sends lead to it.
   feed_counts: List<Size> = [],
+  is_heavy: List<Bool> = [],
   // The rest is the progress of the current block.
   pub readonly frames: Size = 0,
   feeds_missing: List<Size> = [],
-  // A stack, so that a thread goes straight on to a bank that it has just fed.
+  // A stack, so that a thread goes straight on to a bank that it has just fed. The heavy banks are
+  // kept at its bottom.
   ready: List<Size> = [],
   pub readonly ready_count: Size = 0,
+  pub readonly heavy_ready_count: Size = 0,
   pub readonly unfinished: Size = 0,
   // How many banks the workers have.
   lent: Int = 0,
@@ -181,10 +184,11 @@ pub fn Plan.new<P: Owned>(
     settings: with_seats(settings, layout),
     banks,
     front_banks: layout.banks.count(
-      outline => outline.rack.is_stock and not outline.routes.channels.is_empty()
+      outline => outline.rack.weight is :stock and not outline.routes.channels.is_empty()
     ),
     outputs,
     feed_counts: layout.banks.map(outline => outline.routes.sources.size),
+    is_heavy: layout.banks.map(outline => outline.rack.weight is :heavy),
     feeds_missing: List.filled(layout.banks.size, 0),
     ready: List.filled(layout.banks.size, 0),
   }
@@ -247,10 +251,12 @@ pub fn Plan.begin_block(edit self, frames: Size, input: [Sample]) {
   }
 }
 
-// Returns a bank that's ready, if there is one, which has to be lent next.
+// Returns a bank that's ready, if there is one, which has to be lent next. The heavy ones come
+// last.
 pub fn Plan.take_ready(edit self) -> Size? {
   if @ready_count == 0 { return none }
   @ready_count -= 1
+  @heavy_ready_count = min(@heavy_ready_count, @ready_count)
   @ready[@ready_count]
 }
 
@@ -315,5 +321,10 @@ pub fn Plan.read_output(self, edit output: [Sample]) {
 
 fn Plan.mark_ready(edit self, bank: Size) {
   @ready[@ready_count] = bank
+  if @is_heavy[bank] {
+    @ready.swap(@heavy_ready_count, @ready_count)
+    @heavy_ready_count += 1
+  }
+
   @ready_count += 1
 }

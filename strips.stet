@@ -4,7 +4,8 @@
 part proofs/strips
 
 import ./wiring {
-  Slot, Wiring, arrival_is_slowest_wire, height_of, latency_in, node_in, sources_of, targets_of,
+  Slot, Weight, Wiring, arrival_is_slowest_wire, height_of, latency_in, node_in, sources_of,
+  targets_of,
 }
 
 pub data Strip {
@@ -16,14 +17,14 @@ pub data Strip {
   end: Size,
   latency: Size,
   is_input: Bool,
-  // Whether all of its processors are stock effects.
-  is_stock: Bool,
+  // That of its heaviest node.
+  weight: Weight,
   // The most strips that a signal passes through on its way here.
   depth: Size = 0,
 }
 
 // Strips of the same rank are alike, and don't feed each other. Every wire leads to a higher rank.
-pub fn Strip.rank(self) -> Size { 4 * @depth + 2 * Int(not @is_input) + Int(not @is_stock) }
+pub fn Strip.rank(self) -> Size { 6 * @depth + 3 * Int(not @is_input) + Int(@weight) }
 
 pub data Strips {
   // These are in order of rank. An edit seldom changes the order of the others.
@@ -85,7 +86,7 @@ fn follow(wiring: Wiring, head: Slot, edit processors: List<Size>) -> Strip {
 
   spec before = processors
   first = processors.size
-  var tail = head, latency: Size = 0, is_stock = true
+  var tail = head, latency: Size = 0, weight = Weight.stock
   loop {
     invariant head_of(wiring, tail) == head
     invariant if previous(wiring, tail) is some(source) {
@@ -97,7 +98,7 @@ fn follow(wiring: Wiring, head: Slot, edit processors: List<Size>) -> Strip {
     socket = wiring.socket(tail)
     if socket.node is :processor(number) { processors.push(number) }
     latency += socket.latency
-    is_stock = is_stock and socket.is_stock
+    if Int(socket.weight) > Int(weight) { weight = socket.weight }
 
     [next] = socket.targets else break
     if wiring.socket(next).sources.size != 1 or wiring.pins.has(next) { break }
@@ -105,7 +106,7 @@ fn follow(wiring: Wiring, head: Slot, edit processors: List<Size>) -> Strip {
   }
 
   is_input = wiring.socket(head).node is :input(_)
-  Strip { head, tail, first, end: processors.size, latency, is_input, is_stock }
+  Strip { head, tail, first, end: processors.size, latency, is_input, weight }
 }
 
 fn Strips.number_heads(edit self) {

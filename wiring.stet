@@ -64,10 +64,13 @@ pub fn label_of(node: Node) -> Label {
 // Where a node is among the sockets. It stays there until it's removed.
 pub type Slot = Size
 
+// What it takes to run a node, from the least to the most. An input or an output counts as stock.
+pub type Weight = stock | light | heavy
+
 pub data Socket {
   node: Node,
   latency: Size = 0,
-  is_stock: Bool = true,
+  weight: Weight = :stock,
   knob: Knob? = none,
   sources: List<Slot> = [],
   targets: List<Slot> = [],
@@ -287,7 +290,7 @@ pub fn Wiring.new(inputs: Size, outputs: Size) -> Wiring {
   wiring
 }
 
-pub fn Wiring.add(edit self, latency: Size, is_stock: Bool = false, knob: Knob? = none) -> Node {
+pub fn Wiring.add(edit self, latency: Size, weight: Weight = :light, knob: Knob? = none) -> Node {
   claim result == :processor(old @processors_added)
     and @processors_added == old @processors_added + 1
   claim every node: Node { @has(node) == (node == result or (old self).has(node)) }
@@ -296,7 +299,7 @@ pub fn Wiring.add(edit self, latency: Size, is_stock: Bool = false, knob: Knob? 
 
   node = Node.processor(@processors_added)
   @processors_added += 1
-  @plug_in(node, latency, is_stock, knob)
+  @plug_in(node, latency, weight, knob)
   node
 }
 
@@ -442,7 +445,7 @@ pub fn Wiring.unpin(edit self, node: Node) fails WiringError {
 pub fn Wiring.knob_at(self, node: Node) -> Knob? fails WiringError { @socket(@slot_of(node)).knob }
 
 pub fn Wiring.is_stock(self, processor: Size) -> Bool {
-  @socket(@slots[label_of(:processor(processor))]).is_stock
+  @socket(@slots[label_of(:processor(processor))]).weight is :stock
 }
 
 pub inline fn Wiring.socket(self, slot: Slot) -> read Socket { socket_in(@sockets, slot) }
@@ -461,7 +464,7 @@ fn Wiring.plug_in(
   edit self,
   node: Node,
   latency: Size = 0,
-  is_stock: Bool = true,
+  weight: Weight = :stock,
   knob: Knob? = none,
 ) {
   proved require not @has(node) and not (node is :processor(n) and n >= @processors_added)
@@ -470,7 +473,7 @@ fn Wiring.plug_in(
   claim @processors_added == old @processors_added
   claim every other: Node { @has(other) == (other == node or (old self).has(other)) }
 
-  socket = Socket { node, latency, is_stock, knob }
+  socket = Socket { node, latency, weight, knob }
   slot = @free_slots.pop() else @sockets.size
   @slots[label_of(node)] = slot
   if slot == @sockets.size {
