@@ -3,7 +3,8 @@
 import ./effects { Effect }
 import ./tile { Sample }
 
-// An effect, a generator or a recorder, with one channel in and one out.
+// An effect, a generator or a recorder, with one channel in and one out. A switch moves processors,
+// so keep the type under about 1 KB, with any long run of samples in a List and not an array.
 pub trait Processor: Owned {
   // How many frames late its output is. This is asked once, when it's added to a patch.
   latency(self) -> Size uses nothing

@@ -1,11 +1,14 @@
 #!/bin/sh
-# Long delays mustn't slow a switch down. This needs an optimized build, which a .stet script isn't.
+# Long delays mustn't slow a switch down, and nor must a long reverb that keeps its samples in a List.
+# This needs optimized builds, which a .stet script isn't.
 
 folder=$(mktemp -d) || exit 1
 trap 'rm -r "$folder"' EXIT
 stet build bench/switches.stet -o "$folder/switches" || exit 1
+stet build bench/large_processor.stet -o "$folder/large_processor" || exit 1
 
 status=0
+"$folder/large_processor" || status=1
 
 # A trial is short, and the other scripts share the cores, so one that fails is measured once more.
 check() { "$folder/switches" "$@" || "$folder/switches" "$@" || status=1; }
