@@ -5,10 +5,6 @@
   one of those. It fails with that failure, so its caller has to call again to be sure that nothing is left. The
   failure of the save that was under way when time ran out doesn't count, and it just says that it hasn't
   finished. Would you rather it always said that, and dropped the earlier failure?
-- A lowered ceiling is in force from the next frame, and a limiter is meant to keep to its usual speed of
-  attack. It can't do both if it's holding a loud sample that's about to come out. Rule 9 wins: its level then
-  drops at once, by just enough for the usual attack to do the rest, which may be heard as a click. Would you
-  rather have no click, and let up to one lookahead of sound past the new ceiling?
 
 ## Rules that must always hold
 1. Every block is rendered by one version of the graph, from its first processor to its last.
@@ -21,6 +17,7 @@
 7. A delay gives back exactly what went in, in order.
 8. A refused edit changes nothing.
 9. No sample gets past a limiter's ceiling, even one that it was holding when the ceiling was lowered.
+   That holds even at the cost of a click.
 10. An edit that was never committed is never heard, and retires nothing, however its editor ended.
 11. Long delays don't make a switch miss its block. On a desk of 256 tracks with delays of up to 48,000
     frames, the median block that adopts a change of latency, or follows one, takes at most ten times as

@@ -97,7 +97,7 @@ test "a limiter keeps its sound, and moves to a new ceiling at its usual speeds"
   for at in 1..heard.size { expect 0 <= heard[at] - heard[at - 1] <= 1 }
 }
 
-// NOTES.md's open question is about this.
+// The ceiling wins, even at the cost of a click.
 test "a lowered ceiling holds from its first frame, even if the usual attack is too slow" {
   var patch = track(effects.limiter(1_000_000, 4)), player = Player.new(edit patch)
   _ = play(edit player, edit patch, steady(2000))
