@@ -162,7 +162,20 @@ internal fn Engine.begin_block<P: Processor>(
     @output_latencies.copy_from(@plan.output_latencies)
   }
 
+  spec switched = @plan
+  prove if old @pending is some(next)
+      and playing.is_whole()
+      and next.is_next_after(playing.layout) {
+    @superseded is some(left) and switched.has_switched(playing, next, left)
+  }
+
   @plan.begin_block(frames, input)
+  prove every number: Size {
+    every processor: P {
+      @plan.holds(number, processor) == switched.holds(number, processor)
+    }
+  }
+
   @crew.begin_block()
   (Block { version: @plan.version, latency: @plan.latency }, is_switch)
 }
