@@ -1,42 +1,33 @@
 # Notes
 
-## Open questions
-- A cleanup that isn't protected may both have a save fail and then run out of time, and it can only report
-  one of those. It fails with that failure, so its caller has to call again to be sure that nothing is left. The
-  failure of the save that was under way when time ran out doesn't count, and it just says that it hasn't
-  finished. Would you rather it always said that, and dropped the earlier failure?
-
 ## Rules that must always hold
-1. Every block is rendered by one version of the graph, from its first processor to its last.
+1. Every block is rendered by one version of the graph, from its first processor to its last. All of a commit's
+   edits and settings take effect together, from the first frame of one block.
 2. The samples are the same on any number of threads: those of a single-threaded run that switches
    versions at the same blocks.
-3. Paths that meet at a mix have the same total delay. One that begins at a pinned node starts that late.
-4. A processor that survives an edit carries on from where it was, and hears every block once.
-5. A processor is retired once, after its last block has finished, and never on an audio thread.
-6. The audio threads never allocate or free, and never wait for compilation or cleanup.
-7. A delay gives back exactly what went in, in order.
-8. A refused edit changes nothing.
-9. No sample gets past a limiter's ceiling, even one that it was holding when the ceiling was lowered.
-   That holds even at the cost of a click.
-10. An edit that was never committed is never heard, and retires nothing, however its editor ended.
-11. Long delays don't make a switch miss its block. On a desk of 256 tracks with delays of up to 48,000
+3. Paths that meet at a mix have the same total delay, counting one that begins at a pinned node as starting that
+   late. The outputs of a group are in step, don't wait for other groups, and are just as late as they're
+   reported to be.
+4. In every version, a pinned node is exactly as late as its pin. An edit that keeps every pin is never refused on
+   account of one.
+5. A processor that survives an edit carries on from where it was, and hears every block once. Pins, groups and
+   settings never restart or retire one.
+6. A delay gives back exactly what went in, in order, and a wire that survives a switch keeps its samples, however
+   soon the next switch comes. So if a switch leaves a path's wires, processors and delays as they were, its sound
+   goes on without a lost or added frame.
+7. A setting changes no latency, and loses or adds no frame on any path. Setting the value that a processor already
+   has changes no sample.
+8. A processor is retired once, after its last block has finished, and never on an audio thread. It's handed to
+   cleanup once, whichever saves fail, and never after cleanup's time has run out.
+9. The audio threads never allocate or free, and never wait for compilation or cleanup.
+10. A refused edit changes nothing. An edit that was never committed is never heard, and retires nothing, however
+    its editor ended.
+11. No sample gets past a limiter's ceiling, even one that it was holding when the ceiling was lowered.
+    That holds even at the cost of a click.
+12. Long delays don't make a switch miss its block. On a desk of 256 tracks with delays of up to 48,000
     frames, the median block that adopts a change of latency, or follows one, takes at most ten times as
     long as one that adopts a gain. That includes a change of pins or groups.
-12. A wire that survives a switch keeps its samples, however soon the next switch comes.
-13. In every version, a pinned node is exactly as late as its pin.
-14. An edit that keeps every pin is never refused on account of one.
-15. The outputs of a group are in step, don't wait for other groups, and are just as late as they're
-    reported to be.
-16. If a switch leaves a path's wires, processors and delays as they were, its sound goes on without a lost
-    or added frame.
-17. Pins and groups never restart or retire a processor. A patch that uses neither has the same samples
-    as it would without them, and is as fast.
-18. A setting loses or adds no frame on any path, changes no latency, and never restarts or retires a
-    processor. A patch that sets nothing has the same samples as it would without settings, and is as fast.
-19. All of a commit's settings take effect in the same block as its other edits, from its first frame.
-20. Setting the value that a processor already has changes no sample.
-21. Each processor is handed to cleanup once, whichever saves fail, and never after cleanup's time has run out.
-22. A processor that lends one effect, with its own latency, always sounds as that effect does, whatever it's
+13. A processor that lends one effect, with its own latency, always sounds as that effect does, whatever it's
     wired to. So rewiring never loses a setting that was made on a lent effect.
 
 ## Other rules
@@ -77,5 +68,5 @@
   commit. Nobody can tell how many processors the lost patch had added, so the numbers jump by 2^32.
 - An engine can have 255 helpers at a time, and one more ends the program.
 - With no cleanup thread, the second commit waits until the audio stops.
-- If cleanup's time runs out during the last save, it still says that it hasn't finished. A later call has
-  nothing to hand over, and reports success.
+- If cleanup's time runs out during a save, that save's failure isn't reported. Even if it was the last save,
+  cleanup says that it hasn't finished. A later call then has nothing to hand over, and reports success.
