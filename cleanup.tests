@@ -3,6 +3,7 @@
 import cores
 import random
 import tasks
+import ./failures { CannotSave, Unplugged }
 import ./probe { Probe }
 import ./rewire { Engine, Format, Node, Patch, Retired, Sample, run_cleanup }
 
@@ -29,9 +30,6 @@ fn Takes.keep(edit self, node: Node) { @saved.add(node) }
 fn Takes.all(self) -> Takes { self }
 
 locked port Shelf = Takes { receive, keep, all }
-
-data CannotSave { node: Node }
-data Unplugged {}
 
 // As a file's save would, this fails if it's cut short.
 fn save(gone: Retired<Probe>, time: Duration) fails CannotSave {

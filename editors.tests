@@ -6,6 +6,7 @@ import ./effects { Effect }
 import ./panics { panic_of }
 import ./probe { Probe }
 import ./rewire { Engine, Format, Node, Patch, Processor, Sample, WiringError, commit, run_editor }
+import ./tracks { listen }
 
 locked port Desk = Engine<Effect>
 locked port Booth = Engine<Probe>
@@ -22,14 +23,6 @@ fn replace_dry_wire(edit patch: Patch<Effect>, effect: Node) fails WiringError {
   patch.disconnect(:input(0), :output(0))
   patch.connect(:input(0), effect)
   patch.connect(effect, :output(0))
-}
-
-// Returns the next block's version, and the level of all its samples.
-fn listen(render: fn(Size, [Sample], edit [Sample]) -> rewire.Block) -> (Size, Sample) {
-  var output = List<Sample>.filled(block.size, 99)
-  version = render(block.size, block, edit output).version
-  expect output.all(sample => sample == output[0])
-  (version, output[0])
 }
 
 fn retired_from_desk() -> List<Node> {
@@ -50,9 +43,9 @@ test "an editor can start again after a failure, and the failed edits aren't hea
   with Desk = Engine.new(dry_patch<Effect>()) {
     rewire.run_audio(Desk, render => {
       fail_halfway()
-      expect listen(render) == (1, 1000)
+      expect listen(render, block) == (1, 1000)
       expect run_editor(Desk, (edit patch) => commit(Desk, edit patch)) == 2
-      expect listen(render) == (2, 1000)
+      expect listen(render, block) == (2, 1000)
     })
 
     expect retired_from_desk() == []
@@ -63,7 +56,7 @@ test "a discarded processor's number isn't given out again" {
   with Desk = Engine.new(dry_patch<Effect>()) {
     rewire.run_audio(Desk, render => {
       fail_halfway()
-      expect listen(render) == (1, 1000)
+      expect listen(render, block) == (1, 1000)
       run_editor(Desk, (edit patch) => {
         expect patch.add(effects.gain(16384)) == :processor(1)
         expect patch.connect(:input(0), :processor(0)) fails :no_such_node(:processor(0))
@@ -71,7 +64,7 @@ test "a discarded processor's number isn't given out again" {
         expect commit(Desk, edit patch) == 2
       })
 
-      expect listen(render) == (2, 250)
+      expect listen(render, block) == (2, 250)
     })
 
     expect retired_from_desk() == [:processor(1)]
@@ -84,15 +77,15 @@ test "a recorder that a failed editor removed goes on recording" {
   first.connect(:input(0), recorder)
   with Booth = Engine.new(first) {
     rewire.run_audio(Booth, render => {
-      expect listen(render) == (1, 1000)
+      expect listen(render, block) == (1, 1000)
       expect run_editor(Booth, (edit patch) => {
         patch.remove(recorder)
         patch.connect(:input(0), recorder)
       }) fails :no_such_node(_)
 
-      expect listen(render) == (1, 1000)
+      expect listen(render, block) == (1, 1000)
       expect run_editor(Booth, (edit patch) => commit(Booth, edit patch)) == 2
-      expect listen(render) == (2, 1000)
+      expect listen(render, block) == (2, 1000)
     })
 
     expect rewire.run_cleanup(Booth, (take gone) => retired.push((gone.node, gone.processor)))
@@ -111,7 +104,7 @@ test "an editor on another thread carries on from a version that's still waiting
     cores.each(4, core => match core {
       0 => rewire.run_audio(Desk, render => {
         for expected in [(1, 1000), (2, 500), (3, 500)] {
-          expect listen(render) == expected
+          expect listen(render, block) == expected
           _ = tasks.sleep(3s)
         }
       })
@@ -175,7 +168,7 @@ test "an editor that throws its patch away doesn't cost the next one the graph" 
       expect commit(Desk, edit patch) == 2
     })
 
-    expect rewire.run_audio(Desk, render => listen(render)) == (2, 250)
+    expect rewire.run_audio(Desk, render => listen(render, block)) == (2, 250)
   }
 }
 
@@ -204,14 +197,14 @@ test "a second editor can't start while the first is running" {
 test "an output's latency is the last block's, while a commit waits and after the cleanup" {
   with Desk = Engine.new(dry_patch<Effect>()) {
     rewire.run_audio(Desk, render => {
-      expect listen(render) == (1, 1000)
+      expect listen(render, block) == (1, 1000)
       run_editor(Desk, (edit patch) => {
         replace_dry_wire(edit patch, patch.add(effects.limiter(1000, 5)))
         expect commit(Desk, edit patch) == 2
       })
 
       expect rewire.output_latency(Desk, 0) == 0
-      expect listen(render) == (2, 0)
+      expect listen(render, block) == (2, 0)
       expect rewire.output_latency(Desk, 0) == 5
     })
 

@@ -2,6 +2,7 @@
 
 import ./effects { Effect }
 import ./rewire { Format, Node, Patch, Player, Sample, WiringError }
+import ./tracks { counting_from }
 
 type Mixdown { player: Player<Effect>, blocks: Size = 0 }
 
@@ -21,8 +22,6 @@ fn Mixdown.has_latencies(self, expected: [Size]) -> Bool {
   List.filled_by(expected.size, channel => @player.output_latency(channel)) == expected
     and @player.latency() == expected.max()
 }
-
-fn counting_from(first: Int) -> List<Sample> { List.filled_by(8, at => Sample(first + at)) }
 
 fn new_patch(outputs: Size) -> Patch<Effect> {
   Patch.new(Format { inputs: 2, outputs, max_frames: 8 })

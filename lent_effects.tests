@@ -3,7 +3,8 @@
 import cores
 import ./effects { Effect, unity }
 import ./probe { Probe }
-import ./rewire { Engine, Format, Node, Patch, Player, Processor, Retired, Sample, WiringError }
+import ./rewire { Engine, Node, Patch, Player, Processor, Retired, Sample, WiringError }
+import ./tracks { commit_and_mix, mix_down, steady, track }
 
 // A recorder keeps the first `count` samples of its tape.
 type Unit = fader(i32, Effect) | delay(Probe, Effect) | recorder(List<Sample>, Size)
@@ -31,15 +32,6 @@ Unit is Processor {
 
 const lender = Node.processor(0)
 const recorder = Node.processor(1)
-
-fn steady(sample: Sample) -> List<Sample> { List.filled(8, sample) }
-
-fn track(take unit: Unit) -> Patch<Unit> fails WiringError {
-  var patch = Patch<Unit>.new(Format { inputs: 1, outputs: 1, max_frames: 8 })
-  patch.connect(:input(0), patch.add(unit))
-  patch.connect(lender, :output(0))
-  patch
-}
 
 type Side = before | after
 
@@ -72,13 +64,12 @@ fn expect_recording(retired: [Retired<Unit>], side: Side) {
 
 test "in a mixdown, a lent gain keeps its level whatever it's wired to" {
   side = each(Side.all)
-  var patch = track(:fader(unity, effects.gain(unity))), player = Player.new(edit patch)
-  mute_and_rewire(edit patch, side, (edit edited) => {
-    var output = steady(99)
-    expect player.commit(edit edited).is_empty()
-    player.render(8, steady(100), edit output)
-    output
-  })
+  var patch = track(Unit.fader(unity, effects.gain(unity))), player = Player.new(edit patch)
+  mute_and_rewire(
+    edit patch,
+    side,
+    (edit edited) => commit_and_mix(edit player, edit edited, steady(100)),
+  )
 
   expect_recording(player.finish(), side)
 }
@@ -98,7 +89,7 @@ fn play_live(side: Side) fails WiringError {
 
 test "in a live engine, a lent gain keeps its level whatever it's wired to" {
   side = each(Side.all)
-  with Desk = Engine.new(track(:fader(unity, effects.gain(unity)))) {
+  with Desk = Engine.new(track(Unit.fader(unity, effects.gain(unity)))) {
     cores.each(2, core => if core == 0 {
       play_live(side)
     } else {
@@ -110,10 +101,9 @@ test "in a live engine, a lent gain keeps its level whatever it's wired to" {
 }
 
 test "a lent limiter keeps to its new ceiling in front of a recorder" {
-  var patch = track(:delay(Probe.clean(4), effects.limiter(1_000_000, 4))), output = steady(99)
+  var patch = track(Unit.delay(Probe.clean(4), effects.limiter(1_000_000, 4)))
   insert_recorder(edit patch, :after)
   patch.set_ceiling(lender, 1000)
   var player = Player.new(edit patch)
-  player.render(8, steady(2000), edit output)
-  expect output == [0, 0, 0, 0, 1000, 1000, 1000, 1000]
+  expect mix_down(edit player, steady(2000)) == [0, 0, 0, 0, 1000, 1000, 1000, 1000]
 }

@@ -5,6 +5,7 @@ import ./panics { panic_of }
 import ./plan { Format }
 import ./probe { Probe }
 import ./sessions { studio }
+import ./tracks { counting_from }
 import ./wiring { Node }
 
 fn play(edit player: Player<Probe>, input: [Sample]) -> List<Sample> {
@@ -136,12 +137,10 @@ test "long delays keep the model's samples, however much and however often they 
   }
 }
 
-fn counting_from(first: Int) -> List<Sample> { List.filled_by(64, at => Sample(first + at)) }
-
 // Plays a block in which input 0 is silent, and input 1 goes on counting.
 fn play_count(edit player: Player<Effect>, edit blocks: Int) -> List<Sample> {
   var output = List<Sample>.filled(64, 99)
-  player.render(64, List<Sample>.filled(64, 0) + counting_from(64 * blocks + 1), edit output)
+  player.render(64, List<Sample>.filled(64, 0) + counting_from(64 * blocks + 1, 64), edit output)
   blocks += 1
   output
 }
@@ -160,7 +159,7 @@ test "a delay of a second keeps its samples as it grows and shrinks" {
   first = insert_limiter(edit patch, :input(0), 48_000)
   var player = Player.new(edit patch), blocks = 0
   for _ in 0..999 { _ = play_count(edit player, edit blocks) }
-  expect play_count(edit player, edit blocks) == counting_from(15_937)
+  expect play_count(edit player, edit blocks) == counting_from(15_937, 64)
 
   silence = List<Sample>.filled(64, 0)
   second = insert_limiter(edit patch, first, 128)
@@ -170,12 +169,12 @@ test "a delay of a second keeps its samples as it grows and shrinks" {
   patch.remove(second)
   patch.connect(first, :output(0))
   _ = player.commit(edit patch)
-  expect play_count(edit player, edit blocks) == counting_from(16_065)
+  expect play_count(edit player, edit blocks) == counting_from(16_065, 64)
 
   _ = insert_limiter(edit patch, first, 48_000)
   _ = player.commit(edit patch)
   for _ in 0..750 { expect play_count(edit player, edit blocks) == silence }
-  expect play_count(edit player, edit blocks) == counting_from(16_129)
+  expect play_count(edit player, edit blocks) == counting_from(16_129, 64)
 }
 
 fn paths_to(node: Node, wires: [(Node, Node)]) -> Int {

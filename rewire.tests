@@ -1,4 +1,5 @@
 import cores
+import ./failures { CannotSave, GaveUp, Unplugged }
 import ./model { Edit, Model }
 import ./panics { panic_of }
 import ./probe { Probe }
@@ -205,8 +206,6 @@ test "a version that's committed and never played still has its processors retir
   expect journal.retired.values() == [Probe.noisy(2)]
 }
 
-type Unplugged {}
-
 test "when the device fails, every processor is still retired" {
   versions = shrinking_session()
   journal = with Studio = Engine.new(patch_from(versions[0])), Notes = Journal {} {
@@ -295,8 +294,6 @@ test "a commit frees the buffers that the last one replaced" {
   }
 }
 
-type CannotSave { node: Node }
-
 test "when one recorder can't be saved, the others are still handed over" {
   var given = List<Node>()
   with Studio = Engine.new(patch_from(shrinking_session()[0])), Notes = Journal {} {
@@ -360,8 +357,6 @@ test "only committed edits are heard, wherever and however the editors end" (see
 
   expect_as_model(journal, versions)
 }
-
-type GaveUp {}
 
 // Makes the versions after the first. At each restart the editor either fails or returns.
 fn run_each_editor(versions: [List<Edit>]) {
