@@ -1,12 +1,127 @@
-// How a session's takes are saved, on a desk whose 16 inputs each feed their own recorder.
+// The cleanup thread, and how a session's takes are saved.
 
 import cores
 import random
 import tasks
 import ./failures { CannotSave, Unplugged }
+import ./journal {
+  Journal, Notes, Studio, clean_up, commit_each, expect_as_model, patch_from, play_block,
+  play_blocks, shrinking_session,
+}
+import ./model { Edit }
 import ./probe { Probe }
-import ./rewire { Engine, Format, Node, Patch, Retired, Sample, run_cleanup }
+import ./rewire { Engine, Format, Node, Patch, Retired, Sample, run_audio, run_cleanup, run_helper }
+import ./sessions
 
+test "the audio plays on while the cleanup thread is held up, and the editor waits" {
+  versions = shrinking_session()
+  journal = with Studio = Engine.new(patch_from(versions[0])), Notes = Journal {} {
+    cores.each(3, core => match core {
+      0 => play_blocks(6, gap: 1s)
+      1 => {
+        _ = tasks.sleep(500ms)
+        commit_each(versions[1..])
+      }
+      else => {
+        _ = tasks.sleep(3500ms)
+        clean_up()
+      }
+    })
+
+    Notes.everything()
+  }
+
+  expect journal.takes.map(played => played.block.version) == [1, 2, 2, 2, 3, 4]
+  expect_as_model(journal, versions)
+}
+
+test "a version that's committed and never played still has its processors retired" {
+  versions: List<List<Edit>> = [[], [:add(Probe.noisy(2))]]
+  journal = with Studio = Engine.new(patch_from(versions[0])), Notes = Journal {} {
+    commit_each(versions[1..])
+    play_blocks(0)
+    clean_up()
+    Notes.everything()
+  }
+
+  expect journal.retired.values() == [Probe.noisy(2)]
+}
+
+test "when the device fails, every processor is still retired" {
+  versions = shrinking_session()
+  journal = with Studio = Engine.new(patch_from(versions[0])), Notes = Journal {} {
+    expect simulate(only: [], () => cores.each(4, core => match core {
+      0 => run_audio(Studio, render => {
+        for number in 0..3 { play_block(number, render) }
+        fail Unplugged {}
+      })
+      1 => commit_each(versions[1..])
+      2 => clean_up()
+      else => run_helper(Studio)
+    })) fails Unplugged {}
+
+    Notes.everything()
+  }
+
+  expect journal.takes.size == 3
+  expect_as_model(journal, versions)
+}
+
+test "a canceled cleanup thread says so if the audio never stops" {
+  with Studio = Engine.new(patch_from([])) {
+    expect not tasks.limit_waits(1s, () => run_cleanup(Studio, (take _) => {}))
+  }
+}
+
+test "when one recorder can't be saved, the others are still handed over" {
+  var given = List<Node>()
+  with Studio = Engine.new(patch_from(shrinking_session()[0])), Notes = Journal {} {
+    play_blocks(1)
+    expect run_cleanup(Studio, (take gone) => {
+      given.push(gone.node)
+      if given.size == 1 { fail CannotSave { node: gone.node } }
+    }) fails CannotSave { .. }
+  }
+
+  expect given == [:processor(0), :processor(1)]
+}
+
+test "each processor is handed over once, whichever cleanups fail" (seed: u64, unsaved: u64) {
+  versions = sessions.made_up_edits(seed, 5)
+  journal = with Studio = Engine.new(patch_from(versions[0])), Notes = Journal {} {
+    simulate(only: [], () => cores.each(3, core => match core {
+      0 => play_blocks(4)
+      1 => commit_each(versions[1..])
+      else => clean_up_despite_failures(unsaved)
+    }))
+
+    Notes.everything()
+  }
+
+  expect_as_model(journal, versions)
+}
+
+// Fails for the processors whose bits are set in `unsaved`. One call has to get through them all.
+fn clean_up_despite_failures(unsaved: u64) {
+  var failed = List<Node>(), reported: Node? = none
+  has_finished = run_cleanup(Studio, (take gone) => {
+    node = gone.node
+    Notes.retire(gone)
+    if node is :processor(number) and ((unsaved >> (number % 64)) & 1) == 1 {
+      failed.push(node)
+      fail CannotSave { node }
+    }
+  }) catch e {
+    reported = e.node
+    false
+  }
+
+  expect reported == failed.first() and has_finished == failed.is_empty()
+  expect Studio.is_stopped()
+  expect run_cleanup(Studio, (take gone) => panic("{gone.node} was left behind"))
+}
+
+// The rest of these tests are on a desk whose 16 inputs each feed their own recorder.
 locked port Desk = Engine<Probe>
 
 const tracks = 16
@@ -44,7 +159,7 @@ fn protected_cleanup(save_time: Duration) -> Bool fails CannotSave {
 
 // Plays a block every 100 ms until it's canceled, and then for `overrun` more.
 fn play_until_canceled(overrun: Duration) {
-  rewire.run_audio(Desk, render => {
+  run_audio(Desk, render => {
     var output = List<Sample>()
     input = List<Sample>.filled(tracks, 1)
     while tasks.sleep(100ms) is :woke { _ = render(1, input, edit output) }
@@ -55,14 +170,14 @@ fn play_until_canceled(overrun: Duration) {
 }
 
 // Runs a session in which one core fails after a second.
-fn fail_during_a_take(overrun: Duration, clean_up: concurrent fn()) {
+fn fail_during_a_take(overrun: Duration, cleanup_core: concurrent fn()) {
   expect cores.each(3, core => match core {
     0 => play_until_canceled(overrun)
     1 => {
       _ = tasks.sleep(1s)
       fail Unplugged {}
     }
-    else => clean_up()
+    else => cleanup_core()
   }) fails Unplugged {}
 }
 
@@ -159,7 +274,7 @@ fn save_unless(gone: Retired<Probe>, is_doomed: Bool, time: Duration) fails Cann
 // Returns the version of each of four blocks, two seconds apart, unless it's canceled first.
 fn play_four_blocks() -> List<Size> {
   var versions = List<Size>(), output = List<Sample>()
-  rewire.run_audio(
+  run_audio(
     Desk,
     render => while versions.size < 4 and tasks.sleep(2s) is :woke {
       versions.push(render(1, List<Sample>.filled(tracks, 1), edit output).version)

@@ -1,13 +1,167 @@
-// One editor after another, on a live engine whose input is always 1000.
+// The editing thread: its commits, and one editor after another.
 
 import cores
 import tasks
 import ./effects { Effect }
+import ./failures { GaveUp }
+import ./journal {
+  Journal, Notes, Studio, clean_up, expect_as_model, patch_from, play_blocks, shrinking_session,
+  switch,
+}
+import ./model { Edit, Model }
 import ./panics { panic_of }
+import ./plan { Plan }
 import ./probe { Probe }
-import ./rewire { Engine, Format, Node, Patch, Processor, Sample, WiringError, commit, run_editor }
+import ./rewire {
+  Engine, Format, Node, Patch, Player, Processor, Sample, WiringError, commit, run_editor,
+  run_helper,
+}
+import ./sessions { studio }
 import ./tracks { listen }
 
+test "the audio plays on while the editor is busy, and its end cancels the editor" {
+  versions = shrinking_session()
+  journal = with Studio = Engine.new(patch_from(versions[0])), Notes = Journal {} {
+    cores.each(3, core => match core {
+      0 => play_blocks(3, gap: 1s)
+      1 => run_editor(Studio, (edit patch) => {
+        expect patch.remove(:processor(0)) succeeds
+        expect tasks.sleep(1h) is :canceled
+        expect commit(Studio, edit patch) is none
+      })
+      else => clean_up()
+    })
+
+    Notes.everything()
+  }
+
+  expect journal.takes.map(played => played.block.version) == [1, 1, 1]
+  expect_as_model(journal, versions)
+}
+
+test "a commit that times out loses no edits" {
+  versions = shrinking_session()
+  journal = with Studio = Engine.new(patch_from(versions[0])), Notes = Journal {} {
+    cores.each(3, core => match core {
+      0 => {
+        _ = tasks.sleep(2s)
+        play_blocks(2, gap: 1s)
+      }
+      1 => run_editor(Studio, (edit patch) => {
+        for change in versions[1] { expect sessions.apply(edit patch, change) }
+        expect commit(Studio, edit patch) == 2
+        for change in versions[2] { expect sessions.apply(edit patch, change) }
+        expect tasks.limit_waits(1s, () => commit(Studio, edit patch)) is none
+        expect commit(Studio, edit patch) == 3
+        Notes.note_commit(3)
+      })
+      else => clean_up()
+    })
+
+    Notes.everything()
+  }
+
+  expect journal.takes.map(played => played.block.version) == [2, 3]
+  expect_as_model(journal, versions)
+}
+
+test "a commit frees the buffers that the last one replaced" {
+  with Studio = Engine.new(patch_from([])) {
+    var spent: Plan<Probe>? = Plan.empty(studio)
+    Studio.swap_spent(edit spent)
+    expect spent is none
+    expect run_editor(Studio, (edit patch) => commit(Studio, edit patch)) == 2
+
+    Studio.swap_spent(edit spent)
+    expect spent is none
+  }
+}
+
+test "only committed edits are heard, wherever and however the editors end" (seed: u64) {
+  versions = sessions.made_up_edits(seed, 6, has_restarts: true)
+  journal = with Studio = Engine.new(patch_from(versions[0])), Notes = Journal {} {
+    simulate(only: [], () => cores.each(3 + Int(seed % 2), core => match core {
+      0 => play_blocks(6, gap: 1s)
+      1 => run_each_editor(versions)
+      2 => clean_up()
+      else => run_helper(Studio)
+    }))
+
+    Notes.everything()
+  }
+
+  expect_as_model(journal, versions)
+}
+
+// Makes the versions after the first. At each restart the editor either fails or returns.
+fn run_each_editor(versions: [List<Edit>]) {
+  var model = Model { format: studio }
+  _ = switch(edit model, versions[0])
+
+  // A step that has no edit is a commit.
+  var steps = Deque<Edit?>()
+  for changes in versions[1..] {
+    for change in changes { steps.push_back(change) }
+    steps.push_back(none)
+  }
+
+  while not steps.is_empty() {
+    run_editor(Studio, (edit patch) => {
+      expect patch.version == Notes.everything().committed
+      while steps.pop_front() is some(step) {
+        match step {
+          some(:restart) => if steps.size % 2 == 0 { fail GaveUp {} } else { return }
+          some(change) => {
+            expect sessions.apply(edit patch, change) == model.apply(change)
+          }
+          none => if commit(Studio, edit patch) is some(version) {
+            Notes.note_commit(version)
+            _ = model.commit()
+          }
+        }
+      }
+    }) catch GaveUp(_) {}
+
+    _ = model.apply(:restart)
+  }
+}
+
+const not_its_patch = "an engine can only commit the patch that `run_editor` lends"
+
+test "an editor that starts afresh with a new patch isn't told that it was committed" {
+  with Studio = Engine.new(patch_from(shrinking_session()[0])) {
+    complaint = panic_of(() => run_editor(Studio, (edit patch) => {
+      patch = Patch.new(studio)
+      _ = commit(Studio, edit patch)
+    }))
+
+    expect complaint == not_its_patch
+  }
+}
+
+locked port NextDoor = Engine<Probe>
+
+test "an engine and its patch can't be mixed up with any other, even a twin" (seed: u64) {
+  changes = sessions.made_up_edits(seed, 1)[0]
+  with Studio = Engine.new(patch_from(changes)), NextDoor = Engine.new(patch_from(changes)) {
+    expect not_its_patch == panic_of(() => {
+      var twin = patch_from(changes)
+      _ = Player.new(edit twin)
+      _ = commit(Studio, edit twin)
+    })
+
+    expect not_its_patch == panic_of(() => {
+      _ = run_editor(NextDoor, (edit twin) => commit(Studio, edit twin))
+    })
+
+    expect panic_of(() => {
+      var twin = patch_from(changes), mixdown = Player.new(edit twin)
+      _ = run_editor(Studio, (edit patch) => mixdown.commit(edit patch))
+    }) == "a player can only commit the patch that it was made from"
+  }
+}
+
+// The rest of these tests listen to a desk whose input is always 1000.
 locked port Desk = Engine<Effect>
 locked port Booth = Engine<Probe>
 
@@ -183,7 +337,7 @@ test "a patch that was kept from an earlier editor can't be committed" {
       } else {
         commit(Desk, edit kept)
       }
-    }) == "an engine can only commit the patch that `run_editor` lends"
+    }) == not_its_patch
   }
 }
 
