@@ -1,12 +1,81 @@
-// Processors whose own `process` knows nothing of the settings on the effects that they lend.
+// Processors that lend stock effects.
 
 import cores
 import ./effects { Effect, unity }
+import ./panics { panic_of }
 import ./probe { Probe }
 import ./rewire { Engine, Node, Patch, Player, Processor, Retired, Sample, WiringError }
 import ./tracks { commit_and_mix, mix_down, steady, track }
 
-// A recorder keeps the first `count` samples of its tape.
+const lender = Node.processor(0)
+
+// Runs its effects one after another, and lends the first `lent` of them. If it has a
+// `lent_later`, it lends that many from the second time on. It says that it's `padding` later than
+// its effects are.
+type Stack { effects: List<Effect>, lent: Size, lent_later: Size? = none, padding: Size = 0 }
+
+Stack is Processor {
+  fn latency(self) -> Size { @padding + @effects.sum(effect => effect.latency()) }
+
+  fn process(edit self, edit samples: [Sample]) {
+    for edit effect in @effects { effect.process(edit samples) }
+  }
+
+  fn lend_stock_effect(edit self, borrow: fn(edit Effect)) {
+    for edit effect in @effects[..@lent] { borrow(edit effect) }
+    @lent = @lent_later else @lent
+  }
+}
+
+fn played_through(take stack: Stack, input: [Sample]) -> List<Sample> {
+  var patch = track(stack), player = Player.new(edit patch)
+  mix_down(edit player, input)
+}
+
+test "a processor that lends two filters is run by its own process" {
+  filters = [effects.low_pass(unity / 2), effects.low_pass(unity / 2)]
+  expect played_through(Stack { effects: filters, lent: 2 }, [800, 800, 800]) == [200, 400, 550]
+}
+
+test "a processor that lends an effect of another latency is run by its own process" {
+  limiters = [effects.limiter(100, lookahead: 1), effects.limiter(100, lookahead: 2)]
+  expect played_through(Stack { effects: limiters, lent: 1 }, [7, 8, 0, 0, 0]) == [0, 0, 0, 7, 8]
+}
+
+test "a processor that lends one effect has that run in its place" {
+  gains = [effects.gain(2 * unity), effects.gain(5 * unity)]
+  expect played_through(Stack { effects: gains, lent: 1 }, [7]) == [14]
+}
+
+test "a processor that changes how many effects it lends is stopped, and not played wrongly" {
+  gains = [effects.gain(2 * unity), effects.gain(5 * unity)]
+  (lent_later, complaint) = each((0, "has now lent none"), (2, "has now lent two"))
+  stack = Stack { effects: gains, lent: 1, lent_later }
+  message = try panic_of(() => { _ = played_through(stack, [7]) })
+  expect message.contains(complaint)
+}
+
+test "a processor that lends a gain can be set, even before its first commit" {
+  var patch = track(Stack { effects: [effects.gain(unity)], lent: 1 })
+  patch.set_level(lender, unity / 2)
+  var player = Player.new(edit patch)
+  expect mix_down(edit player, steady(100)) == steady(50)
+
+  patch.set_level(lender, 0)
+  expect commit_and_mix(edit player, edit patch, steady(100)) == steady(0)
+}
+
+test "a processor can't be set unless the gain that it lends could be run in its place" {
+  (lent, padding) = each((0, 0), (2, 0), (1, 3))
+  var patch = track(Stack { effects: List.filled(2, effects.gain(unity)), lent, padding })
+  expect patch.set_level(lender, 0) fails :not_a_gain(:processor(0))
+
+  var player = Player.new(edit patch)
+  expect mix_down(edit player, steady(100)) == steady(100)
+}
+
+// These lenders' own `process` knows nothing of the settings on the effects that they lend. A
+// recorder keeps the first `count` samples of its tape.
 type Unit = fader(i32, Effect) | delay(Probe, Effect) | recorder(List<Sample>, Size)
 
 Unit is Processor {
@@ -30,7 +99,6 @@ Unit is Processor {
   }
 }
 
-const lender = Node.processor(0)
 const recorder = Node.processor(1)
 
 type Side = before | after

@@ -4,9 +4,7 @@ import cores
 import tasks
 import ./effects { Effect, unity }
 import ./failures { GaveUp }
-import ./rewire {
-  Engine, Format, Node, Patch, Player, Processor, Sample, WiringError, commit, run_editor,
-}
+import ./rewire { Engine, Node, Patch, Player, Sample, WiringError, commit, run_editor }
 import ./tracks { commit_and_mix, counting_from, listen, mix_down, steady, track }
 
 // The track's processor is one or the other.
@@ -134,41 +132,6 @@ test "a setting that's refused says why, and isn't heard" {
 expect "{WiringError.not_a_gain(:input(0))}".ends_with("so it has no level to set")
 expect "{WiringError.not_a_limiter(:input(0))}".ends_with("so it has no ceiling to set")
 expect "{WiringError.negative_ceiling(-1)}" == "a ceiling of -1 is below 0"
-
-// Runs all of its effects, and lends the first `lent` of them. It says that it's `padding` later
-// than they are.
-type Own { effects: List<Effect>, lent: Size, padding: Size = 0 }
-
-Own is Processor {
-  fn latency(self) -> Size { @padding + @effects.sum(effect => effect.latency()) }
-
-  fn process(edit self, edit samples: [Sample]) {
-    for edit effect in @effects { effect.process(edit samples) }
-  }
-
-  fn lend_stock_effect(edit self, borrow: fn(edit Effect)) {
-    for edit effect in @effects[..@lent] { borrow(edit effect) }
-  }
-}
-
-test "a processor that lends a gain can be set, even before its first commit" {
-  var patch = track(Own { effects: [effects.gain(unity)], lent: 1 })
-  patch.set_level(fader, unity / 2)
-  var player = Player.new(edit patch)
-  expect mix_down(edit player, steady(100)) == steady(50)
-
-  patch.set_level(fader, 0)
-  expect commit_and_mix(edit player, edit patch, steady(100)) == steady(0)
-}
-
-test "a processor can't be set unless the gain that it lends could be run in its place" {
-  (lent, padding) = each((0, 0), (2, 0), (1, 3))
-  var patch = track(Own { effects: List.filled(2, effects.gain(unity)), lent, padding })
-  expect patch.set_level(fader, 0) fails :not_a_gain(:processor(0))
-
-  var player = Player.new(edit patch)
-  expect mix_down(edit player, steady(100)) == steady(100)
-}
 
 locked port Desk = Engine<Effect>
 
