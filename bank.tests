@@ -5,7 +5,7 @@ import ./effects { Effect }
 import ./model { Model }
 import ./patch { Patch }
 import ./plain_effects {
-  PlainEffect, made_up_ceiling, made_up_level, made_up_setting, made_up_sound,
+  PlainEffect, made_up_ceiling, made_up_level, made_up_recipe, made_up_sound,
 }
 import ./plan { Format, Retired }
 import ./player { Player }
@@ -53,9 +53,9 @@ fn Twins.add(edit self) -> Node {
   }
 
   kind = @rng.below(4)
-  setting = made_up_setting(edit @rng, kind)
-  expect @model.apply(:add(Probe { ..Probe.clean(0), effect: PlainEffect.new(setting) }))
-  @patch.add(:stock(setting.effect()))
+  recipe = made_up_recipe(edit @rng, kind)
+  expect @model.apply(:add(Probe { ..Probe.clean(0), effect: PlainEffect.new(recipe) }))
+  @patch.add(:stock(recipe.effect()))
 }
 
 fn Twins.connect(edit self, from: Node, to: Node) {

@@ -1,5 +1,5 @@
 import random
-import ./plain_effects { PlainEffect, made_up_ceiling, made_up_setting, made_up_sound }
+import ./plain_effects { PlainEffect, made_up_ceiling, made_up_recipe, made_up_sound }
 
 fn through(take effect: Effect, blocks: [List<Sample>]) -> List<Sample> {
   var running = take effect, heard = List<Sample>()
@@ -48,8 +48,8 @@ test "a filter stays in range when it's thrown from one extreme to the other" (s
 test "each effect gives its plain version's samples" (seed: u64) {
   var rng = random.new(seed)
   for kind in 0..4 {
-    setting = made_up_setting(edit rng, kind)
-    var effect = setting.effect(), plain = PlainEffect.new(setting)
+    recipe = made_up_recipe(edit rng, kind)
+    var effect = recipe.effect(), plain = PlainEffect.new(recipe)
     for _ in 0..8 {
       var heard = made_up_sound(edit rng, if rng.below(2) == 0 { 64 } else { rng.below(150) })
       var expected = copy heard
@@ -79,8 +79,8 @@ expect after_lowering(1000, [800, 4000, 800, 800]) == [400, 1000, 200, 200]
 
 test "a limiter gives its plain version's samples as its ceiling moves" (seed: u64) {
   var rng = random.new(seed)
-  setting = made_up_setting(edit rng, 3)
-  var effect = setting.effect(), plain = PlainEffect.new(setting)
+  recipe = made_up_recipe(edit rng, 3)
+  var effect = recipe.effect(), plain = PlainEffect.new(recipe)
   for _ in 0..12 {
     var heard = made_up_sound(edit rng, rng.below(4 << rng.below(7)))
     var expected = copy heard
@@ -129,9 +129,9 @@ test "chains that run side by side give their plain versions' samples" (seed: u6
   var chains = List.filled_by(1 + rng.below(max_chains), _ => List<PlainEffect>())
   for edit chain in chains {
     for _ in 0..rng.below(5) {
-      setting = made_up_setting(edit rng, rng.below(4))
-      seats.push(setting.effect())
-      chain.push(PlainEffect.new(setting))
+      recipe = made_up_recipe(edit rng, rng.below(4))
+      seats.push(recipe.effect())
+      chain.push(PlainEffect.new(recipe))
     }
 
     ends.push(seats.size)

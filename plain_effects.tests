@@ -4,9 +4,10 @@ import random
 import ./effects { Effect, Fraction, unity }
 import ./tile { Sample }
 
-pub type Setting = gain(i32) | low_pass(Fraction) | echo(Size, Fraction) | limiter(Sample, Size)
+// A kind of effect and its arguments, from which either version can be made.
+pub type Recipe = gain(i32) | low_pass(Fraction) | echo(Size, Fraction) | limiter(Sample, Size)
 
-pub fn Setting.effect(self) -> Effect {
+pub fn Recipe.effect(self) -> Effect {
   match self {
     :gain(level) => effects.gain(level)
     :low_pass(speed) => effects.low_pass(speed)
@@ -16,7 +17,7 @@ pub fn Setting.effect(self) -> Effect {
 }
 
 pub data PlainEffect {
-  setting: Setting,
+  recipe: Recipe,
   ring: List<Sample>,
   at: Size = 0,
   output: Int = 0,
@@ -25,17 +26,17 @@ pub data PlainEffect {
   peak_last_lap: Int = 0,
 }
 
-pub fn PlainEffect.new(setting: Setting) -> PlainEffect {
-  size = match setting {
+pub fn PlainEffect.new(recipe: Recipe) -> PlainEffect {
+  size = match recipe {
     :gain(_) | :low_pass(_) => 1
     :echo(frames, _) | :limiter(_, frames) => frames
   }
 
-  PlainEffect { setting, ring: List.filled(size, 0) }
+  PlainEffect { recipe, ring: List.filled(size, 0) }
 }
 
 pub fn PlainEffect.latency(self) -> Size {
-  if @setting is :limiter(_, lookahead) { lookahead } else { 0 }
+  if @recipe is :limiter(_, lookahead) { lookahead } else { 0 }
 }
 
 pub fn PlainEffect.process(edit self, edit samples: [Sample]) {
@@ -43,7 +44,7 @@ pub fn PlainEffect.process(edit self, edit samples: [Sample]) {
 }
 
 fn PlainEffect.next(edit self, sample: Sample) -> Sample {
-  match @setting {
+  match @recipe {
     :gain(level) => clip(Int(sample) * Int(level) / unity)
     :low_pass(speed) => {
       @output += (Int(sample) - (@output >> 16)) * speed
@@ -70,16 +71,16 @@ fn PlainEffect.next(edit self, sample: Sample) -> Sample {
 
 // Returns false if it isn't a gain.
 pub fn PlainEffect.set_level(edit self, level: i32) -> Bool {
-  if @setting is not :gain(_) { return false }
-  @setting = :gain(level)
+  if @recipe is not :gain(_) { return false }
+  @recipe = :gain(level)
   true
 }
 
 // Returns false if it isn't a limiter, or the ceiling is negative.
 pub fn PlainEffect.set_ceiling(edit self, ceiling: Sample) -> Bool {
-  :limiter(before, lookahead) = @setting else return false
+  :limiter(before, lookahead) = @recipe else return false
   if ceiling < 0 { return false }
-  @setting = :limiter(ceiling, lookahead)
+  @recipe = :limiter(ceiling, lookahead)
   if @peak_last_lap <= before {
     @peak_last_lap = @ring[@at..].map(sample => Int(sample).abs()).max() else 0
   }
@@ -111,7 +112,7 @@ fn up_to(edit rng: random.Rng, most: Int) -> Int {
   if rng.below(2) == 0 { edge } else { rng.below(most + 1) }
 }
 
-pub fn made_up_setting(edit rng: random.Rng, kind: Int) -> Setting {
+pub fn made_up_recipe(edit rng: random.Rng, kind: Int) -> Recipe {
   frames = 1 + up_to(edit rng, 16 << rng.below(5))
   match kind {
     0 => :gain(made_up_level(edit rng))
