@@ -3,6 +3,7 @@
 import cores
 import random
 import tasks
+import ./effects { Effect, unity }
 import ./failures { CannotSave, Unplugged }
 import ./journal {
   Journal, Notes, Studio, clean_up, commit_each, expect_as_model, patch_from, play_block,
@@ -12,6 +13,7 @@ import ./model { Edit }
 import ./probe { Probe }
 import ./rewire { Engine, Format, Node, Patch, Retired, Sample, run_audio, run_cleanup, run_helper }
 import ./sessions
+import ./tracks { listen, steady, track }
 
 test "the audio plays on while the cleanup thread is held up, and the editor waits" {
   versions = shrinking_session()
@@ -121,18 +123,99 @@ fn clean_up_despite_failures(unsaved: u64) {
   expect run_cleanup(Studio, (take gone) => panic("{gone.node} was left behind"))
 }
 
+// These three are on one track, whose processor is a gain.
+locked port Booth = Engine<Effect>
+
+const fader = Node.processor(0)
+
+test "a version that's still waiting when the audio stops makes none of its settings" {
+  var levels = Map<Node, i32>()
+  with Booth = Engine.new(track(effects.gain(unity))) {
+    run_audio(Booth, render => {
+      expect listen(render, steady(100)) == (1, 100)
+      rewire.run_editor(Booth, (edit patch) => {
+        patch.set_level(fader, 0)
+        _ = patch.add(effects.gain(unity / 2))
+        expect rewire.commit(Booth, edit patch) == 2
+      })
+    })
+
+    expect run_cleanup(Booth, (take gone) => {
+      expect not levels.has(gone.node)
+      if gone.processor is :gain(level) { levels[gone.node] = level }
+    })
+  }
+
+  expect levels == Map.of_pairs([(fader, i32(unity)), (:processor(1), unity / 2)])
+}
+
+test "a cleanup whose last save is cut short hasn't finished, and leaves nothing for the next" {
+  with Booth = Engine.new(track(effects.gain(unity))) {
+    expect cores.each(3, core => match core {
+      0 => run_audio(Booth, _ => { expect tasks.sleep(1h) is :canceled })
+      1 => fail Unplugged {}
+      else => {
+        var cut_short = List<Node>()
+        expect not run_cleanup(Booth, (take gone) => if tasks.sleep(6s) is not :woke {
+          cut_short.push(gone.node)
+          fail CannotSave { node: gone.node }
+        })
+
+        expect cut_short == [fader]
+      }
+    }) fails Unplugged {}
+
+    expect tasks.uncanceled(forever, () => {
+      run_cleanup(Booth, (take gone) => panic("{gone.node} was handed over twice"))
+    })
+  }
+}
+
+// The first commit is adopted at 100 ms, and its save runs from then until 3,100 ms.
+test "a slow save lets one more commit through, and holds up the next but not the audio" {
+  var first = track(effects.gain(unity))
+  spare = first.add(effects.gain(unity))
+  start = Clock.monotonic()
+  with Booth = Engine.new(first) {
+    cores.each(3, core => match core {
+      0 => {
+        heard = run_audio(Booth, render => List.filled_by(40, _ => {
+          (_, level) = listen(render, steady(100))
+          _ = tasks.sleep(100ms)
+          level
+        }))
+
+        expect heard == List<Sample>.filled(2, 100) + List.filled(30, 50) + List.filled(8, 0)
+      }
+      1 => rewire.run_editor(Booth, (edit patch) => {
+        _ = tasks.sleep(50ms)
+        patch.remove(spare)
+        expect rewire.commit(Booth, edit patch) == 2
+        patch.set_level(fader, unity / 2)
+        expect rewire.commit(Booth, edit patch) == 3
+        patch.set_level(fader, 0)
+        expect rewire.commit(Booth, edit patch) == 4
+        expect Clock.monotonic() - start == 3100ms
+      })
+      else => {
+        expect run_cleanup(Booth, (take gone) => if gone.node == spare { _ = tasks.sleep(3s) })
+      }
+    })
+  }
+}
+
 // The rest of these tests are on a desk whose 16 inputs each feed their own recorder.
 locked port Desk = Engine<Probe>
 
-const tracks = 16
+const track_count = 16
 
-fn recorder(track: Size) -> Node { :processor(track) }
-fn all_recorders() -> Set<Node> { Set.of(List.filled_by(tracks, recorder)) }
+fn recorder(number: Size) -> Node { :processor(number) }
+fn all_recorders() -> Set<Node> { Set.of(List.filled_by(track_count, recorder)) }
 
 fn recording_desk() -> Engine<Probe> {
-  var patch = Patch<Probe>.new(Format { inputs: tracks, outputs: 0, max_frames: 1 })
-  for track in 0..tracks {
-    expect patch.connect(:input(track), patch.add(Probe.clean(0))) succeeds
+  var patch = Patch<Probe>.new(Format { inputs: track_count, outputs: 0, max_frames: 1 })
+  for number in 0..track_count {
+    expect patch.connect(:input(number), patch.add(Probe.clean(0))) succeeds
   }
 
   Engine.new(patch)
@@ -161,7 +244,7 @@ fn protected_cleanup(save_time: Duration) -> Bool fails CannotSave {
 fn play_until_canceled(overrun: Duration) {
   run_audio(Desk, render => {
     var output = List<Sample>()
-    input = List<Sample>.filled(tracks, 1)
+    input = List<Sample>.filled(track_count, 1)
     while tasks.sleep(100ms) is :woke { _ = render(1, input, edit output) }
     tasks.uncanceled(overrun, () => {
       while tasks.sleep(100ms) is :woke { _ = render(1, input, edit output) }
@@ -202,7 +285,7 @@ test "a cleanup that runs out of time says so, and leaves the rest for a protect
     first = Shelf.all()
     expect first.saved.size == 12 and first.handed_over.size == 13
     expect protected_cleanup(400ms)
-    expect Shelf.all().handed_over == all_recorders() and Shelf.all().saved.size == tracks - 1
+    expect Shelf.all().handed_over == all_recorders() and Shelf.all().saved.size == track_count - 1
   }
 }
 
@@ -211,8 +294,8 @@ fn keep_removing(seed: u64) {
   var rng = random.new(seed), next = 0
   rewire.run_editor(
     Desk,
-    (edit patch) => while next < tracks {
-      for _ in 0..min(rng.below(7), tracks - next) {
+    (edit patch) => while next < track_count {
+      for _ in 0..min(rng.below(7), track_count - next) {
         expect patch.remove(recorder(next)) succeeds
         next += 1
       }
@@ -251,13 +334,13 @@ test "whenever time runs out, only the save that's under way is lost" (seed: u64
 
     expect protected_cleanup(1m)
     expect Shelf.all().handed_over == all_recorders()
-    expect Shelf.all().saved.size >= tracks - 1 - deadlines.size
+    expect Shelf.all().saved.size >= track_count - 1 - deadlines.size
   }
 }
 
-fn remove_and_commit(track: Size) -> Size? {
+fn remove_and_commit(number: Size) -> Size? {
   rewire.run_editor(Desk, (edit patch) => {
-    expect patch.remove(recorder(track)) succeeds
+    expect patch.remove(recorder(number)) succeeds
     rewire.commit(Desk, edit patch)
   })
 }
@@ -277,7 +360,7 @@ fn play_four_blocks() -> List<Size> {
   run_audio(
     Desk,
     render => while versions.size < 4 and tasks.sleep(2s) is :woke {
-      versions.push(render(1, List<Sample>.filled(tracks, 1), edit output).version)
+      versions.push(render(1, List<Sample>.filled(track_count, 1), edit output).version)
     },
   )
 
@@ -311,6 +394,6 @@ test "a save that failed in good time is still reported by a cleanup that then r
     })
 
     expect Shelf.all().saved.size == 12
-    expect protected_cleanup(400ms) and Shelf.all().saved.size == tracks - 2
+    expect protected_cleanup(400ms) and Shelf.all().saved.size == track_count - 2
   }
 }

@@ -17,7 +17,7 @@ import ./rewire {
   run_helper,
 }
 import ./sessions { studio }
-import ./tracks { listen }
+import ./tracks { listen, steady, track }
 
 test "the audio plays on while the editor is busy, and its end cancels the editor" {
   versions = shrinking_session()
@@ -364,6 +364,23 @@ test "an output's latency is the last block's, while a commit waits and after th
 
     expect retired_from_desk() == [:processor(0)]
     expect rewire.output_latency(Desk, 0) == 5
+  }
+}
+
+test "an output's latency is version 1's until the first block, even if that plays version 2" {
+  with Desk = Engine.new(track(effects.limiter(1000, 4))) {
+    run_editor(Desk, (edit patch) => {
+      patch.pin(:output(0), 6)
+      expect commit(Desk, edit patch) == 2
+    })
+
+    rewire.run_audio(Desk, render => {
+      var output = steady(99)
+      expect rewire.output_latency(Desk, 0) == 4
+      expect render(8, steady(100), edit output).version == 2
+      expect output == [0, 0, 0, 0, 0, 0, 100, 100]
+      expect rewire.output_latency(Desk, 0) == 6
+    })
   }
 }
 

@@ -95,6 +95,16 @@ test "a ceiling that's lowered and put back before a commit isn't heard" {
   expect commit_and_mix(edit player, edit patch, steady(2000)) == steady(2000)
 }
 
+test "a ceiling of 0 turns a limiter down even in silence, and it recovers at its usual speed" {
+  var patch = track(effects.limiter(1_000_000, 4)), player = Player.new(edit patch)
+  patch.set_ceiling(limiter, 0)
+  expect commit_and_mix(edit player, edit patch, steady(0)) == steady(0)
+
+  patch.set_ceiling(limiter, 1_000_000)
+  expect commit_and_mix(edit player, edit patch, steady(65_536)) == [0, 0, 0, 0, 40, 48, 56, 64]
+  expect mix_down(edit player, steady(65_536)) == [72, 80, 88, 96, 104, 112, 120, 128]
+}
+
 fn refusals(edit patch: Patch<Effect>, node: Node) -> List<WiringError> {
   var reasons = List<WiringError>()
   patch.set_level(node, 0) catch e { reasons.push(e) }
@@ -127,6 +137,15 @@ test "a setting that's refused says why, and isn't heard" {
 
   expect commit_and_mix(edit player, edit patch, steady(100))
     == [400, 400, 400, 400, 500, 500, 500, 500]
+}
+
+test "a ceiling is only refused as negative if the node is a limiter" {
+  var patch = track(effects.gain(unity))
+  side_limiter = patch.add(effects.limiter(1000, 4))
+  expect patch.set_ceiling(fader, -1) fails :not_a_limiter(:processor(0))
+  expect patch.set_ceiling(:input(0), -1) fails :not_a_limiter(:input(0))
+  expect patch.set_ceiling(:processor(9), -1) fails :no_such_node(:processor(9))
+  expect patch.set_ceiling(side_limiter, -1) fails :negative_ceiling(-1)
 }
 
 expect "{WiringError.not_a_gain(:input(0))}".ends_with("so it has no level to set")
