@@ -45,7 +45,7 @@ pub fn Bank.new<P: Owned>(
 
   Bank {
     rack: if kept.rack {
-      Rack { layout: RackLayout { weight: :stock }, seats: [] }
+      Rack { layout: RackLayout { mode: :side_by_side }, seats: [] }
     } else {
       new_rack(layout.rack, edit added)
     },
@@ -189,10 +189,10 @@ pub simd fn Bank.run<P: Processor>(
   claim never frees
 
   simd512.enable()
-  if @rack.layout.weight is not :stock { @process_whole_block(frames, edit bench.tiles) }
+  if @rack.layout.mode is not :side_by_side { @process_whole_block(frames, edit bench.tiles) }
   for start in 0..frames by tile_size {
     count: Count = min(tile_size, frames - start)
-    if @rack.layout.weight is :stock {
+    if @rack.layout.mode is :side_by_side {
       @gather(frames, input, start, count, edit bench.tiles)
       effects.run_chains(
         edit @rack.seats,
@@ -228,7 +228,7 @@ inline fn Bank.process_whole_block<P: Processor>(edit self, frames: Size, edit t
   for strip, end in @rack.layout.ends {
     edit samples = @buffer.chunk(strip, frames)
     for at in first..end {
-      if @rack.layout.are_stock[at] {
+      if @rack.layout.are_lent[at] {
         effects.run_lent_effect(edit @rack.seats[at], edit samples)
       } else {
         edit processor = @rack.seats[at] else panic("a running bank has all of its processors")

@@ -7,25 +7,26 @@
 part proofs/layout
 
 import ./alignment { Link }
+import ./modes { Mode }
 import ./outlet { first_of }
 import ./ring
 import ./strips { Strip, Strips, has_no_repeats }
 import ./tile { Chain, max_chains, tile_size }
 import ./wiring {
-  Label, Slot, Weight, Wiring, arrival_is_slowest_wire, arrivals_keep_pins, height_of, label_of,
-  node_in, sources_of, targets_of,
+  Label, Slot, Wiring, arrival_is_slowest_wire, arrivals_keep_pins, height_of, label_of, node_in,
+  sources_of, targets_of,
 }
 
 // An index in one of a bank's lists.
 pub data Place { bank: Size, index: Size }
 
 pub data RackLayout {
-  weight: Weight,
+  mode: Mode,
   // The numbers of the first strip's processors, then the second's, and so on.
   processors: List<Size> = [],
+  // For each of those, whether a stock effect that it lends is run in its place.
+  are_lent: List<Bool> = [],
   ends: List<Size> = [],
-  // Which of them have a stock effect run in their place. It's empty in a stock rack, where all do.
-  are_stock: List<Bool> = [],
 }
 
 // An output's wire to the device counts as leading to that output.
@@ -61,7 +62,8 @@ pub data Layout {
   latency: Size = 0,
   // The strips that it was made from, where each of them went, and how late the signal enters each.
   // The groups' arrivals come after the strips'.
-  strips: ProofOnly<Strips> = proof_only(Strips { strips: [], processors: [], strip_at: [] }),
+  strips: ProofOnly<Strips> =
+    proof_only(Strips { strips: [], processors: [], are_lent: [], strip_at: [] }),
   places: ProofOnly<List<Place>> = proof_only([]),
   arrivals: ProofOnly<List<Size>> = proof_only([]),
 }
@@ -214,13 +216,12 @@ fn links_between(wiring: Wiring, all: Strips) -> List<Link> {
   links
 }
 
-// Stock effects run best side by side. Other light processors only share a bank when that leaves
-// plenty for the threads to share.
-fn bank_size(weight: Weight, strips_in_rank: Size) -> Size {
-  match weight {
-    :stock => max_chains
-    :light => (strips_in_rank / 32).clamp(1, 8)
-    :heavy => 1
+// Batched strips only share a bank when that leaves plenty for the threads to share.
+fn bank_size(mode: Mode, strips_in_rank: Size) -> Size {
+  match mode {
+    :side_by_side => max_chains
+    :batched => (strips_in_rank / 32).clamp(1, 8)
+    :alone => 1
   }
 }
 
@@ -242,7 +243,7 @@ fn add_banks(edit banks: List<BankLayout>, wiring: Wiring, all: Strips) -> List<
     if first == rank_end {
       rest = all.strips[first..]
       in_rank = rest.find_where(strip => strip.rank() != rest[0].rank()) else rest.size
-      (rank_end, size) = (first + in_rank, bank_size(rest[0].weight, in_rank))
+      (rank_end, size) = (first + in_rank, bank_size(rest[0].mode, in_rank))
     }
 
     end = min(first + size, rank_end)
@@ -272,7 +273,7 @@ fn bank_of(wiring: Wiring, all: Strips, first: Size, end: Size) -> BankLayout {
     result.rack.processors.has(number) == any at in first..end { all.processors_of(at).has(number) }
   }
 
-  var bank = BankLayout { rack: RackLayout { weight: all.strips[first].weight } }
+  var bank = BankLayout { rack: RackLayout { mode: all.strips[first].mode } }
   for index, strip in all.strips[first..end] {
     invariant bank.is_unwired() and bank.rack.ends.size == index and bank.outlet.tails.size == index
     invariant bank.rack.processors.size == first_of(bank.rack.ends, index)
@@ -285,16 +286,13 @@ fn bank_of(wiring: Wiring, all: Strips, first: Size, end: Size) -> BankLayout {
 
     prove all.processors_of(first + index) == all.processors[strip.first..strip.end]
     bank.rack.processors.extend(all.processors[strip.first..strip.end])
+    bank.rack.are_lent.extend(all.are_lent[strip.first..strip.end])
     bank.rack.ends.push(bank.rack.processors.size)
     if wiring.socket(strip.head).node is :input(channel) { bank.routes.channels.push(channel) }
     bank.outlet.tails.push(Tail {
       node: label_of(wiring.socket(strip.tail).node),
       capacity: ring.capacity_for(0),
     })
-  }
-
-  if bank.rack.weight is not :stock {
-    bank.rack.are_stock = bank.rack.processors.map(number => wiring.is_stock(number))
   }
 
   bank
@@ -429,7 +427,7 @@ fn send_of(bundle: [Wire]) -> SendLayout {
 // How many strips need a buffer for a whole block. Stock effects only need a tile at a time, but
 // the device's input may have to be copied for another thread.
 pub fn BankLayout.buffered_strips(self) -> Size {
-  if @rack.weight is :stock { @routes.channels.size } else { @rack.ends.size }
+  if @rack.mode is :side_by_side { @routes.channels.size } else { @rack.ends.size }
 }
 
 // The rest of this file defines the words that the claims use.

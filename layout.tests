@@ -22,7 +22,7 @@ test "a plain chain is one strip" {
   layout = lay_out(wiring)
   expect layout.latency == 12
   expect layout.banks.map(bank => bank.rack)
-    == [RackLayout { weight: :light, processors: [1, 0], ends: [2], are_stock: [false, false] }]
+    == [RackLayout { mode: :batched, processors: [1, 0], ends: [2], are_lent: [false, false] }]
   expect layout.banks[0].routes == Routes { channels: [0], destinations: [none] }
 }
 

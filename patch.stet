@@ -3,11 +3,12 @@
 import tasks { Notify }
 import ./handover
 import ./layout { BankLayout, Layout }
+import ./modes { Profile }
 import ./plan { Format, Plan }
 import ./processor { Processor }
 import ./knobs { Knob, Setting }
 import ./tile { Sample }
-import ./wiring { Node, Weight, Wiring, WiringError }
+import ./wiring { Node, Wiring, WiringError }
 
 // A graph that's being edited. No edit is heard until the patch is committed.
 pub unique type Patch<P: Owned> {
@@ -94,14 +95,13 @@ pub fn Patch.add<P: Processor>(edit self, take processor: P) -> Node uses nothin
 
   var newcomer = take processor
   latency = newcomer.latency()
-  (weight, knob) = inspect(edit newcomer, latency)
-  node = @wiring.add(latency, weight, knob)
+  node = @wiring.add(latency, inspect(edit newcomer, latency))
   if node is :processor(number) { @added[number] = newcomer }
   node
 }
 
-// It's stock if what it lends could stand in for its `process`, and then has that effect's knob.
-fn inspect<P: Processor>(edit processor: P, latency: Size) -> (Weight, Knob?) {
+// It's lent if what it lends could stand in for its `process`, and then has that effect's knob.
+fn inspect<P: Processor>(edit processor: P, latency: Size) -> Profile {
   var loans = 0, is_as_late = false, knob: Knob? = none
   processor.lend_stock_effect((edit effect) => {
     loans += 1
@@ -109,8 +109,8 @@ fn inspect<P: Processor>(edit processor: P, latency: Size) -> (Weight, Knob?) {
     knob = effect.knob()
   })
 
-  if loans == 1 and is_as_late { return (:stock, knob) }
-  (if processor.is_heavy() { :heavy } else { :light }, none)
+  if loans == 1 and is_as_late { return Profile { is_lent: true, knob } }
+  Profile { is_heavy: processor.is_heavy() }
 }
 
 // Removes a processor, its pin and its wires. It's retired once the next version has been adopted.

@@ -49,7 +49,6 @@ pub type Plan<P: Owned> {
   outputs: List<Place> = [],
   // For each bank, how many sends lead to it.
   feed_counts: List<Size> = [],
-  is_heavy: List<Bool> = [],
   // The rest is the progress of the current block.
   pub readonly frames: Size = 0,
   feeds_missing: List<Size> = [],
@@ -184,11 +183,10 @@ pub fn Plan.new<P: Owned>(
     settings: with_seats(settings, layout),
     banks,
     front_banks: layout.banks.count(
-      outline => outline.rack.weight is :stock and not outline.routes.channels.is_empty()
+      outline => outline.rack.mode is :side_by_side and not outline.routes.channels.is_empty()
     ),
     outputs,
     feed_counts: layout.banks.map(outline => outline.routes.sources.size),
-    is_heavy: layout.banks.map(outline => outline.rack.weight is :heavy),
     feeds_missing: List.filled(layout.banks.size, 0),
     ready: List.filled(layout.banks.size, 0),
   }
@@ -321,7 +319,7 @@ pub fn Plan.read_output(self, edit output: [Sample]) {
 
 fn Plan.mark_ready(edit self, bank: Size) {
   @ready[@ready_count] = bank
-  if @is_heavy[bank] {
+  if bank_in(@banks[bank]).rack.layout.mode is :alone {
     @ready.swap(@heavy_ready_count, @ready_count)
     @heavy_ready_count += 1
   }

@@ -3,9 +3,9 @@
 
 part proofs/strips
 
+import ./modes { Mode, mode_for }
 import ./wiring {
-  Slot, Weight, Wiring, arrival_is_slowest_wire, height_of, latency_in, node_in, sources_of,
-  targets_of,
+  Slot, Wiring, arrival_is_slowest_wire, height_of, latency_in, node_in, sources_of, targets_of,
 }
 
 pub data Strip {
@@ -17,20 +17,26 @@ pub data Strip {
   end: Size,
   latency: Size,
   is_input: Bool,
-  // That of its heaviest node.
-  weight: Weight,
+  mode: Mode,
   // The most strips that a signal passes through on its way here.
   depth: Size = 0,
 }
 
-// Strips of the same rank are alike, and don't feed each other. Every wire leads to a higher rank.
-pub fn Strip.rank(self) -> Size { 6 * @depth + 3 * Int(not @is_input) + Int(@weight) }
+// Strips of the same rank are alike, and don't feed each other. Ranks go by depth, so every wire
+// leads to a higher one. At each depth the inputs come before the rest, and each of those two tiers
+// has a rank for every mode.
+pub fn Strip.rank(self) -> Size {
+  tier = 2 * @depth + Int(not @is_input)
+  tier * Mode.all.size + @mode.order
+}
 
 pub data Strips {
   // These are in order of rank. An edit seldom changes the order of the others.
   strips: List<Strip>,
   // The numbers of each strip's processors, in the order that they run.
   processors: List<Size>,
+  // For each of those, whether it's lent.
+  are_lent: List<Bool>,
   // For each slot that has a head, which strip it begins.
   strip_at: List<Size>,
 }
@@ -45,8 +51,9 @@ pub fn cut(wiring: Wiring) -> Strips {
   }
 
   slots = wiring.sockets.size
-  var all = Strips { strips: [], processors: [], strip_at: List.filled(slots, 0) }
+  var all = Strips { strips: [], processors: [], are_lent: [], strip_at: List.filled(slots, 0) }
   all.processors.reserve(slots)
+  all.are_lent.reserve(slots)
   for slot, plugged in wiring.sockets {
     invariant every strip in all.strips {
       strip.is_run_of(wiring, all.processors) and strip.head < slot
@@ -59,7 +66,7 @@ pub fn cut(wiring: Wiring) -> Strips {
     }
 
     if plugged is not none and is_head(wiring, slot) {
-      all.strips.push(follow(wiring, slot, edit all.processors))
+      all.strips.push(follow(wiring, slot, edit all.processors, edit all.are_lent))
     }
   }
 
@@ -78,7 +85,12 @@ fn is_head(wiring: Wiring, slot: Slot) -> Bool {
   wiring.socket(source).targets.size != 1 or wiring.pins.has(slot)
 }
 
-fn follow(wiring: Wiring, head: Slot, edit processors: List<Size>) -> Strip {
+fn follow(
+  wiring: Wiring,
+  head: Slot,
+  edit processors: List<Size>,
+  edit are_lent: List<Bool>,
+) -> Strip {
   proved require previous(wiring, head) is none
 
   claim result.head == head and result.is_run_of(wiring, processors)
@@ -86,7 +98,7 @@ fn follow(wiring: Wiring, head: Slot, edit processors: List<Size>) -> Strip {
 
   spec before = processors
   first = processors.size
-  var tail = head, latency: Size = 0, weight = Weight.stock
+  var tail = head, latency: Size = 0, are_all_lent = true, is_any_heavy = false
   loop {
     invariant head_of(wiring, tail) == head
     invariant if previous(wiring, tail) is some(source) {
@@ -96,9 +108,14 @@ fn follow(wiring: Wiring, head: Slot, edit processors: List<Size>) -> Strip {
     }
 
     socket = wiring.socket(tail)
-    if socket.node is :processor(number) { processors.push(number) }
+    if socket.node is :processor(number) {
+      processors.push(number)
+      are_lent.push(socket.profile.is_lent)
+      are_all_lent = are_all_lent and socket.profile.is_lent
+      is_any_heavy = is_any_heavy or socket.profile.is_heavy
+    }
+
     latency += socket.latency
-    if Int(socket.weight) > Int(weight) { weight = socket.weight }
 
     [next] = socket.targets else break
     if wiring.socket(next).sources.size != 1 or wiring.pins.has(next) { break }
@@ -106,7 +123,8 @@ fn follow(wiring: Wiring, head: Slot, edit processors: List<Size>) -> Strip {
   }
 
   is_input = wiring.socket(head).node is :input(_)
-  Strip { head, tail, first, end: processors.size, latency, is_input, weight }
+  mode = mode_for(are_all_lent, is_any_heavy)
+  Strip { head, tail, first, end: processors.size, latency, is_input, mode }
 }
 
 fn Strips.number_heads(edit self) {

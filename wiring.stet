@@ -4,6 +4,7 @@
 part timing, timetables, proofs/timing
 
 import ./knobs { Knob }
+import ./modes { Profile }
 import ./tile { Sample }
 
 // One end of a wire. Inputs and outputs are the device's channels, counted from 0. A processor gets
@@ -64,14 +65,11 @@ pub fn label_of(node: Node) -> Label {
 // Where a node is among the sockets. It stays there until it's removed.
 pub type Slot = Size
 
-// What it takes to run a node, from the least to the most. An input or an output counts as stock.
-pub type Weight = stock | light | heavy
-
 pub data Socket {
   node: Node,
   latency: Size = 0,
-  weight: Weight = :stock,
-  knob: Knob? = none,
+  // This only matters for a processor.
+  profile: Profile = Profile {},
   sources: List<Slot> = [],
   targets: List<Slot> = [],
 }
@@ -218,7 +216,7 @@ pub spec fn Wiring.latency_of(self, node: Node) -> Size? {
 
 pub spec fn Wiring.knob_of(self, node: Node) -> Knob? {
   slot = @slots.get(label_of(node)) else return none
-  if @sockets.get(slot) is some(some(socket)) { socket.knob } else { none }
+  if @sockets.get(slot) is some(some(socket)) { socket.profile.knob } else { none }
 }
 
 pub spec fn Wiring.has_nodes_of(self, other: Wiring) -> Bool {
@@ -290,16 +288,16 @@ pub fn Wiring.new(inputs: Size, outputs: Size) -> Wiring {
   wiring
 }
 
-pub fn Wiring.add(edit self, latency: Size, weight: Weight = :light, knob: Knob? = none) -> Node {
+pub fn Wiring.add(edit self, latency: Size, profile: Profile = Profile {}) -> Node {
   claim result == :processor(old @processors_added)
     and @processors_added == old @processors_added + 1
   claim every node: Node { @has(node) == (node == result or (old self).has(node)) }
   claim @latency_of(result) == latency and @has_wires_without(old self, result)
-  claim @knob_of(result) == knob
+  claim @knob_of(result) == profile.knob
 
   node = Node.processor(@processors_added)
   @processors_added += 1
-  @plug_in(node, latency, weight, knob)
+  @plug_in(node, latency, profile)
   node
 }
 
@@ -442,10 +440,8 @@ pub fn Wiring.unpin(edit self, node: Node) fails WiringError {
   @pins.swap_remove(slot)
 }
 
-pub fn Wiring.knob_at(self, node: Node) -> Knob? fails WiringError { @socket(@slot_of(node)).knob }
-
-pub fn Wiring.is_stock(self, processor: Size) -> Bool {
-  @socket(@slots[label_of(:processor(processor))]).weight is :stock
+pub fn Wiring.knob_at(self, node: Node) -> Knob? fails WiringError {
+  @socket(@slot_of(node)).profile.knob
 }
 
 pub inline fn Wiring.socket(self, slot: Slot) -> read Socket { socket_in(@sockets, slot) }
@@ -460,20 +456,14 @@ fn Wiring.slot_of(self, node: Node) -> Slot fails WiringError {
   @slots.get(label_of(node)) else fail :no_such_node(node)
 }
 
-fn Wiring.plug_in(
-  edit self,
-  node: Node,
-  latency: Size = 0,
-  weight: Weight = :stock,
-  knob: Knob? = none,
-) {
+fn Wiring.plug_in(edit self, node: Node, latency: Size = 0, profile: Profile = Profile {}) {
   proved require not @has(node) and not (node is :processor(n) and n >= @processors_added)
   proved require node is :processor(_) or (latency == 0 and @pins.is_empty())
 
   claim @processors_added == old @processors_added
   claim every other: Node { @has(other) == (other == node or (old self).has(other)) }
 
-  socket = Socket { node, latency, weight, knob }
+  socket = Socket { node, latency, profile }
   slot = @free_slots.pop() else @sockets.size
   @slots[label_of(node)] = slot
   if slot == @sockets.size {
