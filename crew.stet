@@ -117,7 +117,7 @@ pub fn Crew.take_turn<P: Owned>(edit self, edit plan: Plan<P>, edit hand: Hand<P
   // The worker serves itself first, so others are only woken for what's left over.
   if plan.unfinished > 0 { @lend(edit plan, edit hand) }
   if hand.count > 0 {
-    wake = [@call_for(plan.ready_count), @call_for(plan.ready_count)]
+    wake = [@call_for(plan.ready_count()), @call_for(plan.ready_count())]
     return Turn { step: :run(plan.frames), wake }
   }
 
@@ -146,37 +146,18 @@ fn Crew.take_back<P: Owned>(edit self, edit plan: Plan<P>, edit hand: Hand<P>) {
   (hand.count, hand.is_copying) = (0, false)
 }
 
+// Gives a worker the first of these kinds of work that there is for it.
 fn Crew.lend<P: Owned>(edit self, edit plan: Plan<P>, edit hand: Hand<P>) {
-  if hand.worker == lead { @lend_for_copying(edit plan, edit hand) }
-  if hand.count > 0 { return }
-
-  // It takes half of an even share, so that the turns get shorter toward the end, and the workers
-  // finish together.
-  light_count = plan.ready_count - plan.heavy_ready_count
-  for _ in 0..min(light_count.ceil_div(2 * @size), max_loans) {
-    number = plan.take_ready() else panic("that many are ready")
-    hand.borrow(edit plan, number)
-  }
-
-  if hand.count > 0 { return }
-  if hand.worker < @dealt_to {
-    @lend_front_banks(edit plan, edit hand, hand.worker, max_loans)
-  }
-
-  // A helper may be slow to wake, or may have left, so a worker with nothing to do takes one of
-  // its.
-  for owner in 1..@dealt_to {
-    if hand.count > 0 or @copies_waiting == 0 { break }
-    @lend_front_banks(edit plan, edit hand, owner, 1)
-  }
-
-  // A heavy bank is lent alone. It comes last, so that no light one waits behind it while other
-  // workers could be running the heavy banks which that feeds.
-  if hand.count == 0 and plan.take_ready() is some(number) { hand.borrow(edit plan, number) }
+  @lend_for_copying(edit plan, edit hand)
+  if hand.count == 0 { @lend_light_banks(edit plan, edit hand) }
+  if hand.count == 0 { @lend_own_front_banks(edit plan, edit hand) }
+  if hand.count == 0 { @lend_spare_front_bank(edit plan, edit hand) }
+  if hand.count == 0 { lend_heavy_bank(edit plan, edit hand) }
 }
 
+// This comes first, since the helpers can't start their front banks until the lead has done it.
 fn Crew.lend_for_copying<P: Owned>(edit self, edit plan: Plan<P>, edit hand: Hand<P>) {
-  if @dealt_to == 1 { return }
+  if hand.worker != lead or @dealt_to == 1 { return }
 
   // The first turn only copies one for each helper, so that they can get going.
   end = min(plan.front_banks, if @next_to_copy == 0 { @dealt_to } else { plan.front_banks })
@@ -186,6 +167,36 @@ fn Crew.lend_for_copying<P: Owned>(edit self, edit plan: Plan<P>, edit hand: Han
   }
 
   hand.is_copying = hand.count > 0
+}
+
+// A worker takes half of an even share, so that the turns get shorter toward the end, and the
+// workers finish together.
+fn Crew.lend_light_banks<P: Owned>(self, edit plan: Plan<P>, edit hand: Hand<P>) {
+  for _ in 0..min(plan.light_ready.count.ceil_div(2 * @size), max_loans) {
+    number = plan.take_light() else panic("that many are ready")
+    hand.borrow(edit plan, number)
+  }
+}
+
+// A helper that has joined since the block began wasn't dealt any.
+fn Crew.lend_own_front_banks<P: Owned>(edit self, edit plan: Plan<P>, edit hand: Hand<P>) {
+  if hand.worker < @dealt_to {
+    @lend_front_banks(edit plan, edit hand, hand.worker, max_loans)
+  }
+}
+
+// A helper may be slow to wake, or may have left, so a worker with nothing to do takes one of its.
+fn Crew.lend_spare_front_bank<P: Owned>(edit self, edit plan: Plan<P>, edit hand: Hand<P>) {
+  for owner in 1..@dealt_to {
+    if hand.count > 0 or @copies_waiting == 0 { break }
+    @lend_front_banks(edit plan, edit hand, owner, 1)
+  }
+}
+
+// A worker only takes one. These come last, so that no light bank waits behind one while other
+// workers could be running the heavy banks which that feeds.
+fn lend_heavy_bank<P: Owned>(edit plan: Plan<P>, edit hand: Hand<P>) {
+  if plan.take_heavy() is some(number) { hand.borrow(edit plan, number) }
 }
 
 fn Crew.lend_front_banks<P: Owned>(

@@ -110,7 +110,7 @@ test "a helper that leaves when it's been called passes the call on" {
   var rehearsal = fan(2, helpers: 2)
   _ = rehearsal.turn(lead)
   expect rehearsal.turn(lead).wake == [1, none]
-  expect rehearsal.crew.leave(1, rehearsal.plan.ready_count) == 2
+  expect rehearsal.crew.leave(1, rehearsal.plan.ready_count()) == 2
   expect rehearsal.crew.join() == 1
 }
 

@@ -119,7 +119,7 @@ internal fn Engine.join(edit self) -> (Size, Notify) {
 }
 
 internal fn Engine.leave(edit self, helper: Size) -> Notify? {
-  @bell_of(@crew.leave(helper, @plan.ready_count))
+  @bell_of(@crew.leave(helper, @plan.ready_count()))
 }
 
 // This is the only place where the version changes. It also returns whether it did.

@@ -12,6 +12,7 @@ import ./history { History }
 import ./layout { Layout, OutletLayout, Place, RackLayout }
 import ./outlet { Outlet, Tap, resized }
 import ./processor { Processor }
+import ./ready { ReadyBanks }
 import ./knobs { Setting }
 import ./tile { Sample, max_chains, tile_size }
 import ./wiring { Node }
@@ -52,11 +53,9 @@ pub type Plan<P: Owned> {
   // The rest is the progress of the current block.
   pub readonly frames: Size = 0,
   feeds_missing: List<Size> = [],
-  // A stack, so that a thread goes straight on to a bank that it has just fed. The heavy banks are
-  // kept at its bottom.
-  ready: List<Size> = [],
-  pub readonly ready_count: Size = 0,
-  pub readonly heavy_ready_count: Size = 0,
+  // The banks that have all of their feeds. A heavy one is a strip that's run alone.
+  pub readonly light_ready: ReadyBanks = ReadyBanks.new(0),
+  heavy_ready: ReadyBanks = ReadyBanks.new(0),
   pub readonly unfinished: Size = 0,
   // How many banks the workers have.
   lent: Int = 0,
@@ -188,7 +187,8 @@ pub fn Plan.new<P: Owned>(
     outputs,
     feed_counts: layout.banks.map(outline => outline.routes.sources.size),
     feeds_missing: List.filled(layout.banks.size, 0),
-    ready: List.filled(layout.banks.size, 0),
+    light_ready: ReadyBanks.new(layout.banks.size),
+    heavy_ready: ReadyBanks.new(layout.banks.size),
   }
 }
 
@@ -249,14 +249,11 @@ pub fn Plan.begin_block(edit self, frames: Size, input: [Sample]) {
   }
 }
 
-// Returns a bank that's ready, if there is one, which has to be lent next. The heavy ones come
-// last.
-pub fn Plan.take_ready(edit self) -> Size? {
-  if @ready_count == 0 { return none }
-  @ready_count -= 1
-  @heavy_ready_count = min(@heavy_ready_count, @ready_count)
-  @ready[@ready_count]
-}
+pub fn Plan.ready_count(self) -> Size { @light_ready.count + @heavy_ready.count }
+
+// Each of these returns a bank that's ready, if there is one, which has to be lent next.
+pub fn Plan.take_light(edit self) -> Size? { @light_ready.pop() }
+pub fn Plan.take_heavy(edit self) -> Size? { @heavy_ready.pop() }
 
 // Lends a bank to an empty hand, or takes back one that hasn't been run.
 pub fn Plan.exchange(edit self, bank: Size, edit hand: Berth<P>) {
@@ -318,11 +315,8 @@ pub fn Plan.read_output(self, edit output: [Sample]) {
 }
 
 fn Plan.mark_ready(edit self, bank: Size) {
-  @ready[@ready_count] = bank
-  if bank_in(@banks[bank]).rack.layout.mode is :alone {
-    @ready.swap(@heavy_ready_count, @ready_count)
-    @heavy_ready_count += 1
+  match bank_in(@banks[bank]).rack.layout.mode {
+    :side_by_side | :batched => @light_ready.push(bank)
+    :alone => @heavy_ready.push(bank)
   }
-
-  @ready_count += 1
 }

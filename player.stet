@@ -125,7 +125,7 @@ pub fn Player.render<P: Processor>(edit self, frames: Size, input: [Sample], edi
     number = if turn < @plan.front_banks {
       turn
     } else {
-      @plan.take_ready() else panic("a graph has no loops")
+      @plan.take_light() else @plan.take_heavy() else panic("a graph has no loops")
     }
 
     @plan.exchange(number, edit @hand)
