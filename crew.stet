@@ -16,7 +16,7 @@ pub const lead = 0
 type State = absent | awake | asleep | called
 
 // The plan's front banks are dealt out in turn, starting with the lead, so that each stays in the
-// cache of one core. `next_front` is the first of this worker's that hasn't been lent yet.
+// cache of one core. `next_front` is the first of this worker's that hasn't been assigned yet.
 data Worker { state: State = :absent, next_front: Size = 0 }
 
 pub type Crew {
@@ -26,31 +26,32 @@ pub type Crew {
   dealt_to: Size = 1,
   // Only the lead can see the device's input, so it copies the helpers' shares for them. It has
   // done so for the front banks before `next_to_copy`, and `copies_waiting` of those haven't been
-  // lent.
+  // assigned.
   next_to_copy: Size = 0,
   copies_waiting: Size = 0,
 }
 
 // A light bank can run in less time than it takes to pass the lock between cores. So when there's
 // plenty ready, a worker takes up to this many in a turn.
-const max_loans = 8
+const max_jobs = 8
 
-data Loan<P: Owned> { number: Size = 0, bank: Berth<P> = none }
+// A bank that has been assigned to a worker, and its number in the plan.
+data Job<P: Owned> { number: Size = 0, bank: Berth<P> = none }
 
 // The banks that a worker has to itself, which are the first `count`.
 pub type Hand<P: Owned> {
   pub readonly worker: Size,
-  loans: [Loan<P>; max_loans],
+  jobs: [Job<P>; max_jobs],
   pub readonly count: Size = 0,
   // Whether they're only here to be given their input.
   is_copying: Bool = false,
-} where count <= max_loans
+} where count <= max_jobs
 
 pub fn Hand.new<P: Owned>(worker: Size) -> Hand<P> {
   claim never allocates
 
-  // These are written out because a Loan can't be copied.
-  Hand { worker, loans: [Loan {}, Loan {}, Loan {}, Loan {}, Loan {}, Loan {}, Loan {}, Loan {}] }
+  // These are written out because a Job can't be copied.
+  Hand { worker, jobs: [Job {}, Job {}, Job {}, Job {}, Job {}, Job {}, Job {}, Job {}] }
 }
 
 // Only the lead needs `input`.
@@ -58,15 +59,15 @@ pub fn Hand.run<P: Processor>(edit self, frames: Size, input: [Sample], edit ben
   claim never allocates
   claim never frees
 
-  for edit loan in @loans[..@count] {
-    edit bank = bank_in(edit loan.bank)
+  for edit job in @jobs[..@count] {
+    edit bank = bank_in(edit job.bank)
     if @is_copying { bank.copy_input(frames, input) } else { bank.run(frames, input, edit bench) }
   }
 }
 
-fn Hand.borrow(edit self, edit plan: Plan<P>, number: Size) {
-  @loans[@count].number = number
-  plan.exchange(number, edit @loans[@count].bank)
+fn Hand.pick_up(edit self, edit plan: Plan<P>, number: Size) {
+  @jobs[@count].number = number
+  plan.exchange(number, edit @jobs[@count].bank)
   @count += 1
 }
 
@@ -115,7 +116,7 @@ pub fn Crew.take_turn<P: Owned>(edit self, edit plan: Plan<P>, edit hand: Hand<P
   @take_back(edit plan, edit hand)
 
   // The worker serves itself first, so others are only woken for what's left over.
-  if plan.unfinished > 0 { @lend(edit plan, edit hand) }
+  if plan.unfinished > 0 { @assign(edit plan, edit hand) }
   if hand.count > 0 {
     wake = [@call_for(plan.ready_count()), @call_for(plan.ready_count())]
     return Turn { step: :run(plan.frames), wake }
@@ -133,13 +134,13 @@ pub fn Crew.take_turn<P: Owned>(edit self, edit plan: Plan<P>, edit hand: Hand<P
 }
 
 fn Crew.take_back<P: Owned>(edit self, edit plan: Plan<P>, edit hand: Hand<P>) {
-  for edit loan in hand.loans[..hand.count] {
+  for edit job in hand.jobs[..hand.count] {
     if hand.is_copying {
-      plan.exchange(loan.number, edit loan.bank)
-      @next_to_copy = loan.number + 1
+      plan.exchange(job.number, edit job.bank)
+      @next_to_copy = job.number + 1
       @copies_waiting += 1
     } else {
-      plan.return_bank(loan.number, edit loan.bank)
+      plan.return_bank(job.number, edit job.bank)
     }
   }
 
@@ -147,23 +148,23 @@ fn Crew.take_back<P: Owned>(edit self, edit plan: Plan<P>, edit hand: Hand<P>) {
 }
 
 // Gives a worker the first of these kinds of work that there is for it.
-fn Crew.lend<P: Owned>(edit self, edit plan: Plan<P>, edit hand: Hand<P>) {
-  @lend_for_copying(edit plan, edit hand)
-  if hand.count == 0 { @lend_light_banks(edit plan, edit hand) }
-  if hand.count == 0 { @lend_own_front_banks(edit plan, edit hand) }
-  if hand.count == 0 { @lend_spare_front_bank(edit plan, edit hand) }
-  if hand.count == 0 { lend_heavy_bank(edit plan, edit hand) }
+fn Crew.assign<P: Owned>(edit self, edit plan: Plan<P>, edit hand: Hand<P>) {
+  @assign_copying(edit plan, edit hand)
+  if hand.count == 0 { @assign_light_banks(edit plan, edit hand) }
+  if hand.count == 0 { @assign_own_front_banks(edit plan, edit hand) }
+  if hand.count == 0 { @assign_spare_front_bank(edit plan, edit hand) }
+  if hand.count == 0 { assign_heavy_bank(edit plan, edit hand) }
 }
 
 // This comes first, since the helpers can't start their front banks until the lead has done it.
-fn Crew.lend_for_copying<P: Owned>(edit self, edit plan: Plan<P>, edit hand: Hand<P>) {
+fn Crew.assign_copying<P: Owned>(edit self, edit plan: Plan<P>, edit hand: Hand<P>) {
   if hand.worker != lead or @dealt_to == 1 { return }
 
   // The first turn only copies one for each helper, so that they can get going.
   end = min(plan.front_banks, if @next_to_copy == 0 { @dealt_to } else { plan.front_banks })
   for number in @next_to_copy..end {
-    if hand.count == max_loans { break }
-    if number % @dealt_to != lead { hand.borrow(edit plan, number) }
+    if hand.count == max_jobs { break }
+    if number % @dealt_to != lead { hand.pick_up(edit plan, number) }
   }
 
   hand.is_copying = hand.count > 0
@@ -171,35 +172,35 @@ fn Crew.lend_for_copying<P: Owned>(edit self, edit plan: Plan<P>, edit hand: Han
 
 // A worker takes half of an even share, so that the turns get shorter toward the end, and the
 // workers finish together.
-fn Crew.lend_light_banks<P: Owned>(self, edit plan: Plan<P>, edit hand: Hand<P>) {
-  for _ in 0..min(plan.light_ready.count.ceil_div(2 * @size), max_loans) {
+fn Crew.assign_light_banks<P: Owned>(self, edit plan: Plan<P>, edit hand: Hand<P>) {
+  for _ in 0..min(plan.light_ready.count.ceil_div(2 * @size), max_jobs) {
     number = plan.take_light() else panic("that many are ready")
-    hand.borrow(edit plan, number)
+    hand.pick_up(edit plan, number)
   }
 }
 
 // A helper that has joined since the block began wasn't dealt any.
-fn Crew.lend_own_front_banks<P: Owned>(edit self, edit plan: Plan<P>, edit hand: Hand<P>) {
+fn Crew.assign_own_front_banks<P: Owned>(edit self, edit plan: Plan<P>, edit hand: Hand<P>) {
   if hand.worker < @dealt_to {
-    @lend_front_banks(edit plan, edit hand, hand.worker, max_loans)
+    @assign_front_banks(edit plan, edit hand, hand.worker, max_jobs)
   }
 }
 
 // A helper may be slow to wake, or may have left, so a worker with nothing to do takes one of its.
-fn Crew.lend_spare_front_bank<P: Owned>(edit self, edit plan: Plan<P>, edit hand: Hand<P>) {
+fn Crew.assign_spare_front_bank<P: Owned>(edit self, edit plan: Plan<P>, edit hand: Hand<P>) {
   for owner in 1..@dealt_to {
     if hand.count > 0 or @copies_waiting == 0 { break }
-    @lend_front_banks(edit plan, edit hand, owner, 1)
+    @assign_front_banks(edit plan, edit hand, owner, 1)
   }
 }
 
 // A worker only takes one. These come last, so that no light bank waits behind one while other
 // workers could be running the heavy banks which that feeds.
-fn lend_heavy_bank<P: Owned>(edit plan: Plan<P>, edit hand: Hand<P>) {
-  if plan.take_heavy() is some(number) { hand.borrow(edit plan, number) }
+fn assign_heavy_bank<P: Owned>(edit plan: Plan<P>, edit hand: Hand<P>) {
+  if plan.take_heavy() is some(number) { hand.pick_up(edit plan, number) }
 }
 
-fn Crew.lend_front_banks<P: Owned>(
+fn Crew.assign_front_banks<P: Owned>(
   edit self,
   edit plan: Plan<P>,
   edit hand: Hand<P>,
@@ -208,7 +209,7 @@ fn Crew.lend_front_banks<P: Owned>(
 ) {
   end = if owner == lead { plan.front_banks } else { @next_to_copy }
   while hand.count < most and @workers[owner].next_front < end {
-    hand.borrow(edit plan, @workers[owner].next_front)
+    hand.pick_up(edit plan, @workers[owner].next_front)
     @workers[owner].next_front += @dealt_to
     if owner != lead { @copies_waiting -= 1 }
   }

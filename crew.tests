@@ -161,7 +161,7 @@ fn wide_mix(banks: Size, helpers: Size) -> Rehearsal {
 
 fn Rehearsal.banks_for(edit self, worker: Size) -> List<Size> {
   _ = @turn(worker)
-  @hands[worker].loans[..@hands[worker].count].map(loan => loan.number)
+  @hands[worker].jobs[..@hands[worker].count].map(job => job.number)
 }
 
 test "the lead copies the helpers' input first, and each worker then runs its own banks" {
@@ -216,8 +216,8 @@ fn desk_with(is_heavy: [Bool], helpers: Size, edit rng: random.Rng) -> Rehearsal
 }
 
 fn Hand.heavy_count<P: Processor>(self) -> Size {
-  @loans[..@count].sum(loan => {
-    bank_in(loan.bank).rack.seats.count(seat => seat is some(processor) and processor.is_heavy())
+  @jobs[..@count].sum(job => {
+    bank_in(job.bank).rack.seats.count(seat => seat is some(processor) and processor.is_heavy())
   })
 }
 

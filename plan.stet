@@ -41,10 +41,10 @@ pub type Plan<P: Owned> {
   handover: Handover = Handover {},
   // The settings that come into force with this version, by their processors' numbers.
   settings: Map<Size, SeatSetting> = Map(),
-  // A bank is missing while it's lent, or if it's in the version before or after this one.
+  // A bank is missing while a worker has it, or if it's in the version before or after this one.
   banks: List<Berth<P>> = [],
   // The first few banks run stock effects on the device's input, which they can read where it is.
-  // They can be lent as soon as a block begins, and aren't counted as ready.
+  // They can be assigned as soon as a block begins, and aren't counted as ready.
   pub readonly front_banks: Size = 0,
   // The sends that lead to the device.
   outputs: List<Place> = [],
@@ -58,7 +58,7 @@ pub type Plan<P: Owned> {
   heavy_ready: ReadyBanks = ReadyBanks.new(0),
   pub readonly unfinished: Size = 0,
   // How many banks the workers have.
-  lent: Int = 0,
+  assigned: Int = 0,
 }
   claim are_seated(@settings, @layout)
   claim every method except [adopt] {
@@ -70,7 +70,7 @@ pub type Plan<P: Owned> {
   }
 
 // Only then can it be replaced or retired, or its output be read.
-pub inline fn Plan.is_between_blocks(self) -> Bool { @unfinished == 0 and @lent == 0 }
+pub inline fn Plan.is_between_blocks(self) -> Bool { @unfinished == 0 and @assigned == 0 }
 
 // Whether it reports the latencies that it was laid out with.
 pub spec fn Plan.reports_its_layout(self) -> Bool {
@@ -251,13 +251,13 @@ pub fn Plan.begin_block(edit self, frames: Size, input: [Sample]) {
 
 pub fn Plan.ready_count(self) -> Size { @light_ready.count + @heavy_ready.count }
 
-// Each of these returns a bank that's ready, if there is one, which has to be lent next.
+// Each of these returns a bank that's ready, if there is one, which has to be assigned next.
 pub fn Plan.take_light(edit self) -> Size? { @light_ready.pop() }
 pub fn Plan.take_heavy(edit self) -> Size? { @heavy_ready.pop() }
 
-// Lends a bank to an empty hand, or takes back one that hasn't been run.
+// Gives a bank to an empty hand, or takes back one that hasn't been run.
 pub fn Plan.exchange(edit self, bank: Size, edit hand: Berth<P>) {
-  @lent += Int(@banks[bank] is not none) - Int(hand is not none)
+  @assigned += Int(@banks[bank] is not none) - Int(hand is not none)
   swap(edit @banks[bank], edit hand)
 }
 
@@ -287,7 +287,7 @@ pub fn Plan.return_bank(edit self, number: Size, edit hand: Berth<P>) {
   }
 
   for send, destination in bank.routes.destinations {
-    // The target can't have been lent, since it was still missing this.
+    // The target can't have been assigned, since it was still missing this.
     to = destination else continue
     swap(edit bank.outlet.sends[send].parcel, edit bank_in(edit @banks[to.bank]).inlets[to.index])
     @feeds_missing[to.bank] -= 1
