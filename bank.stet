@@ -6,6 +6,7 @@ import ./effects { Frames }
 import ./handover { Kept }
 import ./history { History }
 import ./layout { BankLayout, OutletLayout, RackLayout, Routes }
+import ./lent_effects
 import ./outlet { Outlet, Send, Tap }
 import ./parcel { Parcel }
 import ./processor { Processor }
@@ -229,7 +230,7 @@ inline fn Bank.process_whole_block<P: Processor>(edit self, frames: Size, edit t
     edit samples = @buffer.chunk(strip, frames)
     for at in first..end {
       if @rack.layout.are_lent[at] {
-        effects.run_lent_effect(edit @rack.seats[at], edit samples)
+        lent_effects.run(edit @rack.seats[at], edit samples)
       } else {
         edit processor = @rack.seats[at] else panic("a running bank has all of its processors")
         processor.process(edit samples)

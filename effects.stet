@@ -6,6 +6,7 @@ pub module
 part limiter, side_by_side, proofs/ceiling, proofs/lanes
 
 import cpu/simd512
+import ./lent_effects
 import ./ring { Ring }
 import ./scaling { Cut, Factor, scale, scaled, turn_down, turn_row_down }
 import ./processor { Processor }
@@ -82,7 +83,7 @@ internal fn Effect.knob(self) -> Knob? {
   }
 }
 
-fn Effect.set(edit self, setting: Setting) {
+internal fn Effect.set(edit self, setting: Setting) {
   claim @is_after(old self, setting) and @latency() == (old self).latency()
   claim if setting is :ceiling(ceiling) and any before: Sample { (old self).keeps_within(before) } {
     @keeps_within(ceiling)
@@ -103,25 +104,7 @@ internal spec fn Effect.is_after(self, before: Effect, setting: Setting) -> Bool
   }
 }
 
-// This says nothing of a processor that doesn't tell proofs what it lends.
-internal spec fn is_lender_after<P: Processor>(now: P, before: P, setting: Setting) -> Bool {
-  earlier = before.effect_for_proofs() else return true
-  now.effect_for_proofs() is some(effect) and effect.is_after(earlier, setting)
-}
-
-// Sets the effect that's lent by the processor in that seat.
-internal fn set_lent_effect<P: Processor>(edit seat: P?, setting: Setting) {
-  claim seat is some(now) and old seat is some(before) and is_lender_after(now, before, setting)
-
-  borrow_effect(edit seat, (edit effect) => effect.set(setting))
-}
-
-// Runs the effect that's lent by the processor in that seat, by itself.
-internal fn run_lent_effect<P: Processor>(edit seat: P?, edit samples: [Sample]) {
-  borrow_effect(edit seat, (edit effect) => effect.process_by_tiles(edit samples))
-}
-
-simd fn Effect.process_by_tiles(edit self, edit samples: [Sample]) {
+internal simd fn Effect.process_by_tiles(edit self, edit samples: [Sample]) {
   claim if old self is :limiter(before) and before.is_ready() {
     @keeps_within(before.ceiling)
       and every sample in samples { Int(sample).abs() <= before.ceiling }

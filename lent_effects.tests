@@ -1,10 +1,8 @@
-// Processors that lend stock effects.
-
 import cores
-import ./effects { Effect, unity }
+import ./effects { unity }
 import ./panics { panic_of }
 import ./probe { Probe }
-import ./rewire { Engine, Node, Patch, Player, Processor, Retired, Sample, WiringError }
+import ./rewire { Engine, Node, Patch, Player, Retired, WiringError }
 import ./tracks { commit_and_mix, mix_down, steady, track }
 
 const lender = Node.processor(0)

@@ -21,11 +21,3 @@ internal fn render_stock_effects(
   _ = engine.begin_block(frames, input)
   hand.run(frames, input, edit bench)
 }
-
-// The claims about settings need the same help, since a made-up processor may not lend the effect
-// that it tells proofs about.
-internal fn commit_stock_effects(edit patch: Patch<Effect>, take other: Patch<Effect>) uses tasks {
-  var solo = Player.new(edit patch)
-  _ = solo.commit(edit patch)
-  _ = Engine.new(other)
-}

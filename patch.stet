@@ -3,10 +3,10 @@
 import tasks { Notify }
 import ./handover
 import ./layout { BankLayout, Layout }
-import ./modes { Profile }
+import ./lent_effects
 import ./plan { Format, Plan }
 import ./processor { Processor }
-import ./knobs { Knob, Setting }
+import ./knobs { Setting }
 import ./tile { Sample }
 import ./wiring { Node, Wiring, WiringError }
 
@@ -95,22 +95,9 @@ pub fn Patch.add<P: Processor>(edit self, take processor: P) -> Node uses nothin
 
   var newcomer = take processor
   latency = newcomer.latency()
-  node = @wiring.add(latency, inspect(edit newcomer, latency))
+  node = @wiring.add(latency, lent_effects.inspect(edit newcomer, latency))
   if node is :processor(number) { @added[number] = newcomer }
   node
-}
-
-// It's lent if what it lends could stand in for its `process`, and then has that effect's knob.
-fn inspect<P: Processor>(edit processor: P, latency: Size) -> Profile {
-  var loans = 0, is_as_late = false, knob: Knob? = none
-  processor.lend_stock_effect((edit effect) => {
-    loans += 1
-    is_as_late = effect.latency() == latency
-    knob = effect.knob()
-  })
-
-  if loans == 1 and is_as_late { return Profile { is_lent: true, knob } }
-  Profile { is_heavy: processor.is_heavy() }
 }
 
 // Removes a processor, its pin and its wires. It's retired once the next version has been adopted.

@@ -3,13 +3,13 @@
 part adoption, delays, seating, settings, proofs/adoption, proofs/delays
 
 import ./bank { Bank, fits, has_taps, is_unplayed }
-import ./effects
 import ./handover {
   Handover, HistoryMove, Kept, ProcessorMove, TapMove, TapPlace, is_same_tail, is_same_wire, tap_at,
   are_in_order, carry, is_survivor,
 }
 import ./history { History }
 import ./layout { Layout, OutletLayout, Place, RackLayout }
+import ./lent_effects
 import ./outlet { Outlet, Tap, resized }
 import ./processor { Processor }
 import ./ready { ReadyBanks }

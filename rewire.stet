@@ -6,7 +6,7 @@
 
 pub module
 
-part engine, threads, no_heap
+part engine, threads, no_heap, proofs/settings
 
 import tasks { Notify, WaitEnd }
 import ./bank { Workbench }

@@ -60,7 +60,7 @@ pub fn Plan.make_settings<P: Processor>(edit self) {
       }
     }
 
-    effects.set_lent_effect(edit bank_in(edit @banks[place.bank]).rack.seats[place.index], setting)
+    lent_effects.set(edit bank_in(edit @banks[place.bank]).rack.seats[place.index], setting)
   }
 }
 
@@ -82,10 +82,12 @@ pub spec fn Plan.has_as_set<P: Processor>(
 ) -> Bool {
   made = setting else return @holds(number, processor) == is_given
   not is_given or any now: P {
-    @holds(number, now) and effects.is_lender_after(now, processor, made)
+    @holds(number, now) and lent_effects.is_lender_after(now, processor, made)
   }
 }
 
 spec fn is_seat_after<P: Processor>(seat: P?, before: P?, setting: Setting) -> Bool {
-  seat is some(now) and before is some(earlier) and effects.is_lender_after(now, earlier, setting)
+  seat is some(now)
+    and before is some(earlier)
+    and lent_effects.is_lender_after(now, earlier, setting)
 }

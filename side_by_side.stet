@@ -48,7 +48,7 @@ internal simd fn run_chains<P: Processor>(
       var at = next[chain], has_stopped = false
       edit samples = tiles[chain]
       while at < ends[chain] {
-        borrow_effect(edit seats[at], (edit effect) => match edit effect {
+        lent_effects.borrow(edit seats[at], (edit effect) => match edit effect {
           :gain(level) => amplify(edit samples, level)
           :echo(state) => state.process(edit samples, count)
           :low_pass(_) => {
@@ -90,32 +90,15 @@ internal simd fn run_chains<P: Processor>(
   }
 }
 
-inline fn borrow_effect<P: Processor>(edit seat: P?, borrow: fn(edit Effect)) {
-  edit processor = seat else panic("a running chain has all of its processors")
-  var is_lent = false
-  processor.lend_stock_effect((edit effect) => {
-    if is_lent {
-      panic("a processor that lent one effect when it was added has now lent two")
-    }
-
-    is_lent = true
-    borrow(edit effect)
-  })
-
-  if not is_lent {
-    panic("a processor that lent an effect when it was added has now lent none")
-  }
-}
-
 inline fn borrow_filter<P: Processor>(edit seat: P?, borrow: fn(edit LowPass)) {
-  borrow_effect(edit seat, (edit effect) => {
+  lent_effects.borrow(edit seat, (edit effect) => {
     :low_pass(state) = edit effect else panic("a processor always lends the same effect")
     borrow(edit state)
   })
 }
 
 inline fn borrow_limiter<P: Processor>(edit seat: P?, borrow: fn(edit Limiter)) {
-  borrow_effect(edit seat, (edit effect) => {
+  lent_effects.borrow(edit seat, (edit effect) => {
     :limiter(state) = edit effect else panic("a processor always lends the same effect")
     borrow(edit state)
   })
