@@ -3,10 +3,14 @@
 // Build a Patch of processors. To play it live, give it to an Engine, and call `run_audio`,
 // `run_helper`, `run_editor` and `run_cleanup` on threads of their own. To render it on one thread,
 // give it to a Player.
+//
+// A package can't start threads, so call those four straight from `cores.each`. Inside
+// `tasks.isolated` or a pool's task, the runtime copies whatever passes through a locked port,
+// which here is whole banks and plans.
 
 pub module
 
-part engine, threads, no_heap, proofs/settings
+part engine, audio_threads, editor_thread, cleanup_thread, no_heap, proofs/settings
 
 import tasks { Notify, WaitEnd }
 import ./bank { Workbench }
