@@ -29,19 +29,19 @@ fn do_chores<P: Processor>(engine: port Engine<P>, retire: fn(take Retired<P>)) 
   bells = engine.shared_bells()
   while has_time_left() {
     match engine.take_chore() {
-      :nothing_yet => if bells.cleanup.wait() is not :woke { break }
-      :left_over(retired) => hand_over(engine, retired, retire)
-      :superseded(plan) => {
+      :wait => if bells.cleanup.wait() is not :woke { break }
+      :save(retired) => hand_over(engine, retired, retire)
+      :retire(plan) => {
         bells.editor.wake_all()
-        var spent = take plan
-        hand_over(engine, spent.retire(), retire)
-        replace_spent(engine, spent)
+        var old_plan = take plan
+        hand_over(engine, old_plan.retire(), retire)
+        replace_plan_to_free(engine, old_plan)
       }
-      :last(plan, unplayed) => {
+      :retire_and_finish(plan, unplayed) => {
         var last = take plan, next = take unplayed, retired = last.retire()
         if edit next is some(waiting) { retired.append(waiting.retire()) }
         hand_over(engine, retired, retire)
-        replace_spent(engine, none)
+        replace_plan_to_free(engine, none)
 
         return has_time_left()
       }
@@ -70,7 +70,7 @@ fn hand_over<P: Processor>(
 fn has_time_left() -> Bool uses tasks { tasks.yield_now() and not tasks.is_canceled() }
 
 // Frees the one that was there, outside the lock.
-fn replace_spent<P: Processor>(engine: port Engine<P>, take plan: Plan<P>?) {
+fn replace_plan_to_free<P: Processor>(engine: port Engine<P>, take plan: Plan<P>?) {
   var swapped = take plan
-  engine.swap_spent(edit swapped)
+  engine.swap_plan_to_free(edit swapped)
 }

@@ -49,7 +49,7 @@ pub fn commit<P: Processor>(engine: port Engine<P>, edit patch: Patch<P>) -> Siz
 
   if not engine.shared_bells().editor.wait_until(() => engine.can_post()) { return none }
 
-  replace_spent(engine, none)
+  replace_plan_to_free(engine, none)
   var plan: Plan<P>? = patch.compile(), checkpoint = Frozen.of(patch.checkpoint())
   engine.post(patch.editor, edit plan, edit checkpoint)
   if plan is none { patch.version } else { none }

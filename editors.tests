@@ -67,13 +67,13 @@ test "a commit that times out loses no edits" {
 
 test "a commit frees the buffers that the last one replaced" {
   with Studio = Engine.new(patch_from([])) {
-    var spent: Plan<Probe>? = Plan.empty(studio)
-    Studio.swap_spent(edit spent)
-    expect spent is none
+    var old_plan: Plan<Probe>? = Plan.empty(studio)
+    Studio.swap_plan_to_free(edit old_plan)
+    expect old_plan is none
     expect run_editor(Studio, (edit patch) => commit(Studio, edit patch)) == 2
 
-    Studio.swap_spent(edit spent)
-    expect spent is none
+    Studio.swap_plan_to_free(edit old_plan)
+    expect old_plan is none
   }
 }
 

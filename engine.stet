@@ -21,17 +21,17 @@ pub port type Engine<P: Owned> {
   last_commit: Frozen<Checkpoint>,
   next_number: Size,
   editor: EditorId? = none,
-  // A commit is `pending` until the next block begins. The plan that it replaces is `superseded`
-  // until the cleanup thread takes it. The editor waits for both to be empty, so that the lead
-  // always has somewhere to put an old plan, and never has to wait or free one.
+  // A commit is `pending` until the next block begins. The plan that it replaces then waits for the
+  // cleanup thread to retire its processors. The editor waits for both of these to be empty, so
+  // that the lead always has somewhere to put an old plan, and never has to wait or free one.
   pending: Plan<P>? = none,
-  superseded: Plan<P>? = none,
-  // Once its processors have been retired, an old plan goes back to the editor, to be freed on the
-  // thread that made it. Otherwise the cleanup thread's heap hoards megabytes that it can't use.
-  spent: Plan<P>? = none,
-  // What each cleanup that ran out of time had yet to hand over. The lists aren't joined, since
-  // that would move their processors under the lock.
-  left_over: List<List<Retired<P>>> = [],
+  plan_to_retire: Plan<P>? = none,
+  // After that, it goes back to the editor, to be freed on the thread that made it. Otherwise the
+  // cleanup thread's heap hoards megabytes that it can't use.
+  plan_to_free: Plan<P>? = none,
+  // A list from each cleanup that ran out of time. They aren't joined, since that would move their
+  // processors under the lock.
+  unsaved_processors: List<List<Retired<P>>> = [],
 }
   // The version never changes while a block is being rendered.
   claim every method {
@@ -41,15 +41,17 @@ pub port type Engine<P: Owned> {
   claim @phase is :stopped or @output_latencies == @plan.output_latencies
   // The cleanup thread only ever gets a plan whose last block has finished.
   claim @phase is not :stopped or @plan.is_between_blocks()
-  claim if @superseded is some(left) { left.is_between_blocks() and @pending is none }
+  claim if @plan_to_retire is some(left) { left.is_between_blocks() and @pending is none }
   // No plan is overwritten, or leaves by another way.
   claim every method except [take_chore] {
-    old @superseded is none or identical(@superseded, old @superseded)
+    old @plan_to_retire is none or identical(@plan_to_retire, old @plan_to_retire)
   }
   claim every method except [begin_block, take_chore] {
     old @pending is none or identical(@pending, old @pending)
   }
-  claim every method except [take_chore, put_back] { identical(@left_over, old @left_over) }
+  claim every method except [take_chore, put_back] {
+    identical(@unsaved_processors, old @unsaved_processors)
+  }
   // An editor starts from the newest version that was posted, whether or not that's playing yet.
   claim @phase is :stopped or @last_commit.version == (@pending?.version else @plan.version)
   claim every method except [post] { identical(@last_commit, old @last_commit) }
@@ -57,12 +59,14 @@ pub port type Engine<P: Owned> {
 
 data Bells { editor: Notify, cleanup: Notify, stop: Notify }
 
-// What there is for the cleanup thread. `last` has the final version, and any that never played.
+// What the cleanup thread has to do next.
 type Chore<P: Owned> =
-  | nothing_yet
-  | superseded(Plan<P>)
-  | left_over(List<Retired<P>>)
-  | last(Plan<P>, Plan<P>?)
+  | wait
+  | retire(Plan<P>)
+  // An earlier cleanup had no time for these.
+  | save(List<Retired<P>>)
+  // The audio has stopped. This has the plan that it ended with, and any that never played.
+  | retire_and_finish(Plan<P>, Plan<P>?)
 
 type Phase = not_started | playing | stopped
 
@@ -137,7 +141,7 @@ internal fn Engine.begin_block<P: Processor>(
   claim if old @pending is some(next) {
     @plan.version == next.version
       and next.version == playing.version + 1
-      and @superseded is some(left)
+      and @plan_to_retire is some(left)
       and left.version == playing.version
       and (not (playing.is_whole() and next.is_next_after(playing.layout))
         or @plan.has_switched(playing, next, left))
@@ -158,7 +162,7 @@ internal fn Engine.begin_block<P: Processor>(
   if edit @pending is some(next) { @plan.adopt(edit next) }
   if is_switch {
     @plan.make_settings()
-    swap(edit @pending, edit @superseded)
+    swap(edit @pending, edit @plan_to_retire)
     @output_latencies.copy_from(@plan.output_latencies)
   }
 
@@ -166,7 +170,7 @@ internal fn Engine.begin_block<P: Processor>(
   prove if old @pending is some(next)
       and playing.is_whole()
       and next.is_next_after(playing.layout) {
-    @superseded is some(left) and switched.has_switched(playing, next, left)
+    @plan_to_retire is some(left) and switched.has_switched(playing, next, left)
   }
 
   @plan.begin_block(frames, input)
@@ -235,7 +239,7 @@ internal fn Engine.is_edited_by(self, editor: EditorId?) -> Bool {
 
 // Whether a call of `post` would be answered now, one way or the other.
 internal fn Engine.can_post(self) -> Bool {
-  @phase is :stopped or (@pending is none and @superseded is none)
+  @phase is :stopped or (@pending is none and @plan_to_retire is none)
 }
 
 // Takes the plan, and exchanges its checkpoint for the last one, unless the engine has stopped.
@@ -262,24 +266,25 @@ internal fn Engine.post(
   swap(edit @last_commit, edit checkpoint)
 }
 
-internal fn Engine.swap_spent(edit self, edit plan: Plan<P>?) {
+internal fn Engine.swap_plan_to_free(edit self, edit plan: Plan<P>?) {
   claim never allocates
   claim never frees
 
-  swap(edit @spent, edit plan)
+  swap(edit @plan_to_free, edit plan)
 }
 
 internal fn Engine.take_chore(edit self) -> Chore<P> {
   // Each plan is handed out once, and the one that's playing only after the audio has stopped.
-  claim @superseded is none
+  claim @plan_to_retire is none
   claim match result {
-    :nothing_yet => identical(self, old self) and old @superseded is none and @phase is not :stopped
-    :superseded(left) => identical(some(left), old @superseded) and identical(@plan, old @plan)
-    :left_over(_) =>
-      old @superseded is none and identical(@plan, old @plan) and identical(@pending, old @pending)
-    :last(final, unplayed) => @phase is :stopped
+    :wait => identical(self, old self) and old @plan_to_retire is none and @phase is not :stopped
+    :retire(left) => identical(some(left), old @plan_to_retire) and identical(@plan, old @plan)
+    :save(_) => old @plan_to_retire is none
+      and identical(@plan, old @plan)
+      and identical(@pending, old @pending)
+    :retire_and_finish(final, unplayed) => @phase is :stopped
       and final.is_between_blocks()
-      and old @superseded is none
+      and old @plan_to_retire is none
       and identical(final, old @plan)
       and identical(unplayed, old @pending)
       and @pending is none
@@ -287,24 +292,25 @@ internal fn Engine.take_chore(edit self) -> Chore<P> {
   }
 
   // So is whatever was put back, and none of that is still here when a cleanup is told to finish.
-  claim if result is :left_over(retired) {
-    identical(old @left_over, @left_over + [retired])
+  claim if result is :save(retired) {
+    identical(old @unsaved_processors, @unsaved_processors + [retired])
   } else {
-    identical(@left_over, old @left_over) and (result is :superseded(_) or @left_over.is_empty())
+    identical(@unsaved_processors, old @unsaved_processors)
+      and (result is :retire(_) or @unsaved_processors.is_empty())
   }
 
   claim never allocates
 
-  if @superseded.take() is some(plan) { return :superseded(plan) }
-  if @left_over.pop() is some(retired) { return :left_over(retired) }
-  if @phase is not :stopped { return :nothing_yet }
-  :last(replace(edit @plan, Plan.empty(@plan.format)), @pending.take())
+  if @plan_to_retire.take() is some(plan) { return :retire(plan) }
+  if @unsaved_processors.pop() is some(retired) { return :save(retired) }
+  if @phase is not :stopped { return :wait }
+  :retire_and_finish(replace(edit @plan, Plan.empty(@plan.format)), @pending.take())
 }
 
 internal fn Engine.put_back(edit self, take retired: List<Retired<P>>) {
-  claim identical(@left_over, old @left_over + [retired])
+  claim identical(@unsaved_processors, old @unsaved_processors + [retired])
 
-  @left_over.push(retired)
+  @unsaved_processors.push(retired)
 }
 
 fn Engine.bell_of(self, worker: Size?) -> Notify? { @worker_bells[try worker] }
