@@ -1,29 +1,19 @@
 // Times a minute of a large dubbing session, played flat out while an engineer keeps rewiring it.
 
-import clock { FineClock }
-import cores
 import rewire { Player, Sample }
-import tasks { Notify }
 import rewire/effects { Effect }
 import ./desk { Desk }
+import ./harness { CueCount, Cues, Take, Timing, time_block }
 
 locked port Studio = rewire.Engine<Effect>
 
 const block_count = 45_000
 const blocks_per_change = 50
 
-// The audio thread cues each change, so that they keep pace with it.
-type Cues { given: Size = 0 }
-
-fn Cues.give(edit self) { @given += 1 }
-fn Cues.count(self) -> Size { @given }
-
-locked port Booth = Cues { give, count }
-
-data Timing { nanos: u32 = 0, version: u16 = 0 }
+fn is_time_for_a_change(block: Int) -> Bool { block % blocks_per_change == blocks_per_change - 1 }
 
 fn main() -> u8 {
-  match Env.args().map(arg => arg.to_int() else -1) {
+  played = match Env.args().map(arg => arg.to_int() else -1) {
     [] => mix_down()
     [helpers] if 0 <= helpers <= 253 => play_live(helpers)
     else => {
@@ -32,79 +22,75 @@ fn main() -> u8 {
     }
   }
 
+  report("all blocks", played.timings)
+  adopting = switches(played.timings)
+  if not adopting.is_empty() { report("switches  ", adopting) }
   0
 }
 
-fn play_live(helpers: Size) {
+// The audio thread cues each change, so that they keep pace with it.
+fn play_live(helpers: Size) -> Take {
   (patch, first_desk) = desk.set_up()
-  cue = Notify.new()
-  with Studio = rewire.Engine.new(patch), Booth = Cues {} {
-    cores.each(3 + helpers, core => match core {
-      0 => rewire.run_audio(Studio, render => {
-        play((number, input, edit output) => {
-          if number % blocks_per_change == blocks_per_change - 1 {
-            Booth.give()
-            cue.wake_all()
-          }
-
-          start = FineClock.nanos()
-          version = render(desk.format.max_frames, input, edit output).version
-          (version, FineClock.nanos() - start)
-        })
-      })
-      1 => rewire.run_editor(Studio, (edit live) => {
+  with Studio = rewire.Engine.new(patch), Cues = CueCount.new() {
+    harness.play_edited(
+      Studio,
+      helpers,
+      () => rewire.run_audio(Studio, render => play((number, input, edit output) => {
+        if is_time_for_a_change(number) { Cues.give() }
+        time_block(() => render(desk.format.max_frames, input, edit output).version)
+      })),
+      (edit live) => {
         var console = copy first_desk
-        while cue.wait_until(() => Booth.count() >= live.version) {
+        while harness.wait_for_cue(live.version) {
           console.make_a_change(edit live)
           if rewire.commit(Studio, edit live) is none { break }
         }
-      })
-      2 => rewire.run_cleanup(Studio, (take _) => {})
-      else => rewire.run_helper(Studio)
-    })
+      },
+    ).played
   }
 }
 
 // Switches at fixed blocks, so its checksum is the same in every run. A switch's time includes
 // compiling it.
-fn mix_down() {
+fn mix_down() -> Take {
   (first_patch, first_desk) = desk.set_up()
   var patch = take first_patch, console: Desk = take first_desk
   var player = Player.new(edit patch)
-  play((number, input, edit output) => {
-    start = FineClock.nanos()
-    if number % blocks_per_change == blocks_per_change - 1 {
+  play((number, input, edit output) => time_block(() => {
+    if is_time_for_a_change(number) {
       console.make_a_change(edit patch) catch e { panic("a change was refused: {e}") }
       _ = player.commit(edit patch)
     }
 
     player.render(desk.format.max_frames, input, edit output)
-    (patch.version, FineClock.nanos() - start)
-  })
+    patch.version
+  }))
 }
 
-// `render` returns the version that it used, and how many nanoseconds it took.
-fn play(render: fn(Int, [Sample], edit [Sample]) -> (Size, Int)) {
+// Calls `render` for each block, with its number, and prints how long they all took.
+fn play(render: fn(Int, [Sample], edit [Sample]) -> Timing) -> Take {
   sound = desk.made_up_sound()
   var output = List<Sample>.filled(desk.format.outputs * desk.format.max_frames, 0)
   var timings = List.filled(block_count, Timing {}), checksum: u32 = 0
   start = Clock.monotonic()
   for number, edit timing in timings {
-    (version, nanos) = render(number, desk.block_of(sound, number), edit output)
-    timing = Timing { nanos: u32(nanos), version: u16(version) }
+    timing = render(number, desk.block_of(sound, number), edit output)
     checksum = (checksum *% 31) +% digest(output)
   }
 
   whole = Clock.monotonic() - start
   Console.print("whole run  {whole.ms()} ms, checksum {Int(checksum).hex(8)}")
-  report("all blocks", timings.map(timing => timing.nanos))
+  Take { timings }
+}
 
-  var switches = List<u32>()
+// The blocks that adopted a version.
+fn switches(timings: [Timing]) -> List<Timing> {
+  var adopting = List<Timing>()
   for at in 1..timings.size {
-    if timings[at].version != timings[at - 1].version { switches.push(timings[at].nanos) }
+    if timings[at].version != timings[at - 1].version { adopting.push(timings[at]) }
   }
 
-  if not switches.is_empty() { report("switches  ", switches) }
+  adopting
 }
 
 simd fn digest(samples: [Sample]) -> u32 {
@@ -113,9 +99,8 @@ simd fn digest(samples: [Sample]) -> u32 {
   sum
 }
 
-fn report(label: Str, take nanos: List<u32>) {
-  var ranked = take nanos
-  ranked.sort()
+fn report(label: Str, timings: [Timing]) {
+  ranked = timings.map(timing => timing.nanos).sorted()
   micros = [500, 990, 999, 1000].map(rank => {
     (F64(ranked[(ranked.size - 1) * rank / 1000]) / 1000.0).to_fixed(1)
   })

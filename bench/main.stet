@@ -10,9 +10,9 @@ fn main() -> u8 {
 
   session = Stage { tracks, frames, blocks }
   heard = session.play_live(helpers, is_edited: edited == 1)
-  micros = heard.map(block => block.time.micros()).sorted()
+  micros = heard.timings.map(block => block.micros()).sorted()
   Console.print(
-    "{heard[blocks - 1].version} versions; us a block: median {micros[blocks / 2]}, "
+    "{heard.timings[blocks - 1].version} versions; us a block: median {micros[blocks / 2]}, "
       + "99% {micros[blocks * 99 / 100]}, worst {micros[blocks - 1]}"
   )
 

@@ -1,10 +1,9 @@
 // A large made-up session, played flat out on real threads while an editor keeps rewiring it.
 
-import cores
 import random
 import rewire { Format, Node, Patch, Player, Sample, WiringError }
-import tasks
 import rewire/effects { Effect, unity }
+import ./harness { CueCount, Cues, Take, Timing, time_block }
 
 locked port Studio = rewire.Engine<Effect>
 
@@ -12,9 +11,6 @@ locked port Studio = rewire.Engine<Effect>
 pub data Stage { tracks: Size, frames: Size, blocks: Size }
 
 const bus_count = 8
-
-// What was heard in a block, and how long it took to render.
-pub data Heard { version: Size = 0, checksum: u32 = 0, time: Duration = 0s }
 
 // Where a track's inserted limiter sits. Each edit replaces one, and sets the ceilings of a few.
 data Insert { before: Node, effect: Node, after: Node }
@@ -54,72 +50,59 @@ fn replace_an_insert(edit patch: Patch<Effect>, edit inserts: [Insert]) fails Wi
 }
 
 // Calls `render` for each block, with its number. That returns the version that it used.
-fn Stage.play(self, edit heard: [Heard], render: fn(Int, [Sample], edit [Sample]) -> Size) {
+fn Stage.play(self, render: fn(Int, [Sample], edit [Sample]) -> Size) -> Take {
   var rng = random.new(1), output = List<Sample>.filled(2 * @frames, 0)
+  var timings = List.filled(@blocks, Timing {}), checksums = List<Sample>.filled(@blocks, 0)
   size = @tracks * @frames
   noise = List.filled_by(size + 997, _ => Sample(rng.below(1 << 23) - (1 << 22)))
-  for number, edit block in heard {
-    start = Clock.monotonic()
-    block.version = render(number, noise[number % 997..][..size], edit output)
-    block.time = Clock.monotonic() - start
-    for sample in output { block.checksum = (block.checksum *% 31) +% u32.wrap(sample) }
+  for number, edit checksum in checksums {
+    timings[number] = time_block(() => render(number, noise[number % 997..][..size], edit output))
+    for sample in output { checksum = (checksum *% 31) +% sample }
   }
+
+  Take { timings, sound: checksums }
 }
 
-type Results { heard: List<Heard> = [], retired: Size = 0, commits: Size = 0 }
-
-fn Results.keep(edit self, take heard: List<Heard>) { @heard = heard }
-fn Results.count_retired(edit self) { @retired += 1 }
-fn Results.count_commit(edit self) { @commits += 1 }
-fn Results.all(self) -> Results { self }
-
-locked port Tape = Results { keep, count_retired, count_commit, all }
-
-pub fn Stage.play_live(self, helpers: Size, is_edited: Bool) -> List<Heard> {
+// The editor gives a cue for each commit.
+pub fn Stage.play_live(self, helpers: Size, is_edited: Bool) -> Take {
   (patch, first_inserts) = @build()
-  results = with Studio = rewire.Engine.new(patch), Tape = Results {} {
-    cores.each(3 + helpers, core => match core {
-      0 => {
+  with Studio = rewire.Engine.new(patch), Cues = CueCount.new() {
+    session = harness.play_edited(
+      Studio,
+      helpers,
+      () => {
         // On a busy machine, a short session could be over before the editor had started.
-        while is_edited and Tape.all().commits == 0 and tasks.sleep(1ms) is :woke {}
-
-        var heard = List.filled(@blocks, Heard {})
+        if is_edited { _ = harness.wait_for_cue(1) }
         rewire.run_audio(Studio, render => {
-          @play(edit heard, (_, input, edit output) => render(@frames, input, edit output).version)
+          @play((_, input, edit output) => render(@frames, input, edit output).version)
         })
-
-        Tape.keep(heard)
-      }
-      1 => rewire.run_editor(Studio, (edit live) => {
+      },
+      (edit live) => {
         var inserts = copy first_inserts
         while is_edited {
           replace_an_insert(edit live, edit inserts)
           if rewire.commit(Studio, edit live) is none { break }
-          Tape.count_commit()
+          Cues.give()
         }
-      })
-      2 => rewire.run_cleanup(Studio, (take _) => Tape.count_retired())
-      else => rewire.run_helper(Studio)
-    })
+      },
+    )
 
-    Tape.all()
+    // Each commit adds one processor.
+    if session.retired != bus_count + 4 * @tracks + Cues.count() {
+      panic("a processor was lost, or retired twice")
+    }
+
+    session.played
   }
-
-  // Each commit adds one processor.
-  if results.retired != bus_count + 4 * @tracks + results.commits {
-    panic("a processor was lost, or retired twice")
-  }
-
-  results.heard
 }
 
 // Whether one thread, switching at the same blocks, plays the same samples.
-pub fn Stage.matches_one_thread(self, live: [Heard]) -> Bool {
+pub fn Stage.matches_one_thread(self, live: Take) -> Bool {
   (first_patch, first_inserts) = @build()
   var patch = take first_patch, inserts = take first_inserts
-  var player = Player.new(edit patch), heard = List.filled(@blocks, Heard {})
-  @play(edit heard, (number, input, edit output) => {
-    while patch.version < live[number].version {
+  var player = Player.new(edit patch)
+  mixdown = @play((number, input, edit output) => {
+    while patch.version < live.timings[number].version {
       replace_an_insert(edit patch, edit inserts) catch _ { panic("the live run made this edit") }
       _ = player.commit(edit patch)
     }
@@ -128,6 +111,6 @@ pub fn Stage.matches_one_thread(self, live: [Heard]) -> Bool {
     patch.version
   })
 
-  heard.map(block => (block.version, block.checksum))
-    == live.map(block => (block.version, block.checksum))
+  mixdown.sound == live.sound
+    and mixdown.timings.map(block => block.version) == live.timings.map(block => block.version)
 }

@@ -12,7 +12,7 @@ fn main() -> u8 {
   for session in sessions {
     for helpers in [0, 2, 12] {
       heard = session.play_live(helpers, is_edited: true)
-      if not heard.any(block => block.version > 1) {
+      if not heard.timings.any(block => block.version > 1) {
         Log.line("with {helpers} helpers, no edit was ever heard")
         return 1
       }
