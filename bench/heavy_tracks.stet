@@ -1,9 +1,11 @@
+// A test, which test/heavy_tracks.sh runs.
+//
 // Times desks of 256 tracks that have eight heavy processors, with three helpers. It fails if one
 // takes over one and a half times as long as a desk of just those eight, or differs from a mixdown.
 
-import cores
 import rewire { Format, Patch, Player, Processor, Sample, WiringError }
 import tasks
+import ./harness { Take, median_micros, time_block }
 
 const frames = 64
 const blocks = 101
@@ -47,48 +49,36 @@ fn Desk.patch(self) -> Patch<Churn> fails WiringError {
   patch
 }
 
-data Heard { samples: List<Sample> = [], micros: List<Int> = [] }
-
-fn Desk.play(self, render: fn([Sample], edit [Sample])) -> Heard {
-  input = List.filled_by(@tracks * frames, at => Sample(at * 7919 % 65_536))
-  var samples = List<Sample>.filled(blocks * frames, 0)
-  micros = List.filled_by(blocks, block => {
+// `render` returns the version that it used.
+fn Desk.play(self, render: fn([Sample], edit [Sample]) -> Size) -> Take {
+  input = harness.sawtooth(@tracks * frames)
+  var sound = List<Sample>.filled(blocks * frames, 0)
+  timings = List.filled_by(blocks, block => {
     // The helpers go to sleep, as they would between a sound card's blocks.
     _ = tasks.sleep(300us)
-    start = Clock.monotonic()
-    render(input, edit samples.chunk(block, frames))
-    (Clock.monotonic() - start).micros()
+    time_block(() => render(input, edit sound.chunk(block, frames)))
   })
 
-  Heard { samples, micros }
+  Take { timings, sound }
 }
 
-fn Heard.keep(edit self, take heard: Heard) { self = heard }
-fn Heard.all(self) -> Heard { self }
-
-locked port Tape = Heard { keep, all }
 locked port Studio = rewire.Engine<Churn>
 
-fn Desk.play_live(self) -> Heard fails WiringError {
-  with Studio = rewire.Engine.new(@patch()), Tape = Heard {} {
-    cores.each(1 + helpers, core => if core == 0 {
-      Tape.keep(rewire.run_audio(Studio, render => {
-        @play((input, edit output) => { _ = render(frames, input, edit output) })
-      }))
-    } else {
-      rewire.run_helper(Studio)
-    })
-
-    Tape.all()
+fn Desk.play_live(self) -> Take fails WiringError {
+  with Studio = rewire.Engine.new(@patch()) {
+    harness.play_unedited(Studio, helpers, () => rewire.run_audio(Studio, render => {
+      @play((input, edit output) => render(frames, input, edit output).version)
+    }))
   }
 }
 
 fn Desk.mix_down(self) -> List<Sample> fails WiringError {
   var patch = @patch(), player = Player.new(edit patch)
-  @play((input, edit output) => player.render(frames, input, edit output)).samples
+  @play((input, edit output) => {
+    player.render(frames, input, edit output)
+    patch.version
+  }).sound
 }
-
-fn Heard.median(self) -> Int { @micros.sorted()[blocks / 2] }
 
 // Other programs may have the cores for a while, so a desk that's too slow is timed again.
 const tries = 20
@@ -96,12 +86,13 @@ const tries = 20
 fn Desk.is_shared_well(self) -> Bool fails WiringError {
   mixdown = @mix_down()
   for _ in 0..tries {
-    alone = Desk { tracks: heavy_count, spacing: 1 }.play_live().median()
+    alone = median_micros(Desk { tracks: heavy_count, spacing: 1 }.play_live().timings)
     heard = @play_live()
-    if heard.samples != mixdown { panic("the samples differ from a mixdown") }
+    if heard.sound != mixdown { panic("the samples differ from a mixdown") }
 
-    Console.print("{self}: {heard.median()} us, and {alone} us for the heavy tracks alone")
-    if 2 * heard.median() <= 3 * alone { return true }
+    among_others = median_micros(heard.timings)
+    Console.print("{self}: {among_others} us, and {alone} us for the heavy tracks alone")
+    if 2 * among_others <= 3 * alone { return true }
     _ = tasks.sleep(500ms)
   }
 

@@ -1,11 +1,9 @@
 // Times switches on a desk of 256 filtered tracks, where a limiter on the first holds the others
 // back. A change of latency is made and undone, over and over.
 
-import clock { FineClock }
-import cores
 import rewire { Block, Format, Node, Patch, Sample, WiringError }
-import tasks { Notify }
 import rewire/effects { Effect, unity }
+import ./harness { CueCount, Cues, Take, Timing, median_micros, time_block, wait_for_cue }
 
 locked port Studio = rewire.Engine<Effect>
 
@@ -38,65 +36,48 @@ pub fn Times.slowest(self) -> Int { max(max(@first, @following), max(@growing, @
 
 const engines = 5
 const switches = 4
-
-// The blocks of one engine: those before any switch, and those of each later version.
-data Session { before: List<Int> = [], versions: List<List<Int>> = [] }
+const blocks_before_switches = 200
 
 pub fn Trial.measure(self) -> Times fails WiringError {
-  sessions = List.filled_by(engines, _ => @play_live())
-  var grown = List<List<Int>>(), shrunk = List<List<Int>>()
-  for session in sessions {
-    for at, blocks in session.versions {
-      if at % 2 == 0 { grown.push(blocks) } else { shrunk.push(blocks) }
+  takes = List.filled_by(engines, _ => @play_live())
+  var before = List<Timing>(), firsts = List<Timing>()
+  var grown = List<List<Timing>>(), shrunk = List<List<Timing>>()
+  for Take { timings, .. } in takes {
+    before.extend(timings[..blocks_before_switches])
+    firsts.push(timings[blocks_before_switches])
+    for switch in 0..switches {
+      blocks = copy timings[blocks_before_switches..].chunk(switch, 1 + @gap)
+      if switch % 2 == 0 { grown.push(blocks) } else { shrunk.push(blocks) }
     }
   }
 
   following = List.filled_by(@gap, at => max(median_at(grown, at + 1), median_at(shrunk, at + 1)))
   Times {
-    ordinary: median(sessions.flat_map(session => session.before)),
-    first: median(sessions.map(session => session.versions[0][0])),
+    ordinary: median_micros(before),
+    first: median_micros(firsts),
     growing: median_at(grown, 0),
     shrinking: median_at(shrunk, 0),
     following: following.max() else 0,
   }
 }
 
-fn median(times: [Int]) -> Int { times.sorted()[times.size / 2] }
-fn median_at(versions: [List<Int>], at: Size) -> Int { median(versions.map(blocks => blocks[at])) }
-
-// The audio thread and the editor take turns, so that each switch comes at a known block.
-type Turns { taken: Size = 0, bell: Notify }
-
-fn Turns.pass(edit self) uses tasks {
-  @taken += 1
-  @bell.wake_all()
+fn median_at(versions: [List<Timing>], at: Size) -> Int {
+  median_micros(versions.map(blocks => blocks[at]))
 }
 
-fn Turns.state(self) -> Turns { self }
-
-locked port Baton = Turns { pass, state }
-
-fn wait_for_turn(turn: Size) -> Bool {
-  Baton.state().bell.wait_until(() => Baton.state().taken == turn)
-}
-
-fn Trial.play_live(self) -> Session fails WiringError {
+// The audio thread and the editor cue each other in turn, so that each switch comes at a known
+// block.
+fn Trial.play_live(self) -> Take fails WiringError {
   (patch, filters, last) = @set_up()
-  with Studio = rewire.Engine.new(patch), Baton = Turns { bell: Notify.new() }, Tape = Session {} {
-    cores.each(3, core => match core {
-      0 => Tape.keep(rewire.run_audio(Studio, render => @play(render)))
-      1 => rewire.run_editor(Studio, (edit live) => @keep_switching(edit live, filters, last))
-      else => rewire.run_cleanup(Studio, (take _) => {})
-    })
-
-    Tape.all()
+  with Studio = rewire.Engine.new(patch), Cues = CueCount.new() {
+    harness.play_edited(
+      Studio,
+      0,
+      () => rewire.run_audio(Studio, render => @play(render)),
+      (edit live) => @keep_switching(edit live, filters, last),
+    ).played
   }
 }
-
-fn Session.keep(edit self, take session: Session) { self = session }
-fn Session.all(self) -> Session { self }
-
-locked port Tape = Session { keep, all }
 
 // Also returns the filters, and the first track's last node.
 fn Trial.set_up(self) -> (Patch<Effect>, List<Node>, Node) fails WiringError {
@@ -133,7 +114,7 @@ fn Trial.keep_switching(self, edit patch: Patch<Effect>, filters: [Node], last: 
     fails WiringError {
   var extra: Node? = none
   for switch in 0..switches {
-    if not wait_for_turn(2 * switch + 1) { return }
+    if not wait_for_cue(2 * switch + 1) { return }
 
     is_growing = switch % 2 == 0
     match if @change == 0 { Means.limiter } else { @means } {
@@ -151,20 +132,20 @@ fn Trial.keep_switching(self, edit patch: Patch<Effect>, filters: [Node], last: 
     }
 
     _ = rewire.commit(Studio, edit patch)
-    Baton.pass()
+    Cues.give()
   }
 }
 
-fn Trial.play(self, render: fn(Size, [Sample], edit [Sample]) -> Block) -> Session {
-  input = List.filled_by(tracks * frames, at => Sample(at * 7919 % 65_536))
-  before = @time_blocks(200, 1, input, render)
-  versions = List.filled_by(switches, switch => {
-    Baton.pass()
-    _ = wait_for_turn(2 * switch + 2)
-    @time_blocks(1 + @gap, switch + 2, input, render)
-  })
+fn Trial.play(self, render: fn(Size, [Sample], edit [Sample]) -> Block) -> Take {
+  input = harness.sawtooth(tracks * frames)
+  var timings = @time_blocks(blocks_before_switches, 1, input, render)
+  for switch in 0..switches {
+    Cues.give()
+    _ = wait_for_cue(2 * switch + 2)
+    timings.append(@time_blocks(1 + @gap, switch + 2, input, render))
+  }
 
-  Session { before, versions }
+  Take { timings }
 }
 
 fn Trial.time_blocks(
@@ -173,12 +154,11 @@ fn Trial.time_blocks(
   version: Size,
   input: [Sample],
   render: fn(Size, [Sample], edit [Sample]) -> Block,
-) -> List<Int> {
+) -> List<Timing> {
   var output = List<Sample>.filled(@format().outputs * frames, 0)
   List.filled_by(count, _ => {
-    start = FineClock.nanos()
-    block = render(frames, input, edit output)
-    if block.version != version { panic("a switch came at the wrong block") }
-    (FineClock.nanos() - start) / 1000
+    timing = time_block(() => render(frames, input, edit output).version)
+    if timing.version != version { panic("a switch came at the wrong block") }
+    timing
   })
 }

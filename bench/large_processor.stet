@@ -1,10 +1,12 @@
+// A test, which test/switch_times.sh runs.
+//
 // Times a switch on a desk of 256 tracks of four stock effects, with one reverb that keeps a second
 // of sound as README.md advises. It fails if the median block that adopts a gain would be late.
 
-import cores
 import rewire { Block, Format, Node, Patch, Processor, Sample, WiringError }
 import tasks
 import rewire/effects { Effect, unity }
+import ./harness { Take, Timing, median_micros, time_block }
 
 const format = Format { inputs: 256, outputs: 1, max_frames: 64 }
 const commits = 40
@@ -42,42 +44,37 @@ fn main() {
   var patch = Patch<Unit>.new(format)
   reverb = patch.add(:reverb(Reverb { past: List.filled(48_000, 0) }))
   patch.connect(reverb, :output(0))
-  for track in 0..format.inputs { patch.connect(add_track(edit patch, track), reverb) }
+  heads = List.filled_by(format.inputs, track => add_track(edit patch, track, reverb))
 
-  with Studio = rewire.Engine.new(patch) {
-    cores.each(3, core => match core {
-      0 => {
-        median = rewire.run_audio(Studio, render => time_switches(render)).sorted()[commits / 2]
-        Console.print("the median block that adopts took {median.micros()} us")
-        if median >= block_time { fail Late { median } }
-      }
-      1 => rewire.run_editor(Studio, keep_switching) catch e { panic("{e}") }
-      else => rewire.run_cleanup(Studio, (take _) => {})
-    })
+  session = with Studio = rewire.Engine.new(patch) {
+    harness.play_edited(
+      Studio,
+      0,
+      () => rewire.run_audio(Studio, render => time_switches(render)),
+      (edit live) => keep_switching(edit live, :input(0), heads[0]),
+    )
   }
+
+  median = 1us * median_micros(session.played.timings)
+  Console.print("the median block that adopts took {median.micros()} us")
+  if median >= block_time { fail Late { median } }
 }
 
-// Returns its last effect.
-fn add_track(edit patch: Patch<Unit>, track: Size) -> Node fails WiringError {
-  var last = Node.input(track)
-  chain = [
+// Returns its first effect.
+fn add_track(edit patch: Patch<Unit>, track: Size, reverb: Node) -> Node fails WiringError {
+  stock = [
     effects.low_pass(unity / 2),
     effects.limiter(1 << 21, lookahead: 64),
     effects.echo(480, feedback: unity / 4),
     effects.gain(unity / 2),
   ]
-  for effect in chain {
-    next = patch.add(:stock(effect))
-    patch.connect(last, next)
-    last = next
-  }
-
-  last
+  chain = [Node.input(track)] + stock.map(effect => patch.add(:stock(effect))) + [reverb]
+  for at in 1..chain.size { patch.connect(chain[at - 1], chain[at]) }
+  chain[1]
 }
 
-// Puts a gain at the head of track 0, and takes it out again.
-fn keep_switching(edit patch: Patch<Unit>) fails WiringError {
-  (input, filter) = (Node.input(0), Node.processor(1))
+// Puts a gain between those two, and takes it out again.
+fn keep_switching(edit patch: Patch<Unit>, input: Node, filter: Node) fails WiringError {
   for _ in 0..commits / 2 {
     gain = patch.add(:stock(effects.gain(unity)))
     patch.disconnect(input, filter)
@@ -91,17 +88,18 @@ fn keep_switching(edit patch: Patch<Unit>) fails WiringError {
   }
 }
 
-fn time_switches(render: fn(Size, [Sample], edit [Sample]) -> Block) -> List<Duration> {
-  input = List.filled_by(format.inputs * format.max_frames, at => Sample(at * 7919 % 65_536))
-  var output = List<Sample>.filled(format.max_frames, 0), times = List.filled(commits, 0s)
+// Only keeps the timings of the blocks that adopt a version.
+fn time_switches(render: fn(Size, [Sample], edit [Sample]) -> Block) -> Take {
+  input = harness.sawtooth(format.inputs * format.max_frames)
+  var output = List<Sample>.filled(format.max_frames, 0), timings = List.filled(commits, Timing {})
   var version = 1
   while version <= commits and tasks.sleep(1ms) is :woke {
-    start = Clock.monotonic()
-    if render(format.max_frames, input, edit output).version > version {
-      times[version - 1] = Clock.monotonic() - start
+    timing = time_block(() => render(format.max_frames, input, edit output).version)
+    if timing.version > version {
+      timings[version - 1] = timing
       version += 1
     }
   }
 
-  times
+  Take { timings }
 }

@@ -1,3 +1,5 @@
+// A benchmark, and also a test, which test/switch_times.sh runs.
+//
 // Times a change of latency, and fails if a block that adopts it, or one that follows, takes over
 // ten times as long as a block that adopts a gain.
 
