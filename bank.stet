@@ -11,7 +11,7 @@ import ./outlet { Outlet, Send, Tap }
 import ./parcel { Parcel }
 import ./processor { Processor }
 import ./strips { has_no_repeats }
-import ./tile { Count, Sample, Tiles, max_chains, row_size, tile_size }
+import ./tile { Count, Sample, Tiles, max_strips, row_size, tile_size }
 
 // A seat is empty unless its version of the graph has the processor.
 pub data Rack<P: Owned> { layout: RackLayout, seats: List<P?> }
@@ -34,7 +34,7 @@ pub fn Bank.new<P: Owned>(
   layout: BankLayout,
   max_frames: Size,
   kept: Kept,
-  inherited: [Bool; max_chains],
+  inherited: [Bool; max_strips],
   edit added: Map<Size, P>,
 ) -> Bank<P> {
   claim kept.outlet or is_made_from(result.outlet, layout.outlet, inherited)
@@ -94,7 +94,7 @@ pub spec fn Rack.is_filled_from(
     }
 }
 
-fn new_outlet(layout: OutletLayout, max_frames: Size, inherited: [Bool; max_chains]) -> Outlet {
+fn new_outlet(layout: OutletLayout, max_frames: Size, inherited: [Bool; max_strips]) -> Outlet {
   claim is_made_from(result, layout, inherited)
 
   Outlet {
@@ -173,7 +173,7 @@ pub fn Bank.copy_input(edit self, frames: Size, input: [Sample]) {
 
 // Where a thread does its work. Each has its own, so it stays in that core's nearest cache.
 pub data Workbench {
-  tiles: Tiles = [[0; tile_size]; max_chains + 1],
+  tiles: Tiles = [[0; tile_size]; max_strips + 1],
   frames: Frames = [[0; row_size]; tile_size],
 }
 
@@ -195,7 +195,7 @@ pub simd fn Bank.run<P: Processor>(
     count: Count = min(tile_size, frames - start)
     if @rack.layout.mode is :side_by_side {
       @gather(frames, input, start, count, edit bench.tiles)
-      effects.run_chains(
+      effects.run_strips(
         edit @rack.seats,
         @rack.layout.ends,
         edit bench.tiles,

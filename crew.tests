@@ -154,7 +154,7 @@ fn Rehearsal.play_in_any_order(
 // That many front banks, whose inputs are all mixed into one output.
 fn wide_mix(banks: Size, helpers: Size) -> Rehearsal {
   var patch =
-    Patch<Probe>.new(Format { inputs: banks * tile.max_chains, outputs: 1, max_frames: 1 })
+    Patch<Probe>.new(Format { inputs: banks * tile.max_strips, outputs: 1, max_frames: 1 })
   for channel in 0..patch.format.inputs { patch.connect(:input(channel), :output(0)) }
   Rehearsal.new(edit patch, helpers)
 }
@@ -166,7 +166,7 @@ fn Rehearsal.banks_for(edit self, worker: Size) -> List<Size> {
 
 test "the lead copies the helpers' input first, and each worker then runs its own banks" {
   var rehearsal = wide_mix(7, helpers: 2)
-  rehearsal.begin_block(1, List.filled(7 * tile.max_chains, 1))
+  rehearsal.begin_block(1, List.filled(7 * tile.max_strips, 1))
   expect rehearsal.banks_for(lead) == [1, 2] and rehearsal.sleepers.size == 2
   expect rehearsal.banks_for(lead) == [4, 5] and rehearsal.sleepers.is_empty()
   expect rehearsal.banks_for(2) == [2]

@@ -12,7 +12,7 @@ import ./scaling { Cut, Factor, scale, scaled, turn_down, turn_row_down }
 import ./processor { Processor }
 import ./knobs { Knob, Setting }
 import ./tile {
-  Chain, Count, Row, Sample, Tile, Tiles, clip, clipped, max_chains, put_row, row_at, row_size,
+  StripIndex, Count, Row, Sample, Tile, Tiles, clip, clipped, max_strips, put_row, row_at, row_size,
   tile_size,
 }
 

@@ -124,29 +124,29 @@ test "the same ceiling changes no sample, and a lower one makes none louder" (se
   for at, sample in through(lower, after) { expect sample.abs() <= untouched[at].abs() }
 }
 
-test "chains that run side by side give their plain versions' samples" (seed: u64) {
+test "strips that run side by side give their plain versions' samples" (seed: u64) {
   var rng = random.new(seed), seats = List<Effect?>(), ends = List<Size>()
-  var chains = List.filled_by(1 + rng.below(max_chains), _ => List<PlainEffect>())
-  for edit chain in chains {
+  var strips = List.filled_by(1 + rng.below(max_strips), _ => List<PlainEffect>())
+  for edit strip in strips {
     for _ in 0..rng.below(5) {
       recipe = made_up_recipe(edit rng, rng.below(4))
       seats.push(recipe.effect())
-      chain.push(PlainEffect.new(recipe))
+      strip.push(PlainEffect.new(recipe))
     }
 
     ends.push(seats.size)
   }
 
-  var tiles: Tiles = [[99; tile_size]; max_chains + 1], frames: Frames = [[99; row_size]; tile_size]
+  var tiles: Tiles = [[99; tile_size]; max_strips + 1], frames: Frames = [[99; row_size]; tile_size]
   for _ in 0..5 {
     count = min(1 + rng.below(100), tile_size)
-    var expected = chains.map(_ => made_up_sound(edit rng, count))
+    var expected = strips.map(_ => made_up_sound(edit rng, count))
     for at, edit samples in expected {
       tile.load(edit tiles[at], samples)
-      for edit effect in chains[at] { effect.process(edit samples) }
+      for edit effect in strips[at] { effect.process(edit samples) }
     }
 
-    run_chains(edit seats, ends, edit tiles, edit frames, count)
+    run_strips(edit seats, ends, edit tiles, edit frames, count)
     for at, samples in expected { expect tiles[at][..count] == samples }
   }
 }

@@ -11,7 +11,7 @@ import ./modes { Mode }
 import ./outlet { first_of }
 import ./ring
 import ./strips { Strip, Strips, has_no_repeats }
-import ./tile { Chain, max_chains, tile_size }
+import ./tile { StripIndex, max_strips, tile_size }
 import ./wiring {
   Label, Slot, Wiring, arrival_is_slowest_wire, arrivals_keep_pins, height_of, label_of, node_in,
   sources_of, targets_of,
@@ -30,7 +30,7 @@ pub data RackLayout {
 }
 
 // An output's wire to the device counts as leading to that output.
-pub data TapLayout { strip: Chain, to: Label, delay: Size }
+pub data TapLayout { strip: StripIndex, to: Label, delay: Size }
 
 // The taps are in order of the strips or channels that they lead to, which are the `targets`.
 pub data SendLayout { taps: List<TapLayout> = [], targets: List<Size> = [], ends: List<Size> = [] }
@@ -219,7 +219,7 @@ fn links_between(wiring: Wiring, all: Strips) -> List<Link> {
 // Batched strips only share a bank when that leaves plenty for the threads to share.
 fn bank_size(mode: Mode, strips_in_rank: Size) -> Size {
   match mode {
-    :side_by_side => max_chains
+    :side_by_side => max_strips
     :batched => (strips_in_rank / 32).clamp(1, 8)
     :alone => 1
   }
@@ -307,7 +307,7 @@ fn wire(wiring: Wiring, all: Strips, places: [Place], link: Link, delay: Size) -
 
   claim result.tap.delay == delay and result.joins(wiring, all, places, link.from, link.to)
 
-  strip = Chain(places[link.from].index)
+  strip = StripIndex(places[link.from].index)
   from = wiring.socket(all.strips[link.from].tail).node
   if from is :output(channel) {
     tap = TapLayout { strip, to: label_of(from), delay }

@@ -45,7 +45,7 @@ pub fn run<P: Processor>(edit seat: P?, edit samples: [Sample]) {
 
 // Calls `use_effect` once, with the effect that's lent by the processor in that seat.
 pub inline fn borrow<P: Processor>(edit seat: P?, use_effect: fn(edit Effect)) {
-  edit processor = seat else panic("a running chain has all of its processors")
+  edit processor = seat else panic("a running strip has all of its processors")
   var is_lent = false
   processor.lend_stock_effect((edit effect) => {
     if is_lent {

@@ -7,15 +7,15 @@ import cpu/simd512
 import ./history { History }
 import ./parcel { Parcel, wrapping_sum }
 import ./tile {
-  Chain, Count, Rows, Sample, Tiles, max_chains, put_rows, row_size, rows_in_tile, tile_size,
+  StripIndex, Count, Rows, Sample, Tiles, max_strips, put_rows, row_size, rows_in_tile, tile_size,
 }
 
 // A tap is silent until its outlet has played `silence` frames. What the history has from before
 // then was never sent along this wire.
-pub data Tap { strip: Chain, delay: Size, silence: Size } where silence <= delay
+pub data Tap { strip: StripIndex, delay: Size, silence: Size } where silence <= delay
 
 // Returns a wire that has carried nothing yet.
-pub fn Tap.new(strip: Chain, delay: Size) -> Tap {
+pub fn Tap.new(strip: StripIndex, delay: Size) -> Tap {
   claim result.strip == strip and result.delay == delay and result.silence == delay
   claim every history: History { result.waiting(history, 0).all(sample => sample == 0) }
 
@@ -40,7 +40,7 @@ pub type Send {
   most_taps: Size,
   pub parcel: Parcel,
 }
-  claim @most_taps <= max_chains
+  claim @most_taps <= max_strips
   claim every part, end in @ends { 0 <= end - first_of(@ends, part) <= @most_taps }
 
 // Where a part begins, given where each ends.
@@ -52,7 +52,7 @@ pub fn Send.new(take taps: List<Tap>, take ends: List<Size>, take parcel: Parcel
 
   var most_taps: Size = 0, first: Size = 0
   for end in ends {
-    if not (first <= end <= first + max_chains) {
+    if not (first <= end <= first + max_strips) {
       panic("a part has more taps than there are strips")
     }
 

@@ -3,11 +3,11 @@ import sim
 import tasks
 import ./plain_effects { made_up_sound }
 import ./ring
-import ./tile { max_chains }
+import ./tile { max_strips }
 
 // Each source has one wire, with that delay, and they all lead to one mix.
 fn outlet_to_one_mix(delays: [Size], max_frames: Size) -> Outlet {
-  taps = List.filled_by(delays.size, at => Tap.new(Chain(at), delays[at]))
+  taps = List.filled_by(delays.size, at => Tap.new(StripIndex(at), delays[at]))
 
   Outlet {
     histories: delays.map(delay => History.new(ring.capacity_for(delay))),
@@ -16,7 +16,7 @@ fn outlet_to_one_mix(delays: [Size], max_frames: Size) -> Outlet {
 }
 
 fn send_block(edit outlet: Outlet, sources: [List<Sample>], frames: Size) -> Parcel {
-  var tiles: Tiles = [[99; tile_size]; max_chains + 1]
+  var tiles: Tiles = [[99; tile_size]; max_strips + 1]
   for start in 0..frames by tile_size {
     count = min(tile_size, frames - start)
     for at, source in sources { tile.load(edit tiles[at], source[start..start + count]) }
@@ -27,7 +27,7 @@ fn send_block(edit outlet: Outlet, sources: [List<Sample>], frames: Size) -> Par
 }
 
 fn receive(parcels: [Parcel], frames: Size) -> List<Sample> {
-  var tiles: Tiles = [[99; tile_size]; max_chains + 1], heard = List<Sample>()
+  var tiles: Tiles = [[99; tile_size]; max_strips + 1], heard = List<Sample>()
   for start in 0..frames by tile_size {
     parcel.mix(parcels, start, edit tiles, 1)
     heard.extend(tiles[0][..min(tile_size, frames - start)])
@@ -55,9 +55,9 @@ test "a mix clips its total, and not the sums on the way to it" {
 }
 
 test "a full parcel of the loudest sound can be canceled by another" {
-  sources = List.filled(max_chains, [Sample.min_value()].list())
-    + List.filled(max_chains, [Sample.max_value()].list())
-  expect mixed(sources, 1, max_chains) == [-max_chains]
+  sources = List.filled(max_strips, [Sample.min_value()].list())
+    + List.filled(max_strips, [Sample.max_value()].list())
+  expect mixed(sources, 1, max_strips) == [-max_strips]
 }
 
 test "a mix is the clipped sum, on either side of a tile's edge" (seeds: [Sample]) {

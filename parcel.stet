@@ -2,7 +2,7 @@
 
 import cpu/simd512
 import ./tile {
-  Row, Sample, Tile, Tiles, clip, clipped, max_chains, put_row, row_at, row_size, tile_size,
+  Row, Sample, Tile, Tiles, clip, clipped, max_strips, put_row, row_at, row_size, tile_size,
 }
 
 // The sums are kept modulo 2^32, which is exact for any sound that leaves some headroom.
@@ -105,7 +105,7 @@ spec fn so_far(parcels: [Parcel], done: Int, parts: Int, strip: Int, start: Int,
 // Fills the first few tiles with the sums of their parts. Only the total is clipped, so the order
 // of the wires doesn't matter.
 pub simd fn mix(parcels: [Parcel], start: Size, edit tiles: Tiles, strip_count: Size) {
-  require strip_count <= max_chains
+  require strip_count <= max_strips
 
   claim every strip in 0..strip_count { is_mixed(tiles[strip], parcels, strip, start) }
   claim never allocates
@@ -122,7 +122,7 @@ pub simd fn mix(parcels: [Parcel], start: Size, edit tiles: Tiles, strip_count: 
 }
 
 inline fn mix_quiet(parcels: [Parcel], start: Size, edit tiles: Tiles, strip_count: Size) {
-  require strip_count <= max_chains
+  require strip_count <= max_strips
   proved require bound_of(parcels) <= Sample.max_value()
 
   claim every strip in 0..strip_count { is_mixed(tiles[strip], parcels, strip, start) }

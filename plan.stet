@@ -14,7 +14,7 @@ import ./outlet { Outlet, Tap, resized }
 import ./processor { Processor }
 import ./ready { ReadyBanks }
 import ./knobs { Setting }
-import ./tile { Sample, max_chains, tile_size }
+import ./tile { Sample, max_strips, tile_size }
 import ./wiring { Node }
 
 // The device's channel counts, and the most frames that it asks for at a time.
@@ -110,10 +110,10 @@ pub fn Plan.new<P: Owned>(
   }
 
   spec newcomers = added
-  var inherited = List.filled(layout.banks.size, [false; max_chains])
+  var inherited = List.filled(layout.banks.size, [false; max_strips])
   for move in handover.histories {
     invariant every bank, strips in inherited {
-      every strip in 0..max_chains {
+      every strip in 0..max_strips {
         if strips[strip] { is_inherited(handover.histories, bank, strip) }
       }
     }

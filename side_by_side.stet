@@ -1,4 +1,4 @@
-// Runs many chains of stock effects at once.
+// Runs many strips of stock effects at once.
 //
 // A filter or a limiter needs each frame's result for the next, so it can't fill a vector with its
 // own frames. Here sixteen of them each take one lane instead.
@@ -10,53 +10,53 @@ internal type Frames = [Row; tile_size]
 
 // The tile that each lane works on.
 type Lanes = [Lane; row_size]
-type Lane = u8 where it <= max_chains
+type Lane = u8 where it <= max_strips
 
 // With fewer of a kind than this, it's quicker to run them one at a time.
 const min_filters = 3
 const min_limiters = 5
 
-// The chains whose next effect is of one kind.
-type Queue { chains: [Chain; max_chains] = [0; max_chains], size: Size = 0 }
+// The strips whose next effect is of one kind.
+type Queue { strips: [StripIndex; max_strips] = [0; max_strips], size: Size = 0 }
 
-inline fn Queue.push(edit self, chain: Chain) {
-  @chains[@size] = chain
+inline fn Queue.push(edit self, strip: StripIndex) {
+  @strips[@size] = strip
   @size += 1
 }
 
-// Runs each chain on its own tile. `seats` has all of the first chain's effects, then all of the
-// second's, and so on, and `ends` says where each chain's end.
-internal simd fn run_chains<P: Processor>(
+// Runs each strip on its own tile. `seats` has all of the first strip's effects, then all of the
+// second's, and so on, and `ends` says where each strip's end.
+internal simd fn run_strips<P: Processor>(
   edit seats: [P?],
   ends: [Size],
   edit tiles: Tiles,
   edit frames: Frames,
   count: Count,
 ) {
-  require ends.size <= max_chains
+  require ends.size <= max_strips
 
   simd512.enable()
-  var next = [Size(0); max_chains], filters = Queue {}, limiters = Queue {}, moving = Queue {}
-  for chain in 0..ends.size {
-    if chain > 0 { next[chain] = ends[chain - 1] }
-    moving.push(Chain(chain))
+  var next = [Size(0); max_strips], filters = Queue {}, limiters = Queue {}, moving = Queue {}
+  for strip in 0..ends.size {
+    if strip > 0 { next[strip] = ends[strip - 1] }
+    moving.push(StripIndex(strip))
   }
 
   loop {
-    // Each chain goes as far as it can alone.
-    for chain in moving.chains[..moving.size] {
-      var at = next[chain], has_stopped = false
-      edit samples = tiles[chain]
-      while at < ends[chain] {
+    // Each strip goes as far as it can alone.
+    for strip in moving.strips[..moving.size] {
+      var at = next[strip], has_stopped = false
+      edit samples = tiles[strip]
+      while at < ends[strip] {
         lent_effects.borrow(edit seats[at], (edit effect) => match edit effect {
           :gain(level) => amplify(edit samples, level)
           :echo(state) => state.process(edit samples, count)
           :low_pass(_) => {
-            filters.push(chain)
+            filters.push(strip)
             has_stopped = true
           }
           :limiter(state) => if not state.pass_if_quiet(edit samples, count) {
-            limiters.push(chain)
+            limiters.push(strip)
             has_stopped = true
           }
         })
@@ -65,7 +65,7 @@ internal simd fn run_chains<P: Processor>(
         at += 1
       }
 
-      next[chain] = at
+      next[strip] = at
     }
 
     // Limiters cost the most, so they wait until they fill the lanes, or no more can join them.
@@ -75,11 +75,11 @@ internal simd fn run_chains<P: Processor>(
     moving.size = min(waiting.size, row_size)
     waiting.size -= moving.size
 
-    var places = [Size(0); row_size], lanes: Lanes = [max_chains; row_size]
+    var places = [Size(0); row_size], lanes: Lanes = [max_strips; row_size]
     for k in 0..moving.size {
-      chain = waiting.chains[waiting.size + k]
-      (moving.chains[k], lanes[k], places[k]) = (chain, chain, next[chain])
-      next[chain] += 1
+      strip = waiting.strips[waiting.size + k]
+      (moving.strips[k], lanes[k], places[k]) = (strip, strip, next[strip])
+      next[strip] += 1
     }
 
     if is_filters {

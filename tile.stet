@@ -19,13 +19,14 @@ pub type Rows = [Row; rows_in_tile]
 // How many of a tile's samples are used.
 pub type Count = Int where 1 <= it <= tile_size
 
-// The most chains of processors that are run together.
-pub const max_chains = 64
+// The most strips that a bank can have.
+pub const max_strips = 64
 
-pub type Chain = u8 where it < max_chains
+// Which of a bank's strips.
+pub type StripIndex = u8 where it < max_strips
 
-// A tile for each chain, and a spare one for the vector lanes that have no chain.
-pub type Tiles = [Tile; max_chains + 1]
+// A tile for each strip, and a spare one for the vector lanes that have no strip.
+pub type Tiles = [Tile; max_strips + 1]
 
 // The nearest value that a Sample can hold.
 pub spec fn clipped(value: Int) -> Int { max(-(1 << 31), min(value, (1 << 31) - 1)) }

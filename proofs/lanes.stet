@@ -47,7 +47,7 @@ spec fn column(frames: Frames, k: Size) -> [Sample] {
   frames.map(row => row[k])
 }
 
-// Whether no other lane works on its tile. Only the lanes that have no chain share one.
+// Whether no other lane works on its tile. Only the lanes that have no strip share one.
 spec fn is_alone(lanes: Lanes, k: Size) -> Bool {
   require k < row_size
 

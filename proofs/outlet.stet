@@ -101,7 +101,7 @@ proof fn reads_what_was_waiting(
   require i < count, histories.size == outlet.histories.size
   require every t in 0..end { t < taps.size and reaches(histories, taps[t]) }
   require every strip in 0..histories.size {
-    strip <= max_chains
+    strip <= max_strips
       and follows(histories[strip], outlet.histories[strip], tiles[strip][..count])
   }
 
