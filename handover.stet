@@ -17,7 +17,8 @@ pub fn Kept.is_whole(self) -> Bool { @rack and @outlet and @routes }
 // That many processors, which are next to each other before and after.
 pub data ProcessorMove { from: Place, to: Place, count: Size }
 
-// A history that's the same size as before is handed over, and any other is copied.
+// A history that's the same size as before changes hands whole. One that's resized takes the old
+// one's pages if both are long, and otherwise copies the few samples that the shorter can hold.
 pub data HistoryMove { from: Place, to: Place, is_same_size: Bool }
 
 pub data TapPlace { bank: Size, send: Size, tap: Size }

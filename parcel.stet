@@ -28,6 +28,9 @@ pub fn Parcel.new(take targets: List<Size>, max_frames: Size) -> Parcel {
   require every part in 1..targets.size { targets[part - 1] < targets[part] }
 
   size = targets.size * max_frames.round_up(tile_size)
+
+  // A list that's made of zeros only gets its pages when they're first written, which would be on
+  // an audio thread. So this writes to all of them now, as `tile.silence` does.
   var carries = List<i8>.filled(size, 1)
   carries.fill(0)
   Parcel { targets, sums: tile.silence(size), carries }

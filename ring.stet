@@ -82,6 +82,9 @@ pub inline fn Ring.since(self, frames: Int) -> [Sample] {
   claim result.size == tile_size
   claim every k in 0..min(frames, tile_size) { result[k] == @held[@held.size - frames + k] }
 
+  // A start that's negative has to wrap round. The shift gives all ones just then, so this adds the
+  // ring's capacity with no branch, which would be hard to predict since each tap wraps at its own
+  // time.
   at = @next - frames + (((@next - frames) >> 63) & (@ring.size - tile_size))
   @ring[at..at + tile_size]
 }

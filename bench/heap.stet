@@ -65,7 +65,7 @@ fn add_track(edit patch: Patch<Unit>, track: Size, take unit: Unit) -> Node fail
   node
 }
 
-// The latency goes up and down, so the other wires' histories are copied as well as handed over. A
+// The latency goes up and down, so the other wires' histories are resized as well as handed over. A
 // level and a ceiling do too.
 fn keep_rewiring(edit patch: Patch<Unit>) fails WiringError {
   fader = add_track(edit patch, 0, :stock(effects.gain(unity)))

@@ -168,7 +168,9 @@ proof fn history_arrives<P: Owned>(
     }
   }
 
-  if waiting.handover.keeps_outlet(to.bank) {} else {
+  // A kept outlet brings its own histories, which needs no step. Any other's were settled when the
+  // histories were moved, and the later stages leave them alone.
+  if not waiting.handover.keeps_outlet(to.bank) {
     prove identical(history_in(stages.arrived, to), history_in(stages.with_histories, to))
   }
 }
