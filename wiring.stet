@@ -1,7 +1,7 @@
 // Which nodes there are, and which feed which. Every edit keeps it free of loops and within its
 // pins, so any wiring can be compiled.
 
-part timing, timetables, proofs/timing
+part timing, specs/timetables, proofs/timing
 
 import ./knobs { Knob }
 import ./modes { Profile }
