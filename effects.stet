@@ -3,7 +3,7 @@
 
 pub module
 
-part limiter, side_by_side, proofs/ceiling, proofs/lanes
+part limiter, side_by_side, specs/limiter, specs/lanes, proofs/ceiling, proofs/lanes
 
 import cpu/simd512
 import ./lent_effects

@@ -1,7 +1,7 @@
 // The wires that leave a group of strips. Each strip's output is kept once, in a history, and each
 // of its wires is a tap that reads from there at its own delay.
 
-part proofs/outlet
+part specs/outlet, proofs/outlet
 
 import cpu/simd512
 import ./history { History }
@@ -22,16 +22,6 @@ pub fn Tap.new(strip: StripIndex, delay: Size) -> Tap {
   Tap { strip, delay, silence: delay }
 }
 
-// The samples that have gone into a wire and not yet come out, oldest first.
-pub spec fn Tap.waiting(self, history: History, played: Int) -> [Sample] {
-  range_list(0, @delay).map(k => @sample(history, played, @delay, k))
-}
-
-// Sample `k` of the last `size` to go into a wire.
-spec fn Tap.sample(self, history: History, played: Int, size: Int, k: Int) -> Sample {
-  if k < @silence - played { 0 } else { history.held.get(history.held.size - size + k) else 0 }
-}
-
 // The taps that fill one parcel. `ends` says where each part's end, and no part has more than
 // `most_taps`.
 pub type Send {
@@ -42,9 +32,6 @@ pub type Send {
 }
   claim @most_taps <= max_strips
   claim every part, end in @ends { 0 <= end - first_of(@ends, part) <= @most_taps }
-
-// Where a part begins, given where each ends.
-pub spec fn first_of(ends: [Size], part: Int) -> Int { ends.get(part - 1) else 0 }
 
 // A part has one tap at most from each strip.
 pub fn Send.new(take taps: List<Tap>, take ends: List<Size>, take parcel: Parcel) -> Send {
@@ -71,81 +58,6 @@ pub fn Tap.continue_from(edit self, earlier: Tap, played: Size) {
 
   in_flight = earlier.delay - max(earlier.silence - played, 0)
   @silence = max(@delay - in_flight, 0)
-}
-
-// Whether it has what was waiting on `earlier`, resized, provided that its history carries on too.
-pub spec fn Tap.carries_on(self, earlier: Tap, played: Int) -> Bool {
-  every before: History {
-    every after: History {
-      if @delay <= after.longest_delay()
-          and earlier.delay <= before.longest_delay()
-          and after.carries_on(before) {
-        @waiting(after, 0) == resized(earlier.waiting(before, played), @delay)
-      }
-    }
-  }
-}
-
-// Whether it has the same taps in the same parts, apart from their silences.
-pub spec fn Outlet.has_wires_of(self, other: Outlet) -> Bool {
-  @sends.size == other.sends.size and every number, send in @sends {
-    twin = other.sends[number]
-    send.ends == twin.ends and send.taps.size == twin.taps.size and every at, tap in send.taps {
-      tap.strip == twin.taps[at].strip and tap.delay == twin.taps[at].delay
-    }
-  }
-}
-
-// Whether its histories are the same sizes too.
-pub spec fn Outlet.has_shape_of(self, other: Outlet) -> Bool {
-  @has_wires_of(other)
-    and @histories.size == other.histories.size
-    and every strip, history in @histories {
-      history.longest_delay() == other.histories[strip].longest_delay()
-    }
-}
-
-// The newest samples that fit in that size, after enough silence to fill it.
-pub spec fn resized(samples: [Sample], size: Size) -> [Sample] {
-  range_list(samples.size - size, samples.size).map(at => samples.get(at) else 0)
-}
-
-// Whether the tap's history is here, and is long enough for it.
-pub spec fn reaches(histories: [History], tap: Tap) -> Bool {
-  tap.strip < histories.size and tap.delay <= histories[tap.strip].longest_delay()
-}
-
-// What's waiting on a wire, followed by a tile that's about to go in.
-pub spec fn Outlet.passing(self, tap: Tap, tiles: Tiles, count: Count) -> [Sample] {
-  history = @histories.get(tap.strip) else return []
-  tap.waiting(history, @frames_played) + tiles[tap.strip][..count]
-}
-
-// The sum of sample `i` out of each tap from `first` up to `end`.
-spec fn Outlet.coming_out(
-  self,
-  taps: [Tap],
-  first: Int,
-  end: Int,
-  tiles: Tiles,
-  count: Count,
-  i: Int,
-) -> Int {
-  decreases end - first
-
-  if end <= first { return 0 }
-  tap = taps.get(end - 1) else return 0
-  @coming_out(taps, first, end - 1, tiles, count, i)
-    + Int(@passing(tap, tiles, count).get(i) else 0)
-}
-
-// Whether it has the same wires as before, and one more tile in its parcel that a mix can rely on.
-spec fn Send.is_filled_from(self, before: Send, start: Int, count: Int) -> Bool {
-  @taps == before.taps
-    and @ends == before.ends
-    and @parcel.targets == before.parcel.targets
-    and @parcel.keeps_earlier_tiles(before.parcel, start)
-    and every i in 0..count { @parcel.keeps_bound(start, i) }
 }
 
 // Sends one tile of each strip's output. `start` is where that comes in its block.
