@@ -1,6 +1,7 @@
 // One version of the graph, ready to run. Whatever it will need is allocated when it's made.
 
-part adoption, settings, specs/delays, specs/seating, specs/settings, proofs/adoption, proofs/delays
+part adoption, settings, specs/adoption, specs/delays, specs/seating, specs/settings
+part proofs/adoption, proofs/delays
 
 import ./bank { Bank, fits, has_taps, is_unplayed }
 import ./handover {

@@ -1,130 +1,6 @@
-// What each step of adopting a version does to the outlets.
+// Why the steps of adopting a version keep each surviving wire's samples.
 
 part of plan
-
-spec fn have_same_outlets<P: Owned>(banks: [Berth<P>], others: [Berth<P>]) -> Bool {
-  banks.size == others.size and every number in 0..banks.size {
-    identical(outlet_in(banks, number), outlet_in(others, number))
-  }
-}
-
-// Whether they only differ in what their histories hold.
-spec fn have_same_sends<P: Owned>(banks: [Berth<P>], others: [Berth<P>]) -> Bool {
-  banks.size == others.size and every number in 0..banks.size {
-    if outlet_in(others, number) is some(other) {
-      outlet_in(banks, number) is some(outlet)
-        and outlet.histories.size == other.histories.size
-        and identical(outlet, Outlet { ..other, histories: outlet.histories })
-    }
-  }
-}
-
-// Whether they only differ in their taps' silences and in their parcels.
-spec fn have_same_histories<P: Owned>(banks: [Berth<P>], others: [Berth<P>]) -> Bool {
-  banks.size == others.size and every number in 0..banks.size {
-    has_same_histories(outlet_in(banks, number), outlet_in(others, number))
-  }
-}
-
-spec fn has_same_histories(now: Outlet?, before: Outlet?) -> Bool {
-  other = before else return now is none
-  now is some(outlet)
-    and identical(outlet.histories, other.histories)
-    and outlet.frames_played == other.frames_played
-    and outlet.has_wires_of(other)
-}
-
-spec fn are_apart(moves: [HistoryMove]) -> Bool {
-  every at, move in moves {
-    every earlier in 0..at {
-      moves[earlier].from != move.from and moves[earlier].to != move.to
-    }
-  }
-}
-
-spec fn is_handed_over(
-  source: History?,
-  blank: History?,
-  target: History?,
-  is_same_size: Bool,
-) -> Bool {
-  source is some(earlier)
-    and blank is some(empty)
-    and target is some(later)
-    and if is_same_size {
-      identical(later, earlier)
-    } else {
-      later.longest_delay() == empty.longest_delay() and later.carries_on(earlier)
-    }
-}
-
-// Whether the first `count` moves have been made, and nothing else has changed.
-spec fn are_histories_moved<P: Owned>(
-  leaving: [Berth<P>],
-  arriving: [Berth<P>],
-  left: [Berth<P>],
-  arrived: [Berth<P>],
-  moves: [HistoryMove],
-  count: Int,
-) -> Bool {
-  require count <= moves.size
-
-  (every at in 0..count {
-    move = moves[at]
-    is_handed_over(
-      history_in(leaving, move.from),
-      history_in(arriving, move.to),
-      history_in(arrived, move.to),
-      move.is_same_size,
-    )
-  })
-    and every place: Place {
-      (identical(history_in(left, place), history_in(leaving, place))
-          or any at in 0..count { moves[at].from == place })
-        and (identical(history_in(arrived, place), history_in(arriving, place))
-          or any at in 0..count { moves[at].to == place })
-    }
-}
-
-// Whether the first `count` moves have been made, and no other tap has changed.
-spec fn are_taps_moved<P: Owned>(
-  earlier: [Berth<P>],
-  arriving: [Berth<P>],
-  arrived: [Berth<P>],
-  moves: [TapMove],
-  count: Int,
-) -> Bool {
-  require count <= moves.size
-
-  every to: TapPlace {
-    if any at in 0..count { moves[at].to == to } {
-      any at in 0..count {
-        moves[at].to == to and is_continued(earlier, arrived, moves[at])
-      }
-    } else {
-      tap_in(arrived, to) == tap_in(arriving, to)
-    }
-  }
-}
-
-spec fn is_continued<P: Owned>(earlier: [Berth<P>], later: [Berth<P>], move: TapMove) -> Bool {
-  tap_in(earlier, move.from) is some(source)
-    and tap_in(later, move.to) is some(tap)
-    and tap.carries_on(source, played_in(earlier, move.from.bank))
-}
-
-spec fn are_outlets_kept<P: Owned>(
-  leaving: [Berth<P>],
-  arriving: [Berth<P>],
-  arrived: [Berth<P>],
-  kept: [Kept],
-  end: Int,
-) -> Bool {
-  arrived.size == arriving.size and every bank in 0..arrived.size {
-    is_kept = bank < min(end, leaving.size) and kept.get(bank)?.outlet == true
-    identical(outlet_in(arrived, bank), outlet_in(if is_kept { leaving } else { arriving }, bank))
-  }
-}
 
 // The banks of the two plans as `adopt` goes: once the histories have been moved, once the taps
 // have, and at its end.
@@ -269,13 +145,4 @@ proof fn delays_arrive<P: Owned>(playing: Plan<P>, waiting: Plan<P>, stages: Sta
   } by {
     history_arrives(playing, waiting, stages, Place { bank, index })
   }
-}
-
-spec fn has_same_delays(now: Outlet?, before: Outlet?) -> Bool {
-  has_same_histories(now, before)
-    and if now is some(outlet) and before is some(other) {
-      every number, send in outlet.sends { send.taps == other.sends[number].taps }
-    } else {
-      true
-    }
 }

@@ -3,15 +3,6 @@
 
 part of layout
 
-// Whether every strip of every bank is at one of those places.
-spec fn have_no_other_strips(banks: [BankLayout], places: [Place]) -> Bool {
-  every number, bank in banks {
-    every index in 0..bank.outlet.tails.size {
-      any place in places { place.bank == number and place.index == index }
-    }
-  }
-}
-
 proof fn tails_differ(banks: [BankLayout], wiring: Wiring, all: Strips, places: [Place]) {
   require all.are_runs_of(wiring), places.size == all.strips.size
   require are_placed(banks, wiring, all, places), have_no_other_strips(banks, places)

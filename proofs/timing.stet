@@ -2,11 +2,6 @@
 
 part of wiring
 
-pub spec fn Wiring.is_slowest_of(self, sources: [Slot], frames: Int) -> Bool {
-  (every source in sources { @departure(source) <= frames })
-    and (frames == 0 or any source in sources { @departure(source) == frames })
-}
-
 pub proof fn arrival_is_slowest_wire(wiring: Wiring, slot: Slot) {
   claim if wiring.pins.get(slot) is some(pin) {
     wiring.arrival(slot) == pin
@@ -321,67 +316,6 @@ proof fn move_fits_if_group_allows(wiring: Wiring, slot: Slot, group: Size) {
 }
 
 // The rest is about deadlines.
-
-// Unlike a Size, this has no limit.
-spec data Wait { frames: Int }
-
-spec fn allows(deadline: Deadline?, frames: Int) -> Bool {
-  if deadline is some(limit) { frames <= limit.frames } else { true }
-}
-
-spec fn is_ahead_of(deadline: Deadline?, other: Deadline?, frames: Int) -> Bool {
-  if other is some(later) {
-    deadline is some(own) and own.frames + frames <= later.frames
-  } else {
-    true
-  }
-}
-
-// Whether no timetable has the slot any later.
-spec fn Wiring.is_binding(self, slot: Slot, deadline: Deadline?) -> Bool {
-  every times: Timetable {
-    if @admits(times) { allows(deadline, times.at(slot)) }
-  }
-}
-
-// Whether meeting it keeps the slot's own pin, or else its group's pins and its targets' deadlines.
-spec fn Wiring.is_early_enough(
-  self,
-  slot: Slot,
-  deadline: Deadline?,
-  known: Map<Slot, Deadline?>,
-) -> Bool {
-  if slot >= @sockets.size { return false }
-  if @pins.get(slot) is some(pin) { return not allows(deadline, pin + 1) }
-  (every other, pin in @pins {
-    if @waits_for(other, slot) { not allows(deadline, pin + 1) }
-  })
-    and every target in targets_of(@sockets, slot) {
-      known.get(target) is some(next) and is_ahead_of(deadline, next, latency_in(@sockets, slot))
-    }
-}
-
-spec fn Wiring.are_right(self, deadlines: Map<Slot, Deadline?>) -> Bool {
-  every slot, deadline in deadlines {
-    @is_binding(slot, deadline) and @is_early_enough(slot, deadline, deadlines)
-  }
-}
-
-// Whether they're just the pins of the first few channels, by group.
-spec fn Wiring.are_group_deadlines(self, deadlines: Map<Size, Deadline>, channels: Int) -> Bool {
-  (every group, deadline in deadlines {
-    any slot, pin in @pins {
-      group_in(@sockets, @groups, slot) == group and pin == deadline.frames
-    }
-  })
-    and every slot, pin in @pins {
-      if node_in(@sockets, slot) is some(:output(channel))
-          and channel < channels
-          and @groups.get(channel) is some(group) {
-        deadlines.get(group) is some(deadline) and deadline.frames == pin
-      }
-    }
-}
 
 // Each slot that was explored is put off by that many frames, or as far as its deadline.
 spec fn Wiring.put_off(self, deadlines: Map<Slot, Deadline?>, frames: Int) -> Timetable {

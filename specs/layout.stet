@@ -259,3 +259,12 @@ spec fn are_joined(banks: [BankLayout]) -> Bool {
       }
   }
 }
+
+// Whether every strip of every bank is at one of those places.
+spec fn have_no_other_strips(banks: [BankLayout], places: [Place]) -> Bool {
+  every number, bank in banks {
+    every index in 0..bank.outlet.tails.size {
+      any place in places { place.bank == number and place.index == index }
+    }
+  }
+}

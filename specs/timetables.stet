@@ -120,3 +120,69 @@ spec fn Wiring.can_wait(self, slots: [Slot], frames: Int) -> Bool {
     @admits(times) and every slot in slots { times.at(slot) >= frames }
   }
 }
+
+pub spec fn Wiring.is_slowest_of(self, sources: [Slot], frames: Int) -> Bool {
+  (every source in sources { @departure(source) <= frames })
+    and (frames == 0 or any source in sources { @departure(source) == frames })
+}
+
+// Unlike a Size, this has no limit.
+spec data Wait { frames: Int }
+
+spec fn allows(deadline: Deadline?, frames: Int) -> Bool {
+  if deadline is some(limit) { frames <= limit.frames } else { true }
+}
+
+spec fn is_ahead_of(deadline: Deadline?, other: Deadline?, frames: Int) -> Bool {
+  if other is some(later) {
+    deadline is some(own) and own.frames + frames <= later.frames
+  } else {
+    true
+  }
+}
+
+// Whether no timetable has the slot any later.
+spec fn Wiring.is_binding(self, slot: Slot, deadline: Deadline?) -> Bool {
+  every times: Timetable {
+    if @admits(times) { allows(deadline, times.at(slot)) }
+  }
+}
+
+// Whether meeting it keeps the slot's own pin, or else its group's pins and its targets' deadlines.
+spec fn Wiring.is_early_enough(
+  self,
+  slot: Slot,
+  deadline: Deadline?,
+  known: Map<Slot, Deadline?>,
+) -> Bool {
+  if slot >= @sockets.size { return false }
+  if @pins.get(slot) is some(pin) { return not allows(deadline, pin + 1) }
+  (every other, pin in @pins {
+    if @waits_for(other, slot) { not allows(deadline, pin + 1) }
+  })
+    and every target in targets_of(@sockets, slot) {
+      known.get(target) is some(next) and is_ahead_of(deadline, next, latency_in(@sockets, slot))
+    }
+}
+
+spec fn Wiring.are_right(self, deadlines: Map<Slot, Deadline?>) -> Bool {
+  every slot, deadline in deadlines {
+    @is_binding(slot, deadline) and @is_early_enough(slot, deadline, deadlines)
+  }
+}
+
+// Whether they're just the pins of the first few channels, by group.
+spec fn Wiring.are_group_deadlines(self, deadlines: Map<Size, Deadline>, channels: Int) -> Bool {
+  (every group, deadline in deadlines {
+    any slot, pin in @pins {
+      group_in(@sockets, @groups, slot) == group and pin == deadline.frames
+    }
+  })
+    and every slot, pin in @pins {
+      if node_in(@sockets, slot) is some(:output(channel))
+          and channel < channels
+          and @groups.get(channel) is some(group) {
+        deadlines.get(group) is some(deadline) and deadline.frames == pin
+      }
+    }
+}
