@@ -55,8 +55,8 @@ pub type Plan<P: Owned> {
   pub readonly frames: Size = 0,
   feeds_missing: List<Size> = [],
   // The banks that have all of their feeds. A heavy one is a strip that's run alone.
-  pub readonly light_ready: ReadyBanks = ReadyBanks.new(0),
-  heavy_ready: ReadyBanks = ReadyBanks.new(0),
+  pub readonly light_ready: ReadyBanks = ReadyBanks.placeholder(),
+  heavy_ready: ReadyBanks = ReadyBanks.placeholder(),
   pub readonly unfinished: Size = 0,
   // How many banks the workers have.
   assigned: Int = 0,

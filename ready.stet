@@ -7,6 +7,9 @@ pub fn ReadyBanks.new(capacity: Size) -> ReadyBanks {
   ReadyBanks { numbers: List.filled(capacity, 0) }
 }
 
+// Returns one for a plan with no banks, without allocating.
+pub fn ReadyBanks.placeholder() -> ReadyBanks { ReadyBanks { numbers: [] } }
+
 pub fn ReadyBanks.push(edit self, bank: Size) {
   @numbers[@count] = bank
   @count += 1
