@@ -2,36 +2,6 @@
 
 part of effects
 
-spec fn Limiter.envelope(self) -> Envelope {
-  Envelope {
-    ceiling: @ceiling,
-    lap_size: @lookahead,
-    attack_step: @attack_step,
-    level: @level,
-    this_lap: @peak_this_lap,
-    last_lap: @peak_last_lap,
-    left: @left_in_lap,
-  }
-}
-
-// The samples that have gone in and not yet come out, oldest first.
-spec fn Limiter.queue(self) -> [Sample] { @waiting.held.last_items(@lookahead) }
-
-// Whether it can turn down in time for all of those. This isn't a claim on the type, since a
-// limiter that runs in a lane is updated in two steps.
-spec fn Limiter.is_ready(self) -> Bool { @envelope().is_ready_for(@queue(), 0) }
-
-// Whether this is `before` a tile later, and `output` is the input `lookahead` frames late, times
-// the envelope's level.
-spec fn Limiter.follows(self, before: Limiter, input: Tile, output: Tile, count: Count) -> Bool {
-  line = before.queue() + input[..count]
-  @envelope() == before.envelope().after(input, count)
-    and @queue() == line[count..]
-    and every i in 0..count {
-      output[i] == scaled(line[i], before.envelope().after(input, i + 1).level)
-    }
-}
-
 spec data Envelope {
   ceiling: Int,
   lap_size: Int,
@@ -90,6 +60,36 @@ spec fn Envelope.allows_for(self, size: Int, age: Int) -> Bool {
 // Whether a sample of that size comes out within the ceiling, once it's been rounded toward 0.
 spec fn stays_under(ceiling: Int, level: Int, size: Int) -> Bool {
   level * size < (ceiling + 1) * unity
+}
+
+spec fn Limiter.envelope(self) -> Envelope {
+  Envelope {
+    ceiling: @ceiling,
+    lap_size: @lookahead,
+    attack_step: @attack_step,
+    level: @level,
+    this_lap: @peak_this_lap,
+    last_lap: @peak_last_lap,
+    left: @left_in_lap,
+  }
+}
+
+// The samples that have gone in and not yet come out, oldest first.
+spec fn Limiter.queue(self) -> [Sample] { @waiting.held.last_items(@lookahead) }
+
+// Whether it can turn down in time for all of those. This isn't a claim on the type, since a
+// limiter that runs in a lane is updated in two steps.
+spec fn Limiter.is_ready(self) -> Bool { @envelope().is_ready_for(@queue(), 0) }
+
+// Whether this is `before` a tile later, and `output` is the input `lookahead` frames late, times
+// the envelope's level.
+spec fn Limiter.follows(self, before: Limiter, input: Tile, output: Tile, count: Count) -> Bool {
+  line = before.queue() + input[..count]
+  @envelope() == before.envelope().after(input, count)
+    and @queue() == line[count..]
+    and every i in 0..count {
+      output[i] == scaled(line[i], before.envelope().after(input, i + 1).level)
+    }
 }
 
 // Whether the usual attack, from that level, is in time for the first `count` samples in the queue.
