@@ -173,6 +173,11 @@ pub fn Plan.new<P: Owned>(
     }
   }
 
+  // A first version inherits nothing. The search is much slower if it has to find that for itself.
+  prove if before.banks.is_empty() {
+    every number, bank in layout.banks { has_rack(banks[number], bank.rack) }
+  }
+
   Plan {
     version,
     format,

@@ -244,6 +244,9 @@ pub fn Wiring.connect(edit self, from: Node, to: Node) fails WiringError {
   proof wire_fits_if_target_can_wait(self, source, target, beyond)
   @check_wire(source, target)
 
+  // Without this step, the search for the claim about success is slow and unsteady.
+  prove not @leads(target, source) and @can_join(from, to)
+
   @wires[(source, target)] = Listing {
     among_targets: @socket(source).targets.size,
     among_sources: @socket(target).sources.size,
