@@ -31,42 +31,26 @@
     wired to. So rewiring never loses a setting that was made on a lent effect.
 
 ## Other rules
-- A processor has one channel in and one out, and its latency is fixed once it's added. To change
-  anything but a gain's level or a limiter's ceiling, replace it.
 - When its ceiling changes, a limiter still remembers a recent peak that was over the old one, for as long as
   it would have. Any other sound that has already left it makes no difference.
-- A ceiling of 0 turns a limiter all the way down, even in silence. Once that's raised, it comes back at its
-  usual speed of release.
 - A negative ceiling is only given as the reason for a refusal if the node is a limiter.
 - A processor that's removed is retired without any setting that was made since the last commit.
 - Every processor in the graph runs in every block, even if it has no wires. One that doesn't lead
   to an output adds nothing to the latency.
-- A mix adds its wires exactly, and clips only the total. There's at most one wire between two nodes.
-- A switch is a cut, with no crossfade. A wire that's in both versions keeps the samples in its delay:
-  if the delay grows, silence is played first, and if it shrinks, the oldest are skipped. A new wire's
-  delay starts silent, and a removed wire's samples are lost.
 - An output's wait for its group is a delay of its own, after its mix, and a pin's delays are in the wires
   before it. So pinning an output that's waiting, even at the latency that it has, shrinks the one and grows
-  the others, and is heard as a gap.
+  the others.
 - A refusal says how late a pinned output would reach the device, which counts the rest of its group.
 - Two pinned outputs in one group have the same pin. To change it, unpin one of them first.
 - A live engine gives version 1's output latencies until its first block, and the last block's once it has
-  stopped. A mixdown gives those of its last commit. Asking either about a channel that the format doesn't
-  have ends the program.
+  stopped. A mixdown gives those of its last commit.
 - A block may have any number of frames up to the format's most, including none.
 - A live engine skips no version, except one that's still waiting when the audio stops. That one's
   processors are retired without having run, and its settings are never made.
-- A processor that lends several effects when it's added, or one whose latency isn't its own, always has its
-  `process` run, and can't be set.
-- A processor that lends one effect when it's added, and later lends none or several, ends the program.
-- Processors that are retired together come in no particular order.
-- A live engine keeps the buffers that an edit replaced until the next commit, or until it stops. The
-  removed processors don't wait for that.
-- A processor that's never part of a successful commit is dropped, and isn't passed to cleanup.
+- Processors that are retired together come in no particular order. A removed one doesn't wait for its old
+  version's buffers to be freed.
 - A commit that finds the audio stopped still raises `patch.version`, but the next editor doesn't see that.
 - If an editor ends with some other patch in place of the one that it was lent, the next still gets the last
   commit. Nobody can tell how many processors the lost patch had added, so the numbers jump by 2^32.
-- An engine can have 255 helpers at a time, and one more ends the program.
-- With no cleanup thread, the second commit waits until the audio stops.
 - If cleanup's time runs out during a save, that save's failure isn't reported. Even if it was the last save,
   cleanup says that it hasn't finished. A later call then has nothing to hand over, and reports success.

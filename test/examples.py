@@ -1,16 +1,31 @@
 #!/usr/bin/env python3
-# People copy README.md's first program and the demo. This gives a copy of each a slow save in place
-# of its print, cancels it during the take, and checks that nothing is lost.
+# People copy README.md's first program and the demo. This checks that the first prints what README.md
+# shows. It also gives a copy of each a slow save, cancels it during the take, and checks that nothing
+# is lost.
 
+import json
 import os
 import re
 import subprocess
 import sys
 import tempfile
 
-PRINT = re.compile(r'Console\.print\("[^"]*retired \{gone\.node\}"\)')
+OUTPUT_TEST = """
+import system { FakeDisk, FakeLog, FakeStdout }
 
-TESTS = """
+with Fs, Disk, FileInfo, FileControl = FakeDisk.new()
+
+test "it prints what's shown, and saves the whole take" {
+  var stdout = FakeStdout.new()
+  code = with Console = edit stdout, Log = FakeLog.new() { main() }
+  expect code == 0 and stdout.out.utf8_lossy() == %s
+
+  saved = io.read("take.raw")
+  expect saved.size == 4 * 48_000 and saved.le32(0) == 500 and saved.le32(saved.size - 4) == 1333
+}
+"""
+
+CANCEL_TEST = """
 import system { FakeLog, FakeStdout }
 
 test "every take is saved after a cancel" {
@@ -21,34 +36,34 @@ test "every take is saved after a cancel" {
 """
 
 SLOW_SAVE = """
-fn slow_save(_node: rewire.Node) {
+fn slow_save() {
   if tasks.sleep(1h) is :woke { Console.print("saved a take") }
 }
 """
 
-
-def saves_every_take(source, cancel_after, takes):
-    source, prints = PRINT.subn("slow_save(gone.node)", source)
-    assert prints == 1, "the example's cleanup function wasn't found"
-
+def passes(source, tests):
     os.makedirs("tmp", exist_ok=True)
     with tempfile.TemporaryDirectory(dir="tmp", prefix="example_") as folder:
-        with open(f"{folder}/main.stet", "w") as program:
-            program.write(source + SLOW_SAVE)
-        with open(f"{folder}/main.tests", "w") as tests:
-            tests.write(TESTS % (cancel_after, takes))
+        for name, text in [("main.stet", source), ("main.tests", tests)]:
+            with open(f"{folder}/{name}", "w") as file:
+                file.write(text)
         return subprocess.run(["stet", "test", f"{folder}/main.tests"]).returncode == 0
 
+def saves_every_take(source, save, cancel_after, takes):
+    source, saves = re.subn(save, "slow_save()", source)
+    assert saves == 1, "the example's save wasn't found"
+    return passes(source + SLOW_SAVE, CANCEL_TEST % (cancel_after, takes))
 
 def main():
     with open("README.md") as readme, open("demo/main.stet") as demo:
-        first_program = re.search(r"```stet\n(.*?)```", readme.read(), re.S)[1]
+        program, output = re.search(r"```stet\n(.*?)```.*?```text\n(.*?)```", readme.read(), re.S).groups()
+        program = program.replace("studio/rewire", "rewire")
         results = [
-            saves_every_take(first_program.replace("studio/rewire", "rewire"), "50ms", takes=1),
-            saves_every_take(demo.read(), "1250ms", takes=3),
+            passes(program, OUTPUT_TEST % json.dumps(output)),
+            saves_every_take(program.replace("import io\n", ""), r"io\.save\(.*", "50ms", takes=1),
+            saves_every_take(demo.read(), r'Console\.print\("cleanup: [^"]*"\)', "1250ms", takes=3),
         ]
 
     return 0 if all(results) else 1
-
 
 sys.exit(main())
