@@ -62,8 +62,7 @@ pub data Layout {
   latency: Size = 0,
   // The strips that it was made from, where each of them went, and how late the signal enters each.
   // The groups' arrivals come after the strips'.
-  strips: ProofOnly<Strips> =
-    proof_only(Strips { strips: [], processors: [], are_lent: [], strip_at: [] }),
+  strips: ProofOnly<Strips> = proof_only(Strips { strips: [], processors: [], strip_at: [] }),
   places: ProofOnly<List<Place>> = proof_only([]),
   arrivals: ProofOnly<List<Size>> = proof_only([]),
 }
@@ -242,7 +241,8 @@ fn add_banks(edit banks: List<BankLayout>, wiring: Wiring, all: Strips) -> List<
     first = places.size
     if first == rank_end {
       rest = all.strips[first..]
-      in_rank = rest.find_where(strip => strip.rank() != rest[0].rank()) else rest.size
+      rank = rest[0].rank()
+      in_rank = rest.find_where(strip => strip.rank() != rank) else rest.size
       (rank_end, size) = (first + in_rank, bank_size(rest[0].mode, in_rank))
     }
 
@@ -274,6 +274,8 @@ fn bank_of(wiring: Wiring, all: Strips, first: Size, end: Size) -> BankLayout {
   }
 
   var bank = BankLayout { rack: RackLayout { mode: all.strips[first].mode } }
+  bank.rack.ends.reserve(end - first)
+  bank.outlet.tails.reserve(end - first)
   for index, strip in all.strips[first..end] {
     invariant bank.is_unwired() and bank.rack.ends.size == index and bank.outlet.tails.size == index
     invariant bank.rack.processors.size == first_of(bank.rack.ends, index)
@@ -286,7 +288,6 @@ fn bank_of(wiring: Wiring, all: Strips, first: Size, end: Size) -> BankLayout {
 
     prove all.processors_of(first + index) == all.processors[strip.first..strip.end]
     bank.rack.processors.extend(all.processors[strip.first..strip.end])
-    bank.rack.are_lent.extend(all.are_lent[strip.first..strip.end])
     bank.rack.ends.push(bank.rack.processors.size)
     if wiring.socket(strip.head).node is :input(channel) { bank.routes.channels.push(channel) }
     bank.outlet.tails.push(Tail {
@@ -295,7 +296,14 @@ fn bank_of(wiring: Wiring, all: Strips, first: Size, end: Size) -> BankLayout {
     })
   }
 
+  bank.rack.are_lent = which_are_lent(wiring, bank.rack)
   bank
+}
+
+// Most racks are side by side, and looking up each of their processors would slow a commit down.
+fn which_are_lent(wiring: Wiring, rack: RackLayout) -> List<Bool> {
+  if rack.mode is :side_by_side { return List.filled(rack.processors.size, true) }
+  rack.processors.map(number => wiring.profile_of(number).is_lent)
 }
 
 // `target` is a strip of `to_bank`, or with no bank, a channel of the device. `order` sorts by

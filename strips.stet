@@ -35,8 +35,6 @@ pub data Strips {
   strips: List<Strip>,
   // The numbers of each strip's processors, in the order that they run.
   processors: List<Size>,
-  // For each of those, whether it's lent.
-  are_lent: List<Bool>,
   // For each slot that has a head, which strip it begins.
   strip_at: List<Size>,
 }
@@ -51,9 +49,8 @@ pub fn cut(wiring: Wiring) -> Strips {
   }
 
   slots = wiring.sockets.size
-  var all = Strips { strips: [], processors: [], are_lent: [], strip_at: List.filled(slots, 0) }
+  var all = Strips { strips: [], processors: [], strip_at: List.filled(slots, 0) }
   all.processors.reserve(slots)
-  all.are_lent.reserve(slots)
   for slot, plugged in wiring.sockets {
     invariant every strip in all.strips {
       strip.is_run_of(wiring, all.processors) and strip.head < slot
@@ -66,7 +63,7 @@ pub fn cut(wiring: Wiring) -> Strips {
     }
 
     if plugged is not none and is_head(wiring, slot) {
-      all.strips.push(follow(wiring, slot, edit all.processors, edit all.are_lent))
+      all.strips.push(follow(wiring, slot, edit all.processors))
     }
   }
 
@@ -85,12 +82,7 @@ fn is_head(wiring: Wiring, slot: Slot) -> Bool {
   wiring.socket(source).targets.size != 1 or wiring.pins.has(slot)
 }
 
-fn follow(
-  wiring: Wiring,
-  head: Slot,
-  edit processors: List<Size>,
-  edit are_lent: List<Bool>,
-) -> Strip {
+fn follow(wiring: Wiring, head: Slot, edit processors: List<Size>) -> Strip {
   proved require previous(wiring, head) is none
 
   claim result.head == head and result.is_run_of(wiring, processors)
@@ -110,7 +102,6 @@ fn follow(
     socket = wiring.socket(tail)
     if socket.node is :processor(number) {
       processors.push(number)
-      are_lent.push(socket.profile.is_lent)
       are_all_lent = are_all_lent and socket.profile.is_lent
       is_any_heavy = is_any_heavy or socket.profile.is_heavy
     }

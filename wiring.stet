@@ -311,6 +311,10 @@ pub fn Wiring.knob_at(self, node: Node) -> Knob? fails WiringError {
   @socket(@slot_of(node)).profile.knob
 }
 
+pub fn Wiring.profile_of(self, processor: Size) -> Profile {
+  @socket(@slots[label_of(:processor(processor))]).profile
+}
+
 pub inline fn Wiring.socket(self, slot: Slot) -> read Socket { socket_in(@sockets, slot) }
 
 inline fn socket_in(sockets: [Socket?], slot: Slot) -> edit Socket {
