@@ -4,7 +4,7 @@
 
 folder=$(mktemp -d) || exit 1
 trap 'rm -r "$folder"' EXIT
-stet build test/programs/misuse.stet --dev -o "$folder/misuse" && "$folder/misuse" || exit 1
+stet build test/misuse.stet --dev -o "$folder/misuse" && "$folder/misuse" || exit 1
 
 status=0
 check() {

@@ -1,4 +1,5 @@
-// Makes the mistake that its argument names, for test/misuses.sh. With none, it makes no mistake.
+// Makes the mistake that its argument names, for test/misuses.sh. Run as a script, with no
+// argument, it makes none, and has to succeed.
 
 import rewire { Format, Patch, Sample }
 import rewire/effects { Effect, unity }
